@@ -1,0 +1,111 @@
+// The mail that one device has received, grouped into conversations.
+
+pub type Id = Text
+
+pub data Message {
+  id: Id,
+  number: Int,  // The mail server numbers its messages, so that every device sorts them alike.
+  sender: Text,
+  subject: Text,
+  references: List<Id>,  // These are the messages that it answers, which may never arrive.
+}
+
+// Two messages are in one conversation if a chain of references links them, even through a message
+// that's missing. A conversation's label is the id of one of its messages. Labels depend on the
+// order of arrival, so they mean nothing to another device.
+pub type Threads {
+  pub readonly mail: Map<Id, Message> = Map(),
+  pub readonly labels: Map<Id, Id> = Map(),  // This has each id that was received or referenced.
+}
+  claim every id, message in @mail { message.id == id and @labels.has(id) }
+  // A reply is in the conversation of each message that it answers.
+  claim every id, message in @mail {
+    every reference in message.references { @labels.get(reference) == @labels.get(id) }
+  }
+
+pub fn Threads.new() -> Threads { Threads {} }
+
+pub fn Threads.are_together(self, first: Id, second: Id) -> Bool {
+  @labels.has(first) and @labels.get(first) == @labels.get(second)
+}
+
+// The received messages that are in the same conversation as `id`.
+pub fn Threads.conversation(self, id: Id) -> Set<Id> {
+  claim every other: Id {
+    result.has(other) == (@mail.has(other) and @are_together(id, other))
+  }
+
+  var members = Set<Id>()
+  label = @labels.get(id) else return members
+  for other, other_label in @labels {
+    if other_label == label and @mail.has(other) { members.add(other) }
+  }
+
+  members
+}
+
+// Adds a new message, and merges the conversations that it links.
+pub fn Threads.add(edit self, take message: Message) {
+  require not @mail.has(message.id)
+
+  claim @mail.get((old message).id) == old message
+  claim every id: Id {
+    id == (old message).id or @mail.get(id) == (old @mail).get(id)
+  }
+
+  // Conversations never split.
+  claim every first: Id, second: Id {
+    if (old self).are_together(first, second) { @are_together(first, second) }
+  }
+
+  link(edit @labels, message.references + [message.id], message.id)
+  @mail[message.id] = message
+}
+
+// Gives one label to `ids`, and to everything that shares a label with any of them.
+fn link(edit labels: Map<Id, Id>, ids: [Id], new_label: Id) {
+  claim every first in ids, second in ids {
+    labels.has(first) and labels.get(first) == labels.get(second)
+  }
+
+  claim every first: Id, second: Id {
+    if (old labels).has(first) and (old labels).get(first) == (old labels).get(second) {
+      labels.has(first) and labels.get(first) == labels.get(second)
+    }
+  }
+
+  linked = labels_of(labels, ids)
+  label = linked.first() else new_label
+  if linked.any(other => other != label) { relabel(edit labels, linked, label) }
+  put_all(edit labels, ids, label)
+}
+
+fn put_all(edit labels: Map<Id, Id>, ids: [Id], label: Id) {
+  claim every id: Id {
+    labels.get(id) == if ids.has(id) { some(label) } else { (old labels).get(id) }
+  }
+
+  for id in ids { labels[id] = label }
+}
+
+fn labels_of(labels: Map<Id, Id>, ids: [Id]) -> List<Id> {
+  claim every id in ids {
+    if labels.has(id) { result.has(labels[id]) }
+  }
+
+  claim every label in result {
+    any id in ids { labels.get(id) == label }
+  }
+
+  ids.filter(id => labels.has(id)).map(id => labels[id])
+}
+
+fn relabel(edit labels: Map<Id, Id>, from: [Id], to: Id) {
+  claim every id: Id {
+    labels.get(id) == (old labels).get(id).map(label => if from.has(label) { to } else { label })
+  }
+
+  for _, edit label in labels {
+    if from.has(label) { label = to }
+  }
+}
