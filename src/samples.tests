@@ -1,8 +1,21 @@
-// Mail for the tests of several modules.
+// Mail and mailboxes for the tests of several modules.
+import ./mailbox { Mailbox }
 import ./threads { Id, Message }
 
 // The message "m3" has the number 3.
 pub fn message(id: Str, references: [Id] = []) -> Message {
   number = id[1..].to_int() else panic("a sample's id is a letter and a number")
   Message { id, number, sender: "Dana", subject: "Budget", references }
+}
+
+pub fn mailbox_with(device: Str, mail: [Message]) -> Mailbox {
+  var mailbox = Mailbox.new(device)
+  for arrival in mail { mailbox.receive(arrival) }
+  mailbox
+}
+
+// Each mailbox learns of the other's actions, but gets none of its mail.
+pub fn exchange(edit first: Mailbox, edit second: Mailbox) {
+  for action in first.history.log { second.learn(action) }
+  for action in second.history.log { first.learn(action) }
 }

@@ -1,0 +1,42 @@
+// What a user can do to a conversation, and the record of it that devices exchange.
+import ./threads { Id }
+
+pub type Device = Text
+pub type Minute = Int  // This counts from the start of the simulation.
+
+pub type Verb = archive | unarchive | read | unread
+
+// The parts of a message's state. Actions conflict only if they set the same part.
+pub type Aspect = place | read_mark
+
+pub table sets(verb: Verb, aspect: Aspect) -> Bool {
+  :archive or :unarchive | :place     => true
+  :read or :unread       | :read_mark => true
+  _                      | _          => false
+}
+
+pub data Action {
+  device: Device,
+  number: Int,  // Each device numbers its own actions from 1.
+  at: Minute,   // This is only for explanations, so no merge depends on a device's clock.
+  verb: Verb,
+  covers: Set<Id>,  // These are the messages that the conversation had on that device.
+  knew: Progress,   // These are the actions that the device had heard of.
+}
+
+// A version vector: how many of each device's actions are known.
+pub type Progress { counts: Map<Device, Int> = Map() }
+
+pub fn Progress.new() -> Progress { Progress {} }
+
+pub fn Progress.count(self, device: Device) -> Int { @counts.get(device) else 0 }
+
+pub fn Progress.includes(self, action: Action) -> Bool { action.number <= @count(action.device) }
+
+pub fn Progress.includes_all(self, other: Progress) -> Bool {
+  other.counts.all((device, count) => count <= @count(device))
+}
+
+pub fn Progress.advance(edit self, device: Device, count: Int) {
+  @counts[device] = max(count, @count(device))
+}
