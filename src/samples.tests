@@ -1,4 +1,5 @@
 // Mail and mailboxes for the tests of several modules.
+import ./inbox { inbox_of }
 import ./mailbox { Mailbox }
 import ./threads { Id, Message }
 
@@ -18,4 +19,15 @@ pub fn mailbox_with(device: Str, mail: [Message]) -> Mailbox {
 pub fn exchange(edit first: Mailbox, edit second: Mailbox) {
   for action in first.history.log { second.learn(action) }
   for action in second.history.log { first.learn(action) }
+}
+
+// Such as "m3* | m2* m1", for two conversations in which only m1 has been read.
+pub fn summary(mailbox: Mailbox) -> Text {
+  inbox_of(mailbox).conversations
+    .map(
+      rows => rows
+        .map(row => if row.is_unread { "{row.message.id}*" } else { row.message.id })
+        .join(" ")
+    )
+    .join(" | ")
 }

@@ -4,7 +4,7 @@ pub type Id = Text
 
 pub data Message {
   id: Id,
-  number: Int,  // The mail server numbers its messages, so that every device sorts them alike.
+  number: Size,  // The mail server numbers its messages, so that every device sorts them alike.
   sender: Text,
   subject: Text,
   references: List<Id>,  // These are the messages that it answers, which may never arrive.
@@ -42,6 +42,11 @@ pub fn Threads.conversation(self, id: Id) -> Set<Id> {
   }
 
   members
+}
+
+// The labels of the conversations in which some message passes the test.
+pub inline fn Threads.labels_where(self, is_wanted: fn(Message) -> Bool) -> Set<Id> {
+  Set.of(@mail.values().filter(is_wanted).map(message => @labels[message.id]))
 }
 
 // Adds a new message, and merges the conversations that it links.

@@ -1,0 +1,32 @@
+import ./samples { mailbox_with, message, summary }
+
+test "the newest conversation comes first, whatever the order of arrival" {
+  laptop =
+    mailbox_with("laptop", [message("m2"), message("m4", ["m1"]), message("m3"), message("m1")])
+  expect summary(laptop) == "m4* m1* | m3* | m2*"
+  expect inbox_of(laptop).unread_count == 4
+}
+
+test "unread mail counts only while its conversation is in the inbox" {
+  var laptop = mailbox_with("laptop", [message("m1"), message("m2")])
+  laptop.act(:archive, "m1", 0)
+  expect summary(laptop) == "m2*"
+  expect inbox_of(laptop).unread_count == 1
+
+  laptop.receive(message("m3", ["m1"]))
+  expect summary(laptop) == "m3* m1* | m2*"
+  expect inbox_of(laptop).unread_count == 3
+
+  laptop.act(:read, "m3", 0)
+  expect summary(laptop) == "m3 m1 | m2*"
+  expect inbox_of(laptop).unread_count == 1
+}
+
+test "repeated mail isn't counted again, and doesn't bring a conversation back" {
+  var laptop = mailbox_with("laptop", [message("m1"), message("m1")])
+  expect inbox_of(laptop).unread_count == 1
+
+  laptop.act(:archive, "m1", 0)
+  laptop.receive(message("m1"))
+  expect summary(laptop) == ""
+}
