@@ -4,15 +4,24 @@ import ./threads { Id }
 pub type Device = Text
 pub type Minute = Int  // This counts from the start of the simulation.
 
-pub type Verb = archive | unarchive | read | unread
+pub type Verb = archive | unarchive | snooze(until: Minute) | read | unread
 
 // The parts of a message's state. Actions conflict only if they set the same part.
 pub type Aspect = place | read_mark
 
 pub table sets(verb: Verb, aspect: Aspect) -> Bool {
-  :archive or :unarchive | :place     => true
-  :read or :unread       | :read_mark => true
-  _                      | _          => false
+  :archive or :unarchive or :snooze(_) | :place     => true
+  :read or :unread                     | :read_mark => true
+  _                                    | _          => false
+}
+
+// Whether this keeps the messages that it covers out of the inbox.
+pub fn Verb.hides(self, now: Minute) -> Bool {
+  match self {
+    :archive => true
+    :snooze(until) => now < until
+    :unarchive | :read | :unread => false
+  }
 }
 
 pub data Action {

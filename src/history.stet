@@ -2,7 +2,7 @@
 //
 // An action replaces the ones that its device knew of, but only on the messages that it covers.
 // Actions that didn't know of each other all stay in force, and the one that hides least wins.
-import ./actions { Action, Aspect, Progress, sets }
+import ./actions { Action, Aspect, Minute, Progress, sets }
 import ./threads { Id }
 
 // Says that the action at this position in the log is still in force for one aspect of a message.
@@ -70,13 +70,13 @@ pub fn History.in_force(self, id: Id, aspect: Aspect) -> List<Frozen<Action>> {
   marks.filter(mark => mark.aspect == aspect).map(mark => @log[mark.position])
 }
 
-pub fn History.is_put_away(self, id: Id) -> Bool {
+pub fn History.is_put_away(self, id: Id, now: Minute) -> Bool {
   claim if result {
-    any action in @log { action.covers.has(id) and action.verb is :archive }
+    any action in @log { action.covers.has(id) and action.verb.hides(now) }
   }
 
   actions = @in_force(id, :place)
-  not actions.is_empty() and actions.all(action => action.verb is :archive)
+  not actions.is_empty() and actions.all(action => action.verb.hides(now))
 }
 
 pub fn History.is_read(self, id: Id) -> Bool {

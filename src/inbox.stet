@@ -1,4 +1,5 @@
 // What a device shows: the conversations in its inbox, and the unread count.
+import ./actions { Minute }
 import ./mailbox { Mailbox }
 import ./threads { Id, Message }
 
@@ -8,9 +9,9 @@ pub data Row { message: Message, is_unread: Bool }
 pub data Inbox { conversations: List<List<Row>>, unread_count: Int }
 
 // A conversation is in the inbox, whole, if any of its messages hasn't been put away.
-spec fn belongs_in_inbox(mailbox: Mailbox, id: Id) -> Bool {
+spec fn belongs_in_inbox(mailbox: Mailbox, id: Id, now: Minute) -> Bool {
   any other, _ in mailbox.threads.mail {
-    mailbox.threads.are_together(id, other) and not mailbox.history.is_put_away(other)
+    mailbox.threads.are_together(id, other) and not mailbox.history.is_put_away(other, now)
   }
 }
 
@@ -20,50 +21,69 @@ spec fn Inbox.shows(self, id: Id) -> Bool {
   }
 }
 
-pub fn inbox_of(mailbox: Mailbox) -> Inbox {
-  claim every id, _ in mailbox.threads.mail { result.shows(id) == belongs_in_inbox(mailbox, id) }
+pub fn inbox_of(mailbox: Mailbox, now: Minute) -> Inbox {
+  claim every id, _ in mailbox.threads.mail {
+    result.shows(id) == belongs_in_inbox(mailbox, id, now)
+  }
+
+  // A message is only ever hidden, or shown as read, by an action that covered it.
+  claim every id, _ in mailbox.threads.mail {
+    result.shows(id)
+      or any action in mailbox.history.log { action.covers.has(id) and action.verb.hides(now) }
+  }
+
+  claim every rows in result.conversations {
+    every row in rows {
+      row.is_unread or any action in mailbox.history.log {
+        action.covers.has(row.message.id) and action.verb is :read
+      }
+    }
+  }
 
   // The count agrees with the rows that are shown, and no message is counted twice or left out.
   claim result.unread_count == result.conversations.sum(rows => rows.count(row => row.is_unread))
   claim result.unread_count == mailbox.threads.mail.values().count(
-    message => belongs_in_inbox(mailbox, message.id) and not mailbox.history.is_read(message.id)
+    message => belongs_in_inbox(mailbox, message.id, now)
+      and not mailbox.history.is_read(message.id)
   )
 
-  rows = rows_in_inbox(mailbox)
+  rows = rows_in_inbox(mailbox, now)
   Inbox {
     conversations: grouped(rows, mailbox.threads.labels),
     unread_count: rows.count(row => row.is_unread),
   }
 }
 
-fn rows_in_inbox(mailbox: Mailbox) -> List<Row> {
+fn rows_in_inbox(mailbox: Mailbox, now: Minute) -> List<Row> {
   claim every row in result {
-    mailbox.has(row.message.id) and belongs_in_inbox(mailbox, row.message.id)
+    mailbox.has(row.message.id) and belongs_in_inbox(mailbox, row.message.id, now)
   }
 
   claim every row in result { row.is_unread == not mailbox.history.is_read(row.message.id) }
   claim every id, _ in mailbox.threads.mail {
-    if belongs_in_inbox(mailbox, id) {
+    if belongs_in_inbox(mailbox, id, now) {
       any row in result { row.message.id == id }
     }
   }
 
   claim result.count(row => row.is_unread) == mailbox.threads.mail.values().count(
-    message => belongs_in_inbox(mailbox, message.id) and not mailbox.history.is_read(message.id)
+    message => belongs_in_inbox(mailbox, message.id, now)
+      and not mailbox.history.is_read(message.id)
   )
 
-  labels = labels_in_inbox(mailbox)
+  labels = labels_in_inbox(mailbox, now)
   mail = mailbox.threads.mail.values()
   shown = mail.filter(message => labels.has(mailbox.threads.labels[message.id]))
   prove every message in mail {
-    labels.has(mailbox.threads.labels[message.id]) == belongs_in_inbox(mailbox, message.id)
+    labels.has(mailbox.threads.labels[message.id]) == belongs_in_inbox(mailbox, message.id, now)
   }
 
   proof count_same(
     mail,
     message => labels.has(mailbox.threads.labels[message.id])
       and not mailbox.history.is_read(message.id),
-    message => belongs_in_inbox(mailbox, message.id) and not mailbox.history.is_read(message.id),
+    message => belongs_in_inbox(mailbox, message.id, now)
+      and not mailbox.history.is_read(message.id),
   )
   prove shown.count(message => not mailbox.history.is_read(message.id)) == mail.count(
     message => labels.has(mailbox.threads.labels[message.id])
@@ -75,12 +95,12 @@ fn rows_in_inbox(mailbox: Mailbox) -> List<Row> {
   rows.sorted_by(row => -row.message.number)
 }
 
-fn labels_in_inbox(mailbox: Mailbox) -> Set<Id> {
+fn labels_in_inbox(mailbox: Mailbox, now: Minute) -> Set<Id> {
   claim every id, _ in mailbox.threads.mail {
-    result.has(mailbox.threads.labels[id]) == belongs_in_inbox(mailbox, id)
+    result.has(mailbox.threads.labels[id]) == belongs_in_inbox(mailbox, id, now)
   }
 
-  mailbox.threads.labels_where(message => not mailbox.history.is_put_away(message.id))
+  mailbox.threads.labels_where(id => not mailbox.history.is_put_away(id, now))
 }
 
 fn grouped(rows: [Row], labels: Map<Id, Id>) -> List<List<Row>> {

@@ -7,8 +7,8 @@ test "an action leaves out the reply that its device hadn't received" {
   laptop.act(:read, "m1", 0)
   exchange(edit laptop, edit phone)
 
-  expect phone.history.is_put_away("m1") and phone.history.is_read("m1")
-  expect not phone.history.is_put_away("m2") and not phone.history.is_read("m2")
+  expect phone.history.is_put_away("m1", 0) and phone.history.is_read("m1")
+  expect not phone.history.is_put_away("m2", 0) and not phone.history.is_read("m2")
 }
 
 test "an action may arrive before its mail" {
@@ -16,7 +16,7 @@ test "an action may arrive before its mail" {
   laptop.act(:archive, "m1", 0)
   exchange(edit laptop, edit phone)
   phone.receive(message("m1"))
-  expect phone.history.is_put_away("m1")
+  expect phone.history.is_put_away("m1", 0)
 }
 
 test "an action replaces one that it knew of, whatever the clocks say" {
@@ -41,7 +41,7 @@ test "of two concurrent actions, the one that hides less wins" {
 
   exchange(edit laptop, edit phone)
   for mailbox in [laptop, phone] {
-    expect not mailbox.history.is_put_away("m1") and not mailbox.history.is_read("m1")
+    expect not mailbox.history.is_put_away("m1", 0) and not mailbox.history.is_read("m1")
   }
 }
 
@@ -56,5 +56,5 @@ test "a repeated or early action is refused" {
   expect not tablet.learn(unarchive)
   expect tablet.learn(archive) and tablet.learn(unarchive)
   expect not tablet.learn(archive)
-  expect not tablet.history.is_put_away("m1")
+  expect not tablet.history.is_put_away("m1", 0)
 }

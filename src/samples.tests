@@ -1,4 +1,5 @@
 // Mail and mailboxes for the tests of several modules.
+import ./actions { Minute }
 import ./inbox { inbox_of }
 import ./mailbox { Mailbox }
 import ./threads { Id, Message }
@@ -22,8 +23,8 @@ pub fn exchange(edit first: Mailbox, edit second: Mailbox) {
 }
 
 // Such as "m3* | m2* m1", for two conversations in which only m1 has been read.
-pub fn summary(mailbox: Mailbox) -> Text {
-  inbox_of(mailbox).conversations
+pub fn summary(mailbox: Mailbox, now: Minute = 0) -> Text {
+  inbox_of(mailbox, now).conversations
     .map(
       rows => rows
         .map(row => if row.is_unread { "{row.message.id}*" } else { row.message.id })

@@ -45,8 +45,21 @@ pub fn Threads.conversation(self, id: Id) -> Set<Id> {
 }
 
 // The labels of the conversations in which some message passes the test.
-pub inline fn Threads.labels_where(self, is_wanted: fn(Message) -> Bool) -> Set<Id> {
-  Set.of(@mail.values().filter(is_wanted).map(message => @labels[message.id]))
+pub fn Threads.labels_where(self, is_wanted: pure fn(Id) -> Bool) -> Set<Id> {
+  claim every id, _ in @mail {
+    if is_wanted(id) { result.has(@labels[id]) }
+  }
+
+  claim every label in result {
+    any id, _ in @mail { @labels[id] == label and is_wanted(id) }
+  }
+
+  var found = Set<Id>()
+  for id, _ in @mail {
+    if is_wanted(id) { found.add(@labels[id]) }
+  }
+
+  found
 }
 
 // Adds a new message, and merges the conversations that it links.
