@@ -4,23 +4,34 @@ import ./threads { Id }
 pub type Device = Text
 pub type Minute = Int  // This counts from the start of the simulation.
 
-pub type Verb = archive | unarchive | snooze(until: Minute) | read | unread
+pub type Verb =
+  | archive
+  | unarchive
+  | snooze(until: Minute)
+  | mute
+  | unmute
+  | read
+  | unread
+  // The device records this itself, for a reply that came before all that it answers.
+  | stand_apart
 
 // The parts of a message's state. Actions conflict only if they set the same part.
-pub type Aspect = place | read_mark
+pub type Aspect = place | muting | read_mark
 
+// Muting archives too. Unarchiving and snoozing end a mute, or the conversation couldn't come back.
 pub table sets(verb: Verb, aspect: Aspect) -> Bool {
-  :archive or :unarchive or :snooze(_) | :place     => true
-  :read or :unread                     | :read_mark => true
-  _                                    | _          => false
+  :archive or :unarchive or :snooze(_) or :mute | :place => true
+  :unarchive or :snooze(_) or :mute or :unmute | :muting => true
+  :read or :unread | :read_mark                          => true
+  _                | _                                   => false
 }
 
 // Whether this keeps the messages that it covers out of the inbox.
 pub fn Verb.hides(self, now: Minute) -> Bool {
   match self {
-    :archive => true
+    :archive | :mute => true
     :snooze(until) => now < until
-    :unarchive | :read | :unread => false
+    :unarchive | :unmute | :read | :unread | :stand_apart => false
   }
 }
 

@@ -2,7 +2,7 @@
 //
 // An action replaces the ones that its device knew of, but only on the messages that it covers.
 // Actions that didn't know of each other all stay in force, and the one that hides least wins.
-import ./actions { Action, Aspect, Minute, Progress, sets }
+import ./actions { Action, Aspect, Device, Minute, Progress, sets }
 import ./threads { Id }
 
 // Says that the action at this position in the log is still in force for one aspect of a message.
@@ -11,6 +11,7 @@ data Mark { aspect: Aspect, position: Size }
 pub type History {
   pub readonly log: List<Frozen<Action>> = [],  // Each action comes after those that it knew of.
   pub readonly progress: Progress = Progress.new(),
+  pub readonly stood_apart: Map<Id, Device> = Map(),  // This names a device on which each one did.
   marks: Map<Id, List<Mark>> = Map(),
 }
   // An action never marks a message that it didn't cover.
@@ -31,9 +32,22 @@ pub fn History.add(edit self, action: Frozen<Action>) {
   require @is_next(action.value)
 
   claim identical(@log, old @log + [action])
+  claim every id: Id {
+    @stood_apart.has(id)
+      == ((old @stood_apart).has(id) or (action.verb is :stand_apart and action.covers.has(id)))
+  }
+
+  claim if action.verb is :stand_apart {
+    every id: Id { @muting(id) == (old self).muting(id) }
+  }
 
   @log.push(action)
   @progress.advance(action.device, action.number)
+  if action.verb is :stand_apart {
+    for id in action.covers { @stood_apart[id] = action.device }
+    return
+  }
+
   for id in action.covers {
     invariant every marked, marks in @marks {
       every mark in marks {
@@ -86,4 +100,16 @@ pub fn History.is_read(self, id: Id) -> Bool {
 
   actions = @in_force(id, :read_mark)
   not actions.is_empty() and actions.all(action => action.verb is :read)
+}
+
+pub type Muting = unset | muted | unmuted
+
+pub fn History.muting(self, id: Id) -> Muting {
+  claim if result is :muted {
+    any action in @log { action.covers.has(id) and action.verb is :mute }
+  }
+
+  actions = @in_force(id, :muting)
+  if actions.is_empty() { return :unset }
+  if actions.all(action => action.verb is :mute) { :muted } else { :unmuted }
 }

@@ -8,9 +8,9 @@ pub data Row { message: Message, is_unread: Bool }
 // The conversation with the newest message comes first, and so does the newest message in each.
 pub data Inbox { conversations: List<List<Row>>, unread_count: Int }
 
-// A conversation is in the inbox, whole, if any of its messages hasn't been put away.
+// A conversation is in the inbox, whole, if it isn't muted and some message in it isn't put away.
 spec fn belongs_in_inbox(mailbox: Mailbox, id: Id, now: Minute) -> Bool {
-  any other, _ in mailbox.threads.mail {
+  not mailbox.is_muted(id) and any other, _ in mailbox.threads.mail {
     mailbox.threads.are_together(id, other) and not mailbox.history.is_put_away(other, now)
   }
 }
@@ -26,9 +26,10 @@ pub fn inbox_of(mailbox: Mailbox, now: Minute) -> Inbox {
     result.shows(id) == belongs_in_inbox(mailbox, id, now)
   }
 
-  // A message is only ever hidden, or shown as read, by an action that covered it.
+  // Only an action that covered a message can show it as read, or hide it without a mute.
   claim every id, _ in mailbox.threads.mail {
     result.shows(id)
+      or mailbox.is_muted(id)
       or any action in mailbox.history.log { action.covers.has(id) and action.verb.hides(now) }
   }
 
@@ -100,7 +101,9 @@ fn labels_in_inbox(mailbox: Mailbox, now: Minute) -> Set<Id> {
     result.has(mailbox.threads.labels[id]) == belongs_in_inbox(mailbox, id, now)
   }
 
-  mailbox.threads.labels_where(id => not mailbox.history.is_put_away(id, now))
+  unmuted = mailbox.threads.labels_where(id => mailbox.is_unmuted_start(id))
+  waiting = mailbox.threads.labels_where(id => not mailbox.history.is_put_away(id, now))
+  unmuted.intersection(waiting)
 }
 
 fn grouped(rows: [Row], labels: Map<Id, Id>) -> List<List<Row>> {

@@ -13,7 +13,7 @@ test "unread mail counts only while its conversation is in the inbox" {
   expect summary(laptop) == "m2*"
   expect inbox_of(laptop, 0).unread_count == 1
 
-  laptop.receive(message("m3", ["m1"]))
+  laptop.receive(message("m3", ["m1"]), 0)
   expect summary(laptop) == "m3* m1* | m2*"
   expect inbox_of(laptop, 0).unread_count == 3
 
@@ -27,7 +27,7 @@ test "repeated mail isn't counted again, and doesn't bring a conversation back" 
   expect inbox_of(laptop, 0).unread_count == 1
 
   laptop.act(:archive, "m1", 0)
-  laptop.receive(message("m1"))
+  laptop.receive(message("m1"), 0)
   expect summary(laptop) == ""
 }
 
@@ -37,7 +37,7 @@ test "a snoozed conversation comes back on the minute, or sooner for a reply" {
   expect summary(laptop, 59) == ""
   expect summary(laptop, 60) == "m1*"
 
-  laptop.receive(message("m2", ["m1"]))
+  laptop.receive(message("m2", ["m1"]), 0)
   expect summary(laptop, 30) == "m2* m1*"
 
   laptop.act(:archive, "m1", 30)

@@ -1,5 +1,9 @@
-// One device's copy of the account: the mail that it has received, and the actions that it knows
-// of.
+// One device's copy of the account: the mail and the actions that have reached it.
+//
+// Every conversation has at least one start: a message that answers nothing, or that reached some
+// device before everything that it answers. A conversation is muted only if a mute reaches all of
+// its starts. A start stays one for good, so an unmuted conversation keeps its unmuted start
+// through any join. Devices tell each other of their starts, so they agree in the end.
 import ./actions { Action, Device, Minute, Verb }
 import ./history { History }
 import ./threads { Id, Message, Threads }
@@ -9,21 +13,69 @@ pub type Mailbox {
   pub readonly threads: Threads = Threads.new(),
   pub readonly history: History = History.new(),
 }
+  claim every id, label in @threads.labels { id != label or @is_start(id) }
 
 pub fn Mailbox.new(take device: Device) -> Mailbox { Mailbox { device } }
 
 pub fn Mailbox.has(self, id: Id) -> Bool { @threads.mail.has(id) }
 
+fn Mailbox.is_start(self, id: Id) -> Bool {
+  message = @threads.mail.get(id) else return false
+  message.references.is_empty() or @history.stood_apart.has(id)
+}
+
+// A mute reaches the messages that it covered, and direct replies to them that nobody has unmuted.
+fn Mailbox.mute_reaches(self, id: Id) -> Bool {
+  match @history.muting(id) {
+    :muted => true
+    :unmuted => false
+    :unset => @threads.mail.get(id) is some(message)
+      and message.references.any(reference => @history.muting(reference) is :muted)
+  }
+}
+
+pub fn Mailbox.is_unmuted_start(self, id: Id) -> Bool { @is_start(id) and not @mute_reaches(id) }
+
+pub spec fn Mailbox.is_muted(self, id: Id) -> Bool {
+  every other, _ in @threads.mail {
+    not (@threads.are_together(id, other) and @is_unmuted_start(other))
+  }
+}
+
+// Nothing is muted unless the user muted a message of that very conversation.
+pub proof fn muted_only_by_user(mailbox: Mailbox, id: Id) {
+  require mailbox.has(id), mailbox.is_muted(id)
+
+  claim any action in mailbox.history.log {
+    action.verb is :mute
+      and any covered in action.covers { mailbox.threads.are_together(id, covered) }
+  }
+
+  spec label = mailbox.threads.labels[id]
+  prove mailbox.is_start(label) and mailbox.mute_reaches(label)
+}
+
 // A repeat changes nothing.
-pub fn Mailbox.receive(edit self, message: Message) {
+pub fn Mailbox.receive(edit self, message: Message, now: Minute) {
   claim @has(message.id)
 
-  if not @has(message.id) { @threads.add(message) }
+  // No mail mutes a conversation that wasn't muted, whatever it joins it to.
+  claim every id, _ in old @threads.mail {
+    if not (old self).is_muted(id) { not @is_muted(id) }
+  }
+
+  if @has(message.id) { return }
+  is_known_start = message.references.is_empty() or @history.stood_apart.has(message.id)
+  if not is_known_start and not @threads.has_parent_of(message) {
+    @history.add(@next_action(:stand_apart, Set.of([message.id]), now))
+  }
+
+  @threads.add(message)
 }
 
 // The user acts on the conversation that has this message.
 pub fn Mailbox.act(edit self, verb: Verb, id: Id, now: Minute) -> ignorable Frozen<Action> {
-  require @has(id)
+  require @has(id), verb is not :stand_apart
 
   // The action covers just the messages of that conversation that have arrived here.
   claim every other: Id {

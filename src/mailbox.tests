@@ -1,4 +1,4 @@
-import ./samples { exchange, mailbox_with, message }
+import ./samples { exchange, mailbox_with, message, summary }
 
 test "an action leaves out the reply that its device hadn't received" {
   var laptop = mailbox_with("laptop", [message("m1")])
@@ -15,7 +15,7 @@ test "an action may arrive before its mail" {
   var laptop = mailbox_with("laptop", [message("m1")]), phone = Mailbox.new("phone")
   laptop.act(:archive, "m1", 0)
   exchange(edit laptop, edit phone)
-  phone.receive(message("m1"))
+  phone.receive(message("m1"), 0)
   expect phone.history.is_put_away("m1", 0)
 }
 
@@ -57,4 +57,72 @@ test "a repeated or early action is refused" {
   expect tablet.learn(archive) and tablet.learn(unarchive)
   expect not tablet.learn(archive)
   expect not tablet.history.is_put_away("m1", 0)
+}
+
+test "a mute hides later replies, however deep, until it ends" {
+  var laptop = mailbox_with("laptop", [message("m1")])
+  laptop.act(:mute, "m1", 0)
+  laptop.receive(message("m2", ["m1"]), 1)
+  laptop.receive(message("m3", ["m2"]), 2)
+  laptop.act(:archive, "m1", 3)
+  laptop.receive(message("m4", ["m3"]), 4)
+  expect summary(laptop, 5) == ""
+
+  laptop.act(each(:unmute, :unarchive, :snooze(6)), "m1", 5)
+  expect summary(laptop, 6) == "m4* m3* m2* m1*"
+}
+
+test "a reply to both a muted and an unmuted conversation ends the mute" {
+  var laptop = mailbox_with("laptop", [message("m1"), message("m2")])
+  laptop.act(:mute, "m1", 0)
+  laptop.act(:archive, "m2", 0)
+  laptop.receive(message("m3", each(["m1", "m2"], ["m2", "m1"])), 1)
+  expect summary(laptop) == "m3* m2* m1*"
+
+  laptop.act(:archive, "m1", 2)
+  laptop.receive(message("m4", ["m1"]), 3)
+  expect summary(laptop) == "m4* m3* m2* m1*"
+}
+
+test "two muted conversations stay muted when they're joined" {
+  var laptop = mailbox_with("laptop", [message("m1"), message("m3", ["m2"])])
+  laptop.act(:mute, "m1", 0)
+  laptop.act(:mute, "m3", 0)
+  laptop.receive(message("m2", ["m1"]), 1)
+  expect summary(laptop) == ""
+}
+
+test "a missing link doesn't spread a mute, even if only one device saw the gap" {
+  var laptop = mailbox_with("laptop", [message("m1"), message("m3", ["m2"])])
+  var phone = mailbox_with("phone", [message("m1")])
+  phone.act(:mute, "m1", 0)
+  phone.receive(message("m2", ["m1"]), 1)
+  phone.receive(message("m3", ["m2"]), 1)
+  laptop.receive(message("m2", ["m1"]), 2)
+  expect summary(phone) == ""
+
+  exchange(edit laptop, edit phone)
+  expect summary(laptop) == "m3* m2* m1*" and summary(phone) == "m3* m2* m1*"
+}
+
+test "replies that name the muted message stay muted in any order" {
+  var laptop = mailbox_with("laptop", [message("m1")]), phone = Mailbox.new("phone")
+  laptop.act(:mute, "m1", 0)
+  for arrival in [message("m3", ["m1", "m2"]), message("m2", ["m1"]), message("m1")] {
+    phone.receive(arrival, 1)
+    exchange(edit laptop, edit phone)
+    laptop.receive(arrival, 1)
+    expect summary(laptop) == "" and summary(phone) == ""
+  }
+}
+
+test "a reply can be unmuted on a device that lacks the muted message" {
+  var laptop = mailbox_with("laptop", [message("m1")])
+  var phone = mailbox_with("phone", [message("m2", ["m1"])])
+  laptop.act(:mute, "m1", 0)
+  exchange(edit laptop, edit phone)
+  expect summary(phone) == ""
+
+  phone.act(:unmute, "m2", 1)
+  expect summary(phone) == "m2*"
 }

@@ -12,7 +12,7 @@ pub fn message(id: Str, references: [Id] = []) -> Message {
 
 pub fn mailbox_with(device: Str, mail: [Message]) -> Mailbox {
   var mailbox = Mailbox.new(device)
-  for arrival in mail { mailbox.receive(arrival) }
+  for arrival in mail { mailbox.receive(arrival, 0) }
   mailbox
 }
 

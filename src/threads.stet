@@ -18,6 +18,7 @@ pub type Threads {
   pub readonly labels: Map<Id, Id> = Map(),  // This has each id that was received or referenced.
 }
   claim every id, message in @mail { message.id == id and @labels.has(id) }
+  claim every _, label in @labels { @mail.has(label) and @labels.get(label) == label }
   // A reply is in the conversation of each message that it answers.
   claim every id, message in @mail {
     every reference in message.references { @labels.get(reference) == @labels.get(id) }
@@ -27,6 +28,10 @@ pub fn Threads.new() -> Threads { Threads {} }
 
 pub fn Threads.are_together(self, first: Id, second: Id) -> Bool {
   @labels.has(first) and @labels.get(first) == @labels.get(second)
+}
+
+pub fn Threads.has_parent_of(self, message: Message) -> Bool {
+  message.references.any(reference => @mail.has(reference))
 }
 
 // The received messages that are in the same conversation as `id`.
@@ -76,12 +81,28 @@ pub fn Threads.add(edit self, take message: Message) {
     if (old self).are_together(first, second) { @are_together(first, second) }
   }
 
+  // The message becomes a label only if nothing that it answers is here.
+  claim every id, label in @labels {
+    if id == label {
+      (old @labels).get(id) == id
+        or (id == (old message).id and not (old self).has_parent_of(old message))
+    }
+  }
+
   link(edit @labels, message.references + [message.id], message.id)
   @mail[message.id] = message
 }
 
 // Gives one label to `ids`, and to everything that shares a label with any of them.
 fn link(edit labels: Map<Id, Id>, ids: [Id], new_label: Id) {
+  proved require ids.has(new_label), every _, label in labels { labels.get(label) == label }
+
+  claim every _, label in labels { labels.get(label) == label }
+  claim every _, label in labels {
+    (old labels).get(label) == label
+      or (label == new_label and not ids.any(id => (old labels).has(id)))
+  }
+
   claim every first in ids, second in ids {
     labels.has(first) and labels.get(first) == labels.get(second)
   }
