@@ -2,6 +2,7 @@
 // device has been told. It uses no labels, version vectors or marks. Message n has the id "mn".
 import random
 import ./actions { Verb }
+import ./explain { why_away, why_back }
 import ./inbox { inbox_of }
 import ./mailbox { Mailbox }
 import ./samples { message, summary }
@@ -77,6 +78,7 @@ test "mailboxes agree with the model after every step" (seed: u32) {
   var model = Model { references }
   var mailboxes = ["a", "b", "c"].map(name => Mailbox.new(name))
   var knowledge = List.filled(3, Knowledge {})
+  var was_away = Set<(Int, Text)>()
 
   for now in 0..80 {
     at = rng.below(3)
@@ -122,5 +124,16 @@ test "mailboxes agree with the model after every step" (seed: u32) {
     expected = model.summary(knowledge[at], now)
     expect summary(mailboxes[at], now) == expected
     expect inbox_of(mailboxes[at], now).unread_count == expected.count("*")
+
+    // Whatever has been out of this device's inbox has a reason to be back.
+    for id, _ in mailboxes[at].threads.mail {
+      members = mailboxes[at].threads.conversation(id).keys()
+      if not expected.contains(id) {
+        expect not why_away(mailboxes[at], members).is_empty()
+        was_away.add((at, id))
+      } else if was_away.has((at, id)) {
+        expect not why_back(mailboxes[at], members, now).is_empty()
+      }
+    }
   }
 }

@@ -16,6 +16,7 @@ pub data Message {
 pub type Threads {
   pub readonly mail: Map<Id, Message> = Map(),
   pub readonly labels: Map<Id, Id> = Map(),  // This has each id that was received or referenced.
+  pub readonly joiners: Set<Id> = Set(),     // Each of these joined conversations when it arrived.
 }
   claim every id, message in @mail { message.id == id and @labels.has(id) }
   claim every _, label in @labels { @mail.has(label) and @labels.get(label) == label }
@@ -89,12 +90,14 @@ pub fn Threads.add(edit self, take message: Message) {
     }
   }
 
-  link(edit @labels, message.references + [message.id], message.id)
+  did_join = link(edit @labels, message.references + [message.id], message.id)
+  if did_join { @joiners.add(message.id) }
   @mail[message.id] = message
 }
 
-// Gives one label to `ids`, and to everything that shares a label with any of them.
-fn link(edit labels: Map<Id, Id>, ids: [Id], new_label: Id) {
+// Gives one label to `ids`, and to everything that shares a label with any of them. Returns
+// whether they had more than one.
+fn link(edit labels: Map<Id, Id>, ids: [Id], new_label: Id) -> Bool {
   proved require ids.has(new_label), every _, label in labels { labels.get(label) == label }
 
   claim every _, label in labels { labels.get(label) == label }
@@ -115,8 +118,10 @@ fn link(edit labels: Map<Id, Id>, ids: [Id], new_label: Id) {
 
   linked = labels_of(labels, ids)
   label = linked.first() else new_label
-  if linked.any(other => other != label) { relabel(edit labels, linked, label) }
+  is_join = linked.any(other => other != label)
+  if is_join { relabel(edit labels, linked, label) }
   put_all(edit labels, ids, label)
+  is_join
 }
 
 fn put_all(edit labels: Map<Id, Id>, ids: [Id], label: Id) {

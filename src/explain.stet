@@ -1,0 +1,118 @@
+// Puts into words why a conversation came back to the inbox, or why it isn't there.
+import ./actions { Action, Aspect, Minute }
+import ./mailbox { Mailbox }
+import ./threads { Id }
+
+const minutes_per_day = 24 * 60
+const start_of_clock = 9 * 60
+
+// Such as "09:30", or "09:30 on day 2".
+pub fn clock(at: Minute) -> Text {
+  minutes = start_of_clock + at
+  time = "{(minutes / 60 % 24).zero_pad(2)}:{(minutes % 60).zero_pad(2)}"
+  if minutes < minutes_per_day { time } else { "{time} on day {minutes / minutes_per_day + 1}" }
+}
+
+fn describe(action: Action) -> Text {
+  deed: Text = match action.verb {
+    :archive => "archived it"
+    :unarchive => "moved it to the inbox"
+    :snooze(_) => "snoozed it"
+    :mute => "muted it"
+    :unmute => "unmuted it"
+    :read => "marked it as read"
+    :unread => "marked it as unread"
+    :stand_apart => "saw it apart"
+  }
+
+  ending = if action.verb is :snooze(until) { " until {clock(until)}" } else { "" }
+  "{action.device} {deed} at {clock(action.at)}{ending}"
+}
+
+// A conversation's messages, and the missing ones that they answer, which actions may also cover.
+fn with_references(mailbox: Mailbox, members: [Id]) -> List<Id> {
+  Set.of(members + members.flat_map(id => mailbox.threads.mail[id].references)).into_list()
+}
+
+// Each of these actions once, oldest first.
+fn in_order(actions: [Frozen<Action>]) -> List<Frozen<Action>> {
+  var ordered = actions.sorted_by(action => (action.at, action.device[..], action.number))
+  ordered.dedup_by(action => (action.device[..], action.number))
+  ordered
+}
+
+fn in_force(mailbox: Mailbox, ids: [Id], aspect: Aspect) -> List<Frozen<Action>> {
+  in_order(ids.flat_map(id => mailbox.history.in_force(id, aspect)))
+}
+
+// The actions that would hide one of these messages, if a concurrent one didn't say otherwise.
+fn overruled(mailbox: Mailbox, ids: [Id], now: Minute) -> List<Frozen<Action>> {
+  history = mailbox.history
+  placings = in_force(mailbox, ids.filter(id => not history.is_put_away(id, now)), :place)
+  mutings = in_force(mailbox, ids.filter(id => history.muting(id) is :unmuted), :muting)
+  in_order(
+    placings.filter(action => action.verb.hides(now))
+      + mutings.filter(action => action.verb is :mute)
+  )
+}
+
+// The reasons why a conversation that's in the inbox came back. There are none if nobody moved it.
+pub fn why_back(mailbox: Mailbox, members: [Id], now: Minute) -> List<Text> {
+  ids = with_references(mailbox, members)
+  placings = in_force(mailbox, ids, :place)
+  if placings.is_empty() { return [] }
+
+  var reasons = List<Text>()
+  unseen = members.filter(id => mailbox.history.in_force(id, :place).is_empty())
+  if not unseen.is_empty() and placings.last_where(action => action.verb.hides(now)) is some(last) {
+    reasons.push("{describe(last.value)}, without having seen {unseen.join(", ")} in it")
+  }
+
+  for id in unseen {
+    if mailbox.threads.joiners.has(id) { reasons.push("{id} joined separate conversations") }
+  }
+
+  for action in placings {
+    if action.verb.hides(now) { continue }
+    ending = if action.verb is :snooze(_) { ", and that time has come" } else { "" }
+    reasons.push("{describe(action.value)}{ending}")
+  }
+
+  reasons.append(why_not_muted(mailbox, members, ids))
+  for action in overruled(mailbox, ids, now) {
+    reasons.push("{describe(action.value)}, but a concurrent action that hides less wins")
+  }
+
+  reasons
+}
+
+fn why_not_muted(mailbox: Mailbox, members: [Id], ids: [Id]) -> List<Text> {
+  history = mailbox.history
+  var reasons = in_force(mailbox, ids, :muting)
+    .filter(action => action.verb is :unmute)
+    .map(action => describe(action.value))
+  if not ids.any(id => history.muting(id) is :muted) { return reasons }
+
+  for id in members {
+    if not mailbox.is_unmuted_start(id) { continue }
+    place = if history.stood_apart.get(id) is some(device) { " on {device}" } else { "" }
+    reasons.push("the mute doesn't spread to {id}, which began a conversation of its own{place}")
+  }
+
+  reasons
+}
+
+// The action that keeps a conversation out of the inbox.
+pub fn why_away(mailbox: Mailbox, members: [Id]) -> Text {
+  if not members.any(id => mailbox.is_unmuted_start(id)) {
+    muted = with_references(mailbox, members).filter(id => mailbox.history.muting(id) is :muted)
+    mutes = in_force(mailbox, muted, :muting)
+    return describe((mutes.last() else panic("only a mute can mute a conversation")).value)
+  }
+
+  // This is the snooze that will bring it back first, or else the latest action.
+  placings = in_force(mailbox, members, :place).reversed()
+  first =
+    placings.min_by(action => if action.verb is :snooze(until) { until } else { Int.max_value() })
+  describe((first else panic("only an action can put a conversation away")).value)
+}

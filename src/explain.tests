@@ -1,0 +1,66 @@
+import ./samples { exchange, mailbox_with, message }
+
+test clock {
+  0   => "09:00"
+  899 => "23:59"
+  900 => "00:00 on day 2"
+}
+
+fn reasons(mailbox: Mailbox, now: Minute) -> List<Text> {
+  why_back(mailbox, mailbox.threads.conversation("m1").keys().sorted(), now)
+}
+
+test "a conversation that never left needs no reason" {
+  var laptop = mailbox_with("laptop", [message("m1")])
+  laptop.act(each(:read, :unmute), "m1", 0)
+  laptop.receive(message("m2", ["m1"]), 1)
+  expect reasons(laptop, 2) == []
+}
+
+test "it came back for replies that the user hadn't seen" {
+  var laptop = mailbox_with("laptop", [message("m1")])
+  laptop.act(:archive, "m1", 5)
+  expect why_away(laptop, ["m1"]) == "laptop archived it at 09:05"
+
+  laptop.receive(message("m2", ["m1"]), 6)
+  laptop.receive(message("m3", ["m2"]), 6)
+  expect reasons(laptop, 7) == ["laptop archived it at 09:05, without having seen m2, m3 in it"]
+}
+
+test "it came back because its snooze ended" {
+  var laptop = mailbox_with("laptop", [message("m1")])
+  var phone = mailbox_with("phone", [message("m1")])
+  laptop.act(:snooze(60), "m1", 5)
+  phone.act(:archive, "m1", 10)
+  exchange(edit laptop, edit phone)
+  expect why_away(phone, ["m1"]) == "laptop snoozed it at 09:05 until 10:00"
+  expect reasons(phone, 60) == [
+    "laptop snoozed it at 09:05 until 10:00, and that time has come",
+    "phone archived it at 09:10, but a concurrent action that hides less wins",
+  ]
+}
+
+test "it came back because the user moved it, or unmuted it" {
+  var laptop = mailbox_with("laptop", [message("m1")])
+  laptop.act(:mute, "m1", 1)
+  laptop.receive(message("m2", ["m1"]), 2)
+  expect why_away(laptop, ["m1", "m2"]) == "laptop muted it at 09:01"
+
+  laptop.act(:unmute, "m1", 3)
+  expect reasons(laptop, 4)
+    == ["laptop muted it at 09:01, without having seen m2 in it", "laptop unmuted it at 09:03"]
+
+  laptop.act(:unarchive, "m1", 5)
+  expect reasons(laptop, 6) == ["laptop moved it to the inbox at 09:05"]
+}
+
+test "it came back because it was joined to an unmuted conversation" {
+  var laptop = mailbox_with("laptop", [message("m1"), message("m3", ["m2"])])
+  laptop.act(:mute, "m1", 1)
+  laptop.receive(message("m2", ["m1"]), 2)
+  expect reasons(laptop, 3) == [
+    "laptop muted it at 09:01, without having seen m2, m3 in it",
+    "m2 joined separate conversations",
+    "the mute doesn't spread to m3, which began a conversation of its own on laptop",
+  ]
+}
