@@ -60,3 +60,7 @@ pub fn Progress.includes_all(self, other: Progress) -> Bool {
 pub fn Progress.advance(edit self, device: Device, count: Int) {
   @counts[device] = max(count, @count(device))
 }
+
+pub fn Progress.merge(edit self, other: Progress) {
+  for device, count in other.counts { @advance(device, count) }
+}

@@ -1,0 +1,72 @@
+// The rules by which a device saves what it learns, and passes actions on to the other devices.
+//
+// A node writes to its journal before it answers, and offers each action to a peer until that peer
+// says that it has it. So any packet may be lost, late or repeated.
+import ./actions { Action, Device, Minute, Progress, Verb }
+import ./mailbox { Mailbox }
+import ./threads { Id, Message }
+
+// A `stand_apart` of the device's own has no entry. Replaying the mail that caused it makes it
+// again, so a crash can't keep one without the other.
+pub type Entry = mail(Message, at: Minute) | action(Frozen<Action>)
+
+// All that a peer may lack, in the order of the sender's log, and how far the sender has got.
+pub data Offer { actions: List<Frozen<Action>>, progress: Progress }
+
+pub type Node {
+  pub readonly journal: List<Entry> = [],  // Only this survives a crash.
+  pub readonly mailbox: Mailbox,
+  peers: Map<Device, Progress> = Map(),  // Each peer has saved at least this much.
+}
+
+// Starts a device from its journal, which is empty the first time.
+pub fn Node.start(device: Device, take journal: List<Entry>) -> Node {
+  var mailbox = Mailbox.new(device)
+  for entry in journal {
+    match entry {
+      :mail(message, at) => mailbox.receive(message, at)
+      :action(action) => if not mailbox.learn(action) { panic("a journal's actions are in order") }
+    }
+  }
+
+  Node { journal, mailbox }
+}
+
+pub fn Node.act(edit self, verb: Verb, id: Id, now: Minute) {
+  @journal.push(:action(@mailbox.act(verb, id, now)))
+}
+
+// Once this returns, the mail server may be told that the message has arrived.
+pub fn Node.receive(edit self, message: Message, now: Minute) {
+  if @mailbox.has(message.id) { return }
+  @mailbox.receive(message, now)
+  @journal.push(:mail(message, now))
+}
+
+fn Node.progress_of(self, peer: Device) -> Progress { @peers.get(peer) else Progress.new() }
+
+pub fn Node.has_news_for(self, peer: Device) -> Bool {
+  not @progress_of(peer).includes_all(@mailbox.history.progress)
+}
+
+pub fn Node.offer_for(self, peer: Device) -> Offer {
+  known = @progress_of(peer)
+  Offer {
+    actions: @mailbox.history.log.filter(action => not known.includes(action.value)),
+    progress: @mailbox.history.progress,
+  }
+}
+
+// Returns the receipt for the peer to pass to `note_progress`.
+pub fn Node.accept(edit self, peer: Device, offer: Offer) -> Progress {
+  for action in offer.actions {
+    if @mailbox.learn(action) { @journal.push(:action(action)) }
+  }
+
+  @note_progress(peer, offer.progress)
+  @mailbox.history.progress
+}
+
+pub fn Node.note_progress(edit self, peer: Device, progress: Progress) {
+  @peers.get_or_insert(peer, Progress.new()).merge(progress)
+}

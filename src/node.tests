@@ -1,0 +1,55 @@
+import ./samples { message, summary }
+
+fn node_with_mail(device: Device) -> Node {
+  var node = Node.start(device, [])
+  node.receive(message("m1"), 0)
+  node
+}
+
+test "an action is offered until its receipt arrives, and isn't offered back" {
+  var laptop = node_with_mail("laptop"), phone = node_with_mail("phone")
+  laptop.act(:archive, "m1", 1)
+  _ = phone.accept("laptop", laptop.offer_for("phone"))
+  expect laptop.has_news_for("phone") and not phone.has_news_for("laptop")
+
+  receipt = phone.accept("laptop", laptop.offer_for("phone"))
+  laptop.note_progress("phone", receipt)
+  expect not laptop.has_news_for("phone")
+  expect phone.journal.size == 2 and summary(phone.mailbox) == ""
+}
+
+test "a late offer or receipt undoes nothing" {
+  var laptop = node_with_mail("laptop"), phone = node_with_mail("phone")
+  laptop.act(:archive, "m1", 1)
+  late_offer = laptop.offer_for("phone")
+  late_receipt = phone.accept("laptop", late_offer)
+  laptop.act(:unarchive, "m1", 2)
+  laptop.note_progress("phone", phone.accept("laptop", laptop.offer_for("phone")))
+
+  _ = phone.accept("laptop", late_offer)
+  laptop.note_progress("phone", late_receipt)
+  expect summary(phone.mailbox) == "m1*" and not laptop.has_news_for("phone")
+}
+
+test "a device passes on the actions of others" {
+  var laptop = node_with_mail("laptop"), phone = node_with_mail("phone")
+  var tablet = node_with_mail("tablet")
+  laptop.act(:read, "m1", 1)
+  _ = phone.accept("laptop", laptop.offer_for("phone"))
+  _ = tablet.accept("phone", phone.offer_for("tablet"))
+  expect summary(tablet.mailbox) == "m1"
+}
+
+test "a restart rebuilds the mailbox, and offers everything again" {
+  var laptop = node_with_mail("laptop"), phone = node_with_mail("phone")
+  phone.act(:read, "m1", 1)
+  _ = laptop.accept("phone", phone.offer_for("laptop"))
+  laptop.receive(message("m3", ["m2"]), 2)
+  laptop.act(:mute, "m1", 3)
+  laptop.receive(message("m2", ["m1"]), 4)
+
+  restarted = Node.start("laptop", laptop.journal)
+  expect restarted.mailbox == laptop.mailbox
+  expect restarted.offer_for("phone").actions.map(action => action.verb)
+    == [:read, :stand_apart, :mute]
+}
