@@ -1,0 +1,58 @@
+// A simulated network, which delays, reorders, loses and repeats packets.
+import random
+import ./actions { Minute }
+
+pub type Delay = Int where 1 <= it <= 0xffff_ffff
+
+// At 100, a loss or a crash would stop anything from ever getting through.
+pub type Percent = Int where 0 <= it <= 99
+
+pub data Faults {
+  delay: Delay = 1,  // Each packet takes from one minute to this many.
+  lose: Percent = 0,
+  repeat: Percent = 0,
+}
+
+pub data Traffic { sent: Int = 0, lost: Int = 0, repeated: Int = 0 }
+
+data InFlight<T> { due: Minute, packet: T }
+
+pub type Network<T> {
+  pub readonly faults: Faults,
+  pub readonly traffic: Traffic = Traffic {},
+  rng: random.Rng,
+  in_flight: Heap<InFlight<T>> = Heap(),
+}
+
+pub fn Network.new<T>(faults: Faults, take rng: random.Rng) -> Network<T> {
+  Network { faults, rng }
+}
+
+pub fn Network.send<T: Copy>(edit self, packet: T, now: Minute) {
+  from packet
+
+  @traffic.sent += 1
+  if @rng.below(100) < @faults.lose {
+    @traffic.lost += 1
+    return
+  }
+
+  @launch(packet, now)
+  if @rng.below(100) < @faults.repeat {
+    @traffic.repeated += 1
+    @launch(packet, now)
+  }
+}
+
+fn Network.launch(edit self, take packet: T, now: Minute) {
+  due = now + 1 + @rng.below(@faults.delay)
+  @in_flight.push(InFlight { due, packet }, (a, b) => a.due < b.due)
+}
+
+pub fn Network.next_arrival(self) -> Minute? { @in_flight.peek()?.due }
+
+// Takes one of the packets that have arrived by now.
+pub fn Network.take_arrival(edit self, now: Minute) -> T? {
+  if (try @next_arrival()) > now { return none }
+  (try @in_flight.pop((a, b) => a.due < b.due)).packet
+}
