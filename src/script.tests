@@ -1,0 +1,81 @@
+test "reads every kind of step" {
+  script = parse("""
+    # A comment
+    devices laptop phone
+
+    mail m1 Dana Budget  # Another
+    mail m2 "Lee Ng" "Don't send it" re m0 m1
+    archive laptop m1
+    unarchive laptop m1
+    mute phone m2
+    unmute phone m2
+    read phone m1
+    unread phone m1
+    snooze phone m1 2h
+    offline laptop
+    online laptop
+    hold phone m2
+    release phone m2
+    crash phone
+    restart phone
+    wait 45m
+    wait 1d
+    sync
+    show
+    show phone
+    why laptop m2
+    """)
+  expect script.devices == ["laptop", "phone"]
+  expect script.steps == [
+    :post(Message { id: "m1", number: 0, sender: "Dana", subject: "Budget", references: [] }),
+    :post(Message {
+      id: "m2",
+      number: 1,
+      sender: "Lee Ng",
+      subject: "Don't send it",
+      references: ["m0", "m1"],
+    }),
+    :act("laptop", :archive, "m1"),
+    :act("laptop", :unarchive, "m1"),
+    :act("phone", :mute, "m2"),
+    :act("phone", :unmute, "m2"),
+    :act("phone", :read, "m1"),
+    :act("phone", :unread, "m1"),
+    :snooze("phone", "m1", 120),
+    :set_online("laptop", false),
+    :set_online("laptop", true),
+    :set_held("phone", "m2", true),
+    :set_held("phone", "m2", false),
+    :crash("phone"),
+    :restart("phone"),
+    :wait(45),
+    :wait(1440),
+    :sync,
+    :show(["laptop", "phone"]),
+    :show(["phone"]),
+    :why("laptop", "m2"),
+  ]
+}
+
+fn problem_in(text: Str) -> Text {
+  _ = parse(text) catch mistake { return "{mistake.line_number}: {mistake.problem}" }
+  "none"
+}
+
+test problem_in {
+  ""                                     => "1: {devices_come_first}"
+  "\nsync"                               => "2: {devices_come_first}"
+  "devices a a"                          => "1: two devices have the same name"
+  "devices a\ndevices b"                 => "2: the devices have been named already"
+  "devices a\nfly a"                     => "2: there's no step called fly"
+  "devices a\ncrash b"                   => "2: there's no device b"
+  "devices a\nmute a"                    => "2: expected: mute DEVICE ID"
+  "devices a\nmute a m1"                 => "2: no message m1 has been mailed yet"
+  "devices a\nmail m1 Lee Don't"         => "2: a quote or an escape is unfinished"
+  "devices a\nmail m1 Lee Hi re"         => "2: expected: mail ID SENDER SUBJECT [re ID...]"
+  "devices a\nmail m1 Lee Hi\nmail m1 Lee Hi" => "3: there's already a message m1"
+  "devices a\nwait -5m"                  => "2: expected a time such as 30m, 2h or 1d, but found -5m"
+  "devices a\nwait 4294967295m"          => "none"
+  "devices a\nwait 4294967296m"          => "2: 4294967296m is too long a time"
+  "devices a\nwait 9223372036854775807d" => "2: 9223372036854775807d is too long a time"
+}
