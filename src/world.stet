@@ -21,7 +21,7 @@ fn Host.is_connected(self) -> Bool { @is_running and @is_online }
 
 // Loses all but the first entries of the journal.
 fn Host.reboot(edit self, saved: Size) {
-  @node = Node.start(@node.mailbox.device, @node.journal[..saved])
+  @node = Node.start(@node.mailbox.device, copy @node.journal[..saved])
 }
 
 type Packet =
