@@ -3,6 +3,7 @@ import cli
 import io
 import printf
 import system
+import ./invent { DeviceCount, invent }
 import ./network { Delay, Faults, Percent }
 import ./play { play, traffic_report }
 import ./script { Mistake }
@@ -11,6 +12,7 @@ import ./world { World }
 // Simulates one person's mail on several devices.
 type Command =
   | run(file: cli.File?, Run)  // play a script, or standard input, and print each device's inbox
+  | invent(Invent)             // print a random script
 
 data Run {
   seed: Int = 1,         // decides the network's luck
@@ -20,10 +22,21 @@ data Run {
   crash: Percent = 2,    // the percentage of arrivals at which a device crashes while saving
 }
 
+data Invent {
+  seed: Int = 1,             // decides what happens
+  devices: DeviceCount = 3,  // how many devices the user has
+  steps: Size = 60,          // how many things happen
+}
+
 Command is cli.Cli
 
-fn run(text: Str, options: Run) {
-  parsed = script.parse(text)
+type Failure = bad_script(Mistake) | unreadable(Text) | output_lost(Text)
+
+fn run(file: cli.File?, options: Run) {
+  bytes = io.reader_or_stdin(file?.path()).read_all() catch e { fail Failure.unreadable("{e}") }
+  text = bytes.into_text() else fail Failure.unreadable("the script isn't UTF-8")
+  parsed = script.parse(text) catch mistake { fail Failure.bad_script(mistake) }
+
   faults = Faults { delay: options.delay, lose: options.lose, repeat: options.repeat }
   var world = World.new(parsed.devices, faults, options.crash, options.seed)
   io.with_stdout(add => {
@@ -33,14 +46,14 @@ fn run(text: Str, options: Run) {
     })
 
     add("{traffic_report(world)}\n")
-  })
+  }) catch e {
+    fail Failure.output_lost("{e}")
+  }
 }
 
-type NotUtf8 {}
-
-fn read_script(file: cli.File?) -> Text {
-  bytes = io.reader_or_stdin(file?.path()).read_all()
-  bytes.into_text() else fail NotUtf8 {}
+fn print_invented(options: Invent) {
+  text = invent(options.seed, options.devices, options.steps)
+  io.with_stdout(add => add(text)) catch e { fail Failure.output_lost("{e}") }
 }
 
 fn report_error(exit_code: u8, message: Str) -> u8 {
@@ -49,18 +62,16 @@ fn report_error(exit_code: u8, message: Str) -> u8 {
 
 fn main() -> u8 {
   command = cli.read<Command>("triage") catch e { return cli.report(e) }
-  :run(file, options) = command
-  text = read_script(file) catch e {
-    return match e {
-      io.Error(error) => report_error(2, "{error}")
-      NotUtf8(_) => report_error(2, "the script isn't UTF-8")
+  {
+    match command {
+      :run(file, options) => run(file, options)
+      :invent(options) => print_invented(options)
     }
-  }
-
-  run(text, options) catch e {
-    return match e {
-      Mistake(mistake) => report_error(1, "line {mistake.line_number}: {mistake.problem}")
-      io.Error(error) => report_error(3, "the output is incomplete: {error}")
+  } catch failure {
+    return match failure {
+      :bad_script(mistake) => report_error(1, "line {mistake.line_number}: {mistake.problem}")
+      :unreadable(message) => report_error(2, message)
+      :output_lost(message) => report_error(3, "the output is incomplete: {message}")
     }
   }
 

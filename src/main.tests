@@ -103,6 +103,31 @@ test "steps that a device can't take are reported, and the script goes on" with 
     """))
 }
 
+test "after an invented day, each device prints the same mail, and counts its stars" (seed: u32)
+    with scenarios {
+  with_tool(() => {
+    day = run_command("invent --seed {seed} --steps 100").stdout
+    result = run_command("run --seed {seed} --lose 30 --repeat 30 --crash 20", input: day)
+    expect result.exit_code == 0
+
+    // The last `show` comes just before the report on the network.
+    blocks = result.stdout.split_text("\n\n").list()
+    inboxes = "\n{blocks[blocks.size - 2]}".split_text("\ndevice").list()[1..]
+    expect inboxes.size == 3
+    for inbox in inboxes {
+      expect inbox.lines()[0].ends_with(", {inbox.count("*")} unread")
+      expect mail_lines(inbox) == mail_lines(inboxes[0])
+    }
+  })
+}
+
+// Of the lines below an inbox's heading, only a message's has its sender's name and a colon.
+fn mail_lines(inbox: Str) -> List<Text> {
+  inbox.lines()[1..]
+    .filter(line => line.contains(": ") and not line.contains("came back"))
+    .map(line => "{line}")
+}
+
 test "a subject can't send commands to the terminal" with scenarios {
   with_tool(() => {
     result = run_command("run", input: "devices a\nmail m1 Eve '\u{1b}[2J'\nsync")
