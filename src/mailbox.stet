@@ -55,9 +55,27 @@ pub proof fn muted_only_by_user(mailbox: Mailbox, id: Id) {
   prove mailbox.is_start(label) and mailbox.mute_reaches(label)
 }
 
+// In whatever order mail and actions arrived, a mute of one side of a join doesn't mute the other.
+// Each start of a muted conversation was muted itself, or directly answers a message that was.
+pub proof fn every_side_was_muted(mailbox: Mailbox, id: Id, start: Id) {
+  require mailbox.is_muted(id), mailbox.threads.are_together(id, start), mailbox.is_start(start)
+
+  claim any action in mailbox.history.log {
+    action.verb is :mute
+      and (action.covers.has(start)
+        or any parent in mailbox.threads.mail[start].references { action.covers.has(parent) })
+  }
+}
+
 // A repeat changes nothing.
 pub fn Mailbox.receive(edit self, message: Message, now: Minute) {
   claim @has(message.id)
+
+  // Mail is never archived, muted or marked as it arrives.
+  claim every at, action in @history.log {
+    action.verb is :stand_apart
+      or (at < (old @history.log).size and identical(action, (old @history.log)[at]))
+  }
 
   // No mail mutes a conversation that wasn't muted, whatever it joins it to.
   claim every id, _ in old @threads.mail {
@@ -104,6 +122,8 @@ fn Mailbox.next_action(self, verb: Verb, take covers: Set<Id>, now: Minute) -> F
 // Merges another device's action, whether or not the messages that it covers have arrived. Returns
 // false, and changes nothing, if it's a repeat or has come too early.
 pub fn Mailbox.learn(edit self, action: Frozen<Action>) -> ignorable Bool {
+  claim identical(@history.log, if result { old @history.log + [action] } else { old @history.log })
+
   if not @history.is_next(action.value) { return false }
   @history.add(action)
   true
