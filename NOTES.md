@@ -12,3 +12,19 @@
 4. Once my devices have caught up, they all show the same inbox, whatever the network delayed, lost or repeated.
 5. A crash loses no mail, and nothing that I did.
 6. When a conversation comes back, I'm told why.
+
+## Other rules
+- A user has seen a message once it has reached the device on which they act.
+- An action replaces the actions that its device had heard of, on the messages that it covers. Clocks play no part.
+- If two devices act without hearing of each other, the action that hides less wins: the inbox over a snooze, a shorter snooze over a longer one, a snooze over an archive, unread over read, and unmuted over muted.
+- Muting also archives. Unmuting leaves the conversation archived, but brings it back if replies came in the meantime.
+- Unarchiving or snoozing a muted conversation ends the mute. Archiving it doesn't.
+- A mute is for replies. If the first message of a muted conversation arrives only later, and the mute didn't cover it, the conversation comes back.
+- Marking a conversation as unread doesn't move it to the inbox.
+- Only references link messages, and subjects don't. Two replies to the same missing message are one conversation.
+- The conversation with the newest message comes first, by the order in which mail reached the server.
+- A device's explanation says that a message joined conversations only if they were separate on that device.
+- Mail comes from a server that never fails. Actions go from device to device, so two that are never connected at the same time need a third to carry them.
+- A user's action is saved at once. A crash at an arrival may lose what the packet brought, which is then sent again.
+- A step on a crashed device, or on a message that hasn't reached it, does nothing and says so, and the script goes on.
+- The clock starts at 09:00, and all devices share it. A TIME or a delay is at most 4,294,967,295 minutes.
