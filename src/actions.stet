@@ -28,6 +28,11 @@ pub table sets(verb: Verb, aspect: Aspect) -> Bool {
 
 // Whether this keeps the messages that it covers out of the inbox.
 pub fn Verb.hides(self, now: Minute) -> Bool {
+  // The inbox's claims rely on this: a read mark hides nothing, and nor does a snooze that's over.
+  claim if result {
+    self is :archive | :mute or (self is :snooze(until) and now < until)
+  }
+
   match self {
     :archive | :mute => true
     :snooze(until) => now < until

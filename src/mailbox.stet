@@ -100,6 +100,7 @@ pub fn Mailbox.act(edit self, verb: Verb, id: Id, now: Minute) -> ignorable Froz
     result.covers.has(other) == (@has(other) and @threads.are_together(id, other))
   }
 
+  claim result.verb == verb
   claim identical(@history.log, old @history.log + [result])
 
   action = @next_action(verb, @threads.conversation(id), now)
