@@ -77,6 +77,22 @@ test "a snooze that survives a crash and a concurrent archive" with scenarios {
     """))
 }
 
+test "why explains a conversation that came back" with scenarios {
+  input = """
+    devices laptop
+    mail m1 Dana Budget
+    sync
+    archive laptop m1
+    mail m2 Lee Wait re m1
+    sync
+    why laptop m1
+    """
+  with_tool(() => expect_output(input, """
+    laptop at 09:06: m1 came back to the inbox
+      laptop archived it at 09:03, without having seen m2 in it
+    """))
+}
+
 test "steps that a device can't take are reported, and the script goes on" with scenarios {
   input = """
     devices laptop phone
