@@ -45,6 +45,11 @@ fn in_force(mailbox: Mailbox, ids: [Id], aspect: Aspect) -> List<Frozen<Action>>
   in_order(ids.flat_map(id => mailbox.history.in_force(id, aspect)))
 }
 
+// The mutes that hold on any of these messages.
+fn mutes_of(mailbox: Mailbox, ids: [Id]) -> List<Frozen<Action>> {
+  in_force(mailbox, ids.filter(id => mailbox.history.muting(id) is :muted), :muting)
+}
+
 // The actions that would hide one of these messages, if a concurrent one didn't say otherwise.
 fn overruled(mailbox: Mailbox, ids: [Id], now: Minute) -> List<Frozen<Action>> {
   history = mailbox.history
@@ -91,10 +96,10 @@ fn why_not_muted(mailbox: Mailbox, members: [Id], ids: [Id]) -> List<Text> {
   var reasons = in_force(mailbox, ids, :muting)
     .filter(action => action.verb is :unmute)
     .map(action => describe(action.value))
-  if not ids.any(id => history.muting(id) is :muted) { return reasons }
-
+  mutes = mutes_of(mailbox, ids)
   for id in members {
-    if not mailbox.is_unmuted_start(id) { continue }
+    // If every mute covered it, then none had to spread: it has been unmuted since.
+    if not mailbox.is_unmuted_start(id) or mutes.all(mute => mute.covers.has(id)) { continue }
     place = if history.stood_apart.get(id) is some(device) { " on {device}" } else { "" }
     reasons.push("the mute doesn't spread to {id}, which began a conversation of its own{place}")
   }
@@ -105,8 +110,7 @@ fn why_not_muted(mailbox: Mailbox, members: [Id], ids: [Id]) -> List<Text> {
 // The action that keeps a conversation out of the inbox.
 pub fn why_away(mailbox: Mailbox, members: [Id]) -> Text {
   if not members.any(id => mailbox.is_unmuted_start(id)) {
-    muted = with_references(mailbox, members).filter(id => mailbox.history.muting(id) is :muted)
-    mutes = in_force(mailbox, muted, :muting)
+    mutes = mutes_of(mailbox, with_references(mailbox, members))
     return describe((mutes.last() else panic("only a mute can mute a conversation")).value)
   }
 

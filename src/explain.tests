@@ -64,3 +64,15 @@ test "it came back because it was joined to an unmuted conversation" {
     "the mute doesn't spread to m3, which began a conversation of its own on laptop",
   ]
 }
+
+test "a message that was muted and then unmuted isn't said to be beyond the mute" {
+  var laptop = mailbox_with("laptop", [message("m1"), message("m2", ["m1"])])
+  var phone = mailbox_with("phone", [message("m1")])
+  laptop.act(:mute, "m1", 1)
+  exchange(edit laptop, edit phone)
+  phone.act(:unmute, "m1", 2)
+  exchange(edit laptop, edit phone)
+  laptop.receive(message("m3", ["m1"]), 3)
+  expect reasons(laptop, 4)
+    == ["laptop muted it at 09:01, without having seen m3 in it", "phone unmuted it at 09:02"]
+}

@@ -2,15 +2,23 @@
 // device has been told. It uses no labels, version vectors or marks. Message n has the id "mn".
 import random
 import ./actions { Verb }
-import ./explain { why_away, why_back }
+import ./explain { clock, why_away, why_back }
 import ./inbox { inbox_of }
 import ./mailbox { Mailbox }
 import ./samples { message, summary }
 
 const message_count = 7
+const devices: List<Text> = ["a", "b", "c"]
 
-data Deed { verb: Verb, covers: List<Int>, knew: Set<Int> }
-data Knowledge { mail: Set<Int> = Set(), deeds: Set<Int> = Set(), starts: Set<Int> = Set() }
+data Deed { device: Text, at: Int, verb: Verb, covers: List<Int>, knew: Set<Int> }
+
+data Knowledge {
+  mail: Set<Int> = Set(),
+  deeds: Set<Int> = Set(),
+  starts: Set<(Text, Int)> = Set(),  // Each has the device on which it began a conversation.
+  joiners: Set<Int> = Set(),
+}
+
 data Model { references: List<List<Int>>, deeds: List<Deed> = [] }
 
 // The received messages of a conversation, newest first.
@@ -26,12 +34,22 @@ fn Model.conversation(self, known: Knowledge, first: Int) -> List<Int> {
   reached.intersection(known.mail).keys().sorted().reversed()
 }
 
-// The verbs of one kind that covered the message, unless a later one on it knew of them.
-fn Model.latest(self, known: Knowledge, n: Int, is_of_kind: fn(Verb) -> Bool) -> List<Verb> {
+// The deeds of one kind that covered the message, unless a later one on it knew of them.
+fn Model.standing(self, known: Knowledge, n: Int, is_of_kind: fn(Verb) -> Bool) -> List<Deed> {
   rivals = known.deeds.keys().filter(at => @deeds[at].covers.has(n) and is_of_kind(@deeds[at].verb))
-  rivals
-    .filter(at => not rivals.any(other => @deeds[other].knew.has(at)))
-    .map(at => @deeds[at].verb)
+  rivals.filter(at => not rivals.any(other => @deeds[other].knew.has(at))).map(at => @deeds[at])
+}
+
+fn Model.latest(self, known: Knowledge, n: Int, is_of_kind: fn(Verb) -> Bool) -> List<Verb> {
+  @standing(known, n, is_of_kind).map(deed => deed.verb)
+}
+
+fn is_move(verb: Verb) -> Bool { verb is :archive | :unarchive | :snooze(_) | :mute }
+
+fn decides_mute(verb: Verb) -> Bool { verb is :mute | :unmute | :unarchive | :snooze(_) }
+
+fn is_for_inbox(verb: Verb, now: Int) -> Bool {
+  verb is :unarchive or (verb is :snooze(end) and end <= now)
 }
 
 fn Model.is_unread(self, known: Knowledge, n: Int) -> Bool {
@@ -40,27 +58,31 @@ fn Model.is_unread(self, known: Knowledge, n: Int) -> Bool {
 }
 
 fn Model.wants_inbox(self, known: Knowledge, n: Int, now: Int) -> Bool {
-  verbs = @latest(known, n, verb => verb is :archive | :unarchive | :snooze(_) | :mute)
-  verbs.is_empty() or verbs.any(verb => verb is :unarchive or (verb is :snooze(end) and end <= now))
+  verbs = @latest(known, n, is_move)
+  verbs.is_empty() or verbs.any(verb => is_for_inbox(verb, now))
 }
 
-fn Model.mute_verbs(self, known: Knowledge, n: Int) -> List<Verb> {
-  @latest(known, n, verb => verb is :mute | :unmute | :unarchive | :snooze(_))
+// The mutes that stand on this very message, if nothing stands against them.
+fn Model.mutes(self, known: Knowledge, n: Int) -> List<Deed> {
+  deeds = @standing(known, n, decides_mute)
+  if deeds.all(deed => deed.verb is :mute) { deeds } else { [] }
 }
 
 fn Model.is_under_mute(self, known: Knowledge, n: Int) -> Bool {
-  deciders: List<Int> = if @mute_verbs(known, n).is_empty() { @references[n] } else { [n] }
-  deciders.any(other => {
-    verbs = @mute_verbs(known, other)
-    verbs.has(:mute) and verbs.all(verb => verb is :mute)
-  })
+  is_undecided = @latest(known, n, decides_mute).is_empty()
+  deciders: List<Int> = if is_undecided { @references[n] } else { [n] }
+  deciders.any(other => not @mutes(known, other).is_empty())
+}
+
+fn Model.is_muted(self, known: Knowledge, members: [Int]) -> Bool {
+  known.starts.all(((_, n)) => not members.has(n) or @is_under_mute(known, n))
 }
 
 fn Model.summary(self, known: Knowledge, now: Int) -> Text {
   var shown = List<Text>()
   for newest in known.mail.keys().sorted().reversed() {
     members = @conversation(known, newest)
-    is_muted = members.all(n => not known.starts.has(n) or @is_under_mute(known, n))
+    is_muted = @is_muted(known, members)
     if members[0] == newest and not is_muted and members.any(n => @wants_inbox(known, n, now)) {
       shown.push(members.map(n => if @is_unread(known, n) { "m{n}*" } else { "m{n}" }).join(" "))
     }
@@ -69,14 +91,115 @@ fn Model.summary(self, known: Knowledge, now: Int) -> Text {
   shown.join(" | ")
 }
 
-test "mailboxes agree with the model after every step" (seed: u32) {
+fn Deed.words(self) -> Text {
+  what: Text = match @verb {
+    :archive => "archived it"
+    :unarchive => "moved it to the inbox"
+    :snooze(_) => "snoozed it"
+    :mute => "muted it"
+    :unmute => "unmuted it"
+    else => panic("a read mark explains nothing")
+  }
+
+  start = "{@device} {what} at {clock(@at)}"
+  if @verb is :snooze(end) { "{start} until {clock(end)}" } else { start }
+}
+
+fn Model.with_references(self, members: [Int]) -> List<Int> {
+  members + members.flat_map(n => @references[n])
+}
+
+// Each sentence that would be true of a conversation in the inbox. Its members are oldest first.
+fn Model.truths(self, known: Knowledge, members: [Int], now: Int) -> Set<Text> {
+  var truths = Set<Text>()
+  unseen = members.filter(n => @latest(known, n, is_move).is_empty()).map(n => "m{n}")
+  for n in @with_references(members) {
+    for deed in @standing(known, n, is_move) {
+      if is_for_inbox(deed.verb, now) {
+        truths.add(
+          deed.words() + if deed.verb is :unarchive { "" } else { ", and that time has come" }
+        )
+        continue
+      }
+
+      if not unseen.is_empty() {
+        truths.add("{deed.words()}, without having seen {unseen.join(", ")} in it")
+      }
+
+      if @wants_inbox(known, n, now) { truths.add(deed.words() + was_overruled) }
+    }
+
+    for deed in @standing(known, n, decides_mute) {
+      if deed.verb is :unmute { truths.add(deed.words()) }
+      if deed.verb is :mute and @mutes(known, n).is_empty() {
+        truths.add(deed.words() + was_overruled)
+      }
+    }
+  }
+
+  for n in members {
+    if known.joiners.has(n) and unseen.has("m{n}") {
+      truths.add("m{n} joined separate conversations")
+    }
+  }
+
+  // It's no reason that a mute didn't spread to a message that it covered.
+  mutes = @with_references(members).flat_map(n => @mutes(known, n))
+  for (device, n) in known.starts {
+    if not members.has(n) or @is_under_mute(known, n) { continue }
+    if mutes.all(mute => mute.covers.has(n)) { continue }
+    place = if @references[n].is_empty() { "" } else { " on {device}" }
+    truths.add("the mute doesn't spread to m{n}, which began a conversation of its own{place}")
+  }
+
+  truths
+}
+
+const was_overruled = ", but a concurrent action that hides less wins"
+
+// The deeds that could be named for keeping a conversation out of the inbox.
+fn Model.keeping_away(self, known: Knowledge, members: [Int]) -> List<Deed> {
+  if @is_muted(known, members) {
+    return @with_references(members).flat_map(n => @mutes(known, n))
+  }
+
+  moves = members.flat_map(n => @standing(known, n, is_move))
+  ends = moves.filter_map(deed => if deed.verb is :snooze(end) { end } else { none })
+  first_end = ends.min() else return moves
+  moves.filter(deed => deed.verb == :snooze(first_end))
+}
+
+fn Model.expect_true_reasons(self, known: Knowledge, mailbox: Mailbox, n: Int, now: Int) {
+  members = @conversation(known, n).reversed()
+  ids = members.map(member => "m{member}")
+  if @is_muted(known, members) or not members.any(member => @wants_inbox(known, member, now)) {
+    expect @keeping_away(known, members).map(deed => deed.words()).has(why_away(mailbox, ids))
+    return
+  }
+
+  // With no reasons, the user is told that it was never put away.
+  reasons = why_back(mailbox, ids, now)
+  was_moved = @with_references(members).any(other => not @latest(known, other, is_move).is_empty())
+  expect reasons.is_empty() == not was_moved
+  if not was_moved { return }
+
+  truths = @truths(known, members, now)
+  expect reasons.filter(reason => not truths.has(reason)) == []
+
+  // Each kind of reason that applies is given.
+  for kind in ["seen", "joined", "has come", "to the inbox", "unmuted", "spread", "concurrent"] {
+    expect reasons.any(reason => reason.contains(kind)) == truths.any(truth => truth.contains(kind))
+  }
+}
+
+test "mailboxes and their explanations agree with the model after every step" (seed: u32) {
   var rng = random.new(seed)
 
   // Any message may answer any other, even itself or a later one.
   references =
     List.filled_by(message_count, _ => List.filled_by(rng.below(3), _ => rng.below(message_count)))
   var model = Model { references }
-  var mailboxes = ["a", "b", "c"].map(name => Mailbox.new(name))
+  var mailboxes = devices.map(name => Mailbox.new(name))
   var knowledge = List.filled(3, Knowledge {})
   var was_away = Set<(Int, Text)>()
 
@@ -89,9 +212,11 @@ test "mailboxes agree with the model after every step" (seed: u32) {
         mailbox.receive(message("m{n}", references[n].map(other => "m{other}")), now)
         edit known = knowledge[at]
         if not known.mail.has(n) and not references[n].any(other => known.mail.has(other)) {
-          known.starts.add(n)
+          known.starts.add((devices[at], n))
         }
 
+        sides = (references[n] + [n]).filter_map(other => model.conversation(known, other).first())
+        if Set.of(sides).size > 1 { known.joiners.add(n) }
         known.mail.add(n)
       }
       1 => if mailbox.has("m{n}") {
@@ -108,7 +233,8 @@ test "mailboxes agree with the model after every step" (seed: u32) {
         verb = verbs[rng.below(verbs.size)]
         mailbox.act(verb, "m{n}", now)
         edit known = knowledge[at]
-        model.deeds.push(Deed { verb, covers: model.conversation(known, n), knew: known.deeds })
+        covers = model.conversation(known, n)
+        model.deeds.push(Deed { device: devices[at], at: now, verb, covers, knew: known.deeds })
         known.deeds.add(model.deeds.size - 1)
       }
       else => {
@@ -124,6 +250,11 @@ test "mailboxes agree with the model after every step" (seed: u32) {
     expected = model.summary(knowledge[at], now)
     expect summary(mailboxes[at], now) == expected
     expect inbox_of(mailboxes[at], now).unread_count == expected.count("*")
+
+    for received in knowledge[at].mail {
+      if model.conversation(knowledge[at], received)[0] != received { continue }
+      model.expect_true_reasons(knowledge[at], mailboxes[at], received, now)
+    }
 
     // Whatever has been out of this device's inbox has a reason to be back.
     for id, _ in mailboxes[at].threads.mail {
