@@ -51,6 +51,7 @@ pub data Action {
 
 // A version vector: how many of each device's actions are known.
 pub type Progress { counts: Map<Device, Int> = Map() }
+  claim every _, count in @counts { count >= 0 }
 
 pub fn Progress.new() -> Progress { Progress {} }
 
@@ -58,14 +59,29 @@ pub fn Progress.count(self, device: Device) -> Int { @counts.get(device) else 0 
 
 pub fn Progress.includes(self, action: Action) -> Bool { action.number <= @count(action.device) }
 
+pub spec fn Progress.covers(self, other: Progress) -> Bool {
+  every device: Device { other.count(device) <= @count(device) }
+}
+
 pub fn Progress.includes_all(self, other: Progress) -> Bool {
+  claim result == @covers(other)
+
   other.counts.all((device, count) => count <= @count(device))
 }
 
 pub fn Progress.advance(edit self, device: Device, count: Int) {
+  claim every other: Device {
+    @count(other)
+      == if other == device { max(count, (old self).count(other)) } else { (old self).count(other) }
+  }
+
   @counts[device] = max(count, @count(device))
 }
 
 pub fn Progress.merge(edit self, other: Progress) {
+  claim every device: Device {
+    @count(device) == max((old self).count(device), other.count(device))
+  }
+
   for device, count in other.counts { @advance(device, count) }
 }

@@ -21,6 +21,50 @@ pub type History {
     }
   }
 
+  // The progress counts every action here, and all that they knew of.
+  claim every action in @log {
+    action.number >= 1 and @progress.includes(action.value) and @progress.covers(action.knew)
+  }
+
+  // No two actions of a device have the same number.
+  claim every at, action in @log {
+    every earlier in 0..at {
+      action.device != @log[earlier].device or action.number > @log[earlier].number
+    }
+  }
+
+  // No action knew of itself or of a later one, so they can't all replace each other.
+  claim every at, action in @log {
+    every earlier in 0..=at { not @log[earlier].knew.includes(action.value) }
+  }
+
+  // The marks are just the actions that nothing has replaced.
+  claim every id: Id { are_marks_of(@marks.get(id) else [], @log, id) }
+
+// Whether the action sets this aspect of this message.
+pub spec fn touches(action: Action, id: Id, aspect: Aspect) -> Bool {
+  action.covers.has(id) and sets(action.verb, aspect)
+}
+
+// An action stands until one that knew of it sets the same aspect of the same message. This depends
+// on which actions the log has, and not on their order.
+pub spec fn stands(action: Action, log: [Frozen<Action>], id: Id, aspect: Aspect) -> Bool {
+  touches(action, id, aspect) and every other in log {
+    not (touches(other.value, id, aspect) and other.knew.includes(action))
+  }
+}
+
+pub spec fn History.is_set(self, id: Id, aspect: Aspect) -> Bool {
+  any action in @log { touches(action.value, id, aspect) }
+}
+
+spec fn are_marks_of(marks: [Mark], log: [Frozen<Action>], id: Id) -> Bool {
+  every mark: Mark {
+    marks.has(mark)
+      == (mark.position < log.size and stands(log[mark.position].value, log, id, mark.aspect))
+  }
+}
+
 pub fn History.new() -> History { History {} }
 
 // This is false for a repeat, and for an action that has overtaken one that it knew of.
@@ -55,6 +99,14 @@ pub fn History.add(edit self, action: Frozen<Action>) {
       }
     }
 
+    invariant every other: Id {
+      are_marks_of(
+        @marks.get(other) else [],
+        if action.covers.has(other) and _rest.has(other) { old @log } else { @log },
+        other,
+      )
+    }
+
     apply_latest(edit @marks.get_or_insert(id, []), @log)
   }
 }
@@ -62,6 +114,16 @@ pub fn History.add(edit self, action: Frozen<Action>) {
 // Applies the last action in the log to one message's marks.
 fn apply_latest(edit marks: List<Mark>, log: [Frozen<Action>]) {
   claim every mark in marks { (old marks).has(mark) or mark.position == log.size - 1 }
+  claim every mark: Mark {
+    marks.has(mark)
+      == if sets(log[log.size - 1].verb, mark.aspect) {
+        mark.position == log.size - 1
+          or ((old marks).has(mark)
+            and not log[log.size - 1].knew.includes(log[mark.position].value))
+      } else {
+        (old marks).has(mark)
+      }
+  }
 
   position = log.size - 1
   action = log[position]
@@ -80,6 +142,26 @@ pub fn History.in_force(self, id: Id, aspect: Aspect) -> List<Frozen<Action>> {
     action.covers.has(id) and any logged in @log { identical(logged, action) }
   }
 
+  claim every action in result { stands(action.value, @log, id, aspect) }
+  claim every action in @log {
+    if stands(action.value, @log, id, aspect) {
+      any found in result { identical(found, action) }
+    }
+  }
+
+  claim result.is_empty() == not @is_set(id, aspect)
+
+  // The last action to touch it stands.
+  prove if @log.find_last_where(action => touches(action.value, id, aspect)) is some(last) {
+    stands(@log[last].value, @log, id, aspect)
+  }
+
+  prove every position, action in @log {
+    if stands(action.value, @log, id, aspect) {
+      (@marks.get(id) else []).has(Mark { aspect, position })
+    }
+  }
+
   marks = @marks.get(id) else return []
   marks.filter(mark => mark.aspect == aspect).map(mark => @log[mark.position])
 }
@@ -89,6 +171,11 @@ pub fn History.is_put_away(self, id: Id, now: Minute) -> Bool {
     any action in @log { action.covers.has(id) and action.verb.hides(now) }
   }
 
+  claim result
+    == (@is_set(id, :place) and every action in @log {
+      if stands(action.value, @log, id, :place) { action.verb.hides(now) }
+    })
+
   actions = @in_force(id, :place)
   not actions.is_empty() and actions.all(action => action.verb.hides(now))
 }
@@ -97,6 +184,11 @@ pub fn History.is_read(self, id: Id) -> Bool {
   claim if result {
     any action in @log { action.covers.has(id) and action.verb is :read }
   }
+
+  claim result
+    == (@is_set(id, :read_mark) and every action in @log {
+      if stands(action.value, @log, id, :read_mark) { action.verb is :read }
+    })
 
   actions = @in_force(id, :read_mark)
   not actions.is_empty() and actions.all(action => action.verb is :read)
@@ -109,7 +201,28 @@ pub fn History.muting(self, id: Id) -> Muting {
     any action in @log { action.covers.has(id) and action.verb is :mute }
   }
 
+  claim (result is :unset) == not @is_set(id, :muting)
+  claim (result is :unmuted) == any action in @log {
+    stands(action.value, @log, id, :muting) and action.verb is not :mute
+  }
+
   actions = @in_force(id, :muting)
   if actions.is_empty() { return :unset }
   if actions.all(action => action.verb is :mute) { :muted } else { :unmuted }
+}
+
+// What the user did to see a message is heeded, whatever they did on devices that hadn't heard of
+// it.
+pub proof fn hiding_less_wins(history: History, action: Frozen<Action>, id: Id, now: Minute) {
+  require history.log.has(action), action.covers.has(id)
+  require every other in history.log {
+    not (other.covers.has(id) and other.knew.includes(action.value))
+  }
+
+  claim if action.verb is :unarchive or (action.verb is :snooze(until) and until <= now) {
+    not history.is_put_away(id, now)
+  }
+
+  claim if action.verb is :unarchive | :snooze(_) | :unmute { history.muting(id) is :unmuted }
+  claim if action.verb is :unread { not history.is_read(id) }
 }
