@@ -81,7 +81,7 @@ pub fn History.add(edit self, action: Frozen<Action>) {
       == ((old @stood_apart).has(id) or (action.verb is :stand_apart and action.covers.has(id)))
   }
 
-  claim if action.verb is :stand_apart {
+  claim if not sets(action.verb, :muting) {
     every id: Id { @muting(id) == (old self).muting(id) }
   }
 

@@ -8,13 +8,6 @@ pub data Row { message: Message, is_unread: Bool }
 // The conversation with the newest message comes first, and so does the newest message in each.
 pub data Inbox { conversations: List<List<Row>>, unread_count: Int }
 
-// A conversation is in the inbox, whole, if it isn't muted and some message in it isn't put away.
-spec fn belongs_in_inbox(mailbox: Mailbox, id: Id, now: Minute) -> Bool {
-  not mailbox.is_muted(id) and any other, _ in mailbox.threads.mail {
-    mailbox.threads.are_together(id, other) and not mailbox.history.is_put_away(other, now)
-  }
-}
-
 spec fn Inbox.shows(self, id: Id) -> Bool {
   any rows in @conversations {
     any row in rows { row.message.id == id }
@@ -23,7 +16,7 @@ spec fn Inbox.shows(self, id: Id) -> Bool {
 
 pub fn inbox_of(mailbox: Mailbox, now: Minute) -> Inbox {
   claim every id, _ in mailbox.threads.mail {
-    result.shows(id) == belongs_in_inbox(mailbox, id, now)
+    result.shows(id) == mailbox.belongs_in_inbox(id, now)
   }
 
   // Only an action that covered a message can show it as read, or hide it without a mute.
@@ -44,8 +37,7 @@ pub fn inbox_of(mailbox: Mailbox, now: Minute) -> Inbox {
   // The count agrees with the rows that are shown, and no message is counted twice or left out.
   claim result.unread_count == result.conversations.sum(rows => rows.count(row => row.is_unread))
   claim result.unread_count == mailbox.threads.mail.values().count(
-    message => belongs_in_inbox(mailbox, message.id, now)
-      and not mailbox.history.is_read(message.id)
+    message => mailbox.belongs_in_inbox(message.id, now) and not mailbox.history.is_read(message.id)
   )
 
   rows = rows_in_inbox(mailbox, now)
@@ -57,33 +49,32 @@ pub fn inbox_of(mailbox: Mailbox, now: Minute) -> Inbox {
 
 fn rows_in_inbox(mailbox: Mailbox, now: Minute) -> List<Row> {
   claim every row in result {
-    mailbox.has(row.message.id) and belongs_in_inbox(mailbox, row.message.id, now)
+    mailbox.has(row.message.id) and mailbox.belongs_in_inbox(row.message.id, now)
   }
 
   claim every row in result { row.is_unread == not mailbox.history.is_read(row.message.id) }
   claim every id, _ in mailbox.threads.mail {
-    if belongs_in_inbox(mailbox, id, now) {
+    if mailbox.belongs_in_inbox(id, now) {
       any row in result { row.message.id == id }
     }
   }
 
   claim result.count(row => row.is_unread) == mailbox.threads.mail.values().count(
-    message => belongs_in_inbox(mailbox, message.id, now)
-      and not mailbox.history.is_read(message.id)
+    message => mailbox.belongs_in_inbox(message.id, now) and not mailbox.history.is_read(message.id)
   )
 
   labels = labels_in_inbox(mailbox, now)
   mail = mailbox.threads.mail.values()
   shown = mail.filter(message => labels.has(mailbox.threads.labels[message.id]))
   prove every message in mail {
-    labels.has(mailbox.threads.labels[message.id]) == belongs_in_inbox(mailbox, message.id, now)
+    labels.has(mailbox.threads.labels[message.id]) == mailbox.belongs_in_inbox(message.id, now)
   }
 
   proof count_same(
     mail,
     message => labels.has(mailbox.threads.labels[message.id])
       and not mailbox.history.is_read(message.id),
-    message => belongs_in_inbox(mailbox, message.id, now)
+    message => mailbox.belongs_in_inbox(message.id, now)
       and not mailbox.history.is_read(message.id),
   )
   prove shown.count(message => not mailbox.history.is_read(message.id)) == mail.count(
@@ -98,7 +89,7 @@ fn rows_in_inbox(mailbox: Mailbox, now: Minute) -> List<Row> {
 
 fn labels_in_inbox(mailbox: Mailbox, now: Minute) -> Set<Id> {
   claim every id, _ in mailbox.threads.mail {
-    result.has(mailbox.threads.labels[id]) == belongs_in_inbox(mailbox, id, now)
+    result.has(mailbox.threads.labels[id]) == mailbox.belongs_in_inbox(id, now)
   }
 
   unmuted = mailbox.threads.labels_where(id => mailbox.is_unmuted_start(id))

@@ -42,6 +42,13 @@ pub spec fn Mailbox.is_muted(self, id: Id) -> Bool {
   }
 }
 
+// A conversation is in the inbox, whole, if it isn't muted and some message in it isn't put away.
+pub spec fn Mailbox.belongs_in_inbox(self, id: Id, now: Minute) -> Bool {
+  not @is_muted(id) and any other, _ in @threads.mail {
+    @threads.are_together(id, other) and not @history.is_put_away(other, now)
+  }
+}
+
 // Nothing is muted unless the user muted a message of that very conversation.
 pub proof fn muted_only_by_user(mailbox: Mailbox, id: Id) {
   require mailbox.has(id), mailbox.is_muted(id)
@@ -89,6 +96,24 @@ pub fn Mailbox.receive(edit self, message: Message, now: Minute) {
   }
 
   @threads.add(message)
+  proof stays_unmuted(old self, self)
+}
+
+proof fn stays_unmuted(before: Mailbox, after: Mailbox) {
+  require every id, message in before.threads.mail { after.threads.mail.get(id) == message }
+  require every id: Id { after.history.muting(id) == before.history.muting(id) }
+  require every id, _ in before.history.stood_apart { after.history.stood_apart.has(id) }
+  require every first: Id, second: Id {
+    if before.threads.are_together(first, second) { after.threads.are_together(first, second) }
+  }
+
+  claim every id: Id {
+    if not before.is_muted(id) { not after.is_muted(id) }
+  }
+
+  prove every id, _ in before.threads.mail {
+    if before.is_unmuted_start(id) { after.threads.mail.has(id) and after.is_unmuted_start(id) }
+  }
 }
 
 // The user acts on the conversation that has this message.
@@ -102,9 +127,55 @@ pub fn Mailbox.act(edit self, verb: Verb, id: Id, now: Minute) -> ignorable Froz
 
   claim result.verb == verb
   claim identical(@history.log, old @history.log + [result])
+  claim identical(@threads, old @threads)
+
+  // It takes effect, whatever was done before on any device.
+  claim every time: Minute {
+    match verb {
+      :archive | :mute => not @belongs_in_inbox(id, time)
+      :unarchive => @belongs_in_inbox(id, time)
+      :snooze(until) => @belongs_in_inbox(id, time) == (time >= until)
+      else => true
+    }
+  }
+
+  claim match verb {
+    :mute => @is_muted(id)
+    :unmute | :unarchive | :snooze(_) => not @is_muted(id)
+    else => @is_muted(id) == (old self).is_muted(id)
+  }
+
+  claim every other: Id {
+    @history.is_read(other)
+      == if verb is :read | :unread and result.covers.has(other) {
+        verb is :read
+      } else {
+        (old @history).is_read(other)
+      }
+  }
+
+  // Read marks and unmuting move no message, and nothing moves one that it didn't cover.
+  claim every other: Id, time: Minute {
+    if verb is :read | :unread | :unmute or not result.covers.has(other) {
+      @history.is_put_away(other, time) == (old @history).is_put_away(other, time)
+    }
+  }
 
   action = @next_action(verb, @threads.conversation(id), now)
   @history.add(action)
+  spec start = @threads.labels[id]
+  prove @is_start(start) and action.covers.has(start)
+  prove every other: Id { @is_start(other) == (old self).is_start(other) }
+  prove if verb is :unmute | :unarchive | :snooze(_) {
+    @history.muting(start) is :unmuted and @is_unmuted_start(start)
+  }
+
+  prove if verb is :archive | :read | :unread {
+    every other: Id {
+      @is_unmuted_start(other) == (old self).is_unmuted_start(other)
+    }
+  }
+
   action
 }
 
