@@ -38,6 +38,11 @@ pub type History {
     every earlier in 0..=at { not @log[earlier].knew.includes(action.value) }
   }
 
+  claim every id: Id {
+    @stood_apart.has(id)
+      == any action in @log { action.verb is :stand_apart and action.covers.has(id) }
+  }
+
   // The marks are just the actions that nothing has replaced.
   claim every id: Id { are_marks_of(@marks.get(id) else [], @log, id) }
 
@@ -88,7 +93,7 @@ pub fn History.add(edit self, action: Frozen<Action>) {
   @log.push(action)
   @progress.advance(action.device, action.number)
   if action.verb is :stand_apart {
-    for id in action.covers { @stood_apart[id] = action.device }
+    put_apart(edit @stood_apart, action.value)
     return
   }
 
@@ -109,6 +114,15 @@ pub fn History.add(edit self, action: Frozen<Action>) {
 
     apply_latest(edit @marks.get_or_insert(id, []), @log)
   }
+}
+
+fn put_apart(edit stood_apart: Map<Id, Device>, action: Action) {
+  claim every id: Id {
+    stood_apart.get(id)
+      == if action.covers.has(id) { some(action.device) } else { (old stood_apart).get(id) }
+  }
+
+  for id in action.covers { stood_apart[id] = action.device }
 }
 
 // Applies the last action in the log to one message's marks.
@@ -225,4 +239,27 @@ pub proof fn hiding_less_wins(history: History, action: Frozen<Action>, id: Id, 
 
   claim if action.verb is :unarchive | :snooze(_) | :unmute { history.muting(id) is :unmuted }
   claim if action.verb is :unread { not history.is_read(id) }
+}
+
+pub spec fn History.knows(self, action: Frozen<Action>) -> Bool {
+  any logged in @log { identical(logged, action) }
+}
+
+pub spec fn History.knows_all_of(self, other: History) -> Bool {
+  every action in other.log { @knows(action) }
+}
+
+// The order in which actions are learned doesn't change what they decide.
+pub proof fn same_decisions(a: History, b: History, now: Minute) {
+  require a.knows_all_of(b), b.knows_all_of(a)
+
+  claim every id: Id { a.is_put_away(id, now) == b.is_put_away(id, now) }
+  claim every id: Id { a.is_read(id) == b.is_read(id) }
+  claim every id: Id { a.muting(id) == b.muting(id) }
+  claim every id: Id { a.stood_apart.has(id) == b.stood_apart.has(id) }
+
+  prove every id: Id, aspect: Aspect { a.is_set(id, aspect) == b.is_set(id, aspect) }
+  prove every action: Action, id: Id, aspect: Aspect {
+    stands(action, a.log, id, aspect) == stands(action, b.log, id, aspect)
+  }
 }

@@ -1,6 +1,7 @@
 // What a device shows: the conversations in its inbox, and the unread count.
 import ./actions { Minute }
-import ./mailbox { Mailbox }
+import ./history { same_decisions }
+import ./mailbox { Mailbox, same_places }
 import ./threads { Id, Message }
 
 pub data Row { message: Message, is_unread: Bool }
@@ -14,10 +15,20 @@ spec fn Inbox.shows(self, id: Id) -> Bool {
   }
 }
 
+// It lists just the messages that belong there, as they were received and with their own read
+// marks.
+spec fn Inbox.is_right_for(self, mailbox: Mailbox, now: Minute) -> Bool {
+  (every id, _ in mailbox.threads.mail { @shows(id) == mailbox.belongs_in_inbox(id, now) })
+    and every rows in @conversations {
+      every row in rows {
+        mailbox.threads.mail.get(row.message.id) == row.message
+          and row.is_unread == not mailbox.history.is_read(row.message.id)
+      }
+    }
+}
+
 pub fn inbox_of(mailbox: Mailbox, now: Minute) -> Inbox {
-  claim every id, _ in mailbox.threads.mail {
-    result.shows(id) == mailbox.belongs_in_inbox(id, now)
-  }
+  claim result.is_right_for(mailbox, now)
 
   // Only an action that covered a message can show it as read, or hide it without a mute.
   claim every id, _ in mailbox.threads.mail {
@@ -47,11 +58,60 @@ pub fn inbox_of(mailbox: Mailbox, now: Minute) -> Inbox {
   }
 }
 
+spec fn Inbox.has_rows_of(self, other: Inbox) -> Bool {
+  every rows in other.conversations {
+    every row in rows {
+      any own in @conversations { own.has(row) }
+    }
+  }
+}
+
+// Two devices that have the same mail and actions list the same messages, with the same read marks
+// and unread count, in whatever order those reached them.
+pub proof fn same_inbox(a: Mailbox, b: Mailbox, now: Minute) {
+  require a.is_level_with(b)
+
+  claim inbox_of(a, now).has_rows_of(inbox_of(b, now))
+  claim inbox_of(a, now).unread_count == inbox_of(b, now).unread_count
+
+  same_places(a, b, now)
+  same_decisions(a.history, b.history, now)
+  same_rows(inbox_of(a, now), inbox_of(b, now), a, b, now)
+  permutation_of_equal_maps(a.threads.mail, b.threads.mail)
+  count_same(
+    a.threads.mail.values(),
+    message => a.belongs_in_inbox(message.id, now) and not a.history.is_read(message.id),
+    message => b.belongs_in_inbox(message.id, now) and not b.history.is_read(message.id),
+  )
+}
+
+proof fn same_rows(of_a: Inbox, of_b: Inbox, a: Mailbox, b: Mailbox, now: Minute) {
+  require of_a.is_right_for(a, now), of_b.is_right_for(b, now), a.threads.mail == b.threads.mail
+  require every id, _ in a.threads.mail {
+    a.belongs_in_inbox(id, now) == b.belongs_in_inbox(id, now)
+  }
+
+  require every id: Id { a.history.is_read(id) == b.history.is_read(id) }
+
+  claim of_a.has_rows_of(of_b)
+
+  prove every rows in of_b.conversations {
+    every row in rows {
+      any own in of_a.conversations { own.has(row) }
+    }
+  } by {
+    prove of_b.shows(row.message.id) and b.threads.mail.has(row.message.id)
+    prove a.threads.mail.get(row.message.id) == row.message
+    prove of_a.shows(row.message.id)
+  }
+}
+
 fn rows_in_inbox(mailbox: Mailbox, now: Minute) -> List<Row> {
   claim every row in result {
     mailbox.has(row.message.id) and mailbox.belongs_in_inbox(row.message.id, now)
   }
 
+  claim every row in result { mailbox.threads.mail.get(row.message.id) == row.message }
   claim every row in result { row.is_unread == not mailbox.history.is_read(row.message.id) }
   claim every id, _ in mailbox.threads.mail {
     if mailbox.belongs_in_inbox(id, now) {

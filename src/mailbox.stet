@@ -5,8 +5,8 @@
 // its starts. A start stays one for good, so an unmuted conversation keeps its unmuted start
 // through any join. Devices tell each other of their starts, so they agree in the end.
 import ./actions { Action, Device, Minute, Verb }
-import ./history { History }
-import ./threads { Id, Message, Threads }
+import ./history { History, same_decisions }
+import ./threads { Id, Message, Threads, same_conversations }
 
 pub type Mailbox {
   pub readonly device: Device,
@@ -72,6 +72,24 @@ pub proof fn every_side_was_muted(mailbox: Mailbox, id: Id, start: Id) {
       and (action.covers.has(start)
         or any parent in mailbox.threads.mail[start].references { action.covers.has(parent) })
   }
+}
+
+// They have the same mail and the same actions, which may have come in any order.
+pub spec fn Mailbox.is_level_with(self, other: Mailbox) -> Bool {
+  @threads.mail == other.threads.mail
+    and @history.knows_all_of(other.history)
+    and other.history.knows_all_of(@history)
+}
+
+pub proof fn same_places(a: Mailbox, b: Mailbox, now: Minute) {
+  require a.is_level_with(b)
+
+  claim every id, _ in a.threads.mail { a.belongs_in_inbox(id, now) == b.belongs_in_inbox(id, now) }
+
+  same_conversations(a.threads, b.threads)
+  same_decisions(a.history, b.history, now)
+  prove every id: Id { a.is_unmuted_start(id) == b.is_unmuted_start(id) }
+  prove every id, _ in a.threads.mail { a.is_muted(id) == b.is_muted(id) }
 }
 
 // A repeat changes nothing.

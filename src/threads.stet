@@ -24,6 +24,21 @@ pub type Threads {
   claim every id, message in @mail {
     every reference in message.references { @labels.get(reference) == @labels.get(id) }
   }
+  // Nothing else links them: ids share a label only if they must, in every grouping of this mail.
+  claim every other: Map<Id, Id> {
+    if keeps_replies_together(other, @mail) { is_as_coarse(other, @labels) }
+  }
+
+spec fn keeps_replies_together(labels: Map<Id, Id>, mail: Map<Id, Message>) -> Bool {
+  every id, message in mail {
+    every reference in message.references { labels.get(reference) == labels.get(id) }
+  }
+}
+
+// Whether `other` has together all that `labels` does.
+spec fn is_as_coarse(other: Map<Id, Id>, labels: Map<Id, Id>) -> Bool {
+  every id, label in labels { other.get(id) == other.get(label) }
+}
 
 pub fn Threads.new() -> Threads { Threads {} }
 
@@ -95,6 +110,20 @@ pub fn Threads.add(edit self, take message: Message) {
   @mail[message.id] = message
 }
 
+// The order in which mail arrives doesn't change its conversations.
+pub proof fn same_conversations(a: Threads, b: Threads) {
+  require a.mail == b.mail
+
+  claim every first, _ in a.mail {
+    every second, _ in a.mail {
+      a.are_together(first, second) == b.are_together(first, second)
+    }
+  }
+
+  prove keeps_replies_together(a.labels, b.mail) and keeps_replies_together(b.labels, a.mail)
+  prove is_as_coarse(a.labels, b.labels) and is_as_coarse(b.labels, a.labels)
+}
+
 // Gives one label to `ids`, and to everything that shares a label with any of them. Returns
 // whether they had more than one.
 fn link(edit labels: Map<Id, Id>, ids: [Id], new_label: Id) -> Bool {
@@ -113,6 +142,13 @@ fn link(edit labels: Map<Id, Id>, ids: [Id], new_label: Id) -> Bool {
   claim every first: Id, second: Id {
     if (old labels).has(first) and (old labels).get(first) == (old labels).get(second) {
       labels.has(first) and labels.get(first) == labels.get(second)
+    }
+  }
+
+  claim every other: Map<Id, Id> {
+    if is_as_coarse(other, old labels)
+        and every id in ids { other.get(id) == other.get(new_label) } {
+      is_as_coarse(other, labels)
     }
   }
 
