@@ -30,6 +30,15 @@ spec fn Inbox.is_right_for(self, mailbox: Mailbox, now: Minute) -> Bool {
 pub fn inbox_of(mailbox: Mailbox, now: Minute) -> Inbox {
   claim result.is_right_for(mailbox, now)
 
+  // Each list is one conversation, and no conversation is split over two.
+  claim every at, rows in result.conversations {
+    every other_at, others in result.conversations {
+      every row in rows, other in others {
+        (at == other_at) == mailbox.threads.are_together(row.message.id, other.message.id)
+      }
+    }
+  }
+
   // Only an action that covered a message can show it as read, or hide it without a mute.
   claim every id, _ in mailbox.threads.mail {
     result.shows(id)
@@ -164,6 +173,14 @@ fn grouped(rows: [Row], labels: Map<Id, Id>) -> List<List<Row>> {
 
   claim every group in result {
     every row in group { rows.has(row) }
+  }
+
+  claim every at, group in result {
+    every other_at, others in result {
+      every row in group, other in others {
+        (at == other_at) == (labels.get(row.message.id) == labels.get(other.message.id))
+      }
+    }
   }
 
   claim result.sum(group => group.count(row => row.is_unread)) == rows.count(row => row.is_unread)
