@@ -81,6 +81,7 @@ pub fn History.add(edit self, action: Frozen<Action>) {
   require @is_next(action.value)
 
   claim identical(@log, old @log + [action])
+  claim @knows_all_of(old self) and @progress.covers(old @progress)
   claim every id: Id {
     @stood_apart.has(id)
       == ((old @stood_apart).has(id) or (action.verb is :stand_apart and action.covers.has(id)))

@@ -74,6 +74,13 @@ pub proof fn every_side_was_muted(mailbox: Mailbox, id: Id, start: Id) {
   }
 }
 
+// It has all the mail and actions that the other has.
+pub spec fn Mailbox.has_all_of(self, other: Mailbox) -> Bool {
+  @history.knows_all_of(other.history)
+    and @history.progress.covers(other.history.progress)
+    and every id, message in other.threads.mail { @threads.mail.get(id) == message }
+}
+
 // They have the same mail and the same actions, which may have come in any order.
 pub spec fn Mailbox.is_level_with(self, other: Mailbox) -> Bool {
   @threads.mail == other.threads.mail
@@ -95,6 +102,12 @@ pub proof fn same_places(a: Mailbox, b: Mailbox, now: Minute) {
 // A repeat changes nothing.
 pub fn Mailbox.receive(edit self, message: Message, now: Minute) {
   claim @has(message.id)
+  claim @device == old @device and @has_all_of(old self)
+  claim every _, received in @threads.mail {
+    received == message or (old @threads.mail).get(received.id) == received
+  }
+
+  claim every action in @history.log { action.device == @device or (old @history).knows(action) }
 
   // Mail is never archived, muted or marked as it arrives.
   claim every at, action in @history.log {
@@ -146,6 +159,15 @@ pub fn Mailbox.act(edit self, verb: Verb, id: Id, now: Minute) -> ignorable Froz
   claim result.verb == verb
   claim identical(@history.log, old @history.log + [result])
   claim identical(@threads, old @threads)
+  claim @device == old @device and @has_all_of(old self)
+
+  // Its number is new.
+  claim result.device == @device and every earlier in old @history.log {
+    earlier.device != @device or earlier.number < result.number
+  }
+
+  // Learning the action from a journal would do just the same.
+  claim (old self).after_action(result) is some(again) and identical(again, self)
 
   // It takes effect, whatever was done before on any device.
   claim every time: Minute {
@@ -213,8 +235,22 @@ fn Mailbox.next_action(self, verb: Verb, take covers: Set<Id>, now: Minute) -> F
 // false, and changes nothing, if it's a repeat or has come too early.
 pub fn Mailbox.learn(edit self, action: Frozen<Action>) -> ignorable Bool {
   claim identical(@history.log, if result { old @history.log + [action] } else { old @history.log })
+  claim identical(@threads, old @threads)
+  claim @device == old @device and @has_all_of(old self)
 
   if not @history.is_next(action.value) { return false }
   @history.add(action)
   true
+}
+
+// These two are for claims, which can't call a method that edits.
+pub fn Mailbox.after_mail(self, message: Message, now: Minute) -> Mailbox? {
+  var next = copy self
+  next.receive(message, now)
+  next
+}
+
+pub fn Mailbox.after_action(self, action: Frozen<Action>) -> Mailbox? {
+  var next = copy self
+  if next.learn(action) { next } else { none }
 }

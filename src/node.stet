@@ -3,6 +3,7 @@
 // A node writes to its journal before it answers, and offers each action to a peer until that peer
 // says that it has it. So any packet may be lost, late or repeated.
 import ./actions { Action, Device, Minute, Progress, Verb }
+import ./impossible { impossible }
 import ./mailbox { Mailbox }
 import ./threads { Id, Message }
 
@@ -18,14 +19,53 @@ pub type Node {
   pub readonly mailbox: Mailbox,
   peers: Map<Device, Progress> = Map(),  // Each peer has saved at least this much.
 }
+  // Replaying the journal gives exactly this mailbox, so a restart loses nothing.
+  claim replays_as(@mailbox.device, @journal, @mailbox)
+
+// The mailbox that these entries make, or none if an action among them is out of order.
+pub spec fn replay(device: Device, journal: [Entry]) -> Mailbox? {
+  last = journal.last() else return Mailbox.new(device)
+  before = try replay(device, journal[..journal.size - 1])
+  match last {
+    :mail(message, at) => before.after_mail(message, at)
+    :action(action) => before.after_action(action)
+  }
+}
+
+pub spec fn replays_as(device: Device, journal: [Entry], mailbox: Mailbox) -> Bool {
+  mailbox.device == device and replay(device, journal) is some(again) and identical(again, mailbox)
+}
+
+// A journal that a crash cut short replays too, and what it has is part of what the whole one had.
+pub proof fn cut_journal_replays(device: Device, journal: [Entry], saved: Int) {
+  require 0 <= saved <= journal.size, replay(device, journal) is not none
+  decreases journal.size
+
+  claim replay(device, journal[..saved]) is some(cut)
+    and replay(device, journal) is some(whole)
+    and whole.has_all_of(cut)
+
+  if saved < journal.size {
+    cut_journal_replays(device, journal[..journal.size - 1], saved)
+  }
+}
 
 // Starts a device from its journal, which is empty the first time.
 pub fn Node.start(device: Device, take journal: List<Entry>) -> Node {
+  proved require replay(device, journal) is not none
+
+  claim identical(result.journal, old journal) and result.mailbox.device == device
+
   var mailbox = Mailbox.new(device)
-  for entry in journal {
+  for done, entry in journal {
+    invariant replays_as(device, journal[..done], mailbox)
+
     match entry {
       :mail(message, at) => mailbox.receive(message, at)
-      :action(action) => if not mailbox.learn(action) { panic("a journal's actions are in order") }
+      :action(action) => if not mailbox.learn(action) {
+        proof cut_journal_replays(device, journal, done + 1)
+        impossible("a journal's actions are in order")
+      }
     }
   }
 

@@ -53,3 +53,23 @@ test "a restart rebuilds the mailbox, and offers everything again" {
   expect restarted.offer_for("phone").actions.map(action => action.verb)
     == [:read, :stand_apart, :mute]
 }
+
+test "a journal that's cut at any entry gives the mailbox that the device had then" {
+  var laptop = Node.start("laptop", []), phone = node_with_mail("phone")
+  var mailboxes: List<Mailbox> = [laptop.mailbox]
+  laptop.receive(message("m3", ["m2"]), 1)
+  mailboxes.push(laptop.mailbox)
+  laptop.act(:mute, "m3", 2)
+  mailboxes.push(laptop.mailbox)
+  phone.act(:read, "m1", 3)
+  _ = laptop.accept("phone", phone.offer_for("laptop"))
+  mailboxes.push(laptop.mailbox)
+
+  saved = each(0..=3)
+  var restarted = Node.start("laptop", copy laptop.journal[..saved])
+  expect restarted.mailbox == mailboxes[saved]
+
+  // Each reply that comes before its parent takes the next number.
+  restarted.receive(message("m5", ["m4"]), 4)
+  expect restarted.mailbox.history.progress.count("laptop") == [1, 2, 3, 3][saved]
+}

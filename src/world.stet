@@ -5,7 +5,7 @@
 import random
 import ./actions { Device, Minute, Progress, Verb }
 import ./network { Faults, Network, Percent }
-import ./node { Node, Offer }
+import ./node { Node, Offer, cut_journal_replays }
 import ./threads { Id, Message }
 
 pub type Host {
@@ -21,6 +21,9 @@ fn Host.is_connected(self) -> Bool { @is_running and @is_online }
 
 // Loses all but the first entries of the journal.
 fn Host.reboot(edit self, saved: Size) {
+  proved require saved <= @node.journal.size
+
+  proof cut_journal_replays(@node.mailbox.device, @node.journal, saved)
   @node = Node.start(@node.mailbox.device, copy @node.journal[..saved])
 }
 
