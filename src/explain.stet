@@ -1,7 +1,11 @@
 // Puts into words why a conversation came back to the inbox, or why it isn't there.
+part proofs/explain
+
 import ./actions { Action, Aspect, Minute }
+import ./history { numbers_are_unique, stands }
+import ./impossible { impossible }
 import ./mailbox { Mailbox }
-import ./threads { Id }
+import ./threads { Id, more_mail_splits_nothing }
 
 const minutes_per_day = 24 * 60
 const start_of_clock = 9 * 60
@@ -31,22 +35,62 @@ fn describe(action: Action) -> Text {
 
 // A conversation's messages, and the missing ones that they answer, which actions may also cover.
 fn with_references(mailbox: Mailbox, members: [Id]) -> List<Id> {
+  claim every id in members {
+    result.has(id)
+      and every reference in mailbox.threads.mail[id].references { result.has(reference) }
+  }
+
   Set.of(members + members.flat_map(id => mailbox.threads.mail[id].references)).into_list()
 }
 
 // Each of these actions once, oldest first.
 fn in_order(actions: [Frozen<Action>]) -> List<Frozen<Action>> {
+  claim every kept in result {
+    any action in actions { identical(action, kept) }
+  }
+
+  claim every action in actions {
+    any kept in result {
+      kept.device == action.device and kept.number == action.number
+    }
+  }
+
   var ordered = actions.sorted_by(action => (action.at, action.device[..], action.number))
   ordered.dedup_by(action => (action.device[..], action.number))
   ordered
 }
 
 fn in_force(mailbox: Mailbox, ids: [Id], aspect: Aspect) -> List<Frozen<Action>> {
-  in_order(ids.flat_map(id => mailbox.history.in_force(id, aspect)))
+  claim result.is_empty() == not any id in ids { mailbox.history.is_set(id, aspect) }
+  claim every id in ids, action in mailbox.history.log {
+    if stands(action.value, mailbox.history.log, id, aspect) {
+      any kept in result { identical(kept, action) }
+    }
+  }
+
+  found = ids.flat_map(id => mailbox.history.in_force(id, aspect))
+  prove every action in found { mailbox.history.knows(action) }
+  prove every id in ids, action in mailbox.history.log {
+    if stands(action.value, mailbox.history.log, id, aspect) {
+      any one in found { identical(one, action) }
+    }
+  } by {
+    prove any one in mailbox.history.in_force(id, aspect) { identical(one, action) }
+  }
+
+  prove every a in found, b in found {
+    if a.device == b.device and a.number == b.number { identical(a, b) }
+  } by {
+    numbers_are_unique(mailbox.history, a, b)
+  }
+
+  in_order(found)
 }
 
 // The mutes that hold on any of these messages.
 fn mutes_of(mailbox: Mailbox, ids: [Id]) -> List<Frozen<Action>> {
+  claim result.is_empty() == not any id in ids { mailbox.history.muting(id) is :muted }
+
   in_force(mailbox, ids.filter(id => mailbox.history.muting(id) is :muted), :muting)
 }
 
@@ -61,8 +105,20 @@ fn overruled(mailbox: Mailbox, ids: [Id], now: Minute) -> List<Frozen<Action>> {
   )
 }
 
+// Some action has moved this message, or one that it answers.
+spec fn was_moved(mailbox: Mailbox, id: Id) -> Bool {
+  mailbox.history.is_set(id, :place)
+    or (mailbox.threads.mail.get(id) is some(message)
+      and any reference in message.references { mailbox.history.is_set(reference, :place) })
+}
+
 // The reasons why a conversation that's in the inbox came back. There are none if nobody moved it.
 pub fn why_back(mailbox: Mailbox, members: [Id], now: Minute) -> List<Text> {
+  claim if (any id in members { was_moved(mailbox, id) })
+      and any id in members { not mailbox.history.is_put_away(id, now) } {
+    not result.is_empty()
+  }
+
   ids = with_references(mailbox, members)
   placings = in_force(mailbox, ids, :place)
   if placings.is_empty() { return [] }
@@ -73,18 +129,38 @@ pub fn why_back(mailbox: Mailbox, members: [Id], now: Minute) -> List<Text> {
     reasons.push("{describe(last.value)}, without having seen {unseen.join(", ")} in it")
   }
 
+  spec is_explained = not reasons.is_empty()
+  prove every id in members {
+    mailbox.history.is_put_away(id, now)
+      or not unseen.is_empty()
+      or any action in placings { not action.verb.hides(now) }
+  } by {
+    prove ids.has(id)
+    prove mailbox.history.is_set(id, :place) or unseen.has(id)
+  }
+
+  prove unseen.is_empty() or is_explained or not placings[0].verb.hides(now)
+
   for id in unseen {
+    invariant not is_explained or not reasons.is_empty()
+
     if mailbox.threads.joiners.has(id) { reasons.push("{id} joined separate conversations") }
   }
 
-  for action in placings {
+  for done, action in placings {
+    invariant not reasons.is_empty()
+      or (not is_explained and every earlier in placings[..done] { earlier.verb.hides(now) })
+
     if action.verb.hides(now) { continue }
     ending = if action.verb is :snooze(_) { ", and that time has come" } else { "" }
     reasons.push("{describe(action.value)}{ending}")
   }
 
   reasons.append(why_not_muted(mailbox, members, ids))
+  spec size = reasons.size
   for action in overruled(mailbox, ids, now) {
+    invariant reasons.size >= size
+
     reasons.push("{describe(action.value)}, but a concurrent action that hides less wins")
   }
 
@@ -107,16 +183,25 @@ fn why_not_muted(mailbox: Mailbox, members: [Id], ids: [Id]) -> List<Text> {
   reasons
 }
 
+pub spec fn is_away(mailbox: Mailbox, members: [Id]) -> Bool {
+  any id: Id, now: Minute {
+    mailbox.is_conversation(members, id) and not mailbox.belongs_in_inbox(id, now)
+  }
+}
+
 // The action that keeps a conversation out of the inbox.
 pub fn why_away(mailbox: Mailbox, members: [Id]) -> Text {
+  proved require is_away(mailbox, members)
+
+  proof away_has_cause(mailbox, members)
   if not members.any(id => mailbox.is_unmuted_start(id)) {
     mutes = mutes_of(mailbox, with_references(mailbox, members))
-    return describe((mutes.last() else panic("only a mute can mute a conversation")).value)
+    return describe((mutes.last() else impossible("only a mute can mute a conversation")).value)
   }
 
   // This is the snooze that will bring it back first, or else the latest action.
   placings = in_force(mailbox, members, :place).reversed()
   first =
     placings.min_by(action => if action.verb is :snooze(until) { until } else { Int.max_value() })
-  describe((first else panic("only an action can put a conversation away")).value)
+  describe((first else impossible("only an action can put a conversation away")).value)
 }

@@ -246,6 +246,13 @@ pub spec fn History.knows(self, action: Frozen<Action>) -> Bool {
   any logged in @log { identical(logged, action) }
 }
 
+// A device and a number name just one action.
+pub proof fn numbers_are_unique(history: History, a: Frozen<Action>, b: Frozen<Action>) {
+  require history.knows(a), history.knows(b), a.device == b.device, a.number == b.number
+
+  claim identical(a, b)
+}
+
 pub spec fn History.knows_all_of(self, other: History) -> Bool {
   every action in other.log { @knows(action) }
 }

@@ -42,6 +42,13 @@ pub spec fn Mailbox.is_muted(self, id: Id) -> Bool {
   }
 }
 
+// Whether these are the received messages of the conversation that has this one.
+pub spec fn Mailbox.is_conversation(self, members: [Id], id: Id) -> Bool {
+  @has(id) and every other: Id {
+    members.has(other) == (@has(other) and @threads.are_together(id, other))
+  }
+}
+
 // A conversation is in the inbox, whole, if it isn't muted and some message in it isn't put away.
 pub spec fn Mailbox.belongs_in_inbox(self, id: Id, now: Minute) -> Bool {
   not @is_muted(id) and any other, _ in @threads.mail {

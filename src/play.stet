@@ -97,7 +97,9 @@ fn why(world: World, device: Device, id: Id) -> List<Text> {
   mailbox = world.hosts[device].node.mailbox
   inbox = inbox_of(mailbox, world.now)
   rows = inbox.conversations.first_where(shown => shown.any(row => row.message.id == id)) else {
-    reason = why_away(mailbox, mailbox.threads.conversation(id).keys())
+    members = mailbox.threads.conversation(id).keys()
+    prove mailbox.is_conversation(members, id) and not mailbox.belongs_in_inbox(id, world.now)
+    reason = why_away(mailbox, members)
     return ["{start}: {id} isn't in the inbox, since {reason}"]
   }
 

@@ -110,6 +110,19 @@ pub fn Threads.add(edit self, take message: Message) {
   @mail[message.id] = message
 }
 
+pub proof fn more_mail_splits_nothing(before: Threads, after: Threads) {
+  require every id, message in before.mail { after.mail.get(id) == message }
+
+  claim every first, _ in before.mail {
+    every second, _ in before.mail {
+      if before.are_together(first, second) { after.are_together(first, second) }
+    }
+  }
+
+  prove keeps_replies_together(after.labels, before.mail)
+  prove is_as_coarse(after.labels, before.labels)
+}
+
 // The order in which mail arrives doesn't change its conversations.
 pub proof fn same_conversations(a: Threads, b: Threads) {
   require a.mail == b.mail
@@ -120,8 +133,8 @@ pub proof fn same_conversations(a: Threads, b: Threads) {
     }
   }
 
-  prove keeps_replies_together(a.labels, b.mail) and keeps_replies_together(b.labels, a.mail)
-  prove is_as_coarse(a.labels, b.labels) and is_as_coarse(b.labels, a.labels)
+  more_mail_splits_nothing(a, b)
+  more_mail_splits_nothing(b, a)
 }
 
 // Gives one label to `ids`, and to everything that shares a label with any of them. Returns

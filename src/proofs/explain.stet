@@ -1,0 +1,68 @@
+// There's always something to tell the user.
+part of explain
+
+// If a message was once out of a device's inbox and is in it now, there's a reason to give.
+pub proof fn every_return_is_explained(
+  before: Mailbox,
+  after: Mailbox,
+  members: [Id],
+  id: Id,
+  then: Minute,
+  now: Minute,
+) {
+  require before.has(id), not before.belongs_in_inbox(id, then)
+  require after.has_all_of(before),
+    after.belongs_in_inbox(id, now),
+    after.is_conversation(members, id)
+
+  claim if why_back(after, members, now) returns reasons { not reasons.is_empty() }
+
+  spec start = before.threads.labels[id]
+  more_mail_splits_nothing(before.threads, after.threads)
+  prove members.has(id) and members.has(start) and before.has(start)
+  prove if before.is_muted(id) { is_near_mute(before, start) and was_moved(before, start) }
+  prove before.is_muted(id) or was_moved(before, id)
+  prove every other: Id {
+    if before.history.is_set(other, :place) { after.history.is_set(other, :place) }
+  }
+
+  prove was_moved(after, id) or was_moved(after, start)
+  prove any member in members { was_moved(after, member) }
+  prove any member in members { not after.history.is_put_away(member, now) }
+}
+
+// What keeps it away is there to be found.
+proof fn away_has_cause(mailbox: Mailbox, members: [Id]) {
+  require is_away(mailbox, members)
+
+  claim has_cause(mailbox, members)
+
+  prove every id: Id, now: Minute {
+    if mailbox.is_conversation(members, id) and not mailbox.belongs_in_inbox(id, now) {
+      has_cause(mailbox, members)
+    }
+  } by {
+    spec start = mailbox.threads.labels[id]
+    prove members.has(start) and members.has(id)
+    prove mailbox.is_muted(id) == not members.any(member => mailbox.is_unmuted_start(member))
+    prove if mailbox.is_muted(id) {
+      not mailbox.is_unmuted_start(start) and is_near_mute(mailbox, start)
+    }
+
+    prove mailbox.is_muted(id) or mailbox.history.is_put_away(id, now)
+  }
+}
+
+spec fn is_near_mute(mailbox: Mailbox, id: Id) -> Bool {
+  mailbox.history.muting(id) is :muted
+    or (mailbox.threads.mail.get(id) is some(message)
+      and any reference in message.references { mailbox.history.muting(reference) is :muted })
+}
+
+spec fn has_cause(mailbox: Mailbox, members: [Id]) -> Bool {
+  if members.any(id => mailbox.is_unmuted_start(id)) {
+    any id in members { mailbox.history.is_set(id, :place) }
+  } else {
+    any id in members { is_near_mute(mailbox, id) }
+  }
+}
