@@ -26,6 +26,13 @@ pub type History {
     action.number >= 1 and @progress.includes(action.value) and @progress.covers(action.knew)
   }
 
+  // None is missing below a device's count.
+  claim every device: Device, number: Int {
+    if 1 <= number <= @progress.count(device) {
+      any action in @log { action.device == device and action.number == number }
+    }
+  }
+
   // No two actions of a device have the same number.
   claim every at, action in @log {
     every earlier in 0..at {

@@ -24,12 +24,24 @@ pub type Network<T> {
   in_flight: Heap<InFlight<T>> = Heap(),
 }
 
+// The packets that are on their way.
+pub spec fn Network.packets(self) -> [T] { @in_flight.items().map(item => item.packet) }
+
+pub spec fn Network.carries(self, packet: T) -> Bool {
+  any carried in @packets() { identical(carried, packet) }
+}
+
 pub fn Network.new<T>(faults: Faults, take rng: random.Rng) -> Network<T> {
+  claim result.packets().is_empty()
+
   Network { faults, rng }
 }
 
 pub fn Network.send<T: Copy>(edit self, packet: T, now: Minute) {
   from packet
+
+  // It may lose or repeat a packet, but it never changes one or makes one up.
+  claim every carried in @packets() { identical(carried, packet) or (old self).carries(carried) }
 
   @traffic.sent += 1
   if @rng.below(100) < @faults.lose {
@@ -53,6 +65,9 @@ pub fn Network.next_arrival(self) -> Minute? { @in_flight.peek()?.due }
 
 // Takes one of the packets that have arrived by now.
 pub fn Network.take_arrival(edit self, now: Minute) -> T? {
+  claim if result is some(packet) { (old self).carries(packet) }
+  claim every carried in @packets() { (old self).carries(carried) }
+
   if (try @next_arrival()) > now { return none }
   (try @in_flight.pop((a, b) => a.due < b.due)).packet
 }

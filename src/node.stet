@@ -50,11 +50,20 @@ pub proof fn cut_journal_replays(device: Device, journal: [Entry], saved: Int) {
   }
 }
 
+// It's the same device, and its journal has only grown since then.
+pub spec fn Node.follows(self, before: Node) -> Bool {
+  @mailbox.device == before.mailbox.device
+    and before.journal.size <= @journal.size
+    and identical(@journal[..before.journal.size], before.journal)
+    and @mailbox.has_all_of(before.mailbox)
+}
+
 // Starts a device from its journal, which is empty the first time.
 pub fn Node.start(device: Device, take journal: List<Entry>) -> Node {
   proved require replay(device, journal) is not none
 
   claim identical(result.journal, old journal) and result.mailbox.device == device
+  claim every peer: Device, other: Device { result.progress_of(peer).count(other) == 0 }
 
   var mailbox = Mailbox.new(device)
   for done, entry in journal {
@@ -73,23 +82,41 @@ pub fn Node.start(device: Device, take journal: List<Entry>) -> Node {
 }
 
 pub fn Node.act(edit self, verb: Verb, id: Id, now: Minute) {
+  claim @follows(old self) and identical(@peers, old @peers)
+  claim identical(@mailbox.threads, old @mailbox.threads)
+  claim every action in @mailbox.history.log {
+    action.device == @mailbox.device or (old @mailbox.history).knows(action)
+  }
+
   @journal.push(:action(@mailbox.act(verb, id, now)))
 }
 
 // Once this returns, the mail server may be told that the message has arrived.
 pub fn Node.receive(edit self, message: Message, now: Minute) {
+  claim @follows(old self) and identical(@peers, old @peers) and @mailbox.has(message.id)
+  claim every _, received in @mailbox.threads.mail {
+    received == message or (old @mailbox.threads.mail).get(received.id) == received
+  }
+
+  claim every action in @mailbox.history.log {
+    action.device == @mailbox.device or (old @mailbox.history).knows(action)
+  }
+
   if @mailbox.has(message.id) { return }
   @mailbox.receive(message, now)
   @journal.push(:mail(message, now))
 }
 
-fn Node.progress_of(self, peer: Device) -> Progress { @peers.get(peer) else Progress.new() }
+pub fn Node.progress_of(self, peer: Device) -> Progress { @peers.get(peer) else Progress.new() }
 
 pub fn Node.has_news_for(self, peer: Device) -> Bool {
   not @progress_of(peer).includes_all(@mailbox.history.progress)
 }
 
 pub fn Node.offer_for(self, peer: Device) -> Offer {
+  claim identical(result.progress, @mailbox.history.progress)
+  claim every action in result.actions { @mailbox.history.knows(action) }
+
   known = @progress_of(peer)
   Offer {
     actions: @mailbox.history.log.filter(action => not known.includes(action.value)),
@@ -99,7 +126,23 @@ pub fn Node.offer_for(self, peer: Device) -> Offer {
 
 // Returns the receipt for the peer to pass to `note_progress`.
 pub fn Node.accept(edit self, peer: Device, offer: Offer) -> Progress {
+  claim @follows(old self) and identical(result, @mailbox.history.progress)
+  claim identical(@mailbox.threads, old @mailbox.threads)
+  claim every action in @mailbox.history.log {
+    (old @mailbox.history).knows(action)
+      or any offered in offer.actions { identical(offered, action) }
+  }
+
+  claim @noted(old self, peer, offer.progress)
+
   for action in offer.actions {
+    invariant @follows(old self) and identical(@peers, old @peers)
+    invariant identical(@mailbox.threads, old @mailbox.threads)
+    invariant every logged in @mailbox.history.log {
+      (old @mailbox.history).knows(logged)
+        or any offered in offer.actions { identical(offered, logged) }
+    }
+
     if @mailbox.learn(action) { @journal.push(:action(action)) }
   }
 
@@ -107,6 +150,19 @@ pub fn Node.accept(edit self, peer: Device, offer: Offer) -> Progress {
   @mailbox.history.progress
 }
 
+// All that it has come to believe of its peers since then is that this one has got this far.
+pub spec fn Node.noted(self, before: Node, peer: Device, progress: Progress) -> Bool {
+  every other: Device, device: Device {
+    @progress_of(other).count(device) == max(
+      before.progress_of(other).count(device),
+      if other == peer { progress.count(device) } else { 0 },
+    )
+  }
+}
+
 pub fn Node.note_progress(edit self, peer: Device, progress: Progress) {
+  claim identical(@journal, old @journal) and identical(@mailbox, old @mailbox)
+  claim @noted(old self, peer, progress)
+
   @peers.get_or_insert(peer, Progress.new()).merge(progress)
 }
