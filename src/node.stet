@@ -58,11 +58,26 @@ pub spec fn Node.follows(self, before: Node) -> Bool {
     and @mailbox.has_all_of(before.mailbox)
 }
 
+// A crash that keeps at least an earlier journal leaves a node between that one and the latest.
+pub proof fn cut_lies_between(before: Node, cut: Node, whole: Node) {
+  require whole.follows(before), cut.mailbox.device == whole.mailbox.device
+  require before.journal.size <= cut.journal.size <= whole.journal.size
+  require identical(cut.journal, whole.journal[..cut.journal.size])
+
+  claim cut.follows(before) and whole.follows(cut)
+
+  prove identical(cut.journal[..before.journal.size], before.journal)
+
+  cut_journal_replays(whole.mailbox.device, whole.journal, cut.journal.size)
+  cut_journal_replays(whole.mailbox.device, cut.journal, before.journal.size)
+}
+
 // Starts a device from its journal, which is empty the first time.
 pub fn Node.start(device: Device, take journal: List<Entry>) -> Node {
   proved require replay(device, journal) is not none
 
   claim identical(result.journal, old journal) and result.mailbox.device == device
+  claim if (old journal).is_empty() { identical(result.mailbox, Mailbox.new(device)) }
   claim every peer: Device, other: Device { result.progress_of(peer).count(other) == 0 }
 
   var mailbox = Mailbox.new(device)
@@ -84,6 +99,10 @@ pub fn Node.start(device: Device, take journal: List<Entry>) -> Node {
 pub fn Node.act(edit self, verb: Verb, id: Id, now: Minute) {
   claim @follows(old self) and identical(@peers, old @peers)
   claim identical(@mailbox.threads, old @mailbox.threads)
+  claim @mailbox.history.log.size == (old @mailbox.history.log).size + 1
+  claim @mailbox.history.log.last() is some(action)
+    and action.verb == verb
+    and action.covers.has(id)
   claim every action in @mailbox.history.log {
     action.device == @mailbox.device or (old @mailbox.history).knows(action)
   }

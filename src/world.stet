@@ -2,10 +2,13 @@
 //
 // Packets go out in rounds. Each round sends all that hasn't been acknowledged, from the server to
 // each device and from each device to each other one, if both ends are connected.
+part proofs/world
+
 import random
-import ./actions { Device, Minute, Progress, Verb }
+import ./actions { Action, Device, Minute, Progress, Verb }
+import ./history { numbers_are_unique }
 import ./network { Faults, Network, Percent }
-import ./node { Node, Offer, cut_journal_replays }
+import ./node { Node, Offer, cut_journal_replays, cut_lies_between }
 import ./threads { Id, Message }
 
 pub type Host {
@@ -23,14 +26,21 @@ fn Host.is_connected(self) -> Bool { @is_running and @is_online }
 fn Host.reboot(edit self, saved: Size) {
   proved require saved <= @node.journal.size
 
+  claim identical(self, Host { ..old self, node: @node })
+  claim @node.mailbox.device == old @node.mailbox.device
+  claim identical(@node.journal, (old @node.journal)[..saved])
+  claim every peer: Device, device: Device { @node.progress_of(peer).count(device) == 0 }
+
   proof cut_journal_replays(@node.mailbox.device, @node.journal, saved)
   @node = Node.start(@node.mailbox.device, copy @node.journal[..saved])
 }
 
+// A device saves what a request brings, and then answers with a receipt.
+type Request = mail(Message) | offer(from: Device, Frozen<Offer>)
+
 type Packet =
-  | mail(to: Device, Message)
+  | request(to: Device, Request)
   | mail_receipt(from: Device, Id)
-  | offer(from: Device, to: Device, Frozen<Offer>)
   | offer_receipt(from: Device, to: Device, Progress)
 
 pub type World {
@@ -41,12 +51,87 @@ pub type World {
   next_round: Minute = 0,
   crash_chance: Percent,
   rng: random.Rng,
+  posted: ProofOnly<List<Message>> = proof_only([]),
+}
+  claim are_sound(@hosts, @posted)
+  claim every packet in @network.packets() { is_genuine(packet, @hosts, @posted) }
+  // No step takes mail or an action from a device, even if it crashes.
+  claim every method { all_follow(@hosts, old @hosts) }
+
+spec fn are_sound(hosts: Map<Device, Host>, posted: [Message]) -> Bool {
+  every device, host in hosts {
+    host.node.mailbox.device == device and is_sound(host, hosts, posted)
+  }
+}
+
+spec fn is_sound(host: Host, hosts: Map<Device, Host>, posted: [Message]) -> Bool {
+  has_only_real(host.node, hosts, posted)
+    and expects_no_more(host.node, hosts)
+    and loses_no_mail(host, posted)
+}
+
+// Each of its messages was posted, and each action is saved on the device that numbered it.
+spec fn has_only_real(node: Node, hosts: Map<Device, Host>, posted: [Message]) -> Bool {
+  (every _, message in node.mailbox.threads.mail { posted.has(message) })
+    and every action in node.mailbox.history.log {
+      action.device == node.mailbox.device or is_saved_by_author(action, hosts)
+    }
+}
+
+spec fn is_saved_by_author(action: Frozen<Action>, hosts: Map<Device, Host>) -> Bool {
+  hosts.get(action.device) is some(author) and author.node.mailbox.history.knows(action)
+}
+
+// It never takes a peer to have an action that the peer lacks.
+spec fn expects_no_more(node: Node, hosts: Map<Device, Host>) -> Bool {
+  every peer, _ in hosts { has_reached(peer, node.progress_of(peer), hosts) }
+}
+
+spec fn has_reached(device: Device, progress: Progress, hosts: Map<Device, Host>) -> Bool {
+  hosts.get(device) is some(host) and host.node.mailbox.history.progress.covers(progress)
+}
+
+// The server keeps each message until this device has saved it.
+spec fn loses_no_mail(host: Host, posted: [Message]) -> Bool {
+  (every _, message in host.undelivered { posted.has(message) }) and every message in posted {
+    host.undelivered.has(message.id) or host.node.mailbox.has(message.id)
+  }
+}
+
+// What a packet says is true, however late it arrives.
+spec fn is_genuine(packet: Packet, hosts: Map<Device, Host>, posted: [Message]) -> Bool {
+  match packet {
+    :request(_, request) => is_genuine_request(request, hosts, posted)
+    :mail_receipt(from, id) => hosts.get(from) is some(host) and host.node.mailbox.has(id)
+    :offer_receipt(from, _, progress) => has_reached(from, progress, hosts)
+  }
+}
+
+spec fn is_genuine_request(request: Request, hosts: Map<Device, Host>, posted: [Message]) -> Bool {
+  match request {
+    :mail(message) => posted.has(message)
+    :offer(from, offer) => has_reached(from, offer.progress, hosts)
+      and every action in offer.actions { is_saved_by_author(action, hosts) }
+  }
+}
+
+spec fn all_follow(after: Map<Device, Host>, before: Map<Device, Host>) -> Bool {
+  (every device, _ in after { before.has(device) }) and every device, host in before {
+    after.get(device) is some(later) and later.node.follows(host.node)
+  }
 }
 
 // `crash_chance` is how often a device crashes while it's saving what a packet brought.
 pub fn World.new(devices: [Device], faults: Faults, crash_chance: Percent, seed: Int) -> World {
+  var hosts = Map<Device, Host>()
+  for device in devices {
+    invariant every name, host in hosts { is_fresh(host, name) }
+
+    hosts[device] = Host { node: Node.start(device, []) }
+  }
+
   World {
-    hosts: Map.of(devices, device => (device, Host { node: Node.start(device, []) })),
+    hosts,
     network: Network.new<Packet>(faults, random.stream(seed, 0)),
     crash_chance,
     rng: random.stream(seed, 1),
@@ -55,7 +140,23 @@ pub fn World.new(devices: [Device], faults: Faults, crash_chance: Percent, seed:
 
 // A message reaches the mail server.
 pub fn World.post(edit self, message: Message) {
-  for _, edit host in @hosts { host.undelivered[message.id] = message }
+  claim @posted == old @posted + [message]
+
+  queue_for_all(edit @hosts, message)
+  @posted = proof_only(@posted + [message])
+  proof still_true(old @hosts, @hosts, old @posted, @posted)
+}
+
+fn queue_for_all(edit hosts: Map<Device, Host>, message: Message) {
+  claim every device: Device { hosts.has(device) == (old hosts).has(device) }
+  claim every device, host in hosts {
+    identical(host.node, (old hosts)[device].node) and every id: Id {
+      host.undelivered.get(id)
+        == if id == message.id { some(message) } else { (old hosts)[device].undelivered.get(id) }
+    }
+  }
+
+  for _, edit host in hosts { host.undelivered[message.id] = message }
 }
 
 // Why a user can't see a conversation on a device, or act on it.
@@ -68,39 +169,70 @@ pub fn World.refusal(self, device: Device, id: Id) -> Refusal? {
 }
 
 pub fn World.act(edit self, device: Device, verb: Verb, id: Id) {
+  claim fails
+    == (not (old @hosts)[device].is_running or not (old @hosts)[device].node.mailbox.has(id))
+  claim if succeeds {
+    spec log = @hosts[device].node.mailbox.history.log
+    log.size > (old @hosts)[device].node.mailbox.history.log.size
+      and log.last() is some(action)
+      and action.verb == verb
+      and action.covers.has(id)
+  }
+
   if @refusal(device, id) is some(refusal) { fail refusal }
   @hosts[device].node.act(verb, id, @now)
+  proof one_host_changed(old @hosts, @hosts, device, @posted)
 }
 
 pub fn World.set_online(edit self, device: Device, is_online: Bool) {
   @hosts[device].is_online = is_online
+  proof one_host_changed(old @hosts, @hosts, device, @posted)
 }
 
 // A held message is delayed for that device until it's released.
 pub fn World.set_held(edit self, device: Device, id: Id, is_held: Bool) {
   edit held = @hosts[device].held
   if is_held { held.add(id) } else { held.swap_remove(id) }
+  proof one_host_changed(old @hosts, @hosts, device, @posted)
 }
 
 pub fn World.crash(edit self, device: Device) {
   edit host = @hosts[device]
   if not host.is_running { return }
   host.reboot(host.node.journal.size)
+  proof cut_lies_between((old @hosts)[device].node, host.node, (old @hosts)[device].node)
   host.is_running = false
   @crash_count += 1
+  proof one_host_changed(old @hosts, @hosts, device, @posted)
 }
 
-pub fn World.restart(edit self, device: Device) { @hosts[device].is_running = true }
+pub fn World.restart(edit self, device: Device) {
+  @hosts[device].is_running = true
+  proof one_host_changed(old @hosts, @hosts, device, @posted)
+}
 
 pub fn World.wait(edit self, minutes: Size) {
   end = @now + minutes
-  while @next_event() is some(at) and at <= end { @run_minute(at) }
+  while @next_event() is some(at) and at <= end {
+    invariant all_follow(@hosts, old @hosts)
+
+    spec before = @hosts
+    @run_minute(at)
+    proof follow_on(old @hosts, before, @hosts)
+  }
+
   @now = end
 }
 
 // Waits until the connected devices have all that they can get.
 pub fn World.sync(edit self) {
-  while @next_event() is some(at) { @run_minute(at) }
+  while @next_event() is some(at) {
+    invariant all_follow(@hosts, old @hosts)
+
+    spec before = @hosts
+    @run_minute(at)
+    proof follow_on(old @hosts, before, @hosts)
+  }
 }
 
 // When the next packet is sent or arrives, so that quiet times cost nothing.
@@ -112,11 +244,13 @@ fn World.next_event(self) -> Minute? {
 }
 
 fn World.mail_to_send(self) -> List<Packet> {
+  claim every packet in result { is_genuine(packet, @hosts, @posted) }
+
   var packets = List<Packet>()
   for device, host in @hosts {
     if not host.is_connected() { continue }
     for id, message in host.undelivered {
-      if not host.held.has(id) { packets.push(:mail(device, message)) }
+      if not host.held.has(id) { packets.push(:request(device, :mail(message))) }
     }
   }
 
@@ -135,50 +269,88 @@ fn World.offers_to_send(self) -> List<(Device, Device)> {
 
 fn World.run_minute(edit self, at: Minute) {
   @now = at
-  while @network.take_arrival(at) is some(packet) { @deliver(packet) }
-  if at < @next_round { return }
+  while @network.take_arrival(at) is some(packet) {
+    invariant all_follow(@hosts, old @hosts)
 
-  var packets = @mail_to_send()
-  for (from, to) in @offers_to_send() {
-    packets.push(:offer(from, to, Frozen.of(@hosts[from].node.offer_for(to))))
+    spec before = @hosts
+    @deliver(packet)
+    proof follow_on(old @hosts, before, @hosts)
   }
 
+  if at < @next_round { return }
+
+  packets = @round()
   for packet in packets { @network.send(packet, at) }
   if not packets.is_empty() { @next_round = at + @network.faults.delay }
 }
 
+fn World.round(self) -> List<Packet> {
+  claim every packet in result { is_genuine(packet, @hosts, @posted) }
+
+  var packets = @mail_to_send()
+  for (from, to) in @offers_to_send() {
+    packets.push(:request(to, :offer(from, Frozen.of(@hosts[from].node.offer_for(to)))))
+  }
+
+  packets
+}
+
 // A packet for a device that isn't connected is dropped.
 fn World.deliver(edit self, packet: Packet) {
-  now = @now
+  proved require is_genuine(packet, @hosts, @posted)
+
   match packet {
-    :mail(to, message) => if not @hosts[to].held.has(message.id) {
-      @handle(to, node => {
-        node.receive(message, now)
-        :mail_receipt(to, message.id)
-      })
+    :request(to, :mail(message)) if @hosts[to].held.has(message.id) => {}
+    :request(to, request) => @handle(to, request)
+    :mail_receipt(from, id) => {
+      _ = @hosts[from].undelivered.swap_remove(id)
+      proof one_host_changed(old @hosts, @hosts, from, @posted)
     }
-    :offer(from, to, offer) =>
-      @handle(to, node => :offer_receipt(to, from, node.accept(from, offer.value)))
-    :mail_receipt(from, id) => _ = @hosts[from].undelivered.swap_remove(id)
     :offer_receipt(from, to, progress) => if @hosts[to].is_connected() {
       @hosts[to].node.note_progress(from, progress)
+      proof may_note((old @hosts)[to].node, @hosts[to].node, from, progress, old @hosts)
+      proof one_host_changed(old @hosts, @hosts, to, @posted)
     }
   }
 }
 
 // Sends the device's reply, unless it crashes first. Then none, some or all of what it was saving
 // has reached its journal, and it starts again at once.
-fn World.handle(edit self, device: Device, reply_of: fn(edit Node) -> Packet) {
+fn World.handle(edit self, device: Device, request: Request) {
+  proved require is_genuine_request(request, @hosts, @posted)
+
   edit host = @hosts[device]
   if not host.is_connected() { return }
 
   size_before = host.node.journal.size
-  reply = reply_of(edit host.node)
+  reply: Packet = match request {
+    :mail(message) => {
+      host.node.receive(message, @now)
+      :mail_receipt(device, message.id)
+    }
+    :offer(from, offer) => {
+      progress = host.node.accept(from, offer.value)
+      proof may_note((old @hosts)[device].node, host.node, from, offer.progress, old @hosts)
+      :offer_receipt(device, from, progress)
+    }
+  }
+
+  spec whole = host.node
+  prove whole.follows((old @hosts)[device].node)
+  prove has_only_real(whole, old @hosts, @posted) and expects_no_more(whole, old @hosts)
   written = host.node.journal.size - size_before
   if written > 0 and @rng.below(100) < @crash_chance {
     host.reboot(size_before + @rng.below(written + 1))
+    proof cut_lies_between((old @hosts)[device].node, host.node, whole)
+    proof part_is_real(host.node, whole, old @hosts, @posted)
+    prove expects_no_more(host.node, old @hosts)
+    proof still_loses_no_mail((old @hosts)[device], host, @posted)
+    proof one_host_changed(old @hosts, @hosts, device, @posted)
     @crash_count += 1
   } else {
+    proof still_loses_no_mail((old @hosts)[device], host, @posted)
+    proof one_host_changed(old @hosts, @hosts, device, @posted)
+    prove is_genuine(reply, @hosts, @posted)
     @network.send(reply, @now)
   }
 }
