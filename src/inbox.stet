@@ -67,7 +67,7 @@ pub fn inbox_of(mailbox: Mailbox, now: Minute) -> Inbox {
   }
 }
 
-spec fn Inbox.has_rows_of(self, other: Inbox) -> Bool {
+pub spec fn Inbox.has_rows_of(self, other: Inbox) -> Bool {
   every rows in other.conversations {
     every row in rows {
       any own in @conversations { own.has(row) }

@@ -7,6 +7,8 @@ part proofs/world
 import random
 import ./actions { Action, Device, Minute, Progress, Verb }
 import ./history { numbers_are_unique }
+import ./inbox { inbox_of, same_inbox }
+import ./mailbox { Mailbox }
 import ./network { Faults, Network, Percent }
 import ./node { Node, Offer, cut_journal_replays, cut_lies_between }
 import ./threads { Id, Message }
@@ -226,6 +228,8 @@ pub fn World.wait(edit self, minutes: Size) {
 
 // Waits until the connected devices have all that they can get.
 pub fn World.sync(edit self) {
+  claim @is_settled()
+
   while @next_event() is some(at) {
     invariant all_follow(@hosts, old @hosts)
 
@@ -235,8 +239,31 @@ pub fn World.sync(edit self) {
   }
 }
 
+// There's no mail to send to a connected device, and none of them has news for another.
+spec fn World.is_settled(self) -> Bool { @has_sent_all_mail() and @has_shared_all_news() }
+
+spec fn World.has_sent_all_mail(self) -> Bool {
+  every _, host in @hosts {
+    if host.is_connected() {
+      every id, _ in host.undelivered { host.held.has(id) }
+    }
+  }
+}
+
+spec fn World.has_shared_all_news(self) -> Bool {
+  every from, sender in @hosts {
+    every to, host in @hosts {
+      if from != to and sender.is_connected() and host.is_connected() {
+        not sender.node.has_news_for(to)
+      }
+    }
+  }
+}
+
 // When the next packet is sent or arrives, so that quiet times cost nothing.
 fn World.next_event(self) -> Minute? {
+  claim if result is none { @is_settled() }
+
   arrival = @network.next_arrival()
   if @mail_to_send().is_empty() and @offers_to_send().is_empty() { return arrival }
   round = max(@next_round, @now)
@@ -244,6 +271,7 @@ fn World.next_event(self) -> Minute? {
 }
 
 fn World.mail_to_send(self) -> List<Packet> {
+  claim if result.is_empty() { @has_sent_all_mail() }
   claim every packet in result { is_genuine(packet, @hosts, @posted) }
 
   var packets = List<Packet>()
@@ -259,12 +287,25 @@ fn World.mail_to_send(self) -> List<Packet> {
 
 // Each sender, and the peer that it has news for.
 fn World.offers_to_send(self) -> List<(Device, Device)> {
+  claim if result.is_empty() { @has_shared_all_news() }
+
   connected = @hosts.keys().filter(device => @hosts[device].is_connected())
-  connected.flat_map(
+  prove every device, host in @hosts {
+    if host.is_connected() { connected.has(device) }
+  }
+
+  pairs = connected.flat_map(
     from => connected
       .filter(to => to != from and @hosts[from].node.has_news_for(to))
       .map(to => (from, to))
   )
+  prove every from in connected, to in connected {
+    if to != from and @hosts[from].node.has_news_for(to) { not pairs.is_empty() }
+  } by {
+    prove connected.filter(peer => peer != from and @hosts[from].node.has_news_for(peer)).has(to)
+  }
+
+  pairs
 }
 
 fn World.run_minute(edit self, at: Minute) {

@@ -91,3 +91,98 @@ proof fn still_loses_no_mail(before: Host, after: Host, posted: [Message]) {
 
   claim loses_no_mail(after, posted)
 }
+
+// A number is never used twice, even after a crash: on any two devices, it names the same action.
+pub proof fn numbers_are_never_reused(
+  world: World,
+  first: Device,
+  second: Device,
+  a: Frozen<Action>,
+  b: Frozen<Action>,
+) {
+  require world.hosts.has(first), world.mailbox_of(first).history.knows(a)
+  require world.hosts.has(second), world.mailbox_of(second).history.knows(b)
+  require a.device == b.device, a.number == b.number
+
+  claim identical(a, b)
+
+  prove is_saved_by_author(a, world.hosts) and is_saved_by_author(b, world.hosts)
+
+  numbers_are_unique(world.mailbox_of(a.device).history, a, b)
+}
+
+spec fn World.mailbox_of(self, device: Device) -> Mailbox {
+  require @hosts.has(device)
+
+  @hosts[device].node.mailbox
+}
+
+// After a sync, a connected device has every action that another connected one has.
+pub proof fn actions_get_through(world: World, from: Device, to: Device) {
+  require world.is_settled(), world.hosts.has(from), world.hosts.has(to)
+  require world.hosts[from].is_connected(), world.hosts[to].is_connected()
+
+  claim world.mailbox_of(to).history.knows_all_of(world.mailbox_of(from).history)
+
+  spec sender = world.mailbox_of(from).history
+  spec receiver = world.mailbox_of(to).history
+  prove has_reached(to, world.hosts[from].node.progress_of(to), world.hosts)
+  prove receiver.progress.covers(sender.progress)
+  prove every action in sender.log, own in receiver.log {
+    if own.device == action.device and own.number == action.number { identical(own, action) }
+  } by {
+    numbers_are_never_reused(world, to, from, own, action)
+  }
+
+  prove every action in sender.log {
+    any own in receiver.log { own.device == action.device and own.number == action.number }
+  }
+}
+
+// After a sync, a connected device has every message that isn't held for it.
+pub proof fn mail_gets_through(world: World, device: Device) {
+  require world.is_settled(), world.hosts.has(device), world.hosts[device].is_connected()
+
+  claim every message in world.posted {
+    world.hosts[device].held.has(message.id) or world.mailbox_of(device).has(message.id)
+  }
+}
+
+spec fn World.has_distinct_ids(self) -> Bool {
+  every first in @posted, second in @posted { first.id != second.id or first == second }
+}
+
+// After a sync, connected devices for which nothing is held show the same messages, read marks and
+// count. That two messages never have the same id is up to the script.
+pub proof fn devices_agree(world: World, a: Device, b: Device) {
+  require world.is_settled(), world.hosts.has(a), world.hosts.has(b)
+  require world.hosts[a].is_connected(), world.hosts[a].held.is_empty()
+  require world.hosts[b].is_connected(), world.hosts[b].held.is_empty()
+  require world.has_distinct_ids()
+
+  claim world.mailbox_of(a).is_level_with(world.mailbox_of(b))
+  claim inbox_of(world.mailbox_of(a), world.now)
+    .has_rows_of(inbox_of(world.mailbox_of(b), world.now))
+  claim inbox_of(world.mailbox_of(a), world.now).unread_count
+    == inbox_of(world.mailbox_of(b), world.now).unread_count
+
+  actions_get_through(world, a, b)
+  actions_get_through(world, b, a)
+  same_mail(world, a, b)
+  same_mail(world, b, a)
+  same_inbox(world.mailbox_of(a), world.mailbox_of(b), world.now)
+}
+
+proof fn same_mail(world: World, a: Device, b: Device) {
+  require world.is_settled(), world.hosts.has(a), world.hosts.has(b)
+  require world.hosts[b].is_connected(), world.hosts[b].held.is_empty(), world.has_distinct_ids()
+
+  claim every id, message in world.mailbox_of(a).threads.mail {
+    world.mailbox_of(b).threads.mail.get(id) == message
+  } by {
+    mail_gets_through(world, b)
+    prove message.id == id and world.posted.has(message)
+    prove world.mailbox_of(b).has(id)
+    prove world.posted.has(world.mailbox_of(b).threads.mail[id])
+  }
+}
