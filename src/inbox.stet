@@ -9,7 +9,7 @@ pub data Row { message: Message, is_unread: Bool }
 // The conversation with the newest message comes first, and so does the newest message in each.
 pub data Inbox { conversations: List<List<Row>>, unread_count: Int }
 
-spec fn Inbox.shows(self, id: Id) -> Bool {
+pub spec fn Inbox.shows(self, id: Id) -> Bool {
   any rows in @conversations {
     any row in rows { row.message.id == id }
   }

@@ -4,8 +4,8 @@
 // device before everything that it answers. A conversation is muted only if a mute reaches all of
 // its starts. A start stays one for good, so an unmuted conversation keeps its unmuted start
 // through any join. Devices tell each other of their starts, so they agree in the end.
-import ./actions { Action, Device, Minute, Verb }
-import ./history { History, same_decisions }
+import ./actions { Action, Aspect, Device, Minute, Verb }
+import ./history { History, same_decisions, stands, touches }
 import ./threads { Id, Message, Threads, same_conversations }
 
 pub type Mailbox {
@@ -67,6 +67,10 @@ pub proof fn muted_only_by_user(mailbox: Mailbox, id: Id) {
 
   spec label = mailbox.threads.labels[id]
   prove mailbox.is_start(label) and mailbox.mute_reaches(label)
+  every_side_was_muted(mailbox, id, label)
+  prove every parent in mailbox.threads.mail[label].references {
+    mailbox.threads.are_together(id, parent)
+  }
 }
 
 // In whatever order mail and actions arrived, a mute of one side of a join doesn't mute the other.
@@ -168,7 +172,8 @@ pub fn Mailbox.act(edit self, verb: Verb, id: Id, now: Minute) -> ignorable Froz
   claim identical(@threads, old @threads)
   claim @device == old @device and @has_all_of(old self)
 
-  // Its number is new.
+  // It knew of just what its device had, and its number is new.
+  claim identical(result.knew, old @history.progress)
   claim result.device == @device and every earlier in old @history.log {
     earlier.device != @device or earlier.number < result.number
   }
@@ -210,6 +215,24 @@ pub fn Mailbox.act(edit self, verb: Verb, id: Id, now: Minute) -> ignorable Froz
 
   action = @next_action(verb, @threads.conversation(id), now)
   @history.add(action)
+
+  // It knew of all the others, so wherever it sets something, it alone stands.
+  prove every other: Id, aspect: Aspect {
+    if touches(action.value, other, aspect) {
+      stands(action.value, @history.log, other, aspect) and every earlier in old @history.log {
+        not stands(earlier.value, @history.log, other, aspect)
+      }
+    }
+  }
+
+  prove every other in action.covers {
+    every time: Minute {
+      if verb is :archive | :unarchive | :snooze(_) | :mute {
+        @history.is_put_away(other, time) == verb.hides(time)
+      }
+    }
+  }
+
   spec start = @threads.labels[id]
   prove @is_start(start) and action.covers.has(start)
   prove every other: Id { @is_start(other) == (old self).is_start(other) }

@@ -98,6 +98,7 @@ fn why(world: World, device: Device, id: Id) -> List<Text> {
   inbox = inbox_of(mailbox, world.now)
   rows = inbox.conversations.first_where(shown => shown.any(row => row.message.id == id)) else {
     members = mailbox.threads.conversation(id).keys()
+    prove not inbox.shows(id)
     prove mailbox.is_conversation(members, id) and not mailbox.belongs_in_inbox(id, world.now)
     reason = why_away(mailbox, members)
     return ["{start}: {id} isn't in the inbox, since {reason}"]
