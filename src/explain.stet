@@ -2,7 +2,7 @@
 part proofs/explain
 
 import ./actions { Action, Aspect, Minute }
-import ./history { numbers_are_unique, stands }
+import ./history { stands }
 import ./impossible { impossible }
 import ./mailbox { Mailbox }
 import ./threads { Id, more_mail_splits_nothing }
@@ -78,12 +78,6 @@ fn in_force(mailbox: Mailbox, ids: [Id], aspect: Aspect) -> List<Frozen<Action>>
     prove any one in mailbox.history.in_force(id, aspect) { identical(one, action) }
   }
 
-  prove every a in found, b in found {
-    if a.device == b.device and a.number == b.number { identical(a, b) }
-  } by {
-    numbers_are_unique(mailbox.history, a, b)
-  }
-
   in_order(found)
 }
 
@@ -136,14 +130,11 @@ pub fn why_back(mailbox: Mailbox, members: [Id], now: Minute) -> List<Text> {
       or any action in placings { not action.verb.hides(now) }
   } by {
     prove ids.has(id)
-    prove mailbox.history.is_set(id, :place) or unseen.has(id)
   }
 
   prove unseen.is_empty() or is_explained or not placings[0].verb.hides(now)
 
   for id in unseen {
-    invariant not is_explained or not reasons.is_empty()
-
     if mailbox.threads.joiners.has(id) { reasons.push("{id} joined separate conversations") }
   }
 
@@ -157,10 +148,7 @@ pub fn why_back(mailbox: Mailbox, members: [Id], now: Minute) -> List<Text> {
   }
 
   reasons.append(why_not_muted(mailbox, members, ids))
-  spec size = reasons.size
   for action in overruled(mailbox, ids, now) {
-    invariant reasons.size >= size
-
     reasons.push("{describe(action.value)}, but a concurrent action that hides less wins")
   }
 

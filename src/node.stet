@@ -66,8 +66,6 @@ pub proof fn cut_lies_between(before: Node, cut: Node, whole: Node) {
 
   claim cut.follows(before) and whole.follows(cut)
 
-  prove identical(cut.journal[..before.journal.size], before.journal)
-
   cut_journal_replays(whole.mailbox.device, whole.journal, cut.journal.size)
   cut_journal_replays(whole.mailbox.device, cut.journal, before.journal.size)
 }

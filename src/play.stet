@@ -98,6 +98,8 @@ fn why(world: World, device: Device, id: Id) -> List<Text> {
   inbox = inbox_of(mailbox, world.now)
   rows = inbox.conversations.first_where(shown => shown.any(row => row.message.id == id)) else {
     members = mailbox.threads.conversation(id).keys()
+
+    // This is what `why_away` requires, so that it always finds an action to name.
     prove not inbox.shows(id)
     prove mailbox.is_conversation(members, id) and not mailbox.belongs_in_inbox(id, world.now)
     reason = why_away(mailbox, members)

@@ -119,6 +119,7 @@ pub proof fn more_mail_splits_nothing(before: Threads, after: Threads) {
     }
   }
 
+  // The later labels are a grouping of the earlier mail too, and the earlier ones are the finest.
   prove keeps_replies_together(after.labels, before.mail)
   prove is_as_coarse(after.labels, before.labels)
 }

@@ -216,8 +216,6 @@ pub fn World.restart(edit self, device: Device) {
 pub fn World.wait(edit self, minutes: Size) {
   end = @now + minutes
   while @next_event() is some(at) and at <= end {
-    invariant all_follow(@hosts, old @hosts)
-
     spec before = @hosts
     @run_minute(at)
     proof follow_on(old @hosts, before, @hosts)
@@ -231,8 +229,6 @@ pub fn World.sync(edit self) {
   claim @is_settled()
 
   while @next_event() is some(at) {
-    invariant all_follow(@hosts, old @hosts)
-
     spec before = @hosts
     @run_minute(at)
     proof follow_on(old @hosts, before, @hosts)
@@ -311,8 +307,6 @@ fn World.offers_to_send(self) -> List<(Device, Device)> {
 fn World.run_minute(edit self, at: Minute) {
   @now = at
   while @network.take_arrival(at) is some(packet) {
-    invariant all_follow(@hosts, old @hosts)
-
     spec before = @hosts
     @deliver(packet)
     proof follow_on(old @hosts, before, @hosts)
@@ -389,8 +383,9 @@ fn World.handle(edit self, device: Device, request: Request) {
     proof one_host_changed(old @hosts, @hosts, device, @posted)
     @crash_count += 1
   } else {
-    proof still_loses_no_mail((old @hosts)[device], host, @posted)
     proof one_host_changed(old @hosts, @hosts, device, @posted)
+
+    // The receipt is true only here, where all that it vouches for has been saved.
     prove is_genuine(reply, @hosts, @posted)
     @network.send(reply, @now)
   }

@@ -45,9 +45,6 @@ proof fn away_has_cause(mailbox: Mailbox, members: [Id]) {
     spec start = mailbox.threads.labels[id]
     prove members.has(start) and members.has(id)
     prove mailbox.is_muted(id) == not members.any(member => mailbox.is_unmuted_start(member))
-    prove if mailbox.is_muted(id) {
-      not mailbox.is_unmuted_start(start) and is_near_mute(mailbox, start)
-    }
 
     prove mailbox.is_muted(id) or mailbox.history.is_put_away(id, now)
   }

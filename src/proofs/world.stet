@@ -182,7 +182,6 @@ proof fn same_mail(world: World, a: Device, b: Device) {
   } by {
     mail_gets_through(world, b)
     prove message.id == id and world.posted.has(message)
-    prove world.mailbox_of(b).has(id)
     prove world.posted.has(world.mailbox_of(b).threads.mail[id])
   }
 }
