@@ -41,19 +41,33 @@ A script has one step on each line. Words are quoted as in a shell, and `#` begi
 NOTES.md has the rules for conflicts and mutes. The simulation is meant for thousands of messages: an invented script with 2,000 takes about 2 seconds, and one with 10,000 about a minute.
 
 ## What's proved
-These hold for any one device's mailbox, whatever has reached it and in whatever order.
-- An action covers exactly the messages of that conversation that the device had received.
+The proofs start from the simulation's steps, and end at an inbox as data. They cover calls that return.
+
+**On one device,** whatever has reached it and in whatever order:
+- An action covers exactly the messages of that conversation that the device had received, and takes effect at once, whatever was done before. Read marks move nothing and mute nothing.
 - A received message is in the inbox unless an archive, a mute or a snooze that's still running covered that very message, or its conversation is muted. It shows as unread unless a read mark covered it.
+- An action stands on a message until one that knew of it sets the same thing: its place, its mute or its read mark. The message is put away, muted or read exactly when some action stands and all that stand say so. So of two concurrent actions, the one that hides less wins.
 - A conversation is muted only if the user muted a message in it.
 - No arriving mail mutes a conversation that wasn't muted, whatever it joins it to. In a muted conversation, each message that's known to have begun a conversation was muted itself, or directly answers one that was.
 - The unread count equals the number of unread messages that the inbox lists, and the number of received, unread messages whose conversations belong in the inbox.
-- A reply is in the same conversation as each message that it answers, and conversations never split.
+- A reply is in the same conversation as each message that it answers, nothing but references links messages, and conversations never split. The inbox lists each conversation as one group.
+- Replaying the journal gives exactly the same mailbox. A journal that's cut at any entry replays too.
+- A conversation that was out of the inbox and is back has at least one reason to give. For one that's away, `why` always finds an action to name.
+
+**Across devices,** whatever the network delays, loses or repeats, and wherever a device crashes:
+- No step takes a message or an action from a device. A crash may drop only what the packet in hand brought, and the server keeps each message until the device has saved it.
+- Every action that any device has is saved on the device that took it, and a device's number never names two actions.
+- Two devices with the same mail and the same actions list the same messages, read marks and unread count, in whatever order those came. The actions include a device's own records of replies that began a conversation there.
+- When `sync` ends, the connected devices have the same actions, and all mail that isn't held for them. So those with nothing held agree in that way, given that no two messages have the same id.
 
 ## What's only tested
-- That actions take effect, that conflicts go to the right action, and that unrelated mail stays apart. Three mailboxes are compared with a slow model after each of many random steps.
-- That devices end up alike, and that delays, losses, repeats and crashes lose no mail or action.
-- The explanations, and that every conversation that comes back has one.
-- Reading scripts, and printing the inboxes and their counts.
+- That `sync` ends, which depends on the network's luck, and that a script with a repeated id is refused.
+- That a mute goes on hiding later replies. Three mailboxes are compared with a slow model after each of many random steps.
+- That what an explanation says is true, and that each kind of reason that applies is given. The same model checks every sentence.
+- The order of the conversations and of their messages, and that it's the same on all devices.
+- Reading scripts, turning their lines into the simulation's steps, and printing the inboxes, counts and reasons.
+
+Another test watches three devices at every minute of a bad day, and judges their inboxes by its own diary of what the user did.
 
 Index, overflow and lookup errors are checked at run time.
 
@@ -65,3 +79,5 @@ Index, overflow and lookup errors are checked at run time.
 | node | Its journal, and what it sends to other devices |
 | network, world | The simulated network, mail server and crashes |
 | script, play, invent, main | The command |
+| impossible | A panic that's proved never to happen |
+| proofs/ | The longer proofs about explanations and the whole simulation |
