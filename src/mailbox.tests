@@ -126,3 +126,10 @@ test "a reply can be unmuted on a device that lacks the muted message" {
   phone.act(:unmute, "m2", 1)
   expect summary(phone) == "m2*"
 }
+
+test "a mute hides another reply to the same missing message" {
+  var laptop = mailbox_with("laptop", [message("m1", ["m0"])])
+  laptop.act(:mute, "m1", 0)
+  laptop.receive(message("m2", ["m0"]), 1)
+  expect summary(laptop) == ""
+}
