@@ -1,3 +1,4 @@
+import random
 import ./samples { exchange, mailbox_with, message, summary }
 
 test "an action leaves out the reply that its device hadn't received" {
@@ -132,4 +133,47 @@ test "a mute hides another reply to the same missing message" {
   laptop.act(:mute, "m1", 0)
   laptop.receive(message("m2", ["m0"]), 1)
   expect summary(laptop) == ""
+}
+
+// The laptop mutes a conversation that has gaps. The phone gets the mute, the muted mail and the
+// replies in any order. No device ever gets what was missing.
+test "a mute hides all replies to its conversation, and no other mail" (seed: u32) {
+  var rng = random.new(seed)
+  earlier = List.filled_by(
+    8,
+    n => message("m{n}", List.filled_by(min(n, rng.below(3)), _ => "m{rng.below(n)}")),
+  )
+  received = earlier.filter(mail => mail.id == "m7" or rng.chance(0.5))
+  var laptop = mailbox_with("laptop", received), phone = Mailbox.new("phone")
+  mute = laptop.act(:mute, "m7", 0)
+  others = summary(laptop)
+
+  // Each reply answers a message of the conversation, and perhaps the reply before it.
+  answerable =
+    received.filter(mail => mute.covers.has(mail.id)).flat_map(mail => mail.references + [mail.id])
+  var replies = List.filled_by(4, at => {
+    var references: List<Id> = [answerable[rng.below(answerable.size)]]
+    if at > 0 and rng.chance(0.5) { references.push("m{at + 9}") }
+    message("m{at + 10}", references)
+  })
+
+  rng.shuffle(edit replies)
+  for reply in replies {
+    laptop.receive(reply, 1)
+    expect summary(laptop) == others
+  }
+
+  var arrivals = received + replies
+  rng.shuffle(edit arrivals)
+  mute_arrives = rng.below(arrivals.size)
+  for at, arrival in arrivals {
+    phone.receive(arrival, 1)
+    if at == mute_arrives { exchange(edit laptop, edit phone) }
+    if at >= mute_arrives {
+      expect not replies.any(reply => summary(phone).contains(reply.id))
+    }
+  }
+
+  exchange(edit laptop, edit phone)
+  expect summary(laptop) == others and summary(phone) == others
 }
