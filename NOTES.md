@@ -2,7 +2,7 @@
 
 ## Open questions about the spec
 - **Which conversation does a mute belong to, once two are joined?** Neither. The joined conversation is muted only if both were, so it comes back until the user mutes it again.
-- **What if only one device saw them apart?** Say m1 is muted, m2 answers m1, and m3 answers only m2. The laptop gets them in order, and hides both replies. The phone gets m3 first, as an unmuted conversation, which m2 then joins to m1. The devices have to agree in the end, and the mute mustn't spread, so the conversation comes back on both. Mail that also names its earlier ancestors, as most real mail does, stays muted in any order.
+- **What if only one device saw them apart?** Say m1 is muted, m2 answers m1, and m3 answers only m2. The laptop gets them in order, and hides both replies. The phone gets m3 first, as an unmuted conversation, which m2 then joins to m1. The devices have to agree in the end, and the mute mustn't spread, so the conversation comes back on both. Mail that also names a message of the conversation as it was muted, as most real mail does, stays muted in any order.
 - **Do the archived messages of a conversation that came back count as unread?** Yes, if they were never read. The inbox holds whole conversations.
 
 ## Rules that must always hold
@@ -19,7 +19,7 @@
 - If two devices act without hearing of each other, the action that hides less wins: the inbox over a snooze, a shorter snooze over a longer one, a snooze over an archive, unread over read, and unmuted over muted.
 - Muting also archives. Unmuting leaves the conversation archived, but brings it back if replies came in the meantime.
 - Unarchiving or snoozing a muted conversation ends the mute. Archiving it doesn't.
-- A mute is for replies. If the first message of a muted conversation arrives only later, and the mute didn't cover it, the conversation comes back.
+- A mute is for replies, including those to a message that was missing from the conversation when it was muted. If the first message of a muted conversation arrives only later, and the mute didn't cover it, the conversation comes back.
 - Marking a conversation as unread doesn't move it to the inbox.
 - Only references link messages, and subjects don't. Two replies to the same missing message are one conversation.
 - The conversation with the newest message comes first, by the order in which mail reached the server.

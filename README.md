@@ -47,8 +47,8 @@ The proofs start from the simulation's steps, and end at an inbox as data. They 
 - An action covers exactly the messages of that conversation that the device had received, and takes effect at once, whatever was done before. Read marks move nothing and mute nothing.
 - A received message is in the inbox unless an archive, a mute or a snooze that's still running covered that very message, or its conversation is muted. It shows as unread unless a read mark covered it.
 - An action stands on a message until one that knew of it sets the same thing: its place, its mute or its read mark. The message is put away, muted or read exactly when some action stands and all that stand say so. So of two concurrent actions, the one that hides less wins.
-- A conversation is muted only if the user muted a message in it.
-- No arriving mail mutes a conversation that wasn't muted, whatever it joins it to. In a muted conversation, each message that's known to have begun a conversation was muted itself, or directly answers one that was.
+- A conversation is muted only if the user muted one that has a message in common with it, which may be a missing one.
+- No arriving mail mutes a conversation that wasn't muted, whatever it joins it to. In a muted conversation, each message that's known to have begun a conversation was muted itself, or directly answers one that was in a conversation when the user muted it.
 - The unread count equals the number of unread messages that the inbox lists, and the number of received, unread messages whose conversations belong in the inbox.
 - A reply is in the same conversation as each message that it answers, nothing but references links messages, and conversations never split. The inbox lists each conversation as one group.
 - Replaying the journal gives exactly the same mailbox. A journal that's cut at any entry replays too.

@@ -46,7 +46,9 @@ pub data Action {
   at: Minute,   // This is only for explanations, so no merge depends on a device's clock.
   verb: Verb,
   covers: Set<Id>,  // These are the messages that the conversation had on that device.
-  knew: Progress,   // These are the actions that the device had heard of.
+  // A mute also names each missing message that those answer, with the oldest reply to it.
+  gaps: Map<Id, Id>,
+  knew: Progress,  // These are the actions that the device had heard of.
 }
 
 // A version vector: how many of each device's actions are known.

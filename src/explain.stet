@@ -33,14 +33,25 @@ fn describe(action: Action) -> Text {
   "{action.device} {deed} at {clock(action.at)}{ending}"
 }
 
-// A conversation's messages, and the missing ones that they answer, which actions may also cover.
-fn with_references(mailbox: Mailbox, members: [Id]) -> List<Id> {
+// A conversation's messages, and their parents, which actions may cover even if they're missing.
+fn with_parents(mailbox: Mailbox, members: [Id]) -> List<Id> {
   claim every id in members {
-    result.has(id)
-      and every reference in mailbox.threads.mail[id].references { result.has(reference) }
+    result.has(id) and every parent: Id {
+      if mailbox.has_parent(id, parent) { result.has(parent) }
+    }
   }
 
-  Set.of(members + members.flat_map(id => mailbox.threads.mail[id].references)).into_list()
+  var ids = Set.of(members)
+  for done, id in members {
+    invariant every member in members { ids.has(member) }
+    invariant every member in members[..done], parent: Id {
+      if mailbox.has_parent(member, parent) { ids.has(parent) }
+    }
+
+    ids.add_all(mailbox.parents(id))
+  }
+
+  ids.into_list()
 }
 
 // Each of these actions once, oldest first.
@@ -99,11 +110,11 @@ fn overruled(mailbox: Mailbox, ids: [Id], now: Minute) -> List<Frozen<Action>> {
   )
 }
 
-// Some action has moved this message, or one that it answers.
+// Some action has moved this message, or one of its parents.
 spec fn was_moved(mailbox: Mailbox, id: Id) -> Bool {
-  mailbox.history.is_set(id, :place)
-    or (mailbox.threads.mail.get(id) is some(message)
-      and any reference in message.references { mailbox.history.is_set(reference, :place) })
+  mailbox.history.is_set(id, :place) or any parent: Id {
+    mailbox.has_parent(id, parent) and mailbox.history.is_set(parent, :place)
+  }
 }
 
 // The reasons why a conversation that's in the inbox came back. There are none if nobody moved it.
@@ -113,7 +124,7 @@ pub fn why_back(mailbox: Mailbox, members: [Id], now: Minute) -> List<Text> {
     not result.is_empty()
   }
 
-  ids = with_references(mailbox, members)
+  ids = with_parents(mailbox, members)
   placings = in_force(mailbox, ids, :place)
   if placings.is_empty() { return [] }
 
@@ -183,7 +194,7 @@ pub fn why_away(mailbox: Mailbox, members: [Id]) -> Text {
 
   proof away_has_cause(mailbox, members)
   if not members.any(id => mailbox.is_unmuted_start(id)) {
-    mutes = mutes_of(mailbox, with_references(mailbox, members))
+    mutes = mutes_of(mailbox, with_parents(mailbox, members))
     return describe((mutes.last() else impossible("only a mute can mute a conversation")).value)
   }
 

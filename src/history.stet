@@ -12,6 +12,8 @@ pub type History {
   pub readonly log: List<Frozen<Action>> = [],  // Each action comes after those that it knew of.
   pub readonly progress: Progress = Progress.new(),
   pub readonly stood_apart: Map<Id, Device> = Map(),  // This names a device on which each one did.
+  // A mute can't cover a missing message, so a reply that it did cover stands in for that one.
+  pub readonly stand_ins: Map<Id, Set<Id>> = Map(),
   marks: Map<Id, List<Mark>> = Map(),
 }
   // An action never marks a message that it didn't cover.
@@ -50,12 +52,21 @@ pub type History {
       == any action in @log { action.verb is :stand_apart and action.covers.has(id) }
   }
 
+  claim every missing: Id, reply: Id {
+    has_pair(@stand_ins, missing, reply)
+      == any action in @log { names_gap(action.value, missing, reply) }
+  }
+
   // The marks are just the actions that nothing has replaced.
   claim every id: Id { are_marks_of(@marks.get(id) else [], @log, id) }
 
 // Whether the action sets this aspect of this message.
 pub spec fn touches(action: Action, id: Id, aspect: Aspect) -> Bool {
   action.covers.has(id) and sets(action.verb, aspect)
+}
+
+pub spec fn names_gap(action: Action, missing: Id, reply: Id) -> Bool {
+  action.verb is :mute and action.gaps.get(missing) == reply
 }
 
 // An action stands until one that knew of it sets the same aspect of the same message. This depends
@@ -95,7 +106,7 @@ pub fn History.add(edit self, action: Frozen<Action>) {
   }
 
   claim if not sets(action.verb, :muting) {
-    every id: Id { @muting(id) == (old self).muting(id) }
+    identical(@stand_ins, old @stand_ins) and every id: Id { @muting(id) == (old self).muting(id) }
   }
 
   @log.push(action)
@@ -105,6 +116,7 @@ pub fn History.add(edit self, action: Frozen<Action>) {
     return
   }
 
+  if action.verb is :mute { add_stand_ins(edit @stand_ins, action.gaps) }
   for id in action.covers {
     invariant every marked, marks in @marks {
       every mark in marks {
@@ -131,6 +143,26 @@ fn put_apart(edit stood_apart: Map<Id, Device>, action: Action) {
   }
 
   for id in action.covers { stood_apart[id] = action.device }
+}
+
+fn add_stand_ins(edit stand_ins: Map<Id, Set<Id>>, gaps: Map<Id, Id>) {
+  claim every missing: Id, reply: Id {
+    has_pair(stand_ins, missing, reply)
+      == (has_pair(old stand_ins, missing, reply) or gaps.get(missing) == reply)
+  }
+
+  for missing, reply in gaps {
+    invariant every key: Id, value: Id {
+      has_pair(stand_ins, key, value)
+        == (has_pair(old stand_ins, key, value) or (gaps.get(key) == value and not _rest.has(key)))
+    }
+
+    stand_ins.get_or_insert(missing, Set()).add(reply)
+  }
+}
+
+spec fn has_pair(stand_ins: Map<Id, Set<Id>>, missing: Id, reply: Id) -> Bool {
+  stand_ins.get(missing) is some(replies) and replies.has(reply)
 }
 
 // Applies the last action in the log to one message's marks.
@@ -233,6 +265,25 @@ pub fn History.muting(self, id: Id) -> Muting {
   if actions.all(action => action.verb is :mute) { :muted } else { :unmuted }
 }
 
+pub spec fn History.stands_in(self, reply: Id, missing: Id) -> Bool {
+  has_pair(@stand_ins, missing, reply)
+}
+
+pub fn History.has_muted_stand_in(self, missing: Id) -> Bool {
+  claim result == any reply: Id { @stands_in(reply, missing) and @muting(reply) is :muted }
+
+  @stand_ins.get(missing) is some(replies) and replies.any(reply => @muting(reply) is :muted)
+}
+
+pub proof fn same_muted_stand_ins(a: History, b: History) {
+  require every id: Id { a.muting(id) == b.muting(id) }
+  require every reply: Id, missing: Id {
+    a.stands_in(reply, missing) == b.stands_in(reply, missing)
+  }
+
+  claim every id: Id { a.has_muted_stand_in(id) == b.has_muted_stand_in(id) }
+}
+
 // What the user did to see a message is heeded, whatever they did on devices that hadn't heard of
 // it.
 pub proof fn hiding_less_wins(history: History, action: Frozen<Action>, id: Id, now: Minute) {
@@ -272,6 +323,7 @@ pub proof fn same_decisions(a: History, b: History, now: Minute) {
   claim every id: Id { a.is_read(id) == b.is_read(id) }
   claim every id: Id { a.muting(id) == b.muting(id) }
   claim every id: Id { a.stood_apart.has(id) == b.stood_apart.has(id) }
+  claim every reply: Id, missing: Id { a.stands_in(reply, missing) == b.stands_in(reply, missing) }
 
   prove every id: Id, aspect: Aspect { a.is_set(id, aspect) == b.is_set(id, aspect) }
   prove every action: Action, id: Id, aspect: Aspect {

@@ -163,6 +163,14 @@ fn labels_in_inbox(mailbox: Mailbox, now: Minute) -> Set<Id> {
 
   unmuted = mailbox.threads.labels_where(id => mailbox.is_unmuted_start(id))
   waiting = mailbox.threads.labels_where(id => not mailbox.history.is_put_away(id, now))
+  prove every id, _ in mailbox.threads.mail {
+    unmuted.has(mailbox.threads.labels[id]) == not mailbox.is_muted(id)
+  }
+
+  prove every id, _ in mailbox.threads.mail {
+    waiting.has(mailbox.threads.labels[id]) == mailbox.is_waiting(id, now)
+  }
+
   unmuted.intersection(waiting)
 }
 

@@ -5,7 +5,7 @@
 // its starts. A start stays one for good, so an unmuted conversation keeps its unmuted start
 // through any join. Devices tell each other of their starts, so they agree in the end.
 import ./actions { Action, Aspect, Device, Minute, Verb }
-import ./history { History, same_decisions, stands, touches }
+import ./history { History, same_decisions, same_muted_stand_ins, stands, touches }
 import ./threads { Id, Message, Threads, same_conversations }
 
 pub type Mailbox {
@@ -24,13 +24,46 @@ fn Mailbox.is_start(self, id: Id) -> Bool {
   message.references.is_empty() or @history.stood_apart.has(id)
 }
 
-// A mute reaches the messages that it covered, and direct replies to them that nobody has unmuted.
+// Whether the message answers this parent, or a missing message that the parent stands in for. A
+// message that names itself isn't a reply to itself.
+pub spec fn Mailbox.has_parent(self, id: Id, parent: Id) -> Bool {
+  @threads.mail.get(id) is some(message) and any reference in message.references {
+    reference == parent or (reference != id and @history.stands_in(parent, reference))
+  }
+}
+
+pub fn Mailbox.parents(self, id: Id) -> Set<Id> {
+  claim every parent: Id {
+    if @has_parent(id, parent) { result.has(parent) }
+  }
+
+  references = @threads.mail[id].references
+  var parents = Set.of(references)
+  for done, reference in references {
+    invariant every other in references { parents.has(other) }
+    invariant every earlier in references[..done], reply: Id {
+      if earlier != id and @history.stands_in(reply, earlier) { parents.has(reply) }
+    }
+
+    if reference != id and @history.stand_ins.get(reference) is some(replies) {
+      parents.add_all(replies)
+    }
+  }
+
+  parents
+}
+
+// A mute reaches the messages that it covered, and direct replies that nobody has unmuted, whether
+// they answer one of those or a message that was missing from the conversation.
 fn Mailbox.mute_reaches(self, id: Id) -> Bool {
   match @history.muting(id) {
     :muted => true
     :unmuted => false
     :unset => @threads.mail.get(id) is some(message)
-      and message.references.any(reference => @history.muting(reference) is :muted)
+      and message.references.any(
+        reference => @history.muting(reference) is :muted
+          or (reference != id and @history.has_muted_stand_in(reference))
+      )
   }
 }
 
@@ -51,18 +84,28 @@ pub spec fn Mailbox.is_conversation(self, members: [Id], id: Id) -> Bool {
 
 // A conversation is in the inbox, whole, if it isn't muted and some message in it isn't put away.
 pub spec fn Mailbox.belongs_in_inbox(self, id: Id, now: Minute) -> Bool {
-  not @is_muted(id) and any other, _ in @threads.mail {
+  not @is_muted(id) and @is_waiting(id, now)
+}
+
+pub spec fn Mailbox.is_waiting(self, id: Id, now: Minute) -> Bool {
+  any other, _ in @threads.mail {
     @threads.are_together(id, other) and not @history.is_put_away(other, now)
   }
 }
 
-// Nothing is muted unless the user muted a message of that very conversation.
+// Whether the message was in the conversation that this action muted, even if it was missing there.
+spec fn was_muted_with(action: Action, id: Id) -> Bool {
+  action.verb is :mute and (action.covers.has(id) or action.gaps.has(id))
+}
+
+// Nothing is muted unless the user muted that very conversation.
 pub proof fn muted_only_by_user(mailbox: Mailbox, id: Id) {
   require mailbox.has(id), mailbox.is_muted(id)
 
   claim any action in mailbox.history.log {
-    action.verb is :mute
-      and any covered in action.covers { mailbox.threads.are_together(id, covered) }
+    any other: Id {
+      was_muted_with(action.value, other) and mailbox.threads.are_together(id, other)
+    }
   }
 
   spec label = mailbox.threads.labels[id]
@@ -74,14 +117,23 @@ pub proof fn muted_only_by_user(mailbox: Mailbox, id: Id) {
 }
 
 // In whatever order mail and actions arrived, a mute of one side of a join doesn't mute the other.
-// Each start of a muted conversation was muted itself, or directly answers a message that was.
+// Each start of a muted conversation was muted itself, or directly answers a message that was in a
+// conversation when the user muted it.
 pub proof fn every_side_was_muted(mailbox: Mailbox, id: Id, start: Id) {
   require mailbox.is_muted(id), mailbox.threads.are_together(id, start), mailbox.is_start(start)
 
   claim any action in mailbox.history.log {
-    action.verb is :mute
-      and (action.covers.has(start)
-        or any parent in mailbox.threads.mail[start].references { action.covers.has(parent) })
+    (action.verb is :mute and action.covers.has(start))
+      or any parent in mailbox.threads.mail[start].references {
+        was_muted_with(action.value, parent)
+      }
+  }
+
+  prove mailbox.mute_reaches(start)
+  prove every missing: Id {
+    if mailbox.history.has_muted_stand_in(missing) {
+      any action in mailbox.history.log { was_muted_with(action.value, missing) }
+    }
   }
 }
 
@@ -106,8 +158,11 @@ pub proof fn same_places(a: Mailbox, b: Mailbox, now: Minute) {
 
   same_conversations(a.threads, b.threads)
   same_decisions(a.history, b.history, now)
+  same_muted_stand_ins(a.history, b.history)
+  prove every id: Id { a.mute_reaches(id) == b.mute_reaches(id) }
   prove every id: Id { a.is_unmuted_start(id) == b.is_unmuted_start(id) }
   prove every id, _ in a.threads.mail { a.is_muted(id) == b.is_muted(id) }
+  prove every id, _ in a.threads.mail { a.is_waiting(id, now) == b.is_waiting(id, now) }
 }
 
 // A repeat changes nothing.
@@ -144,6 +199,8 @@ pub fn Mailbox.receive(edit self, message: Message, now: Minute) {
 proof fn stays_unmuted(before: Mailbox, after: Mailbox) {
   require every id, message in before.threads.mail { after.threads.mail.get(id) == message }
   require every id: Id { after.history.muting(id) == before.history.muting(id) }
+  require identical(after.history.stand_ins, before.history.stand_ins)
+
   require every id, _ in before.history.stood_apart { after.history.stood_apart.has(id) }
   require every first: Id, second: Id {
     if before.threads.are_together(first, second) { after.threads.are_together(first, second) }
@@ -153,6 +210,7 @@ proof fn stays_unmuted(before: Mailbox, after: Mailbox) {
     if not before.is_muted(id) { not after.is_muted(id) }
   }
 
+  same_muted_stand_ins(before.history, after.history)
   prove every id, _ in before.threads.mail {
     if before.is_unmuted_start(id) { after.threads.mail.has(id) and after.is_unmuted_start(id) }
   }
@@ -165,6 +223,10 @@ pub fn Mailbox.act(edit self, verb: Verb, id: Id, now: Minute) -> ignorable Froz
   // The action covers just the messages of that conversation that have arrived here.
   claim every other: Id {
     result.covers.has(other) == (@has(other) and @threads.are_together(id, other))
+  }
+
+  claim every missing, reply in result.gaps {
+    not @has(missing) and result.covers.has(reply) and @threads.mail[reply].references.has(missing)
   }
 
   claim result.verb == verb
@@ -216,6 +278,28 @@ pub fn Mailbox.act(edit self, verb: Verb, id: Id, now: Minute) -> ignorable Froz
   action = @next_action(verb, @threads.conversation(id), now)
   @history.add(action)
 
+  prove every other: Id, aspect: Aspect {
+    if not touches(action.value, other, aspect) {
+      @history.is_set(other, aspect) == (old @history).is_set(other, aspect)
+        and every earlier in @history.log {
+          stands(earlier.value, @history.log, other, aspect)
+            == stands(earlier.value, old @history.log, other, aspect)
+        }
+    }
+  }
+
+  prove every other: Id {
+    if not touches(action.value, other, :read_mark) {
+      @history.is_read(other) == (old @history).is_read(other)
+    }
+  }
+
+  prove every other: Id, time: Minute {
+    if not touches(action.value, other, :place) {
+      @history.is_put_away(other, time) == (old @history).is_put_away(other, time)
+    }
+  }
+
   // It knew of all the others, so wherever it sets something, it alone stands.
   prove every other: Id, aspect: Aspect {
     if touches(action.value, other, aspect) {
@@ -233,6 +317,10 @@ pub fn Mailbox.act(edit self, verb: Verb, id: Id, now: Minute) -> ignorable Froz
     }
   }
 
+  prove every other in action.covers {
+    if verb is :read | :unread { @history.is_read(other) == (verb is :read) }
+  }
+
   spec start = @threads.labels[id]
   prove @is_start(start) and action.covers.has(start)
   prove every other: Id { @is_start(other) == (old self).is_start(other) }
@@ -244,6 +332,8 @@ pub fn Mailbox.act(edit self, verb: Verb, id: Id, now: Minute) -> ignorable Froz
     every other: Id {
       @is_unmuted_start(other) == (old self).is_unmuted_start(other)
     }
+  } by {
+    same_muted_stand_ins(old @history, @history)
   }
 
   action
@@ -251,12 +341,14 @@ pub fn Mailbox.act(edit self, verb: Verb, id: Id, now: Minute) -> ignorable Froz
 
 fn Mailbox.next_action(self, verb: Verb, take covers: Set<Id>, now: Minute) -> Frozen<Action> {
   knew = @history.progress
+  gaps = if verb is :mute { @threads.gaps(covers) } else { Map<Id, Id>() }
   Frozen.of(Action {
     device: @device,
     number: knew.count(@device) + 1,
     at: now,
     verb,
     covers,
+    gaps,
     knew,
   })
 }

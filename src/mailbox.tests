@@ -177,3 +177,18 @@ test "a mute hides all replies to its conversation, and no other mail" (seed: u3
   exchange(edit laptop, edit phone)
   expect summary(laptop) == others and summary(phone) == others
 }
+
+test "a missing message that's named only after the mute isn't muted with it" {
+  var laptop = mailbox_with("laptop", [message("m1", ["m0"])])
+  laptop.act(:mute, "m1", 0)
+  laptop.receive(message("m4", ["m1", "m2"]), 1)
+  laptop.receive(message("m3", ["m2"]), 2)
+  expect summary(laptop) == "m4* m3* m1*"
+}
+
+test "a first message that arrives after the mute brings the conversation back" {
+  var laptop = mailbox_with("laptop", [message("m2", ["m1"])])
+  laptop.act(:mute, "m2", 0)
+  laptop.receive(each(message("m1"), message("m1", ["m0"]), message("m1", ["m1"])), 1)
+  expect summary(laptop) == "m2* m1*"
+}

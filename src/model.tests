@@ -68,9 +68,24 @@ fn Model.mutes(self, known: Knowledge, n: Int) -> List<Deed> {
   if deeds.all(deed => deed.verb is :mute) { deeds } else { [] }
 }
 
+// What it answers. If a mute lacked one of those, the oldest reply that it covered counts too.
+fn Model.parents(self, known: Knowledge, n: Int) -> List<Int> {
+  var parents = copy @references[n]
+  for at in known.deeds {
+    deed = @deeds[at]
+    for missing in @references[n] {
+      if deed.verb is not :mute or deed.covers.has(missing) or missing == n { continue }
+      oldest = deed.covers.filter(reply => @references[reply].has(missing)).min() else continue
+      parents.push(oldest)
+    }
+  }
+
+  parents
+}
+
 fn Model.is_under_mute(self, known: Knowledge, n: Int) -> Bool {
   is_undecided = @latest(known, n, decides_mute).is_empty()
-  deciders: List<Int> = if is_undecided { @references[n] } else { [n] }
+  deciders: List<Int> = if is_undecided { @parents(known, n) } else { [n] }
   deciders.any(other => not @mutes(known, other).is_empty())
 }
 
@@ -105,15 +120,15 @@ fn Deed.words(self) -> Text {
   if @verb is :snooze(end) { "{start} until {clock(end)}" } else { start }
 }
 
-fn Model.with_references(self, members: [Int]) -> List<Int> {
-  members + members.flat_map(n => @references[n])
+fn Model.with_parents(self, known: Knowledge, members: [Int]) -> List<Int> {
+  members + members.flat_map(n => @parents(known, n))
 }
 
 // Each sentence that would be true of a conversation in the inbox. Its members are oldest first.
 fn Model.truths(self, known: Knowledge, members: [Int], now: Int) -> Set<Text> {
   var truths = Set<Text>()
   unseen = members.filter(n => @latest(known, n, is_move).is_empty()).map(n => "m{n}")
-  for n in @with_references(members) {
+  for n in @with_parents(known, members) {
     for deed in @standing(known, n, is_move) {
       if is_for_inbox(deed.verb, now) {
         truths.add(
@@ -144,7 +159,7 @@ fn Model.truths(self, known: Knowledge, members: [Int], now: Int) -> Set<Text> {
   }
 
   // It's no reason that a mute didn't spread to a message that it covered.
-  mutes = @with_references(members).flat_map(n => @mutes(known, n))
+  mutes = @with_parents(known, members).flat_map(n => @mutes(known, n))
   for (device, n) in known.starts {
     if not members.has(n) or @is_under_mute(known, n) { continue }
     if mutes.all(mute => mute.covers.has(n)) { continue }
@@ -160,7 +175,7 @@ const was_overruled = ", but a concurrent action that hides less wins"
 // The deeds that could be named for keeping a conversation out of the inbox.
 fn Model.keeping_away(self, known: Knowledge, members: [Int]) -> List<Deed> {
   if @is_muted(known, members) {
-    return @with_references(members).flat_map(n => @mutes(known, n))
+    return @with_parents(known, members).flat_map(n => @mutes(known, n))
   }
 
   moves = members.flat_map(n => @standing(known, n, is_move))
@@ -179,7 +194,8 @@ fn Model.expect_true_reasons(self, known: Knowledge, mailbox: Mailbox, n: Int, n
 
   // With no reasons, the user is told that it was never put away.
   reasons = why_back(mailbox, ids, now)
-  was_moved = @with_references(members).any(other => not @latest(known, other, is_move).is_empty())
+  was_moved =
+    @with_parents(known, members).any(other => not @latest(known, other, is_move).is_empty())
   expect reasons.is_empty() == not was_moved
   if not was_moved { return }
 

@@ -43,10 +43,21 @@ fn Diary.user_did(self, id: Id, is_wanted: fn(Verb) -> Bool) -> Bool {
   @deeds.any(deed => deed.seen.has(id) and is_wanted(deed.verb))
 }
 
-// It began a conversation on this device, and the user never muted it or anything that it answers.
+// The user muted it, or something that it answers, or another reply to something that it answers
+// that was missing then.
+fn Diary.user_muted(self, mail: Message) -> Bool {
+  (mail.references + [mail.id]).any(id => @user_did(id, verb => verb is :mute))
+    or @deeds.any(
+      deed => deed.verb is :mute
+        and @posted.any(
+          other => deed.seen.has(other.id) and other.references.any(id => mail.references.has(id))
+        )
+    )
+}
+
+// It began a conversation on this device that the user never muted.
 fn Diary.is_never_muted_side(self, device: Device, mail: Message) -> Bool {
-  @apart.has((device, mail.id))
-    and not (mail.references + [mail.id]).any(id => @user_did(id, verb => verb is :mute))
+  @apart.has((device, mail.id)) and not @user_muted(mail)
 }
 
 fn Diary.expect_nothing_hidden(self, mailbox: Mailbox, now: Minute) {
@@ -70,9 +81,7 @@ fn Diary.expect_nothing_hidden(self, mailbox: Mailbox, now: Minute) {
     if is_put_away { continue }
     members = @conversation(mailbox, mail.id)
     sides = @posted.filter(other => members.has(other.id))
-    expect sides.any(
-      side => (side.references + [side.id]).any(id => @user_did(id, verb => verb is :mute))
-    )
+    expect sides.any(side => @user_muted(side))
     expect not sides.any(side => @is_never_muted_side(mailbox.device, side))
   }
 }

@@ -65,6 +65,22 @@ pub fn Threads.conversation(self, id: Id) -> Set<Id> {
   members
 }
 
+// Each missing message that these ones answer, with the oldest of its replies among them.
+pub fn Threads.gaps(self, members: Set<Id>) -> Map<Id, Id> {
+  claim every missing, reply in result {
+    not @mail.has(missing) and members.has(reply) and @mail[reply].references.has(missing)
+  }
+
+  var gaps = Map<Id, Id>()
+  for reply in members.keys().sorted_by(id => @mail[id].number) {
+    for reference in @mail[reply].references {
+      if not @mail.has(reference) and not gaps.has(reference) { gaps[reference] = reply }
+    }
+  }
+
+  gaps
+}
+
 // The labels of the conversations in which some message passes the test.
 pub fn Threads.labels_where(self, is_wanted: pure fn(Id) -> Bool) -> Set<Id> {
   claim every id, _ in @mail {

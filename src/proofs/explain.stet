@@ -51,9 +51,9 @@ proof fn away_has_cause(mailbox: Mailbox, members: [Id]) {
 }
 
 spec fn is_near_mute(mailbox: Mailbox, id: Id) -> Bool {
-  mailbox.history.muting(id) is :muted
-    or (mailbox.threads.mail.get(id) is some(message)
-      and any reference in message.references { mailbox.history.muting(reference) is :muted })
+  mailbox.history.muting(id) is :muted or any parent: Id {
+    mailbox.has_parent(id, parent) and mailbox.history.muting(parent) is :muted
+  }
 }
 
 spec fn has_cause(mailbox: Mailbox, members: [Id]) -> Bool {
