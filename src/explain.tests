@@ -76,3 +76,14 @@ test "a message that was muted and then unmuted isn't said to be beyond the mute
   expect reasons(laptop, 4)
     == ["laptop muted it at 09:01, without having seen m3 in it", "phone unmuted it at 09:02"]
 }
+
+test "a message that was never apart isn't said to have begun a conversation of its own" {
+  var laptop = mailbox_with("laptop", [message("m1")])
+  laptop.act(:mute, "m1", 1)
+  laptop.receive(message("m4", ["m1", "m3"]), 2)
+  laptop.receive(message("m3", ["m2"]), 3)
+  expect reasons(laptop, 4) == [
+    "laptop muted it at 09:01, without having seen m3, m4 in it",
+    "the mute doesn't spread to m3, which reached laptop before anything that it answers",
+  ]
+}
