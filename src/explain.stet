@@ -175,8 +175,12 @@ fn why_not_muted(mailbox: Mailbox, members: [Id], ids: [Id]) -> List<Text> {
   for id in members {
     // If every mute covered it, then none had to spread: it has been unmuted since.
     if not mailbox.is_unmuted_start(id) or mutes.all(mute => mute.covers.has(id)) { continue }
-    place = if history.stood_apart.get(id) is some(device) { " on {device}" } else { "" }
-    reasons.push("the mute doesn't spread to {id}, which began a conversation of its own{place}")
+    cause: Text = match history.stood_apart.get(id) {
+      some(device) => "reached {device} before anything that it answers"
+      none => "began a conversation of its own"
+    }
+
+    reasons.push("the mute doesn't spread to {id}, which {cause}")
   }
 
   reasons

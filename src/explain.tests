@@ -61,7 +61,7 @@ test "it came back because it was joined to an unmuted conversation" {
   expect reasons(laptop, 3) == [
     "laptop muted it at 09:01, without having seen m2, m3 in it",
     "m2 joined separate conversations",
-    "the mute doesn't spread to m3, which began a conversation of its own on laptop",
+    "the mute doesn't spread to m3, which reached laptop before anything that it answers",
   ]
 }
 

@@ -51,14 +51,14 @@ test "joining a muted conversation to an unmuted one" with scenarios {
          * m4 Dana: The client's contract expires today
          came back: phone muted it at 09:03, without having seen m2, m3, m4 in it
                     m3 joined separate conversations
-                    the mute doesn't spread to m4, which began a conversation of its own on laptop
+                    the mute doesn't spread to m4, which reached laptop before anything that it answers
     phone at 09:13: 1 conversation, 4 unread
       1. * m1 Sam: Lunch on Friday?
          * m2 Kim: Pizza, please
          * m3 Ana: Bringing in Dana from sales
          * m4 Dana: The client's contract expires today
          came back: phone muted it at 09:03, without having seen m2, m3, m4 in it
-                    the mute doesn't spread to m4, which began a conversation of its own on laptop
+                    the mute doesn't spread to m4, which reached laptop before anything that it answers
     """))
 }
 

@@ -16,7 +16,6 @@ data Knowledge {
   mail: Set<Int> = Set(),
   deeds: Set<Int> = Set(),
   starts: Set<(Text, Int)> = Set(),  // Each came to that device before all that it answers.
-  loners: Set<(Text, Int)> = Set(),  // Each was once a conversation by itself on that device.
   joiners: Set<Int> = Set(),
 }
 
@@ -164,16 +163,13 @@ fn Model.truths(self, known: Knowledge, members: [Int], now: Int) -> Set<Text> {
   for (device, n) in known.starts {
     if not members.has(n) or @is_under_mute(known, n) { continue }
     if mutes.all(mute => mute.covers.has(n)) { continue }
-    start = "the mute doesn't spread to m{n}, which"
-    if @references[n].is_empty() {
-      truths.add("{start} began a conversation of its own")
-      continue
+    cause: Text = if @references[n].is_empty() {
+      "began a conversation of its own"
+    } else {
+      "reached {device} before anything that it answers"
     }
 
-    truths.add("{start} reached {device} before anything that it answers")
-    if known.loners.has((device, n)) {
-      truths.add("{start} began a conversation of its own on {device}")
-    }
+    truths.add("the mute doesn't spread to m{n}, which {cause}")
   }
 
   truths
@@ -243,7 +239,6 @@ test "mailboxes and their explanations agree with the model after every step" (s
         sides = (references[n] + [n]).filter_map(other => model.conversation(known, other).first())
         if Set.of(sides).size > 1 { known.joiners.add(n) }
         known.mail.add(n)
-        if model.conversation(known, n) == [n] { known.loners.add((devices[at], n)) }
       }
       1 => if mailbox.has("m{n}") {
         verbs: List<Verb> = [
@@ -270,7 +265,6 @@ test "mailboxes and their explanations agree with the model after every step" (s
         told = copy knowledge[peer]
         knowledge[at].deeds.add_all(told.deeds)
         knowledge[at].starts.add_all(told.starts)
-        knowledge[at].loners.add_all(told.loners)
       }
     }
 
