@@ -87,3 +87,11 @@ test "a message that was never apart isn't said to have begun a conversation of 
     "the mute doesn't spread to m3, which reached laptop before anything that it answers",
   ]
 }
+
+test "a conversation that was muted and then unmuted isn't passed off as muted" {
+  var laptop = mailbox_with("laptop", [message("m1")])
+  laptop.act(:mute, "m1", 1)
+  laptop.act(:unmute, "m1", 2)
+  expect why_away(laptop, ["m1"])
+    == "laptop muted it at 09:01, which archived it, though it isn't muted now"
+}
