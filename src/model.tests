@@ -193,7 +193,13 @@ fn Model.expect_true_reasons(self, known: Knowledge, mailbox: Mailbox, n: Int, n
   members = @conversation(known, n).reversed()
   ids = members.map(member => "m{member}")
   if @is_muted(known, members) or not members.any(member => @wants_inbox(known, member, now)) {
-    expect @keeping_away(known, members).map(deed => deed.words()).has(why_away(mailbox, ids))
+    (action, remark) = why_away(mailbox, ids).cut_text(", ")
+    expect @keeping_away(known, members).any(deed => deed.words() == action)
+
+    // The user can tell from the answer whether replies will stay hidden.
+    is_mute_over = action.contains("muted it") and not @is_muted(known, members)
+    expect (remark else "")
+      == if is_mute_over { "which archived it, though it isn't muted now" } else { "" }
     return
   }
 
