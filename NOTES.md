@@ -25,7 +25,7 @@
 - The conversation with the newest message comes first, by the order in which mail reached the server.
 - A device's explanation says that a message joined conversations only if they were separate on that device.
 - It says that a mute doesn't spread to a message only if some mute that still holds in the conversation didn't cover that message.
-- For a conversation that was muted and then unmuted, and is still archived, `why` names the mute, since that's what archived it.
+- For a conversation that was muted and then unmuted, and is still archived, `why` names the mute that archived it, and says that it isn't muted now.
 - Mail comes from a server that never fails. Actions go from device to device, so two that are never connected at the same time need a third to carry them.
 - A user's action is saved at once. A crash at an arrival may lose what the packet brought, which is then sent again.
 - A step on a crashed device, or on a message that hasn't reached it, does nothing and says so, and the script goes on.

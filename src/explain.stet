@@ -206,5 +206,7 @@ pub fn why_away(mailbox: Mailbox, members: [Id]) -> Text {
   placings = in_force(mailbox, members, :place).reversed()
   first =
     placings.min_by(action => if action.verb is :snooze(until) { until } else { Int.max_value() })
-  describe((first else impossible("only an action can put a conversation away")).value)
+  action = first else impossible("only an action can put a conversation away")
+  ending = if action.verb is :mute { ", which archived it, though it isn't muted now" } else { "" }
+  "{describe(action.value)}{ending}"
 }
