@@ -45,5 +45,11 @@ expect_text err 'line 1'
 expect_exit 2 "$PROGRAM" run missing
 expect_text err 'no such file or folder'
 
+# Neither command passes off output that it couldn't write.
+for command in 'run flight' invent; do
+  expect_exit 3 sh -c '"$PROGRAM" $0 > /dev/full' "$command"
+  expect_text err 'the output is incomplete'
+done
+
 expect_exit 0 "$PROGRAM" --help
 expect_text out usage
