@@ -135,8 +135,10 @@ pub proof fn more_mail_splits_nothing(before: Threads, after: Threads) {
     }
   }
 
-  // The later labels are a grouping of the earlier mail too, and the earlier ones are the finest.
+  // The later labels are a grouping of the earlier mail too.
   prove keeps_replies_together(after.labels, before.mail)
+
+  // The earlier ones are the finest such grouping.
   prove is_as_coarse(after.labels, before.labels)
 }
 
