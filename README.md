@@ -62,7 +62,7 @@ The proofs start from the simulation's steps, and end at an inbox as data. They 
 
 ## What's only tested
 - That `sync` ends, which depends on the network's luck, and that a script with a repeated id is refused.
-- That a mute goes on hiding later replies. Three mailboxes are compared with a slow model after each of many random steps.
+- That a mute goes on hiding later replies, including those to a missing message. Three mailboxes are compared with a slow model after each of many random steps.
 - That what an explanation says is true, and that each kind of reason that applies is given. The same model checks every sentence.
 - The order of the conversations and of their messages, and that it's the same on all devices.
 - Reading scripts, turning their lines into the simulation's steps, and printing the inboxes, counts and reasons.
