@@ -1,11 +1,7 @@
 # Notes
 
 ## Open questions about the spec
-- **Which conversation does a mute belong to, once two are joined?** Neither. The joined conversation is muted only if both were, so it comes back until the user mutes it again.
-- **What if only one device saw them apart?** Say m1 is muted, m2 answers m1, and m3 answers only m2. The laptop gets them in order, and hides both replies. The phone gets m3 first, as an unmuted conversation, which m2 then joins to m1. The devices have to agree in the end, and the mute mustn't spread, so the conversation comes back on both, even if the user never looked at the phone in between. That's common: with three devices on the default network, two such replies sent together ended the mute in 85 of 100 runs. The alternative is to keep the mute, which would hide a conversation that the phone had listed as unmuted. Mail that also names a message of the conversation as it was muted, as most real mail does, stays muted in any order.
-- **May a mute from another device hide what looks like a separate conversation here?** Yes, if that directly answers a message of the muted one. Say the laptop lacks m2, and so lists m1 and m3 apart. The phone has m1 and m2, lacks m3, and mutes them. Then m3 leaves the laptop's inbox for good, as a reply to m2. The alternative is to leave it there, but then any reply that overtook its parent would end a mute.
-- **Should a reply be hidden if it answers both a muted message and one that hasn't arrived?** It is, until that one arrives and turns out to begin an unmuted conversation. So a delay can hide it on one device while the others show it. The alternative is to show it at once, but then most replies that come out of order would bring a muted conversation back.
-- **Do the archived messages of a conversation that came back count as unread?** Yes, if they were never read. The inbox holds whole conversations.
+None.
 
 ## Rules that must always hold
 1. Archiving, snoozing or marking as read never hides a reply that I hadn't received, unless the conversation is muted.
@@ -14,14 +10,25 @@
 4. Once my devices have caught up, they all show the same inbox, whatever the network delayed, lost or repeated.
 5. A crash loses no mail, and nothing that I did.
 6. When a conversation comes back, I'm told why.
+7. A device never has a reply without a message that it answers, if that reached the server first and was never held for the device. So mere overtaking never ends a mute.
+8. No mail is left waiting: after `sync`, a connected device has every message that isn't held for it.
 
 ## Other rules
 - A user has seen a message once it has reached the device on which they act.
+- A reply never reaches a device ahead of a message that it answers, if that reached the server first and isn't held for the device. They may come in the same minute. Until then the reply isn't listed or counted there, and no action covers it.
+- A reply doesn't wait for a message that the server got later or never gets, or for itself.
+- Holding a message doesn't hold its replies, even one that was already waiting for it. They arrive without it, and so may begin conversations, join them and end mutes. A reply that set out while its parent was held may still come first after the release.
+- Messages of different conversations can overtake each other, and an action can overtake the mail that it covers.
+- A phone that was off while 200 replies came, each answering the one before, has them all within two hours of reconnecting on the default network.
 - An action replaces the actions that its device had heard of, on the messages that it covers. Clocks play no part.
 - If two devices act without hearing of each other, the action that hides less wins: the inbox over a snooze, a shorter snooze over a longer one, a snooze over an archive, unread over read, and unmuted over muted.
 - Muting also archives. Unmuting leaves the conversation archived, but brings it back if replies came in the meantime.
 - Unarchiving or snoozing a muted conversation ends the mute. Archiving it doesn't.
 - A mute is for replies, including those to a message that was missing from the conversation when it was muted. If the first message of a muted conversation arrives only later, and the mute didn't cover it, the conversation comes back.
+- A joined conversation is muted only if both sides were, so otherwise it comes back until the user mutes it again. One device having seen them apart is enough, and then it comes back on all of them.
+- A mute from another device may hide what's listed separately here, if that directly answers a message of the muted conversation, even a missing one.
+- A reply to both a muted message and one that's held or missing is hidden until that one arrives and proves unmuted.
+- Archived messages that were never read count as unread once their conversation is back.
 - Marking a conversation as unread doesn't move it to the inbox.
 - Only references link messages, and subjects don't. Two replies to the same missing message are one conversation.
 - The conversation with the newest message comes first, by the order in which mail reached the server.
