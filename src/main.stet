@@ -20,6 +20,7 @@ data Run {
   lose: Percent = 10,    // the percentage of packets that are lost
   repeat: Percent = 10,  // the percentage of packets that arrive twice
   crash: Percent = 2,    // the percentage of arrivals at which a device crashes while saving
+  quiet: Bool,           // leave out the closing line about the network
 }
 
 data Invent {
@@ -45,7 +46,7 @@ fn run(file: cli.File?, options: Run) {
       add("\n")
     })
 
-    add("{traffic_report(world)}\n")
+    if not options.quiet { add("{traffic_report(world)}\n") }
   }) catch e {
     fail Failure.output_lost("{e}")
   }

@@ -119,6 +119,16 @@ test "steps that a device can't take are reported, and the script goes on" with 
     """))
 }
 
+test "--quiet leaves out the report on the network, and nothing else" with scenarios {
+  with_tool(() => {
+    full = run_command("run --seed 7", input: join).stdout
+    (inboxes, report) = full.cut_text("network: ")
+    expect report?.lines().size == 1
+    expect run_command("run --seed 7 --quiet", input: join)
+      == CommandResult { exit_code: 0, stdout: inboxes }
+  })
+}
+
 test "after an invented day, each device prints the same mail, and counts its stars" (seed: u32)
     with scenarios {
   with_tool(() => {
