@@ -124,6 +124,11 @@ pub fn Node.receive(edit self, message: Message, now: Minute) {
   @journal.push(:mail(message, now))
 }
 
+// Saves them in order, so a crash keeps none without those before it.
+pub fn Node.receive_all(edit self, batch: [Message], now: Minute) {
+  for message in batch { @receive(message, now) }
+}
+
 pub fn Node.progress_of(self, peer: Device) -> Progress { @peers.get(peer) else Progress.new() }
 
 pub fn Node.has_news_for(self, peer: Device) -> Bool {

@@ -1,11 +1,13 @@
 // A mail server and a user's devices, on a simulated network and clock.
 //
 // Packets go out in rounds. Each round sends all that hasn't been acknowledged, from the server to
-// each device and from each device to each other one, if both ends are connected.
+// each device and from each device to each other one, if both ends are connected. Mail goes in
+// batches, so that no reply overtakes its parent.
 part proofs/world
 
 import random
 import ./actions { Action, Device, Minute, Progress, Verb }
+import ./batches { batches_of }
 import ./history { numbers_are_unique }
 import ./inbox { inbox_of, same_inbox }
 import ./mailbox { Mailbox }
@@ -24,6 +26,10 @@ pub type Host {
 
 fn Host.is_connected(self) -> Bool { @is_running and @is_online }
 
+fn Host.without_held(self, mail: [Message]) -> List<Message> {
+  mail.filter(message => not @held.has(message.id))
+}
+
 // Loses all but the first entries of the journal.
 fn Host.reboot(edit self, saved: Size) {
   proved require saved <= @node.journal.size
@@ -38,11 +44,11 @@ fn Host.reboot(edit self, saved: Size) {
 }
 
 // A device saves what a request brings, and then answers with a receipt.
-type Request = mail(Message) | offer(from: Device, Frozen<Offer>)
+type Request = mail(batch: List<Message>) | offer(from: Device, Frozen<Offer>)
 
 type Packet =
   | request(to: Device, Request)
-  | mail_receipt(from: Device, Id)
+  | mail_receipt(from: Device, List<Id>)
   | offer_receipt(from: Device, to: Device, Progress)
 
 pub type World {
@@ -104,14 +110,15 @@ spec fn loses_no_mail(host: Host, posted: [Message]) -> Bool {
 spec fn is_genuine(packet: Packet, hosts: Map<Device, Host>, posted: [Message]) -> Bool {
   match packet {
     :request(_, request) => is_genuine_request(request, hosts, posted)
-    :mail_receipt(from, id) => hosts.get(from) is some(host) and host.node.mailbox.has(id)
+    :mail_receipt(from, ids) => hosts.get(from) is some(host)
+      and every id in ids { host.node.mailbox.has(id) }
     :offer_receipt(from, _, progress) => has_reached(from, progress, hosts)
   }
 }
 
 spec fn is_genuine_request(request: Request, hosts: Map<Device, Host>, posted: [Message]) -> Bool {
   match request {
-    :mail(message) => posted.has(message)
+    :mail(batch) => every message in batch { posted.has(message) }
     :offer(from, offer) => has_reached(from, offer.progress, hosts)
       and every action in offer.actions { is_saved_by_author(action, hosts) }
   }
@@ -261,20 +268,27 @@ fn World.next_event(self) -> Minute? {
   claim if result is none { @is_settled() }
 
   arrival = @network.next_arrival()
-  if @mail_to_send().is_empty() and @offers_to_send().is_empty() { return arrival }
+  if not @has_mail_to_send() and @offers_to_send().is_empty() { return arrival }
   round = max(@next_round, @now)
   if arrival is some(at) { min(at, round) } else { round }
 }
 
+fn World.has_mail_to_send(self) -> Bool {
+  claim result == not @has_sent_all_mail()
+
+  @hosts.any(
+    (_, host) => host.is_connected() and host.undelivered.any((id, _) => not host.held.has(id))
+  )
+}
+
 fn World.mail_to_send(self) -> List<Packet> {
-  claim if result.is_empty() { @has_sent_all_mail() }
   claim every packet in result { is_genuine(packet, @hosts, @posted) }
 
   var packets = List<Packet>()
   for device, host in @hosts {
     if not host.is_connected() { continue }
-    for id, message in host.undelivered {
-      if not host.held.has(id) { packets.push(:request(device, :mail(message))) }
+    for batch in take batches_of(host.without_held(host.undelivered.values())) {
+      packets.push(:request(device, :mail(batch)))
     }
   }
 
@@ -330,15 +344,19 @@ fn World.round(self) -> List<Packet> {
   packets
 }
 
-// A packet for a device that isn't connected is dropped.
+// A packet for a device that isn't connected is dropped. A message that has been held since it set
+// out is left out of its batch, and its replies go on without it.
 fn World.deliver(edit self, packet: Packet) {
   proved require is_genuine(packet, @hosts, @posted)
 
   match packet {
-    :request(to, :mail(message)) if @hosts[to].held.has(message.id) => {}
+    :request(to, :mail(batch)) => {
+      rest = @hosts[to].without_held(batch)
+      if not rest.is_empty() { @handle(to, :mail(rest)) }
+    }
     :request(to, request) => @handle(to, request)
-    :mail_receipt(from, id) => {
-      _ = @hosts[from].undelivered.swap_remove(id)
+    :mail_receipt(from, ids) => {
+      for id in ids { _ = @hosts[from].undelivered.swap_remove(id) }
       proof one_host_changed(old @hosts, @hosts, from, @posted)
     }
     :offer_receipt(from, to, progress) => if @hosts[to].is_connected() {
@@ -359,9 +377,9 @@ fn World.handle(edit self, device: Device, request: Request) {
 
   size_before = host.node.journal.size
   reply: Packet = match request {
-    :mail(message) => {
-      host.node.receive(message, @now)
-      :mail_receipt(device, message.id)
+    :mail(batch) => {
+      host.node.receive_all(batch, @now)
+      :mail_receipt(device, batch.map(message => message.id))
     }
     :offer(from, offer) => {
       progress = host.node.accept(from, offer.value)

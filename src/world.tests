@@ -48,6 +48,80 @@ test "a held message waits until it's released" (seed: u32) {
   expect world.summaries() == ["m1*", "m1*", "m1*"]
 }
 
+fn World.arrivals(self, device: Str) -> List<Id> { @mailbox(device).threads.mail.keys() }
+
+// Posts the messages with these numbers, each of which answers the one before.
+fn World.post_replies(edit self, first: Int, last: Int) {
+  for number in first..=last { @post(message("m{number}", ["m{number - 1}"])) }
+}
+
+test "a reply comes after each message that it answers" (seed: u32) {
+  var world = stormy_world(seed)
+  world.post(message("m1"))
+  world.wait(each(0, 4))
+  world.post(message("m2"))
+  world.wait(each(0, 4))
+  world.post(message("m3", ["m1", "m2"]))
+  world.post_replies(4, 5)
+  world.sync()
+  for device in devices { expect world.arrivals(device)[2..] == ["m3", "m4", "m5"] }
+}
+
+test "replies that were waiting for a message arrive without it, once it's held" (seed: u32) {
+  var world = stormy_world(seed)
+  world.post_replies(1, 3)
+  world.wait(0)  // They're already on their way.
+  world.set_held("phone", "m1", true)
+  world.sync()
+  expect world.arrivals("phone") == ["m2", "m3"]
+
+  world.set_held("phone", "m1", false)
+  world.sync()
+  expect world.arrivals("phone") == ["m2", "m3", "m1"]
+}
+
+test "a reply that sets out after its parent's release comes after it" (seed: u32) {
+  var world = stormy_world(seed)
+  world.set_online("phone", false)
+  world.post_replies(1, 3)
+  world.set_held("phone", "m1", true)
+  world.sync()
+  world.set_held("phone", "m1", false)
+  world.set_online("phone", true)
+  world.sync()
+  expect world.arrivals("phone") == ["m1", "m2", "m3"]
+}
+
+test "other conversations and actions still overtake mail" {
+  var orders = Set<List<Id>>(), did_action_overtake = false
+  for seed in 0..50 {
+    var world = stormy_world(seed)
+    world.post(message("m1"))
+    world.post(message("m2"))
+    while not world.mailbox("laptop").has("m1") { world.wait(1) }
+    world.act("laptop", :read, "m1")
+    while not world.mailbox("phone").has("m1") {
+      if world.mailbox("phone").history.is_read("m1") { did_action_overtake = true }
+      world.wait(1)
+    }
+
+    world.sync()
+    orders.add(world.arrivals("phone"))
+  }
+
+  expect orders.size == 2 and did_action_overtake
+}
+
+test "a phone that missed 200 replies has them within two hours" (seed: u32) {
+  var world = World.new(["phone"], Faults { delay: 5, lose: 10, repeat: 10 }, 2, seed)
+  world.set_online("phone", false)
+  world.post_replies(1, 200)
+  world.wait(240)
+  world.set_online("phone", true)
+  world.wait(120)
+  expect world.arrivals("phone") == List.filled_by(200, at => "m{at + 1}")
+}
+
 test "everything gets through the worst network that's allowed" {
   var world = World.new(devices, Faults { delay: 3, lose: 99, repeat: 99 }, 99, 1)
   world.post(message("m1"))
