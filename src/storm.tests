@@ -18,6 +18,8 @@ data Diary {
   posted: List<Message> = [],
   deeds: List<Deed> = [],
   apart: Set<(Device, Id)> = Set(),  // The device had this message, and nothing that it answers.
+  held: Set<(Device, Id)> = Set(),
+  last_held: Map<(Device, Id), Minute> = Map(),
   last_look: Map<Device, Mailbox> = Map(),
   numbered: Map<(Device, Int), Action> = Map(),
 }
@@ -100,7 +102,28 @@ fn Diary.expect_nothing_lost(edit self, mailbox: Mailbox) {
   @last_look[mailbox.device] = mailbox
 }
 
+// The messages that it answers and that reached the server first.
+fn Diary.earlier_parents(self, mail: Message) -> List<Id> {
+  @posted[..mail.number].map(other => other.id).filter(id => mail.references.has(id))
+}
+
+// A reply comes first only if its parent was held at some time since the reply can have set out.
+fn Diary.expect_no_overtaking(self, world: World, device: Device) {
+  var arrived = Set<Id>()
+  for entry in world.hosts[device].node.journal {
+    :mail(mail, at) = entry else continue
+    for parent in @earlier_parents(mail) {
+      expect arrived.has(parent)
+        or (@last_held.get((device, parent)) is some(held)
+          and held >= at - world.network.faults.delay)
+    }
+
+    arrived.add(mail.id)
+  }
+}
+
 fn Diary.watch(edit self, world: World) {
+  for hold in @held { @last_held[hold] = world.now }
   for device in devices {
     mailbox = world.hosts[device].node.mailbox
     for mail in @posted {
@@ -111,15 +134,20 @@ fn Diary.watch(edit self, world: World) {
 
     @expect_nothing_hidden(mailbox, world.now)
     @expect_nothing_lost(mailbox)
+    @expect_no_overtaking(world, device)
   }
 }
 
-// Replies are to recent mail, or to the next message, so that conversations are often joined.
+// Replies are to recent mail, or to the next message, so that conversations are often joined. Some
+// mail is held from the start, so that its replies come first.
 fn Diary.post(edit self, edit world: World, edit rng: random.Rng) {
   number = @posted.size
   references = List.filled_by(rng.below(3), _ => "m{max(number + 1 - rng.below(6), 0)}")
   @posted.push(message("m{number}", references))
   world.post(@posted[number])
+  if rng.below(4) == 0 {
+    @set_held(edit world, devices[rng.below(3)], "m{number}", true)
+  }
 }
 
 fn Diary.act(edit self, edit world: World, device: Device, verb: Verb, id: Id) {
@@ -128,7 +156,12 @@ fn Diary.act(edit self, edit world: World, device: Device, verb: Verb, id: Id) {
   world.act(device, verb, id)
 }
 
-test "no unseen reply is hidden, no mute spreads and nothing is lost, at any minute" (seed: u32) {
+fn Diary.set_held(edit self, edit world: World, device: Device, id: Id, is_held: Bool) {
+  if is_held { @held.add((device, id)) } else { @held.swap_remove((device, id)) }
+  world.set_held(device, id, is_held)
+}
+
+fn watch_bad_day(seed: Int) -> Diary {
   var rng = random.new(seed), diary = Diary {}
   faults = Faults { delay: 1 + rng.below(8), lose: rng.below(50), repeat: rng.below(50) }
   var world = World.new(devices, faults, rng.below(50), seed)
@@ -139,7 +172,7 @@ test "no unseen reply is hidden, no mute spreads and nothing is lost, at any min
       0..=2 => diary.post(edit world, edit rng)
       3 => world.set_online(device, rng.below(3) > 0)
       4 => if rng.below(3) == 0 { world.crash(device) } else { world.restart(device) }
-      5 => world.set_held(device, id, rng.below(2) == 0)
+      5 => diary.set_held(edit world, device, id, rng.below(2) == 0)
       6..=8 => diary.act(edit world, device, :mute, id)
       9..=13 => {
         snooze = Verb.snooze(world.now + rng.below(30))
@@ -158,7 +191,16 @@ test "no unseen reply is hidden, no mute spreads and nothing is lost, at any min
   for device in devices {
     world.restart(device)
     world.set_online(device, true)
-    for mail in diary.posted { world.set_held(device, mail.id, false) }
+  }
+
+  // Only what's held is left waiting, and not the replies to it.
+  world.sync()
+  diary.watch(world)
+  for device in devices {
+    for mail in copy diary.posted {
+      expect world.hosts[device].node.mailbox.has(mail.id) or diary.held.has((device, mail.id))
+      diary.set_held(edit world, device, mail.id, false)
+    }
   }
 
   world.sync()
@@ -169,4 +211,27 @@ test "no unseen reply is hidden, no mute spreads and nothing is lost, at any min
     expect mailbox.history.log.size == diary.numbered.size
     expect inbox_of(mailbox, world.now) == inbox_of(world.hosts["laptop"].node.mailbox, world.now)
   }
+
+  diary
+}
+
+test "no unseen reply is hidden, no mute spreads and nothing is lost, at any minute" (seed: u32) {
+  _ = watch_bad_day(seed)
+}
+
+// Without such replies, the test above would seldom see a mute meet a join.
+test "bad days have replies that come before their parents, through holds and late mail" {
+  var days_with_held = 0, days_with_late = 0
+  for seed in 0..20 {
+    diary = watch_bad_day(seed)
+    apart = diary.posted.filter(mail => devices.any(device => diary.apart.has((device, mail.id))))
+    if apart.any(mail => not diary.earlier_parents(mail).is_empty()) { days_with_held += 1 }
+    if apart.any(
+      mail => diary.posted[mail.number + 1..].any(later => mail.references.has(later.id))
+    ) {
+      days_with_late += 1
+    }
+  }
+
+  expect days_with_held >= 10 and days_with_late >= 10
 }
