@@ -320,7 +320,8 @@ test "after an invented day, each device prints the same mail, and counts its st
     with scenarios {
   with_tool(() => {
     day = run_command("invent --seed {seed} --steps 100").stdout
-    result = run_command("run --seed {seed} --lose 30 --repeat 30 --crash 20", input: day)
+    input = each(day, with_stragglers(day))
+    result = run_command("run --seed {seed} --lose 30 --repeat 30 --crash 20", input: input)
     expect result.exit_code == 0
 
     // The last `show` comes just before the report on the network.
@@ -332,6 +333,28 @@ test "after an invented day, each device prints the same mail, and counts its st
       expect mail_lines(inbox) == mail_lines(inboxes[0])
     }
   })
+}
+
+// Makes replies come before their parents, which they seldom do on an invented day. Every third
+// message is held for one device until the day's end, and the one before it answers it, if nothing
+// else.
+fn with_stragglers(day: Str) -> Text {
+  var script = "", releases = "", posted = 0
+  for line in day.trim_suffix("sync\nshow\n").lines() {
+    script += line
+    if line.starts_with("mail ") {
+      posted += 1
+      if posted % 3 == 2 and not line.contains(" re ") { script += " re m{posted + 1}" }
+      if posted % 3 == 0 {
+        script += "\nhold device1 m{posted}"
+        releases += "release device1 m{posted}\n"
+      }
+    }
+
+    script += "\n"
+  }
+
+  "{script}{releases}sync\nshow\n"
 }
 
 // Of the lines below an inbox's heading, only a message's has its sender's name and a colon.

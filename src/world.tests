@@ -112,6 +112,38 @@ test "other conversations and actions still overtake mail" {
   expect orders.size == 2 and did_action_overtake
 }
 
+test "a mute holds at every minute, however the replies are delayed" (seed: u32) {
+  var world = stormy_world(seed), rng = random.new(seed), posted = 1
+  world.post(message("m0"))
+  world.sync()
+  world.act("laptop", :mute, "m0")
+  world.sync()
+  for _ in 0..100 {
+    device = devices[rng.below(3)]
+    match rng.below(8) {
+      0 | 1 => {
+        parents = List.filled_by(1 + rng.below(2), _ => "m{max(posted - 1 - rng.below(3), 0)}")
+        world.post(message("m{posted}", parents))
+        posted += 1
+      }
+      2 => world.set_online(device, rng.below(3) > 0)
+      3 => if rng.below(3) == 0 { world.crash(device) } else { world.restart(device) }
+      else => world.wait(1)
+    }
+
+    expect world.summaries() == ["", "", ""]
+  }
+
+  for device in devices {
+    world.restart(device)
+    world.set_online(device, true)
+  }
+
+  world.sync()
+  expect world.summaries() == ["", "", ""]
+  for device in devices { expect world.arrivals(device).size == posted }
+}
+
 test "a phone that missed 200 replies has them within two hours" (seed: u32) {
   var world = World.new(["phone"], Faults { delay: 5, lose: 10, repeat: 10 }, 2, seed)
   world.set_online("phone", false)
@@ -138,9 +170,11 @@ test "devices that act at the same time end up alike, with nothing lost" (seed: 
     device = devices[rng.below(3)]
     match rng.below(10) {
       0 | 1 => {
+        // A reply comes before its parent if that is held, or is posted later.
         world.post(
-          message("m{posted}", List.filled_by(rng.below(3), _ => "m{rng.below(posted + 1)}"))
+          message("m{posted}", List.filled_by(rng.below(3), _ => "m{rng.below(posted + 3)}"))
         )
+        world.set_held(device, "m{posted}", rng.below(3) == 0)
         posted += 1
       }
       2 | 3 => world.wait(rng.below(15))
@@ -168,6 +202,7 @@ test "devices that act at the same time end up alike, with nothing lost" (seed: 
   for device in devices {
     world.restart(device)
     world.set_online(device, true)
+    for number in 0..posted { world.set_held(device, "m{number}", false) }
   }
 
   world.sync()
