@@ -3,6 +3,7 @@
 // A node writes to its journal before it answers, and offers each action to a peer until that peer
 // says that it has it. So any packet may be lost, late or repeated.
 import ./actions { Action, Device, Minute, Progress, Verb }
+import ./batches { is_oldest_first }
 import ./impossible { impossible }
 import ./mailbox { Mailbox }
 import ./threads { Id, Message }
@@ -119,6 +120,8 @@ pub fn Node.receive(edit self, message: Message, now: Minute) {
     action.device == @mailbox.device or (old @mailbox.history).knows(action)
   }
 
+  claim @journal.size <= (old @journal).size + 1
+
   if @mailbox.has(message.id) { return }
   @mailbox.receive(message, now)
   @journal.push(:mail(message, now))
@@ -126,7 +129,67 @@ pub fn Node.receive(edit self, message: Message, now: Minute) {
 
 // Saves them in order, so a crash keeps none without those before it.
 pub fn Node.receive_all(edit self, batch: [Message], now: Minute) {
-  for message in batch { @receive(message, now) }
+  claim @follows(old self) and identical(@peers, old @peers)
+  claim every message in batch { @mailbox.has(message.id) }
+  claim every _, received in @mailbox.threads.mail {
+    batch.has(received) or (old @mailbox.threads.mail).get(received.id) == received
+  }
+
+  claim every action in @mailbox.history.log {
+    action.device == @mailbox.device or (old @mailbox.history).knows(action)
+  }
+
+  claim if is_oldest_first(batch) { @every_cut_is_in_order(old self, batch) }
+
+  for done, message in batch {
+    invariant @follows(old self) and identical(@peers, old @peers)
+    invariant every earlier in batch[..done] { @mailbox.has(earlier.id) }
+    invariant every _, received in @mailbox.threads.mail {
+      batch.has(received) or (old @mailbox.threads.mail).get(received.id) == received
+    }
+
+    invariant every action in @mailbox.history.log {
+      action.device == @mailbox.device or (old @mailbox.history).knows(action)
+    }
+
+    invariant if is_oldest_first(batch) { @every_cut_is_in_order(old self, batch) }
+
+    spec before = self
+    @receive(message, now)
+    prove if is_oldest_first(batch) { took_in_order(@mailbox, old @mailbox, batch) } by {
+      prove took_in_order(before.mailbox, old @mailbox, batch) by {
+        prove identical(before.journal[..before.journal.size], before.journal)
+      }
+
+      prove every earlier in batch {
+        if earlier.number < message.number { @mailbox.has(earlier.id) }
+      }
+    }
+
+    prove every saved in 0..=before.journal.size {
+      identical(@journal[..saved], before.journal[..saved])
+    }
+
+    prove identical(@journal[..@journal.size], @journal)
+  }
+}
+
+// All its mail since then is from the batch, and it has skipped no older message of the batch.
+pub spec fn took_in_order(mailbox: Mailbox, before: Mailbox, batch: [Message]) -> Bool {
+  every id, message in mailbox.threads.mail {
+    before.threads.mail.get(id) == message
+      or (batch.has(message) and every other in batch {
+        if other.number < message.number { mailbox.has(other.id) }
+      })
+  }
+}
+
+// That holds wherever a crash cuts what it has saved since then.
+pub spec fn Node.every_cut_is_in_order(self, before: Node, batch: [Message]) -> Bool {
+  every saved in before.journal.size..=@journal.size {
+    replay(@mailbox.device, @journal[..saved]) is some(cut)
+      and took_in_order(cut, before.mailbox, batch)
+  }
 }
 
 pub fn Node.progress_of(self, peer: Device) -> Progress { @peers.get(peer) else Progress.new() }

@@ -7,12 +7,12 @@ part proofs/world
 
 import random
 import ./actions { Action, Device, Minute, Progress, Verb }
-import ./batches { batches_of }
+import ./batches { batches_of, have_distinct_ids, is_oldest_first, must_follow }
 import ./history { numbers_are_unique }
 import ./inbox { inbox_of, same_inbox }
 import ./mailbox { Mailbox }
 import ./network { Faults, Network, Percent }
-import ./node { Node, Offer, cut_journal_replays, cut_lies_between }
+import ./node { Node, Offer, cut_journal_replays, cut_lies_between, took_in_order }
 import ./threads { Id, Message }
 
 pub type Host {
@@ -22,11 +22,18 @@ pub type Host {
   // These two belong to the mail server, which never crashes.
   undelivered: Map<Id, Message> = Map(),
   held: Set<Id> = Set(),
+  ever_held: ProofOnly<List<Id>> = proof_only([]),
 }
 
 fn Host.is_connected(self) -> Bool { @is_running and @is_online }
 
 fn Host.without_held(self, mail: [Message]) -> List<Message> {
+  claim every message: Message {
+    result.has(message) == (mail.has(message) and not @held.has(message.id))
+  }
+
+  claim if is_oldest_first(mail) { is_oldest_first(result) }
+
   mail.filter(message => not @held.has(message.id))
 }
 
@@ -76,6 +83,8 @@ spec fn is_sound(host: Host, hosts: Map<Device, Host>, posted: [Message]) -> Boo
   has_only_real(host.node, hosts, posted)
     and expects_no_more(host.node, hosts)
     and loses_no_mail(host, posted)
+    and (every id in host.held { host.ever_held.has(id) })
+    and has_no_early_reply(host.node.mailbox.threads.mail, host.ever_held, posted)
 }
 
 // Each of its messages was posted, and each action is saved on the device that numbered it.
@@ -101,24 +110,61 @@ spec fn has_reached(device: Device, progress: Progress, hosts: Map<Device, Host>
 
 // The server keeps each message until this device has saved it.
 spec fn loses_no_mail(host: Host, posted: [Message]) -> Bool {
-  (every _, message in host.undelivered { posted.has(message) }) and every message in posted {
-    host.undelivered.has(message.id) or host.node.mailbox.has(message.id)
+  (every id, message in host.undelivered { message.id == id and posted.has(message) })
+    and every message in posted {
+      host.undelivered.has(message.id) or host.node.mailbox.has(message.id)
+    }
+}
+
+// No two have the same id, and their numbers rise. That's up to the script.
+spec fn is_well_numbered(posted: [Message]) -> Bool {
+  have_distinct_ids(posted)
+    and every later in 0..posted.size, at in 0..later { posted[at].number < posted[later].number }
+}
+
+// This mail has each message that one of its replies has to follow, unless that has been held.
+spec fn has_no_early_reply(mail: Map<Id, Message>, ever_held: [Id], posted: [Message]) -> Bool {
+  if is_well_numbered(posted) {
+    every _, reply in mail {
+      every parent in posted {
+        if must_follow(reply, parent) { mail.has(parent.id) or ever_held.has(parent.id) }
+      }
+    }
+  }
+}
+
+// The batch brings whatever else its replies have to follow.
+spec fn is_complete(batch: [Message], host: Host, posted: [Message]) -> Bool {
+  if is_well_numbered(posted) {
+    every reply in batch, parent in posted {
+      if must_follow(reply, parent) {
+        batch.has(parent) or host.node.mailbox.has(parent.id) or host.ever_held.has(parent.id)
+      }
+    }
   }
 }
 
 // What a packet says is true, however late it arrives.
 spec fn is_genuine(packet: Packet, hosts: Map<Device, Host>, posted: [Message]) -> Bool {
   match packet {
-    :request(_, request) => is_genuine_request(request, hosts, posted)
+    :request(to, request) => is_genuine_request(to, request, hosts, posted)
     :mail_receipt(from, ids) => hosts.get(from) is some(host)
       and every id in ids { host.node.mailbox.has(id) }
     :offer_receipt(from, _, progress) => has_reached(from, progress, hosts)
   }
 }
 
-spec fn is_genuine_request(request: Request, hosts: Map<Device, Host>, posted: [Message]) -> Bool {
+spec fn is_genuine_request(
+  to: Device,
+  request: Request,
+  hosts: Map<Device, Host>,
+  posted: [Message],
+) -> Bool {
   match request {
-    :mail(batch) => every message in batch { posted.has(message) }
+    :mail(batch) => (every message in batch { posted.has(message) })
+      and is_oldest_first(batch)
+      and hosts.get(to) is some(host)
+      and is_complete(batch, host, posted)
     :offer(from, offer) => has_reached(from, offer.progress, hosts)
       and every action in offer.actions { is_saved_by_author(action, hosts) }
   }
@@ -126,7 +172,9 @@ spec fn is_genuine_request(request: Request, hosts: Map<Device, Host>, posted: [
 
 spec fn all_follow(after: Map<Device, Host>, before: Map<Device, Host>) -> Bool {
   (every device, _ in after { before.has(device) }) and every device, host in before {
-    after.get(device) is some(later) and later.node.follows(host.node)
+    after.get(device) is some(later)
+      and later.node.follows(host.node)
+      and every id in host.ever_held { later.ever_held.has(id) }
   }
 }
 
@@ -159,10 +207,11 @@ pub fn World.post(edit self, message: Message) {
 fn queue_for_all(edit hosts: Map<Device, Host>, message: Message) {
   claim every device: Device { hosts.has(device) == (old hosts).has(device) }
   claim every device, host in hosts {
-    identical(host.node, (old hosts)[device].node) and every id: Id {
-      host.undelivered.get(id)
-        == if id == message.id { some(message) } else { (old hosts)[device].undelivered.get(id) }
-    }
+    identical(host, Host { ..(old hosts)[device], undelivered: host.undelivered })
+      and every id: Id {
+        host.undelivered.get(id)
+          == if id == message.id { some(message) } else { (old hosts)[device].undelivered.get(id) }
+      }
   }
 
   for _, edit host in hosts { host.undelivered[message.id] = message }
@@ -200,8 +249,16 @@ pub fn World.set_online(edit self, device: Device, is_online: Bool) {
 
 // A held message is delayed for that device until it's released.
 pub fn World.set_held(edit self, device: Device, id: Id, is_held: Bool) {
-  edit held = @hosts[device].held
-  if is_held { held.add(id) } else { held.swap_remove(id) }
+  edit host = @hosts[device]
+  if is_held {
+    host.held.add(id)
+    host.ever_held = proof_only(host.ever_held + [id])
+  } else {
+    host.held.swap_remove(id)
+  }
+
+  prove every other in (old @hosts)[device].ever_held { host.ever_held.has(other) }
+  prove has_no_early_reply(host.node.mailbox.threads.mail, host.ever_held, @posted)
   proof one_host_changed(old @hosts, @hosts, device, @posted)
 }
 
@@ -210,6 +267,8 @@ pub fn World.crash(edit self, device: Device) {
   if not host.is_running { return }
   host.reboot(host.node.journal.size)
   proof cut_lies_between((old @hosts)[device].node, host.node, (old @hosts)[device].node)
+  prove identical(host.node.journal, (old @hosts)[device].node.journal)
+  prove identical(host.node.mailbox, (old @hosts)[device].node.mailbox)
   host.is_running = false
   @crash_count += 1
   proof one_host_changed(old @hosts, @hosts, device, @posted)
@@ -287,12 +346,25 @@ fn World.mail_to_send(self) -> List<Packet> {
   var packets = List<Packet>()
   for device, host in @hosts {
     if not host.is_connected() { continue }
-    for batch in take batches_of(host.without_held(host.undelivered.values())) {
-      packets.push(:request(device, :mail(batch)))
-    }
+    for batch in take @batches_for(device) { packets.push(:request(device, :mail(batch))) }
   }
 
   packets
+}
+
+fn World.batches_for(self, device: Device) -> List<List<Message>> {
+  claim every batch in result { is_genuine_request(device, :mail(batch), @hosts, @posted) }
+
+  host = @hosts[device]
+  mail = host.without_held(host.undelivered.values())
+  prove every message in mail { @posted.has(message) }
+  prove if is_well_numbered(@posted) {
+    have_distinct_ids(mail) and every parent in @posted {
+      mail.has(parent) or host.node.mailbox.has(parent.id) or host.ever_held.has(parent.id)
+    }
+  }
+
+  batches_of(mail)
 }
 
 // Each sender, and the peer that it has news for.
@@ -352,6 +424,7 @@ fn World.deliver(edit self, packet: Packet) {
   match packet {
     :request(to, :mail(batch)) => {
       rest = @hosts[to].without_held(batch)
+      proof still_complete(batch, rest, @hosts[to], @posted)
       if not rest.is_empty() { @handle(to, :mail(rest)) }
     }
     :request(to, request) => @handle(to, request)
@@ -370,7 +443,7 @@ fn World.deliver(edit self, packet: Packet) {
 // Sends the device's reply, unless it crashes first. Then none, some or all of what it was saving
 // has reached its journal, and it starts again at once.
 fn World.handle(edit self, device: Device, request: Request) {
-  proved require is_genuine_request(request, @hosts, @posted)
+  proved require is_genuine_request(device, request, @hosts, @posted)
 
   edit host = @hosts[device]
   if not host.is_connected() { return }
@@ -397,10 +470,12 @@ fn World.handle(edit self, device: Device, request: Request) {
     proof cut_lies_between((old @hosts)[device].node, host.node, whole)
     proof part_is_real(host.node, whole, old @hosts, @posted)
     prove expects_no_more(host.node, old @hosts)
+    proof still_has_no_early_reply((old @hosts)[device], host, request, @posted)
     proof still_loses_no_mail((old @hosts)[device], host, @posted)
     proof one_host_changed(old @hosts, @hosts, device, @posted)
     @crash_count += 1
   } else {
+    proof still_has_no_early_reply((old @hosts)[device], host, request, @posted)
     proof one_host_changed(old @hosts, @hosts, device, @posted)
 
     // The receipt is true only here, where all that it vouches for has been saved.

@@ -6,6 +6,7 @@ spec fn is_fresh(host: Host, device: Device) -> Bool {
     and host.node.mailbox.threads.mail.is_empty()
     and host.node.mailbox.history.log.is_empty()
     and host.undelivered.is_empty()
+    and host.held.is_empty()
     and every peer: Device, other: Device { host.node.progress_of(peer).count(other) == 0 }
 }
 
@@ -21,7 +22,8 @@ proof fn still_true(
   posted: [Message],
   posted_after: [Message],
 ) {
-  require all_follow(after, before), every message in posted { posted_after.has(message) }
+  require all_follow(after, before)
+  require posted.size <= posted_after.size, identical(posted_after[..posted.size], posted)
 
   claim every packet: Packet {
     if is_genuine(packet, before, posted) { is_genuine(packet, after, posted_after) }
@@ -35,12 +37,31 @@ proof fn still_true(
     if expects_no_more(node, before) { expects_no_more(node, after) }
   }
 
+  prove every message in posted { posted_after.has(message) }
+
+  later_mail_is_not_awaited(posted, posted_after)
+  prove every to: Device, request: Request {
+    if request is :mail(_) and is_genuine_request(to, request, before, posted) {
+      is_genuine_request(to, request, after, posted_after)
+    }
+  }
+
   prove every action: Frozen<Action> {
     if is_saved_by_author(action, before) { is_saved_by_author(action, after) }
   }
 
   prove every device: Device, progress: Progress {
     if has_reached(device, progress, before) { has_reached(device, progress, after) }
+  }
+}
+
+proof fn later_mail_is_not_awaited(posted: [Message], posted_after: [Message]) {
+  require posted.size <= posted_after.size, identical(posted_after[..posted.size], posted)
+
+  claim if is_well_numbered(posted_after) {
+    is_well_numbered(posted) and every reply in posted, parent in posted_after {
+      if must_follow(reply, parent) { posted.has(parent) }
+    }
   }
 }
 
@@ -56,6 +77,7 @@ proof fn one_host_changed(
   }
 
   require after[device].node.follows(before[device].node), is_sound(after[device], before, posted)
+  require every id in before[device].ever_held { after[device].ever_held.has(id) }
 
   claim are_sound(after, posted) and all_follow(after, before)
   claim every packet: Packet {
@@ -90,6 +112,51 @@ proof fn still_loses_no_mail(before: Host, after: Host, posted: [Message]) {
   require identical(after.undelivered, before.undelivered)
 
   claim loses_no_mail(after, posted)
+}
+
+proof fn still_has_no_early_reply(before: Host, after: Host, request: Request, posted: [Message]) {
+  require has_no_early_reply(before.node.mailbox.threads.mail, before.ever_held, posted)
+  require after.node.mailbox.has_all_of(before.node.mailbox)
+  require match request {
+    :mail(batch) => is_complete(batch, before, posted)
+      and took_in_order(after.node.mailbox, before.node.mailbox, batch)
+    :offer(_, _) => every id, message in after.node.mailbox.threads.mail {
+      before.node.mailbox.threads.mail.get(id) == message
+    }
+  }
+
+  claim has_no_early_reply(after.node.mailbox.threads.mail, before.ever_held, posted)
+
+  spec had = before.node.mailbox.threads.mail
+  spec has = after.node.mailbox.threads.mail
+  prove every id: Id {
+    if had.has(id) { has.has(id) }
+  }
+
+  if is_well_numbered(posted) {
+    prove every id, reply in has {
+      every parent in posted {
+        if must_follow(reply, parent) { has.has(parent.id) or before.ever_held.has(parent.id) }
+      }
+    } by {
+      if had.get(id) == reply {
+        prove must_follow(had[id], parent)
+      } else if request is :mail(batch) {
+        prove batch.has(reply)
+        prove if batch.has(parent) { has.has(parent.id) }
+      }
+    }
+  }
+}
+
+// A batch needn't bring what's held.
+proof fn still_complete(batch: [Message], rest: [Message], host: Host, posted: [Message]) {
+  require is_complete(batch, host, posted), every id in host.held { host.ever_held.has(id) }
+  require every message: Message {
+    rest.has(message) == (batch.has(message) and not host.held.has(message.id))
+  }
+
+  claim is_complete(rest, host, posted)
 }
 
 // A number is never used twice, even after a crash: on any two devices, it names the same action.
@@ -148,9 +215,19 @@ pub proof fn mail_gets_through(world: World, device: Device) {
   }
 }
 
-spec fn World.has_distinct_ids(self) -> Bool {
-  every first in @posted, second in @posted { first.id != second.id or first == second }
+// At any time, a device that has a reply has each message that it answers, if that reached the
+// server first and was never held for the device.
+pub proof fn no_reply_overtakes(world: World, device: Device, first: Int, second: Int) {
+  require world.hosts.has(device), is_well_numbered(world.posted)
+  require 0 <= first < second < world.posted.size
+  require world.posted[second].references.has(world.posted[first].id)
+  require world.mailbox_of(device).has(world.posted[second].id)
+  require not world.hosts[device].ever_held.has(world.posted[first].id)
+
+  claim world.mailbox_of(device).has(world.posted[first].id)
 }
+
+spec fn World.has_distinct_ids(self) -> Bool { have_distinct_ids(@posted) }
 
 // After a sync, connected devices for which nothing is held show the same messages, read marks and
 // count. That two messages never have the same id is up to the script.
