@@ -74,10 +74,6 @@ fn batch_labels(mail: [Message], positions: Map<Id, Size>) -> List<Size> {
 
   var linked = UnionFind.new()
   for at, reply in mail {
-    invariant every done in 0..at {
-      are_linked(linked, mail, positions, done, mail[done].references)
-    }
-
     for count, reference in reply.references {
       invariant every done in 0..at {
         are_linked(linked, mail, positions, done, mail[done].references)

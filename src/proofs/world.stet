@@ -139,10 +139,7 @@ proof fn still_has_no_early_reply(before: Host, after: Host, request: Request, p
         if must_follow(reply, parent) { has.has(parent.id) or before.ever_held.has(parent.id) }
       }
     } by {
-      if had.get(id) == reply {
-        prove must_follow(had[id], parent)
-      } else if request is :mail(batch) {
-        prove batch.has(reply)
+      if had.get(id) != reply and request is :mail(batch) {
         prove if batch.has(parent) { has.has(parent.id) }
       }
     }
