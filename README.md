@@ -1,6 +1,6 @@
 # Inbox triage on several devices
 
-`triage` simulates one person's mail on several devices. Each device records archiving, snoozing, muting and read marks along with the messages that they covered, and merges the others' actions message by message. Mail and actions cross a network that delays, loses and repeats them, while devices go offline and crash. The command prints each device's inbox and unread count, and explains why a conversation came back.
+`triage` simulates one person's mail on several devices. Each device records archiving, snoozing, muting and read marks along with the messages that they covered, and merges the others' actions message by message. Mail and actions cross a network that delays, loses and repeats them, while devices go offline and crash. A reply travels in one packet with the earlier messages that it answers, if the device may still lack them, so it can't overtake them. The command prints each device's inbox and unread count, and explains why a conversation came back.
 
 ## Running it
     stet build
@@ -32,13 +32,13 @@ A script has one step on each line. Words are quoted as in a shell, and `#` begi
 | `snooze DEVICE ID TIME` | Hides the conversation for that long, or until a reply comes |
 | `offline DEVICE`, `online DEVICE` | Cuts and restores its connection. The user can still act on it |
 | `crash DEVICE`, `restart DEVICE` | Stops it, and starts it again from its journal |
-| `hold DEVICE ID`, `release DEVICE ID` | Delays one message for that device |
+| `hold DEVICE ID`, `release DEVICE ID` | Delays one message for that device. Its replies arrive without it |
 | `wait TIME` | Lets time pass |
 | `sync` | Waits until the connected devices have all that they can get |
 | `show [DEVICE]` | Prints the inboxes. A script that doesn't end with `show` or `why` ends with this |
 | `why DEVICE ID` | Says why the conversation came back, or why it's out of the inbox |
 
-NOTES.md has the rules for conflicts and mutes. The simulation is meant for thousands of messages: an invented script with 2,000 takes about 2 seconds, and one with 10,000 about a minute.
+NOTES.md has the rules for conflicts, mutes and the order of mail. The simulation is meant for thousands of messages: an invented script with 2,000 takes about 2 seconds, and one with 10,000 about a minute.
 
 ## What's proved
 The proofs start from the simulation's steps, and end at an inbox as data. They cover calls that return.
@@ -56,18 +56,21 @@ The proofs start from the simulation's steps, and end at an inbox as data. They 
 
 **Across devices,** whatever the network delays, loses or repeats, and wherever a device crashes:
 - No step takes a message or an action from a device. A crash may drop only what the packet in hand brought, and the server keeps each message until the device has saved it.
+- A device never has a reply without a message that it answers, if that reached the server first and was never held for the device. That's given that messages have different ids, and are numbered in the order that they came.
 - Every action that any device has is saved on the device that took it, and a device's number never names two actions.
 - Two devices with the same mail and the same actions list the same messages, read marks and unread count, in whatever order those came. The actions include a device's own records of replies that began a conversation there.
 - When `sync` ends, the connected devices have the same actions, and all mail that isn't held for them. So those with nothing held agree in that way, given that no two messages have the same id.
 
 ## What's only tested
-- That `sync` ends, which depends on the network's luck, and that a script with a repeated id is refused.
+- That `sync` ends, which depends on the network's luck, that a script with a repeated id is refused, and that a script's messages are numbered in order.
+- That delays alone never end a mute, that a reply comes after a parent that was released before it set out, and that other conversations and actions can still overtake.
+- That a phone gets 200 missed replies within two hours, which depends on luck too.
 - That a mute goes on hiding later replies, including those to a missing message. Three mailboxes are compared with a slow model after each of many random steps.
 - That what an explanation says is true, and that each kind of reason that applies is given. The same model checks every sentence.
 - The order of the conversations and of their messages, and that it's the same on all devices.
 - Reading scripts, turning their lines into the simulation's steps, and printing the inboxes, counts and reasons.
 
-Another test watches three devices at every minute of a bad day, and judges their inboxes by its own diary of what the user did.
+Another test watches three devices at every minute of a bad day, and judges their inboxes by its own diary of what the user did. It and the other random tests of the network meet replies that come before their parents, through holds and late mail.
 
 Index, overflow and lookup errors are checked at run time.
 
@@ -77,6 +80,7 @@ Index, overflow and lookup errors are checked at run time.
 | threads, actions, history | Conversations, the records of actions, and how those merge |
 | mailbox, inbox, explain | One device's rules, what it shows, and why |
 | node | Its journal, and what it sends to other devices |
+| batches | How the server packs replies with their parents |
 | network, world | The simulated network, mail server and crashes |
 | script, play, invent, main | The command |
 | impossible | A panic that's proved never to happen |

@@ -219,7 +219,7 @@ test "no unseen reply is hidden, no mute spreads and nothing is lost, at any min
   _ = watch_bad_day(seed)
 }
 
-// Without such replies, the test above would seldom see a mute meet a join.
+// The network alone never puts a reply first, and the test above has to meet such replies.
 test "bad days have replies that come before their parents, through holds and late mail" {
   var days_with_held = 0, days_with_late = 0
   for seed in 0..20 {

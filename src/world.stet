@@ -22,7 +22,7 @@ pub type Host {
   // These two belong to the mail server, which never crashes.
   undelivered: Map<Id, Message> = Map(),
   held: Set<Id> = Set(),
-  ever_held: ProofOnly<List<Id>> = proof_only([]),
+  ever_held: ProofOnly<List<Id>> = proof_only([]),  // A release takes nothing out of this.
 }
 
 fn Host.is_connected(self) -> Bool { @is_running and @is_online }
