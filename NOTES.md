@@ -1,17 +1,18 @@
 # Notes
 
 ## Open questions about the spec
-None.
+1. I undo an archive of one conversation, and then archive another. A reply joins the two. Should the joined one still give the undo as a reason? For now it doesn't: as in the other reasons, an action on either side counts as one on the whole conversation.
 
 ## Rules that must always hold
 1. Archiving, snoozing or marking as read never hides a reply that I hadn't received, unless the conversation is muted.
 2. Joining two conversations never spreads a mute to the one that I didn't mute.
 3. The unread count is exactly the number of unread messages in my inbox.
-4. Once my devices have caught up, they all show the same inbox, whatever the network delayed, lost or repeated.
-5. A crash loses no mail, and nothing that I did.
-6. When a conversation comes back, I'm told why.
+4. Once my devices have caught up, they all show the same inbox and history, whatever the network delayed, lost or repeated.
+5. A crash loses no mail, and nothing that I did, including an undo.
+6. When a conversation comes back, I'm told why, even if an undo brought it back.
 7. A device never has a reply without a message that it answers, if that reached the server first and was never held for the device. So mere overtaking never ends a mute.
 8. No mail is left waiting: after `sync`, a connected device has every message that isn't held for it.
+9. On a device that has heard of an undo, the inbox, read marks and mutes are exactly as if that one action had never been taken.
 
 ## Other rules
 - A user has seen a message once it has reached the device on which they act.
@@ -22,6 +23,11 @@ None.
 - A phone that was off while 200 replies came, each answering the one before, has them all within two hours of reconnecting on the default network.
 - An action replaces the actions that its device had heard of, on the messages that it covers. Clocks play no part.
 - If two devices act without hearing of each other, the action that hides less wins: the inbox over a snooze, a shorter snooze over a longer one, a snooze over an archive, unread over read, and unmuted over muted.
+- An undone action counts for nothing. What it replaced holds again, unless an action that still counts replaced that too. Every other action stays, and there's no redo.
+- A restored snooze ends at its original time. A restored mute hides the replies that came meanwhile, under the usual rules for joins.
+- An undo takes effect at once, even offline or without the messages, and is saved and travels like an action. One that's refused isn't tried again.
+- If several devices undo the same action without hearing of each other, just that action is undone. The earliest undo is the one that's named, by time and then device name.
+- Each device's actions are numbered from 1. An undo, a refused action and arriving mail take no number.
 - Muting also archives. Unmuting leaves the conversation archived, but brings it back if replies came in the meantime.
 - Unarchiving or snoozing a muted conversation ends the mute. Archiving it doesn't.
 - A mute is for replies, including those to a message that was missing from the conversation when it was muted. If the first message of a muted conversation arrives only later, and the mute didn't cover it, the conversation comes back.
@@ -35,8 +41,11 @@ None.
 - An explanation gives the reasons that hold now. So once a snooze is over, it names that, even if a reply brought the conversation back sooner.
 - A device's explanation says that a message joined conversations only if they were separate on that device.
 - It says that a mute doesn't spread to a message only if some mute that still holds in the conversation didn't cover that message.
+- The usual reasons ignore undone actions. After them, a conversation in the inbox gets one for each of its undone archives, snoozes and mutes, in the order of the history. That includes one of a message that it answers and that this device lacks, and a mute of another reply to such a message.
+- That reason goes once the conversation is archived, unarchived, snoozed or muted by an action that knew of the undo, or of any of several, and isn't itself undone.
 - For a conversation that was muted and then unmuted, and is still archived, `why` names the mute that archived it, and says that it isn't muted now.
 - Mail comes from a server that never fails. Actions go from device to device, so two that are never connected at the same time need a third to carry them.
 - A user's action is saved at once. A crash at an arrival may lose what the packet brought, which is then sent again.
-- A user's action or a `why` on a crashed device, or on a message that hasn't reached it, does nothing and says so, and the script goes on. `offline`, `online`, `hold` and `release` work on a crashed device too.
+- A user's action, an `undo`, a `history` or a `why` on a crashed device, or about a message or an action that hasn't reached it, does nothing and says so, and the script goes on. `offline`, `online`, `hold` and `release` work on a crashed device too.
+- The N of an `undo` is written in digits alone. It may have leading zeros, and be of any size.
 - The clock starts at 09:00, and all devices share it. A TIME or a delay is at most 4,294,967,295 minutes.
