@@ -40,15 +40,22 @@ pub fn Verb.hides(self, now: Minute) -> Bool {
   }
 }
 
+// How the history lists an action of the user's, even on a device that lacks its messages.
+pub data Listing {
+  number: Int,    // This counts only the actions that its device has listed, from 1.
+  subject: Text,  // This is the oldest message's.
+}
+
 pub data Action {
   device: Device,
-  number: Int,  // Each device numbers its own actions from 1.
+  number: Int,  // Each device numbers its own actions from 1, whether or not they're listed.
   at: Minute,   // This is only for explanations, so no merge depends on a device's clock.
   verb: Verb,
-  covers: Set<Id>,  // These are the messages that the conversation had on that device.
+  covers: Set<Id>,  // These are the messages that the conversation had there, oldest first.
   // A mute also names each missing message that those answer, with the oldest reply to it.
   gaps: Map<Id, Id>,
   knew: Progress,  // These are the actions that the device had heard of.
+  listing: Listing?,
 }
 
 // A version vector: how many of each device's actions are known.

@@ -55,7 +55,7 @@ fn with_parents(mailbox: Mailbox, members: [Id]) -> List<Id> {
 }
 
 // Each of these actions once, oldest first.
-fn in_order(actions: [Frozen<Action>]) -> List<Frozen<Action>> {
+pub fn in_order(actions: [Frozen<Action>]) -> List<Frozen<Action>> {
   claim every kept in result {
     any action in actions { identical(action, kept) }
   }

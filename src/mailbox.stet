@@ -4,7 +4,7 @@
 // device before everything that it answers. A conversation is muted only if a mute reaches all of
 // its starts. A start stays one for good, so an unmuted conversation keeps its unmuted start
 // through any join. Devices tell each other of their starts, so they agree in the end.
-import ./actions { Action, Aspect, Device, Minute, Verb }
+import ./actions { Action, Aspect, Device, Listing, Minute, Verb }
 import ./history { History, same_decisions, same_muted_stand_ins, stands, touches }
 import ./threads { Id, Message, Threads, same_conversations }
 
@@ -342,6 +342,7 @@ pub fn Mailbox.act(edit self, verb: Verb, id: Id, now: Minute) -> ignorable Froz
 fn Mailbox.next_action(self, verb: Verb, take covers: Set<Id>, now: Minute) -> Frozen<Action> {
   knew = @history.progress
   gaps = if verb is :mute { @threads.gaps(covers) } else { Map<Id, Id>() }
+  listing = if verb is :stand_apart { none } else { some(@next_listing(covers.key_at(0))) }
   Frozen.of(Action {
     device: @device,
     number: knew.count(@device) + 1,
@@ -350,7 +351,14 @@ fn Mailbox.next_action(self, verb: Verb, take covers: Set<Id>, now: Minute) -> F
     covers,
     gaps,
     knew,
+    listing,
   })
+}
+
+fn Mailbox.next_listing(self, oldest: Id) -> Listing {
+  latest =
+    @history.log.last_where(action => action.device == @device and action.listing is not none)
+  Listing { number: (latest?.listing?.number else 0) + 1, subject: @threads.mail[oldest].subject }
 }
 
 // Merges another device's action, whether or not the messages that it covers have arrived. Returns

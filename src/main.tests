@@ -306,6 +306,40 @@ test "a phone that missed 200 replies keeps them muted" with scenarios {
     """))
 }
 
+test "history lists what a device has heard of, and needs no closing show" with scenarios {
+  input = """
+    devices laptop phone
+    mail m1 Dana Budget
+    read laptop m1
+    wait 1h
+    offline phone
+    snooze laptop m1 1d
+    history phone
+    archive phone m1
+    history phone
+    crash phone
+    history phone
+    restart phone
+    online phone
+    wait 1h
+    history phone
+    """
+  with_tool(() => expect_quiet("", input, """
+    laptop at 09:00: nothing was done, since it hasn't received m1
+
+    phone at 10:00: 0 actions
+
+    phone at 10:00: 1 action
+      phone 1 at 10:00: archive m1 (Budget)
+
+    phone at 10:00: it has crashed
+
+    phone at 11:00: 2 actions
+      laptop 1 at 10:00: snooze m1 (Budget) until 10:00 on day 2
+      phone 1 at 10:00: archive m1 (Budget)
+    """))
+}
+
 test "--quiet leaves out the report on the network, and nothing else" with scenarios {
   with_tool(() => {
     full = run_command("run --seed 7", input: join).stdout

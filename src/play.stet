@@ -2,6 +2,7 @@
 import ./actions { Device, Verb }
 import ./explain { clock, why_away, why_back }
 import ./inbox { Row, inbox_of }
+import ./listing { history_lines }
 import ./script { Step }
 import ./threads { Id }
 import ./world { Refusal, World }
@@ -14,7 +15,9 @@ pub fn play<E>(edit world: World, steps: [Step], report: fn([Text]) fails E) {
     if not lines.is_empty() { report(lines) }
   }
 
-  if steps.last() is not some(:show(_) | :why(_, _)) { report(show(world, world.hosts.keys())) }
+  if steps.last() is not some(:show(_) | :why(_, _) | :history(_)) {
+    report(show(world, world.hosts.keys()))
+  }
 }
 
 fn take_step(edit world: World, step: Step) -> List<Text> {
@@ -30,6 +33,7 @@ fn take_step(edit world: World, step: Step) -> List<Text> {
     :sync => world.sync()
     :show(devices) => return show(world, devices)
     :why(device, id) => return why(world, device, id)
+    :history(device) => return history(world, device)
   }
 
   []
@@ -37,9 +41,11 @@ fn take_step(edit world: World, step: Step) -> List<Text> {
 
 fn heading(world: World, device: Device) -> Text { "{device} at {clock(world.now)}" }
 
+const has_crashed = "it has crashed"
+
 fn describe(refusal: Refusal, id: Id) -> Text {
   match refusal {
-    :crashed => "it has crashed"
+    :crashed => has_crashed
     :not_received => "it hasn't received {id}"
   }
 }
@@ -112,6 +118,15 @@ fn why(world: World, device: Device, id: Id) -> List<Text> {
   }
 
   ["{start}: {id} came back to the inbox"] + reasons.map(reason => "  {reason}")
+}
+
+fn history(world: World, device: Device) -> List<Text> {
+  start = heading(world, device)
+  host = world.hosts[device]
+  if not host.is_running { return ["{start}: {has_crashed}"] }
+
+  lines = history_lines(host.node.mailbox.history)
+  ["{start}: {lines.size.with_noun("action", "actions")}"] + lines.map(line => "  {line}")
 }
 
 pub fn traffic_report(world: World) -> Text {

@@ -15,6 +15,7 @@ pub type Step =
   | sync
   | show(List<Device>)
   | why(Device, Id)
+  | history(Device)
 
 // Its steps name only these devices, and only messages that an earlier step posted.
 pub type Script { pub readonly devices: List<Device> = [], pub readonly steps: List<Step> = [] }
@@ -83,6 +84,7 @@ fn Reader.step(self, words: [Text]) -> Step {
     ["show"] => :show(@script.devices)
     ["show", device] => :show([@device(device)])
     ["why", device, id] => :why(@device(device), @id(id))
+    ["history", device] => :history(@device(device))
     else => fail @mistake(usage(words[0]))
   }
 }
@@ -93,7 +95,7 @@ fn usage(word: Str) -> Text {
     "archive" | "unarchive" | "mute" | "unmute" | "read" | "unread" | "hold" | "release" | "why" =>
       "expected: {word} DEVICE ID"
     "snooze" => "expected: snooze DEVICE ID TIME"
-    "offline" | "online" | "crash" | "restart" => "expected: {word} DEVICE"
+    "offline" | "online" | "crash" | "restart" | "history" => "expected: {word} DEVICE"
     "wait" => "expected: wait TIME"
     "sync" => "expected: sync"
     "show" => "expected: show [DEVICE]"

@@ -24,6 +24,7 @@ test "reads every kind of step" {
     show
     show phone
     why laptop m2
+    history phone
     """)
   expect script.devices == ["laptop", "phone"]
   expect script.steps == [
@@ -54,6 +55,7 @@ test "reads every kind of step" {
     :show(["laptop", "phone"]),
     :show(["phone"]),
     :why("laptop", "m2"),
+    :history("phone"),
   ]
 }
 
@@ -69,6 +71,8 @@ test problem_in {
   "devices a\ndevices b"                 => "2: the devices have been named already"
   "devices a\nfly a"                     => "2: there's no step called fly"
   "devices a\ncrash b"                   => "2: there's no device b"
+  "devices a\nhistory"                   => "2: expected: history DEVICE"
+  "devices a\nhistory b"                 => "2: there's no device b"
   "devices a\nmute a"                    => "2: expected: mute DEVICE ID"
   "devices a\nmute a m1"                 => "2: no message m1 has been mailed yet"
   "devices a\nmail m1 Lee Don't"         => "2: a quote or an escape is unfinished"

@@ -50,19 +50,20 @@ pub fn Threads.has_parent_of(self, message: Message) -> Bool {
   message.references.any(reference => @mail.has(reference))
 }
 
-// The received messages that are in the same conversation as `id`.
+// The received messages that are in the same conversation as `id`, oldest first.
 pub fn Threads.conversation(self, id: Id) -> Set<Id> {
   claim every other: Id {
     result.has(other) == (@mail.has(other) and @are_together(id, other))
   }
 
-  var members = Set<Id>()
-  label = @labels.get(id) else return members
+  label = @labels.get(id) else return Set()
+  var members = List<Id>()
   for other, other_label in @labels {
-    if other_label == label and @mail.has(other) { members.add(other) }
+    if other_label == label and @mail.has(other) { members.push(other) }
   }
 
-  members
+  members.sort_by_int(member => @mail[member].number)
+  Set.of(members)
 }
 
 // Each missing message that these ones answer, with the oldest of its replies among them.

@@ -1,0 +1,37 @@
+// Puts the user's actions into words, for a device's history.
+import ./actions { Action, Listing, Verb }
+import ./explain { clock, in_order }
+import ./history { History }
+
+// A line for each of the user's actions that the device has heard of.
+pub fn history_lines(history: History) -> List<Text> {
+  in_order(history.log.filter(action => action.listing is not none))
+    .map(action => "{name_of(action.value)} at {clock(action.at)}: {summary_of(action.value)}")
+}
+
+fn listing_of(action: Action) -> read Listing {
+  action.listing else panic("only the user's actions are listed")
+}
+
+// Such as "phone 2".
+fn name_of(action: Action) -> Text { "{action.device} {listing_of(action).number}" }
+
+// Such as "snooze m1 m2 (Flight) until 15:00".
+fn summary_of(action: Action) -> Text {
+  ids = action.covers.keys().join(" ")
+  ending = if action.verb is :snooze(until) { " until {clock(until)}" } else { "" }
+  "{word_for(action.verb)} {ids} ({listing_of(action).subject}){ending}"
+}
+
+fn word_for(verb: Verb) -> Str {
+  match verb {
+    :archive => "archive"
+    :unarchive => "unarchive"
+    :snooze(_) => "snooze"
+    :mute => "mute"
+    :unmute => "unmute"
+    :read => "read"
+    :unread => "unread"
+    :stand_apart => panic("only the user's actions are listed")
+  }
+}
