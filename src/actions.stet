@@ -58,6 +58,11 @@ pub data Action {
   listing: Listing?,
 }
 
+// Whether it knew of the earlier action, and of all that that knew of.
+pub fn Action.remembers(self, earlier: Action) -> Bool {
+  @knew.includes(earlier) and @knew.includes_all(earlier.knew)
+}
+
 // A version vector: how many of each device's actions are known.
 pub type Progress { counts: Map<Device, Int> = Map() }
   claim every _, count in @counts { count >= 0 }

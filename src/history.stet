@@ -4,9 +4,7 @@
 // Actions that didn't know of each other all stay in force, and the one that hides least wins.
 import ./actions { Action, Aspect, Device, Minute, Progress, sets }
 import ./threads { Id }
-
-// Says that the action at this position in the log is still in force for one aspect of a message.
-data Mark { aspect: Aspect, position: Size }
+import ./trails { Trails, add_latest, are_trails_of, touches }
 
 pub type History {
   pub readonly log: List<Frozen<Action>> = [],  // Each action comes after those that it knew of.
@@ -14,15 +12,8 @@ pub type History {
   pub readonly stood_apart: Map<Id, Device> = Map(),  // This names a device on which each one did.
   // A mute can't cover a missing message, so a reply that it did cover stands in for that one.
   pub readonly stand_ins: Map<Id, Set<Id>> = Map(),
-  marks: Map<Id, List<Mark>> = Map(),
+  trails: Trails = Map(),
 }
-  // An action never marks a message that it didn't cover.
-  claim every id, marks in @marks {
-    every mark in marks {
-      mark.position < @log.size and @log[mark.position].covers.has(id)
-    }
-  }
-
   // The progress counts every action here, and all that they knew of.
   claim every action in @log {
     action.number >= 1 and @progress.includes(action.value) and @progress.covers(action.knew)
@@ -47,6 +38,13 @@ pub type History {
     every earlier in 0..=at { not @log[earlier].knew.includes(action.value) }
   }
 
+  // A device forgets nothing, so its later action replaces all that an earlier one would.
+  claim every at, action in @log {
+    every earlier in 0..at {
+      if action.device == @log[earlier].device { action.remembers(@log[earlier].value) }
+    }
+  }
+
   claim every id: Id {
     @stood_apart.has(id)
       == any action in @log { action.verb is :stand_apart and action.covers.has(id) }
@@ -57,13 +55,7 @@ pub type History {
       == any action in @log { names_gap(action.value, missing, reply) }
   }
 
-  // The marks are just the actions that nothing has replaced.
-  claim every id: Id { are_marks_of(@marks.get(id) else [], @log, id) }
-
-// Whether the action sets this aspect of this message.
-pub spec fn touches(action: Action, id: Id, aspect: Aspect) -> Bool {
-  action.covers.has(id) and sets(action.verb, aspect)
-}
+  claim are_trails_of(@trails, @log)
 
 pub spec fn names_gap(action: Action, missing: Id, reply: Id) -> Bool {
   action.verb is :mute and action.gaps.get(missing) == reply
@@ -81,18 +73,15 @@ pub spec fn History.is_set(self, id: Id, aspect: Aspect) -> Bool {
   any action in @log { touches(action.value, id, aspect) }
 }
 
-spec fn are_marks_of(marks: [Mark], log: [Frozen<Action>], id: Id) -> Bool {
-  every mark: Mark {
-    marks.has(mark)
-      == (mark.position < log.size and stands(log[mark.position].value, log, id, mark.aspect))
-  }
-}
-
 pub fn History.new() -> History { History {} }
 
-// This is false for a repeat, and for an action that has overtaken one that it knew of.
+// This is false for a repeat, and for an action that has overtaken one that it knew of. It's false
+// too for one that has forgotten its device's previous action, which no device ever sends.
 pub fn History.is_next(self, action: Action) -> Bool {
-  action.number == @progress.count(action.device) + 1 and @progress.includes_all(action.knew)
+  action.number == @progress.count(action.device) + 1
+    and @progress.includes_all(action.knew)
+    and (@log.last_where(logged => logged.device == action.device) is not some(previous)
+      or action.remembers(previous.value))
 }
 
 pub fn History.add(edit self, action: Frozen<Action>) {
@@ -111,29 +100,9 @@ pub fn History.add(edit self, action: Frozen<Action>) {
 
   @log.push(action)
   @progress.advance(action.device, action.number)
-  if action.verb is :stand_apart {
-    put_apart(edit @stood_apart, action.value)
-    return
-  }
-
+  if action.verb is :stand_apart { put_apart(edit @stood_apart, action.value) }
   if action.verb is :mute { add_stand_ins(edit @stand_ins, action.gaps) }
-  for id in action.covers {
-    invariant every marked, marks in @marks {
-      every mark in marks {
-        mark.position < @log.size and @log[mark.position].covers.has(marked)
-      }
-    }
-
-    invariant every other: Id {
-      are_marks_of(
-        @marks.get(other) else [],
-        if action.covers.has(other) and _rest.has(other) { old @log } else { @log },
-        other,
-      )
-    }
-
-    apply_latest(edit @marks.get_or_insert(id, []), @log)
-  }
+  add_latest(edit @trails, @log)
 }
 
 fn put_apart(edit stood_apart: Map<Id, Device>, action: Action) {
@@ -165,31 +134,6 @@ spec fn has_pair(stand_ins: Map<Id, Set<Id>>, missing: Id, reply: Id) -> Bool {
   stand_ins.get(missing) is some(replies) and replies.has(reply)
 }
 
-// Applies the last action in the log to one message's marks.
-fn apply_latest(edit marks: List<Mark>, log: [Frozen<Action>]) {
-  claim every mark in marks { (old marks).has(mark) or mark.position == log.size - 1 }
-  claim every mark: Mark {
-    marks.has(mark)
-      == if sets(log[log.size - 1].verb, mark.aspect) {
-        mark.position == log.size - 1
-          or ((old marks).has(mark)
-            and not log[log.size - 1].knew.includes(log[mark.position].value))
-      } else {
-        (old marks).has(mark)
-      }
-  }
-
-  position = log.size - 1
-  action = log[position]
-  for aspect in Aspect.all {
-    if not sets(action.verb, aspect) { continue }
-    marks.retain(
-      mark => mark.aspect != aspect or not action.knew.includes(log[mark.position].value)
-    )
-    marks.push(Mark { aspect, position })
-  }
-}
-
 // The actions that decide this aspect of a message. There are several if they were concurrent.
 pub fn History.in_force(self, id: Id, aspect: Aspect) -> List<Frozen<Action>> {
   claim every action in result {
@@ -205,19 +149,12 @@ pub fn History.in_force(self, id: Id, aspect: Aspect) -> List<Frozen<Action>> {
 
   claim result.is_empty() == not @is_set(id, aspect)
 
-  // The last action to touch it stands.
-  prove if @log.find_last_where(action => touches(action.value, id, aspect)) is some(last) {
-    stands(@log[last].value, @log, id, aspect)
-  }
-
-  prove every position, action in @log {
-    if stands(action.value, @log, id, aspect) {
-      (@marks.get(id) else []).has(Mark { aspect, position })
-    }
-  }
-
-  marks = @marks.get(id) else return []
-  marks.filter(mark => mark.aspect == aspect).map(mark => @log[mark.position])
+  // Each device's latest has replaced its earlier ones, and all that those replaced.
+  latest =
+    @trails.filter_map((key, trail) => if key.1 == aspect { trail.get(id)?.last() } else { none })
+  latest
+    .filter(at => not latest.any(other => other > at and @log[other].knew.includes(@log[at].value)))
+    .map(at => @log[at])
 }
 
 pub fn History.is_put_away(self, id: Id, now: Minute) -> Bool {

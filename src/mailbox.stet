@@ -5,8 +5,9 @@
 // its starts. A start stays one for good, so an unmuted conversation keeps its unmuted start
 // through any join. Devices tell each other of their starts, so they agree in the end.
 import ./actions { Action, Aspect, Device, Listing, Minute, Verb }
-import ./history { History, same_decisions, same_muted_stand_ins, stands, touches }
+import ./history { History, same_decisions, same_muted_stand_ins, stands }
 import ./threads { Id, Message, Threads, same_conversations }
+import ./trails { touches }
 
 pub type Mailbox {
   pub readonly device: Device,

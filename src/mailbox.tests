@@ -1,4 +1,5 @@
 import random
+import ./actions { Progress }
 import ./samples { exchange, mailbox_with, message, summary }
 
 test "an action leaves out the reply that its device hadn't received" {
@@ -58,6 +59,14 @@ test "a repeated or early action is refused" {
   expect tablet.learn(archive) and tablet.learn(unarchive)
   expect not tablet.learn(archive)
   expect not tablet.history.is_put_away("m1", 0)
+}
+
+test "an action that has forgotten its device's previous one is refused" {
+  var laptop = mailbox_with("laptop", [message("m1")]), phone = Mailbox.new("phone")
+  phone.learn(laptop.act(:archive, "m1", 0))
+  second = laptop.act(:unarchive, "m1", 1)
+  expect not phone.learn(Frozen.of(Action { ..second.value, knew: Progress.new() }))
+  expect phone.learn(second)
 }
 
 test "a mute hides later replies, however deep, until it ends" {
