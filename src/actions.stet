@@ -14,6 +14,11 @@ pub type Verb =
   | unread
   // The device records this itself, for a reply that came before all that it answers.
   | stand_apart
+  // This takes back the action with that device and number. It covers no messages itself.
+  | undo(Device, number: Int)
+
+// Whether it's something that the user does to a conversation.
+pub fn Verb.is_listed(self) -> Bool { self is not (:stand_apart | :undo(_, _)) }
 
 // The parts of a message's state. Actions conflict only if they set the same part.
 pub type Aspect = place | muting | read_mark
@@ -36,7 +41,7 @@ pub fn Verb.hides(self, now: Minute) -> Bool {
   match self {
     :archive | :mute => true
     :snooze(until) => now < until
-    :unarchive | :unmute | :read | :unread | :stand_apart => false
+    :unarchive | :unmute | :read | :unread | :stand_apart | :undo(_, _) => false
   }
 }
 
@@ -61,6 +66,16 @@ pub data Action {
 // Whether it knew of the earlier action, and of all that that knew of.
 pub fn Action.remembers(self, earlier: Action) -> Bool {
   @knew.includes(earlier) and @knew.includes_all(earlier.knew)
+}
+
+// Histories and explanations list actions in this order.
+pub fn Action.order(self) -> (Minute, Str, Int) { (@at, @device[..], @number) }
+
+pub fn Action.undoes(self, other: Action) -> Bool {
+  @verb is :undo(device, number)
+    and number == other.number
+    and device == other.device
+    and @knew.includes(other)
 }
 
 // A version vector: how many of each device's actions are known.

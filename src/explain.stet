@@ -27,6 +27,7 @@ fn describe(action: Action) -> Text {
     :read => "marked it as read"
     :unread => "marked it as unread"
     :stand_apart => "saw it apart"
+    :undo(_, _) => "undid that"
   }
 
   ending = if action.verb is :snooze(until) { " until {clock(until)}" } else { "" }
@@ -66,7 +67,7 @@ pub fn in_order(actions: [Frozen<Action>]) -> List<Frozen<Action>> {
     }
   }
 
-  var ordered = actions.sorted_by(action => (action.at, action.device[..], action.number))
+  var ordered = actions.sorted_by(action => action.order())
   ordered.dedup_by(action => (action.device[..], action.number))
   ordered
 }
@@ -126,7 +127,8 @@ pub fn why_back(mailbox: Mailbox, members: [Id], now: Minute) -> List<Text> {
 
   ids = with_parents(mailbox, members)
   placings = in_force(mailbox, ids, :place)
-  if placings.is_empty() { return [] }
+  undone = why_undone(mailbox, members, ids, placings)
+  if placings.is_empty() { return undone }
 
   var reasons = List<Text>()
   unseen = members.filter(id => mailbox.history.in_force(id, :place).is_empty())
@@ -163,7 +165,40 @@ pub fn why_back(mailbox: Mailbox, members: [Id], now: Minute) -> List<Text> {
     reasons.push("{describe(action.value)}, but a concurrent action that hides less wins")
   }
 
-  reasons
+  reasons + undone
+}
+
+// The positions of a conversation's undone archives, snoozes and mutes, in the history's order. A
+// mute of another reply to a missing message is among them, since it hid this one too.
+fn undone_hidings(mailbox: Mailbox, members: [Id], ids: [Id]) -> List<Size> {
+  history = mailbox.history
+  answered =
+    Set.of(members.flat_map(id => mailbox.threads.mail[id].references.filter(other => other != id)))
+  undone = history.undone_moves(ids).union(history.undone_mutes_lacking(answered.into_list()))
+  undone.keys()
+    .filter(at => history.log[at].verb is not :unarchive)
+    .sorted_by(at => history.log[at].order())
+}
+
+// An undo is a reason until an action that knew of it moves the conversation. If one has, then so
+// has one of the `placings` that are in force, which replaced it and knew as much.
+fn why_undone(
+  mailbox: Mailbox,
+  members: [Id],
+  ids: [Id],
+  placings: [Frozen<Action>],
+) -> List<Text> {
+  history = mailbox.history
+  undone_hidings(mailbox, members, ids)
+    .filter(
+      at => not placings.any(
+        placing => history.undos[at].any(undo => placing.knew.includes(undo.value))
+      )
+    )
+    .map(at => {
+      undo = history.first_undo(at) else impossible("an undone action has an undo")
+      "{describe(history.log[at].value)}, but {describe(undo.value)}"
+    })
 }
 
 fn why_not_muted(mailbox: Mailbox, members: [Id], ids: [Id]) -> List<Text> {

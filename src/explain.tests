@@ -1,4 +1,4 @@
-import ./samples { exchange, mailbox_with, message }
+import ./samples { exchange, mailbox_with, message, undo }
 
 test clock {
   0   => "09:00"
@@ -94,4 +94,41 @@ test "a conversation that was muted and then unmuted isn't passed off as muted" 
   laptop.act(:unmute, "m1", 2)
   expect why_away(laptop, ["m1"])
     == "laptop muted it at 09:01, which archived it, though it isn't muted now"
+}
+
+test "an undo is a reason until an action that knew of it moves the conversation" {
+  var laptop = mailbox_with("laptop", [message("m1")])
+  laptop.act(:archive, "m1", 1)
+  undo(edit laptop, "laptop", 1, 2)
+  laptop.act(each(:read, :unmute), "m1", 3)
+  undone = "laptop archived it at 09:01, but laptop undid that at 09:02"
+  expect reasons(laptop, 4) == [undone]
+
+  laptop.act(:unarchive, "m1", 4)
+  expect reasons(laptop, 5) == ["laptop moved it to the inbox at 09:04"]
+
+  undo(edit laptop, "laptop", 3, 5)
+  expect reasons(laptop, 6) == [undone]
+}
+
+test "an undone mute explains a reply that it hid without covering it" {
+  var laptop = mailbox_with("laptop", [message("m2", ["m0"])])
+  var phone = mailbox_with("phone", [message("m1", each(["m2"], ["m0"]))])
+  laptop.act(:mute, "m2", 1)
+  exchange(edit laptop, edit phone)
+  expect why_away(phone, ["m1"]) == "laptop muted it at 09:01"
+
+  undo(edit phone, "laptop", 1, 2)
+  expect reasons(phone, 3) == ["laptop muted it at 09:01, but phone undid that at 09:02"]
+}
+
+test "of two undos in the same minute, the first device by name is named" {
+  var laptop = mailbox_with("laptop", [message("m1")])
+  var phone = mailbox_with("phone", [message("m1")])
+  laptop.learn(phone.act(:archive, "m1", 1))
+  undo(edit phone, "phone", 1, 2)
+  undo(edit laptop, "phone", 1, 2)
+  exchange(edit laptop, edit phone)
+  expect reasons(each(laptop, phone), 3)
+    == ["phone archived it at 09:01, but laptop undid that at 09:02"]
 }

@@ -2,16 +2,19 @@
 //
 // An action replaces the ones that its device knew of, but only on the messages that it covers.
 // Actions that didn't know of each other all stay in force, and the one that hides least wins.
+// An undone action stays in the log and its indexes, and is passed over wherever they're read.
 import ./actions { Action, Aspect, Device, Minute, Progress, sets }
 import ./threads { Id }
-import ./trails { Trails, add_latest, are_trails_of, touches }
+import ./trails { Trail, Trails, add_latest, are_trails_of, touches }
 
 pub type History {
   pub readonly log: List<Frozen<Action>> = [],  // Each action comes after those that it knew of.
+  pub readonly undos: List<List<Frozen<Action>>> = [],  // These undid the action at each position.
   pub readonly progress: Progress = Progress.new(),
   pub readonly stood_apart: Map<Id, Device> = Map(),  // This names a device on which each one did.
   // A mute can't cover a missing message, so a reply that it did cover stands in for that one.
-  pub readonly stand_ins: Map<Id, Set<Id>> = Map(),
+  // For each missing message, this has those replies, and the positions of the mutes that say so.
+  stand_ins: Map<Id, Trail> = Map(),
   trails: Trails = Map(),
 }
   // The progress counts every action here, and all that they knew of.
@@ -50,9 +53,12 @@ pub type History {
       == any action in @log { action.verb is :stand_apart and action.covers.has(id) }
   }
 
-  claim every missing: Id, reply: Id {
-    has_pair(@stand_ins, missing, reply)
-      == any action in @log { names_gap(action.value, missing, reply) }
+  claim @undos.size == @log.size
+    and every at, action in @log { @undos[at].is_empty() == counts(action.value, @log) }
+
+  claim every missing: Id, reply: Id, at: Size {
+    has_mute(@stand_ins, missing, reply, at)
+      == (at < @log.size and names_gap(@log[at].value, missing, reply))
   }
 
   claim are_trails_of(@trails, @log)
@@ -61,16 +67,25 @@ pub spec fn names_gap(action: Action, missing: Id, reply: Id) -> Bool {
   action.verb is :mute and action.gaps.get(missing) == reply
 }
 
-// An action stands until one that knew of it sets the same aspect of the same message. This depends
-// on which actions the log has, and not on their order.
+// An action counts until it's undone.
+pub spec fn counts(action: Action, log: [Frozen<Action>]) -> Bool {
+  every other in log { not other.undoes(action) }
+}
+
+// An action that counts stands until another one that knew of it sets the same aspect of the same
+// message. This depends on which actions the log has, and not on their order.
 pub spec fn stands(action: Action, log: [Frozen<Action>], id: Id, aspect: Aspect) -> Bool {
-  touches(action, id, aspect) and every other in log {
-    not (touches(other.value, id, aspect) and other.knew.includes(action))
+  touches(action, id, aspect) and counts(action, log) and every other in log {
+    not (touches(other.value, id, aspect)
+      and counts(other.value, log)
+      and other.knew.includes(action))
   }
 }
 
 pub spec fn History.is_set(self, id: Id, aspect: Aspect) -> Bool {
-  any action in @log { touches(action.value, id, aspect) }
+  any action in @log {
+    touches(action.value, id, aspect) and counts(action.value, @log)
+  }
 }
 
 pub fn History.new() -> History { History {} }
@@ -94,14 +109,20 @@ pub fn History.add(edit self, action: Frozen<Action>) {
       == ((old @stood_apart).has(id) or (action.verb is :stand_apart and action.covers.has(id)))
   }
 
-  claim if not sets(action.verb, :muting) {
-    identical(@stand_ins, old @stand_ins) and every id: Id { @muting(id) == (old self).muting(id) }
+  claim if not sets(action.verb, :muting) and action.verb is not :undo(_, _) {
+    @has_stand_ins_of(old self) and every id: Id { @muting(id) == (old self).muting(id) }
+  }
+
+  if action.verb is :undo(_, _) {
+    target = @log.find_last_where(earlier => action.undoes(earlier.value))
+    @undos[target else panic("an undo comes after the action that it takes back")].push(action)
   }
 
   @log.push(action)
+  @undos.push([])
   @progress.advance(action.device, action.number)
   if action.verb is :stand_apart { put_apart(edit @stood_apart, action.value) }
-  if action.verb is :mute { add_stand_ins(edit @stand_ins, action.gaps) }
+  if action.verb is :mute { add_stand_ins(edit @stand_ins, action.gaps, @log.size - 1) }
   add_latest(edit @trails, @log)
 }
 
@@ -114,24 +135,63 @@ fn put_apart(edit stood_apart: Map<Id, Device>, action: Action) {
   for id in action.covers { stood_apart[id] = action.device }
 }
 
-fn add_stand_ins(edit stand_ins: Map<Id, Set<Id>>, gaps: Map<Id, Id>) {
-  claim every missing: Id, reply: Id {
-    has_pair(stand_ins, missing, reply)
-      == (has_pair(old stand_ins, missing, reply) or gaps.get(missing) == reply)
+fn add_stand_ins(edit stand_ins: Map<Id, Trail>, gaps: Map<Id, Id>, mute: Size) {
+  claim every missing: Id, reply: Id, at: Size {
+    has_mute(stand_ins, missing, reply, at)
+      == (has_mute(old stand_ins, missing, reply, at)
+        or (at == mute and gaps.get(missing) == reply))
   }
 
   for missing, reply in gaps {
-    invariant every key: Id, value: Id {
-      has_pair(stand_ins, key, value)
-        == (has_pair(old stand_ins, key, value) or (gaps.get(key) == value and not _rest.has(key)))
+    invariant every key: Id, value: Id, at: Size {
+      has_mute(stand_ins, key, value, at)
+        == (has_mute(old stand_ins, key, value, at)
+          or (at == mute and gaps.get(key) == value and not _rest.has(key)))
     }
 
-    stand_ins.get_or_insert(missing, Set()).add(reply)
+    stand_ins.get_or_insert(missing, Map()).get_or_insert(reply, []).push(mute)
   }
 }
 
-spec fn has_pair(stand_ins: Map<Id, Set<Id>>, missing: Id, reply: Id) -> Bool {
-  stand_ins.get(missing) is some(replies) and replies.has(reply)
+spec fn has_mute(stand_ins: Map<Id, Trail>, missing: Id, reply: Id, at: Size) -> Bool {
+  stand_ins.get(missing) is some(replies) and replies.get(reply) is some(mutes) and mutes.has(at)
+}
+
+pub fn History.is_undone(self, at: Size) -> Bool { not @undos[at].is_empty() }
+
+// The earliest undo of the action at this position.
+pub fn History.first_undo(self, at: Size) -> read Frozen<Action>? {
+  @undos[at].min_by(undo => undo.order())
+}
+
+// The positions of the undone actions that had moved one of these messages.
+pub fn History.undone_moves(self, ids: [Id]) -> Set<Size> {
+  var found = Set<Size>()
+  for key, trail in @trails {
+    if key.1 is not :place { continue }
+    for id in ids {
+      if trail.get(id) is some(positions) { @add_undone(edit found, positions) }
+    }
+  }
+
+  found
+}
+
+// The positions of the undone mutes of conversations that lacked one of these messages.
+pub fn History.undone_mutes_lacking(self, ids: [Id]) -> Set<Size> {
+  var found = Set<Size>()
+  for id in ids {
+    replies = @stand_ins.get(id) else continue
+    for _, mutes in replies { @add_undone(edit found, mutes) }
+  }
+
+  found
+}
+
+fn History.add_undone(self, edit found: Set<Size>, positions: [Size]) {
+  for at in positions {
+    if @is_undone(at) { found.add(at) }
+  }
 }
 
 // The actions that decide this aspect of a message. There are several if they were concurrent.
@@ -149,12 +209,20 @@ pub fn History.in_force(self, id: Id, aspect: Aspect) -> List<Frozen<Action>> {
 
   claim result.is_empty() == not @is_set(id, aspect)
 
-  // Each device's latest has replaced its earlier ones, and all that those replaced.
-  latest =
-    @trails.filter_map((key, trail) => if key.1 == aspect { trail.get(id)?.last() } else { none })
+  // Each device's latest that counts has replaced its earlier ones, and all that those replaced.
+  latest = @trails.filter_map((key, trail) => if key.1 == aspect {
+    @last_that_counts(try trail.get(id))
+  } else {
+    none
+  })
+
   latest
     .filter(at => not latest.any(other => other > at and @log[other].knew.includes(@log[at].value)))
     .map(at => @log[at])
+}
+
+fn History.last_that_counts(self, positions: [Size]) -> Size? {
+  positions.last_where(at => not @is_undone(at))
 }
 
 pub fn History.is_put_away(self, id: Id, now: Minute) -> Bool {
@@ -203,20 +271,33 @@ pub fn History.muting(self, id: Id) -> Muting {
 }
 
 pub spec fn History.stands_in(self, reply: Id, missing: Id) -> Bool {
-  has_pair(@stand_ins, missing, reply)
+  any action in @log {
+    names_gap(action.value, missing, reply) and counts(action.value, @log)
+  }
+}
+
+pub spec fn History.has_stand_ins_of(self, other: History) -> Bool {
+  every reply: Id, missing: Id {
+    @stands_in(reply, missing) == other.stands_in(reply, missing)
+  }
+}
+
+pub fn History.stand_ins_for(self, missing: Id) -> List<Id> {
+  claim every reply: Id { result.has(reply) == @stands_in(reply, missing) }
+
+  replies = @stand_ins.get(missing) else return []
+  replies.keys().filter(reply => @last_that_counts(replies[reply]) is not none)
 }
 
 pub fn History.has_muted_stand_in(self, missing: Id) -> Bool {
   claim result == any reply: Id { @stands_in(reply, missing) and @muting(reply) is :muted }
 
-  @stand_ins.get(missing) is some(replies) and replies.any(reply => @muting(reply) is :muted)
+  @stand_ins_for(missing).any(reply => @muting(reply) is :muted)
 }
 
 pub proof fn same_muted_stand_ins(a: History, b: History) {
   require every id: Id { a.muting(id) == b.muting(id) }
-  require every reply: Id, missing: Id {
-    a.stands_in(reply, missing) == b.stands_in(reply, missing)
-  }
+  require a.has_stand_ins_of(b)
 
   claim every id: Id { a.has_muted_stand_in(id) == b.has_muted_stand_in(id) }
 }
@@ -224,9 +305,11 @@ pub proof fn same_muted_stand_ins(a: History, b: History) {
 // What the user did to see a message is heeded, whatever they did on devices that hadn't heard of
 // it.
 pub proof fn hiding_less_wins(history: History, action: Frozen<Action>, id: Id, now: Minute) {
-  require history.log.has(action), action.covers.has(id)
+  require history.log.has(action), action.covers.has(id), counts(action.value, history.log)
   require every other in history.log {
-    not (other.covers.has(id) and other.knew.includes(action.value))
+    not (other.covers.has(id)
+      and counts(other.value, history.log)
+      and other.knew.includes(action.value))
   }
 
   claim if action.verb is :unarchive or (action.verb is :snooze(until) and until <= now) {
@@ -260,7 +343,7 @@ pub proof fn same_decisions(a: History, b: History, now: Minute) {
   claim every id: Id { a.is_read(id) == b.is_read(id) }
   claim every id: Id { a.muting(id) == b.muting(id) }
   claim every id: Id { a.stood_apart.has(id) == b.stood_apart.has(id) }
-  claim every reply: Id, missing: Id { a.stands_in(reply, missing) == b.stands_in(reply, missing) }
+  claim a.has_stand_ins_of(b)
 
   prove every id: Id, aspect: Aspect { a.is_set(id, aspect) == b.is_set(id, aspect) }
   prove every action: Action, id: Id, aspect: Aspect {

@@ -32,6 +32,6 @@ fn word_for(verb: Verb) -> Str {
     :unmute => "unmute"
     :read => "read"
     :unread => "unread"
-    :stand_apart => panic("only the user's actions are listed")
+    :stand_apart | :undo(_, _) => panic("only the user's actions are listed")
   }
 }

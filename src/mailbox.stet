@@ -46,9 +46,7 @@ pub fn Mailbox.parents(self, id: Id) -> Set<Id> {
       if earlier != id and @history.stands_in(reply, earlier) { parents.has(reply) }
     }
 
-    if reference != id and @history.stand_ins.get(reference) is some(replies) {
-      parents.add_all(replies)
-    }
+    if reference != id { parents.extend(@history.stand_ins_for(reference)) }
   }
 
   parents
@@ -200,7 +198,7 @@ pub fn Mailbox.receive(edit self, message: Message, now: Minute) {
 proof fn stays_unmuted(before: Mailbox, after: Mailbox) {
   require every id, message in before.threads.mail { after.threads.mail.get(id) == message }
   require every id: Id { after.history.muting(id) == before.history.muting(id) }
-  require identical(after.history.stand_ins, before.history.stand_ins)
+  require after.history.has_stand_ins_of(before.history)
 
   require every id, _ in before.history.stood_apart { after.history.stood_apart.has(id) }
   require every first: Id, second: Id {
@@ -219,7 +217,7 @@ proof fn stays_unmuted(before: Mailbox, after: Mailbox) {
 
 // The user acts on the conversation that has this message.
 pub fn Mailbox.act(edit self, verb: Verb, id: Id, now: Minute) -> ignorable Frozen<Action> {
-  require @has(id), verb is not :stand_apart
+  require @has(id), verb.is_listed()
 
   // The action covers just the messages of that conversation that have arrived here.
   claim every other: Id {
@@ -340,10 +338,34 @@ pub fn Mailbox.act(edit self, verb: Verb, id: Id, now: Minute) -> ignorable Froz
   action
 }
 
+// The user takes back the action at this position in the log.
+pub fn Mailbox.undo(edit self, at: Size, now: Minute) -> ignorable Frozen<Action> {
+  require at < @history.log.size
+
+  claim identical(@history.log, old @history.log + [result])
+  claim identical(@threads, old @threads)
+  claim @device == old @device and @has_all_of(old self) and result.device == @device
+
+  // It takes back just that action, and does nothing else.
+  claim every other, _ in old @history.log {
+    @history.is_undone(other) == (other == at or (old @history).is_undone(other))
+  }
+
+  claim result.verb is :undo(_, _) and result.covers.is_empty()
+
+  // Learning the undo from a journal would do just the same.
+  claim (old self).after_action(result) is some(again) and identical(again, self)
+
+  target = @history.log[at]
+  undo = @next_action(:undo(target.device, target.number), Set(), now)
+  @history.add(undo)
+  undo
+}
+
 fn Mailbox.next_action(self, verb: Verb, take covers: Set<Id>, now: Minute) -> Frozen<Action> {
   knew = @history.progress
   gaps = if verb is :mute { @threads.gaps(covers) } else { Map<Id, Id>() }
-  listing = if verb is :stand_apart { none } else { some(@next_listing(covers.key_at(0))) }
+  listing = if verb.is_listed() { some(@next_listing(covers.key_at(0))) } else { none }
   Frozen.of(Action {
     device: @device,
     number: knew.count(@device) + 1,

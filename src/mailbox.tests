@@ -1,6 +1,6 @@
 import random
 import ./actions { Progress }
-import ./samples { exchange, mailbox_with, message, summary }
+import ./samples { exchange, mailbox_with, message, summary, undo }
 
 test "an action leaves out the reply that its device hadn't received" {
   var laptop = mailbox_with("laptop", [message("m1")])
@@ -200,4 +200,39 @@ test "a first message that arrives after the mute brings the conversation back" 
   laptop.act(:mute, "m2", 0)
   laptop.receive(each(message("m1"), message("m1", ["m0"]), message("m1", ["m1"])), 1)
   expect summary(laptop) == "m2* m1*"
+}
+
+test "an undo restores what its action replaced, unless another has replaced that too" {
+  var laptop = mailbox_with("laptop", [message("m1")])
+  laptop.act(:snooze(60), "m1", 0)
+  laptop.act(:unarchive, "m1", 1)
+  laptop.act(:archive, "m1", 2)
+  undo(edit laptop, "laptop", 2, 3)
+  expect summary(laptop, 60) == ""
+
+  undo(edit laptop, "laptop", 3, 4)
+  expect summary(laptop, 59) == "" and summary(laptop, 60) == "m1*"
+}
+
+test "an undo restores each of the concurrent actions that its action replaced" {
+  var laptop = mailbox_with("laptop", [message("m1")])
+  var phone = mailbox_with("phone", [message("m1")])
+  laptop.act(:unread, "m1", 0)
+  phone.act(:read, "m1", 1)
+  exchange(edit laptop, edit phone)
+  phone.act(:read, "m1", 2)
+  undo(edit phone, "phone", 2, 3)
+  expect summary(phone) == "m1*"
+
+  undo(edit phone, "laptop", 1, 4)
+  expect summary(phone) == "m1"
+}
+
+test "an undone mute no longer stands in for a missing message" {
+  var laptop = mailbox_with("laptop", [message("m1", ["m0"])])
+  laptop.act(:mute, "m1", 0)
+  laptop.receive(message("m2", ["m0"]), 1)
+  undo(edit laptop, "laptop", 1, 2)
+  expect summary(laptop) == "m2* m1*"
+  expect laptop.parents("m2") == Set.of(["m0"])
 }

@@ -5,21 +5,36 @@ import ./actions { Verb }
 import ./explain { clock, why_away, why_back }
 import ./inbox { inbox_of }
 import ./mailbox { Mailbox }
-import ./samples { message, summary }
+import ./samples { message, summary, undo }
 
 const message_count = 7
 const devices: List<Text> = ["a", "b", "c"]
 
-data Deed { device: Text, at: Int, verb: Verb, covers: List<Int>, knew: Set<Int> }
+data Deed {
+  device: Text,
+  at: Int,
+  verb: Verb,
+  covers: List<Int>,
+  knew: Set<Int>,
+  knew_undos: Set<Int>,
+}
+
+data Undo { device: Text, at: Int, deed: Int }
 
 data Knowledge {
   mail: Set<Int> = Set(),
   deeds: Set<Int> = Set(),
+  undos: Set<Int> = Set(),
   starts: Set<(Text, Int)> = Set(),  // Each came to that device before all that it answers.
   joiners: Set<Int> = Set(),
 }
 
-data Model { references: List<List<Int>>, deeds: List<Deed> = [] }
+data Model { references: List<List<Int>>, deeds: List<Deed> = [], undos: List<Undo> = [] }
+
+// The deeds that the device knows of, as if the undone ones had never been done.
+fn Model.counting(self, known: Knowledge) -> List<Int> {
+  known.deeds.keys().filter(at => not known.undos.any(undo => @undos[undo].deed == at))
+}
 
 // The received messages of a conversation, newest first.
 fn Model.conversation(self, known: Knowledge, first: Int) -> List<Int> {
@@ -36,7 +51,7 @@ fn Model.conversation(self, known: Knowledge, first: Int) -> List<Int> {
 
 // The deeds of one kind that covered the message, unless a later one on it knew of them.
 fn Model.standing(self, known: Knowledge, n: Int, is_of_kind: fn(Verb) -> Bool) -> List<Deed> {
-  rivals = known.deeds.keys().filter(at => @deeds[at].covers.has(n) and is_of_kind(@deeds[at].verb))
+  rivals = @counting(known).filter(at => @deeds[at].covers.has(n) and is_of_kind(@deeds[at].verb))
   rivals.filter(at => not rivals.any(other => @deeds[other].knew.has(at))).map(at => @deeds[at])
 }
 
@@ -71,7 +86,7 @@ fn Model.mutes(self, known: Knowledge, n: Int) -> List<Deed> {
 // What it answers. If a mute lacked one of those, the oldest reply that it covered counts too.
 fn Model.parents(self, known: Knowledge, n: Int) -> List<Int> {
   var parents = copy @references[n]
-  for at in known.deeds {
+  for at in @counting(known) {
     deed = @deeds[at]
     for missing in @references[n] {
       if deed.verb is not :mute or deed.covers.has(missing) or missing == n { continue }
@@ -177,6 +192,37 @@ fn Model.truths(self, known: Knowledge, members: [Int], now: Int) -> Set<Text> {
 
 const was_overruled = ", but a concurrent action that hides less wins"
 
+// The deed covered one of its messages or their parents, or muted a reply to one that was missing.
+fn Model.is_of_conversation(self, known: Knowledge, deed: Deed, members: [Int]) -> Bool {
+  @with_parents(known, members).any(n => deed.covers.has(n))
+    or (deed.verb is :mute
+      and members.any(
+        n => @references[n].any(
+          missing => missing != n and deed.covers.any(reply => @references[reply].has(missing))
+        )
+      ))
+}
+
+// A sentence for each undone archive, snooze and mute, unless the user has moved it since.
+fn Model.undo_reasons(self, known: Knowledge, members: [Int]) -> List<Text> {
+  ids = @with_parents(known, members)
+  moves = @counting(known)
+    .map(at => @deeds[at])
+    .filter(deed => is_move(deed.verb) and deed.covers.any(n => ids.has(n)))
+  var reasons = List<Text>()
+  for at, deed in @deeds {
+    undos = known.undos.keys().filter(undo => @undos[undo].deed == at)
+    first = @undos[undos.min() else continue]
+    if deed.verb is :archive | :snooze(_) | :mute
+        and @is_of_conversation(known, deed, members)
+        and not moves.any(move => undos.any(undo => move.knew_undos.has(undo))) {
+      reasons.push("{deed.words()}, but {first.device} undid that at {clock(first.at)}")
+    }
+  }
+
+  reasons
+}
+
 // The deeds that could be named for keeping a conversation out of the inbox.
 fn Model.keeping_away(self, known: Knowledge, members: [Int]) -> List<Deed> {
   if @is_muted(known, members) {
@@ -203,8 +249,12 @@ fn Model.expect_true_reasons(self, known: Knowledge, mailbox: Mailbox, n: Int, n
     return
   }
 
+  // The reasons that name an undo come last.
+  given = why_back(mailbox, ids, now)
+  reasons = given.filter(reason => not reason.contains("undid"))
+  expect given == reasons + @undo_reasons(known, members)
+
   // With no reasons, the user is told that it was never put away.
-  reasons = why_back(mailbox, ids, now)
   was_moved =
     @with_parents(known, members).any(other => not @latest(known, other, is_move).is_empty())
   expect reasons.is_empty() == not was_moved
@@ -230,12 +280,12 @@ test "mailboxes and their explanations agree with the model after every step" (s
   var knowledge = List.filled(3, Knowledge {})
   var was_away = Set<(Int, Text)>()
 
-  for now in 0..80 {
+  for now in 0..100 {
     at = rng.below(3)
     n = rng.below(message_count)
     edit mailbox = mailboxes[at]
-    match rng.below(3) {
-      0 => {
+    match rng.below(7) {
+      0 | 1 => {
         mailbox.receive(message("m{n}", references[n].map(other => "m{other}")), now)
         edit known = knowledge[at]
         if not known.mail.has(n) and not references[n].any(other => known.mail.has(other)) {
@@ -246,7 +296,7 @@ test "mailboxes and their explanations agree with the model after every step" (s
         if Set.of(sides).size > 1 { known.joiners.add(n) }
         known.mail.add(n)
       }
-      1 => if mailbox.has("m{n}") {
+      2 | 3 => if mailbox.has("m{n}") {
         verbs: List<Verb> = [
           :archive,
           :unarchive,
@@ -261,8 +311,22 @@ test "mailboxes and their explanations agree with the model after every step" (s
         mailbox.act(verb, "m{n}", now)
         edit known = knowledge[at]
         covers = model.conversation(known, n)
-        model.deeds.push(Deed { device: devices[at], at: now, verb, covers, knew: known.deeds })
+        model.deeds.push(Deed {
+          device: devices[at],
+          at: now,
+          verb,
+          covers,
+          knew: known.deeds,
+          knew_undos: known.undos,
+        })
+
         known.deeds.add(model.deeds.size - 1)
+      }
+      4 => if rng.choice(model.counting(knowledge[at])) is some(deed) {
+        author = model.deeds[deed].device
+        undo(edit mailbox, author, model.deeds[..=deed].count(other => other.device == author), now)
+        knowledge[at].undos.add(model.undos.size)
+        model.undos.push(Undo { device: devices[at], at: now, deed })
       }
       else => {
         peer = rng.below(3)
@@ -270,6 +334,7 @@ test "mailboxes and their explanations agree with the model after every step" (s
         for action in log { mailboxes[at].learn(action) }
         told = copy knowledge[peer]
         knowledge[at].deeds.add_all(told.deeds)
+        knowledge[at].undos.add_all(told.undos)
         knowledge[at].starts.add_all(told.starts)
       }
     }

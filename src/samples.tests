@@ -1,5 +1,5 @@
 // Mail and mailboxes for the tests of several modules.
-import ./actions { Minute }
+import ./actions { Action, Minute }
 import ./inbox { inbox_of }
 import ./mailbox { Mailbox }
 import ./threads { Id, Message }
@@ -14,6 +14,19 @@ pub fn mailbox_with(device: Str, mail: [Message]) -> Mailbox {
   var mailbox = Mailbox.new(device)
   for arrival in mail { mailbox.receive(arrival, 0) }
   mailbox
+}
+
+// Undoes that device's action with this number in the history, and returns the undo.
+pub fn undo(
+  edit mailbox: Mailbox,
+  device: Str,
+  number: Int,
+  now: Minute,
+) -> ignorable Frozen<Action> {
+  at = mailbox.history.log.find_where(
+    action => action.device == device and action.listing?.number == number
+  )
+  mailbox.undo(at else panic("it has heard of that action"), now)
 }
 
 // Each mailbox learns of the other's actions, but gets none of its mail.
