@@ -56,7 +56,7 @@ fn with_parents(mailbox: Mailbox, members: [Id]) -> List<Id> {
 }
 
 // Each of these actions once, oldest first.
-pub fn in_order(actions: [Frozen<Action>]) -> List<Frozen<Action>> {
+fn in_order(actions: [Frozen<Action>]) -> List<Frozen<Action>> {
   claim every kept in result {
     any action in actions { identical(action, kept) }
   }

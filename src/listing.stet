@@ -1,12 +1,23 @@
-// Puts the user's actions into words, for a device's history.
+// Puts the user's actions into words, for a device's history and its undos.
 import ./actions { Action, Listing, Verb }
-import ./explain { clock, in_order }
+import ./explain { clock }
 import ./history { History }
 
 // A line for each of the user's actions that the device has heard of.
 pub fn history_lines(history: History) -> List<Text> {
-  in_order(history.log.filter(action => action.listing is not none))
-    .map(action => "{name_of(action.value)} at {clock(action.at)}: {summary_of(action.value)}")
+  var listed = List<Size>()
+  for at, action in history.log {
+    if action.listing is not none { listed.push(at) }
+  }
+
+  listed.sorted_by(at => history.log[at].order()).map(at => line_for(history, at))
+}
+
+fn line_for(history: History, at: Size) -> Text {
+  action = history.log[at].value
+  line = "{name_of(action)} at {clock(action.at)}: {summary_of(action)}"
+  undo = history.first_undo(at) else return line
+  "{line}, undone by {undo.device} at {clock(undo.at)}"
 }
 
 fn listing_of(action: Action) -> read Listing {
@@ -14,10 +25,10 @@ fn listing_of(action: Action) -> read Listing {
 }
 
 // Such as "phone 2".
-fn name_of(action: Action) -> Text { "{action.device} {listing_of(action).number}" }
+pub fn name_of(action: Action) -> Text { "{action.device} {listing_of(action).number}" }
 
 // Such as "snooze m1 m2 (Flight) until 15:00".
-fn summary_of(action: Action) -> Text {
+pub fn summary_of(action: Action) -> Text {
   ids = action.covers.keys().join(" ")
   ending = if action.verb is :snooze(until) { " until {clock(until)}" } else { "" }
   "{word_for(action.verb)} {ids} ({listing_of(action).subject}){ending}"

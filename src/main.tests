@@ -340,6 +340,44 @@ test "history lists what a device has heard of, and needs no closing show" with 
     """))
 }
 
+test "an undo takes no number, and passes over what other devices have undone" with scenarios {
+  input = """
+    devices laptop phone
+    mail m1 Dana Budget re m0
+    wait 1h
+    read laptop m1
+    undo laptop
+    mute laptop m1
+    archive laptop m1
+    wait 1h
+    undo phone laptop 3
+    undo phone
+    undo phone laptop 99999999999999999999
+    wait 1h
+    undo laptop
+    undo laptop
+    history laptop
+    """
+  with_tool(() => expect_quiet("", input, """
+    laptop at 10:00: undid laptop 1: read m1 (Budget)
+
+    phone at 11:00: undid laptop 3: archive m1 (Budget)
+
+    phone at 11:00: nothing was done, since it has nothing to undo
+
+    phone at 11:00: nothing was done, since it hasn't heard of laptop 99999999999999999999
+
+    laptop at 12:00: undid laptop 2: mute m1 (Budget)
+
+    laptop at 12:00: nothing was done, since it has nothing to undo
+
+    laptop at 12:00: 3 actions
+      laptop 1 at 10:00: read m1 (Budget), undone by laptop at 10:00
+      laptop 2 at 10:00: mute m1 (Budget), undone by laptop at 12:00
+      laptop 3 at 10:00: archive m1 (Budget), undone by phone at 11:00
+    """))
+}
+
 test "--quiet leaves out the report on the network, and nothing else" with scenarios {
   with_tool(() => {
     full = run_command("run --seed 7", input: join).stdout

@@ -109,6 +109,17 @@ pub fn Node.act(edit self, verb: Verb, id: Id, now: Minute) {
   @journal.push(:action(@mailbox.act(verb, id, now)))
 }
 
+// Takes back the action at this position in the log.
+pub fn Node.undo(edit self, at: Size, now: Minute) {
+  claim @follows(old self) and identical(@peers, old @peers)
+  claim identical(@mailbox.threads, old @mailbox.threads)
+  claim every action in @mailbox.history.log {
+    action.device == @mailbox.device or (old @mailbox.history).knows(action)
+  }
+
+  @journal.push(:action(@mailbox.undo(at, now)))
+}
+
 // Once this returns, the mail server may be told that the message has arrived.
 pub fn Node.receive(edit self, message: Message, now: Minute) {
   claim @follows(old self) and identical(@peers, old @peers) and @mailbox.has(message.id)

@@ -2,9 +2,10 @@
 import ./actions { Device, Verb }
 import ./explain { clock, why_away, why_back }
 import ./inbox { Row, inbox_of }
-import ./listing { history_lines }
+import ./listing { history_lines, name_of, summary_of }
 import ./script { Step }
 import ./threads { Id }
+import ./undo { Choice, UndoRefusal }
 import ./world { Refusal, World }
 
 // Passes `report` the lines of each step that has any. It ends with every inbox, unless the script
@@ -25,6 +26,7 @@ fn take_step(edit world: World, step: Step) -> List<Text> {
     :post(message) => world.post(message)
     :act(device, verb, id) => return act(edit world, device, verb, id)
     :snooze(device, id, minutes) => return act(edit world, device, :snooze(world.now + minutes), id)
+    :undo(device, choice) => return undo(edit world, device, choice)
     :set_online(device, is_online) => world.set_online(device, is_online)
     :set_held(device, id, is_held) => world.set_held(device, id, is_held)
     :crash(device) => world.crash(device)
@@ -53,10 +55,31 @@ fn describe(refusal: Refusal, id: Id) -> Text {
 // Whether a message has arrived depends on the network's luck, so the script goes on.
 fn act(edit world: World, device: Device, verb: Verb, id: Id) -> List<Text> {
   world.act(device, verb, id) catch refusal {
-    return ["{heading(world, device)}: nothing was done, since {describe(refusal, id)}"]
+    return [refused(world, device, describe(refusal, id))]
   }
 
   []
+}
+
+fn refused(world: World, device: Device, reason: Str) -> Text {
+  "{heading(world, device)}: nothing was done, since {reason}"
+}
+
+fn why_not_undone(refusal: UndoRefusal) -> Text {
+  match refusal {
+    :crashed => has_crashed
+    :nothing_to_undo => "it has nothing to undo"
+    :not_heard_of(author, number) => "it hasn't heard of {author} {number}"
+    :already_undone(author, number) => "{author} {number} is already undone"
+  }
+}
+
+fn undo(edit world: World, device: Device, choice: Choice) -> List<Text> {
+  action = world.undo(device, choice) catch refusal {
+    return [refused(world, device, why_not_undone(refusal))]
+  }
+
+  ["{heading(world, device)}: undid {name_of(action.value)}: {summary_of(action.value)}"]
 }
 
 fn show(world: World, devices: [Device]) -> List<Text> {

@@ -2,11 +2,13 @@
 import shlex
 import ./actions { Device, Verb }
 import ./threads { Id, Message }
+import ./undo { Choice, Digits }
 
 pub type Step =
   | post(Message)
   | act(Device, Verb, Id)
   | snooze(Device, Id, minutes: u32)
+  | undo(Device, Choice)
   | set_online(Device, Bool)
   | set_held(Device, Id, Bool)
   | crash(Device)
@@ -73,6 +75,9 @@ fn Reader.step(self, words: [Text]) -> Step {
     ["read", device, id] => @act(device, :read, id)
     ["unread", device, id] => @act(device, :unread, id)
     ["snooze", device, id, time] => :snooze(@device(device), @id(id), @minutes(time))
+    ["undo", device] => :undo(@device(device), :latest)
+    ["undo", device, author, number] =>
+      :undo(@device(device), :named(@device(author), @number(number)))
     ["offline", device] => :set_online(@device(device), false)
     ["online", device] => :set_online(@device(device), true)
     ["hold", device, id] => :set_held(@device(device), @id(id), true)
@@ -95,6 +100,7 @@ fn usage(word: Str) -> Text {
     "archive" | "unarchive" | "mute" | "unmute" | "read" | "unread" | "hold" | "release" | "why" =>
       "expected: {word} DEVICE ID"
     "snooze" => "expected: snooze DEVICE ID TIME"
+    "undo" => "expected: undo DEVICE [OTHER N]"
     "offline" | "online" | "crash" | "restart" | "history" => "expected: {word} DEVICE"
     "wait" => "expected: wait TIME"
     "sync" => "expected: sync"
@@ -123,12 +129,25 @@ fn Reader.id(self, id: Str) -> Id {
   id
 }
 
+fn Reader.number(self, word: Str) -> Digits {
+  digits = word.trim_start_chars("0")
+  if not are_digits(digits) {
+    fail @mistake("expected a whole number from 1, but found {word}")
+  }
+
+  digits
+}
+
+fn are_digits(text: Str) -> Bool {
+  not text.is_empty() and text.bytes.all(byte => byte.is_digit())
+}
+
 const minutes_per_unit = [("m", 1), ("h", 60), ("d", 24 * 60)]
 
 fn Reader.minutes(self, time: Str) -> u32 {
   for (unit, minutes) in minutes_per_unit {
     digits = time.strip_suffix(unit) else continue
-    if digits.is_empty() or not digits.bytes.all(byte => byte.is_digit()) { break }
+    if not are_digits(digits) { break }
     total = digits.to_int()?.checked_mul(minutes)
     if total is some(exact) and u32.of(exact) is some(in_range) { return in_range }
     fail @mistake("{time} is too long a time")

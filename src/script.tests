@@ -12,6 +12,8 @@ test "reads every kind of step" {
     read phone m1
     unread phone m1
     snooze phone m1 2h
+    undo phone
+    undo phone laptop 020
     offline laptop
     online laptop
     hold phone m2
@@ -43,6 +45,8 @@ test "reads every kind of step" {
     :act("phone", :read, "m1"),
     :act("phone", :unread, "m1"),
     :snooze("phone", "m1", 120),
+    :undo("phone", :latest),
+    :undo("phone", :named("laptop", "20")),
     :set_online("laptop", false),
     :set_online("laptop", true),
     :set_held("phone", "m2", true),
@@ -73,6 +77,12 @@ test problem_in {
   "devices a\ncrash b"                   => "2: there's no device b"
   "devices a\nhistory"                   => "2: expected: history DEVICE"
   "devices a\nhistory b"                 => "2: there's no device b"
+  "devices a\nundo a a"                  => "2: expected: undo DEVICE [OTHER N]"
+  "devices a\nundo b"                    => "2: there's no device b"
+  "devices a\nundo a b 1"                => "2: there's no device b"
+  "devices a\nundo a a 00"               => "2: expected a whole number from 1, but found 00"
+  "devices a\nundo a a -1"               => "2: expected a whole number from 1, but found -1"
+  "devices a\nundo a a 1.5"              => "2: expected a whole number from 1, but found 1.5"
   "devices a\nmute a"                    => "2: expected: mute DEVICE ID"
   "devices a\nmute a m1"                 => "2: no message m1 has been mailed yet"
   "devices a\nmail m1 Lee Don't"         => "2: a quote or an escape is unfinished"

@@ -14,6 +14,7 @@ import ./mailbox { Mailbox }
 import ./network { Faults, Network, Percent }
 import ./node { Node, Offer, cut_journal_replays, cut_lies_between, took_in_order }
 import ./threads { Id, Message }
+import ./undo { Choice, UndoRefusal, find_choice }
 
 pub type Host {
   pub readonly node: Node,
@@ -240,6 +241,15 @@ pub fn World.act(edit self, device: Device, verb: Verb, id: Id) {
   if @refusal(device, id) is some(refusal) { fail refusal }
   @hosts[device].node.act(verb, id, @now)
   proof one_host_changed(old @hosts, @hosts, device, @posted)
+}
+
+// Returns the action that was taken back.
+pub fn World.undo(edit self, device: Device, choice: Choice) -> ignorable Frozen<Action> {
+  if not @hosts[device].is_running { fail UndoRefusal.crashed }
+  at = find_choice(@hosts[device].node.mailbox, choice)
+  @hosts[device].node.undo(at, @now)
+  proof one_host_changed(old @hosts, @hosts, device, @posted)
+  @hosts[device].node.mailbox.history.log[at]
 }
 
 pub fn World.set_online(edit self, device: Device, is_online: Bool) {
