@@ -2,17 +2,27 @@
 // It judges their inboxes by its own diary of what the user did, and not by their records of it.
 import random
 import ./actions { Action, Device, Minute, Verb }
+import ./explain { clock }
 import ./inbox { inbox_of }
+import ./listing { history_lines }
 import ./mailbox { Mailbox }
 import ./network { Faults }
 import ./samples { message }
 import ./threads { Id, Message }
+import ./undo { Choice }
 import ./world { World }
 
 const devices: List<Device> = ["laptop", "phone", "tablet"]
 
 // `seen` is the conversation as the device had it.
-data Deed { verb: Verb, seen: Set<Id> }
+data Deed {
+  device: Device,
+  number: Int,
+  verb: Verb,
+  seen: Set<Id>,
+  undos: List<(Minute, Device)> = [],
+  void_on: Set<Device> = Set(),  // These devices must have heard that it's undone.
+}
 
 data Diary {
   posted: List<Message> = [],
@@ -41,16 +51,17 @@ fn Diary.conversation(self, mailbox: Mailbox, id: Id) -> Set<Id> {
   reached.filter(other => mailbox.has(other))
 }
 
-fn Diary.user_did(self, id: Id, is_wanted: fn(Verb) -> Bool) -> Bool {
-  @deeds.any(deed => deed.seen.has(id) and is_wanted(deed.verb))
+fn Diary.user_did(self, device: Device, id: Id, is_wanted: fn(Verb) -> Bool) -> Bool {
+  @deeds.any(deed => deed.seen.has(id) and is_wanted(deed.verb) and not deed.void_on.has(device))
 }
 
 // The user muted it, or something that it answers, or another reply to something that it answers
 // that was missing then.
-fn Diary.user_muted(self, mail: Message) -> Bool {
-  (mail.references + [mail.id]).any(id => @user_did(id, verb => verb is :mute))
+fn Diary.user_muted(self, device: Device, mail: Message) -> Bool {
+  (mail.references + [mail.id]).any(id => @user_did(device, id, verb => verb is :mute))
     or @deeds.any(
       deed => deed.verb is :mute
+        and not deed.void_on.has(device)
         and @posted.any(
           other => deed.seen.has(other.id) and other.references.any(id => mail.references.has(id))
         )
@@ -59,7 +70,7 @@ fn Diary.user_muted(self, mail: Message) -> Bool {
 
 // It began a conversation on this device that the user never muted.
 fn Diary.is_never_muted_side(self, device: Device, mail: Message) -> Bool {
-  @apart.has((device, mail.id)) and not @user_muted(mail)
+  @apart.has((device, mail.id)) and not @user_muted(device, mail)
 }
 
 fn Diary.expect_nothing_hidden(self, mailbox: Mailbox, now: Minute) {
@@ -67,7 +78,7 @@ fn Diary.expect_nothing_hidden(self, mailbox: Mailbox, now: Minute) {
   rows = inbox.conversations.flat_map(conversation => conversation)
   expect inbox.unread_count == rows.count(row => row.is_unread)
   for row in rows {
-    expect row.is_unread or @user_did(row.message.id, verb => verb is :read)
+    expect row.is_unread or @user_did(mailbox.device, row.message.id, verb => verb is :read)
   }
 
   for mail in @posted {
@@ -77,13 +88,14 @@ fn Diary.expect_nothing_hidden(self, mailbox: Mailbox, now: Minute) {
 
     // Only a mute hides a reply that the user hadn't seen, and only if it was on every side.
     is_put_away = @user_did(
+      mailbox.device,
       mail.id,
       verb => verb is :archive | :mute or (verb is :snooze(until) and now < until),
     )
     if is_put_away { continue }
     members = @conversation(mailbox, mail.id)
     sides = @posted.filter(other => members.has(other.id))
-    expect sides.any(side => @user_muted(side))
+    expect sides.any(side => @user_muted(mailbox.device, side))
     expect not sides.any(side => @is_never_muted_side(mailbox.device, side))
   }
 }
@@ -152,8 +164,41 @@ fn Diary.post(edit self, edit world: World, edit rng: random.Rng) {
 
 fn Diary.act(edit self, edit world: World, device: Device, verb: Verb, id: Id) {
   if world.refusal(device, id) is not none { return }
-  @deeds.push(Deed { verb, seen: @conversation(world.hosts[device].node.mailbox, id) })
+  number = @deeds.count(deed => deed.device == device) + 1
+  @deeds.push(Deed {
+    device,
+    number,
+    verb,
+    seen: @conversation(world.hosts[device].node.mailbox, id),
+  })
+
   world.act(device, verb, id)
+}
+
+fn Diary.undo(edit self, edit world: World, device: Device, choice: Choice) {
+  action = world.undo(device, choice) catch _ { return }
+  edit deed = @deeds.first_where(
+    deed => deed.device == action.device and action.listing?.number == deed.number
+  ) else panic("only the user's actions can be undone")
+  expect deed.verb == action.verb and deed.seen == action.covers and not deed.void_on.has(device)
+  expect match choice {
+    :latest => deed.device == device
+    :named(author, number) => deed.device == author and number == "{deed.number}"
+  }
+
+  deed.undos.push((world.now, device))
+  deed.void_on.add(device)
+}
+
+// The history has each deed once, with its earliest undo.
+fn Diary.expect_whole_history(self, mailbox: Mailbox) {
+  lines = history_lines(mailbox.history)
+  expect lines.size == @deeds.size
+  for deed in @deeds {
+    line = lines.first_where(listed => listed.starts_with("{deed.device} {deed.number} at "))
+    expected = deed.undos.min().map(((at, device)) => "{device} at {clock(at)}")
+    expect line is some(found) and found.cut_text(", undone by ").1 == expected
+  }
 }
 
 fn Diary.set_held(edit self, edit world: World, device: Device, id: Id, is_held: Bool) {
@@ -165,10 +210,10 @@ fn watch_bad_day(seed: Int) -> Diary {
   var rng = random.new(seed), diary = Diary {}
   faults = Faults { delay: 1 + rng.below(8), lose: rng.below(50), repeat: rng.below(50) }
   var world = World.new(devices, faults, rng.below(50), seed)
-  for _ in 0..120 {
+  for _ in 0..132 {
     device = devices[rng.below(3)]
     id = "m{max(diary.posted.size - 1 - rng.below(6), 0)}"
-    match rng.below(20) {
+    match rng.below(22) {
       0..=2 => diary.post(edit world, edit rng)
       3 => world.set_online(device, rng.below(3) > 0)
       4 => if rng.below(3) == 0 { world.crash(device) } else { world.restart(device) }
@@ -178,6 +223,14 @@ fn watch_bad_day(seed: Int) -> Diary {
         snooze = Verb.snooze(world.now + rng.below(30))
         verbs: List<Verb> = [:archive, :archive, :unarchive, snooze, :unmute, :read, :unread]
         diary.act(edit world, device, verbs[rng.below(verbs.size)], id)
+      }
+      14 => diary.undo(edit world, device, :latest)
+      15 => if rng.choice(diary.deeds.last_items(4)) is some(deed) {
+        // Often several devices undo it in the same minute.
+        choice = Choice.named(deed.device, "{deed.number}")
+        for undoer in devices {
+          if rng.chance(0.5) { diary.undo(edit world, undoer, choice) }
+        }
       }
       else => for _ in 0..rng.below(5) {
         world.wait(1)
@@ -195,6 +248,10 @@ fn watch_bad_day(seed: Int) -> Diary {
 
   // Only what's held is left waiting, and not the replies to it.
   world.sync()
+  for edit deed in diary.deeds {
+    if not deed.undos.is_empty() { deed.void_on.extend(devices) }
+  }
+
   diary.watch(world)
   for device in devices {
     for mail in copy diary.posted {
@@ -210,6 +267,9 @@ fn watch_bad_day(seed: Int) -> Diary {
     expect mailbox.threads.mail.size == diary.posted.size
     expect mailbox.history.log.size == diary.numbered.size
     expect inbox_of(mailbox, world.now) == inbox_of(world.hosts["laptop"].node.mailbox, world.now)
+    expect history_lines(mailbox.history)
+      == history_lines(world.hosts["laptop"].node.mailbox.history)
+    diary.expect_whole_history(mailbox)
   }
 
   diary
@@ -234,4 +294,9 @@ test "bad days have replies that come before their parents, through holds and la
   }
 
   expect days_with_held >= 10 and days_with_late >= 10
+}
+
+test "bad days have actions that two devices undo without hearing of each other" {
+  days = List.filled_by(20, seed => watch_bad_day(seed))
+  expect days.count(diary => diary.deeds.any(deed => deed.undos.size > 1)) >= 5
 }
