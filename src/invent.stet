@@ -17,6 +17,7 @@ type Author {
   rng: random.Rng,
   devices: List<Text>,
   subjects: List<Text> = [],       // Message mN has the Nth.
+  tried: Map<Text, Int> = Map(),   // Each device has been asked to take this many actions.
   repairs: Deque<Text> = Deque(),  // These steps end the troubles that have begun.
   lines: List<Text> = [],
 }
@@ -47,12 +48,25 @@ fn Author.step(edit self) -> Text {
   id = "m{@recent_message()}"
   match @rng.below(20) {
     0..=3 => @mail()
-    4..=8 => "{pick(edit @rng, verbs)} {device} {id}"
-    9 => "snooze {device} {id} {@rng.between(1, 120)}m"
+    4..=8 => @action(device, "{pick(edit @rng, verbs)} {device} {id}")
+    9 => @action(device, "snooze {device} {id} {@rng.between(1, 120)}m")
     10 => @trouble(device)
     11 | 12 => @repairs.pop_front() else "sync"
+    13 => "undo {device}"
+    14 => @undo_by_name(device)
     else => "wait {@rng.between(1, 30)}m"
   }
+}
+
+fn Author.action(edit self, device: Str, take line: Text) -> Text {
+  @tried.increment(device)
+  line
+}
+
+// A refused action takes no number, so this may name one that never comes.
+fn Author.undo_by_name(edit self, device: Str) -> Text {
+  other = pick(edit @rng, @devices)
+  "undo {device} {other} {1 + @rng.below(@tried.get(other) else 1)}"
 }
 
 // A message begins a conversation, or answers one or sometimes two others.

@@ -672,6 +672,21 @@ test "after an invented day, each device prints the same mail, and counts its st
   })
 }
 
+test "an invented day has both forms of undo, and ends with one history" (seed: u32)
+    with scenarios {
+  with_tool(() => {
+    day = run_command("invent --seed {seed} --steps 500").stdout
+    undos = day.lines().filter(line => line.starts_with("undo "))
+    expect Set.of(undos.map(line => line.words().count())) == Set.of([2, 4])
+
+    result =
+      run_command("run --quiet --seed {seed}", input: day + "history device1\nhistory device2\n")
+    [.., first, second, ""] = result.stdout.split_text("\n\n").list() else panic("it prints both")
+    expect first.trim_prefix("device1") == second.trim_prefix("device2")
+    expect first.contains(", undone by ")
+  })
+}
+
 // Makes replies come before their parents, which they seldom do on an invented day. Every third
 // message is held for one device until the day's end, and the one before it answers it, if nothing
 // else.
