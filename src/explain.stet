@@ -2,7 +2,7 @@
 part proofs/explain
 
 import ./actions { Action, Aspect, Minute }
-import ./history { stands }
+import ./history { names_gap, stands }
 import ./impossible { impossible }
 import ./mailbox { Mailbox }
 import ./threads { Id, more_mail_splits_nothing }
@@ -34,13 +34,17 @@ fn describe(action: Action) -> Text {
   "{action.device} {deed} at {clock(action.at)}{ending}"
 }
 
-// A conversation's messages, and their parents, which actions may cover even if they're missing.
-fn with_parents(mailbox: Mailbox, members: [Id]) -> List<Id> {
-  claim every id in members {
-    result.has(id) and every parent: Id {
-      if mailbox.has_parent(id, parent) { result.has(parent) }
+spec fn are_with_parents(ids: [Id], mailbox: Mailbox, members: [Id]) -> Bool {
+  every id in members {
+    ids.has(id) and every parent: Id {
+      if mailbox.has_parent(id, parent) { ids.has(parent) }
     }
   }
+}
+
+// A conversation's messages, and their parents, which actions may cover even if they're missing.
+fn with_parents(mailbox: Mailbox, members: [Id]) -> List<Id> {
+  claim are_with_parents(result, mailbox, members)
 
   var ids = Set.of(members)
   for done, id in members {
@@ -118,9 +122,26 @@ spec fn was_moved(mailbox: Mailbox, id: Id) -> Bool {
   }
 }
 
+// The action hid this message or one of its parents, or muted another reply to a missing one.
+spec fn bears_on(action: Action, mailbox: Mailbox, id: Id) -> Bool {
+  action.verb is :archive | :snooze(_) | :mute
+    and (action.covers.has(id)
+      or (any parent: Id { mailbox.has_parent(id, parent) and action.covers.has(parent) })
+      or (mailbox.threads.mail.get(id) is some(message)
+        and any missing in message.references, reply: Id {
+          missing != id and names_gap(action, missing, reply)
+        }))
+}
+
+spec fn had_hiding_undone(mailbox: Mailbox, id: Id) -> Bool {
+  any at in 0..mailbox.history.log.size {
+    mailbox.history.is_undone(at) and bears_on(mailbox.history.log[at].value, mailbox, id)
+  }
+}
+
 // The reasons why a conversation that's in the inbox came back. There are none if nobody moved it.
 pub fn why_back(mailbox: Mailbox, members: [Id], now: Minute) -> List<Text> {
-  claim if (any id in members { was_moved(mailbox, id) })
+  claim if (any id in members { was_moved(mailbox, id) or had_hiding_undone(mailbox, id) })
       and any id in members { not mailbox.history.is_put_away(id, now) } {
     not result.is_empty()
   }
@@ -171,13 +192,45 @@ pub fn why_back(mailbox: Mailbox, members: [Id], now: Minute) -> List<Text> {
 // The positions of a conversation's undone archives, snoozes and mutes, in the history's order. A
 // mute of another reply to a missing message is among them, since it hid this one too.
 fn undone_hidings(mailbox: Mailbox, members: [Id], ids: [Id]) -> List<Size> {
+  proved require are_with_parents(ids, mailbox, members)
+
+  spec log = mailbox.history.log
+  claim every at in result { at < log.size and mailbox.history.is_undone(at) }
+  claim every id in members, at in 0..log.size {
+    if mailbox.history.is_undone(at) and bears_on(log[at].value, mailbox, id) { result.has(at) }
+  }
+
   history = mailbox.history
-  answered =
-    Set.of(members.flat_map(id => mailbox.threads.mail[id].references.filter(other => other != id)))
-  undone = history.undone_moves(ids).union(history.undone_mutes_lacking(answered.into_list()))
+  undone =
+    history.undone_moves(ids).union(history.undone_mutes_lacking(answered_by(mailbox, members)))
+  prove every id in members, at in 0..log.size {
+    if history.is_undone(at) and bears_on(log[at].value, mailbox, id) { undone.has(at) }
+  }
+
   undone.keys()
     .filter(at => history.log[at].verb is not :unarchive)
     .sorted_by(at => history.log[at].order())
+}
+
+// Each message that one of these answers, which may be missing.
+fn answered_by(mailbox: Mailbox, members: [Id]) -> List<Id> {
+  claim every id in members {
+    mailbox.has(id)
+      and every other in mailbox.threads.mail[id].references { other == id or result.has(other) }
+  }
+
+  var answered = Set<Id>()
+  for done, id in members {
+    invariant every member in members[..done] {
+      mailbox.has(member) and every other in mailbox.threads.mail[member].references {
+        other == member or answered.has(other)
+      }
+    }
+
+    answered.extend(mailbox.threads.mail[id].references.filter(other => other != id))
+  }
+
+  answered.into_list()
 }
 
 // An undo is a reason until an action that knew of it moves the conversation. If one has, then so
@@ -188,6 +241,12 @@ fn why_undone(
   ids: [Id],
   placings: [Frozen<Action>],
 ) -> List<Text> {
+  proved require are_with_parents(ids, mailbox, members)
+
+  claim if placings.is_empty() and any id in members { had_hiding_undone(mailbox, id) } {
+    not result.is_empty()
+  }
+
   history = mailbox.history
   undone_hidings(mailbox, members, ids)
     .filter(

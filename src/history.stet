@@ -4,8 +4,9 @@
 // Actions that didn't know of each other all stay in force, and the one that hides least wins.
 // An undone action stays in the log and its indexes, and is passed over wherever they're read.
 import ./actions { Action, Aspect, Device, Minute, Progress, sets }
+import ./impossible { impossible }
 import ./threads { Id }
-import ./trails { Trail, Trails, add_latest, are_trails_of, touches }
+import ./trails { Trail, Trails, add_latest, are_trails_of, never_falls, positions_in, touches }
 
 pub type History {
   pub readonly log: List<Frozen<Action>> = [],  // Each action comes after those that it knew of.
@@ -69,6 +70,8 @@ pub spec fn names_gap(action: Action, missing: Id, reply: Id) -> Bool {
 
 // An action counts until it's undone.
 pub spec fn counts(action: Action, log: [Frozen<Action>]) -> Bool {
+  opaque
+
   every other in log { not other.undoes(action) }
 }
 
@@ -91,16 +94,18 @@ pub spec fn History.is_set(self, id: Id, aspect: Aspect) -> Bool {
 pub fn History.new() -> History { History {} }
 
 // This is false for a repeat, and for an action that has overtaken one that it knew of. It's false
-// too for one that has forgotten its device's previous action, which no device ever sends.
+// too for two kinds that no device ever sends: an undo of an action that it didn't know of, and an
+// action that has forgotten its device's previous one.
 pub fn History.is_next(self, action: Action) -> Bool {
   action.number == @progress.count(action.device) + 1
     and @progress.includes_all(action.knew)
+    and (action.verb is not :undo(device, number) or 1 <= number <= action.knew.count(device))
     and (@log.last_where(logged => logged.device == action.device) is not some(previous)
       or action.remembers(previous.value))
 }
 
 pub fn History.add(edit self, action: Frozen<Action>) {
-  require @is_next(action.value)
+  proved require @is_next(action.value)
 
   claim identical(@log, old @log + [action])
   claim @knows_all_of(old self) and @progress.covers(old @progress)
@@ -109,13 +114,26 @@ pub fn History.add(edit self, action: Frozen<Action>) {
       == ((old @stood_apart).has(id) or (action.verb is :stand_apart and action.covers.has(id)))
   }
 
+  claim every at, earlier in old @log {
+    @is_undone(at) == ((old self).is_undone(at) or action.undoes(earlier.value))
+  }
+
+  claim counts(action.value, @log)
+  claim if action.verb is not :undo(_, _) {
+    every other: Action { counts(other, @log) == counts(other, old @log) }
+  }
+
   claim if not sets(action.verb, :muting) and action.verb is not :undo(_, _) {
     @has_stand_ins_of(old self) and every id: Id { @muting(id) == (old self).muting(id) }
   }
 
-  if action.verb is :undo(_, _) {
+  proof remembers_all_its_own(self, action.value)
+  if action.verb is :undo(device, number) {
+    prove 1 <= number <= @progress.count(device)
+    prove any earlier in @log { earlier.device == device and earlier.number == number }
+    prove any earlier in @log { action.undoes(earlier.value) }
     target = @log.find_last_where(earlier => action.undoes(earlier.value))
-    @undos[target else panic("an undo comes after the action that it takes back")].push(action)
+    @undos[target else impossible("an undo comes after the action that it takes back")].push(action)
   }
 
   @log.push(action)
@@ -124,6 +142,44 @@ pub fn History.add(edit self, action: Frozen<Action>) {
   if action.verb is :stand_apart { put_apart(edit @stood_apart, action.value) }
   if action.verb is :mute { add_stand_ins(edit @stand_ins, action.gaps, @log.size - 1) }
   add_latest(edit @trails, @log)
+  proof counts_after(old @log, action, @log)
+  proof others_are_untouched(old self, action, self)
+}
+
+proof fn remembers_all_its_own(history: History, action: Action) {
+  require history.is_next(action)
+
+  claim every earlier in history.log {
+    if earlier.device == action.device { action.remembers(earlier.value) }
+  }
+}
+
+proof fn counts_after(before: [Frozen<Action>], action: Frozen<Action>, after: [Frozen<Action>]) {
+  require identical(after, before + [action])
+
+  claim every other: Action {
+    counts(other, after) == (counts(other, before) and not action.undoes(other))
+  }
+
+  claim if every other in after { not other.knew.includes(action.value) } {
+    counts(action.value, after)
+  }
+}
+
+// An action that isn't an undo changes only the aspects that it sets, of the messages that it
+// covers.
+pub proof fn others_are_untouched(before: History, action: Frozen<Action>, after: History) {
+  require identical(after.log, before.log + [action])
+
+  claim every id: Id, aspect: Aspect {
+    if action.verb is not :undo(_, _) and not touches(action.value, id, aspect) {
+      after.is_set(id, aspect) == before.is_set(id, aspect) and every other: Action {
+        stands(other, after.log, id, aspect) == stands(other, before.log, id, aspect)
+      }
+    }
+  }
+
+  counts_after(before.log, action, after.log)
 }
 
 fn put_apart(edit stood_apart: Map<Id, Device>, action: Action) {
@@ -159,19 +215,46 @@ spec fn has_mute(stand_ins: Map<Id, Trail>, missing: Id, reply: Id, at: Size) ->
 
 pub fn History.is_undone(self, at: Size) -> Bool { not @undos[at].is_empty() }
 
+// Of the actions that the other had, it has undone just this one more.
+pub spec fn History.has_undone_just(self, at: Int, before: History) -> Bool {
+  before.log.size <= @log.size and every other in 0..before.log.size {
+    identical(@log[other], before.log[other])
+      and @is_undone(other) == (other == at or before.is_undone(other))
+  }
+}
+
 // The earliest undo of the action at this position.
 pub fn History.first_undo(self, at: Size) -> read Frozen<Action>? {
+  claim (result is not none) == @is_undone(at)
+
   @undos[at].min_by(undo => undo.order())
 }
 
 // The positions of the undone actions that had moved one of these messages.
 pub fn History.undone_moves(self, ids: [Id]) -> Set<Size> {
+  claim every at in result { at < @log.size and @is_undone(at) }
+  claim every id in ids, at in 0..@log.size {
+    if touches(@log[at].value, id, :place) and @is_undone(at) { result.has(at) }
+  }
+
+  prove every id in ids, at in 0..@log.size {
+    if touches(@log[at].value, id, :place) {
+      positions_in(@trails, @log[at].device, :place, id).has(at)
+    }
+  }
+
   var found = Set<Size>()
   for key, trail in @trails {
-    if key.1 is not :place { continue }
-    for id in ids {
-      if trail.get(id) is some(positions) { @add_undone(edit found, positions) }
+    invariant every at in found { at < @log.size and @is_undone(at) }
+    invariant every id in ids, at in 0..@log.size {
+      if touches(@log[at].value, id, :place)
+          and @is_undone(at)
+          and not _rest.has((@log[at].device, :place)) {
+        found.has(at)
+      }
     }
+
+    if key.1 is :place { found.add_all(@undone_in(trail, ids)) }
   }
 
   found
@@ -179,23 +262,48 @@ pub fn History.undone_moves(self, ids: [Id]) -> Set<Size> {
 
 // The positions of the undone mutes of conversations that lacked one of these messages.
 pub fn History.undone_mutes_lacking(self, ids: [Id]) -> Set<Size> {
+  claim every at in result { at < @log.size and @is_undone(at) }
+  claim every id in ids, at in 0..@log.size, reply: Id {
+    if names_gap(@log[at].value, id, reply) and @is_undone(at) { result.has(at) }
+  }
+
   var found = Set<Size>()
-  for id in ids {
-    replies = @stand_ins.get(id) else continue
-    for _, mutes in replies { @add_undone(edit found, mutes) }
+  for done, id in ids {
+    invariant every at in found { at < @log.size and @is_undone(at) }
+    invariant every earlier in ids[..done], at in 0..@log.size, reply: Id {
+      if has_mute(@stand_ins, earlier, reply, at) and @is_undone(at) { found.has(at) }
+    }
+
+    if @stand_ins.get(id) is some(replies) { found.add_all(@undone_in(replies, replies.keys())) }
   }
 
   found
 }
 
-fn History.add_undone(self, edit found: Set<Size>, positions: [Size]) {
-  for at in positions {
-    if @is_undone(at) { found.add(at) }
+fn History.undone_in(self, trail: Trail, ids: [Id]) -> Set<Size> {
+  claim every at in result { at < @log.size and @is_undone(at) }
+  claim every id in ids, at in 0..@log.size {
+    if trail.get(id) is some(positions) and positions.has(at) and @is_undone(at) { result.has(at) }
   }
+
+  var found = Set<Size>()
+  for done, id in ids {
+    invariant every at in found { at < @log.size and @is_undone(at) }
+    invariant every earlier in ids[..done], at in 0..@log.size {
+      if trail.get(earlier) is some(positions) and positions.has(at) and @is_undone(at) {
+        found.has(at)
+      }
+    }
+
+    if trail.get(id) is some(positions) { found.extend(positions.filter(at => @is_undone(at))) }
+  }
+
+  found
 }
 
 // The actions that decide this aspect of a message. There are several if they were concurrent.
 pub fn History.in_force(self, id: Id, aspect: Aspect) -> List<Frozen<Action>> {
+  claim never panics
   claim every action in result {
     action.covers.has(id) and any logged in @log { identical(logged, action) }
   }
@@ -209,20 +317,93 @@ pub fn History.in_force(self, id: Id, aspect: Aspect) -> List<Frozen<Action>> {
 
   claim result.is_empty() == not @is_set(id, aspect)
 
-  // Each device's latest that counts has replaced its earlier ones, and all that those replaced.
-  latest = @trails.filter_map((key, trail) => if key.1 == aspect {
-    @last_that_counts(try trail.get(id))
-  } else {
-    none
-  })
+  // The last action that counts and touches it stands.
+  prove if @log.find_last_where(
+    action => touches(action.value, id, aspect) and counts(action.value, @log)
+  ) is some(last) {
+    stands(@log[last].value, @log, id, aspect)
+  }
+
+  latest = @latest_by_device(id, aspect)
+  proof latest_decide(self, latest, id, aspect)
+  standing = latest.filter(at => not latest.any(other => @replaces(other, at)))
+  prove every at in 0..@log.size { standing.has(at) == stands(@log[at].value, @log, id, aspect) }
+  prove every at in standing { at < @log.size }
+  standing.map(at => @log[at])
+}
+
+fn History.replaces(self, later: Size, at: Size) -> Bool {
+  later > at and @log[later].knew.includes(@log[at].value)
+}
+
+spec fn History.is_live(self, at: Int, id: Id, aspect: Aspect) -> Bool {
+  0 <= at < @log.size and touches(@log[at].value, id, aspect) and counts(@log[at].value, @log)
+}
+
+spec fn History.are_latest(self, latest: [Size], id: Id, aspect: Aspect) -> Bool {
+  (every at in latest { @is_live(at, id, aspect) }) and every at in 0..@log.size {
+    if @is_live(at, id, aspect) {
+      any later in latest { later >= at and @log[later].device == @log[at].device }
+    }
+  }
+}
+
+// The position of each device's latest action that counts and sets this aspect of this message.
+fn History.latest_by_device(self, id: Id, aspect: Aspect) -> List<Size> {
+  claim never panics
+  claim @are_latest(result, id, aspect)
+
+  var latest = List<Size>()
+  for key, trail in @trails {
+    invariant latest.size + _rest.size() <= @trails.size
+    invariant every at in latest { @is_live(at, id, aspect) }
+    invariant every at in 0..@log.size {
+      if @is_live(at, id, aspect) and not _rest.has((@log[at].device, aspect)) {
+        any later in latest { later >= at and @log[later].device == @log[at].device }
+      }
+    }
+
+    if key.1 != aspect { continue }
+    prove positions_in(@trails, key.0, aspect, id) == (trail.get(id) else [])
+    positions = trail.get(id) else continue
+    prove every at in positions { at < @log.size }
+    if @last_that_counts(positions) is some(at) { latest.push(at) }
+  }
 
   latest
-    .filter(at => not latest.any(other => other > at and @log[other].knew.includes(@log[at].value)))
-    .map(at => @log[at])
 }
 
 fn History.last_that_counts(self, positions: [Size]) -> Size? {
+  proved require every at in positions { at < @log.size }
+
+  claim never panics
+  claim if result is some(last) { positions.has(last) and not @is_undone(last) }
+  claim every at in positions {
+    @is_undone(at) or (result is some(last) and if never_falls(positions) { at <= last })
+  }
+
   positions.last_where(at => not @is_undone(at))
+}
+
+// Each device's latest action has replaced its earlier ones, and all that those replaced.
+proof fn latest_decide(history: History, latest: [Size], id: Id, aspect: Aspect) {
+  require history.are_latest(latest, id, aspect)
+
+  claim every at in 0..history.log.size {
+    stands(history.log[at].value, history.log, id, aspect)
+      == (latest.has(at) and not latest.any(other => history.replaces(other, at)))
+  }
+
+  spec log = history.log
+  prove every at in 0..log.size, other in 0..log.size {
+    if history.is_live(other, id, aspect) and log[other].knew.includes(log[at].value) {
+      any later in latest { history.replaces(later, at) }
+    }
+  }
+
+  prove every at in 0..log.size {
+    if stands(log[at].value, log, id, aspect) { latest.has(at) }
+  }
 }
 
 pub fn History.is_put_away(self, id: Id, now: Minute) -> Bool {
@@ -283,9 +464,20 @@ pub spec fn History.has_stand_ins_of(self, other: History) -> Bool {
 }
 
 pub fn History.stand_ins_for(self, missing: Id) -> List<Id> {
+  claim never panics
   claim every reply: Id { result.has(reply) == @stands_in(reply, missing) }
 
+  prove every reply: Id {
+    @stands_in(reply, missing) == any at in 0..@log.size {
+      has_mute(@stand_ins, missing, reply, at) and not @is_undone(at)
+    }
+  }
+
   replies = @stand_ins.get(missing) else return []
+  prove every reply, mutes in replies {
+    every at in mutes { has_mute(@stand_ins, missing, reply, at) and at < @log.size }
+  }
+
   replies.keys().filter(reply => @last_that_counts(replies[reply]) is not none)
 }
 
@@ -335,18 +527,58 @@ pub spec fn History.knows_all_of(self, other: History) -> Bool {
   every action in other.log { @knows(action) }
 }
 
-// The order in which actions are learned doesn't change what they decide.
-pub proof fn same_decisions(a: History, b: History, now: Minute) {
+// Each of the user's actions that counts in the other is here too, and counts here.
+pub spec fn History.heeds_all_of(self, other: History) -> Bool {
+  every action in other.log {
+    if action.verb.is_listed() and counts(action.value, other.log) {
+      @knows(action) and counts(action.value, @log)
+    }
+  }
+}
+
+// They differ only in their order, their undos and their undone actions.
+pub spec fn History.is_like(self, other: History) -> Bool {
+  @heeds_all_of(other)
+    and other.heeds_all_of(self)
+    and every id: Id { @stood_apart.has(id) == other.stood_apart.has(id) }
+}
+
+// The order in which actions are learned doesn't change which of them count.
+pub proof fn same_actions_count(a: History, b: History) {
   require a.knows_all_of(b), b.knows_all_of(a)
+
+  claim a.is_like(b)
+
+  prove every action: Action { counts(action, a.log) == counts(action, b.log) }
+}
+
+// Only the actions that count decide anything, whatever their order.
+pub proof fn same_decisions(a: History, b: History, now: Minute) {
+  require a.is_like(b)
 
   claim every id: Id { a.is_put_away(id, now) == b.is_put_away(id, now) }
   claim every id: Id { a.is_read(id) == b.is_read(id) }
   claim every id: Id { a.muting(id) == b.muting(id) }
-  claim every id: Id { a.stood_apart.has(id) == b.stood_apart.has(id) }
   claim a.has_stand_ins_of(b)
 
-  prove every id: Id, aspect: Aspect { a.is_set(id, aspect) == b.is_set(id, aspect) }
-  prove every action: Action, id: Id, aspect: Aspect {
-    stands(action, a.log, id, aspect) == stands(action, b.log, id, aspect)
+  still_stands(a, b)
+  still_stands(b, a)
+}
+
+proof fn still_stands(a: History, b: History) {
+  require a.heeds_all_of(b), b.heeds_all_of(a)
+
+  claim every id: Id, aspect: Aspect {
+    if a.is_set(id, aspect) { b.is_set(id, aspect) }
+  }
+
+  claim every reply: Id, missing: Id {
+    if a.stands_in(reply, missing) { b.stands_in(reply, missing) }
+  }
+
+  claim every action in a.log, id: Id, aspect: Aspect {
+    if stands(action.value, a.log, id, aspect) {
+      b.knows(action) and stands(action.value, b.log, id, aspect)
+    }
   }
 }

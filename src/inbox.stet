@@ -1,6 +1,6 @@
 // What a device shows: the conversations in its inbox, and the unread count.
 import ./actions { Minute }
-import ./history { same_decisions }
+import ./history { same_actions_count, same_decisions }
 import ./mailbox { Mailbox, same_places }
 import ./threads { Id, Message }
 
@@ -79,6 +79,17 @@ pub spec fn Inbox.has_rows_of(self, other: Inbox) -> Bool {
 // and unread count, in whatever order those reached them.
 pub proof fn same_inbox(a: Mailbox, b: Mailbox, now: Minute) {
   require a.is_level_with(b)
+
+  claim inbox_of(a, now).has_rows_of(inbox_of(b, now))
+  claim inbox_of(a, now).unread_count == inbox_of(b, now).unread_count
+
+  same_actions_count(a.history, b.history)
+  undone_counts_for_nothing(a, b, now)
+}
+
+// A device that has heard of an undo shows what it would if it had never had the action.
+pub proof fn undone_counts_for_nothing(a: Mailbox, b: Mailbox, now: Minute) {
+  require a.is_like(b)
 
   claim inbox_of(a, now).has_rows_of(inbox_of(b, now))
   claim inbox_of(a, now).unread_count == inbox_of(b, now).unread_count

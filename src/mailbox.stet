@@ -5,7 +5,7 @@
 // its starts. A start stays one for good, so an unmuted conversation keeps its unmuted start
 // through any join. Devices tell each other of their starts, so they agree in the end.
 import ./actions { Action, Aspect, Device, Listing, Minute, Verb }
-import ./history { History, same_decisions, same_muted_stand_ins, stands }
+import ./history { History, others_are_untouched, same_decisions, same_muted_stand_ins, stands }
 import ./threads { Id, Message, Threads, same_conversations }
 import ./trails { touches }
 
@@ -150,10 +150,16 @@ pub spec fn Mailbox.is_level_with(self, other: Mailbox) -> Bool {
     and other.history.knows_all_of(@history)
 }
 
+// They have the same mail and starts, and the same actions once the undone ones are left out.
+pub spec fn Mailbox.is_like(self, other: Mailbox) -> Bool {
+  @threads.mail == other.threads.mail and @history.is_like(other.history)
+}
+
 pub proof fn same_places(a: Mailbox, b: Mailbox, now: Minute) {
-  require a.is_level_with(b)
+  require a.is_like(b)
 
   claim every id, _ in a.threads.mail { a.belongs_in_inbox(id, now) == b.belongs_in_inbox(id, now) }
+  claim every id, _ in a.threads.mail { a.is_muted(id) == b.is_muted(id) }
 
   same_conversations(a.threads, b.threads)
   same_decisions(a.history, b.history, now)
@@ -277,16 +283,7 @@ pub fn Mailbox.act(edit self, verb: Verb, id: Id, now: Minute) -> ignorable Froz
   action = @next_action(verb, @threads.conversation(id), now)
   @history.add(action)
 
-  prove every other: Id, aspect: Aspect {
-    if not touches(action.value, other, aspect) {
-      @history.is_set(other, aspect) == (old @history).is_set(other, aspect)
-        and every earlier in @history.log {
-          stands(earlier.value, @history.log, other, aspect)
-            == stands(earlier.value, old @history.log, other, aspect)
-        }
-    }
-  }
-
+  proof others_are_untouched(old @history, action, @history)
   prove every other: Id {
     if not touches(action.value, other, :read_mark) {
       @history.is_read(other) == (old @history).is_read(other)
@@ -347,10 +344,7 @@ pub fn Mailbox.undo(edit self, at: Size, now: Minute) -> ignorable Frozen<Action
   claim @device == old @device and @has_all_of(old self) and result.device == @device
 
   // It takes back just that action, and does nothing else.
-  claim every other, _ in old @history.log {
-    @history.is_undone(other) == (other == at or (old @history).is_undone(other))
-  }
-
+  claim @history.has_undone_just(at, old @history)
   claim result.verb is :undo(_, _) and result.covers.is_empty()
 
   // Learning the undo from a journal would do just the same.

@@ -69,6 +69,14 @@ test "an action that has forgotten its device's previous one is refused" {
   expect phone.learn(second)
 }
 
+test "an undo of an action that it didn't know of is refused" {
+  var laptop = mailbox_with("laptop", [message("m1")]), phone = Mailbox.new("phone")
+  phone.learn(laptop.act(:archive, "m1", 0))
+  real = undo(edit laptop, "laptop", 1, 1)
+  expect not phone.learn(Frozen.of(Action { ..real.value, verb: :undo("laptop", each(0, 2)) }))
+  expect phone.learn(real)
+}
+
 test "a mute hides later replies, however deep, until it ends" {
   var laptop = mailbox_with("laptop", [message("m1")])
   laptop.act(:mute, "m1", 0)

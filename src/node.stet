@@ -111,6 +111,7 @@ pub fn Node.act(edit self, verb: Verb, id: Id, now: Minute) {
 
 // Takes back the action at this position in the log.
 pub fn Node.undo(edit self, at: Size, now: Minute) {
+  claim @mailbox.history.has_undone_just(at, old @mailbox.history)
   claim @follows(old self) and identical(@peers, old @peers)
   claim identical(@mailbox.threads, old @mailbox.threads)
   claim every action in @mailbox.history.log {

@@ -59,10 +59,19 @@ pub fn Threads.conversation(self, id: Id) -> Set<Id> {
   label = @labels.get(id) else return Set()
   var members = List<Id>()
   for other, other_label in @labels {
+    invariant every member: Id {
+      members.has(member)
+        == (@mail.has(member) and @labels.get(member) == label and not _rest.has(member))
+    }
+
     if other_label == label and @mail.has(other) { members.push(other) }
   }
 
   members.sort_by_int(member => @mail[member].number)
+  prove every other: Id {
+    members.has(other) == (@mail.has(other) and @are_together(id, other))
+  }
+
   Set.of(members)
 }
 

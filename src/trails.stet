@@ -11,12 +11,14 @@ pub spec fn touches(action: Action, id: Id, aspect: Aspect) -> Bool {
   action.covers.has(id) and sets(action.verb, aspect)
 }
 
+spec fn positions_of(trail: Trail, id: Id) -> [Size] { trail.get(id) else [] }
+
 pub spec fn positions_in(trails: Trails, device: Device, aspect: Aspect, id: Id) -> [Size] {
   trail = trails.get((device, aspect)) else return []
-  trail.get(id) else []
+  positions_of(trail, id)
 }
 
-spec fn never_falls(positions: [Size]) -> Bool {
+pub spec fn never_falls(positions: [Size]) -> Bool {
   every later in 0..positions.size, at in 0..later { positions[at] <= positions[later] }
 }
 
@@ -32,11 +34,47 @@ pub spec fn are_trails_of(trails: Trails, log: [Frozen<Action>]) -> Bool {
 
 // Adds the last action in the log.
 pub fn add_latest(edit trails: Trails, log: [Frozen<Action>]) {
+  proved require log.size > 0, are_trails_of(trails, log[..log.size - 1])
+
+  claim are_trails_of(trails, log)
+
   position = log.size - 1
   action = log[position]
-  for aspect in Aspect.all {
+  for done, aspect in Aspect.all {
+    invariant every device: Device, other: Aspect, id: Id {
+      positions_in(trails, device, other, id)
+        == if device == action.device and Int(other) < done and touches(action.value, id, other) {
+          positions_in(old trails, device, other, id) + [position]
+        } else {
+          positions_in(old trails, device, other, id)
+        }
+    }
+
     if not sets(action.verb, aspect) { continue }
-    edit trail = trails.get_or_insert((action.device, aspect), Map())
-    for id in action.covers { trail.get_or_insert(id, []).push(position) }
+    extend(edit trails.get_or_insert((action.device, aspect), Map()), action.covers, position)
+  }
+}
+
+fn extend(edit trail: Trail, ids: Set<Id>, position: Size) {
+  claim every id: Id {
+    positions_of(trail, id)
+      == if ids.has(id) {
+        positions_of(old trail, id) + [position]
+      } else {
+        positions_of(old trail, id)
+      }
+  }
+
+  for id in ids {
+    invariant every other: Id {
+      positions_of(trail, other)
+        == if ids.has(other) and not _rest.has(other) {
+          positions_of(old trail, other) + [position]
+        } else {
+          positions_of(old trail, other)
+        }
+    }
+
+    trail.get_or_insert(id, []).push(position)
   }
 }

@@ -14,7 +14,7 @@ import ./mailbox { Mailbox }
 import ./network { Faults, Network, Percent }
 import ./node { Node, Offer, cut_journal_replays, cut_lies_between, took_in_order }
 import ./threads { Id, Message }
-import ./undo { Choice, UndoRefusal, find_choice }
+import ./undo { Choice, UndoRefusal, find_choice, is_chosen }
 
 pub type Host {
   pub readonly node: Node,
@@ -245,6 +245,16 @@ pub fn World.act(edit self, device: Device, verb: Verb, id: Id) {
 
 // Returns the action that was taken back.
 pub fn World.undo(edit self, device: Device, choice: Choice) -> ignorable Frozen<Action> {
+  claim if fails { identical(self, old self) }
+  claim if succeeds {
+    spec before = (old @hosts)[device].node.mailbox
+    any at, action in before.history.log {
+      identical(result, action)
+        and is_chosen(before, choice, at)
+        and @hosts[device].node.mailbox.history.has_undone_just(at, before.history)
+    }
+  }
+
   if not @hosts[device].is_running { fail UndoRefusal.crashed }
   at = find_choice(@hosts[device].node.mailbox, choice)
   @hosts[device].node.undo(at, @now)

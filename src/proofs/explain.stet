@@ -20,15 +20,56 @@ pub proof fn every_return_is_explained(
   spec start = before.threads.labels[id]
   more_mail_splits_nothing(before.threads, after.threads)
   prove members.has(id) and members.has(start) and before.has(start)
-  prove if before.is_muted(id) { is_near_mute(before, start) and was_moved(before, start) }
-  prove before.is_muted(id) or was_moved(before, id)
-  prove every other: Id {
-    if before.history.is_set(other, :place) { after.history.is_set(other, :place) }
+  if before.is_muted(id) {
+    prove is_near_mute(before, start)
+    mute_is_remembered(before, after, start)
+  } else {
+    prove before.history.is_put_away(id, then)
+    hiding_is_remembered(before, after, id, then)
   }
 
-  prove was_moved(after, id) or was_moved(after, start)
-  prove any member in members { was_moved(after, member) }
+  prove any member in members { was_moved(after, member) or had_hiding_undone(after, member) }
   prove any member in members { not after.history.is_put_away(member, now) }
+}
+
+// Some archive, snooze or mute covered it, which may have been undone since.
+spec fn was_ever_hidden(mailbox: Mailbox, id: Id) -> Bool {
+  any action in mailbox.history.log {
+    action.verb is :archive | :snooze(_) | :mute and action.covers.has(id)
+  }
+}
+
+// What hid a message either still counts, or has been undone.
+proof fn hiding_is_remembered(before: Mailbox, after: Mailbox, id: Id, then: Minute) {
+  require after.has_all_of(before), before.history.is_put_away(id, then)
+
+  claim was_moved(after, id) or had_hiding_undone(after, id)
+
+  prove was_ever_hidden(before, id)
+  prove was_ever_hidden(after, id)
+}
+
+proof fn mute_is_remembered(before: Mailbox, after: Mailbox, id: Id) {
+  require after.has_all_of(before), before.has(id), is_near_mute(before, id)
+
+  claim was_moved(after, id) or had_hiding_undone(after, id)
+
+  prove every other: Id {
+    if before.history.muting(other) is :muted { was_ever_hidden(after, other) }
+  }
+
+  // A parent is lost only if the mute for which it stood in has been undone.
+  prove every parent: Id {
+    if before.has_parent(id, parent) {
+      after.has_parent(id, parent) or had_hiding_undone(after, id)
+    }
+  }
+
+  prove every other: Id {
+    if was_ever_hidden(after, other) and (other == id or after.has_parent(id, other)) {
+      after.history.is_set(other, :place) or had_hiding_undone(after, id)
+    }
+  }
 }
 
 // What keeps it away is there to be found.
