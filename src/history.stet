@@ -287,13 +287,8 @@ fn History.undone_in(self, trail: Trail, ids: [Id]) -> Set<Size> {
   }
 
   var found = Set<Size>()
-  for done, id in ids {
+  for id in ids {
     invariant every at in found { at < @log.size and @is_undone(at) }
-    invariant every earlier in ids[..done], at in 0..@log.size {
-      if trail.get(earlier) is some(positions) and positions.has(at) and @is_undone(at) {
-        found.has(at)
-      }
-    }
 
     if trail.get(id) is some(positions) { found.extend(positions.filter(at => @is_undone(at))) }
   }

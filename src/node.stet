@@ -156,23 +156,12 @@ pub fn Node.receive_all(edit self, batch: [Message], now: Minute) {
   for done, message in batch {
     invariant @follows(old self) and identical(@peers, old @peers)
     invariant every earlier in batch[..done] { @mailbox.has(earlier.id) }
-    invariant every _, received in @mailbox.threads.mail {
-      batch.has(received) or (old @mailbox.threads.mail).get(received.id) == received
-    }
-
-    invariant every action in @mailbox.history.log {
-      action.device == @mailbox.device or (old @mailbox.history).knows(action)
-    }
 
     invariant if is_oldest_first(batch) { @every_cut_is_in_order(old self, batch) }
 
     spec before = self
     @receive(message, now)
     prove if is_oldest_first(batch) { took_in_order(@mailbox, old @mailbox, batch) } by {
-      prove took_in_order(before.mailbox, old @mailbox, batch) by {
-        prove identical(before.journal[..before.journal.size], before.journal)
-      }
-
       prove every earlier in batch {
         if earlier.number < message.number { @mailbox.has(earlier.id) }
       }

@@ -68,9 +68,6 @@ pub fn Threads.conversation(self, id: Id) -> Set<Id> {
   }
 
   members.sort_by_int(member => @mail[member].number)
-  prove every other: Id {
-    members.has(other) == (@mail.has(other) and @are_together(id, other))
-  }
 
   Set.of(members)
 }

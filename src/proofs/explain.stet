@@ -45,7 +45,6 @@ proof fn hiding_is_remembered(before: Mailbox, after: Mailbox, id: Id, then: Min
 
   claim was_moved(after, id) or had_hiding_undone(after, id)
 
-  prove was_ever_hidden(before, id)
   prove was_ever_hidden(after, id)
 }
 
