@@ -1,11 +1,11 @@
 # Notes
 
 ## Open questions about the spec
-1. I undo an archive of one conversation, and then archive another. A reply joins the two. Should the joined one still give the undo as a reason? For now it doesn't: as in the other reasons, an action on either side counts as one on the whole conversation.
+1. Lee's reply to a newsletter reaches a device while the newsletter is held, so it's listed there as a conversation of its own. Should a silence of the newsletter's sender hide both once the newsletter arrives? For now it doesn't: Lee began a conversation too, and arriving mail never mutes one that wasn't muted.
 
 ## Rules that must always hold
 1. Archiving, snoozing or marking as read never hides a reply that I hadn't received, unless the conversation is muted.
-2. Joining two conversations never spreads a mute to the one that I didn't mute.
+2. Joining two conversations never spreads a mute to the one that I didn't mute. A silence counts as a mute, here and in rule 1.
 3. The unread count is exactly the number of unread messages in my inbox.
 4. Once my devices have caught up, they all show the same inbox and history, whatever the network delayed, lost or repeated.
 5. A crash loses no mail, and nothing that I did, including an undo.
@@ -13,6 +13,8 @@
 7. A device never has a reply without a message that it answers, if that reached the server first and was never held for the device. So mere overtaking never ends a mute.
 8. No mail is left waiting: after `sync`, a connected device has every message that isn't held for it.
 9. On a device that has heard of an undo, the inbox, read marks and mutes are exactly as if that one action had never been taken.
+10. I silence a sender once, and that holds on each device that has heard of it, even after a crash.
+11. A silence loses no mail: undoing it brings back what it alone hid, with its read marks.
 
 ## Other rules
 - A user has seen a message once it has reached the device on which they act.
@@ -34,15 +36,21 @@
 - A joined conversation is muted only if both sides were, so otherwise it comes back until the user mutes it again. One device having seen them apart is enough, and then it comes back on all of them.
 - A mute from another device may hide what's listed separately here, if that directly answers a message of the muted conversation, even a missing one.
 - A reply to both a muted message and one that's held or missing is hidden until that one arrives and proves unmuted.
+- A silence mutes the conversations that its sender began, old or yet to come, with their replies. The name must match exactly. It archives nothing and marks nothing as read, and only an undo ends it.
+- A sender began a conversation if their message answers nothing, or reached some device before all that it answers. A conversation that several messages began is silenced only if each is muted or from a silenced sender.
+- A conversation is exempt from silences if an unmute, an unarchive or a snooze that isn't undone covered one of its messages, or a missing one that they answer. That holds whichever came first, and even if it's muted again or joined to another.
 - Archived messages that were never read count as unread once their conversation is back.
 - Marking a conversation as unread doesn't move it to the inbox.
 - Only references link messages, and subjects don't. Two replies to the same missing message are one conversation.
 - The conversation with the newest message comes first, by the order in which mail reached the server.
 - An explanation gives the reasons that hold now. So once a snooze is over, it names that, even if a reply brought the conversation back sooner.
 - A device's explanation says that a message joined conversations only if they were separate on that device.
-- It says that a mute doesn't spread to a message only if some mute that still holds in the conversation didn't cover that message.
+- It says that a mute doesn't spread to a message only if some mute that still holds in the conversation didn't cover that message, or a silence would hide the conversation but for such messages.
+- A silenced conversation that's back through a join, a late first message or an unmute gets the reasons that a muted one would for those. A silence adds no reason to a conversation that was already exempt, or already had an unsilenced beginning and has been joined to nothing since.
+- `why` names a silence only if the conversation would otherwise be in the inbox. Of several silences of those who began it, it names the last in the history.
 - The usual reasons ignore undone actions. After them, a conversation in the inbox gets one for each of its undone archives, snoozes and mutes, in the order of the history. That includes one of a message that it answers and that this device lacks, and a mute of another reply to such a message.
-- That reason goes once the conversation is archived, unarchived, snoozed or muted by an action that knew of the undo, or of any of several, and isn't itself undone.
+- That reason goes once the conversation is archived, unarchived, snoozed or muted by an action that knew of the undo, or of any of several, and isn't itself undone. After a join, an action on either side counts as one on the whole conversation.
+- An undone silence is such a reason too, for the conversations that its sender began. It isn't for one whose first message reached the device after an undo of the silence did, or that was already exempt when the silence was undone.
 - For a conversation that was muted and then unmuted, and is still archived, `why` names the mute that archived it, and says that it isn't muted now.
 - Mail comes from a server that never fails. Actions go from device to device, so two that are never connected at the same time need a third to carry them.
 - A user's action is saved at once. A crash at an arrival may lose what the packet brought, which is then sent again.
