@@ -12,12 +12,14 @@ pub type Verb =
   | unmute
   | read
   | unread
+  // This mutes the conversations that the sender began. It covers no messages itself.
+  | silence(sender: Text)
   // The device records this itself, for a reply that came before all that it answers.
   | stand_apart
   // This takes back the action with that device and number. It covers no messages itself.
   | undo(Device, number: Int)
 
-// Whether it's something that the user does to a conversation.
+// Whether it's something that the user does to a conversation or a sender.
 pub fn Verb.is_listed(self) -> Bool { self is not (:stand_apart | :undo(_, _)) }
 
 // The parts of a message's state. Actions conflict only if they set the same part.
@@ -41,14 +43,14 @@ pub fn Verb.hides(self, now: Minute) -> Bool {
   match self {
     :archive | :mute => true
     :snooze(until) => now < until
-    :unarchive | :unmute | :read | :unread | :stand_apart | :undo(_, _) => false
+    :unarchive | :unmute | :read | :unread | :silence(_) | :stand_apart | :undo(_, _) => false
   }
 }
 
 // How the history lists an action of the user's, even on a device that lacks its messages.
 pub data Listing {
-  number: Int,    // This counts only the actions that its device has listed, from 1.
-  subject: Text,  // This is the oldest message's.
+  number: Int,     // This counts only the actions that its device has listed, from 1.
+  subject: Text?,  // This is the oldest message's. A silence has none.
 }
 
 pub data Action {

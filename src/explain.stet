@@ -26,6 +26,7 @@ fn describe(action: Action) -> Text {
     :unmute => "unmuted it"
     :read => "marked it as read"
     :unread => "marked it as unread"
+    :silence(sender) => "silenced {sender}"
     :stand_apart => "saw it apart"
     :undo(_, _) => "undid that"
   }

@@ -27,11 +27,15 @@ fn listing_of(action: Action) -> read Listing {
 // Such as "phone 2".
 pub fn name_of(action: Action) -> Text { "{action.device} {listing_of(action).number}" }
 
-// Such as "snooze m1 m2 (Flight) until 15:00".
+// Such as "snooze m1 m2 (Flight) until 15:00", or "silence News".
 pub fn summary_of(action: Action) -> Text {
+  word = word_for(action.verb)
+  if action.verb is :silence(sender) { return "{word} {sender}" }
+
+  subject = listing_of(action).subject else panic("only a silence covers no messages")
   ids = action.covers.keys().join(" ")
   ending = if action.verb is :snooze(until) { " until {clock(until)}" } else { "" }
-  "{word_for(action.verb)} {ids} ({listing_of(action).subject}){ending}"
+  "{word} {ids} ({subject}){ending}"
 }
 
 fn word_for(verb: Verb) -> Str {
@@ -43,6 +47,7 @@ fn word_for(verb: Verb) -> Str {
     :unmute => "unmute"
     :read => "read"
     :unread => "unread"
+    :silence(_) => "silence"
     :stand_apart | :undo(_, _) => panic("only the user's actions are listed")
   }
 }

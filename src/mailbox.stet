@@ -223,7 +223,7 @@ proof fn stays_unmuted(before: Mailbox, after: Mailbox) {
 
 // The user acts on the conversation that has this message.
 pub fn Mailbox.act(edit self, verb: Verb, id: Id, now: Minute) -> ignorable Frozen<Action> {
-  require @has(id), verb.is_listed()
+  require @has(id), verb.is_listed(), verb is not :silence(_)
 
   // The action covers just the messages of that conversation that have arrived here.
   claim every other: Id {
@@ -335,6 +335,21 @@ pub fn Mailbox.act(edit self, verb: Verb, id: Id, now: Minute) -> ignorable Froz
   action
 }
 
+// The user silences a sender, who needn't have written yet.
+pub fn Mailbox.silence(edit self, sender: Str, now: Minute) -> ignorable Frozen<Action> {
+  claim identical(@history.log, old @history.log + [result])
+  claim identical(@threads, old @threads)
+  claim @device == old @device and @has_all_of(old self) and result.device == @device
+  claim result.verb is :silence(name) and name == sender
+
+  // Learning the silence from a journal would do just the same.
+  claim (old self).after_action(result) is some(again) and identical(again, self)
+
+  action = @next_action(:silence(sender), Set(), now)
+  @history.add(action)
+  action
+}
+
 // The user takes back the action at this position in the log.
 pub fn Mailbox.undo(edit self, at: Size, now: Minute) -> ignorable Frozen<Action> {
   require at < @history.log.size
@@ -359,7 +374,7 @@ pub fn Mailbox.undo(edit self, at: Size, now: Minute) -> ignorable Frozen<Action
 fn Mailbox.next_action(self, verb: Verb, take covers: Set<Id>, now: Minute) -> Frozen<Action> {
   knew = @history.progress
   gaps = if verb is :mute { @threads.gaps(covers) } else { Map<Id, Id>() }
-  listing = if verb.is_listed() { some(@next_listing(covers.key_at(0))) } else { none }
+  listing = if verb.is_listed() { some(@next_listing(covers)) } else { none }
   Frozen.of(Action {
     device: @device,
     number: knew.count(@device) + 1,
@@ -372,10 +387,11 @@ fn Mailbox.next_action(self, verb: Verb, take covers: Set<Id>, now: Minute) -> F
   })
 }
 
-fn Mailbox.next_listing(self, oldest: Id) -> Listing {
+fn Mailbox.next_listing(self, covers: Set<Id>) -> Listing {
   latest =
     @history.log.last_where(action => action.device == @device and action.listing is not none)
-  Listing { number: (latest?.listing?.number else 0) + 1, subject: @threads.mail[oldest].subject }
+  subject = if covers.is_empty() { none } else { some(@threads.mail[covers.key_at(0)].subject) }
+  Listing { number: (latest?.listing?.number else 0) + 1, subject }
 }
 
 // Merges another device's action, whether or not the messages that it covers have arrived. Returns

@@ -643,6 +643,39 @@ test "an undo takes no number, and passes over what other devices have undone" w
     """))
 }
 
+test "a silence is numbered, saved, sent and undone like any action" with scenarios {
+  input = """
+    devices phone laptop
+    mail m1 Dana Budget
+    wait 1h
+    read laptop m1
+    offline laptop
+    silence laptop "Build Robot"
+    silence laptop News
+    crash laptop
+    silence laptop Dana
+    restart laptop
+    online laptop
+    wait 1h
+    undo phone laptop 2
+    undo laptop
+    wait 1h
+    history phone
+    """
+  with_tool(() => expect_quiet("", input, """
+    laptop at 10:00: nothing was done, since it has crashed
+
+    phone at 11:00: undid laptop 2: silence Build Robot
+
+    laptop at 11:00: undid laptop 3: silence News
+
+    phone at 12:00: 3 actions
+      laptop 1 at 10:00: read m1 (Budget)
+      laptop 2 at 10:00: silence Build Robot, undone by phone at 11:00
+      laptop 3 at 10:00: silence News, undone by laptop at 11:00
+    """))
+}
+
 test "--quiet leaves out the report on the network, and nothing else" with scenarios {
   with_tool(() => {
     full = run_command("run --seed 7", input: join).stdout
@@ -727,6 +760,8 @@ test "each kind of failure has its message and exit code" with scenarios {
   with_tool(() => {
     expect run_command("run", input: "devices a\nshow\ncrash b")
       == CommandResult { exit_code: 1, stderr: "triage: line 3: there's no device b\n" }
+    expect run_command("run --quiet", input: "devices phone\nsilence tablet News\n")
+      == CommandResult { exit_code: 1, stderr: "triage: line 2: there's no device tablet\n" }
     expect run_command("run --quiet", input: "devices laptop phone\nundo laptop phone 0\n")
       == CommandResult {
         exit_code: 1,

@@ -109,6 +109,16 @@ pub fn Node.act(edit self, verb: Verb, id: Id, now: Minute) {
   @journal.push(:action(@mailbox.act(verb, id, now)))
 }
 
+pub fn Node.silence(edit self, sender: Str, now: Minute) {
+  claim @follows(old self) and identical(@peers, old @peers)
+  claim identical(@mailbox.threads, old @mailbox.threads)
+  claim every action in @mailbox.history.log {
+    action.device == @mailbox.device or (old @mailbox.history).knows(action)
+  }
+
+  @journal.push(:action(@mailbox.silence(sender, now)))
+}
+
 // Takes back the action at this position in the log.
 pub fn Node.undo(edit self, at: Size, now: Minute) {
   claim @mailbox.history.has_undone_just(at, old @mailbox.history)

@@ -26,6 +26,7 @@ fn take_step(edit world: World, step: Step) -> List<Text> {
     :post(message) => world.post(message)
     :act(device, verb, id) => return act(edit world, device, verb, id)
     :snooze(device, id, minutes) => return act(edit world, device, :snooze(world.now + minutes), id)
+    :silence(device, sender) => return silence(edit world, device, sender)
     :undo(device, choice) => return undo(edit world, device, choice)
     :set_online(device, is_online) => world.set_online(device, is_online)
     :set_held(device, id, is_held) => world.set_held(device, id, is_held)
@@ -59,6 +60,10 @@ fn act(edit world: World, device: Device, verb: Verb, id: Id) -> List<Text> {
   }
 
   []
+}
+
+fn silence(edit world: World, device: Device, sender: Str) -> List<Text> {
+  if world.silence(device, sender) { [] } else { [refused(world, device, has_crashed)] }
 }
 
 fn refused(world: World, device: Device, reason: Str) -> Text {

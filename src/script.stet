@@ -8,6 +8,7 @@ pub type Step =
   | post(Message)
   | act(Device, Verb, Id)
   | snooze(Device, Id, minutes: u32)
+  | silence(Device, sender: Text)
   | undo(Device, Choice)
   | set_online(Device, Bool)
   | set_held(Device, Id, Bool)
@@ -75,6 +76,7 @@ fn Reader.step(self, words: [Text]) -> Step {
     ["read", device, id] => @act(device, :read, id)
     ["unread", device, id] => @act(device, :unread, id)
     ["snooze", device, id, time] => :snooze(@device(device), @id(id), @minutes(time))
+    ["silence", device, sender] => :silence(@device(device), sender)
     ["undo", device] => :undo(@device(device), :latest)
     ["undo", device, author, number] =>
       :undo(@device(device), :named(@device(author), @number(number)))
@@ -100,6 +102,7 @@ fn usage(word: Str) -> Text {
     "archive" | "unarchive" | "mute" | "unmute" | "read" | "unread" | "hold" | "release" | "why" =>
       "expected: {word} DEVICE ID"
     "snooze" => "expected: snooze DEVICE ID TIME"
+    "silence" => "expected: silence DEVICE SENDER"
     "undo" => "expected: undo DEVICE [OTHER N]"
     "offline" | "online" | "crash" | "restart" | "history" => "expected: {word} DEVICE"
     "wait" => "expected: wait TIME"

@@ -12,6 +12,7 @@ test "reads every kind of step" {
     read phone m1
     unread phone m1
     snooze phone m1 2h
+    silence phone "Build Robot"
     undo phone
     undo phone laptop 020
     offline laptop
@@ -45,6 +46,7 @@ test "reads every kind of step" {
     :act("phone", :read, "m1"),
     :act("phone", :unread, "m1"),
     :snooze("phone", "m1", 120),
+    :silence("phone", "Build Robot"),
     :undo("phone", :latest),
     :undo("phone", :named("laptop", "20")),
     :set_online("laptop", false),
@@ -77,6 +79,8 @@ test problem_in {
   "devices a\ncrash b"                   => "2: there's no device b"
   "devices a\nhistory"                   => "2: expected: history DEVICE"
   "devices a\nhistory b"                 => "2: there's no device b"
+  "devices a\nsilence a"                 => "2: expected: silence DEVICE SENDER"
+  "devices a\nsilence a Build Robot"     => "2: expected: silence DEVICE SENDER"
   "devices a\nundo a a"                  => "2: expected: undo DEVICE [OTHER N]"
   "devices a\nundo b"                    => "2: there's no device b"
   "devices a\nundo a b 1"                => "2: there's no device b"

@@ -243,6 +243,17 @@ pub fn World.act(edit self, device: Device, verb: Verb, id: Id) {
   proof one_host_changed(old @hosts, @hosts, device, @posted)
 }
 
+// Returns false if the device has crashed.
+pub fn World.silence(edit self, device: Device, sender: Str) -> Bool {
+  claim result == (old @hosts)[device].is_running
+  claim result or identical(self, old self)
+
+  if not @hosts[device].is_running { return false }
+  @hosts[device].node.silence(sender, @now)
+  proof one_host_changed(old @hosts, @hosts, device, @posted)
+  true
+}
+
 // Returns the action that was taken back.
 pub fn World.undo(edit self, device: Device, choice: Choice) -> ignorable Frozen<Action> {
   claim if fails { identical(self, old self) }
