@@ -22,6 +22,9 @@ pub type Verb =
 // Whether it's something that the user does to a conversation or a sender.
 pub fn Verb.is_listed(self) -> Bool { self is not (:stand_apart | :undo(_, _)) }
 
+// Whether it puts the conversation beyond any silence, earlier or later.
+pub fn Verb.exempts(self) -> Bool { self is :unmute | :unarchive | :snooze(_) }
+
 // The parts of a message's state. Actions conflict only if they set the same part.
 pub type Aspect = place | muting | read_mark
 
@@ -72,6 +75,10 @@ pub fn Action.remembers(self, earlier: Action) -> Bool {
 
 // Histories and explanations list actions in this order.
 pub fn Action.order(self) -> (Minute, Str, Int) { (@at, @device[..], @number) }
+
+pub spec fn Action.is_silence_of(self, sender: Text) -> Bool {
+  @verb is :silence(name) and name == sender
+}
 
 pub fn Action.undoes(self, other: Action) -> Bool {
   @verb is :undo(device, number)

@@ -5,6 +5,7 @@ import ./actions { Action, Aspect, Minute }
 import ./history { names_gap, stands }
 import ./impossible { impossible }
 import ./mailbox { Mailbox }
+import ./silences { last_silence }
 import ./threads { Id, more_mail_splits_nothing }
 
 const minutes_per_day = 24 * 60
@@ -281,20 +282,26 @@ fn why_not_muted(mailbox: Mailbox, members: [Id], ids: [Id]) -> List<Text> {
   reasons
 }
 
-pub spec fn is_away(mailbox: Mailbox, members: [Id]) -> Bool {
-  any id: Id, now: Minute {
+pub spec fn is_away(mailbox: Mailbox, members: [Id], now: Minute) -> Bool {
+  any id: Id {
     mailbox.is_conversation(members, id) and not mailbox.belongs_in_inbox(id, now)
   }
 }
 
-// The action that keeps a conversation out of the inbox.
-pub fn why_away(mailbox: Mailbox, members: [Id]) -> Text {
-  proved require is_away(mailbox, members)
+// The action that keeps a conversation out of the inbox. That's a silence only if nothing else
+// does.
+pub fn why_away(mailbox: Mailbox, members: [Id], now: Minute) -> Text {
+  proved require is_away(mailbox, members, now)
 
-  proof away_has_cause(mailbox, members)
+  proof away_has_cause(mailbox, members, now)
   if not members.any(id => mailbox.is_unmuted_start(id)) {
     mutes = mutes_of(mailbox, with_parents(mailbox, members))
     return describe((mutes.last() else impossible("only a mute can mute a conversation")).value)
+  }
+
+  if members.any(id => not mailbox.history.is_put_away(id, now)) {
+    at = last_silence(mailbox, members) else impossible("only a silence hides it otherwise")
+    return describe(mailbox.history.log[at].value)
   }
 
   // This is the snooze that will bring it back first, or else the latest action.

@@ -20,7 +20,7 @@ test "a conversation that never left needs no reason" {
 test "it came back for replies that the user hadn't seen" {
   var laptop = mailbox_with("laptop", [message("m1")])
   laptop.act(:archive, "m1", 5)
-  expect why_away(laptop, ["m1"]) == "laptop archived it at 09:05"
+  expect why_away(laptop, ["m1"], 5) == "laptop archived it at 09:05"
 
   laptop.receive(message("m2", ["m1"]), 6)
   laptop.receive(message("m3", ["m2"]), 6)
@@ -33,7 +33,7 @@ test "it came back because its snooze ended" {
   laptop.act(:snooze(60), "m1", 5)
   phone.act(:archive, "m1", 10)
   exchange(edit laptop, edit phone)
-  expect why_away(phone, ["m1"]) == "laptop snoozed it at 09:05 until 10:00"
+  expect why_away(phone, ["m1"], 10) == "laptop snoozed it at 09:05 until 10:00"
   expect reasons(phone, 60) == [
     "laptop snoozed it at 09:05 until 10:00, and that time has come",
     "phone archived it at 09:10, but a concurrent action that hides less wins",
@@ -44,7 +44,7 @@ test "it came back because the user moved it, or unmuted it" {
   var laptop = mailbox_with("laptop", [message("m1")])
   laptop.act(:mute, "m1", 1)
   laptop.receive(message("m2", ["m1"]), 2)
-  expect why_away(laptop, ["m1", "m2"]) == "laptop muted it at 09:01"
+  expect why_away(laptop, ["m1", "m2"], 2) == "laptop muted it at 09:01"
 
   laptop.act(:unmute, "m1", 3)
   expect reasons(laptop, 4)
@@ -92,7 +92,7 @@ test "a conversation that was muted and then unmuted isn't passed off as muted" 
   var laptop = mailbox_with("laptop", [message("m1")])
   laptop.act(:mute, "m1", 1)
   laptop.act(:unmute, "m1", 2)
-  expect why_away(laptop, ["m1"])
+  expect why_away(laptop, ["m1"], 2)
     == "laptop muted it at 09:01, which archived it, though it isn't muted now"
 }
 
@@ -116,7 +116,7 @@ test "an undone mute explains a reply that it hid without covering it" {
   var phone = mailbox_with("phone", [message("m1", each(["m2"], ["m0"]))])
   laptop.act(:mute, "m2", 1)
   exchange(edit laptop, edit phone)
-  expect why_away(phone, ["m1"]) == "laptop muted it at 09:01"
+  expect why_away(phone, ["m1"], 1) == "laptop muted it at 09:01"
 
   undo(edit phone, "laptop", 1, 2)
   expect reasons(phone, 3) == ["laptop muted it at 09:01, but phone undid that at 09:02"]

@@ -17,6 +17,7 @@ pub type History {
   // For each missing message, this has those replies, and the positions of the mutes that say so.
   stand_ins: Map<Id, Trail> = Map(),
   trails: Trails = Map(),
+  silences: Map<Text, List<Size>> = Map(),  // This has the positions of each sender's silences.
 }
   // The progress counts every action here, and all that they knew of.
   claim every action in @log {
@@ -63,6 +64,10 @@ pub type History {
   }
 
   claim are_trails_of(@trails, @log)
+
+  claim every sender: Text, at: Size {
+    has_silence(@silences, sender, at) == (at < @log.size and @log[at].is_silence_of(sender))
+  }
 
 pub spec fn names_gap(action: Action, missing: Id, reply: Id) -> Bool {
   action.verb is :mute and action.gaps.get(missing) == reply
@@ -141,6 +146,7 @@ pub fn History.add(edit self, action: Frozen<Action>) {
   @progress.advance(action.device, action.number)
   if action.verb is :stand_apart { put_apart(edit @stood_apart, action.value) }
   if action.verb is :mute { add_stand_ins(edit @stand_ins, action.gaps, @log.size - 1) }
+  if action.verb is :silence(sender) { add_silence(edit @silences, sender, @log.size - 1) }
   add_latest(edit @trails, @log)
   proof counts_after(old @log, action, @log)
   proof others_are_untouched(old self, action, self)
@@ -211,6 +217,19 @@ fn add_stand_ins(edit stand_ins: Map<Id, Trail>, gaps: Map<Id, Id>, mute: Size) 
 
 spec fn has_mute(stand_ins: Map<Id, Trail>, missing: Id, reply: Id, at: Size) -> Bool {
   stand_ins.get(missing) is some(replies) and replies.get(reply) is some(mutes) and mutes.has(at)
+}
+
+fn add_silence(edit silences: Map<Text, List<Size>>, sender: Text, position: Size) {
+  claim every other: Text, at: Size {
+    has_silence(silences, other, at)
+      == (has_silence(old silences, other, at) or (other == sender and at == position))
+  }
+
+  silences.get_or_insert(sender, []).push(position)
+}
+
+spec fn has_silence(silences: Map<Text, List<Size>>, sender: Text, at: Size) -> Bool {
+  silences.get(sender) is some(positions) and positions.has(at)
 }
 
 pub fn History.is_undone(self, at: Size) -> Bool { not @undos[at].is_empty() }
@@ -487,6 +506,65 @@ pub proof fn same_muted_stand_ins(a: History, b: History) {
   require a.has_stand_ins_of(b)
 
   claim every id: Id { a.has_muted_stand_in(id) == b.has_muted_stand_in(id) }
+}
+
+// The positions of this sender's silences, whether or not they're undone.
+pub fn History.silences_of(self, sender: Text) -> [Size] {
+  claim never panics
+  claim every at: Size {
+    result.has(at) == (at < @log.size and @log[at].is_silence_of(sender))
+  }
+
+  @silences.get(sender) else []
+}
+
+pub fn History.has_silenced(self, sender: Text) -> Bool {
+  claim never panics
+  claim result == any action in @log { action.is_silence_of(sender) and counts(action.value, @log) }
+
+  @silences_of(sender).any(at => not @is_undone(at))
+}
+
+pub spec fn History.is_exemption(self, at: Int, id: Id) -> Bool {
+  0 <= at < @log.size and @log[at].verb.exempts() and @log[at].covers.has(id) and not @is_undone(at)
+}
+
+// The position of each device's first unmute, unarchive or snooze of this message that counts.
+pub fn History.exemptions(self, id: Id) -> List<Size> {
+  claim never panics
+  claim every at in result { @is_exemption(at, id) }
+  claim every at in 0..@log.size {
+    if @is_exemption(at, id) { not result.is_empty() }
+  }
+
+  var found = List<Size>()
+  for key, trail in @trails {
+    invariant found.size + _rest.size() <= @trails.size
+    invariant every at in found { @is_exemption(at, id) }
+    invariant every at in 0..@log.size {
+      if @is_exemption(at, id) and not _rest.has((@log[at].device, :muting)) {
+        not found.is_empty()
+      }
+    }
+
+    if key.1 is not :muting { continue }
+    prove positions_in(@trails, key.0, :muting, id) == (trail.get(id) else [])
+    positions = trail.get(id) else continue
+    prove every at in positions { at < @log.size }
+    first = positions.first_where(at => @log[at].verb.exempts() and not @is_undone(at))
+    if first is some(at) { found.push(at) }
+  }
+
+  found
+}
+
+pub fn History.is_exempt(self, id: Id) -> Bool {
+  claim never panics
+  claim result == any action in @log {
+    action.verb.exempts() and action.covers.has(id) and counts(action.value, @log)
+  }
+
+  not @exemptions(id).is_empty()
 }
 
 // What the user did to see a message is heeded, whatever they did on devices that hadn't heard of

@@ -39,10 +39,12 @@ pub fn inbox_of(mailbox: Mailbox, now: Minute) -> Inbox {
     }
   }
 
-  // Only an action that covered a message can show it as read, or hide it without a mute.
+  // Only an action that covered a message can show it as read, or hide it without a mute or a
+  // silence.
   claim every id, _ in mailbox.threads.mail {
     result.shows(id)
       or mailbox.is_muted(id)
+      or mailbox.is_silenced(id)
       or any action in mailbox.history.log { action.covers.has(id) and action.verb.hides(now) }
   }
 
@@ -172,17 +174,33 @@ fn labels_in_inbox(mailbox: Mailbox, now: Minute) -> Set<Id> {
     result.has(mailbox.threads.labels[id]) == mailbox.belongs_in_inbox(id, now)
   }
 
-  unmuted = mailbox.threads.labels_where(id => mailbox.is_unmuted_start(id))
+  unmuted = unmuted_labels(mailbox)
   waiting = mailbox.threads.labels_where(id => not mailbox.history.is_put_away(id, now))
-  prove every id, _ in mailbox.threads.mail {
-    unmuted.has(mailbox.threads.labels[id]) == not mailbox.is_muted(id)
-  }
-
   prove every id, _ in mailbox.threads.mail {
     waiting.has(mailbox.threads.labels[id]) == mailbox.is_waiting(id, now)
   }
 
   unmuted.intersection(waiting)
+}
+
+// The labels of the conversations that are neither muted nor silenced.
+fn unmuted_labels(mailbox: Mailbox) -> Set<Id> {
+  claim every id, _ in mailbox.threads.mail {
+    result.has(mailbox.threads.labels[id]) == not (mailbox.is_muted(id) or mailbox.is_silenced(id))
+  }
+
+  threads = mailbox.threads
+  open = threads.labels_where(id => mailbox.is_open_start(id))
+
+  // Exemptions are looked up only where a silence would otherwise apply.
+  silenced =
+    threads.labels_where(id => mailbox.is_from_silenced(id) and mailbox.is_unmuted_start(id))
+  exempt = threads.labels_where(
+    id => threads.labels.get(id) is some(label)
+      and silenced.has(label)
+      and mailbox.brings_exemption(id)
+  )
+  open.union(exempt)
 }
 
 fn grouped(rows: [Row], labels: Map<Id, Id>) -> List<List<Row>> {

@@ -4,6 +4,8 @@
 // device before everything that it answers. A conversation is muted only if a mute reaches all of
 // its starts. A start stays one for good, so an unmuted conversation keeps its unmuted start
 // through any join. Devices tell each other of their starts, so they agree in the end.
+// A silence does the work of a mute for each start from its sender, unless the user has exempted
+// the conversation.
 import ./actions { Action, Aspect, Device, Listing, Minute, Verb }
 import ./history { History, others_are_untouched, same_decisions, same_muted_stand_ins, stands }
 import ./threads { Id, Message, Threads, same_conversations }
@@ -20,7 +22,7 @@ pub fn Mailbox.new(take device: Device) -> Mailbox { Mailbox { device } }
 
 pub fn Mailbox.has(self, id: Id) -> Bool { @threads.mail.has(id) }
 
-fn Mailbox.is_start(self, id: Id) -> Bool {
+pub fn Mailbox.is_start(self, id: Id) -> Bool {
   message = @threads.mail.get(id) else return false
   message.references.is_empty() or @history.stood_apart.has(id)
 }
@@ -74,6 +76,36 @@ pub spec fn Mailbox.is_muted(self, id: Id) -> Bool {
   }
 }
 
+// A start that neither a mute nor a silence reaches.
+pub fn Mailbox.is_open_start(self, id: Id) -> Bool {
+  @is_unmuted_start(id) and not @is_from_silenced(id)
+}
+
+pub fn Mailbox.is_from_silenced(self, id: Id) -> Bool {
+  @threads.mail.get(id) is some(message) and @history.has_silenced(message.sender)
+}
+
+// The user unmuted, unarchived or snoozed this message, or one that it answers and may be missing.
+pub fn Mailbox.brings_exemption(self, id: Id) -> Bool {
+  @threads.mail.get(id) is some(message)
+    and (@history.is_exempt(id) or message.references.any(other => @history.is_exempt(other)))
+}
+
+pub spec fn Mailbox.is_exempt(self, id: Id) -> Bool {
+  any other, _ in @threads.mail {
+    @threads.are_together(id, other) and @brings_exemption(other)
+  }
+}
+
+pub spec fn Mailbox.has_open_start(self, id: Id) -> Bool {
+  any other, _ in @threads.mail { @threads.are_together(id, other) and @is_open_start(other) }
+}
+
+// Silences mute it, where mutes alone wouldn't.
+pub spec fn Mailbox.is_silenced(self, id: Id) -> Bool {
+  not @is_muted(id) and not @has_open_start(id) and not @is_exempt(id)
+}
+
 // Whether these are the received messages of the conversation that has this one.
 pub spec fn Mailbox.is_conversation(self, members: [Id], id: Id) -> Bool {
   @has(id) and every other: Id {
@@ -81,9 +113,10 @@ pub spec fn Mailbox.is_conversation(self, members: [Id], id: Id) -> Bool {
   }
 }
 
-// A conversation is in the inbox, whole, if it isn't muted and some message in it isn't put away.
+// A conversation is in the inbox, whole, if it isn't muted or silenced and some message in it isn't
+// put away.
 pub spec fn Mailbox.belongs_in_inbox(self, id: Id, now: Minute) -> Bool {
-  not @is_muted(id) and @is_waiting(id, now)
+  not @is_muted(id) and not @is_silenced(id) and @is_waiting(id, now)
 }
 
 pub spec fn Mailbox.is_waiting(self, id: Id, now: Minute) -> Bool {

@@ -1,6 +1,6 @@
 import random
 import ./actions { Progress }
-import ./samples { exchange, mailbox_with, message, summary, undo }
+import ./samples { exchange, mailbox_with, message, news, summary, undo }
 
 test "an action leaves out the reply that its device hadn't received" {
   var laptop = mailbox_with("laptop", [message("m1")])
@@ -243,4 +243,53 @@ test "an undone mute no longer stands in for a missing message" {
   undo(edit laptop, "laptop", 1, 2)
   expect summary(laptop) == "m2* m1*"
   expect laptop.parents("m2") == Set.of(["m0"])
+}
+
+test "a silence hides what its sender began, and not their replies to others" {
+  var laptop = mailbox_with("laptop", [news("m1"), message("m2"), news("m3", ["m2"])])
+  laptop.silence("News", 0)
+  for arrival in [message("m4", ["m1"]), news("m5"), news("m6", ["m0"])] {
+    laptop.receive(arrival, 1)
+  }
+
+  expect summary(laptop) == "m3* m2*"
+}
+
+test "a join spreads no silence, and leaves it alone if the other side is muted" {
+  var laptop = mailbox_with("laptop", [news("m1"), message("m2")])
+  laptop.silence("News", 0)
+  is_muted = each(false, true)
+  if is_muted { laptop.act(:mute, "m2", 0) }
+  laptop.receive(news("m3", each(["m1", "m2"], ["m2", "m1"])), 1)
+  expect summary(laptop) == if is_muted { "" } else { "m3* m2* m1*" }
+}
+
+test "a reply that was listed apart isn't silenced when its parent arrives" {
+  var laptop = mailbox_with("laptop", [message("m2", ["m1"])])
+  laptop.silence("News", 0)
+  laptop.receive(news("m1"), 1)
+  expect summary(laptop) == "m2* m1*"
+}
+
+test "an exemption holds on a device that has only a reply, until it's undone" {
+  var laptop = mailbox_with("laptop", [news("m1")])
+  var phone = mailbox_with("phone", [news("m2", ["m1"])])
+  laptop.act(each(:unmute, :unarchive, :snooze(1)), "m1", 0)
+  phone.silence("News", 1)
+  exchange(edit laptop, edit phone)
+  expect summary(laptop, 2) == "m1*" and summary(phone, 2) == "m2*"
+
+  undo(edit phone, "laptop", 1, 2)
+  expect summary(phone, 2) == ""
+}
+
+test "an exempt conversation comes back for a reply, however it was put away" {
+  var laptop = mailbox_with("laptop", [news("m2", ["m1"])])
+  laptop.silence("News", 0)
+  laptop.act(:unmute, "m2", 1)
+  laptop.act(each(:archive, :mute), "m2", 2)
+  expect summary(laptop) == ""
+
+  laptop.receive(news("m1"), 3)
+  expect summary(laptop) == "m2* m1*"
 }

@@ -676,6 +676,155 @@ test "a silence is numbered, saved, sent and undone like any action" with scenar
     """))
 }
 
+test "a silence hides a sender's old and new conversations, with their replies" with scenarios {
+  input = """
+    devices phone laptop
+    mail m1 News "Issue 1"
+    mail m2 Dana Budget
+    wait 1h
+    silence laptop News
+    show laptop
+    mail m3 News "Issue 2"
+    mail m4 Lee "Re: Issue 2" re m3
+    wait 1h
+    why phone m1
+    why phone m4
+    show
+    """
+  with_tool(() => expect_quiet("", input, """
+    laptop at 10:00: 1 conversation, 1 unread
+      1. * m2 Dana: Budget
+
+    phone at 11:00: m1 isn't in the inbox, since laptop silenced News at 10:00
+
+    phone at 11:00: m4 isn't in the inbox, since laptop silenced News at 10:00
+
+    phone at 11:00: 1 conversation, 1 unread
+      1. * m2 Dana: Budget
+    laptop at 11:00: 1 conversation, 1 unread
+      1. * m2 Dana: Budget
+    """))
+}
+
+test "a silence works offline, and needs the exact name" with scenarios {
+  input = """
+    devices phone laptop
+    offline laptop
+    silence laptop "Build Robot"
+    mail m1 "Build Robot" "Build 1 passed"
+    mail m2 "build robot" "Build 2 passed"
+    wait 1h
+    show phone
+    online laptop
+    wait 1h
+    show phone
+    history phone
+    """
+  with_tool(() => expect_quiet("", input, """
+    phone at 10:00: 2 conversations, 2 unread
+      1. * m2 build robot: Build 2 passed
+      2. * m1 Build Robot: Build 1 passed
+
+    phone at 11:00: 1 conversation, 1 unread
+      1. * m2 build robot: Build 2 passed
+
+    phone at 11:00: 1 action
+      laptop 1 at 09:00: silence Build Robot
+    """))
+}
+
+test "a snooze before a silence, or an unarchive after it, exempts a conversation" with scenarios {
+  input = """
+    devices phone laptop
+    mail m1 News "Issue 1"
+    mail m2 News "Issue 2"
+    wait 1h
+    snooze phone m1 3h
+    wait 1h
+    silence laptop News
+    unarchive laptop m2
+    mail m3 Lee "Re: Issue 2" re m2
+    mail m4 News "Issue 3"
+    wait 2h
+    show phone
+    """
+  with_tool(() => expect_quiet("", input, """
+    phone at 13:00: 2 conversations, 3 unread
+      1. * m2 News: Issue 2
+         * m3 Lee: Re: Issue 2
+         came back: laptop moved it to the inbox at 11:00
+      2. * m1 News: Issue 1
+         came back: phone snoozed it at 10:00 until 13:00, and that time has come
+    """))
+}
+
+test "why names the last silence that isn't undone" with scenarios {
+  input = """
+    devices phone laptop
+    mail m1 News "Issue 1"
+    wait 1h
+    silence phone News
+    wait 1h
+    silence laptop News
+    wait 1h
+    why phone m1
+    undo laptop
+    wait 1h
+    why phone m1
+    """
+  with_tool(() => expect_quiet("", input, """
+    phone at 12:00: m1 isn't in the inbox, since laptop silenced News at 11:00
+
+    laptop at 12:00: undid laptop 1: silence News
+
+    phone at 13:00: m1 isn't in the inbox, since phone silenced News at 10:00
+    """))
+}
+
+test "why names a silence only if nothing else hides the conversation" with scenarios {
+  input = """
+    devices phone
+    mail m1 News "Issue 1"
+    wait 1h
+    archive phone m1
+    wait 1h
+    silence phone News
+    why phone m1
+    mail m2 Lee "Re: Issue 1" re m1
+    wait 1h
+    why phone m1
+    """
+  with_tool(() => expect_quiet("", input, """
+    phone at 11:00: m1 isn't in the inbox, since phone archived it at 10:00
+
+    phone at 12:00: m1 isn't in the inbox, since phone silenced News at 11:00
+    """))
+}
+
+test "a silence survives a crash, and a crashed device refuses one" with scenarios {
+  input = """
+    devices phone
+    silence phone News
+    crash phone
+    silence phone Dana
+    restart phone
+    mail m1 News "Issue 1"
+    mail m2 Dana Budget
+    wait 1h
+    history phone
+    show
+    """
+  with_tool(() => expect_quiet("", input, """
+    phone at 09:00: nothing was done, since it has crashed
+
+    phone at 10:00: 1 action
+      phone 1 at 09:00: silence News
+
+    phone at 10:00: 1 conversation, 1 unread
+      1. * m2 Dana: Budget
+    """))
+}
+
 test "--quiet leaves out the report on the network, and nothing else" with scenarios {
   with_tool(() => {
     full = run_command("run --seed 7", input: join).stdout

@@ -239,7 +239,7 @@ fn Model.expect_true_reasons(self, known: Knowledge, mailbox: Mailbox, n: Int, n
   members = @conversation(known, n).reversed()
   ids = members.map(member => "m{member}")
   if @is_muted(known, members) or not members.any(member => @wants_inbox(known, member, now)) {
-    (action, remark) = why_away(mailbox, ids).cut_text(", ")
+    (action, remark) = why_away(mailbox, ids, now).cut_text(", ")
     expect @keeping_away(known, members).any(deed => deed.words() == action)
 
     // The user can tell from the answer whether replies will stay hidden.
@@ -352,7 +352,7 @@ test "mailboxes and their explanations agree with the model after every step" (s
     for id, _ in mailboxes[at].threads.mail {
       members = mailboxes[at].threads.conversation(id).keys()
       if not expected.contains(id) {
-        expect not why_away(mailboxes[at], members).is_empty()
+        expect not why_away(mailboxes[at], members, now).is_empty()
         was_away.add((at, id))
       } else if was_away.has((at, id)) {
         expect not why_back(mailboxes[at], members, now).is_empty()

@@ -136,7 +136,7 @@ fn why(world: World, device: Device, id: Id) -> List<Text> {
     // This is what `why_away` requires, so that it always finds an action to name.
     prove not inbox.shows(id)
     prove mailbox.is_conversation(members, id) and not mailbox.belongs_in_inbox(id, world.now)
-    reason = why_away(mailbox, members)
+    reason = why_away(mailbox, members, world.now)
     return ["{start}: {id} isn't in the inbox, since {reason}"]
   }
 

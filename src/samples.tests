@@ -10,6 +10,11 @@ pub fn message(id: Str, references: [Id] = []) -> Message {
   Message { id, number, sender: "Dana", subject: "Budget", references }
 }
 
+// The other samples are from Dana.
+pub fn news(id: Str, references: [Id] = []) -> Message {
+  Message { ..message(id, references), sender: "News" }
+}
+
 pub fn mailbox_with(device: Str, mail: [Message]) -> Mailbox {
   var mailbox = Mailbox.new(device)
   for arrival in mail { mailbox.receive(arrival, 0) }

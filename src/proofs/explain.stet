@@ -72,21 +72,21 @@ proof fn mute_is_remembered(before: Mailbox, after: Mailbox, id: Id) {
 }
 
 // What keeps it away is there to be found.
-proof fn away_has_cause(mailbox: Mailbox, members: [Id]) {
-  require is_away(mailbox, members)
+proof fn away_has_cause(mailbox: Mailbox, members: [Id], now: Minute) {
+  require is_away(mailbox, members, now)
 
-  claim has_cause(mailbox, members)
+  claim has_cause(mailbox, members, now)
 
-  prove every id: Id, now: Minute {
+  prove every id: Id {
     if mailbox.is_conversation(members, id) and not mailbox.belongs_in_inbox(id, now) {
-      has_cause(mailbox, members)
+      has_cause(mailbox, members, now)
     }
   } by {
     spec start = mailbox.threads.labels[id]
     prove members.has(start) and members.has(id)
     prove mailbox.is_muted(id) == not members.any(member => mailbox.is_unmuted_start(member))
 
-    prove mailbox.is_muted(id) or mailbox.history.is_put_away(id, now)
+    prove mailbox.is_muted(id) or mailbox.is_silenced(id) or mailbox.history.is_put_away(id, now)
   }
 }
 
@@ -96,10 +96,12 @@ spec fn is_near_mute(mailbox: Mailbox, id: Id) -> Bool {
   }
 }
 
-spec fn has_cause(mailbox: Mailbox, members: [Id]) -> Bool {
-  if members.any(id => mailbox.is_unmuted_start(id)) {
-    any id in members { mailbox.history.is_set(id, :place) }
-  } else {
+spec fn has_cause(mailbox: Mailbox, members: [Id], now: Minute) -> Bool {
+  if not members.any(id => mailbox.is_unmuted_start(id)) {
     any id in members { is_near_mute(mailbox, id) }
+  } else if any id in members { not mailbox.history.is_put_away(id, now) } {
+    any id in members { mailbox.is_start(id) and mailbox.is_from_silenced(id) }
+  } else {
+    any id in members { mailbox.history.is_set(id, :place) }
   }
 }
