@@ -5,7 +5,7 @@ import ./actions { Action, Aspect, Minute }
 import ./history { names_gap, stands }
 import ./impossible { impossible }
 import ./mailbox { Mailbox }
-import ./silences { last_silence }
+import ./silences { Hiding, last_silence, silences_that_hid }
 import ./threads { Id, more_mail_splits_nothing }
 
 const minutes_per_day = 24 * 60
@@ -150,7 +150,8 @@ pub fn why_back(mailbox: Mailbox, members: [Id], now: Minute) -> List<Text> {
 
   ids = with_parents(mailbox, members)
   placings = in_force(mailbox, ids, :place)
-  undone = why_undone(mailbox, members, ids, placings)
+  silences = silences_that_hid(mailbox, members)
+  undone = why_undone(mailbox, members, ids, placings, silences)
   if placings.is_empty() { return undone }
 
   var reasons = List<Text>()
@@ -191,9 +192,9 @@ pub fn why_back(mailbox: Mailbox, members: [Id], now: Minute) -> List<Text> {
   reasons + undone
 }
 
-// The positions of a conversation's undone archives, snoozes and mutes, in the history's order. A
-// mute of another reply to a missing message is among them, since it hid this one too.
-fn undone_hidings(mailbox: Mailbox, members: [Id], ids: [Id]) -> List<Size> {
+// The positions of a conversation's undone archives, snoozes, mutes and silences, in the history's
+// order. A mute of another reply to a missing message is among them, since it hid this one too.
+fn undone_hidings(mailbox: Mailbox, members: [Id], ids: [Id], silences: [Hiding]) -> List<Size> {
   proved require are_with_parents(ids, mailbox, members)
 
   spec log = mailbox.history.log
@@ -203,8 +204,9 @@ fn undone_hidings(mailbox: Mailbox, members: [Id], ids: [Id]) -> List<Size> {
   }
 
   history = mailbox.history
-  undone =
+  var undone =
     history.undone_moves(ids).union(history.undone_mutes_lacking(answered_by(mailbox, members)))
+  undone.extend(silences.filter(silence => silence.was_lifted).map(silence => silence.at))
   prove every id in members, at in 0..log.size {
     if history.is_undone(at) and bears_on(log[at].value, mailbox, id) { undone.has(at) }
   }
@@ -242,6 +244,7 @@ fn why_undone(
   members: [Id],
   ids: [Id],
   placings: [Frozen<Action>],
+  silences: [Hiding],
 ) -> List<Text> {
   proved require are_with_parents(ids, mailbox, members)
 
@@ -250,10 +253,10 @@ fn why_undone(
   }
 
   history = mailbox.history
-  undone_hidings(mailbox, members, ids)
+  undone_hidings(mailbox, members, ids, silences)
     .filter(
       at => not placings.any(
-        placing => history.undos[at].any(undo => placing.knew.includes(undo.value))
+        placing => history.undos[at].any(undo => placing.knew.includes(history.log[undo].value))
       )
     )
     .map(at => {

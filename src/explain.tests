@@ -1,4 +1,4 @@
-import ./samples { exchange, mailbox_with, message, undo }
+import ./samples { exchange, mailbox_with, message, news, undo }
 
 test clock {
   0   => "09:00"
@@ -131,4 +131,61 @@ test "of two undos in the same minute, the first device by name is named" {
   exchange(edit laptop, edit phone)
   expect reasons(each(laptop, phone), 3)
     == ["phone archived it at 09:01, but laptop undid that at 09:02"]
+}
+
+const silence_undone = "laptop silenced News at 09:01, but laptop undid that at 09:03"
+
+test "an undone silence is ordered among the other undos, and goes away as they do" {
+  var laptop = mailbox_with("laptop", [news("m1")])
+  laptop.act(:archive, "m1", 0)
+  laptop.silence("News", 1)
+  laptop.act(:mute, "m1", 2)
+  for number in [3, 2, 1] { undo(edit laptop, "laptop", number, 3) }
+  laptop.act(each(:read, :unmute), "m1", 4)
+  expect reasons(laptop, 5) == [
+    "laptop archived it at 09:00, but laptop undid that at 09:03",
+    silence_undone,
+    "laptop muted it at 09:02, but laptop undid that at 09:03",
+  ]
+
+  laptop.act(:unarchive, "m1", 5)
+  expect reasons(laptop, 6) == ["laptop moved it to the inbox at 09:05"]
+}
+
+test "an undone silence is a reason only where the mail came before the undo, even by a moment" {
+  var laptop = mailbox_with("laptop", []), phone = mailbox_with("phone", [])
+  laptop.silence("News", 1)
+  undo(edit laptop, "laptop", 1, 3)
+  laptop.receive(news("m1"), 3)
+  phone.receive(news("m1"), 4)
+  exchange(edit laptop, edit phone)
+  phone.receive(message("m2", ["m1"]), 4)
+  expect reasons(laptop, 4) == [] and reasons(phone, 4) == [silence_undone]
+}
+
+test "an undone silence is no reason for a conversation that was exempt" {
+  var laptop = mailbox_with("laptop", [news("m1")])
+  is_before = each(true, false)
+  if is_before { laptop.act(:unarchive, "m1", 1) }
+  laptop.silence("News", 1)
+  if not is_before { laptop.act(:unarchive, "m1", 1) }
+  undo(edit laptop, "laptop", if is_before { 2 } else { 1 }, 3)
+  expect reasons(laptop, 4) == ["laptop moved it to the inbox at 09:01"]
+
+  undo(edit laptop, "laptop", if is_before { 1 } else { 2 }, 4)
+  expect reasons(laptop, 5) == [silence_undone]
+}
+
+test "a silence is no reason for a conversation that Dana's side had always kept in the inbox" {
+  var laptop = mailbox_with("laptop", [
+    message("m2", each([], ["m1"])),
+    news("m1"),
+    message("m3", ["m1", "m2"]),
+  ])
+  laptop.silence("News", 1)
+  laptop.receive(message("m4", ["m3"]), 2)
+  expect reasons(laptop, 2) == []
+
+  undo(edit laptop, "laptop", 1, 3)
+  expect reasons(laptop, 4) == []
 }

@@ -10,7 +10,7 @@ import ./trails { Trail, Trails, add_latest, are_trails_of, never_falls, positio
 
 pub type History {
   pub readonly log: List<Frozen<Action>> = [],  // Each action comes after those that it knew of.
-  pub readonly undos: List<List<Frozen<Action>>> = [],  // These undid the action at each position.
+  pub readonly undos: List<List<Size>> = [],    // The undos at these positions undid each action.
   pub readonly progress: Progress = Progress.new(),
   pub readonly stood_apart: Map<Id, Device> = Map(),  // This names a device on which each one did.
   // A mute can't cover a missing message, so a reply that it did cover stands in for that one.
@@ -57,6 +57,10 @@ pub type History {
 
   claim @undos.size == @log.size
     and every at, action in @log { @undos[at].is_empty() == counts(action.value, @log) }
+
+  claim every at in 0..min(@undos.size, @log.size) {
+    every undo in @undos[at] { undo < @log.size and @log[undo].undoes(@log[at].value) }
+  }
 
   claim every missing: Id, reply: Id, at: Size {
     has_mute(@stand_ins, missing, reply, at)
@@ -138,7 +142,9 @@ pub fn History.add(edit self, action: Frozen<Action>) {
     prove any earlier in @log { earlier.device == device and earlier.number == number }
     prove any earlier in @log { action.undoes(earlier.value) }
     target = @log.find_last_where(earlier => action.undoes(earlier.value))
-    @undos[target else impossible("an undo comes after the action that it takes back")].push(action)
+    @undos[target else impossible("an undo comes after the action that it takes back")].push(
+      @log.size
+    )
   }
 
   @log.push(action)
@@ -246,7 +252,8 @@ pub spec fn History.has_undone_just(self, at: Int, before: History) -> Bool {
 pub fn History.first_undo(self, at: Size) -> read Frozen<Action>? {
   claim (result is not none) == @is_undone(at)
 
-  @undos[at].min_by(undo => undo.order())
+  first = try @undos[at].min_by(undo => @log[undo].order())
+  @log[first]
 }
 
 // The positions of the undone actions that had moved one of these messages.

@@ -15,6 +15,7 @@ pub type Mailbox {
   pub readonly device: Device,
   pub readonly threads: Threads = Threads.new(),
   pub readonly history: History = History.new(),
+  pub readonly arrivals: Map<Id, Size> = Map(),  // The log was this long when each message came.
 }
   claim every id, label in @threads.labels { id != label or @is_start(id) }
 
@@ -225,6 +226,7 @@ pub fn Mailbox.receive(edit self, message: Message, now: Minute) {
   }
 
   if @has(message.id) { return }
+  @arrivals[message.id] = @history.log.size
   is_known_start = message.references.is_empty() or @history.stood_apart.has(message.id)
   if not is_known_start and not @threads.has_parent_of(message) {
     @history.add(@next_action(:stand_apart, Set.of([message.id]), now))

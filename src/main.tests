@@ -825,6 +825,38 @@ test "a silence survives a crash, and a crashed device refuses one" with scenari
     """))
 }
 
+test "undoing a silence brings back what it hid, with its read marks" with scenarios {
+  input = """
+    devices phone laptop
+    mail m1 News "Issue 1"
+    wait 1h
+    silence laptop News
+    read laptop m1
+    mail m2 News "Issue 2"
+    wait 2h
+    undo phone laptop 1
+    wait 1h
+    mail m3 News "Issue 3"
+    wait 1h
+    show laptop
+    history laptop
+    """
+  with_tool(() => expect_quiet("", input, """
+    phone at 12:00: undid laptop 1: silence News
+
+    laptop at 14:00: 3 conversations, 2 unread
+      1. * m3 News: Issue 3
+      2. * m2 News: Issue 2
+         came back: laptop silenced News at 10:00, but phone undid that at 12:00
+      3.   m1 News: Issue 1
+         came back: laptop silenced News at 10:00, but phone undid that at 12:00
+
+    laptop at 14:00: 2 actions
+      laptop 1 at 10:00: silence News, undone by phone at 12:00
+      laptop 2 at 10:00: read m1 (Issue 1)
+    """))
+}
+
 test "--quiet leaves out the report on the network, and nothing else" with scenarios {
   with_tool(() => {
     full = run_command("run --seed 7", input: join).stdout
