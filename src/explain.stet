@@ -141,7 +141,8 @@ spec fn had_hiding_undone(mailbox: Mailbox, id: Id) -> Bool {
   }
 }
 
-// The reasons why a conversation that's in the inbox came back. There are none if nobody moved it.
+// The reasons why a conversation that's in the inbox came back. There are none if nobody moved it
+// and no silence hid it.
 pub fn why_back(mailbox: Mailbox, members: [Id], now: Minute) -> List<Text> {
   claim if (any id in members { was_moved(mailbox, id) or had_hiding_undone(mailbox, id) })
       and any id in members { not mailbox.history.is_put_away(id, now) } {
@@ -152,7 +153,10 @@ pub fn why_back(mailbox: Mailbox, members: [Id], now: Minute) -> List<Text> {
   placings = in_force(mailbox, ids, :place)
   silences = silences_that_hid(mailbox, members)
   undone = why_undone(mailbox, members, ids, placings, silences)
-  if placings.is_empty() { return undone }
+
+  // An exemption, or a start that it doesn't reach, has got the better of a silence.
+  is_silence_overruled = silences.any(silence => not silence.was_lifted)
+  if placings.is_empty() and not is_silence_overruled { return undone }
 
   var reasons = List<Text>()
   unseen = members.filter(id => mailbox.history.in_force(id, :place).is_empty())
@@ -169,7 +173,7 @@ pub fn why_back(mailbox: Mailbox, members: [Id], now: Minute) -> List<Text> {
     prove ids.has(id)
   }
 
-  prove unseen.is_empty() or is_explained or not placings[0].verb.hides(now)
+  prove placings.is_empty() or unseen.is_empty() or is_explained or not placings[0].verb.hides(now)
 
   for id in unseen {
     if mailbox.threads.joiners.has(id) { reasons.push("{id} joined separate conversations") }
@@ -184,7 +188,7 @@ pub fn why_back(mailbox: Mailbox, members: [Id], now: Minute) -> List<Text> {
     reasons.push("{describe(action.value)}{ending}")
   }
 
-  reasons.append(why_not_muted(mailbox, members, ids))
+  reasons.append(why_not_muted(mailbox, members, ids, is_silence_overruled))
   for action in overruled(mailbox, ids, now) {
     reasons.push("{describe(action.value)}, but a concurrent action that hides less wins")
   }
@@ -265,15 +269,27 @@ fn why_undone(
     })
 }
 
-fn why_not_muted(mailbox: Mailbox, members: [Id], ids: [Id]) -> List<Text> {
+fn why_not_muted(
+  mailbox: Mailbox,
+  members: [Id],
+  ids: [Id],
+  is_silence_overruled: Bool,
+) -> List<Text> {
   history = mailbox.history
   var reasons = in_force(mailbox, ids, :muting)
     .filter(action => action.verb is :unmute)
     .map(action => describe(action.value))
   mutes = mutes_of(mailbox, ids)
+  is_partly_silenced = is_silence_overruled and not members.any(id => mailbox.brings_exemption(id))
   for id in members {
     // If every mute covered it, then none had to spread: it has been unmuted since.
-    if not mailbox.is_unmuted_start(id) or mutes.all(mute => mute.covers.has(id)) { continue }
+    is_beyond_reach = if is_partly_silenced {
+      mailbox.is_open_start(id)
+    } else {
+      mailbox.is_unmuted_start(id) and not mutes.all(mute => mute.covers.has(id))
+    }
+
+    if not is_beyond_reach { continue }
     cause: Text = match history.stood_apart.get(id) {
       some(device) => "reached {device} before anything that it answers"
       none => "began a conversation of its own"

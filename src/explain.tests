@@ -189,3 +189,36 @@ test "a silence is no reason for a conversation that Dana's side had always kept
   undo(edit laptop, "laptop", 1, 3)
   expect reasons(laptop, 4) == []
 }
+
+test "an unmute is a reason only if a silence may have hidden the conversation" {
+  var laptop = mailbox_with("laptop", [news("m1")]), phone = mailbox_with("phone", [news("m1")])
+  laptop.act(:unmute, "m1", 0)
+  laptop.silence("News", 1)
+  expect reasons(laptop, 2) == []
+
+  phone.silence("News", 1)
+  exchange(edit laptop, edit phone)
+  expect reasons(phone, 2) == ["laptop unmuted it at 09:00"]
+
+  undo(edit phone, "phone", 1, 3)
+  expect reasons(phone, 3) == ["laptop unmuted it at 09:00"]
+}
+
+test "a silenced reply came back because someone else turned out to have begun it" {
+  var laptop = mailbox_with("laptop", [news("m2", ["m1"])])
+  laptop.silence("News", 1)
+  expect why_away(laptop, ["m2"], 1) == "laptop silenced News at 09:01"
+
+  laptop.receive(message("m1"), 2)
+  expect reasons(laptop, 2)
+    == ["the mute doesn't spread to m1, which began a conversation of its own"]
+}
+
+test "a silenced conversation came back because another device had a reply apart" {
+  var laptop = mailbox_with("laptop", [news("m1"), message("m2", ["m1"])])
+  var phone = mailbox_with("phone", [message("m2", ["m1"])])
+  laptop.silence("News", 1)
+  exchange(edit laptop, edit phone)
+  expect reasons(laptop, 2)
+    == ["the mute doesn't spread to m2, which reached phone before anything that it answers"]
+}

@@ -857,6 +857,39 @@ test "undoing a silence brings back what it hid, with its read marks" with scena
     """))
 }
 
+test "a silenced conversation says why it's back, after a join or an unmute" with scenarios {
+  input = """
+    devices phone laptop
+    mail m1 News "Issue 1"
+    mail m2 News "Issue 2"
+    mail m3 Dana Budget
+    wait 1h
+    silence laptop News
+    wait 1h
+    unmute phone m2
+    mail m4 Lee "This affects the budget" re m1 m3
+    wait 1h
+    show laptop
+    undo laptop
+    why laptop m1
+    """
+  with_tool(() => expect_quiet("", input, """
+    laptop at 12:00: 2 conversations, 4 unread
+      1. * m1 News: Issue 1
+         * m3 Dana: Budget
+         * m4 Lee: This affects the budget
+         came back: m4 joined separate conversations
+                    the mute doesn't spread to m3, which began a conversation of its own
+      2. * m2 News: Issue 2
+         came back: phone unmuted it at 11:00
+
+    laptop at 12:00: undid laptop 1: silence News
+
+    laptop at 12:00: m1 came back to the inbox
+      laptop silenced News at 10:00, but laptop undid that at 12:00
+    """))
+}
+
 test "--quiet leaves out the report on the network, and nothing else" with scenarios {
   with_tool(() => {
     full = run_command("run --seed 7", input: join).stdout
