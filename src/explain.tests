@@ -222,3 +222,14 @@ test "a silenced conversation came back because another device had a reply apart
   expect reasons(laptop, 2)
     == ["the mute doesn't spread to m2, which reached phone before anything that it answers"]
 }
+
+test "a silence that hid a conversation whose other side was muted is a reason after that mute" {
+  var laptop = mailbox_with("laptop", [news("m1"), message("m2")])
+  laptop.act(:mute, "m2", 0)
+  laptop.receive(message("m3", ["m1", "m2"]), 0)
+  laptop.silence("News", 1)
+  undo(edit laptop, "laptop", 2, 3)
+  undo(edit laptop, "laptop", 1, 4)
+  expect reasons(laptop, 5)
+    == ["laptop muted it at 09:00, but laptop undid that at 09:04", silence_undone]
+}

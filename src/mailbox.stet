@@ -127,8 +127,18 @@ pub spec fn Mailbox.is_waiting(self, id: Id, now: Minute) -> Bool {
 }
 
 // Whether the message was in the conversation that this action muted, even if it was missing there.
-spec fn was_muted_with(action: Action, id: Id) -> Bool {
+fn was_muted_with(action: Action, id: Id) -> Bool {
   action.verb is :mute and (action.covers.has(id) or action.gaps.has(id))
+}
+
+// Some mute, which may be over or undone, was of this message or of one that it answers.
+pub fn Mailbox.was_ever_muted(self, id: Id) -> Bool {
+  message = @threads.mail.get(id) else return false
+  @history.log.any(
+    action => action.verb is :mute
+      and (action.covers.has(id)
+        or message.references.any(parent => was_muted_with(action.value, parent)))
+  )
 }
 
 // Nothing is muted unless the user muted that very conversation.

@@ -6,9 +6,11 @@ import ./explain { clock, why_away, why_back }
 import ./inbox { inbox_of }
 import ./mailbox { Mailbox }
 import ./samples { message, summary, undo }
+import ./threads { Message }
 
 const message_count = 7
 const devices: List<Text> = ["a", "b", "c"]
+const senders: List<Text> = ["News", "News", "Robot", "Dana"]
 
 data Deed {
   device: Text,
@@ -19,7 +21,7 @@ data Deed {
   knew_undos: Set<Int>,
 }
 
-data Undo { device: Text, at: Int, deed: Int }
+data Undo { device: Text, at: Int, deed: Int, knew: Set<Int> }
 
 data Knowledge {
   mail: Set<Int> = Set(),
@@ -27,9 +29,21 @@ data Knowledge {
   undos: Set<Int> = Set(),
   starts: Set<(Text, Int)> = Set(),  // Each came to that device before all that it answers.
   joiners: Set<Int> = Set(),
+  undos_at_arrival: Map<Int, Set<Int>> = Map(),
+  silenced: Set<(Int, Int)> = Set(),  // That start has been seen to be hidden by that deed.
 }
 
-data Model { references: List<List<Int>>, deeds: List<Deed> = [], undos: List<Undo> = [] }
+data Model {
+  references: List<List<Int>>,
+  senders: List<Text>,
+  deeds: List<Deed> = [],
+  undos: List<Undo> = [],
+}
+
+fn Model.note(edit self, edit known: Knowledge, device: Text, at: Int, verb: Verb, covers: [Int]) {
+  @deeds.push(Deed { device, at, verb, covers, knew: known.deeds, knew_undos: known.undos })
+  known.deeds.add(@deeds.size - 1)
+}
 
 // The deeds that the device knows of, as if the undone ones had never been done.
 fn Model.counting(self, known: Knowledge) -> List<Int> {
@@ -108,12 +122,49 @@ fn Model.is_muted(self, known: Knowledge, members: [Int]) -> Bool {
   known.starts.all(((_, n)) => not members.has(n) or @is_under_mute(known, n))
 }
 
+fn Knowledge.is_start(self, n: Int) -> Bool { @starts.any(((_, start)) => start == n) }
+
+// The silences that count, of those who began the conversation, each with the start that it's on.
+fn Model.silences(self, known: Knowledge, members: [Int]) -> List<(Int, Int)> {
+  members
+    .filter(n => known.is_start(n))
+    .flat_map(
+      n => @counting(known)
+        .sorted()
+        .filter(at => @deeds[at].verb == :silence(@senders[n]))
+        .map(at => (n, at))
+    )
+}
+
+// The unmutes, unarchives and snoozes of these messages, or of those that they answer.
+fn Model.exemptions(self, known: Knowledge, members: [Int]) -> List<Int> {
+  ids = members + members.flat_map(n => @references[n])
+  @counting(known).filter(
+    at => @deeds[at].verb is :unmute | :unarchive | :snooze(_)
+      and @deeds[at].covers.any(n => ids.has(n))
+  )
+}
+
+fn Model.is_open_start(self, known: Knowledge, n: Int) -> Bool {
+  known.is_start(n) and not @is_under_mute(known, n) and @silences(known, [n]).is_empty()
+}
+
+fn Model.is_away_anyway(self, known: Knowledge, members: [Int], now: Int) -> Bool {
+  @is_muted(known, members) or not members.any(n => @wants_inbox(known, n, now))
+}
+
+fn Model.is_silenced(self, known: Knowledge, members: [Int]) -> Bool {
+  not @is_muted(known, members)
+    and not members.any(n => @is_open_start(known, n))
+    and @exemptions(known, members).is_empty()
+}
+
 fn Model.summary(self, known: Knowledge, now: Int) -> Text {
   var shown = List<Text>()
   for newest in known.mail.keys().sorted().reversed() {
     members = @conversation(known, newest)
-    is_muted = @is_muted(known, members)
-    if members[0] == newest and not is_muted and members.any(n => @wants_inbox(known, n, now)) {
+    if members[0] != newest { continue }
+    if not @is_away_anyway(known, members, now) and not @is_silenced(known, members) {
       shown.push(members.map(n => if @is_unread(known, n) { "m{n}*" } else { "m{n}" }).join(" "))
     }
   }
@@ -128,6 +179,7 @@ fn Deed.words(self) -> Text {
     :snooze(_) => "snoozed it"
     :mute => "muted it"
     :unmute => "unmuted it"
+    :silence(sender) => "silenced {sender}"
     else => panic("a read mark explains nothing")
   }
 
@@ -140,7 +192,13 @@ fn Model.with_parents(self, known: Knowledge, members: [Int]) -> List<Int> {
 }
 
 // Each sentence that would be true of a conversation in the inbox. Its members are oldest first.
-fn Model.truths(self, known: Knowledge, members: [Int], now: Int) -> Set<Text> {
+fn Model.truths(
+  self,
+  known: Knowledge,
+  members: [Int],
+  now: Int,
+  outlasts_silence: Bool,
+) -> Set<Text> {
   var truths = Set<Text>()
   unseen = members.filter(n => @latest(known, n, is_move).is_empty()).map(n => "m{n}")
   for n in @with_parents(known, members) {
@@ -177,7 +235,12 @@ fn Model.truths(self, known: Knowledge, members: [Int], now: Int) -> Set<Text> {
   mutes = @with_parents(known, members).flat_map(n => @mutes(known, n))
   for (device, n) in known.starts {
     if not members.has(n) or @is_under_mute(known, n) { continue }
-    if mutes.all(mute => mute.covers.has(n)) { continue }
+    if outlasts_silence and @exemptions(known, members).is_empty() {
+      if not @is_open_start(known, n) { continue }
+    } else if mutes.all(mute => mute.covers.has(n)) {
+      continue
+    }
+
     cause: Text = if @references[n].is_empty() {
       "began a conversation of its own"
     } else {
@@ -203,20 +266,65 @@ fn Model.is_of_conversation(self, known: Knowledge, deed: Deed, members: [Int]) 
       ))
 }
 
-// A sentence for each undone archive, snooze and mute, unless the user has moved it since.
-fn Model.undo_reasons(self, known: Knowledge, members: [Int]) -> List<Text> {
+fn Model.undos_of(self, known: Knowledge, at: Int) -> List<Int> {
+  known.undos.keys().filter(undo => @undos[undo].deed == at)
+}
+
+// The starts that this deed silenced, but for those that were exempt or came after its undo.
+fn Model.silenced_by(self, known: Knowledge, at: Int, members: [Int]) -> List<Int> {
+  members.filter(
+    n => known.is_start(n)
+      and @deeds[at].verb == :silence(@senders[n])
+      and not @undos_of(known, at).any(undo => known.undos_at_arrival[n].has(undo))
+      and not @exemptions(known, [n]).any(other => @deeds[at].knew.has(other))
+  )
+}
+
+// The deed was undone before this start was exempt.
+fn Model.was_lifted(self, known: Knowledge, at: Int, n: Int) -> Bool {
+  @undos_of(known, at)
+    .any(undo => not @exemptions(known, [n]).any(other => @undos[undo].knew.has(other)))
+}
+
+// A silence has to be accounted for if it was seen to hide one of these starts, or if it's on the
+// only one. Otherwise it may never have hidden anything, and the explanation can pass it over.
+fn Knowledge.must_mention(self, at: Int, starts: [Int], members: [Int]) -> Bool {
+  starts.any(n => @silenced.has((n, at)) or members.count(other => @is_start(other)) == 1)
+}
+
+// The ways to read whether the conversation is in the inbox in spite of a silence.
+fn Model.outlasts_silence(self, known: Knowledge, members: [Int]) -> List<Bool> {
+  var readings: List<Bool> = [false]
+  for at in known.deeds {
+    starts = @silenced_by(known, at, members).filter(n => not @was_lifted(known, at, n))
+    if known.must_mention(at, starts, members) { return [true] }
+    if not starts.is_empty() { readings.push_unique(true) }
+  }
+
+  readings
+}
+
+// A sentence for each undone archive, snooze, mute and silence, unless the user has moved it since.
+fn Model.undo_reasons(self, known: Knowledge, members: [Int], given: [Text]) -> List<Text> {
   ids = @with_parents(known, members)
   moves = @counting(known)
     .map(at => @deeds[at])
     .filter(deed => is_move(deed.verb) and deed.covers.any(n => ids.has(n)))
   var reasons = List<Text>()
   for at, deed in @deeds {
-    undos = known.undos.keys().filter(undo => @undos[undo].deed == at)
+    undos = @undos_of(known, at)
     first = @undos[undos.min() else continue]
-    if deed.verb is :archive | :snooze(_) | :mute
-        and @is_of_conversation(known, deed, members)
-        and not moves.any(move => undos.any(undo => move.knew_undos.has(undo))) {
-      reasons.push("{deed.words()}, but {first.device} undid that at {clock(first.at)}")
+    if deed.verb is :read | :unread { continue }
+    reason = "{deed.words()}, but {first.device} undid that at {clock(first.at)}"
+    starts = @silenced_by(known, at, members).filter(n => @was_lifted(known, at, n))
+    did_hide = if starts.is_empty() {
+      deed.verb is :archive | :snooze(_) | :mute and @is_of_conversation(known, deed, members)
+    } else {
+      known.must_mention(at, starts, members) or given.has(reason)
+    }
+
+    if did_hide and not moves.any(move => undos.any(undo => move.knew_undos.has(undo))) {
+      reasons.push(reason)
     }
   }
 
@@ -238,7 +346,7 @@ fn Model.keeping_away(self, known: Knowledge, members: [Int]) -> List<Deed> {
 fn Model.expect_true_reasons(self, known: Knowledge, mailbox: Mailbox, n: Int, now: Int) {
   members = @conversation(known, n).reversed()
   ids = members.map(member => "m{member}")
-  if @is_muted(known, members) or not members.any(member => @wants_inbox(known, member, now)) {
+  if @is_away_anyway(known, members, now) {
     (action, remark) = why_away(mailbox, ids, now).cut_text(", ")
     expect @keeping_away(known, members).any(deed => deed.words() == action)
 
@@ -249,33 +357,66 @@ fn Model.expect_true_reasons(self, known: Knowledge, mailbox: Mailbox, n: Int, n
     return
   }
 
+  if @is_silenced(known, members) {
+    last = @silences(known, members).map(((_, at)) => at).max()
+    expect last is some(at) and why_away(mailbox, ids, now) == @deeds[at].words()
+    return
+  }
+
   // The reasons that name an undo come last.
   given = why_back(mailbox, ids, now)
   reasons = given.filter(reason => not reason.contains("undid"))
-  expect given == reasons + @undo_reasons(known, members)
+  expect given == reasons + @undo_reasons(known, members, given)
+  faults =
+    @outlasts_silence(known, members).map(reading => @faults(known, members, now, reasons, reading))
+  expect faults.has([])
+}
 
+// What's false in these reasons, or missing from them.
+fn Model.faults(
+  self,
+  known: Knowledge,
+  members: [Int],
+  now: Int,
+  reasons: [Text],
+  outlasts_silence: Bool,
+) -> List<Text> {
   // With no reasons, the user is told that it was never put away.
   was_moved =
     @with_parents(known, members).any(other => not @latest(known, other, is_move).is_empty())
-  expect reasons.is_empty() == not was_moved
-  if not was_moved { return }
-
-  truths = @truths(known, members, now)
-  expect reasons.filter(reason => not truths.has(reason)) == []
+  if not was_moved and not outlasts_silence { return reasons }
+  if reasons.is_empty() { return ["there's no reason"] }
 
   // Each kind of reason that applies is given.
-  for kind in ["seen", "joined", "has come", "to the inbox", "unmuted", "spread", "concurrent"] {
-    expect reasons.any(reason => reason.contains(kind)) == truths.any(truth => truth.contains(kind))
-  }
+  truths = @truths(known, members, now, outlasts_silence)
+  kinds: List<Text> = [
+    "seen", "joined", "has come", "to the inbox", "unmuted", "spread", "concurrent",
+  ]
+  reasons.filter(reason => not truths.has(reason)) + kinds.filter(
+    kind => reasons.any(reason => reason.contains(kind))
+      != truths.any(truth => truth.contains(kind))
+  )
 }
 
 test "mailboxes and their explanations agree with the model after every step" (seed: u32) {
+  compare(seed, [:archive, :unarchive, :snooze(0), :mute, :mute, :unmute, :read, :unread])
+}
+
+// Most actions exempt a conversation, so some runs go without them.
+test "they agree when senders are silenced too" (seed: u32) {
+  var rng = random.new(seed)
+  others: List<Verb> = [:archive, :unarchive, :snooze(0), :mute, :unmute, :read]
+  compare(seed, others.filter(_ => rng.chance(0.5)) + [:silence("News"), :silence("Robot")])
+}
+
+// A snooze is given a random length.
+fn compare(seed: Int, verbs: [Verb]) {
   var rng = random.new(seed)
 
   // Any message may answer any other, even itself or a later one.
   references =
     List.filled_by(message_count, _ => List.filled_by(rng.below(3), _ => rng.below(message_count)))
-  var model = Model { references }
+  var model = Model { references, senders: references.map(_ => senders[rng.below(senders.size)]) }
   var mailboxes = devices.map(name => Mailbox.new(name))
   var knowledge = List.filled(3, Knowledge {})
   var was_away = Set<(Int, Text)>()
@@ -286,8 +427,10 @@ test "mailboxes and their explanations agree with the model after every step" (s
     edit mailbox = mailboxes[at]
     match rng.below(7) {
       0 | 1 => {
-        mailbox.receive(message("m{n}", references[n].map(other => "m{other}")), now)
+        mail = message("m{n}", references[n].map(other => "m{other}"))
+        mailbox.receive(Message { ..mail, sender: model.senders[n] }, now)
         edit known = knowledge[at]
+        if not known.mail.has(n) { known.undos_at_arrival[n] = known.undos }
         if not known.mail.has(n) and not references[n].any(other => known.mail.has(other)) {
           known.starts.add((devices[at], n))
         }
@@ -296,37 +439,23 @@ test "mailboxes and their explanations agree with the model after every step" (s
         if Set.of(sides).size > 1 { known.joiners.add(n) }
         known.mail.add(n)
       }
-      2 | 3 => if mailbox.has("m{n}") {
-        verbs: List<Verb> = [
-          :archive,
-          :unarchive,
-          :snooze(now + rng.below(20)),
-          :mute,
-          :mute,
-          :unmute,
-          :read,
-          :unread,
-        ]
-        verb = verbs[rng.below(verbs.size)]
-        mailbox.act(verb, "m{n}", now)
+      2 | 3 => {
+        var verb = verbs[rng.below(verbs.size)]
+        if verb is :snooze(_) { verb = :snooze(now + rng.below(20)) }
         edit known = knowledge[at]
-        covers = model.conversation(known, n)
-        model.deeds.push(Deed {
-          device: devices[at],
-          at: now,
-          verb,
-          covers,
-          knew: known.deeds,
-          knew_undos: known.undos,
-        })
-
-        known.deeds.add(model.deeds.size - 1)
+        if verb is :silence(sender) {
+          mailbox.silence(sender, now)
+          model.note(edit known, devices[at], now, verb, [])
+        } else if mailbox.has("m{n}") {
+          mailbox.act(verb, "m{n}", now)
+          model.note(edit known, devices[at], now, verb, model.conversation(known, n))
+        }
       }
       4 => if rng.choice(model.counting(knowledge[at])) is some(deed) {
         author = model.deeds[deed].device
         undo(edit mailbox, author, model.deeds[..=deed].count(other => other.device == author), now)
         knowledge[at].undos.add(model.undos.size)
-        model.undos.push(Undo { device: devices[at], at: now, deed })
+        model.undos.push(Undo { device: devices[at], at: now, deed, knew: knowledge[at].deeds })
       }
       else => {
         peer = rng.below(3)
@@ -343,9 +472,13 @@ test "mailboxes and their explanations agree with the model after every step" (s
     expect summary(mailboxes[at], now) == expected
     expect inbox_of(mailboxes[at], now).unread_count == expected.count("*")
 
-    for received in knowledge[at].mail {
-      if model.conversation(knowledge[at], received)[0] != received { continue }
+    for received in knowledge[at].mail.keys() {
+      members = model.conversation(knowledge[at], received)
+      if members[0] != received { continue }
       model.expect_true_reasons(knowledge[at], mailboxes[at], received, now)
+      if model.is_silenced(knowledge[at], members) {
+        knowledge[at].silenced.extend(model.silences(knowledge[at], members))
+      }
     }
 
     // Whatever has been out of this device's inbox has a reason to be back.

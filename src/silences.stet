@@ -61,9 +61,13 @@ fn knew_any(history: History, at: Size, others: [Size]) -> Bool {
 }
 
 // No silence from this position in the log on has hidden the conversation, since by then it had a
-// start that nothing reaches, and it has been joined to nothing since.
+// start that no mute or silence ever reached, and it has been joined to nothing since.
 fn open_since(mailbox: Mailbox, members: [Id]) -> Size? {
-  open = members.filter(id => mailbox.is_unmuted_start(id) and hidings_of(mailbox, id).is_empty())
+  open = members.filter(
+    id => mailbox.is_start(id)
+      and hidings_of(mailbox, id).is_empty()
+      and not mailbox.was_ever_muted(id)
+  )
   first = try open.map(id => start_since(mailbox, id)).min()
   joins = members.filter(id => mailbox.threads.joiners.has(id)).map(id => mailbox.arrivals[id])
   last_join = joins.max() else return first
