@@ -7,7 +7,7 @@ import ./inbox { inbox_of }
 import ./listing { history_lines }
 import ./mailbox { Mailbox }
 import ./network { Faults }
-import ./samples { message }
+import ./samples { message, news }
 import ./threads { Id, Message }
 import ./undo { Choice }
 import ./world { World }
@@ -21,7 +21,8 @@ data Deed {
   verb: Verb,
   seen: Set<Id>,
   undos: List<(Minute, Device)> = [],
-  void_on: Set<Device> = Set(),  // These devices must have heard that it's undone.
+  void_on: Set<Device> = Set(),   // These devices must have heard that it's undone.
+  heard_on: Set<Device> = Set(),  // These have listed it in their history.
 }
 
 data Diary {
@@ -55,10 +56,14 @@ fn Diary.user_did(self, device: Device, id: Id, is_wanted: fn(Verb) -> Bool) -> 
   @deeds.any(deed => deed.seen.has(id) and is_wanted(deed.verb) and not deed.void_on.has(device))
 }
 
+fn Diary.began(self, mail: Message) -> Bool { devices.any(device => @apart.has((device, mail.id))) }
+
 // The user muted it, or something that it answers, or another reply to something that it answers
-// that was missing then.
+// that was missing then. Or they silenced its sender, and it began a conversation somewhere.
 fn Diary.user_muted(self, device: Device, mail: Message) -> Bool {
   (mail.references + [mail.id]).any(id => @user_did(device, id, verb => verb is :mute))
+    or (@began(mail)
+      and @deeds.any(deed => deed.verb == :silence(mail.sender) and not deed.void_on.has(device)))
     or @deeds.any(
       deed => deed.verb is :mute
         and not deed.void_on.has(device)
@@ -100,6 +105,37 @@ fn Diary.expect_nothing_hidden(self, mailbox: Mailbox, now: Minute) {
   }
 }
 
+// Once a device has listed a silence, it shows nothing that only that sender began and that the
+// user left alone, until the silence is undone.
+fn Diary.expect_silences_hold(edit self, mailbox: Mailbox, now: Minute) {
+  if not @deeds.any(deed => deed.verb is :silence(_)) { return }
+  lines = history_lines(mailbox.history)
+  for edit deed in @deeds {
+    if lines.any(line => line.starts_with("{deed.device} {deed.number} at ")) {
+      deed.heard_on.add(mailbox.device)
+    }
+  }
+
+  for rows in inbox_of(mailbox, now).conversations {
+    ids = rows.flat_map(row => row.message.references + [row.message.id])
+    if ids.any(
+      id => @user_did(mailbox.device, id, verb => verb is :unmute | :unarchive | :snooze(_))
+    ) {
+      continue
+    }
+
+    expect rows.any(
+      row => @began(row.message) and not @holds_silence(mailbox.device, row.message.sender)
+    )
+  }
+}
+
+fn Diary.holds_silence(self, device: Device, sender: Text) -> Bool {
+  @deeds.any(
+    deed => deed.verb == :silence(sender) and deed.heard_on.has(device) and deed.undos.is_empty()
+  )
+}
+
 fn Diary.expect_nothing_lost(edit self, mailbox: Mailbox) {
   if @last_look.get(mailbox.device) is some(before) {
     expect before.threads.mail.all((id, mail) => mailbox.threads.mail.get(id) == mail)
@@ -134,17 +170,23 @@ fn Diary.expect_no_overtaking(self, world: World, device: Device) {
   }
 }
 
+// The journal has the order of arrival, even within a minute.
+fn Diary.note_starts(edit self, world: World, device: Device) {
+  var arrived = Set<Id>()
+  for entry in world.hosts[device].node.journal {
+    :mail(mail, _) = entry else continue
+    if not mail.references.any(id => arrived.has(id)) { @apart.add((device, mail.id)) }
+    arrived.add(mail.id)
+  }
+}
+
 fn Diary.watch(edit self, world: World) {
   for hold in @held { @last_held[hold] = world.now }
+  for device in devices { @note_starts(world, device) }
   for device in devices {
     mailbox = world.hosts[device].node.mailbox
-    for mail in @posted {
-      if mailbox.has(mail.id) and not mail.references.any(id => mailbox.has(id)) {
-        @apart.add((device, mail.id))
-      }
-    }
-
     @expect_nothing_hidden(mailbox, world.now)
+    @expect_silences_hold(mailbox, world.now)
     @expect_nothing_lost(mailbox)
     @expect_no_overtaking(world, device)
   }
@@ -155,11 +197,10 @@ fn Diary.watch(edit self, world: World) {
 fn Diary.post(edit self, edit world: World, edit rng: random.Rng) {
   number = @posted.size
   references = List.filled_by(rng.below(3), _ => "m{max(number + 1 - rng.below(6), 0)}")
-  @posted.push(message("m{number}", references))
+  id = "m{number}"
+  @posted.push(if number % 3 == 0 { message(id, references) } else { news(id, references) })
   world.post(@posted[number])
-  if rng.below(4) == 0 {
-    @set_held(edit world, devices[rng.below(3)], "m{number}", true)
-  }
+  if rng.below(4) == 0 { @set_held(edit world, devices[rng.below(3)], id, true) }
 }
 
 fn Diary.act(edit self, edit world: World, device: Device, verb: Verb, id: Id) {
@@ -173,6 +214,18 @@ fn Diary.act(edit self, edit world: World, device: Device, verb: Verb, id: Id) {
   })
 
   world.act(device, verb, id)
+}
+
+fn Diary.silence(edit self, edit world: World, device: Device, sender: Str) {
+  if not world.silence(device, sender) { return }
+  number = @deeds.count(deed => deed.device == device) + 1
+  @deeds.push(Deed {
+    device,
+    number,
+    verb: :silence(sender),
+    seen: Set(),
+    heard_on: Set.of([device]),
+  })
 }
 
 fn Diary.undo(edit self, edit world: World, device: Device, choice: Choice) {
@@ -206,7 +259,7 @@ fn Diary.set_held(edit self, edit world: World, device: Device, id: Id, is_held:
   world.set_held(device, id, is_held)
 }
 
-fn watch_bad_day(seed: Int) -> Diary {
+fn watch_bad_day(seed: Int, has_silences: Bool = false) -> Diary {
   var rng = random.new(seed), diary = Diary {}
   faults = Faults { delay: 1 + rng.below(8), lose: rng.below(50), repeat: rng.below(50) }
   var world = World.new(devices, faults, rng.below(50), seed)
@@ -218,6 +271,8 @@ fn watch_bad_day(seed: Int) -> Diary {
       3 => world.set_online(device, rng.below(3) > 0)
       4 => if rng.below(3) == 0 { world.crash(device) } else { world.restart(device) }
       5 => diary.set_held(edit world, device, id, rng.below(2) == 0)
+      6 if has_silences =>
+        diary.silence(edit world, device, if rng.chance(0.8) { "News" } else { "Dana" })
       6..=8 => diary.act(edit world, device, :mute, id)
       9..=13 => {
         snooze = Verb.snooze(world.now + rng.below(30))
@@ -279,12 +334,16 @@ test "no unseen reply is hidden, no mute spreads and nothing is lost, at any min
   _ = watch_bad_day(seed)
 }
 
+test "a silence holds wherever it's heard of, and hides nothing else, at any minute" (seed: u32) {
+  _ = watch_bad_day(seed, has_silences: true)
+}
+
 // The network alone never puts a reply first, and the test above has to meet such replies.
 test "bad days have replies that come before their parents, through holds and late mail" {
   var days_with_held = 0, days_with_late = 0
   for seed in 0..20 {
     diary = watch_bad_day(seed)
-    apart = diary.posted.filter(mail => devices.any(device => diary.apart.has((device, mail.id))))
+    apart = diary.posted.filter(mail => diary.began(mail))
     if apart.any(mail => not diary.earlier_parents(mail).is_empty()) { days_with_held += 1 }
     if apart.any(
       mail => diary.posted[mail.number + 1..].any(later => mail.references.has(later.id))
