@@ -6,7 +6,10 @@ pub type DeviceCount = Int where it >= 1
 // Steps favor the latest mail, so that they often meet in one conversation.
 const recent_count = 8
 
-const senders: List<Text> = ["Ana", "Dana", "Kim", "Lee", "Sam"]
+// Only these are silenced, so that a long day's inbox isn't left empty.
+const bulk_senders: List<Text> = ["News", "Robot"]
+
+const senders: List<Text> = bulk_senders + ["Ana", "Dana", "Kim", "Lee", "Sam"]
 const topics: List<Text> = ["Budget", "Contract", "Hiring", "Launch", "Lunch", "Offsite", "Outage"]
 
 const verbs: List<Text> = [
@@ -46,7 +49,7 @@ fn Author.step(edit self) -> Text {
 
   device = pick(edit @rng, @devices)
   id = "m{@recent_message()}"
-  match @rng.below(20) {
+  match @rng.below(21) {
     0..=3 => @mail()
     4..=8 => @action(device, "{pick(edit @rng, verbs)} {device} {id}")
     9 => @action(device, "snooze {device} {id} {@rng.between(1, 120)}m")
@@ -54,6 +57,7 @@ fn Author.step(edit self) -> Text {
     11 | 12 => @repairs.pop_front() else "sync"
     13 => "undo {device}"
     14 => @undo_by_name(device)
+    15 => @action(device, "silence {device} {pick(edit @rng, bulk_senders)}")
     else => "wait {@rng.between(1, 30)}m"
   }
 }

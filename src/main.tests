@@ -919,7 +919,7 @@ test "after an invented day, each device prints the same mail, and counts its st
   })
 }
 
-test "an invented day has both forms of undo, and ends with one history" (seed: u32)
+test "an invented day has silences and both forms of undo, and ends with one history" (seed: u32)
     with scenarios {
   with_tool(() => {
     day = run_command("invent --seed {seed} --steps 500").stdout
@@ -931,6 +931,7 @@ test "an invented day has both forms of undo, and ends with one history" (seed: 
     [.., first, second, ""] = result.stdout.split_text("\n\n").list() else panic("it prints both")
     expect first.trim_prefix("device1") == second.trim_prefix("device2")
     expect first.contains(", undone by ")
+    expect first.contains(": silence ")
   })
 }
 
