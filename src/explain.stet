@@ -5,7 +5,10 @@ import ./actions { Action, Aspect, Minute }
 import ./history { names_gap, stands }
 import ./impossible { impossible }
 import ./mailbox { Mailbox }
-import ./silences { Hiding, last_silence, silences_that_hid }
+import ./silences {
+  Hiding, are_silences, last_silence, lifted, silence_is_remembered, silences_that_hid,
+  was_silenced,
+}
 import ./threads { Id, more_mail_splits_nothing }
 
 const minutes_per_day = 24 * 60
@@ -141,10 +144,20 @@ spec fn had_hiding_undone(mailbox: Mailbox, id: Id) -> Bool {
   }
 }
 
+spec fn is_beyond_silence(mailbox: Mailbox, members: [Id]) -> Bool {
+  any id in members { mailbox.is_open_start(id) or mailbox.brings_exemption(id) }
+}
+
 // The reasons why a conversation that's in the inbox came back. There are none if nobody moved it
 // and no silence hid it.
 pub fn why_back(mailbox: Mailbox, members: [Id], now: Minute) -> List<Text> {
   claim if (any id in members { was_moved(mailbox, id) or had_hiding_undone(mailbox, id) })
+      and any id in members { not mailbox.history.is_put_away(id, now) } {
+    not result.is_empty()
+  }
+
+  claim if was_silenced(mailbox, members)
+      and is_beyond_silence(mailbox, members)
       and any id in members { not mailbox.history.is_put_away(id, now) } {
     not result.is_empty()
   }
@@ -196,9 +209,9 @@ pub fn why_back(mailbox: Mailbox, members: [Id], now: Minute) -> List<Text> {
   reasons + undone
 }
 
-// The positions of a conversation's undone archives, snoozes, mutes and silences, in the history's
-// order. A mute of another reply to a missing message is among them, since it hid this one too.
-fn undone_hidings(mailbox: Mailbox, members: [Id], ids: [Id], silences: [Hiding]) -> List<Size> {
+// The positions of a conversation's undone archives, snoozes and mutes. A mute of another reply to
+// a missing message is among them, since it hid this one too.
+fn undone_hidings(mailbox: Mailbox, members: [Id], ids: [Id]) -> List<Size> {
   proved require are_with_parents(ids, mailbox, members)
 
   spec log = mailbox.history.log
@@ -208,16 +221,13 @@ fn undone_hidings(mailbox: Mailbox, members: [Id], ids: [Id], silences: [Hiding]
   }
 
   history = mailbox.history
-  var undone =
+  undone =
     history.undone_moves(ids).union(history.undone_mutes_lacking(answered_by(mailbox, members)))
-  undone.extend(silences.filter(silence => silence.was_lifted).map(silence => silence.at))
   prove every id in members, at in 0..log.size {
     if history.is_undone(at) and bears_on(log[at].value, mailbox, id) { undone.has(at) }
   }
 
-  undone.keys()
-    .filter(at => history.log[at].verb is not :unarchive)
-    .sorted_by(at => history.log[at].order())
+  undone.keys().filter(at => history.log[at].verb is not :unarchive)
 }
 
 // Each message that one of these answers, which may be missing.
@@ -250,14 +260,21 @@ fn why_undone(
   placings: [Frozen<Action>],
   silences: [Hiding],
 ) -> List<Text> {
-  proved require are_with_parents(ids, mailbox, members)
+  proved require are_with_parents(ids, mailbox, members), are_silences(silences, mailbox.history)
+
+  claim if placings.is_empty() and any silence in silences { silence.was_lifted } {
+    not result.is_empty()
+  }
 
   claim if placings.is_empty() and any id in members { had_hiding_undone(mailbox, id) } {
     not result.is_empty()
   }
 
   history = mailbox.history
-  undone_hidings(mailbox, members, ids, silences)
+  undone = undone_hidings(mailbox, members, ids) + lifted(silences)
+  prove every at in undone { at < history.log.size and history.is_undone(at) }
+  undone
+    .sorted_by(at => history.log[at].order())
     .filter(
       at => not placings.any(
         placing => history.undos[at].any(undo => placing.knew.includes(history.log[undo].value))
@@ -275,13 +292,29 @@ fn why_not_muted(
   ids: [Id],
   is_silence_overruled: Bool,
 ) -> List<Text> {
+  proved require are_with_parents(ids, mailbox, members)
+
+  // If nothing has moved it, then only an unmute can have made it exempt.
+  claim if is_silence_overruled
+      and is_beyond_silence(mailbox, members)
+      and not any id in ids { mailbox.history.is_set(id, :place) } {
+    not result.is_empty()
+  }
+
+  proof exemption_is_an_unmute(mailbox, members, ids)
   history = mailbox.history
   var reasons = in_force(mailbox, ids, :muting)
     .filter(action => action.verb is :unmute)
     .map(action => describe(action.value))
   mutes = mutes_of(mailbox, ids)
   is_partly_silenced = is_silence_overruled and not members.any(id => mailbox.brings_exemption(id))
-  for id in members {
+  spec has_unmute = not reasons.is_empty()
+  for done, id in members {
+    invariant not reasons.is_empty()
+      or (not has_unmute
+        and not (is_partly_silenced
+          and any earlier in members[..done] { mailbox.is_open_start(earlier) }))
+
     // If every mute covered it, then none had to spread: it has been unmuted since.
     is_beyond_reach = if is_partly_silenced {
       mailbox.is_open_start(id)

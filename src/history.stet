@@ -194,6 +194,22 @@ pub proof fn others_are_untouched(before: History, action: Frozen<Action>, after
   counts_after(before.log, action, after.log)
 }
 
+// An action that isn't an undo adds its own silence or exemptions, and ends none.
+pub proof fn silences_after(before: History, action: Frozen<Action>, after: History) {
+  require identical(after.log, before.log + [action]), action.verb is not :undo(_, _)
+
+  claim every sender: Text {
+    after.has_silenced(sender) == (before.has_silenced(sender) or action.is_silence_of(sender))
+  }
+
+  claim every id: Id {
+    after.is_exempt(id)
+      == (before.is_exempt(id) or (action.verb.exempts() and action.covers.has(id)))
+  }
+
+  counts_after(before.log, action, after.log)
+}
+
 fn put_apart(edit stood_apart: Map<Id, Device>, action: Action) {
   claim every id: Id {
     stood_apart.get(id)
@@ -484,6 +500,14 @@ pub spec fn History.has_stand_ins_of(self, other: History) -> Bool {
   }
 }
 
+pub spec fn History.has_silences_of(self, other: History) -> Bool {
+  every sender: Text { @has_silenced(sender) == other.has_silenced(sender) }
+}
+
+pub spec fn History.has_exemptions_of(self, other: History) -> Bool {
+  every id: Id { @is_exempt(id) == other.is_exempt(id) }
+}
+
 pub fn History.stand_ins_for(self, missing: Id) -> List<Id> {
   claim never panics
   claim every reply: Id { result.has(reply) == @stands_in(reply, missing) }
@@ -603,6 +627,10 @@ pub proof fn numbers_are_unique(history: History, a: Frozen<Action>, b: Frozen<A
   claim identical(a, b)
 }
 
+pub spec fn History.extends(self, before: History) -> Bool {
+  before.log.size <= @log.size and every at, action in before.log { identical(@log[at], action) }
+}
+
 pub spec fn History.knows_all_of(self, other: History) -> Bool {
   every action in other.log { @knows(action) }
 }
@@ -640,6 +668,7 @@ pub proof fn same_decisions(a: History, b: History, now: Minute) {
   claim every id: Id { a.is_read(id) == b.is_read(id) }
   claim every id: Id { a.muting(id) == b.muting(id) }
   claim a.has_stand_ins_of(b)
+  claim a.has_silences_of(b) and a.has_exemptions_of(b)
 
   still_stands(a, b)
   still_stands(b, a)
@@ -654,6 +683,14 @@ proof fn still_stands(a: History, b: History) {
 
   claim every reply: Id, missing: Id {
     if a.stands_in(reply, missing) { b.stands_in(reply, missing) }
+  }
+
+  claim every sender: Text {
+    if a.has_silenced(sender) { b.has_silenced(sender) }
+  }
+
+  claim every id: Id {
+    if a.is_exempt(id) { b.is_exempt(id) }
   }
 
   claim every action in a.log, id: Id, aspect: Aspect {

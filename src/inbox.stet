@@ -200,6 +200,15 @@ fn unmuted_labels(mailbox: Mailbox) -> Set<Id> {
       and silenced.has(label)
       and mailbox.brings_exemption(id)
   )
+  prove every id, _ in threads.mail { open.has(threads.labels[id]) == mailbox.has_open_start(id) }
+  prove every id, _ in threads.mail {
+    (not mailbox.is_muted(id)) == (mailbox.has_open_start(id) or silenced.has(threads.labels[id]))
+  }
+
+  prove every id, _ in threads.mail {
+    exempt.has(threads.labels[id]) == (silenced.has(threads.labels[id]) and mailbox.is_exempt(id))
+  }
+
   open.union(exempt)
 }
 

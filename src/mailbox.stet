@@ -7,8 +7,11 @@
 // A silence does the work of a mute for each start from its sender, unless the user has exempted
 // the conversation.
 import ./actions { Action, Aspect, Device, Listing, Minute, Verb }
-import ./history { History, others_are_untouched, same_decisions, same_muted_stand_ins, stands }
-import ./threads { Id, Message, Threads, same_conversations }
+import ./history {
+  History, counts, others_are_untouched, same_decisions, same_muted_stand_ins, silences_after,
+  stands,
+}
+import ./threads { Id, Message, Threads, joins_add_up, same_conversations }
 import ./trails { touches }
 
 pub type Mailbox {
@@ -18,6 +21,7 @@ pub type Mailbox {
   pub readonly arrivals: Map<Id, Size> = Map(),  // The log was this long when each message came.
 }
   claim every id, label in @threads.labels { id != label or @is_start(id) }
+  claim every id, _ in @threads.mail { @arrivals.has(id) and @arrivals[id] <= @history.log.size }
 
 pub fn Mailbox.new(take device: Device) -> Mailbox { Mailbox { device } }
 
@@ -180,6 +184,96 @@ pub proof fn every_side_was_muted(mailbox: Mailbox, id: Id, start: Id) {
   }
 }
 
+// A silence that the device has heard of hides each conversation that just this sender began,
+// unless the user undid it or exempted the conversation.
+pub proof fn silence_holds(mailbox: Mailbox, silence: Frozen<Action>, id: Id, now: Minute) {
+  require mailbox.history.knows(silence), counts(silence.value, mailbox.history.log)
+  require every start, message in mailbox.threads.mail {
+    if mailbox.threads.are_together(id, start) and mailbox.is_start(start) {
+      silence.is_silence_of(message.sender)
+    }
+  }
+
+  require every action in mailbox.history.log, other in action.covers {
+    if action.verb is :unmute | :unarchive | :snooze(_)
+        and counts(action.value, mailbox.history.log) {
+      not mailbox.threads.are_together(id, other)
+    }
+  }
+
+  claim not mailbox.belongs_in_inbox(id, now)
+
+  prove not mailbox.has_open_start(id)
+  prove not mailbox.is_exempt(id)
+}
+
+// A silence hides no conversation that anyone else began, whatever it has been joined to: each
+// start is from a sender whom the user silenced, or the user muted it.
+pub proof fn every_side_was_silenced(mailbox: Mailbox, id: Id, start: Id) {
+  require mailbox.is_silenced(id), mailbox.threads.are_together(id, start), mailbox.is_start(start)
+
+  claim mailbox.was_ever_muted(start) or any action in mailbox.history.log {
+    action.is_silence_of(mailbox.threads.mail[start].sender)
+      and counts(action.value, mailbox.history.log)
+  }
+
+  prove not mailbox.is_open_start(start)
+
+  reached_only_if_muted(mailbox, start)
+}
+
+pub proof fn reached_only_if_muted(mailbox: Mailbox, start: Id) {
+  require mailbox.is_start(start)
+
+  claim mailbox.is_unmuted_start(start) or mailbox.was_ever_muted(start)
+
+  prove every missing: Id {
+    if mailbox.history.has_muted_stand_in(missing) {
+      any action in mailbox.history.log { was_muted_with(action.value, missing) }
+    }
+  }
+}
+
+// An unmute, an unarchive or a snooze that isn't undone keeps every silence off its conversation.
+pub proof fn exempt_is_never_silenced(
+  mailbox: Mailbox,
+  action: Frozen<Action>,
+  covered: Id,
+  id: Id,
+) {
+  require mailbox.history.knows(action), counts(action.value, mailbox.history.log)
+  require action.verb is :unmute | :unarchive | :snooze(_), action.covers.has(covered)
+  require mailbox.has(covered), mailbox.threads.are_together(id, covered)
+
+  claim not mailbox.is_silenced(id)
+
+  prove mailbox.brings_exemption(covered)
+}
+
+// It's what the other became, as mail and actions reached it one by one.
+pub spec fn Mailbox.grew_from(self, before: Mailbox) -> Bool {
+  opaque
+
+  @history.extends(before.history)
+    and @threads.grew_from(before.threads)
+    and (every id, message in before.threads.mail { @threads.mail.get(id) == message })
+    and every id, _ in @threads.mail {
+      if before.has(id) {
+        @arrivals.get(id) == before.arrivals.get(id)
+      } else {
+        @arrivals.get(id) is some(size) and size >= before.history.log.size
+      }
+    }
+}
+
+pub proof fn grows_on(first: Mailbox, second: Mailbox, third: Mailbox) {
+  require second.grew_from(first), third.grew_from(second)
+
+  claim third.grew_from(first)
+
+  joins_add_up(first.threads, second.threads, third.threads)
+}
+
 // It has all the mail and actions that the other has.
 pub spec fn Mailbox.has_all_of(self, other: Mailbox) -> Bool {
   @history.knows_all_of(other.history)
@@ -204,6 +298,7 @@ pub proof fn same_places(a: Mailbox, b: Mailbox, now: Minute) {
 
   claim every id, _ in a.threads.mail { a.belongs_in_inbox(id, now) == b.belongs_in_inbox(id, now) }
   claim every id, _ in a.threads.mail { a.is_muted(id) == b.is_muted(id) }
+  claim every id, _ in a.threads.mail { a.is_silenced(id) == b.is_silenced(id) }
 
   same_conversations(a.threads, b.threads)
   same_decisions(a.history, b.history, now)
@@ -212,6 +307,36 @@ pub proof fn same_places(a: Mailbox, b: Mailbox, now: Minute) {
   prove every id: Id { a.is_unmuted_start(id) == b.is_unmuted_start(id) }
   prove every id, _ in a.threads.mail { a.is_muted(id) == b.is_muted(id) }
   prove every id, _ in a.threads.mail { a.is_waiting(id, now) == b.is_waiting(id, now) }
+  same_silenced(a, b)
+}
+
+proof fn same_silenced(a: Mailbox, b: Mailbox) {
+  require a.threads.mail == b.threads.mail
+  require a.history.has_silences_of(b.history), a.history.has_exemptions_of(b.history)
+  require every id: Id { a.is_unmuted_start(id) == b.is_unmuted_start(id) }
+
+  claim every id, _ in a.threads.mail { a.is_silenced(id) == b.is_silenced(id) }
+
+  same_conversations(a.threads, b.threads)
+  prove every id: Id { a.is_open_start(id) == b.is_open_start(id) }
+  prove every id: Id { a.brings_exemption(id) == b.brings_exemption(id) }
+  prove every id, _ in a.threads.mail { a.is_silenced(id) == b.is_silenced(id) } by {
+    also_silenced(a, b, id)
+    also_silenced(b, a, id)
+  }
+}
+
+proof fn also_silenced(a: Mailbox, b: Mailbox, id: Id) {
+  require every other: Id {
+    (a.has(other) and a.threads.are_together(id, other))
+      == (b.has(other) and b.threads.are_together(id, other))
+  }
+
+  require every other: Id { a.is_unmuted_start(other) == b.is_unmuted_start(other) }
+  require every other: Id { a.is_open_start(other) == b.is_open_start(other) }
+  require every other: Id { a.brings_exemption(other) == b.brings_exemption(other) }
+
+  claim if a.is_silenced(id) { b.is_silenced(id) }
 }
 
 // A repeat changes nothing.
@@ -235,13 +360,21 @@ pub fn Mailbox.receive(edit self, message: Message, now: Minute) {
     if not (old self).is_muted(id) { not @is_muted(id) }
   }
 
+  // Nor does it bring one under a silence.
+  claim every id, _ in old @threads.mail {
+    if not (old self).is_muted(id) and not (old self).is_silenced(id) { not @is_silenced(id) }
+  }
+
+  claim @grew_from(old self)
+
   if @has(message.id) { return }
-  @arrivals[message.id] = @history.log.size
   is_known_start = message.references.is_empty() or @history.stood_apart.has(message.id)
   if not is_known_start and not @threads.has_parent_of(message) {
     @history.add(@next_action(:stand_apart, Set.of([message.id]), now))
+    proof silences_after(old @history, @history.log[@history.log.size - 1], @history)
   }
 
+  @arrivals[message.id] = @history.log.size
   @threads.add(message)
   proof stays_unmuted(old self, self)
 }
@@ -250,6 +383,8 @@ proof fn stays_unmuted(before: Mailbox, after: Mailbox) {
   require every id, message in before.threads.mail { after.threads.mail.get(id) == message }
   require every id: Id { after.history.muting(id) == before.history.muting(id) }
   require after.history.has_stand_ins_of(before.history)
+  require after.history.has_silences_of(before.history)
+  require after.history.has_exemptions_of(before.history)
 
   require every id, _ in before.history.stood_apart { after.history.stood_apart.has(id) }
   require every first: Id, second: Id {
@@ -260,9 +395,22 @@ proof fn stays_unmuted(before: Mailbox, after: Mailbox) {
     if not before.is_muted(id) { not after.is_muted(id) }
   }
 
+  claim every id: Id {
+    if before.has_open_start(id) { after.has_open_start(id) }
+  }
+
+  claim every id: Id {
+    if before.is_exempt(id) { after.is_exempt(id) }
+  }
+
   same_muted_stand_ins(before.history, after.history)
   prove every id, _ in before.threads.mail {
     if before.is_unmuted_start(id) { after.threads.mail.has(id) and after.is_unmuted_start(id) }
+  }
+
+  prove every id, _ in before.threads.mail {
+    before.is_from_silenced(id) == after.is_from_silenced(id)
+      and before.brings_exemption(id) == after.brings_exemption(id)
   }
 }
 
@@ -308,6 +456,9 @@ pub fn Mailbox.act(edit self, verb: Verb, id: Id, now: Minute) -> ignorable Froz
     :unmute | :unarchive | :snooze(_) => not @is_muted(id)
     else => @is_muted(id) == (old self).is_muted(id)
   }
+
+  claim if verb is :unmute | :unarchive | :snooze(_) { not @is_silenced(id) }
+  claim if verb is :archive | :read | :unread { @is_silenced(id) == (old self).is_silenced(id) }
 
   claim every other: Id {
     @history.is_read(other)
@@ -377,6 +528,14 @@ pub fn Mailbox.act(edit self, verb: Verb, id: Id, now: Minute) -> ignorable Froz
     same_muted_stand_ins(old @history, @history)
   }
 
+  proof silences_after(old @history, action, @history)
+  prove if verb.exempts() { @brings_exemption(id) and @is_exempt(id) }
+  prove if verb is :archive | :read | :unread {
+    @is_silenced(id) == (old self).is_silenced(id)
+  } by {
+    same_silenced(old self, self)
+  }
+
   action
 }
 
@@ -385,13 +544,26 @@ pub fn Mailbox.silence(edit self, sender: Str, now: Minute) -> ignorable Frozen<
   claim identical(@history.log, old @history.log + [result])
   claim identical(@threads, old @threads)
   claim @device == old @device and @has_all_of(old self) and result.device == @device
-  claim result.verb is :silence(name) and name == sender
+
+  // It silences just that sender, and archives, mutes and marks nothing.
+  claim every other: Text {
+    @history.has_silenced(other) == (other == sender or (old @history).has_silenced(other))
+  }
+
+  claim every id: Id, time: Minute {
+    @history.is_put_away(id, time) == (old @history).is_put_away(id, time)
+  }
+
+  claim every id: Id { @history.is_read(id) == (old @history).is_read(id) }
+  claim every id: Id { @history.muting(id) == (old @history).muting(id) }
 
   // Learning the silence from a journal would do just the same.
   claim (old self).after_action(result) is some(again) and identical(again, self)
 
   action = @next_action(:silence(sender), Set(), now)
   @history.add(action)
+  proof silences_after(old @history, action, @history)
+  proof others_are_untouched(old @history, action, @history)
   action
 }
 
@@ -444,7 +616,7 @@ fn Mailbox.next_listing(self, covers: Set<Id>) -> Listing {
 pub fn Mailbox.learn(edit self, action: Frozen<Action>) -> ignorable Bool {
   claim identical(@history.log, if result { old @history.log + [action] } else { old @history.log })
   claim identical(@threads, old @threads)
-  claim @device == old @device and @has_all_of(old self)
+  claim @device == old @device and @has_all_of(old self) and @grew_from(old self)
 
   if not @history.is_next(action.value) { return false }
   @history.add(action)

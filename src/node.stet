@@ -5,7 +5,7 @@
 import ./actions { Action, Device, Minute, Progress, Verb }
 import ./batches { is_oldest_first }
 import ./impossible { impossible }
-import ./mailbox { Mailbox }
+import ./mailbox { Mailbox, grows_on }
 import ./threads { Id, Message }
 
 // A `stand_apart` of the device's own has no entry. Replaying the mail that caused it makes it
@@ -59,6 +59,34 @@ pub spec fn Node.follows(self, before: Node) -> Bool {
     and @mailbox.has_all_of(before.mailbox)
 }
 
+// A device's mailbox always grew from its earlier ones, even across a crash.
+pub proof fn later_mailbox_grew(before: Node, after: Node) {
+  require after.follows(before)
+
+  claim after.mailbox.grew_from(before.mailbox)
+
+  replay_grows(after.mailbox.device, after.journal, before.journal.size)
+}
+
+proof fn replay_grows(device: Device, journal: [Entry], saved: Int) {
+  require 0 <= saved <= journal.size, replay(device, journal) is not none
+  decreases journal.size
+
+  claim replay(device, journal[..saved]) is some(cut)
+    and replay(device, journal) is some(whole)
+    and whole.grew_from(cut)
+
+  if saved < journal.size {
+    spec shorter = journal[..journal.size - 1]
+    replay_grows(device, shorter, saved)
+    if replay(device, shorter[..saved]) is some(cut)
+        and replay(device, shorter) is some(before)
+        and replay(device, journal) is some(whole) {
+      grows_on(cut, before, whole)
+    }
+  }
+}
+
 // A crash that keeps at least an earlier journal leaves a node between that one and the latest.
 pub proof fn cut_lies_between(before: Node, cut: Node, whole: Node) {
   require whole.follows(before), cut.mailbox.device == whole.mailbox.device
@@ -110,6 +138,7 @@ pub fn Node.act(edit self, verb: Verb, id: Id, now: Minute) {
 }
 
 pub fn Node.silence(edit self, sender: Str, now: Minute) {
+  claim @mailbox.history.has_silenced(sender)
   claim @follows(old self) and identical(@peers, old @peers)
   claim identical(@mailbox.threads, old @mailbox.threads)
   claim every action in @mailbox.history.log {

@@ -46,6 +46,39 @@ pub fn Threads.are_together(self, first: Id, second: Id) -> Bool {
   @labels.has(first) and @labels.get(first) == @labels.get(second)
 }
 
+// Its conversations have only grown since then, and each join is put down to a new message.
+pub spec fn Threads.grew_from(self, before: Threads) -> Bool {
+  (every id in before.joiners { @joiners.has(id) })
+    and (every first: Id, second: Id {
+      if before.are_together(first, second) { @are_together(first, second) }
+    })
+    and every first, _ in before.mail {
+      every second, _ in before.mail {
+        if @are_together(first, second) and not before.are_together(first, second) {
+          @has_new_joiner(before, first)
+        }
+      }
+    }
+}
+
+pub spec fn Threads.has_new_joiner(self, before: Threads, id: Id) -> Bool {
+  any joiner in @joiners {
+    @mail.has(joiner) and not before.mail.has(joiner) and @are_together(id, joiner)
+  }
+}
+
+pub proof fn joins_add_up(a: Threads, b: Threads, c: Threads) {
+  require b.grew_from(a), c.grew_from(b)
+  require every id, _ in a.mail { b.mail.has(id) }
+  require every id, _ in b.mail { c.mail.has(id) }
+
+  claim c.grew_from(a)
+
+  prove every id: Id {
+    if b.has_new_joiner(a, id) or c.has_new_joiner(b, id) { c.has_new_joiner(a, id) }
+  }
+}
+
 pub fn Threads.has_parent_of(self, message: Message) -> Bool {
   message.references.any(reference => @mail.has(reference))
 }
@@ -120,6 +153,8 @@ pub fn Threads.add(edit self, take message: Message) {
     if (old self).are_together(first, second) { @are_together(first, second) }
   }
 
+  claim @grew_from(old self)
+
   // The message becomes a label only if nothing that it answers is here.
   claim every id, label in @labels {
     if id == label {
@@ -189,6 +224,10 @@ fn link(edit labels: Map<Id, Id>, ids: [Id], new_label: Id) -> Bool {
         and every id in ids { other.get(id) == other.get(new_label) } {
       is_as_coarse(other, labels)
     }
+  }
+
+  claim every id, label in old labels {
+    labels.get(id) == label or (result and labels.get(id) == labels.get(new_label))
   }
 
   linked = labels_of(labels, ids)

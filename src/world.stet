@@ -203,6 +203,9 @@ pub fn World.post(edit self, message: Message) {
   queue_for_all(edit @hosts, message)
   @posted = proof_only(@posted + [message])
   proof still_true(old @hosts, @hosts, old @posted, @posted)
+  prove every device, host in @hosts { loses_no_mail(host, @posted) } by {
+    queued_mail_is_kept((old @hosts)[device], host, old @posted, message)
+  }
 }
 
 fn queue_for_all(edit hosts: Map<Device, Host>, message: Message) {
@@ -246,7 +249,11 @@ pub fn World.act(edit self, device: Device, verb: Verb, id: Id) {
 // Returns false if the device has crashed.
 pub fn World.silence(edit self, device: Device, sender: Str) -> Bool {
   claim result == (old @hosts)[device].is_running
-  claim result or identical(self, old self)
+  claim if result {
+    @hosts[device].node.mailbox.history.has_silenced(sender)
+  } else {
+    identical(self, old self)
+  }
 
   if not @hosts[device].is_running { return false }
   @hosts[device].node.silence(sender, @now)
@@ -289,7 +296,13 @@ pub fn World.set_held(edit self, device: Device, id: Id, is_held: Bool) {
   }
 
   prove every other in (old @hosts)[device].ever_held { host.ever_held.has(other) }
-  prove has_no_early_reply(host.node.mailbox.threads.mail, host.ever_held, @posted)
+  prove every other in host.held { host.ever_held.has(other) }
+  proof more_holds_do_no_harm(
+    host.node.mailbox.threads.mail,
+    (old @hosts)[device].ever_held,
+    host.ever_held,
+    @posted,
+  )
   proof one_host_changed(old @hosts, @hosts, device, @posted)
 }
 

@@ -2,6 +2,7 @@
 part of explain
 
 // If a message was once out of a device's inbox and is in it now, there's a reason to give.
+// `later_mailbox_grew` shows that a device's later mailbox is always such an `after`.
 pub proof fn every_return_is_explained(
   before: Mailbox,
   after: Mailbox,
@@ -12,6 +13,7 @@ pub proof fn every_return_is_explained(
 ) {
   require before.has(id), not before.belongs_in_inbox(id, then)
   require after.has_all_of(before),
+    after.grew_from(before),
     after.belongs_in_inbox(id, now),
     after.is_conversation(members, id)
 
@@ -23,12 +25,16 @@ pub proof fn every_return_is_explained(
   if before.is_muted(id) {
     prove is_near_mute(before, start)
     mute_is_remembered(before, after, start)
+  } else if before.is_silenced(id) {
+    silence_is_remembered(before, after, members, id)
+    prove is_beyond_silence(after, members)
   } else {
     prove before.history.is_put_away(id, then)
     hiding_is_remembered(before, after, id, then)
   }
 
-  prove any member in members { was_moved(after, member) or had_hiding_undone(after, member) }
+  prove before.is_silenced(id)
+    or any member in members { was_moved(after, member) or had_hiding_undone(after, member) }
   prove any member in members { not after.history.is_put_away(member, now) }
 }
 
@@ -67,6 +73,37 @@ proof fn mute_is_remembered(before: Mailbox, after: Mailbox, id: Id) {
   prove every other: Id {
     if was_ever_hidden(after, other) and (other == id or after.has_parent(id, other)) {
       after.history.is_set(other, :place) or had_hiding_undone(after, id)
+    }
+  }
+}
+
+// An exempt conversation that nothing has moved has an unmute in force.
+proof fn exemption_is_an_unmute(mailbox: Mailbox, members: [Id], ids: [Id]) {
+  require are_with_parents(ids, mailbox, members)
+
+  claim if (any id in members { mailbox.brings_exemption(id) })
+      and not any id in ids { mailbox.history.is_set(id, :place) } {
+    any id in ids, action in mailbox.history.log {
+      stands(action.value, mailbox.history.log, id, :muting) and action.verb is :unmute
+    }
+  } by {
+    prove every id in members {
+      if mailbox.threads.mail.get(id) is some(message) {
+        every other in message.references { mailbox.has_parent(id, other) and ids.has(other) }
+      }
+    }
+
+    prove any id in ids { mailbox.history.is_exempt(id) }
+    prove every id in ids {
+      if mailbox.history.is_exempt(id) {
+        any action in mailbox.history.log {
+          stands(action.value, mailbox.history.log, id, :muting) and action.verb is :unmute
+        }
+      }
+    } by {
+      prove mailbox.history.is_set(id, :muting)
+      prove not mailbox.history.in_force(id, :muting).is_empty()
+      prove mailbox.history.in_force(id, :muting)[0].verb is :unmute
     }
   }
 }

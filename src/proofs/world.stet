@@ -114,6 +114,27 @@ proof fn still_loses_no_mail(before: Host, after: Host, posted: [Message]) {
   claim loses_no_mail(after, posted)
 }
 
+proof fn queued_mail_is_kept(before: Host, after: Host, posted: [Message], message: Message) {
+  require loses_no_mail(before, posted), identical(after.node, before.node)
+  require every id: Id {
+    after.undelivered.get(id)
+      == if id == message.id { some(message) } else { before.undelivered.get(id) }
+  }
+
+  claim loses_no_mail(after, posted + [message])
+}
+
+proof fn more_holds_do_no_harm(
+  mail: Map<Id, Message>,
+  before: [Id],
+  after: [Id],
+  posted: [Message],
+) {
+  require has_no_early_reply(mail, before, posted), every id in before { after.has(id) }
+
+  claim has_no_early_reply(mail, after, posted)
+}
+
 proof fn still_has_no_early_reply(before: Host, after: Host, request: Request, posted: [Message]) {
   require has_no_early_reply(before.node.mailbox.threads.mail, before.ever_held, posted)
   require after.node.mailbox.has_all_of(before.node.mailbox)
