@@ -302,31 +302,43 @@ pub proof fn same_places(a: Mailbox, b: Mailbox, now: Minute) {
 
   same_conversations(a.threads, b.threads)
   same_decisions(a.history, b.history, now)
-  same_muted_stand_ins(a.history, b.history)
-  prove every id: Id { a.mute_reaches(id) == b.mute_reaches(id) }
-  prove every id: Id { a.is_unmuted_start(id) == b.is_unmuted_start(id) }
-  prove every id, _ in a.threads.mail { a.is_muted(id) == b.is_muted(id) }
+  same_unmuted_starts(a, b)
   prove every id, _ in a.threads.mail { a.is_waiting(id, now) == b.is_waiting(id, now) }
-  same_silenced(a, b)
+  same_muting(a, b)
 }
 
-proof fn same_silenced(a: Mailbox, b: Mailbox) {
+proof fn same_unmuted_starts(a: Mailbox, b: Mailbox) {
+  require a.threads.mail == b.threads.mail, a.history.has_stand_ins_of(b.history)
+  require every id: Id { a.history.muting(id) == b.history.muting(id) }
+  require every id: Id { a.is_start(id) == b.is_start(id) }
+
+  claim every id: Id { a.is_unmuted_start(id) == b.is_unmuted_start(id) }
+
+  same_muted_stand_ins(a.history, b.history)
+  prove every id: Id { a.mute_reaches(id) == b.mute_reaches(id) }
+}
+
+proof fn same_muting(a: Mailbox, b: Mailbox) {
   require a.threads.mail == b.threads.mail
   require a.history.has_silences_of(b.history), a.history.has_exemptions_of(b.history)
   require every id: Id { a.is_unmuted_start(id) == b.is_unmuted_start(id) }
 
-  claim every id, _ in a.threads.mail { a.is_silenced(id) == b.is_silenced(id) }
+  claim every id, _ in a.threads.mail {
+    a.is_muted(id) == b.is_muted(id) and a.is_silenced(id) == b.is_silenced(id)
+  }
 
   same_conversations(a.threads, b.threads)
   prove every id: Id { a.is_open_start(id) == b.is_open_start(id) }
   prove every id: Id { a.brings_exemption(id) == b.brings_exemption(id) }
-  prove every id, _ in a.threads.mail { a.is_silenced(id) == b.is_silenced(id) } by {
-    also_silenced(a, b, id)
-    also_silenced(b, a, id)
+  prove every id, _ in a.threads.mail {
+    a.is_muted(id) == b.is_muted(id) and a.is_silenced(id) == b.is_silenced(id)
+  } by {
+    also_muted(a, b, id)
+    also_muted(b, a, id)
   }
 }
 
-proof fn also_silenced(a: Mailbox, b: Mailbox, id: Id) {
+proof fn also_muted(a: Mailbox, b: Mailbox, id: Id) {
   require every other: Id {
     (a.has(other) and a.threads.are_together(id, other))
       == (b.has(other) and b.threads.are_together(id, other))
@@ -336,6 +348,7 @@ proof fn also_silenced(a: Mailbox, b: Mailbox, id: Id) {
   require every other: Id { a.is_open_start(other) == b.is_open_start(other) }
   require every other: Id { a.brings_exemption(other) == b.brings_exemption(other) }
 
+  claim if a.is_muted(id) { b.is_muted(id) }
   claim if a.is_silenced(id) { b.is_silenced(id) }
 }
 
@@ -525,7 +538,7 @@ pub fn Mailbox.act(edit self, verb: Verb, id: Id, now: Minute) -> ignorable Froz
       @is_unmuted_start(other) == (old self).is_unmuted_start(other)
     }
   } by {
-    same_muted_stand_ins(old @history, @history)
+    same_unmuted_starts(old self, self)
   }
 
   proof silences_after(old @history, action, @history)
@@ -533,7 +546,7 @@ pub fn Mailbox.act(edit self, verb: Verb, id: Id, now: Minute) -> ignorable Froz
   prove if verb is :archive | :read | :unread {
     @is_silenced(id) == (old self).is_silenced(id)
   } by {
-    same_silenced(old self, self)
+    same_muting(old self, self)
   }
 
   action

@@ -402,12 +402,7 @@ fn World.batches_for(self, device: Device) -> List<List<Message>> {
   host = @hosts[device]
   mail = host.without_held(host.undelivered.values())
   prove every message in mail { @posted.has(message) }
-  prove if is_well_numbered(@posted) {
-    have_distinct_ids(mail) and every parent in @posted {
-      mail.has(parent) or host.node.mailbox.has(parent.id) or host.ever_held.has(parent.id)
-    }
-  }
-
+  proof unheld_mail_is_whole(host, mail, @posted)
   batches_of(mail)
 }
 

@@ -21,6 +21,8 @@ pub proof fn every_return_is_explained(
 
   spec start = before.threads.labels[id]
   more_mail_splits_nothing(before.threads, after.threads)
+  prove before.has(start) and before.threads.are_together(id, start)
+  prove after.has(start) and after.threads.are_together(id, start)
   prove members.has(id) and members.has(start) and before.has(start)
   if before.is_muted(id) {
     prove is_near_mute(before, start)

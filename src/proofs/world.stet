@@ -167,6 +167,19 @@ proof fn still_has_no_early_reply(before: Host, after: Host, request: Request, p
   }
 }
 
+// What the server sends has all that the device lacks, apart from what's held.
+proof fn unheld_mail_is_whole(host: Host, mail: [Message], posted: [Message]) {
+  require loses_no_mail(host, posted), every id in host.held { host.ever_held.has(id) }
+  require every message in mail { posted.has(message) }
+  require every id, message in host.undelivered { host.held.has(id) or mail.has(message) }
+
+  claim if is_well_numbered(posted) {
+    have_distinct_ids(mail) and every parent in posted {
+      mail.has(parent) or host.node.mailbox.has(parent.id) or host.ever_held.has(parent.id)
+    }
+  }
+}
+
 // A batch needn't bring what's held.
 proof fn still_complete(batch: [Message], rest: [Message], host: Host, posted: [Message]) {
   require is_complete(batch, host, posted), every id in host.held { host.ever_held.has(id) }
@@ -243,6 +256,14 @@ pub proof fn no_reply_overtakes(world: World, device: Device, first: Int, second
   require not world.hosts[device].ever_held.has(world.posted[first].id)
 
   claim world.mailbox_of(device).has(world.posted[first].id)
+
+  spec reply = world.posted[second]
+  spec parent = world.posted[first]
+  spec mail = world.mailbox_of(device).threads.mail
+  prove world.posted.has(reply) and world.posted.has(parent) and must_follow(reply, parent)
+  prove world.posted.has(mail[reply.id]) and mail[reply.id].id == reply.id
+  prove mail[reply.id] == reply
+  prove has_no_early_reply(mail, world.hosts[device].ever_held, world.posted)
 }
 
 spec fn World.has_distinct_ids(self) -> Bool { have_distinct_ids(@posted) }
