@@ -37,6 +37,21 @@ pub spec fn replays_as(device: Device, journal: [Entry], mailbox: Mailbox) -> Bo
   mailbox.device == device and replay(device, journal) is some(again) and identical(again, mailbox)
 }
 
+proof fn replays_one_more(
+  journal: [Entry],
+  before: Mailbox,
+  action: Frozen<Action>,
+  after: Mailbox,
+) {
+  require replays_as(after.device, journal, before)
+  require before.after_action(action) is some(again) and identical(again, after)
+
+  claim replays_as(after.device, journal + [:action(action)], after)
+
+  spec longer = journal + [Entry.action(action)]
+  prove identical(longer[..longer.size - 1], journal)
+}
+
 // A journal that a crash cut short replays too, and what it has is part of what the whole one had.
 pub proof fn cut_journal_replays(device: Device, journal: [Entry], saved: Int) {
   require 0 <= saved <= journal.size, replay(device, journal) is not none
@@ -134,7 +149,9 @@ pub fn Node.act(edit self, verb: Verb, id: Id, now: Minute) {
     action.device == @mailbox.device or (old @mailbox.history).knows(action)
   }
 
-  @journal.push(:action(@mailbox.act(verb, id, now)))
+  action = @mailbox.act(verb, id, now)
+  proof replays_one_more(@journal, old @mailbox, action, @mailbox)
+  @journal.push(:action(action))
 }
 
 pub fn Node.silence(edit self, sender: Str, now: Minute) {

@@ -25,7 +25,8 @@ pub proof fn every_return_is_explained(
   prove after.has(start) and after.threads.are_together(id, start)
   prove members.has(id) and members.has(start) and before.has(start)
   if before.is_muted(id) {
-    prove is_near_mute(before, start)
+    prove before.is_start(start) and not before.is_unmuted_start(start)
+    reached_start_is_near_mute(before, start)
     mute_is_remembered(before, after, start)
   } else if before.is_silenced(id) {
     silence_is_remembered(before, after, members, id)
@@ -133,6 +134,12 @@ spec fn is_near_mute(mailbox: Mailbox, id: Id) -> Bool {
   mailbox.history.muting(id) is :muted or any parent: Id {
     mailbox.has_parent(id, parent) and mailbox.history.muting(parent) is :muted
   }
+}
+
+proof fn reached_start_is_near_mute(mailbox: Mailbox, id: Id) {
+  require mailbox.is_start(id), not mailbox.is_unmuted_start(id)
+
+  claim is_near_mute(mailbox, id)
 }
 
 spec fn has_cause(mailbox: Mailbox, members: [Id], now: Minute) -> Bool {
