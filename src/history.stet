@@ -330,8 +330,6 @@ fn History.undone_in(self, trail: Trail, ids: [Id]) -> Set<Size> {
 
   var found = Set<Size>()
   for id in ids {
-    invariant every at in found { at < @log.size and @is_undone(at) }
-
     if trail.get(id) is some(positions) { found.extend(positions.filter(at => @is_undone(at))) }
   }
 

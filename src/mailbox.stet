@@ -156,7 +156,6 @@ pub proof fn muted_only_by_user(mailbox: Mailbox, id: Id) {
   }
 
   spec label = mailbox.threads.labels[id]
-  prove mailbox.is_start(label) and mailbox.mute_reaches(label)
   every_side_was_muted(mailbox, id, label)
   prove every parent in mailbox.threads.mail[label].references {
     mailbox.threads.are_together(id, parent)
@@ -246,8 +245,6 @@ pub proof fn exempt_is_never_silenced(
   require mailbox.has(covered), mailbox.threads.are_together(id, covered)
 
   claim not mailbox.is_silenced(id)
-
-  prove mailbox.brings_exemption(covered)
 }
 
 // It's what the other became, as mail and actions reached it one by one.
@@ -575,7 +572,6 @@ pub fn Mailbox.silence(edit self, sender: Str, now: Minute) -> ignorable Frozen<
 
   action = @next_action(:silence(sender), Set(), now)
   @history.add(action)
-  proof silences_after(old @history, action, @history)
   proof others_are_untouched(old @history, action, @history)
   action
 }

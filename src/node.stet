@@ -47,9 +47,6 @@ proof fn replays_one_more(
   require before.after_action(action) is some(again) and identical(again, after)
 
   claim replays_as(after.device, journal + [:action(action)], after)
-
-  spec longer = journal + [Entry.action(action)]
-  prove identical(longer[..longer.size - 1], journal)
 }
 
 // A journal that a crash cut short replays too, and what it has is part of what the whole one had.

@@ -41,8 +41,6 @@ pub fn silences_that_hid(mailbox: Mailbox, members: [Id]) -> List<Hiding> {
     if may_have_hidden(mailbox, id, at) {
       any hiding in hidings { hiding.at == at }
     }
-  } by {
-    prove any hiding in hidings_of(mailbox, id) { hiding.at == at }
   }
 
   if hidings.is_empty() { return hidings }
@@ -123,13 +121,10 @@ fn hidings_among(
     prove history.undos[at].all(undo => undo >= arrival)
   }
 
-  hidings = kept.map(at => Hiding {
+  kept.map(at => Hiding {
     at,
     was_lifted: history.undos[at].any(undo => not knew_any(history, undo, exemptions)),
   })
-
-  prove every index, at in kept { hidings[index].at == at }
-  hidings
 }
 
 // These exempted the message, or one that it answers.

@@ -295,7 +295,6 @@ pub fn World.set_held(edit self, device: Device, id: Id, is_held: Bool) {
     host.held.swap_remove(id)
   }
 
-  prove every other in (old @hosts)[device].ever_held { host.ever_held.has(other) }
   prove every other in host.held { host.ever_held.has(other) }
   proof more_holds_do_no_harm(
     host.node.mailbox.threads.mail,

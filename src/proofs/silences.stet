@@ -83,7 +83,6 @@ proof fn starts_may_have_been_hidden(before: Mailbox, after: Mailbox, id: Id) {
       any at in 0..before.history.log.size { may_have_hidden(after, start, at) }
     }
   } by {
-    prove not before.is_open_start(start) and not before.brings_exemption(start)
     still_may_have_hidden(before, after, start)
   }
 }
@@ -123,7 +122,6 @@ proof fn join_came_later(before: Mailbox, after: Mailbox, id: Id, other: Id, at:
     after.has(joiner) and after.threads.are_together(id, joiner) and not came_by(after, joiner, at)
   }
 
-  prove after.threads.grew_from(before.threads)
   prove after.threads.has_new_joiner(before.threads, id)
 }
 

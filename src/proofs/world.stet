@@ -262,7 +262,6 @@ pub proof fn no_reply_overtakes(world: World, device: Device, first: Int, second
   spec mail = world.mailbox_of(device).threads.mail
   prove world.posted.has(reply) and world.posted.has(parent) and must_follow(reply, parent)
   prove world.posted.has(mail[reply.id]) and mail[reply.id].id == reply.id
-  prove mail[reply.id] == reply
   prove has_no_early_reply(mail, world.hosts[device].ever_held, world.posted)
 }
 
