@@ -46,11 +46,12 @@
 - An explanation gives the reasons that hold now. So once a snooze is over, it names that, even if a reply brought the conversation back sooner.
 - A device's explanation says that a message joined conversations only if they were separate on that device.
 - It says that a mute doesn't spread to a message only if some mute that still holds in the conversation didn't cover that message, or a silence would hide the conversation but for such messages.
-- A silenced conversation that's back through a join, a late first message or an unmute gets the reasons that a muted one would for those. A silence adds no reason to a conversation that was already exempt, or already had an unsilenced beginning and has been joined to nothing since.
+- A silenced conversation that's back is told of the join, the beginning that the mute doesn't spread to, or the unmute, in the words for a muted one. An unmute stays its reason even if the silence is undone later.
+- A silence adds no reason to a conversation that it knew to be exempt. Nor does it if the conversation already had a beginning that was never muted or silenced, and has been joined to nothing since.
 - `why` names a silence only if the conversation would otherwise be in the inbox. Of several silences of those who began it, it names the last in the history.
 - The usual reasons ignore undone actions. After them, a conversation in the inbox gets one for each of its undone archives, snoozes and mutes, in the order of the history. That includes one of a message that it answers and that this device lacks, and a mute of another reply to such a message.
 - That reason goes once the conversation is archived, unarchived, snoozed or muted by an action that knew of the undo, or of any of several, and isn't itself undone. After a join, an action on either side counts as one on the whole conversation.
-- An undone silence is such a reason too, for the conversations that its sender began. It isn't for one whose first message reached the device after an undo of the silence did, or that was already exempt when the silence was undone.
+- An undone silence is such a reason too, for the conversations that its sender began. It isn't if the message that began one reached the device after an undo of the silence did, or if the undo knew the conversation to be exempt.
 - For a conversation that was muted and then unmuted, and is still archived, `why` names the mute that archived it, and says that it isn't muted now.
 - Mail comes from a server that never fails. Actions go from device to device, so two that are never connected at the same time need a third to carry them.
 - A user's action is saved at once. A crash at an arrival may lose what the packet brought, which is then sent again.

@@ -1,6 +1,6 @@
 # Inbox triage on several devices
 
-`triage` simulates one person's mail on several devices. Each device records archiving, snoozing, muting and read marks along with the messages that they covered, and merges the others' actions message by message. Mail and actions cross a network that delays, loses and repeats them, while devices go offline and crash. A reply travels in one packet with the earlier messages that it answers, if the device may still lack them, so it can't overtake them. The command prints each device's inbox and unread count, and explains why a conversation came back. It lists what the user did, and any device can undo any of that.
+`triage` simulates one person's mail on several devices. Each device records archiving, snoozing, muting and read marks along with the messages that they covered, and merges the others' actions message by message. Mail and actions cross a network that delays, loses and repeats them, while devices go offline and crash. A reply travels in one packet with the earlier messages that it answers, if the device may still lack them, so it can't overtake them. The command prints each device's inbox and unread count, and explains why a conversation came back. It lists what the user did, and any device can undo any of that. Silencing a sender mutes the conversations that they begin.
 
 ## Running it
     stet build
@@ -30,6 +30,7 @@ A script has one step on each line. Words are quoted as in a shell, and `#` begi
 | `mail ID SENDER SUBJECT [re ID...]` | A message reaches the mail server. The messages that it answers needn't exist |
 | `archive`, `unarchive`, `mute`, `unmute`, `read` or `unread`, then `DEVICE ID` | The user acts on the conversation that has this message, as that device has it |
 | `snooze DEVICE ID TIME` | Hides the conversation for that long, or until a reply comes |
+| `silence DEVICE SENDER` | Mutes the conversations that this sender began, old or yet to come, until it's undone. One that the user unmutes, unarchives or snoozes is exempt |
 | `undo DEVICE` | Takes back that device's own latest action that it doesn't know to be undone |
 | `undo DEVICE OTHER N` | Takes back action N of OTHER, which may be the same device |
 | `offline DEVICE`, `online DEVICE` | Cuts and restores its connection. The user can still act on it |
@@ -41,32 +42,36 @@ A script has one step on each line. Words are quoted as in a shell, and `#` begi
 | `why DEVICE ID` | Says why the conversation came back, or why it's out of the inbox |
 | `history DEVICE` | Lists the actions that it has heard of, by time, then device name, then number |
 
-A line of the history gives the action's name, the messages that it covered, oldest first, and the oldest one's subject:
+A line of the history gives the action's name, the messages that it covered, oldest first, and the oldest one's subject. For a silence it gives the sender:
 
-    laptop at 13:00: 2 actions
+    laptop at 13:00: 3 actions
       phone 1 at 10:00: snooze m3 (Flight) until 15:00
       laptop 1 at 11:00: mute m1 m2 (Lunch), undone by phone at 12:00
+      laptop 2 at 12:30: silence News
 
-NOTES.md has the rules for conflicts, undos, mutes and the order of mail. The simulation is meant for thousands of messages: an invented script with 2,000 takes about 2 seconds, and one with 10,000 about a minute. 2,000 messages, 3,000 actions and 1,000 undos take a second or two. If the messages are all one conversation and devices often crash, that grows to about 20 seconds, since each crash replays a journal.
+NOTES.md has the rules for conflicts, undos, mutes, silences and the order of mail. The simulation is meant for thousands of messages: an invented script with 2,000 takes about 2 seconds, and one with 10,000 about a minute. 2,000 messages, 3,000 actions and 1,000 undos take a second or two. If the messages are all one conversation and devices often crash, that grows to about 20 seconds, since each crash replays a journal.
 
 ## What's proved
 The proofs start from the simulation's steps, and end at an inbox as data. They cover calls that return.
 
 **On one device,** whatever has reached it and in whatever order:
 - An action covers exactly the messages of that conversation that the device had received, and takes effect at once, whatever was done before. Read marks move nothing and mute nothing.
-- A received message is in the inbox unless an archive, a mute or a snooze that's still running covered that very message, or its conversation is muted. It shows as unread unless a read mark covered it.
+- A received message is in the inbox unless an archive, a mute or a snooze that's still running covered that very message, or its conversation is muted or silenced. It shows as unread unless a read mark covered it.
 - An action that isn't undone stands on a message until another such action that knew of it sets the same thing: its place, its mute or its read mark. The message is put away, muted or read exactly when some action stands and all that stand say so. So of two concurrent actions, the one that hides less wins.
 - An undo takes back, at once, just the action that was asked for: the device's own latest that isn't undone, or the one with that name. A refused undo changes nothing.
-- An undone action counts for nothing. Two mailboxes list the same messages, read marks and unread count, and mute the same conversations, if they differ only in undos and undone actions.
+- An undone action counts for nothing. Two mailboxes list the same messages, read marks and unread count, and mute and silence the same conversations, if they differ only in undos and undone actions. So undoing a silence brings back what it alone hid, with its read marks.
 - A conversation is muted only if the user muted one that has a message in common with it, which may be a missing one.
 - No arriving mail mutes a conversation that wasn't muted, whatever it joins it to. In a muted conversation, each message that's known to have begun a conversation was muted itself, or directly answers one that was in a conversation when the user muted it.
+- A silence takes effect at once, for just that name, and changes no message's own place, mute or read mark. While a device has it and no undo of it, a conversation that only that sender began is out of the inbox, unless it's exempt.
+- A conversation is never silenced while an unmute, an unarchive or a snooze that isn't undone covers one of its received messages.
+- No arriving mail silences a conversation that was neither muted nor silenced, whatever it joins it to. In a silenced conversation, each message that's known to have begun a conversation is from a silenced sender, or the user has at some time muted it or one that it answers.
 - The unread count equals the number of unread messages that the inbox lists, and the number of received, unread messages whose conversations belong in the inbox.
 - A reply is in the same conversation as each message that it answers, nothing but references links messages, and conversations never split. The inbox lists each conversation as one group.
 - Replaying the journal gives exactly the same mailbox. A journal that's cut at any entry replays too.
-- A conversation that was out of the inbox and is back has at least one reason to give, even if an undo brought it back. For one that's away, `why` always finds an action to name.
+- A conversation that was out of the inbox and is back has at least one reason to give, even if a silence hid it or an undo brought it back. For one that's away, `why` always finds an action to name.
 
 **Across devices,** whatever the network delays, loses or repeats, and wherever a device crashes:
-- No step takes a message or an action from a device. Here and below, an undo is an action too. A crash may drop only what the packet in hand brought, and the server keeps each message until the device has saved it.
+- No step takes a message or an action from a device. Here and below, an undo or a silence is an action too. A crash may drop only what the packet in hand brought, and the server keeps each message until the device has saved it.
 - A device never has a reply without a message that it answers, if that reached the server first and was never held for the device. That's given that messages have different ids, and are numbered in the order that they came.
 - Every action that any device has is saved on the device that took it, and a device's number never names two actions.
 - Two devices with the same mail and the same actions list the same messages, read marks and unread count, in whatever order those came. The actions include a device's own records of replies that began a conversation there.
@@ -79,11 +84,12 @@ The proofs start from the simulation's steps, and end at an inbox as data. They 
 - That a mute goes on hiding later replies, including those to a missing message. Three mailboxes are compared with a slow model after each of many random steps.
 - That what an explanation says is true, and that each kind of reason that applies is given. The same model checks every sentence.
 - That the reasons name just the undos that they should, in order and with the earliest of several. The model checks that too.
+- Which silence `why` names, that it names one only if nothing else hides the conversation, and that an undone silence is no reason for mail that came later. The model checks those too. That a silence is no reason for a conversation that someone else's message had always kept in the inbox is checked by examples alone.
 - The history's numbers, subjects and order, that it reads the same on all devices, and when an undo is refused.
 - The order of the conversations and of their messages, and that it's the same on all devices.
 - Reading scripts, turning their lines into the simulation's steps, and printing the inboxes, counts and reasons.
 
-Another test watches three devices at every minute of a bad day, and judges their inboxes, and at the end their histories, by its own diary of what the user did. It and the other random tests of the network meet replies that come before their parents, through holds and late mail.
+Another test watches three devices at every minute of a bad day, and judges their inboxes, and at the end their histories, by its own diary of what the user did, with and without silences. It and the other random tests of the network meet replies that come before their parents, through holds and late mail.
 
 Index, overflow and lookup errors are checked at run time.
 
@@ -93,6 +99,7 @@ Index, overflow and lookup errors are checked at run time.
 | threads, actions, history | Conversations, the records of actions, and how those merge |
 | trails | An index of each device's actions on each message |
 | mailbox, inbox, explain | One device's rules, what it shows, and why |
+| silences | Which silences an explanation has to mention |
 | listing, undo | The lines of its history, and which action an undo takes back |
 | node | Its journal, and what it sends to other devices |
 | batches | How the server packs replies with their parents |
