@@ -64,7 +64,7 @@ The proofs start from the simulation's steps, and end at an inbox as data. They 
 - No arriving mail mutes a conversation that wasn't muted, whatever it joins it to. In a muted conversation, each message that's known to have begun a conversation was muted itself, or directly answers one that was in a conversation when the user muted it.
 - A silence takes effect at once, for just that name, and changes no message's own place, mute or read mark. While a device has it and no undo of it, a conversation that only that sender began is out of the inbox, unless it's exempt.
 - A conversation is never silenced while an unmute, an unarchive or a snooze that isn't undone covers one of its received messages.
-- No arriving mail silences a conversation that was neither muted nor silenced, whatever it joins it to. In a silenced conversation, each message that's known to have begun a conversation is from a silenced sender, or the user has at some time muted it or one that it answers.
+- No arriving mail silences a conversation that was neither muted nor silenced, whatever it joins it to. In a silenced conversation, each message that's known to have begun a conversation is from a silenced sender, or the user has at some time muted it, or a conversation with a message that it answers.
 - The unread count equals the number of unread messages that the inbox lists, and the number of received, unread messages whose conversations belong in the inbox.
 - A reply is in the same conversation as each message that it answers, nothing but references links messages, and conversations never split. The inbox lists each conversation as one group.
 - Replaying the journal gives exactly the same mailbox. A journal that's cut at any entry replays too.
