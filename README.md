@@ -54,17 +54,18 @@ NOTES.md has the rules for conflicts, undos, mutes, silences and the order of ma
 ## What's proved
 The proofs start from the simulation's steps, and end at an inbox as data. They cover calls that return.
 
+The rules for mutes and silences depend on who *began* a conversation. A message begins one if it answers nothing, or if it reached any device before everything that it answers. So a reply can begin one too, and a conversation can have several beginnings. The proofs go by the beginnings that a device has on record. That the right replies are recorded is only tested.
+
 **On one device,** whatever has reached it and in whatever order:
 - An action covers exactly the messages of that conversation that the device had received, and takes effect at once, whatever was done before. Read marks move nothing and mute nothing.
 - A received message is in the inbox unless an archive, a mute or a snooze that's still running covered that very message, or its conversation is muted or silenced. It shows as unread unless a read mark covered it.
 - An action that isn't undone stands on a message until another such action that knew of it sets the same thing: its place, its mute or its read mark. The message is put away, muted or read exactly when some action stands and all that stand say so. So of two concurrent actions, the one that hides less wins.
 - An undo takes back, at once, just the action that was asked for: the device's own latest that isn't undone, or the one with that name. A refused undo changes nothing.
 - An undone action counts for nothing. Two mailboxes list the same messages, read marks and unread count, and mute and silence the same conversations, if they differ only in undos and undone actions. So undoing a silence brings back what it alone hid, with its read marks.
-- A conversation is muted only if the user muted one that has a message in common with it, which may be a missing one.
-- No arriving mail mutes a conversation that wasn't muted, whatever it joins it to. In a muted conversation, each message that's known to have begun a conversation was muted itself, or directly answers one that was in a conversation when the user muted it.
-- A silence takes effect at once, for just that name, and changes no message's own place, mute or read mark. While a device has it and no undo of it, a conversation that only that sender began is out of the inbox, unless it's exempt.
+- No arriving mail mutes or silences a conversation that was neither muted nor silenced, whatever it joins it to. Nor does it mute a silenced one. This protects only mail that the device already has: a reply to both a muted or silenced message and a missing one can be hidden.
+- A conversation is muted only if a mute has at some time reached each of its beginnings. That means that the user muted the message itself, or a conversation with a message that it answers, even a missing one. It's silenced only if each beginning was reached like that, or is from a silenced sender.
+- A silence takes effect at once, for just that name, and changes no message's own place, mute or read mark. While a device has it and no undo of it, a conversation that only that sender began is out of the inbox, unless the user has unmuted, unarchived or snoozed it.
 - A conversation is never silenced while an unmute, an unarchive or a snooze that isn't undone covers one of its received messages.
-- No arriving mail silences a conversation that was neither muted nor silenced, whatever it joins it to. In a silenced conversation, each message that's known to have begun a conversation is from a silenced sender, or the user has at some time muted it, or a conversation with a message that it answers.
 - The unread count equals the number of unread messages that the inbox lists, and the number of received, unread messages whose conversations belong in the inbox.
 - A reply is in the same conversation as each message that it answers, nothing but references links messages, and conversations never split. The inbox lists each conversation as one group.
 - Replaying the journal gives exactly the same mailbox. A journal that's cut at any entry replays too.
@@ -79,12 +80,13 @@ The proofs start from the simulation's steps, and end at an inbox as data. They 
 
 ## What's only tested
 - That `sync` ends, which depends on the network's luck, that a script with a repeated id is refused, and that a script's messages are numbered in order.
+- That `hold`, `release`, `offline`, `online`, `crash` and `restart` change which mail is held and which devices are connected, and that `wait` moves the clock by the right amount.
 - That delays alone never end a mute, that a reply comes after a parent that was released before it set out, and that other conversations and actions can still overtake.
 - That a phone gets 200 missed replies within two hours, which depends on luck too.
-- That a mute goes on hiding later replies, including those to a missing message. Three mailboxes are compared with a slow model after each of many random steps.
+- That a mute or a silence goes on hiding later replies, and that a mute hides those to a missing message. Three mailboxes are compared with a slow model after each of many random steps.
 - That what an explanation says is true, and that each kind of reason that applies is given. The same model checks every sentence.
 - That the reasons name just the undos that they should, in order and with the earliest of several. The model checks that too.
-- Which silence `why` names, that it names one only if nothing else hides the conversation, and that an undone silence is no reason for mail that came later. The model checks those too. That a silence is no reason for a conversation that someone else's message had always kept in the inbox is checked by examples alone.
+- Which silence `why` names, that it names one only if nothing else hides the conversation, and that an undone silence is no reason for mail that came later. The model checks those too. That a silence is no reason for a conversation that someone else's message had always kept in the inbox is checked by examples alone. REVIEWS.md has a case in which a silence is wrongly given as a reason.
 - The history's numbers, subjects and order, that it reads the same on all devices, and when an undo is refused.
 - The order of the conversations and of their messages, and that it's the same on all devices.
 - Reading scripts, turning their lines into the simulation's steps, and printing the inboxes, counts and reasons.
