@@ -890,6 +890,51 @@ test "a silenced conversation says why it's back, after a join or an unmute" wit
     """))
 }
 
+test "a silenced sender's answer to a message that never comes is shown" with scenarios {
+  input = """
+    devices phone
+    silence phone Shop
+    mail m1 Shop "Spring sale"
+    mail m2 Shop "Re: My refund" re mine
+    mail m3 Dana "I am handling your refund" re mine m2
+    wait 1h
+    show
+    why phone m3
+    """
+  with_tool(() => expect_quiet("", input, """
+    phone at 10:00: 1 conversation, 2 unread
+      1. * m2 Shop: Re: My refund
+         * m3 Dana: I am handling your refund
+
+    phone at 10:00: m3 is in the inbox, and was never put away
+    """))
+}
+
+test "a silenced sender's reply is shown while its parent is held" with scenarios {
+  input = """
+    devices phone laptop
+    silence phone Robot
+    wait 1h
+    mail m1 Dana Budget
+    hold laptop m1
+    mail m2 Robot "Build failed" re m1
+    wait 1h
+    show
+    release laptop m1
+    wait 1h
+    why laptop m2
+    """
+  with_tool(() => expect_quiet("", input, """
+    phone at 11:00: 1 conversation, 2 unread
+      1. * m1 Dana: Budget
+         * m2 Robot: Build failed
+    laptop at 11:00: 1 conversation, 1 unread
+      1. * m2 Robot: Build failed
+
+    laptop at 12:00: m2 is in the inbox, and was never put away
+    """))
+}
+
 test "--quiet leaves out the report on the network, and nothing else" with scenarios {
   with_tool(() => {
     full = run_command("run --seed 7", input: join).stdout
