@@ -221,6 +221,17 @@ pub proof fn every_side_was_silenced(mailbox: Mailbox, id: Id, start: Id) {
   reached_only_if_muted(mailbox, start)
 }
 
+// A silence hides no conversation that its sender only replied to, in whatever order the mail came.
+pub proof fn replies_silence_nothing(mailbox: Mailbox, id: Id) {
+  require mailbox.is_silenced(id)
+
+  claim any first, message in mailbox.threads.mail {
+    mailbox.threads.are_together(id, first)
+      and message.references.is_empty()
+      and mailbox.history.has_silenced(message.sender)
+  }
+}
+
 pub proof fn reached_only_if_muted(mailbox: Mailbox, start: Id) {
   require mailbox.is_start(start)
 

@@ -127,7 +127,7 @@ fn Knowledge.is_start(self, n: Int) -> Bool { @starts.any(((_, start)) => start 
 // The silences that count, of those who began the conversation, each with the start that it's on.
 fn Model.silences(self, known: Knowledge, members: [Int]) -> List<(Int, Int)> {
   members
-    .filter(n => known.is_start(n))
+    .filter(n => @references[n].is_empty())
     .flat_map(
       n => @counting(known)
         .sorted()
@@ -273,7 +273,7 @@ fn Model.undos_of(self, known: Knowledge, at: Int) -> List<Int> {
 // The starts that this deed silenced, but for those that were exempt or came after its undo.
 fn Model.silenced_by(self, known: Knowledge, at: Int, members: [Int]) -> List<Int> {
   members.filter(
-    n => known.is_start(n)
+    n => @references[n].is_empty()
       and @deeds[at].verb == :silence(@senders[n])
       and not @undos_of(known, at).any(undo => known.undos_at_arrival[n].has(undo))
       and not @exemptions(known, [n]).any(other => @deeds[at].knew.has(other))

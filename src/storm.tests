@@ -59,10 +59,10 @@ fn Diary.user_did(self, device: Device, id: Id, is_wanted: fn(Verb) -> Bool) -> 
 fn Diary.began(self, mail: Message) -> Bool { devices.any(device => @apart.has((device, mail.id))) }
 
 // The user muted it, or something that it answers, or another reply to something that it answers
-// that was missing then. Or they silenced its sender, and it began a conversation somewhere.
+// that was missing then. Or they silenced its sender, and it answers nothing.
 fn Diary.user_muted(self, device: Device, mail: Message) -> Bool {
   (mail.references + [mail.id]).any(id => @user_did(device, id, verb => verb is :mute))
-    or (@began(mail)
+    or (mail.references.is_empty()
       and @deeds.any(deed => deed.verb == :silence(mail.sender) and not deed.void_on.has(device)))
     or @deeds.any(
       deed => deed.verb is :mute
@@ -125,7 +125,9 @@ fn Diary.expect_silences_hold(edit self, mailbox: Mailbox, now: Minute) {
     }
 
     expect rows.any(
-      row => @began(row.message) and not @holds_silence(mailbox.device, row.message.sender)
+      row => @began(row.message)
+        and not (row.message.references.is_empty()
+          and @holds_silence(mailbox.device, row.message.sender))
     )
   }
 }
