@@ -1,7 +1,7 @@
 # Notes
 
 ## Open questions about the spec
-1. Lee's reply to a newsletter reaches a device while the newsletter is held, so it's listed there as a conversation of its own. Should a silence of the newsletter's sender hide both once the newsletter arrives? For now it doesn't: Lee began a conversation too, and arriving mail never mutes one that wasn't muted.
+None.
 
 ## Rules that must always hold
 1. Archiving, snoozing or marking as read never hides a reply that I hadn't received, unless the conversation is muted.
@@ -15,6 +15,7 @@
 9. On a device that has heard of an undo, the inbox, read marks and mutes are exactly as if that one action had never been taken.
 10. I silence a sender once, and that holds on each device that has heard of it, even after a crash.
 11. A silence loses no mail: undoing it brings back what it alone hid, with its read marks.
+12. A silence never hides a conversation that its sender only replied to.
 
 ## Other rules
 - A user has seen a message once it has reached the device on which they act.
@@ -37,7 +38,8 @@
 - A mute from another device may hide what's listed separately here, if that directly answers a message of the muted conversation, even a missing one.
 - A reply to both a muted message and one that's held or missing is hidden until that one arrives and proves unmuted.
 - A silence mutes the conversations that its sender began, old or yet to come, with their replies. The name must match exactly. It archives nothing and marks nothing as read, and only an undo ends it.
-- A sender began a conversation if their message answers nothing, or reached some device before all that it answers. A conversation that several messages began is silenced only if each is muted or from a silenced sender.
+- For a silence, a sender begins a conversation only by a message with no `re`. Their reply counts as anyone else's does. A conversation that several messages began is silenced only if each is muted, or is such a message from a silenced sender.
+- So a reply that reached any device before all that it answers keeps its conversation out of a silence, on every device, even once the rest has arrived.
 - A conversation is exempt from silences if an unmute, an unarchive or a snooze that isn't undone covered one of its messages, or a missing one that they answer. That holds whichever came first, and even if it's muted again or joined to another.
 - Archived messages that were never read count as unread once their conversation is back.
 - Marking a conversation as unread doesn't move it to the inbox.

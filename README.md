@@ -49,6 +49,8 @@ A line of the history gives the action's name, the messages that it covered, old
       laptop 1 at 11:00: mute m1 m2 (Lunch), undone by phone at 12:00
       laptop 2 at 12:30: silence News
 
+For a silence, a sender begins a conversation only by a message with no `re`, since a device can't tell who wrote a missing message. Their reply counts just as anyone else's does. So if it reaches a device ahead of their own held newsletter, it's shown, and it stays, with the newsletter, once that arrives.
+
 NOTES.md has the rules for conflicts, undos, mutes, silences and the order of mail. The simulation is meant for thousands of messages: an invented script with 2,000 takes about 2 seconds, and one with 10,000 about a minute. 2,000 messages, 3,000 actions and 1,000 undos take a second or two. If the messages are all one conversation and devices often crash, that grows to about 20 seconds, since each crash replays a journal.
 
 ## What's proved
@@ -63,8 +65,8 @@ The rules for mutes and silences depend on who *began* a conversation. A message
 - An undo takes back, at once, just the action that was asked for: the device's own latest that isn't undone, or the one with that name. A refused undo changes nothing.
 - An undone action counts for nothing. Two mailboxes list the same messages, read marks and unread count, and mute and silence the same conversations, if they differ only in undos and undone actions. So undoing a silence brings back what it alone hid, with its read marks.
 - No arriving mail mutes or silences a conversation that was neither muted nor silenced, whatever it joins it to. Nor does it mute a silenced one. This protects only mail that the device already has: a reply to both a muted or silenced message and a missing one can be hidden.
-- A conversation is muted only if a mute has at some time reached each of its beginnings. That means that the user muted the message itself, or a conversation with a message that it answers, even a missing one. It's silenced only if each beginning was reached like that, or is from a silenced sender.
-- A silence takes effect at once, for just that name, and changes no message's own place, mute or read mark. While a device has it and no undo of it, a conversation that only that sender began is out of the inbox, unless the user has unmuted, unarchived or snoozed it.
+- A conversation is muted only if a mute has at some time reached each of its beginnings. That means that the user muted the message itself, or a conversation with a message that it answers, even a missing one. It's silenced only if each beginning was reached like that, or is a message with no `re` from a silenced sender. At least one is such a message, so a silence never hides a conversation that its sender only replied to.
+- A silence takes effect at once, for just that name, and changes no message's own place, mute or read mark. While a device has it and no undo of it, a conversation whose beginnings are all that sender's, with no `re`, is out of the inbox, unless the user has unmuted, unarchived or snoozed it.
 - A conversation is never silenced while an unmute, an unarchive or a snooze that isn't undone covers one of its received messages.
 - The unread count equals the number of unread messages that the inbox lists, and the number of received, unread messages whose conversations belong in the inbox.
 - A reply is in the same conversation as each message that it answers, nothing but references links messages, and conversations never split. The inbox lists each conversation as one group.

@@ -204,10 +204,10 @@ test "an unmute is a reason only if a silence may have hidden the conversation" 
   expect reasons(phone, 3) == ["laptop unmuted it at 09:00"]
 }
 
-test "a silenced reply came back because someone else turned out to have begun it" {
-  var laptop = mailbox_with("laptop", [news("m2", ["m1"])])
+test "a silenced conversation came back because someone else turned out to have begun it too" {
+  var laptop = mailbox_with("laptop", [news("m2"), news("m3", ["m1", "m2"])])
   laptop.silence("News", 1)
-  expect why_away(laptop, ["m2"], 1) == "laptop silenced News at 09:01"
+  expect why_away(laptop, ["m2", "m3"], 1) == "laptop silenced News at 09:01"
 
   laptop.receive(message("m1"), 2)
   expect reasons(laptop, 2)

@@ -194,7 +194,7 @@ fn unmuted_labels(mailbox: Mailbox) -> Set<Id> {
 
   // Exemptions are looked up only where a silence would otherwise apply.
   silenced =
-    threads.labels_where(id => mailbox.is_from_silenced(id) and mailbox.is_unmuted_start(id))
+    threads.labels_where(id => mailbox.is_silenced_start(id) and mailbox.is_unmuted_start(id))
   exempt = threads.labels_where(
     id => threads.labels.get(id) is some(label)
       and silenced.has(label)

@@ -4,8 +4,8 @@
 // device before everything that it answers. A conversation is muted only if a mute reaches all of
 // its starts. A start stays one for good, so an unmuted conversation keeps its unmuted start
 // through any join. Devices tell each other of their starts, so they agree in the end.
-// A silence does the work of a mute for each start from its sender, unless the user has exempted
-// the conversation.
+// A silence does the work of a mute for each of its sender's messages that answers nothing, unless
+// the user has exempted the conversation.
 import ./actions { Action, Aspect, Device, Listing, Minute, Verb }
 import ./history {
   History, counts, others_are_untouched, same_decisions, same_muted_stand_ins, silences_after,
@@ -83,11 +83,14 @@ pub spec fn Mailbox.is_muted(self, id: Id) -> Bool {
 
 // A start that neither a mute nor a silence reaches.
 pub fn Mailbox.is_open_start(self, id: Id) -> Bool {
-  @is_unmuted_start(id) and not @is_from_silenced(id)
+  @is_unmuted_start(id) and not @is_silenced_start(id)
 }
 
-pub fn Mailbox.is_from_silenced(self, id: Id) -> Bool {
-  @threads.mail.get(id) is some(message) and @history.has_silenced(message.sender)
+// A silenced sender's reply isn't one, since nobody can tell who wrote a missing message.
+pub fn Mailbox.is_silenced_start(self, id: Id) -> Bool {
+  @threads.mail.get(id) is some(message)
+    and message.references.is_empty()
+    and @history.has_silenced(message.sender)
 }
 
 // The user unmuted, unarchived or snoozed this message, or one that it answers and may be missing.
@@ -189,7 +192,7 @@ pub proof fn silence_holds(mailbox: Mailbox, silence: Frozen<Action>, id: Id, no
   require mailbox.history.knows(silence), counts(silence.value, mailbox.history.log)
   require every start, message in mailbox.threads.mail {
     if mailbox.threads.are_together(id, start) and mailbox.is_start(start) {
-      silence.is_silence_of(message.sender)
+      message.references.is_empty() and silence.is_silence_of(message.sender)
     }
   }
 
@@ -207,12 +210,13 @@ pub proof fn silence_holds(mailbox: Mailbox, silence: Frozen<Action>, id: Id, no
 }
 
 // A silence hides no conversation that anyone else began, whatever it has been joined to: each
-// start is from a sender whom the user silenced, or the user muted it.
+// start answers nothing and is from a sender whom the user silenced, or the user muted it.
 pub proof fn every_side_was_silenced(mailbox: Mailbox, id: Id, start: Id) {
   require mailbox.is_silenced(id), mailbox.threads.are_together(id, start), mailbox.is_start(start)
 
   claim mailbox.was_ever_muted(start) or any action in mailbox.history.log {
-    action.is_silence_of(mailbox.threads.mail[start].sender)
+    mailbox.threads.mail[start].references.is_empty()
+      and action.is_silence_of(mailbox.threads.mail[start].sender)
       and counts(action.value, mailbox.history.log)
   }
 
@@ -430,7 +434,7 @@ proof fn stays_unmuted(before: Mailbox, after: Mailbox) {
   }
 
   prove every id, _ in before.threads.mail {
-    before.is_from_silenced(id) == after.is_from_silenced(id)
+    before.is_silenced_start(id) == after.is_silenced_start(id)
       and before.brings_exemption(id) == after.brings_exemption(id)
   }
 }

@@ -252,7 +252,7 @@ test "a silence hides what its sender began, and not their replies to others" {
     laptop.receive(arrival, 1)
   }
 
-  expect summary(laptop) == "m3* m2*"
+  expect summary(laptop) == "m6* | m3* m2*"
 }
 
 test "a join spreads no silence, and leaves it alone if the other side is muted" {
@@ -273,11 +273,11 @@ test "a reply that was listed apart isn't silenced when its parent arrives" {
 
 test "an exemption holds on a device that has only a reply, until it's undone" {
   var laptop = mailbox_with("laptop", [news("m1")])
-  var phone = mailbox_with("phone", [news("m2", ["m1"])])
+  var phone = mailbox_with("phone", [news("m0"), news("m2", ["m0", "m1"])])
   laptop.act(each(:unmute, :unarchive, :snooze(1)), "m1", 0)
   phone.silence("News", 1)
   exchange(edit laptop, edit phone)
-  expect summary(laptop, 2) == "m1*" and summary(phone, 2) == "m2*"
+  expect summary(laptop, 2) == "m1*" and summary(phone, 2) == "m2* m0*"
 
   undo(edit phone, "laptop", 1, 2)
   expect summary(phone, 2) == ""

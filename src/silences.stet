@@ -7,18 +7,16 @@ import ./threads { Id, Message }
 
 // The position of the last silence in the history that still holds on a sender who began it.
 pub fn last_silence(mailbox: Mailbox, members: [Id]) -> Size? {
-  claim if any id in members { mailbox.is_start(id) and mailbox.is_from_silenced(id) } {
-    result is not none
-  }
+  claim if any id in members { mailbox.is_silenced_start(id) } { result is not none }
 
   history = mailbox.history
   var holding = List<Size>()
   for done, id in members {
     invariant every earlier in members[..done] {
-      if mailbox.is_start(earlier) and mailbox.is_from_silenced(earlier) { not holding.is_empty() }
+      if mailbox.is_silenced_start(earlier) { not holding.is_empty() }
     }
 
-    if not mailbox.is_start(id) { continue }
+    if not mailbox.is_silenced_start(id) { continue }
     silences = history.silences_of(mailbox.threads.mail[id].sender)
     holding.append(silences.filter(at => not history.is_undone(at)))
   }
@@ -73,7 +71,7 @@ fn hidings_of(mailbox: Mailbox, id: Id) -> List<Hiding> {
   history = mailbox.history
   message = mailbox.threads.mail[id]
   silences = history.silences_of(message.sender)
-  if silences.is_empty() or not mailbox.is_start(id) { return [] }
+  if silences.is_empty() or not message.references.is_empty() { return [] }
 
   arrival = mailbox.arrivals[id]
   exemptions = exemptions_of(history, message)

@@ -13,8 +13,8 @@ pub spec fn are_silences(hidings: [Hiding], history: History) -> Bool {
 spec fn may_have_hidden(mailbox: Mailbox, id: Id, at: Int) -> Bool {
   history = mailbox.history
   0 <= at < history.log.size
-    and mailbox.is_start(id)
     and mailbox.threads.mail.get(id) is some(message)
+    and message.references.is_empty()
     and history.log[at].is_silence_of(message.sender)
     and (every undo in history.undos[at] { came_by(mailbox, id, undo) })
     and every earlier in 0..at, other: Id {
@@ -127,7 +127,7 @@ proof fn join_came_later(before: Mailbox, after: Mailbox, id: Id, other: Id, at:
 
 proof fn still_may_have_hidden(before: Mailbox, after: Mailbox, id: Id) {
   require after.grew_from(before), before.is_start(id)
-  require before.is_from_silenced(id), not before.brings_exemption(id)
+  require before.is_silenced_start(id), not before.brings_exemption(id)
 
   claim any at in 0..before.history.log.size { may_have_hidden(after, id, at) }
 
