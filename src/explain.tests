@@ -1,3 +1,4 @@
+import ./actions { Verb }
 import ./samples { exchange, mailbox_with, message, news, undo }
 
 test clock {
@@ -25,6 +26,36 @@ test "it came back for replies that the user hadn't seen" {
   laptop.receive(message("m2", ["m1"]), 6)
   laptop.receive(message("m3", ["m2"]), 6)
   expect reasons(laptop, 7) == ["laptop archived it at 09:05, without having seen m2, m3 in it"]
+}
+
+test "a missed reply is listed whatever else covered it, unless it's put away" {
+  var laptop = mailbox_with("laptop", [message("m1")])
+  var phone = mailbox_with("phone", [message("m1"), message("m2", ["m1"])])
+  var tablet = mailbox_with("tablet", [message("m4", ["m1"])])
+  tablet.act(:archive, "m4", 0)
+  phone.act(:unarchive, "m1", 1)
+  exchange(edit laptop, edit phone)
+  exchange(edit laptop, edit tablet)
+  (verb, words) = each(
+    (Verb.archive, "archived it at 09:02"),
+    (Verb.mute, "muted it at 09:02"),
+    (Verb.snooze(60), "snoozed it at 09:02 until 10:00"),
+  )
+  laptop.act(verb, "m1", 2)
+  for id in ["m2", "m3", "m4"] { laptop.receive(message(id, ["m1"]), 3) }
+  expect reasons(laptop, 4).first_items(2)
+    == ["laptop {words}, without having seen m2, m3 in it", "phone moved it to the inbox at 09:01"]
+}
+
+test "an archive that missed a reply is named, though a later one missed nothing" {
+  mail = [message("m1"), message("m2", ["m1"])]
+  var laptop = mailbox_with("laptop", mail[..1])
+  var phone = mailbox_with("phone", mail), tablet = mailbox_with("tablet", mail)
+  phone.learn(laptop.act(:archive, "m1", 1))
+  phone.learn(tablet.act(:archive, "m1", 2))
+  var watch = mailbox_with("watch", mail)
+  phone.learn(watch.act(:unarchive, "m1", 0))
+  expect reasons(phone, 3)[0] == "laptop archived it at 09:01, without having seen m2 in it"
 }
 
 test "it came back because its snooze ended" {

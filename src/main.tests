@@ -935,6 +935,42 @@ test "a silenced sender's reply is shown while its parent is held" with scenario
     """))
 }
 
+test "an archive's missed reply is the first reason, even if an older action covered it"
+    with scenarios {
+  input = """
+    devices phone laptop
+    mail m1 Dana Plan
+    mail m2 Lee Stop re m1
+    hold laptop m2
+    mail m3 Kim Contract
+    mail m4 Ana "Do not sign" re m3
+    hold laptop m4
+    wait 1h
+    snooze phone m1 1h
+    unarchive phone m3
+    wait 3h
+    archive laptop m1
+    archive laptop m3
+    show laptop
+    release laptop m2
+    release laptop m4
+    wait 1h
+    why laptop m1
+    why phone m3
+    """
+  with_tool(() => expect_quiet("", input, """
+    laptop at 13:00: 0 conversations, 0 unread
+
+    laptop at 14:00: m1 came back to the inbox
+      laptop archived it at 13:00, without having seen m2 in it
+      phone snoozed it at 10:00 until 11:00, and that time has come
+
+    phone at 14:00: m3 came back to the inbox
+      laptop archived it at 13:00, without having seen m4 in it
+      phone moved it to the inbox at 10:00
+    """))
+}
+
 test "--quiet leaves out the report on the network, and nothing else" with scenarios {
   with_tool(() => {
     full = run_command("run --seed 7", input: join).stdout
