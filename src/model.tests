@@ -191,7 +191,20 @@ fn Model.with_parents(self, known: Knowledge, members: [Int]) -> List<Int> {
   members + members.flat_map(n => @parents(known, n))
 }
 
-// Each sentence that would be true of a conversation in the inbox. Its members are oldest first.
+// The sentence for the last archive, mute or running snooze that missed something that's waiting.
+fn Model.missed_reasons(self, known: Knowledge, members: [Int], now: Int) -> List<Text> {
+  deeds = @with_parents(known, members).flat_map(n => @standing(known, n, is_move))
+  for deed in reverse deeds.sorted_by(deed => deed.at) {
+    missed = members.filter(n => not deed.covers.has(n) and @wants_inbox(known, n, now))
+    if is_for_inbox(deed.verb, now) or missed.is_empty() { continue }
+    return ["{deed.words()}, without having seen {missed.map(n => "m{n}").join(", ")} in it"]
+  }
+
+  []
+}
+
+// Each other sentence that would be true of a conversation in the inbox, whose members are oldest
+// first.
 fn Model.truths(
   self,
   known: Knowledge,
@@ -200,7 +213,6 @@ fn Model.truths(
   outlasts_silence: Bool,
 ) -> Set<Text> {
   var truths = Set<Text>()
-  unseen = members.filter(n => @latest(known, n, is_move).is_empty()).map(n => "m{n}")
   for n in @with_parents(known, members) {
     for deed in @standing(known, n, is_move) {
       if is_for_inbox(deed.verb, now) {
@@ -208,10 +220,6 @@ fn Model.truths(
           deed.words() + if deed.verb is :unarchive { "" } else { ", and that time has come" }
         )
         continue
-      }
-
-      if not unseen.is_empty() {
-        truths.add("{deed.words()}, without having seen {unseen.join(", ")} in it")
       }
 
       if @wants_inbox(known, n, now) { truths.add(deed.words() + was_overruled) }
@@ -226,7 +234,7 @@ fn Model.truths(
   }
 
   for n in members {
-    if known.joiners.has(n) and unseen.has("m{n}") {
+    if known.joiners.has(n) and @latest(known, n, is_move).is_empty() {
       truths.add("m{n} joined separate conversations")
     }
   }
@@ -363,12 +371,14 @@ fn Model.expect_true_reasons(self, known: Knowledge, mailbox: Mailbox, n: Int, n
     return
   }
 
-  // The reasons that name an undo come last.
+  // What an action missed comes first, and the reasons that name an undo come last.
   given = why_back(mailbox, ids, now)
   reasons = given.filter(reason => not reason.contains("undid"))
   expect given == reasons + @undo_reasons(known, members, given)
-  faults =
-    @outlasts_silence(known, members).map(reading => @faults(known, members, now, reasons, reading))
+  missed = @missed_reasons(known, members, now)
+  expect reasons.first_items(missed.size) == missed
+  faults = @outlasts_silence(known, members)
+    .map(reading => @faults(known, members, now, reasons[missed.size..], reading))
   expect faults.has([])
 }
 
@@ -385,13 +395,13 @@ fn Model.faults(
   was_moved =
     @with_parents(known, members).any(other => not @latest(known, other, is_move).is_empty())
   if not was_moved and not outlasts_silence { return reasons }
-  if reasons.is_empty() { return ["there's no reason"] }
+  if reasons.is_empty() and @missed_reasons(known, members, now).is_empty() {
+    return ["there's no reason"]
+  }
 
   // Each kind of reason that applies is given.
   truths = @truths(known, members, now, outlasts_silence)
-  kinds: List<Text> = [
-    "seen", "joined", "has come", "to the inbox", "unmuted", "spread", "concurrent",
-  ]
+  kinds: List<Text> = ["joined", "has come", "to the inbox", "unmuted", "spread", "concurrent"]
   reasons.filter(reason => not truths.has(reason)) + kinds.filter(
     kind => reasons.any(reason => reason.contains(kind))
       != truths.any(truth => truth.contains(kind))
