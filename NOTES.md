@@ -16,6 +16,7 @@ None.
 10. I silence a sender once, and that holds on each device that has heard of it, even after a crash.
 11. A silence loses no mail: undoing it brings back what it alone hid, with its read marks.
 12. A silence never hides a conversation that its sender only replied to.
+13. When a conversation comes back with a reply that my archive missed, I'm told of both.
 
 ## Other rules
 - A user has seen a message once it has reached the device on which they act.
@@ -46,6 +47,7 @@ None.
 - Only references link messages, and subjects don't. Two replies to the same missing message are one conversation.
 - The conversation with the newest message comes first, by the order in which mail reached the server.
 - An explanation gives the reasons that hold now. So once a snooze is over, it names that, even if a reply brought the conversation back sooner.
+- The first reason names the archive, mute or running snooze that missed messages that aren't put away now, and lists them all, even if another action covered them. Of several such actions that still stand, it names the last in the history.
 - A device's explanation says that a message joined conversations only if they were separate on that device.
 - It says that a mute doesn't spread to a message only if some mute that still holds in the conversation didn't cover that message, or a silence would hide the conversation but for such messages.
 - A silenced conversation that's back is told of the join, the beginning that the mute doesn't spread to, or the unmute, in the words for a muted one. An unmute stays its reason even if the silence is undone later.

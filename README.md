@@ -87,6 +87,7 @@ The rules for mutes and silences depend on who *began* a conversation. A message
 - That a phone gets 200 missed replies within two hours, which depends on luck too.
 - That a mute or a silence goes on hiding later replies, and that a mute hides those to a missing message. Three mailboxes are compared with a slow model after each of many random steps.
 - That what an explanation says is true, and that each kind of reason that applies is given. The same model checks every sentence.
+- That the first reason names the archive, mute or snooze that missed a reply, and lists just the right messages. The model checks that too.
 - That the reasons name just the undos that they should, in order and with the earliest of several. The model checks that too.
 - Which silence `why` names, that it names one only if nothing else hides the conversation, and that an undone silence is no reason for mail that came later. The model checks those too. That a silence is no reason for a conversation that someone else's message had always kept in the inbox is checked by examples alone. REVIEWS.md has a case in which a silence is wrongly given as a reason.
 - The history's numbers, subjects and order, that it reads the same on all devices, and when an undo is refused.

@@ -83,6 +83,7 @@ fn in_order(actions: [Frozen<Action>]) -> List<Frozen<Action>> {
 
 fn in_force(mailbox: Mailbox, ids: [Id], aspect: Aspect) -> List<Frozen<Action>> {
   claim result.is_empty() == not any id in ids { mailbox.history.is_set(id, aspect) }
+  claim every action in result, id in action.covers { mailbox.history.is_set(id, aspect) }
   claim every id in ids, action in mailbox.history.log {
     if stands(action.value, mailbox.history.log, id, aspect) {
       any kept in result { identical(kept, action) }
@@ -171,23 +172,26 @@ pub fn why_back(mailbox: Mailbox, members: [Id], now: Minute) -> List<Text> {
   is_silence_overruled = silences.any(silence => not silence.was_lifted)
   if placings.is_empty() and not is_silence_overruled { return undone }
 
-  var reasons = List<Text>()
-  unseen = members.filter(id => mailbox.history.in_force(id, :place).is_empty())
-  if not unseen.is_empty() and placings.last_where(action => action.verb.hides(now)) is some(last) {
-    reasons.push("{describe(last.value)}, without having seen {unseen.join(", ")} in it")
-  }
-
+  waiting = members.filter(id => not mailbox.history.is_put_away(id, now))
+  var reasons = why_missed(waiting, placings, now)
   spec is_explained = not reasons.is_empty()
   prove every id in members {
     mailbox.history.is_put_away(id, now)
-      or not unseen.is_empty()
+      or placings.is_empty()
+      or is_explained
       or any action in placings { not action.verb.hides(now) }
   } by {
-    prove ids.has(id)
+    prove ids.has(id) and (mailbox.history.is_put_away(id, now) or waiting.has(id))
+    prove if waiting.has(id) and mailbox.history.is_set(id, :place) {
+      any action in placings { not action.verb.hides(now) }
+    }
+
+    prove if not placings.is_empty() and not mailbox.history.is_set(id, :place) {
+      not placings[0].covers.has(id)
+    }
   }
 
-  prove placings.is_empty() or unseen.is_empty() or is_explained or not placings[0].verb.hides(now)
-
+  unseen = members.filter(id => mailbox.history.in_force(id, :place).is_empty())
   for id in unseen {
     if mailbox.threads.joiners.has(id) { reasons.push("{id} joined separate conversations") }
   }
@@ -207,6 +211,19 @@ pub fn why_back(mailbox: Mailbox, members: [Id], now: Minute) -> List<Text> {
   }
 
   reasons + undone
+}
+
+// Names the last archive, mute or running snooze that missed any of the messages that are waiting.
+fn why_missed(waiting: [Id], placings: [Frozen<Action>], now: Minute) -> List<Text> {
+  claim result.is_empty() == every action in placings, id in waiting {
+    not action.verb.hides(now) or action.covers.has(id)
+  }
+
+  last = placings.last_where(
+    action => action.verb.hides(now) and waiting.any(id => not action.covers.has(id))
+  ) else return []
+  missed = waiting.filter(id => not last.covers.has(id))
+  ["{describe(last.value)}, without having seen {missed.join(", ")} in it"]
 }
 
 // The positions of a conversation's undone archives, snoozes and mutes. A mute of another reply to
