@@ -971,6 +971,15 @@ test "an archive's missed reply is the first reason, even if an older action cov
     """))
 }
 
+test "a lone carriage return ends a line" with scenarios {
+  input =
+    "devices phone\r# These lines end in a lone carriage return.\rmail m1 Dana Budget\rwait 1h\r"
+  with_tool(() => expect_quiet("", input, """
+    phone at 10:00: 1 conversation, 1 unread
+      1. * m1 Dana: Budget
+    """))
+}
+
 test "--quiet leaves out the report on the network, and nothing else" with scenarios {
   with_tool(() => {
     full = run_command("run --seed 7", input: join).stdout
