@@ -97,3 +97,25 @@ test problem_in {
   "devices a\nwait 4294967296m"          => "2: 4294967296m is too long a time"
   "devices a\nwait 9223372036854775807d" => "2: 9223372036854775807d is too long a time"
 }
+
+test "a script reads the same, and a mistake has the same line, however each line ends" {
+  lines: List<Text> = [
+    "devices a",
+    "# A comment",
+    "",
+    "mail m1 Lee 'Hi there'",
+    each("sync", "fly"),
+  ]
+  var text = ""
+  for line in lines {
+    // A line feed straight after a carriage return would be part of the same line end.
+    is_joined = line.is_empty() and text.ends_with("\r")
+    text.add(line + if is_joined { each("\r", "\r\n") } else { each("\n", "\r", "\r\n") })
+  }
+
+  if lines.has("fly") {
+    expect problem_in(text) == "5: there's no step called fly"
+  } else {
+    expect parse(text) == parse(lines.join("\n"))
+  }
+}
