@@ -22,7 +22,7 @@ Try a join of a muted conversation, a snooze on a bad network, or a random day:
 `tmp/main run --help` explains the options. The same script and options always give the same output. To compare runs with different seeds, `--quiet` leaves out the closing `network:` line. The exit code is 1 for a mistake in the script, 2 for a wrong option or unreadable input, and 3 if output was lost.
 
 ## Scripts
-A script has one step on each line. Words are quoted as in a shell, and `#` begins a comment. Time passes only in `wait` and `sync`, and a TIME is written as `30m`, `2h` or `1d`.
+A script has one step on each line. A line ends with a line feed, a carriage return, or a carriage return and then a line feed. Words are quoted as in a shell, and `#` begins a comment. Time passes only in `wait` and `sync`, and a TIME is written as `30m`, `2h` or `1d`.
 
 | Step | What it does |
 |-|-|

@@ -31,7 +31,8 @@ const devices_come_first = "a script begins with its devices, as in: devices lap
 
 pub fn parse(text: Str) -> Script {
   var reader = Reader {}
-  for line in text.lines() { reader.read_line(line) }
+  with_line_feeds = text.replace("\r\n", "\n").replace("\r", "\n")
+  for line in with_line_feeds.lines() { reader.read_line(line) }
   if reader.script.devices.is_empty() {
     fail Mistake { line_number: 1, problem: devices_come_first }
   }
