@@ -51,7 +51,7 @@ A line of the history gives the action's name, the messages that it covered, old
 
 For a silence, a sender begins a conversation only by a message with no `re`, since a device can't tell who wrote a missing message. Their reply counts just as anyone else's does. So if it reaches a device ahead of their own held newsletter, it's shown, and it stays, with the newsletter, once that arrives.
 
-NOTES.md has the rules for conflicts, undos, mutes, silences and the order of mail. The simulation is meant for thousands of messages: an invented script with 2,000 takes about 2 seconds, and one with 10,000 about a minute. 2,000 messages, 3,000 actions and 1,000 undos take a second or two. If the messages are all one conversation and devices often crash, that grows to about 20 seconds, since each crash replays a journal.
+NOTES.md has the rules for conflicts, undos, mutes, silences and the order of mail. The simulation is meant for thousands of messages: an invented script with 2,000 takes about 2 seconds, and one with 10,000 about a minute. 2,000 messages, 3,000 actions and 1,000 undos take a second or two. If the messages are all one conversation and devices often crash, as with `--crash 20`, that grows to under 10 seconds, since a crash that cuts a journal short rebuilds the mailbox from a checkpoint.
 
 ## What's proved
 The proofs start from the simulation's steps, and end at an inbox as data. They cover calls that return.
@@ -70,7 +70,7 @@ The rules for mutes and silences depend on who *began* a conversation. A message
 - A conversation is never silenced while an unmute, an unarchive or a snooze that isn't undone covers one of its received messages.
 - The unread count equals the number of unread messages that the inbox lists, and the number of received, unread messages whose conversations belong in the inbox.
 - A reply is in the same conversation as each message that it answers, nothing but references links messages, and conversations never split. The inbox lists each conversation as one group.
-- Replaying the journal gives exactly the same mailbox. A journal that's cut at any entry replays too.
+- Replaying the journal gives exactly the same mailbox. A journal that's cut at any entry replays too, and a restart gives just what that replay would.
 - A conversation that was out of the inbox and is back has at least one reason to give, even if a silence hid it or an undo brought it back. For one that's away, `why` always finds an action to name.
 
 **Across devices,** whatever the network delays, loses or repeats, and wherever a device crashes:

@@ -16,12 +16,17 @@ pub type Entry = mail(Message, at: Minute) | action(Frozen<Action>)
 pub data Offer { actions: List<Frozen<Action>>, progress: Progress }
 
 pub type Node {
-  pub readonly journal: List<Entry> = [],  // Only this survives a crash.
+  pub readonly journal: List<Entry> = [],  // Only this and the checkpoint survive a crash.
   pub readonly mailbox: Mailbox,
   peers: Map<Device, Progress> = Map(),  // Each peer has saved at least this much.
+  // The mailbox as of the last replay, so that the next one needs only the entries since then.
+  checkpoint: Mailbox,
+  pub readonly checkpoint_size: Size,  // The journal was this long.
 }
   // Replaying the journal gives exactly this mailbox, so a restart loses nothing.
   claim replays_as(@mailbox.device, @journal, @mailbox)
+  claim @checkpoint_size <= @journal.size
+    and replays_as(@mailbox.device, @journal[..@checkpoint_size], @checkpoint)
 
 // The mailbox that these entries make, or none if an action among them is out of order.
 pub spec fn replay(device: Device, journal: [Entry]) -> Mailbox? {
@@ -120,19 +125,47 @@ pub fn Node.start(device: Device, take journal: List<Entry>) -> Node {
   claim every peer: Device, other: Device { result.progress_of(peer).count(other) == 0 }
 
   var mailbox = Mailbox.new(device)
-  for done, entry in journal {
-    invariant replays_as(device, journal[..done], mailbox)
+  replay_from(edit mailbox, journal, 0)
+  Node { checkpoint_size: journal.size, journal, checkpoint: mailbox, mailbox }
+}
 
-    match entry {
+// Starts again after a crash, which left only the first entries of the journal.
+pub fn Node.restart(edit self, saved: Size) {
+  proved require @checkpoint_size <= saved <= @journal.size
+
+  claim identical(@journal, (old @journal)[..saved]) and @mailbox.device == old @mailbox.device
+  claim every peer: Device, other: Device { @progress_of(peer).count(other) == 0 }
+
+  @peers = Map()
+
+  // If nothing was lost, a replay would give the mailbox that's here.
+  if saved == @journal.size { return }
+
+  proof cut_journal_replays(@mailbox.device, @journal, saved)
+  @journal.truncate(saved)
+  replay_from(edit @checkpoint, @journal, @checkpoint_size)
+  @checkpoint_size = saved
+  @mailbox = @checkpoint
+}
+
+// Brings a mailbox that has the first entries of the journal up to date with the rest.
+fn replay_from(edit mailbox: Mailbox, journal: [Entry], first: Size) {
+  proved require first <= journal.size, replays_as(mailbox.device, journal[..first], mailbox)
+  proved require replay(mailbox.device, journal) is not none
+
+  claim replays_as((old mailbox).device, journal, mailbox)
+
+  for done in first..journal.size {
+    invariant replays_as((old mailbox).device, journal[..done], mailbox)
+
+    match journal[done] {
       :mail(message, at) => mailbox.receive(message, at)
       :action(action) => if not mailbox.learn(action) {
-        proof cut_journal_replays(device, journal, done + 1)
+        proof cut_journal_replays(mailbox.device, journal, done + 1)
         impossible("a journal's actions are in order")
       }
     }
   }
-
-  Node { journal, mailbox }
 }
 
 pub fn Node.act(edit self, verb: Verb, id: Id, now: Minute) {

@@ -73,3 +73,17 @@ test "a journal that's cut at any entry gives the mailbox that the device had th
   restarted.receive(message("m5", ["m4"]), 4)
   expect restarted.mailbox.history.progress.count("laptop") == [1, 2, 3, 3][saved]
 }
+
+test "each restart gives what a replay of the whole journal would, whatever the crashes cut" {
+  var laptop = node_with_mail("laptop")
+  for id in ["m2", "m3", "m4"] {
+    laptop.act(:archive, "m1", 1)
+    laptop.receive(message(id, ["m0"]), 2)
+    laptop.note_progress("phone", laptop.mailbox.history.progress)
+
+    kept = copy laptop.journal[..laptop.journal.size - each(0..=2)]
+    laptop.restart(kept.size)
+    expect laptop.journal == kept and laptop.mailbox == Node.start("laptop", kept).mailbox
+    expect laptop.progress_of("phone") == Progress.new()
+  }
+}

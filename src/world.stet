@@ -12,7 +12,7 @@ import ./history { numbers_are_unique }
 import ./inbox { inbox_of, same_inbox }
 import ./mailbox { Mailbox }
 import ./network { Faults, Network, Percent }
-import ./node { Node, Offer, cut_journal_replays, cut_lies_between, took_in_order }
+import ./node { Node, Offer, cut_lies_between, took_in_order }
 import ./threads { Id, Message }
 import ./undo { Choice, UndoRefusal, find_choice, is_chosen }
 
@@ -40,15 +40,14 @@ fn Host.without_held(self, mail: [Message]) -> List<Message> {
 
 // Loses all but the first entries of the journal.
 fn Host.reboot(edit self, saved: Size) {
-  proved require saved <= @node.journal.size
+  proved require @node.checkpoint_size <= saved <= @node.journal.size
 
   claim identical(self, Host { ..old self, node: @node })
   claim @node.mailbox.device == old @node.mailbox.device
   claim identical(@node.journal, (old @node.journal)[..saved])
   claim every peer: Device, device: Device { @node.progress_of(peer).count(device) == 0 }
 
-  proof cut_journal_replays(@node.mailbox.device, @node.journal, saved)
-  @node = Node.start(@node.mailbox.device, copy @node.journal[..saved])
+  @node.restart(saved)
 }
 
 // A device saves what a request brings, and then answers with a receipt.
@@ -312,6 +311,7 @@ pub fn World.crash(edit self, device: Device) {
   proof cut_lies_between((old @hosts)[device].node, host.node, (old @hosts)[device].node)
   prove identical(host.node.journal, (old @hosts)[device].node.journal)
   prove identical(host.node.mailbox, (old @hosts)[device].node.mailbox)
+  prove expects_no_more(host.node, old @hosts)
   host.is_running = false
   @crash_count += 1
   proof one_host_changed(old @hosts, @hosts, device, @posted)
