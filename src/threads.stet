@@ -17,6 +17,7 @@ pub type Threads {
   pub readonly mail: Map<Id, Message> = Map(),
   pub readonly labels: Map<Id, Id> = Map(),  // This has each id that was received or referenced.
   pub readonly joiners: Set<Id> = Set(),     // Each of these joined conversations when it arrived.
+  members: Map<Id, List<Id>> = Map(),        // This has the received messages with each label.
 }
   claim every id, message in @mail { message.id == id and @labels.has(id) }
   claim every _, label in @labels { @mail.has(label) and @labels.get(label) == label }
@@ -28,6 +29,14 @@ pub type Threads {
   claim every other: Map<Id, Id> {
     if keeps_replies_together(other, @mail) { is_as_coarse(other, @labels) }
   }
+
+  claim every label: Id, id: Id {
+    is_member(@members, label, id) == (@mail.has(id) and @labels.get(id) == label)
+  }
+
+spec fn is_member(members: Map<Id, List<Id>>, label: Id, id: Id) -> Bool {
+  members.get(label) is some(ids) and ids.has(id)
+}
 
 spec fn keeps_replies_together(labels: Map<Id, Id>, mail: Map<Id, Message>) -> Bool {
   every id, message in mail {
@@ -83,6 +92,16 @@ pub fn Threads.has_parent_of(self, message: Message) -> Bool {
   message.references.any(reference => @mail.has(reference))
 }
 
+// The received messages that have this label, in no special order.
+pub fn Threads.members_of(self, label: Id) -> [Id] {
+  claim never panics
+  claim every id: Id {
+    result.has(id) == (@mail.has(id) and @labels.get(id) == label)
+  }
+
+  @members.get(label) else []
+}
+
 // The received messages that are in the same conversation as `id`, oldest first.
 pub fn Threads.conversation(self, id: Id) -> Set<Id> {
   claim every other: Id {
@@ -90,16 +109,7 @@ pub fn Threads.conversation(self, id: Id) -> Set<Id> {
   }
 
   label = @labels.get(id) else return Set()
-  var members = List<Id>()
-  for other, other_label in @labels {
-    invariant every member: Id {
-      members.has(member)
-        == (@mail.has(member) and @labels.get(member) == label and not _rest.has(member))
-    }
-
-    if other_label == label and @mail.has(other) { members.push(other) }
-  }
-
+  var members = copy @members_of(label)
   members.sort_by_int(member => @mail[member].number)
 
   Set.of(members)
@@ -163,9 +173,44 @@ pub fn Threads.add(edit self, take message: Message) {
     }
   }
 
-  did_join = link(edit @labels, message.references + [message.id], message.id)
+  ids = message.references + [message.id]
+  linked = labels_of(@labels, ids)
+  did_join = link(edit @labels, ids, message.id)
   if did_join { @joiners.add(message.id) }
+  gather(edit @members, linked, @labels[message.id], message.id)
   @mail[message.id] = message
+}
+
+// Moves the members of the linked labels to this one, and adds the new message to them.
+fn gather(edit members: Map<Id, List<Id>>, linked: [Id], label: Id, new_id: Id) {
+  claim every other: Id, id: Id {
+    is_member(members, other, id)
+      == if other == label {
+        id == new_id
+          or is_member(old members, label, id)
+          or any side in linked { is_member(old members, side, id) }
+      } else {
+        is_member(old members, other, id) and not linked.has(other)
+      }
+  }
+
+  for done, side in linked {
+    invariant every other: Id, id: Id {
+      is_member(members, other, id)
+        == if other == label {
+          is_member(old members, label, id)
+            or any earlier in linked[..done] { is_member(old members, earlier, id) }
+        } else {
+          is_member(old members, other, id) and not linked[..done].has(other)
+        }
+    }
+
+    if side == label { continue }
+    moved = members.swap_remove(side) else continue
+    members.get_or_insert(label, []).append(moved)
+  }
+
+  members.get_or_insert(label, []).push(new_id)
 }
 
 pub proof fn more_mail_splits_nothing(before: Threads, after: Threads) {
@@ -228,6 +273,16 @@ fn link(edit labels: Map<Id, Id>, ids: [Id], new_label: Id) -> Bool {
 
   claim every id, label in old labels {
     labels.get(id) == label or (result and labels.get(id) == labels.get(new_label))
+  }
+
+  // Just the labels of `ids` are merged.
+  claim every id, label in old labels {
+    labels.get(id)
+      == if any other in ids { (old labels).get(other) == label } {
+        labels.get(new_label)
+      } else {
+        some(label)
+      }
   }
 
   linked = labels_of(labels, ids)
