@@ -1,5 +1,5 @@
 import ./actions { Verb }
-import ./samples { exchange, mailbox_with, message, news, undo }
+import ./samples { exchange, mailbox_with, message, news, robot, undo }
 
 test clock {
   0   => "09:00"
@@ -263,4 +263,28 @@ test "a silence that hid a conversation whose other side was muted is a reason a
   undo(edit laptop, "laptop", 1, 4)
   expect reasons(laptop, 5)
     == ["laptop muted it at 09:00, but laptop undid that at 09:04", silence_undone]
+}
+
+test "a silence that hid nothing leaves the lines about a mute that doesn't spread" {
+  var laptop = mailbox_with("laptop", [news("m1"), message("m2"), robot("m3")])
+  laptop.silence("News", 1)
+  laptop.receive(message("m4", ["m1", "m2", "m3"]), 2)
+  before = reasons(laptop, 2)
+  expect before.has("the mute doesn't spread to m3, which began a conversation of its own")
+
+  laptop.silence("Robot", 3)
+  expect reasons(laptop, 4) == before
+}
+
+test "a silence of a side that's muted anyway is never named" {
+  var laptop = mailbox_with("laptop", [news("m1"), robot("m2")])
+  laptop.act(:mute, "m2", 0)
+  laptop.receive(message("m3", ["m1", "m2"]), 0)
+  laptop.silence("News", 1)
+  laptop.silence("Robot", 2)
+  expect why_away(laptop, ["m1", "m2", "m3"], 2) == "laptop silenced News at 09:01"
+
+  for number in [3, 2, 1] { undo(edit laptop, "laptop", number, 3) }
+  expect reasons(laptop, 4)
+    == ["laptop muted it at 09:00, but laptop undid that at 09:03", silence_undone]
 }

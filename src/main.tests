@@ -980,6 +980,93 @@ test "a lone carriage return ends a line" with scenarios {
     """))
 }
 
+test "a silenced sender's reply to their own held newsletter is shown, and stays" with scenarios {
+  input = """
+    devices phone
+    silence phone News
+    mail m1 News "Issue 1"
+    mail m2 News "A correction to issue 1" re m1
+    mail m3 News "Issue 2"
+    hold phone m3
+    mail m4 News "A correction to issue 2" re m3
+    wait 1h
+    show
+    release phone m3
+    wait 1h
+    why phone m2
+    show
+    """
+  with_tool(() => expect_quiet("", input, """
+    phone at 10:00: 1 conversation, 1 unread
+      1. * m4 News: A correction to issue 2
+
+    phone at 11:00: m2 isn't in the inbox, since phone silenced News at 09:00
+
+    phone at 11:00: 1 conversation, 2 unread
+      1. * m3 News: Issue 2
+         * m4 News: A correction to issue 2
+    """))
+}
+
+test "a silence that hid nothing is no reason, whatever is silenced or muted later" with scenarios {
+  input = """
+    devices phone
+    mail m1 News "Issue 1"
+    mail m2 Robot "Build 1"
+    mail m3 Lee Both re m1 m2
+    wait 1h
+    silence phone Robot
+    undo phone
+    wait 1h
+    silence phone News
+    why phone m1
+    undo phone
+    mute phone m1
+    undo phone
+    why phone m1
+    """
+  with_tool(() => expect_quiet("", input, """
+    phone at 10:00: undid phone 1: silence Robot
+
+    phone at 11:00: m1 is in the inbox, and was never put away
+
+    phone at 11:00: undid phone 2: silence News
+
+    phone at 11:00: undid phone 3: mute m1 m2 m3 (Issue 1)
+
+    phone at 11:00: m1 came back to the inbox
+      phone muted it at 11:00, but phone undid that at 11:00
+    """))
+}
+
+test "a silence is no reason for a conversation that a join had made exempt" with scenarios {
+  input = """
+    devices phone
+    mail m1 News "Issue 1"
+    mail m2 News "Issue 2"
+    mail m3 News "Issue 3"
+    wait 1h
+    mute phone m1
+    unarchive phone m1
+    mail m4 Lee Both re m1 m2
+    wait 1h
+    silence phone News
+    undo phone
+    why phone m2
+    why phone m3
+    """
+  with_tool(() => expect_quiet("", input, """
+    phone at 11:00: undid phone 3: silence News
+
+    phone at 11:00: m2 came back to the inbox
+      m4 joined separate conversations
+      phone moved it to the inbox at 10:00
+
+    phone at 11:00: m3 came back to the inbox
+      phone silenced News at 11:00, but phone undid that at 11:00
+    """))
+}
+
 test "--quiet leaves out the report on the network, and nothing else" with scenarios {
   with_tool(() => {
     full = run_command("run --seed 7", input: join).stdout

@@ -10,9 +10,13 @@ pub fn message(id: Str, references: [Id] = []) -> Message {
   Message { id, number, sender: "Dana", subject: "Budget", references }
 }
 
-// The other samples are from Dana.
+// A plain `message` is from Dana.
 pub fn news(id: Str, references: [Id] = []) -> Message {
   Message { ..message(id, references), sender: "News" }
+}
+
+pub fn robot(id: Str, references: [Id] = []) -> Message {
+  Message { ..message(id, references), sender: "Robot" }
 }
 
 pub fn mailbox_with(device: Str, mail: [Message]) -> Mailbox {
