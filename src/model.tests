@@ -23,13 +23,16 @@ data Deed {
 
 data Undo { device: Text, at: Int, deed: Int, knew: Set<Int> }
 
+// A start came to that device before all that it answers.
+type News = deed(Int) | undo(Int) | start(device: Text, Int)
+
 data Knowledge {
   mail: Set<Int> = Set(),
+  heard: List<News> = [],  // This is in the order that it came.
   deeds: Set<Int> = Set(),
   undos: Set<Int> = Set(),
-  starts: Set<(Text, Int)> = Set(),  // Each came to that device before all that it answers.
+  starts: Set<(Text, Int)> = Set(),
   joiners: Set<Int> = Set(),
-  undos_at_arrival: Map<Int, Set<Int>> = Map(),
   silenced: Set<(Int, Int)> = Set(),  // That start has been seen to be hidden by that deed.
 }
 
@@ -42,7 +45,26 @@ data Model {
 
 fn Model.note(edit self, edit known: Knowledge, device: Text, at: Int, verb: Verb, covers: [Int]) {
   @deeds.push(Deed { device, at, verb, covers, knew: known.deeds, knew_undos: known.undos })
-  known.deeds.add(@deeds.size - 1)
+  @hear(edit known, :deed(@deeds.size - 1))
+}
+
+fn Model.hear(self, edit known: Knowledge, news: News) {
+  if known.heard.has(news) { return }
+  known.heard.push(news)
+  match news {
+    :deed(at) => known.deeds.add(at)
+    :undo(at) => known.undos.add(at)
+    :start(device, n) => known.starts.add((device, n))
+  }
+
+  @watch_silences(edit known)
+}
+
+// This looks after each arrival, even if the next one undoes it.
+fn Model.watch_silences(self, edit known: Knowledge) {
+  for (n, at) in @silences(known, known.mail.keys()) {
+    if @is_silenced(known, @conversation(known, n)) { known.silenced.add((n, at)) }
+  }
 }
 
 // The deeds that the device knows of, as if the undone ones had never been done.
@@ -125,9 +147,10 @@ fn Model.is_muted(self, known: Knowledge, members: [Int]) -> Bool {
 fn Knowledge.is_start(self, n: Int) -> Bool { @starts.any(((_, start)) => start == n) }
 
 // The silences that count, of those who began the conversation, each with the start that it's on.
+// One that's muted anyway has none.
 fn Model.silences(self, known: Knowledge, members: [Int]) -> List<(Int, Int)> {
   members
-    .filter(n => @references[n].is_empty())
+    .filter(n => @references[n].is_empty() and not @is_under_mute(known, n))
     .flat_map(
       n => @counting(known)
         .sorted()
@@ -205,13 +228,7 @@ fn Model.missed_reasons(self, known: Knowledge, members: [Int], now: Int) -> Lis
 
 // Each other sentence that would be true of a conversation in the inbox, whose members are oldest
 // first.
-fn Model.truths(
-  self,
-  known: Knowledge,
-  members: [Int],
-  now: Int,
-  outlasts_silence: Bool,
-) -> Set<Text> {
+fn Model.truths(self, known: Knowledge, members: [Int], now: Int) -> Set<Text> {
   var truths = Set<Text>()
   for n in @with_parents(known, members) {
     for deed in @standing(known, n, is_move) {
@@ -243,8 +260,10 @@ fn Model.truths(
   mutes = @with_parents(known, members).flat_map(n => @mutes(known, n))
   for (device, n) in known.starts {
     if not members.has(n) or @is_under_mute(known, n) { continue }
-    if outlasts_silence and @exemptions(known, members).is_empty() {
-      if not @is_open_start(known, n) { continue }
+    if @outlasts_silence(known, members) and @exemptions(known, members).is_empty() {
+      if @silences(known, [n]).any(((_, at)) => not known.silenced_by(at, members).is_empty()) {
+        continue
+      }
     } else if mutes.all(mute => mute.covers.has(n)) {
       continue
     }
@@ -278,14 +297,9 @@ fn Model.undos_of(self, known: Knowledge, at: Int) -> List<Int> {
   known.undos.keys().filter(undo => @undos[undo].deed == at)
 }
 
-// The starts that this deed silenced, but for those that were exempt or came after its undo.
-fn Model.silenced_by(self, known: Knowledge, at: Int, members: [Int]) -> List<Int> {
-  members.filter(
-    n => @references[n].is_empty()
-      and @deeds[at].verb == :silence(@senders[n])
-      and not @undos_of(known, at).any(undo => known.undos_at_arrival[n].has(undo))
-      and not @exemptions(known, [n]).any(other => @deeds[at].knew.has(other))
-  )
+// The starts that this deed has hidden on the device.
+fn Knowledge.silenced_by(self, at: Int, members: [Int]) -> List<Int> {
+  members.filter(n => @silenced.has((n, at)))
 }
 
 // The deed was undone before this start was exempt.
@@ -294,26 +308,13 @@ fn Model.was_lifted(self, known: Knowledge, at: Int, n: Int) -> Bool {
     .any(undo => not @exemptions(known, [n]).any(other => @undos[undo].knew.has(other)))
 }
 
-// A silence has to be accounted for if it was seen to hide one of these starts, or if it's on the
-// only one. Otherwise it may never have hidden anything, and the explanation can pass it over.
-fn Knowledge.must_mention(self, at: Int, starts: [Int], members: [Int]) -> Bool {
-  starts.any(n => @silenced.has((n, at)) or members.count(other => @is_start(other)) == 1)
-}
-
-// The ways to read whether the conversation is in the inbox in spite of a silence.
-fn Model.outlasts_silence(self, known: Knowledge, members: [Int]) -> List<Bool> {
-  var readings: List<Bool> = [false]
-  for at in known.deeds {
-    starts = @silenced_by(known, at, members).filter(n => not @was_lifted(known, at, n))
-    if known.must_mention(at, starts, members) { return [true] }
-    if not starts.is_empty() { readings.push_unique(true) }
-  }
-
-  readings
+// The conversation is in the inbox in spite of a silence that hid some of it.
+fn Model.outlasts_silence(self, known: Knowledge, members: [Int]) -> Bool {
+  known.deeds.any(at => known.silenced_by(at, members).any(n => not @was_lifted(known, at, n)))
 }
 
 // A sentence for each undone archive, snooze, mute and silence, unless the user has moved it since.
-fn Model.undo_reasons(self, known: Knowledge, members: [Int], given: [Text]) -> List<Text> {
+fn Model.undo_reasons(self, known: Knowledge, members: [Int]) -> List<Text> {
   ids = @with_parents(known, members)
   moves = @counting(known)
     .map(at => @deeds[at])
@@ -324,13 +325,8 @@ fn Model.undo_reasons(self, known: Knowledge, members: [Int], given: [Text]) -> 
     first = @undos[undos.min() else continue]
     if deed.verb is :read | :unread { continue }
     reason = "{deed.words()}, but {first.device} undid that at {clock(first.at)}"
-    starts = @silenced_by(known, at, members).filter(n => @was_lifted(known, at, n))
-    did_hide = if starts.is_empty() {
-      deed.verb is :archive | :snooze(_) | :mute and @is_of_conversation(known, deed, members)
-    } else {
-      known.must_mention(at, starts, members) or given.has(reason)
-    }
-
+    did_hide = known.silenced_by(at, members).any(n => @was_lifted(known, at, n))
+      or (deed.verb is :archive | :snooze(_) | :mute and @is_of_conversation(known, deed, members))
     if did_hide and not moves.any(move => undos.any(undo => move.knew_undos.has(undo))) {
       reasons.push(reason)
     }
@@ -374,34 +370,26 @@ fn Model.expect_true_reasons(self, known: Knowledge, mailbox: Mailbox, n: Int, n
   // What an action missed comes first, and the reasons that name an undo come last.
   given = why_back(mailbox, ids, now)
   reasons = given.filter(reason => not reason.contains("undid"))
-  expect given == reasons + @undo_reasons(known, members, given)
+  expect given == reasons + @undo_reasons(known, members)
   missed = @missed_reasons(known, members, now)
   expect reasons.first_items(missed.size) == missed
-  faults = @outlasts_silence(known, members)
-    .map(reading => @faults(known, members, now, reasons[missed.size..], reading))
-  expect faults.has([])
+  expect @faults(known, members, now, reasons[missed.size..]) == []
 }
 
 // What's false in these reasons, or missing from them.
-fn Model.faults(
-  self,
-  known: Knowledge,
-  members: [Int],
-  now: Int,
-  reasons: [Text],
-  outlasts_silence: Bool,
-) -> List<Text> {
+fn Model.faults(self, known: Knowledge, members: [Int], now: Int, reasons: [Text]) -> List<Text> {
   // With no reasons, the user is told that it was never put away.
   was_moved =
     @with_parents(known, members).any(other => not @latest(known, other, is_move).is_empty())
-  if not was_moved and not outlasts_silence { return reasons }
+  if not was_moved and not @outlasts_silence(known, members) { return reasons }
   if reasons.is_empty() and @missed_reasons(known, members, now).is_empty() {
     return ["there's no reason"]
   }
 
   // Each kind of reason that applies is given.
-  truths = @truths(known, members, now, outlasts_silence)
-  kinds: List<Text> = ["joined", "has come", "to the inbox", "unmuted", "spread", "concurrent"]
+  truths = @truths(known, members, now)
+  var kinds: List<Text> = ["joined", "has come", "to the inbox", "unmuted", "concurrent"]
+  for n in members { kinds.push("spread to m{n},") }
   reasons.filter(reason => not truths.has(reason)) + kinds.filter(
     kind => reasons.any(reason => reason.contains(kind))
       != truths.any(truth => truth.contains(kind))
@@ -440,14 +428,14 @@ fn compare(seed: Int, verbs: [Verb]) {
         mail = message("m{n}", references[n].map(other => "m{other}"))
         mailbox.receive(Message { ..mail, sender: model.senders[n] }, now)
         edit known = knowledge[at]
-        if not known.mail.has(n) { known.undos_at_arrival[n] = known.undos }
         if not known.mail.has(n) and not references[n].any(other => known.mail.has(other)) {
-          known.starts.add((devices[at], n))
+          model.hear(edit known, :start(devices[at], n))
         }
 
         sides = (references[n] + [n]).filter_map(other => model.conversation(known, other).first())
         if Set.of(sides).size > 1 { known.joiners.add(n) }
         known.mail.add(n)
+        model.watch_silences(edit known)
       }
       2 | 3 => {
         var verb = verbs[rng.below(verbs.size)]
@@ -464,17 +452,14 @@ fn compare(seed: Int, verbs: [Verb]) {
       4 => if rng.choice(model.counting(knowledge[at])) is some(deed) {
         author = model.deeds[deed].device
         undo(edit mailbox, author, model.deeds[..=deed].count(other => other.device == author), now)
-        knowledge[at].undos.add(model.undos.size)
         model.undos.push(Undo { device: devices[at], at: now, deed, knew: knowledge[at].deeds })
+        model.hear(edit knowledge[at], :undo(model.undos.size - 1))
       }
       else => {
         peer = rng.below(3)
         log = copy mailboxes[peer].history.log
         for action in log { mailboxes[at].learn(action) }
-        told = copy knowledge[peer]
-        knowledge[at].deeds.add_all(told.deeds)
-        knowledge[at].undos.add_all(told.undos)
-        knowledge[at].starts.add_all(told.starts)
+        for news in copy knowledge[peer].heard { model.hear(edit knowledge[at], news) }
       }
     }
 
@@ -486,9 +471,6 @@ fn compare(seed: Int, verbs: [Verb]) {
       members = model.conversation(knowledge[at], received)
       if members[0] != received { continue }
       model.expect_true_reasons(knowledge[at], mailboxes[at], received, now)
-      if model.is_silenced(knowledge[at], members) {
-        knowledge[at].silenced.extend(model.silences(knowledge[at], members))
-      }
     }
 
     // Whatever has been out of this device's inbox has a reason to be back.
