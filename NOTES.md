@@ -17,6 +17,7 @@ None.
 11. A silence loses no mail: undoing it brings back what it alone hid, with its read marks.
 12. A silence never hides a conversation that its sender only replied to.
 13. When a conversation comes back with a reply that my archive missed, I'm told of both.
+14. A silence that never hid a conversation changes nothing that I'm told about it.
 
 ## Other rules
 - A user has seen a message once it has reached the device on which they act.
@@ -49,13 +50,13 @@ None.
 - An explanation gives the reasons that hold now. So once a snooze is over, it names that, even if a reply brought the conversation back sooner.
 - The first reason names the archive, mute or running snooze that missed messages that aren't put away now, and lists them all, even if another action covered them. Of several such actions that still stand, it names the last in the history.
 - A device's explanation says that a message joined conversations only if they were separate on that device.
-- It says that a mute doesn't spread to a message only if some mute that still holds in the conversation didn't cover that message, or a silence would hide the conversation but for such messages.
+- It says that a mute doesn't spread to a message only if some mute that still holds in the conversation didn't cover that message, or a silence that hid part of the conversation would still hide it but for such messages.
 - A silenced conversation that's back is told of the join, the beginning that the mute doesn't spread to, or the unmute, in the words for a muted one. An unmute stays its reason even if the silence is undone later.
-- A silence adds no reason to a conversation that it knew to be exempt. Nor does it if the conversation already had a beginning that was never muted or silenced, and has been joined to nothing since.
-- `why` names a silence only if the conversation would otherwise be in the inbox. Of several silences of those who began it, it names the last in the history.
+- A silence bears on a conversation's reasons only on a device where it has hidden some part of it, taking mail and actions one at a time as they arrived. Hiding it for a moment counts, and so does hiding what was archived or snoozed anyway. A silence hides no beginning while that is muted.
+- `why` names a silence only if the conversation would otherwise be in the inbox. Of several silences that are hiding it, it names the last in the history.
 - The usual reasons ignore undone actions. After them, a conversation in the inbox gets one for each of its undone archives, snoozes and mutes, in the order of the history. That includes one of a message that it answers and that this device lacks, and a mute of another reply to such a message.
 - That reason goes once the conversation is archived, unarchived, snoozed or muted by an action that knew of the undo, or of any of several, and isn't itself undone. After a join, an action on either side counts as one on the whole conversation.
-- An undone silence is such a reason too, for the conversations that its sender began. It isn't if the message that began one reached the device after an undo of the silence did, or if the undo knew the conversation to be exempt.
+- An undone silence is such a reason too, for the conversations that it hid on this device. It isn't if the undo knew the conversation to be exempt.
 - For a conversation that was muted and then unmuted, and is still archived, `why` names the mute that archived it, and says that it isn't muted now.
 - Mail comes from a server that never fails. Actions go from device to device, so two that are never connected at the same time need a third to carry them.
 - A user's action is saved at once. A crash at an arrival may lose what the packet brought, which is then sent again.

@@ -71,6 +71,7 @@ The rules for mutes and silences depend on who *began* a conversation. A message
 - The unread count equals the number of unread messages that the inbox lists, and the number of received, unread messages whose conversations belong in the inbox.
 - A reply is in the same conversation as each message that it answers, nothing but references links messages, and conversations never split. The inbox lists each conversation as one group.
 - Replaying the journal gives exactly the same mailbox. A journal that's cut at any entry replays too, and a restart gives just what that replay would.
+- A silence is on record as having hidden a message exactly if it did so there, after some one arrival of mail or of an action. That's whether or not the message was archived too. The silences that are looked up to explain a return are all from that record.
 - A conversation that was out of the inbox and is back has at least one reason to give, even if a silence hid it or an undo brought it back. For one that's away, `why` always finds an action to name.
 
 **Across devices,** whatever the network delays, loses or repeats, and wherever a device crashes:
@@ -89,7 +90,8 @@ The rules for mutes and silences depend on who *began* a conversation. A message
 - That what an explanation says is true, and that each kind of reason that applies is given. The same model checks every sentence.
 - That the first reason names the archive, mute or snooze that missed a reply, and lists just the right messages. The model checks that too.
 - That the reasons name just the undos that they should, in order and with the earliest of several. The model checks that too.
-- Which silence `why` names, that it names one only if nothing else hides the conversation, and that an undone silence is no reason for mail that came later. The model checks those too. That a silence is no reason for a conversation that someone else's message had always kept in the inbox is checked by examples alone. REVIEWS.md has a case in which a silence is wrongly given as a reason.
+- Which silence `why` names, and that it names one only if nothing else hides the conversation. The model checks those too.
+- That a silence that hid none of a conversation changes none of its reasons. The model checks that, and so does a test that plays random days with and without one sender's silences.
 - The history's numbers, subjects and order, that it reads the same on all devices, and when an undo is refused.
 - The order of the conversations and of their messages, and that it's the same on all devices.
 - Reading scripts, turning their lines into the simulation's steps, and printing the inboxes, counts and reasons.
@@ -104,6 +106,7 @@ Index, overflow and lookup errors are checked at run time.
 | threads, actions, history | Conversations, the records of actions, and how those merge |
 | trails | An index of each device's actions on each message |
 | mailbox, inbox, explain | One device's rules, what it shows, and why |
+| hidings | Its record of which silences have hidden each message |
 | silences | Which silences an explanation has to mention |
 | listing, undo | The lines of its history, and which action an undo takes back |
 | node | Its journal, and what it sends to other devices |
@@ -111,4 +114,4 @@ Index, overflow and lookup errors are checked at run time.
 | network, world | The simulated network, mail server and crashes |
 | script, play, invent, main | The command |
 | impossible | A panic that's proved never to happen |
-| proofs/ | The longer proofs about explanations and the whole simulation |
+| proofs/ | The longer proofs about hidings, explanations and the whole simulation |

@@ -6,8 +6,7 @@ import ./history { names_gap, stands }
 import ./impossible { impossible }
 import ./mailbox { Mailbox }
 import ./silences {
-  Hiding, are_silences, last_silence, lifted, silence_is_remembered, silences_that_hid,
-  was_silenced,
+  Hiding, are_silences, last_silence, lifted, silences_that_hid, still_silenced, was_silenced,
 }
 import ./threads { Id, more_mail_splits_nothing }
 
@@ -205,7 +204,15 @@ pub fn why_back(mailbox: Mailbox, members: [Id], now: Minute) -> List<Text> {
     reasons.push("{describe(action.value)}{ending}")
   }
 
-  reasons.append(why_not_muted(mailbox, members, ids, is_silence_overruled))
+  reasons.append(
+    why_not_muted(
+      mailbox,
+      members,
+      ids,
+      is_silence_overruled,
+      still_silenced(mailbox.history, silences),
+    )
+  )
   for action in overruled(mailbox, ids, now) {
     reasons.push("{describe(action.value)}, but a concurrent action that hides less wins")
   }
@@ -308,8 +315,10 @@ fn why_not_muted(
   members: [Id],
   ids: [Id],
   is_silence_overruled: Bool,
+  silenced_senders: Set<Text>,
 ) -> List<Text> {
   proved require are_with_parents(ids, mailbox, members)
+  proved require every sender in silenced_senders { mailbox.history.has_silenced(sender) }
 
   // If nothing has moved it, then only an unmute can have made it exempt.
   claim if is_silence_overruled
@@ -332,11 +341,14 @@ fn why_not_muted(
         and not (is_partly_silenced
           and any earlier in members[..done] { mailbox.is_open_start(earlier) }))
 
+    if not mailbox.is_unmuted_start(id) { continue }
+
     // If every mute covered it, then none had to spread: it has been unmuted since.
+    message = mailbox.threads.mail[id]
     is_beyond_reach = if is_partly_silenced {
-      mailbox.is_open_start(id)
+      not (message.references.is_empty() and silenced_senders.has(message.sender))
     } else {
-      mailbox.is_unmuted_start(id) and not mutes.all(mute => mute.covers.has(id))
+      not mutes.all(mute => mute.covers.has(id))
     }
 
     if not is_beyond_reach { continue }

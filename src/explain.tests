@@ -203,8 +203,9 @@ test "an undone silence is no reason for a conversation that was exempt" {
   undo(edit laptop, "laptop", if is_before { 2 } else { 1 }, 3)
   expect reasons(laptop, 4) == ["laptop moved it to the inbox at 09:01"]
 
+  // The silence hid it only if that came first.
   undo(edit laptop, "laptop", if is_before { 1 } else { 2 }, 4)
-  expect reasons(laptop, 5) == [silence_undone]
+  expect reasons(laptop, 5) == if is_before { [] } else { [silence_undone] }
 }
 
 test "a silence is no reason for a conversation that Dana's side had always kept in the inbox" {

@@ -166,7 +166,11 @@ proof fn remembers_all_its_own(history: History, action: Action) {
   }
 }
 
-proof fn counts_after(before: [Frozen<Action>], action: Frozen<Action>, after: [Frozen<Action>]) {
+pub proof fn counts_after(
+  before: [Frozen<Action>],
+  action: Frozen<Action>,
+  after: [Frozen<Action>],
+) {
   require identical(after, before + [action])
 
   claim every other: Action {

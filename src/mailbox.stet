@@ -6,10 +6,12 @@
 // through any join. Devices tell each other of their starts, so they agree in the end.
 // A silence does the work of a mute for each of its sender's messages that answers nothing, unless
 // the user has exempted the conversation.
+part hidings, proofs/hidings
+
 import ./actions { Action, Aspect, Device, Listing, Minute, Verb }
 import ./history {
-  History, counts, others_are_untouched, same_decisions, same_muted_stand_ins, silences_after,
-  stands,
+  History, counts, counts_after, others_are_untouched, same_decisions, same_muted_stand_ins,
+  silences_after, stands,
 }
 import ./threads { Id, Message, Threads, joins_add_up, same_conversations }
 import ./trails { touches }
@@ -18,10 +20,13 @@ pub type Mailbox {
   pub readonly device: Device,
   pub readonly threads: Threads = Threads.new(),
   pub readonly history: History = History.new(),
-  pub readonly arrivals: Map<Id, Size> = Map(),  // The log was this long when each message came.
+  pub readonly hidden_by: SilenceLists = Map(),  // These silences have hidden each message here.
+  pending: SilenceLists = Map(),                 // These haven't yet.
 }
   claim every id, label in @threads.labels { id != label or @is_start(id) }
-  claim every id, _ in @threads.mail { @arrivals.has(id) and @arrivals[id] <= @history.log.size }
+  claim every id: Id, at: Size {
+    if lists(@hidden_by, id, at) or lists(@pending, id, at) { @is_silence_on(at, id) }
+  }
 
 pub fn Mailbox.new(take device: Device) -> Mailbox { Mailbox { device } }
 
@@ -134,12 +139,12 @@ pub spec fn Mailbox.is_waiting(self, id: Id, now: Minute) -> Bool {
 }
 
 // Whether the message was in the conversation that this action muted, even if it was missing there.
-fn was_muted_with(action: Action, id: Id) -> Bool {
+spec fn was_muted_with(action: Action, id: Id) -> Bool {
   action.verb is :mute and (action.covers.has(id) or action.gaps.has(id))
 }
 
 // Some mute, which may be over or undone, was of this message or of one that it answers.
-pub fn Mailbox.was_ever_muted(self, id: Id) -> Bool {
+spec fn Mailbox.was_ever_muted(self, id: Id) -> Bool {
   message = @threads.mail.get(id) else return false
   @history.log.any(
     action => action.verb is :mute
@@ -236,7 +241,7 @@ pub proof fn replies_silence_nothing(mailbox: Mailbox, id: Id) {
   }
 }
 
-pub proof fn reached_only_if_muted(mailbox: Mailbox, start: Id) {
+proof fn reached_only_if_muted(mailbox: Mailbox, start: Id) {
   require mailbox.is_start(start)
 
   claim mailbox.is_unmuted_start(start) or mailbox.was_ever_muted(start)
@@ -269,11 +274,9 @@ pub spec fn Mailbox.grew_from(self, before: Mailbox) -> Bool {
   @history.extends(before.history)
     and @threads.grew_from(before.threads)
     and (every id, message in before.threads.mail { @threads.mail.get(id) == message })
-    and every id, _ in @threads.mail {
-      if before.has(id) {
-        @arrivals.get(id) == before.arrivals.get(id)
-      } else {
-        @arrivals.get(id) is some(size) and size >= before.history.log.size
+    and if before.has_noted_all() {
+      @has_noted_all() and every id: Id, at: Size {
+        if before.has_hidden(at, id) { @has_hidden(at, id) }
       }
     }
 }
@@ -390,7 +393,7 @@ pub fn Mailbox.receive(edit self, message: Message, now: Minute) {
     if not (old self).is_muted(id) and not (old self).is_silenced(id) { not @is_silenced(id) }
   }
 
-  claim @grew_from(old self)
+  claim @grew_from(old self) and @noted_only_hidings(old self)
 
   if @has(message.id) { return }
   is_known_start = message.references.is_empty() or @history.stood_apart.has(message.id)
@@ -399,8 +402,9 @@ pub fn Mailbox.receive(edit self, message: Message, now: Minute) {
     proof silences_after(old @history, @history.log[@history.log.size - 1], @history)
   }
 
-  @arrivals[message.id] = @history.log.size
   @threads.add(message)
+  proof mail_awaits_note(old self, message.id, self)
+  @note_mail(message.id)
   proof stays_unmuted(old self, self)
 }
 
@@ -464,6 +468,7 @@ pub fn Mailbox.act(edit self, verb: Verb, id: Id, now: Minute) -> ignorable Froz
   }
 
   // Learning the action from a journal would do just the same.
+  claim (old self).after_action(result) returns _
   claim (old self).after_action(result) is some(again) and identical(again, self)
 
   // It takes effect, whatever was done before on any device.
@@ -503,6 +508,7 @@ pub fn Mailbox.act(edit self, verb: Verb, id: Id, now: Minute) -> ignorable Froz
 
   action = @next_action(verb, @threads.conversation(id), now)
   @history.add(action)
+  @note_action(action.verb)
 
   proof others_are_untouched(old @history, action, @history)
   prove every other: Id {
@@ -583,10 +589,12 @@ pub fn Mailbox.silence(edit self, sender: Str, now: Minute) -> ignorable Frozen<
   claim every id: Id { @history.muting(id) == (old @history).muting(id) }
 
   // Learning the silence from a journal would do just the same.
+  claim (old self).after_action(result) returns _
   claim (old self).after_action(result) is some(again) and identical(again, self)
 
   action = @next_action(:silence(sender), Set(), now)
   @history.add(action)
+  @note_action(action.verb)
   proof others_are_untouched(old @history, action, @history)
   action
 }
@@ -604,11 +612,13 @@ pub fn Mailbox.undo(edit self, at: Size, now: Minute) -> ignorable Frozen<Action
   claim result.verb is :undo(_, _) and result.covers.is_empty()
 
   // Learning the undo from a journal would do just the same.
+  claim (old self).after_action(result) returns _
   claim (old self).after_action(result) is some(again) and identical(again, self)
 
   target = @history.log[at]
   undo = @next_action(:undo(target.device, target.number), Set(), now)
   @history.add(undo)
+  @note_action(undo.verb)
   undo
 }
 
@@ -641,9 +651,12 @@ pub fn Mailbox.learn(edit self, action: Frozen<Action>) -> ignorable Bool {
   claim identical(@history.log, if result { old @history.log + [action] } else { old @history.log })
   claim identical(@threads, old @threads)
   claim @device == old @device and @has_all_of(old self) and @grew_from(old self)
+  claim @noted_only_hidings(old self)
 
   if not @history.is_next(action.value) { return false }
   @history.add(action)
+  proof action_awaits_note(old self, action, self)
+  @note_action(action.verb)
   true
 }
 

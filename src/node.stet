@@ -80,8 +80,9 @@ pub spec fn Node.follows(self, before: Node) -> Bool {
 pub proof fn later_mailbox_grew(before: Node, after: Node) {
   require after.follows(before)
 
-  claim after.mailbox.grew_from(before.mailbox)
+  claim after.mailbox.grew_from(before.mailbox) and before.mailbox.has_noted_all()
 
+  replay_grows(before.mailbox.device, before.journal, 0)
   replay_grows(after.mailbox.device, after.journal, before.journal.size)
 }
 

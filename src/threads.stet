@@ -92,6 +92,23 @@ pub fn Threads.has_parent_of(self, message: Message) -> Bool {
   message.references.any(reference => @mail.has(reference))
 }
 
+// This sender's messages that answer nothing.
+pub fn Threads.first_messages_from(self, sender: Str) -> List<Id> {
+  claim every id: Id {
+    result.has(id)
+      == (@mail.get(id) is some(message)
+        and message.references.is_empty()
+        and message.sender == sender)
+  }
+
+  var found = List<Id>()
+  for id, message in @mail {
+    if message.references.is_empty() and message.sender == sender { found.push(id) }
+  }
+
+  found
+}
+
 // The received messages that have this label, in no special order.
 pub fn Threads.members_of(self, label: Id) -> [Id] {
   claim never panics

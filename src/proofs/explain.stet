@@ -2,7 +2,8 @@
 part of explain
 
 // If a message was once out of a device's inbox and is in it now, there's a reason to give.
-// `later_mailbox_grew` shows that a device's later mailbox is always such an `after`.
+// `later_mailbox_grew` shows that a device's later mailbox is always such an `after`, and its
+// earlier one such a `before`.
 pub proof fn every_return_is_explained(
   before: Mailbox,
   after: Mailbox,
@@ -11,7 +12,7 @@ pub proof fn every_return_is_explained(
   then: Minute,
   now: Minute,
 ) {
-  require before.has(id), not before.belongs_in_inbox(id, then)
+  require before.has_noted_all(), before.has(id), not before.belongs_in_inbox(id, then)
   require after.has_all_of(before),
     after.grew_from(before),
     after.belongs_in_inbox(id, now),
@@ -39,6 +40,23 @@ pub proof fn every_return_is_explained(
   prove before.is_silenced(id)
     or any member in members { was_moved(after, member) or had_hiding_undone(after, member) }
   prove any member in members { not after.history.is_put_away(member, now) }
+}
+
+proof fn silence_is_remembered(before: Mailbox, after: Mailbox, members: [Id], id: Id) {
+  require before.has_noted_all(), after.grew_from(before), before.has(id), before.is_silenced(id)
+  require after.is_conversation(members, id)
+
+  claim was_silenced(after, members)
+
+  prove every start, _ in before.threads.mail {
+    if before.threads.are_together(id, start) and before.is_unmuted_start(start) {
+      members.has(start) and any at: Size { after.has_hidden(at, start) }
+    }
+  } by {
+    prove before.is_silenced_start(start) and before.is_under_silence(start)
+    prove any at in 0..before.history.log.size { before.is_hiding(at, start) }
+    prove any at in 0..before.history.log.size { before.has_hidden(at, start) }
+  }
 }
 
 // Some archive, snooze or mute covered it, which may have been undone since.
@@ -146,7 +164,9 @@ spec fn has_cause(mailbox: Mailbox, members: [Id], now: Minute) -> Bool {
   if not members.any(id => mailbox.is_unmuted_start(id)) {
     any id in members { is_near_mute(mailbox, id) }
   } else if any id in members { not mailbox.history.is_put_away(id, now) } {
-    any id in members { mailbox.is_silenced_start(id) }
+    any id in members {
+      mailbox.is_silenced_start(id) and mailbox.is_unmuted_start(id)
+    }
   } else {
     any id in members { mailbox.history.is_set(id, :place) }
   }

@@ -1,0 +1,144 @@
+// The record of hidings misses no silence, though most arrivals don't look for any.
+part of mailbox
+
+proof fn same_under_silence(a: Mailbox, b: Mailbox) {
+  require identical(a.threads, b.threads), identical(a.history, b.history)
+
+  claim every id: Id { a.is_under_silence(id) == b.is_under_silence(id) }
+
+  prove every id: Id { a.mute_reaches(id) == b.mute_reaches(id) }
+  prove every id: Id { a.is_unmuted_start(id) == b.is_unmuted_start(id) }
+
+  same_muting(a, b)
+}
+
+// Its mail, starts and exemptions have only grown, and no mute or silence has come or been undone.
+spec fn Mailbox.has_only_opened(self, before: Mailbox) -> Bool {
+  (every id, message in before.threads.mail { @threads.mail.get(id) == message })
+    and (every first: Id, second: Id {
+      if before.threads.are_together(first, second) { @threads.are_together(first, second) }
+    })
+    and (every id, _ in before.history.stood_apart { @history.stood_apart.has(id) })
+    and @history.has_stand_ins_of(before.history)
+    and @history.has_silences_of(before.history)
+    and (every id: Id {
+      if before.history.is_exempt(id) { @history.is_exempt(id) }
+    })
+    and every id: Id {
+      @history.muting(id) == before.history.muting(id)
+        or (@history.muting(id) is :unmuted and @history.is_exempt(id))
+    }
+}
+
+proof fn nothing_more_is_under_silence(before: Mailbox, after: Mailbox) {
+  require after.has_only_opened(before)
+
+  claim every id, message in before.threads.mail {
+    if message.references.is_empty() and after.is_under_silence(id) { before.is_under_silence(id) }
+  } by {
+    prove before.has_open_start(id)
+      or before.is_exempt(id)
+      or before.is_under_silence(id)
+      or not before.is_unmuted_start(id)
+    if message.references.is_empty() and after.is_under_silence(id) {
+      prove not after.history.is_exempt(id)
+      prove before.is_unmuted_start(id)
+      stays_open(before, after)
+    }
+  }
+}
+
+proof fn stays_open(before: Mailbox, after: Mailbox) {
+  require after.has_only_opened(before)
+
+  claim every id: Id {
+    if before.has_open_start(id) { after.has_open_start(id) }
+  }
+
+  claim every id: Id {
+    if before.is_exempt(id) { after.is_exempt(id) }
+  }
+
+  prove every id: Id {
+    if after.history.has_muted_stand_in(id) { before.history.has_muted_stand_in(id) }
+  }
+
+  prove every id, _ in before.threads.mail {
+    if after.mute_reaches(id) { before.mute_reaches(id) }
+  }
+
+  prove every id, _ in before.threads.mail {
+    if before.is_open_start(id) { after.has(id) and after.is_open_start(id) }
+  }
+
+  prove every id, _ in before.threads.mail {
+    if before.brings_exemption(id) { after.has(id) and after.brings_exemption(id) }
+  }
+}
+
+proof fn action_only_opens(before: Mailbox, action: Frozen<Action>, after: Mailbox) {
+  require identical(after.history.log, before.history.log + [action])
+  require identical(after.threads, before.threads), not may_start_hiding(action.verb)
+
+  claim after.has_only_opened(before)
+
+  spec log = after.history.log
+  silences_after(before.history, action, after.history)
+  others_are_untouched(before.history, action, after.history)
+  counts_after(before.history.log, action, log)
+  prove after.history.has_stand_ins_of(before.history)
+  prove every id: Id {
+    if touches(action.value, id, :muting) {
+      stands(action.value, log, id, :muting) and after.history.muting(id) is :unmuted
+    }
+  }
+
+  prove every id: Id {
+    if not touches(action.value, id, :muting) {
+      after.history.muting(id) == before.history.muting(id)
+    }
+  }
+}
+
+proof fn action_awaits_note(before: Mailbox, action: Frozen<Action>, after: Mailbox) {
+  require identical(after.history.log, before.history.log + [action])
+  require identical(after.threads, before.threads)
+  require identical(after.hidden_by, before.hidden_by), identical(after.pending, before.pending)
+
+  claim if before.has_noted_all() { after.awaits_note(action.verb) }
+
+  counts_after(before.history.log, action, after.history.log)
+  if not may_start_hiding(action.verb) {
+    action_only_opens(before, action, after)
+    nothing_more_is_under_silence(before, after)
+  }
+
+  prove every id: Id, at: Size {
+    if before.has_noted(at, id) {
+      after.has_noted(at, id)
+        or (may_start_hiding(action.verb)
+          and (lists(after.pending, id, at) or at == after.history.log.size - 1))
+    }
+  }
+}
+
+proof fn mail_awaits_note(before: Mailbox, id: Id, after: Mailbox) {
+  require after.has_only_opened(before)
+  require every other, _ in after.threads.mail { other == id or before.has(other) }
+  require identical(after.hidden_by, before.hidden_by), identical(after.pending, before.pending)
+  require every at, action in after.history.log {
+    action.verb is :stand_apart
+      or (at < before.history.log.size
+        and identical(action, before.history.log[at])
+        and after.history.is_undone(at) == before.history.is_undone(at))
+  }
+
+  claim if before.has_noted_all() {
+    every other: Id, at: Size { other == id or after.has_noted(at, other) }
+  }
+
+  nothing_more_is_under_silence(before, after)
+  prove every other: Id, at: Size {
+    if other != id and before.has_noted(at, other) { after.has_noted(at, other) }
+  }
+}
