@@ -289,3 +289,45 @@ test "a silence of a side that's muted anyway is never named" {
   expect reasons(laptop, 4)
     == ["laptop muted it at 09:00, but laptop undid that at 09:03", silence_undone]
 }
+
+const joined_and_moved: List<Text> = [
+  "m3 joined separate conversations",
+  "laptop moved it to the inbox at 09:02",
+]
+
+// News is silenced, and m1 is exempt. The message `both` will join m2 to it.
+fn half_exempt() -> Mailbox {
+  var laptop = mailbox_with("laptop", [news("m1"), news("m2")])
+  laptop.silence("News", 1)
+  laptop.act(:unarchive, "m1", 2)
+  laptop
+}
+
+fn both() -> threads.Message { message("m3", ["m1", "m2"]) }
+
+test "an undo that knew of the join is no reason once this device has that too" {
+  var laptop = half_exempt(), phone = mailbox_with("phone", [news("m1"), both()])
+  if each(false, true) { phone.receive(news("m2"), 2) }
+  exchange(edit laptop, edit phone)
+  laptop.learn(undo(edit phone, "laptop", 1, 3))
+  expect why_back(laptop, ["m2"], 3)
+    == ["laptop silenced News at 09:01, but phone undid that at 09:03"]
+
+  laptop.receive(both(), 4)
+  expect reasons(laptop, 4) == joined_and_moved
+}
+
+test "an undo that came before the join stays a reason" {
+  var laptop = half_exempt()
+  undo(edit laptop, "laptop", 1, 3)
+  laptop.receive(both(), 4)
+  expect reasons(laptop, 4) == joined_and_moved + [silence_undone]
+}
+
+test "an undo is a reason after all if the exemption that it knew of is undone" {
+  var laptop = half_exempt()
+  laptop.receive(both(), 2)
+  undo(edit laptop, "laptop", 1, 3)
+  undo(edit laptop, "laptop", 2, 4)
+  expect reasons(laptop, 4) == [silence_undone]
+}

@@ -1067,6 +1067,33 @@ test "a silence is no reason for a conversation that a join had made exempt" wit
     """))
 }
 
+test "an undo that knew a conversation to be exempt through a join is no reason" with scenarios {
+  input = """
+    devices phone
+    mail m1 News "Issue 1"
+    mail m2 News "Issue 2"
+    wait 1h
+    silence phone News
+    unarchive phone m1
+    mail m3 Lee Both re m1 m2
+    wait 1h
+    why phone m1
+    undo phone phone 1
+    why phone m1
+    """
+  with_tool(() => expect_quiet("", input, """
+    phone at 11:00: m1 came back to the inbox
+      m3 joined separate conversations
+      phone moved it to the inbox at 10:00
+
+    phone at 11:00: undid phone 1: silence News
+
+    phone at 11:00: m1 came back to the inbox
+      m3 joined separate conversations
+      phone moved it to the inbox at 10:00
+    """))
+}
+
 test "--quiet leaves out the report on the network, and nothing else" with scenarios {
   with_tool(() => {
     full = run_command("run --seed 7", input: join).stdout
