@@ -21,7 +21,8 @@ data Deed {
   knew_undos: Set<Int>,
 }
 
-data Undo { device: Text, at: Int, deed: Int, knew: Set<Int> }
+// `exempt` has the messages whose conversations were exempt on its device, even missing ones.
+data Undo { device: Text, at: Int, deed: Int, knew: Set<Int>, exempt: List<Int> }
 
 // A start came to that device before all that it answers.
 type News = deed(Int) | undo(Int) | start(device: Text, Int)
@@ -302,10 +303,18 @@ fn Knowledge.silenced_by(self, at: Int, members: [Int]) -> List<Int> {
   members.filter(n => @silenced.has((n, at)))
 }
 
-// The deed was undone before this start was exempt.
+fn Model.exempt(self, known: Knowledge) -> List<Int> {
+  List
+    .filled_by(message_count, n => n)
+    .filter(n => not @exemptions(known, @conversation(known, n)).is_empty())
+}
+
+// Some undo of the deed didn't know this start's conversation to be exempt, by a deed that counts.
 fn Model.was_lifted(self, known: Knowledge, at: Int, n: Int) -> Bool {
-  @undos_of(known, at)
-    .any(undo => not @exemptions(known, [n]).any(other => @undos[undo].knew.has(other)))
+  @undos_of(known, at).map(undo => @undos[undo]).any(undo => {
+    members: List<Int> = if undo.exempt.has(n) { @conversation(known, n) } else { [n] }
+    not @exemptions(known, members).any(other => undo.knew.has(other))
+  })
 }
 
 // The conversation is in the inbox in spite of a silence that hid some of it.
@@ -452,7 +461,14 @@ fn compare(seed: Int, verbs: [Verb]) {
       4 => if rng.choice(model.counting(knowledge[at])) is some(deed) {
         author = model.deeds[deed].device
         undo(edit mailbox, author, model.deeds[..=deed].count(other => other.device == author), now)
-        model.undos.push(Undo { device: devices[at], at: now, deed, knew: knowledge[at].deeds })
+        model.undos.push(Undo {
+          device: devices[at],
+          at: now,
+          deed,
+          knew: knowledge[at].deeds,
+          exempt: model.exempt(knowledge[at]),
+        })
+
         model.hear(edit knowledge[at], :undo(model.undos.size - 1))
       }
       else => {
