@@ -56,7 +56,7 @@ None.
 - `why` names a silence only if the conversation would otherwise be in the inbox. Of several silences that are hiding it, it names the last in the history.
 - The usual reasons ignore undone actions. After them, a conversation in the inbox gets one for each of its undone archives, snoozes and mutes, in the order of the history. That includes one of a message that it answers and that this device lacks, and a mute of another reply to such a message.
 - That reason goes once the conversation is archived, unarchived, snoozed or muted by an action that knew of the undo, or of any of several, and isn't itself undone. After a join, an action on either side counts as one on the whole conversation.
-- An undone silence is such a reason too, for the conversations that it hid on this device. It isn't if the undo knew the conversation to be exempt.
+- An undone silence is such a reason too, for the conversations that it hid on this device. It isn't if the undo knew the conversation to be exempt, even through a join that had reached the undo's device. It is again if that exemption is undone, and on a device that still lacks the join.
 - For a conversation that was muted and then unmuted, and is still archived, `why` names the mute that archived it, and says that it isn't muted now.
 - Mail comes from a server that never fails. Actions go from device to device, so two that are never connected at the same time need a third to carry them.
 - A user's action is saved at once. A crash at an arrival may lose what the packet brought, which is then sent again.

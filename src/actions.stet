@@ -64,6 +64,9 @@ pub data Action {
   covers: Set<Id>,  // These are the messages that the conversation had there, oldest first.
   // A mute also names each missing message that those answer, with the oldest reply to it.
   gaps: Map<Id, Id>,
+  // An undo of a silence names each message whose conversation was exempt there, if it's missing
+  // or is the sender's and answers nothing. Other devices can't tell which joins this one had.
+  exempt: Set<Id>,
   knew: Progress,  // These are the actions that the device had heard of.
   listing: Listing?,
 }

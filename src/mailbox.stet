@@ -544,6 +544,12 @@ pub fn Mailbox.act(edit self, verb: Verb, id: Id, now: Minute) -> ignorable Froz
     if verb is :read | :unread { @history.is_read(other) == (verb is :read) }
   }
 
+  prove every time: Minute {
+    if verb is :archive | :unarchive | :snooze(_) | :mute {
+      @is_waiting(id, time) == not verb.hides(time)
+    }
+  }
+
   spec start = @threads.labels[id]
   prove @is_start(start) and action.covers.has(start)
   prove every other: Id { @is_start(other) == (old self).is_start(other) }
@@ -616,13 +622,28 @@ pub fn Mailbox.undo(edit self, at: Size, now: Minute) -> ignorable Frozen<Action
   claim (old self).after_action(result) is some(again) and identical(again, self)
 
   target = @history.log[at]
-  undo = @next_action(:undo(target.device, target.number), Set(), now)
+  exempt = if target.verb is :silence(sender) { @exempt_from(sender) } else { Set<Id>() }
+  undo = @next_action(:undo(target.device, target.number), Set(), now, exempt)
   @history.add(undo)
   @note_action(undo.verb)
   undo
 }
 
-fn Mailbox.next_action(self, verb: Verb, take covers: Set<Id>, now: Minute) -> Frozen<Action> {
+// The messages of exempt conversations that are missing, or are this sender's and answer nothing.
+fn Mailbox.exempt_from(self, sender: Str) -> Set<Id> {
+  ids = @threads.first_messages_from(sender) + @threads.missing()
+  exempt = Set.of(ids.map(id => @threads.labels[id]))
+    .filter(label => @threads.members_of(label).any(id => @brings_exemption(id)))
+  Set.of(ids.filter(id => exempt.has(@threads.labels[id])))
+}
+
+fn Mailbox.next_action(
+  self,
+  verb: Verb,
+  take covers: Set<Id>,
+  now: Minute,
+  take exempt: Set<Id> = Set(),
+) -> Frozen<Action> {
   knew = @history.progress
   gaps = if verb is :mute { @threads.gaps(covers) } else { Map<Id, Id>() }
   listing = if verb.is_listed() { some(@next_listing(covers)) } else { none }
@@ -633,6 +654,7 @@ fn Mailbox.next_action(self, verb: Verb, take covers: Set<Id>, now: Minute) -> F
     verb,
     covers,
     gaps,
+    exempt,
     knew,
     listing,
   })

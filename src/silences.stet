@@ -1,7 +1,7 @@
 // Finds the silences that a conversation's explanation has to mention.
 import ./history { History }
 import ./mailbox { Mailbox }
-import ./threads { Id, Message }
+import ./threads { Id }
 
 // The position of the last silence in the history that's hiding a silenced conversation.
 pub fn last_silence(mailbox: Mailbox, members: [Id]) -> Size? {
@@ -31,7 +31,7 @@ pub fn last_silence(mailbox: Mailbox, members: [Id]) -> Size? {
 // A silence that has hidden part of a conversation on this device.
 pub data Hiding {
   at: Size,          // This is its position in the log.
-  was_lifted: Bool,  // It was undone before the user exempted the conversation, if they ever did.
+  was_lifted: Bool,  // Some undo of it didn't know the conversation to be exempt.
 }
 
 pub spec fn are_silences(hidings: [Hiding], history: History) -> Bool {
@@ -54,7 +54,10 @@ pub fn silences_that_hid(mailbox: Mailbox, members: [Id]) -> List<Hiding> {
 
   claim result.is_empty() == not was_silenced(mailbox, members)
 
-  members.flat_map(id => hidings_of(mailbox, id))
+  hidden = members.filter(id => mailbox.hidden_by.has(id))
+  if hidden.is_empty() { return [] }
+  exemptions = Set.of(members.flat_map(id => exemptions_of(mailbox, id))).into_list()
+  hidden.flat_map(id => hidings_of(mailbox, id, exemptions))
 }
 
 // The senders whom these silences still silence.
@@ -84,7 +87,8 @@ pub fn lifted(hidings: [Hiding]) -> List<Size> {
   Set.of(hidings.filter(hiding => hiding.was_lifted).map(hiding => hiding.at)).into_list()
 }
 
-fn hidings_of(mailbox: Mailbox, id: Id) -> List<Hiding> {
+// An undo knew of another message's exemption as this one's only if its device had them together.
+fn hidings_of(mailbox: Mailbox, id: Id, conversation_exemptions: [Size]) -> List<Hiding> {
   claim are_silences(result, mailbox.history)
   claim every hiding in result { mailbox.has_hidden(hiding.at, id) }
   claim every at: Size {
@@ -93,16 +97,26 @@ fn hidings_of(mailbox: Mailbox, id: Id) -> List<Hiding> {
 
   history = mailbox.history
   silences = mailbox.hidden_by.get(id) else return []
-  exemptions = exemptions_of(history, mailbox.threads.mail[id])
+  own_exemptions = exemptions_of(mailbox, id)
   silences.map(at => Hiding {
     at,
-    was_lifted: history.undos[at].any(undo => not knew_any(history, undo, exemptions)),
+    was_lifted: history.undos[at].any(undo => {
+      exemptions: [Size] = if history.log[undo].exempt.has(id) {
+        conversation_exemptions
+      } else {
+        own_exemptions
+      }
+
+      not knew_any(history, undo, exemptions)
+    }),
   })
 }
 
 // These exempted the message, or one that it answers.
-fn exemptions_of(history: History, message: Message) -> List<Size> {
-  history.exemptions(message.id) + message.references.flat_map(other => history.exemptions(other))
+fn exemptions_of(mailbox: Mailbox, id: Id) -> List<Size> {
+  history = mailbox.history
+  history.exemptions(id)
+    + mailbox.threads.mail[id].references.flat_map(other => history.exemptions(other))
 }
 
 fn knew_any(history: History, at: Size, others: [Size]) -> Bool {

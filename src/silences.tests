@@ -4,6 +4,7 @@ import ./actions { Minute, Verb }
 import ./explain { why_back }
 import ./inbox { inbox_of }
 import ./samples { message, news, robot }
+import ./threads { Message }
 
 fn play_step(edit mailboxes: List<Mailbox>, seed: Int, now: Minute, mail: [Message], target: Str) {
   var rng = random.stream(seed, now + 1)

@@ -109,6 +109,9 @@ pub fn Threads.first_messages_from(self, sender: Str) -> List<Id> {
   found
 }
 
+// The messages that are answered here, and haven't arrived.
+pub fn Threads.missing(self) -> List<Id> { @labels.keys().filter(id => not @mail.has(id)) }
+
 // The received messages that have this label, in no special order.
 pub fn Threads.members_of(self, label: Id) -> [Id] {
   claim never panics
