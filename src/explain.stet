@@ -91,13 +91,6 @@ fn in_force(mailbox: Mailbox, ids: [Id], aspect: Aspect) -> List<Frozen<Action>>
 
   found = ids.flat_map(id => mailbox.history.in_force(id, aspect))
   prove every action in found { mailbox.history.knows(action) }
-  prove every id in ids, action in mailbox.history.log {
-    if stands(action.value, mailbox.history.log, id, aspect) {
-      any one in found { identical(one, action) }
-    }
-  } by {
-    prove any one in mailbox.history.in_force(id, aspect) { identical(one, action) }
-  }
 
   in_order(found)
 }

@@ -225,8 +225,6 @@ pub proof fn every_side_was_silenced(mailbox: Mailbox, id: Id, start: Id) {
       and counts(action.value, mailbox.history.log)
   }
 
-  prove not mailbox.is_open_start(start)
-
   reached_only_if_muted(mailbox, start)
 }
 
@@ -245,12 +243,6 @@ proof fn reached_only_if_muted(mailbox: Mailbox, start: Id) {
   require mailbox.is_start(start)
 
   claim mailbox.is_unmuted_start(start) or mailbox.was_ever_muted(start)
-
-  prove every missing: Id {
-    if mailbox.history.has_muted_stand_in(missing) {
-      any action in mailbox.history.log { was_muted_with(action.value, missing) }
-    }
-  }
 }
 
 // An unmute, an unarchive or a snooze that isn't undone keeps every silence off its conversation.

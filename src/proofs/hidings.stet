@@ -6,7 +6,6 @@ proof fn same_under_silence(a: Mailbox, b: Mailbox) {
 
   claim every id: Id { a.is_under_silence(id) == b.is_under_silence(id) }
 
-  prove every id: Id { a.mute_reaches(id) == b.mute_reaches(id) }
   prove every id: Id { a.is_unmuted_start(id) == b.is_unmuted_start(id) }
 
   same_muting(a, b)
@@ -42,7 +41,6 @@ proof fn nothing_more_is_under_silence(before: Mailbox, after: Mailbox) {
       or not before.is_unmuted_start(id)
     if message.references.is_empty() and after.is_under_silence(id) {
       prove not after.history.is_exempt(id)
-      prove before.is_unmuted_start(id)
       stays_open(before, after)
     }
   }

@@ -258,10 +258,10 @@ pub proof fn no_reply_overtakes(world: World, device: Device, first: Int, second
   claim world.mailbox_of(device).has(world.posted[first].id)
 
   spec reply = world.posted[second]
-  spec parent = world.posted[first]
   spec mail = world.mailbox_of(device).threads.mail
-  prove world.posted.has(reply) and world.posted.has(parent) and must_follow(reply, parent)
   prove world.posted.has(mail[reply.id]) and mail[reply.id].id == reply.id
+
+  // Every step of the world keeps this true of each device.
   prove has_no_early_reply(mail, world.hosts[device].ever_held, world.posted)
 }
 
