@@ -51,7 +51,7 @@ A line of the history gives the action's name, the messages that it covered, old
 
 For a silence, a sender begins a conversation only by a message with no `re`, since a device can't tell who wrote a missing message. Their reply counts just as anyone else's does. So if it reaches a device ahead of their own held newsletter, it's shown, and it stays, with the newsletter, once that arrives.
 
-NOTES.md has the rules for conflicts, undos, mutes, silences and the order of mail. The simulation is meant for thousands of messages: an invented script with 2,000 takes about 2 seconds, and one with 10,000 about a minute. 2,000 messages, 3,000 actions and 1,000 undos take a second or two. If the messages are all one conversation and devices often crash, as with `--crash 20`, that grows to under 10 seconds, since a crash that cuts a journal short rebuilds the mailbox from a checkpoint.
+NOTES.md has the rules for conflicts, undos, mutes, silences and the order of mail. The simulation is meant for thousands of messages: an invented script with 2,000 takes about a second, and one with 10,000 about half a minute. 2,000 messages, 3,000 actions and 1,000 undos take a second or two. If the messages are all one conversation and devices often crash, as with `--crash 20`, that grows to under 10 seconds, since a crash that cuts a journal short rebuilds the mailbox from a checkpoint. Each silence, mute and undo also looks again at the conversations that a silence has yet to hide, so 1,000 undone silences of a sender with 2,000 exempt conversations take about 5 seconds.
 
 ## What's proved
 The proofs start from the simulation's steps, and end at an inbox as data. They cover calls that return.
@@ -89,7 +89,7 @@ The rules for mutes and silences depend on who *began* a conversation. A message
 - That a mute or a silence goes on hiding later replies, and that a mute hides those to a missing message. Three mailboxes are compared with a slow model after each of many random steps.
 - That what an explanation says is true, and that each kind of reason that applies is given. The same model checks every sentence.
 - That the first reason names the archive, mute or snooze that missed a reply, and lists just the right messages. The model checks that too.
-- That the reasons name just the undos that they should, in order and with the earliest of several. The model checks that too.
+- That the reasons name just the undos that they should, in order and with the earliest of several, and none that knew of an exemption from its silence. The model checks that too.
 - Which silence `why` names, and that it names one only if nothing else hides the conversation. The model checks those too.
 - That a silence that hid none of a conversation changes none of its reasons. The model checks that, and so does a test that plays random days with and without one sender's silences.
 - The history's numbers, subjects and order, that it reads the same on all devices, and when an undo is refused.
