@@ -85,7 +85,7 @@ The rules for mutes and silences depend on who *began* a conversation. A message
 - That `sync` ends, which depends on the network's luck, that a script with a repeated id is refused, and that a script's messages are numbered in order.
 - That `hold`, `release`, `offline`, `online`, `crash` and `restart` change which mail is held and which devices are connected, and that `wait` moves the clock by the right amount.
 - That delays alone never end a mute, that a reply comes after a parent that was released before it set out, and that other conversations and actions can still overtake.
-- That a phone gets 200 missed replies within two hours, which depends on luck too.
+- That a phone gets 200 missed replies, each answering the one before, within two hours of reconnecting on the default network, which depends on luck too.
 - That a mute or a silence goes on hiding later replies, and that a mute hides those to a missing message. Three mailboxes are compared with a slow model after each of many random steps.
 - That what an explanation says is true, and that each kind of reason that applies is given. The same model checks every sentence.
 - That the first reason names the archive, mute or snooze that missed a reply, and lists just the right messages. The model checks that too.
