@@ -6,27 +6,25 @@ const join: [u8] = embed "../examples/join.txt"
 const snooze: [u8] = embed "../examples/snooze.txt"
 
 // On this network every packet takes a minute, so no time depends on luck.
-const run_calmly = "run --delay 1 --lose 0 --repeat 0 --crash 0"
+const calm_network = "--delay 1 --lose 0 --repeat 0 --crash 0"
+const bad_network = "--seed 7 --delay 10 --lose 40 --repeat 40 --crash 20"
+
+with scenarios
 
 fn with_tool(scene: fn()) {
   scenarios.run(main, autostart: false, files: [("script", "devices a")], scene)
 }
 
-// What a script prints before the report on the network.
-fn expect_output(input: [u8], expected: Str) {
-  result = run_command(run_calmly, input: input)
-  expect result.exit_code == 0 and result.stderr == ""
-  expect result.stdout.cut_text("\n\nnetwork: ").0 == expected
+// `prints` is all that the script prints with --quiet, but for the blank line that ends it.
+pub fn expect_output(input: [u8], options: Str = "", prints: Str) {
+  with_tool(() => {
+    expect run_command("run --quiet {options}", input: input)
+      == CommandResult { exit_code: 0, stdout: "{prints}\n\n" }
+  })
 }
 
-// All that a script prints with --quiet, but for the blank line that ends it.
-fn expect_quiet(options: Str, input: [u8], expected: Str) {
-  expect run_command("run --quiet {options}", input: input)
-    == CommandResult { exit_code: 0, stdout: "{expected}\n\n" }
-}
-
-test "archiving on a plane" with scenarios {
-  with_tool(() => expect_output(plane, """
+test "archiving on a plane" {
+  expect_output(plane, calm_network, prints: """
     laptop at 10:03 (offline): 0 conversations, 0 unread
     phone at 10:03: 1 conversation, 2 unread
       1. * m1 Dana: Is the budget final?
@@ -40,11 +38,11 @@ test "archiving on a plane" with scenarios {
       1.   m1 Dana: Is the budget final?
          * m2 Lee: Don't send it, the totals are wrong
          came back: laptop archived it at 10:03, without having seen m2 in it
-    """))
+    """)
 }
 
-test "joining a muted conversation to an unmuted one" with scenarios {
-  with_tool(() => expect_output(join, """
+test "joining a muted conversation to an unmuted one" {
+  expect_output(join, calm_network, prints: """
     laptop at 09:06: m1 isn't in the inbox, since phone muted it at 09:03
 
     laptop at 09:10: 1 conversation, 1 unread
@@ -65,11 +63,11 @@ test "joining a muted conversation to an unmuted one" with scenarios {
          * m4 Dana: The client's contract expires today
          came back: phone muted it at 09:03, without having seen m2, m3, m4 in it
                     the mute doesn't spread to m4, which reached laptop before anything that it answers
-    """))
+    """)
 }
 
-test "a snooze that survives a crash and a concurrent archive" with scenarios {
-  with_tool(() => expect_output(snooze, """
+test "a snooze that survives a crash and a concurrent archive" {
+  expect_output(snooze, calm_network, prints: """
     laptop at 09:16: m1 isn't in the inbox, since phone snoozed it at 09:03 until 11:03
 
     laptop at 11:16: 1 conversation, 1 unread
@@ -80,10 +78,10 @@ test "a snooze that survives a crash and a concurrent archive" with scenarios {
       1. * m1 Travel: Check in for your flight
          came back: phone snoozed it at 09:03 until 11:03, and that time has come
                     laptop archived it at 09:13, but a concurrent action that hides less wins
-    """))
+    """)
 }
 
-test "why explains a conversation that came back" with scenarios {
+test "why explains a conversation that came back" {
   input = """
     devices laptop
     mail m1 Dana Budget
@@ -93,13 +91,13 @@ test "why explains a conversation that came back" with scenarios {
     sync
     why laptop m1
     """
-  with_tool(() => expect_output(input, """
+  expect_output(input, calm_network, prints: """
     laptop at 09:06: m1 came back to the inbox
       laptop archived it at 09:03, without having seen m2 in it
-    """))
+    """)
 }
 
-test "steps that a device can't take are reported, and the script goes on" with scenarios {
+test "steps that a device can't take are reported, and the script goes on" {
   input = """
     devices laptop phone
     mail m1 Dana Budget
@@ -110,7 +108,7 @@ test "steps that a device can't take are reported, and the script goes on" with 
     crash phone
     read phone m1
     """
-  with_tool(() => expect_output(input, """
+  expect_output(input, calm_network, prints: """
     laptop at 09:00: nothing was done, since it hasn't received m1
 
     laptop at 09:00: it hasn't received m1
@@ -122,10 +120,10 @@ test "steps that a device can't take are reported, and the script goes on" with 
     laptop at 09:03: 1 conversation, 1 unread
       1. * m1 Dana: Budget
     phone at 09:03: crashed
-    """))
+    """)
 }
 
-test "replies that set out together leave a mute alone" with scenarios {
+test "replies that set out together leave a mute alone" {
   input = """
     devices laptop phone tablet
     mail m1 Sam "Lunch on Friday?"
@@ -138,17 +136,16 @@ test "replies that set out together leave a mute alone" with scenarios {
     show
     why phone m3
     """
-  with_tool(() => expect_quiet("", input, """
+  expect_output(input, prints: """
     laptop at 15:00: 0 conversations, 0 unread
     phone at 15:00: 0 conversations, 0 unread
     tablet at 15:00: 0 conversations, 0 unread
 
     phone at 15:00: m3 isn't in the inbox, since laptop muted it at 11:00
-    """))
+    """)
 }
 
-test "replies that a phone missed stay muted on a bad network, until it unmutes them"
-    with scenarios {
+test "replies that a phone missed stay muted on a bad network, until it unmutes them" {
   input = """
     devices laptop phone
     mail m1 Sam "Lunch on Friday?"
@@ -169,7 +166,7 @@ test "replies that a phone missed stay muted on a bad network, until it unmutes 
     wait 1d
     show laptop
     """
-  with_tool(() => expect_quiet("--seed 7 --delay 10 --lose 40 --repeat 40 --crash 20", input, """
+  expect_output(input, bad_network, prints: """
     laptop at 09:00 on day 4: 0 conversations, 0 unread
     phone at 09:00 on day 4: 0 conversations, 0 unread
 
@@ -182,10 +179,10 @@ test "replies that a phone missed stay muted on a bad network, until it unmutes 
          * m6 Sam: Soup
          came back: laptop muted it at 09:00 on day 2, without having seen m2, m3, m4, m5, m6 in it
                     phone unmuted it at 09:00 on day 4
-    """))
+    """)
 }
 
-test "the replies to a held message arrive without it, and end a mute" with scenarios {
+test "the replies to a held message arrive without it, and end a mute" {
   input = """
     devices laptop phone
     mail m1 Sam "Lunch on Friday?"
@@ -203,7 +200,7 @@ test "the replies to a held message arrive without it, and end a mute" with scen
     wait 2h
     why laptop m1
     """
-  with_tool(() => expect_quiet("", input, """
+  expect_output(input, prints: """
     laptop at 15:00: 1 conversation, 3 unread
       1. * m3 Dana: The contract expires today
          * m4 Lee: I can sign it
@@ -221,10 +218,10 @@ test "the replies to a held message arrive without it, and end a mute" with scen
       phone muted it at 11:00, without having seen m2, m3, m4, m5 in it
       m2 joined separate conversations
       the mute doesn't spread to m3, which reached laptop before anything that it answers
-    """))
+    """)
 }
 
-test "holding a message frees the replies that were waiting for it" with scenarios {
+test "holding a message frees the replies that were waiting for it" {
   input = """
     devices phone
     mail m1 Sam Budget
@@ -235,14 +232,14 @@ test "holding a message frees the replies that were waiting for it" with scenari
     wait 2h
     show
     """
-  with_tool(() => expect_quiet("", input, """
+  expect_output(input, prints: """
     phone at 11:00: 1 conversation, 2 unread
       1. * m2 Kim: Re: Budget
          * m3 Lee: Re: Re: Budget
-    """))
+    """)
 }
 
-test "a reply doesn't wait for a missing message, a later one or itself" with scenarios {
+test "a reply doesn't wait for a missing message, a later one or itself" {
   input = """
     devices phone
     mail m1 Sam "Its parent never comes" re m0
@@ -252,16 +249,16 @@ test "a reply doesn't wait for a missing message, a later one or itself" with sc
     wait 2h
     show
     """
-  with_tool(() => expect_quiet("", input, """
+  expect_output(input, prints: """
     phone at 11:00: 3 conversations, 4 unread
       1. * m3 Ana: Its parent comes later
          * m4 Lee: They name each other
       2. * m2 Kim: It names itself
       3. * m1 Sam: Its parent never comes
-    """))
+    """)
 }
 
-test "a reply that joins a muted conversation to a new one ends the mute" with scenarios {
+test "a reply that joins a muted conversation to a new one ends the mute" {
   input = """
     devices laptop phone
     mail m1 Sam "Lunch on Friday?"
@@ -274,15 +271,15 @@ test "a reply that joins a muted conversation to a new one ends the mute" with s
     wait 2h
     why phone m4
     """
-  with_tool(() => expect_quiet("--seed 3", input, """
+  expect_output(input, "--seed 3", prints: """
     phone at 15:00: m4 came back to the inbox
       laptop muted it at 11:00, without having seen m2, m3, m4 in it
       m3 joined separate conversations
       the mute doesn't spread to m2, which began a conversation of its own
-    """))
+    """)
 }
 
-test "a phone that missed 200 replies keeps them muted" with scenarios {
+test "a phone that missed 200 replies keeps them muted" {
   replies = List.filled_by(200, at => "mail m{at + 1} Kim Re re m{at}").join("\n")
   input = """
     devices laptop phone
@@ -298,15 +295,15 @@ test "a phone that missed 200 replies keeps them muted" with scenarios {
     show
     why phone m200
     """
-  with_tool(() => expect_quiet("", input, """
+  expect_output(input, prints: """
     laptop at 19:00: 0 conversations, 0 unread
     phone at 19:00: 0 conversations, 0 unread
 
     phone at 19:00: m200 isn't in the inbox, since laptop muted it at 11:00
-    """))
+    """)
 }
 
-test "history lists what a device has heard of, and needs no closing show" with scenarios {
+test "history lists what a device has heard of, and needs no closing show" {
   input = """
     devices laptop phone
     mail m1 Dana Budget
@@ -324,7 +321,7 @@ test "history lists what a device has heard of, and needs no closing show" with 
     wait 1h
     history phone
     """
-  with_tool(() => expect_quiet("", input, """
+  expect_output(input, prints: """
     laptop at 09:00: nothing was done, since it hasn't received m1
 
     phone at 10:00: 0 actions
@@ -337,10 +334,10 @@ test "history lists what a device has heard of, and needs no closing show" with 
     phone at 11:00: 2 actions
       laptop 1 at 10:00: snooze m1 (Budget) until 10:00 on day 2
       phone 1 at 10:00: archive m1 (Budget)
-    """))
+    """)
 }
 
-test "undo goes further back each time, and restores the read marks" with scenarios {
+test "undo goes further back each time, and restores the read marks" {
   input = """
     devices laptop phone
     mail m1 Dana Budget
@@ -357,7 +354,7 @@ test "undo goes further back each time, and restores the read marks" with scenar
     show phone
     history phone
     """
-  with_tool(() => expect_quiet("", input, """
+  expect_output(input, prints: """
     laptop at 12:00: undid laptop 3: archive m1 m2 (Budget)
 
     laptop at 12:00: undid laptop 2: read m1 m2 (Budget)
@@ -371,10 +368,10 @@ test "undo goes further back each time, and restores the read marks" with scenar
       laptop 1 at 10:00: read m1 (Budget)
       laptop 2 at 11:00: read m1 m2 (Budget), undone by laptop at 12:00
       laptop 3 at 11:00: archive m1 m2 (Budget), undone by laptop at 12:00
-    """))
+    """)
 }
 
-test "an undo survives a crash offline, and restores a snooze" with scenarios {
+test "an undo survives a crash offline, and restores a snooze" {
   input = """
     devices laptop phone
     mail m1 Travel Flight
@@ -399,7 +396,7 @@ test "an undo survives a crash offline, and restores a snooze" with scenarios {
     undo laptop
     why laptop m1
     """
-  with_tool(() => expect_quiet("", input, """
+  expect_output(input, prints: """
     phone at 12:00: undid laptop 1: archive m1 (Flight)
 
     phone at 12:00: m1 isn't in the inbox, since phone snoozed it at 10:00 until 15:00
@@ -420,10 +417,10 @@ test "an undo survives a crash offline, and restores a snooze" with scenarios {
       phone snoozed it at 10:00 until 15:00, and that time has come
       laptop archived it at 11:00, but phone undid that at 12:00
       laptop snoozed it at 15:00 until 16:00, but laptop undid that at 16:00
-    """))
+    """)
 }
 
-test "two devices undo the same archive on a bad network" with scenarios {
+test "two devices undo the same archive on a bad network" {
   input = """
     devices phone laptop
     mail m1 Dana Budget
@@ -445,7 +442,7 @@ test "two devices undo the same archive on a bad network" with scenarios {
     show laptop
     history laptop
     """
-  with_tool(() => expect_quiet("--seed 7 --delay 10 --lose 40 --repeat 40 --crash 20", input, """
+  expect_output(input, bad_network, prints: """
     phone at 21:00: undid laptop 2: archive m2 (Contract)
 
     laptop at 22:00: undid laptop 2: archive m2 (Contract)
@@ -462,10 +459,10 @@ test "two devices undo the same archive on a bad network" with scenarios {
       laptop 1 at 15:00: archive m1 (Budget)
       laptop 2 at 15:00: archive m2 (Contract), undone by phone at 21:00
       phone 1 at 15:00: archive m1 (Budget), undone by phone at 22:00
-    """))
+    """)
 }
 
-test "undoing the mute of one side brings a joined conversation back" with scenarios {
+test "undoing the mute of one side brings a joined conversation back" {
   input = """
     devices laptop phone
     mail m1 Sam Lunch
@@ -482,7 +479,7 @@ test "undoing the mute of one side brings a joined conversation back" with scena
     wait 1h
     show phone
     """
-  with_tool(() => expect_quiet("", input, """
+  expect_output(input, prints: """
     laptop at 11:00: 0 conversations, 0 unread
 
     laptop at 12:00: undid phone 1: mute m2 (Contract)
@@ -495,11 +492,10 @@ test "undoing the mute of one side brings a joined conversation back" with scena
                     m3 joined separate conversations
                     the mute doesn't spread to m2, which began a conversation of its own
                     phone muted it at 10:00, but laptop undid that at 12:00
-    """))
+    """)
 }
 
-test "a restored mute hides the replies that came meanwhile, and an archive doesn't"
-    with scenarios {
+test "a restored mute hides the replies that came meanwhile, and an archive doesn't" {
   input = """
     devices laptop
     mail m1 Sam Lunch
@@ -518,7 +514,7 @@ test "a restored mute hides the replies that came meanwhile, and an archive does
     why laptop m3
     show
     """
-  with_tool(() => expect_quiet("", input, """
+  expect_output(input, prints: """
     laptop at 12:00: undid laptop 3: unarchive m1 (Lunch)
 
     laptop at 12:00: undid laptop 4: unarchive m2 (Budget)
@@ -529,10 +525,10 @@ test "a restored mute hides the replies that came meanwhile, and an archive does
       1. * m2 Dana: Budget
          * m4 Lee: The totals are wrong
          came back: laptop archived it at 10:00, without having seen m4 in it
-    """))
+    """)
 }
 
-test "a device undoes an action on mail that it hasn't received" with scenarios {
+test "a device undoes an action on mail that it hasn't received" {
   input = """
     devices laptop phone
     mail m1 Sam Lunch re m0
@@ -547,7 +543,7 @@ test "a device undoes an action on mail that it hasn't received" with scenarios 
     wait 1h
     undo laptop
     """
-  with_tool(() => expect_quiet("", input, """
+  expect_output(input, prints: """
     phone at 10:00: nothing was done, since it hasn't received m1
 
     phone at 11:00: 1 action
@@ -563,10 +559,10 @@ test "a device undoes an action on mail that it hasn't received" with scenarios 
     phone at 12:00: 1 conversation, 1 unread
       1. * m1 Sam: Lunch
          came back: laptop muted it at 10:00, but phone undid that at 11:00
-    """))
+    """)
 }
 
-test "a refused undo says why, and isn't tried again" with scenarios {
+test "a refused undo says why, and isn't tried again" {
   input = """
     devices laptop phone
     mail m1 Dana Budget
@@ -586,7 +582,7 @@ test "a refused undo says why, and isn't tried again" with scenarios {
     wait 1h
     history phone
     """
-  with_tool(() => expect_quiet("", input, """
+  expect_output(input, prints: """
     phone at 10:00: nothing was done, since it hasn't heard of laptop 1
 
     phone at 10:00: 0 actions
@@ -602,10 +598,10 @@ test "a refused undo says why, and isn't tried again" with scenarios {
     phone at 11:00: 2 actions
       laptop 1 at 10:00: read m1 (Budget)
       laptop 2 at 10:00: snooze m1 (Budget) until 10:00 on day 2, undone by laptop at 10:00
-    """))
+    """)
 }
 
-test "an undo takes no number, and passes over what other devices have undone" with scenarios {
+test "an undo takes no number, and passes over what other devices have undone" {
   input = """
     devices laptop phone
     mail m1 Dana Budget re m0
@@ -623,7 +619,7 @@ test "an undo takes no number, and passes over what other devices have undone" w
     undo laptop
     history laptop
     """
-  with_tool(() => expect_quiet("", input, """
+  expect_output(input, prints: """
     laptop at 10:00: undid laptop 1: read m1 (Budget)
 
     phone at 11:00: undid laptop 3: archive m1 (Budget)
@@ -640,10 +636,10 @@ test "an undo takes no number, and passes over what other devices have undone" w
       laptop 1 at 10:00: read m1 (Budget), undone by laptop at 10:00
       laptop 2 at 10:00: mute m1 (Budget), undone by laptop at 12:00
       laptop 3 at 10:00: archive m1 (Budget), undone by phone at 11:00
-    """))
+    """)
 }
 
-test "a silence is numbered, saved, sent and undone like any action" with scenarios {
+test "a silence is numbered, saved, sent and undone like any action" {
   input = """
     devices phone laptop
     mail m1 Dana Budget
@@ -662,7 +658,7 @@ test "a silence is numbered, saved, sent and undone like any action" with scenar
     wait 1h
     history phone
     """
-  with_tool(() => expect_quiet("", input, """
+  expect_output(input, prints: """
     laptop at 10:00: nothing was done, since it has crashed
 
     phone at 11:00: undid laptop 2: silence Build Robot
@@ -673,10 +669,10 @@ test "a silence is numbered, saved, sent and undone like any action" with scenar
       laptop 1 at 10:00: read m1 (Budget)
       laptop 2 at 10:00: silence Build Robot, undone by phone at 11:00
       laptop 3 at 10:00: silence News, undone by laptop at 11:00
-    """))
+    """)
 }
 
-test "a silence hides a sender's old and new conversations, with their replies" with scenarios {
+test "a silence hides a sender's old and new conversations, with their replies" {
   input = """
     devices phone laptop
     mail m1 News "Issue 1"
@@ -691,7 +687,7 @@ test "a silence hides a sender's old and new conversations, with their replies" 
     why phone m4
     show
     """
-  with_tool(() => expect_quiet("", input, """
+  expect_output(input, prints: """
     laptop at 10:00: 1 conversation, 1 unread
       1. * m2 Dana: Budget
 
@@ -703,10 +699,10 @@ test "a silence hides a sender's old and new conversations, with their replies" 
       1. * m2 Dana: Budget
     laptop at 11:00: 1 conversation, 1 unread
       1. * m2 Dana: Budget
-    """))
+    """)
 }
 
-test "a silence works offline, and needs the exact name" with scenarios {
+test "a silence works offline, and needs the exact name" {
   input = """
     devices phone laptop
     offline laptop
@@ -720,7 +716,7 @@ test "a silence works offline, and needs the exact name" with scenarios {
     show phone
     history phone
     """
-  with_tool(() => expect_quiet("", input, """
+  expect_output(input, prints: """
     phone at 10:00: 2 conversations, 2 unread
       1. * m2 build robot: Build 2 passed
       2. * m1 Build Robot: Build 1 passed
@@ -730,10 +726,10 @@ test "a silence works offline, and needs the exact name" with scenarios {
 
     phone at 11:00: 1 action
       laptop 1 at 09:00: silence Build Robot
-    """))
+    """)
 }
 
-test "a snooze before a silence, or an unarchive after it, exempts a conversation" with scenarios {
+test "a snooze before a silence, or an unarchive after it, exempts a conversation" {
   input = """
     devices phone laptop
     mail m1 News "Issue 1"
@@ -748,17 +744,17 @@ test "a snooze before a silence, or an unarchive after it, exempts a conversatio
     wait 2h
     show phone
     """
-  with_tool(() => expect_quiet("", input, """
+  expect_output(input, prints: """
     phone at 13:00: 2 conversations, 3 unread
       1. * m2 News: Issue 2
          * m3 Lee: Re: Issue 2
          came back: laptop moved it to the inbox at 11:00
       2. * m1 News: Issue 1
          came back: phone snoozed it at 10:00 until 13:00, and that time has come
-    """))
+    """)
 }
 
-test "why names the last silence that isn't undone" with scenarios {
+test "why names the last silence that isn't undone" {
   input = """
     devices phone laptop
     mail m1 News "Issue 1"
@@ -772,16 +768,16 @@ test "why names the last silence that isn't undone" with scenarios {
     wait 1h
     why phone m1
     """
-  with_tool(() => expect_quiet("", input, """
+  expect_output(input, prints: """
     phone at 12:00: m1 isn't in the inbox, since laptop silenced News at 11:00
 
     laptop at 12:00: undid laptop 1: silence News
 
     phone at 13:00: m1 isn't in the inbox, since phone silenced News at 10:00
-    """))
+    """)
 }
 
-test "why names a silence only if nothing else hides the conversation" with scenarios {
+test "why names a silence only if nothing else hides the conversation" {
   input = """
     devices phone
     mail m1 News "Issue 1"
@@ -794,14 +790,14 @@ test "why names a silence only if nothing else hides the conversation" with scen
     wait 1h
     why phone m1
     """
-  with_tool(() => expect_quiet("", input, """
+  expect_output(input, prints: """
     phone at 11:00: m1 isn't in the inbox, since phone archived it at 10:00
 
     phone at 12:00: m1 isn't in the inbox, since phone silenced News at 11:00
-    """))
+    """)
 }
 
-test "a silence survives a crash, and a crashed device refuses one" with scenarios {
+test "a silence survives a crash, and a crashed device refuses one" {
   input = """
     devices phone
     silence phone News
@@ -814,7 +810,7 @@ test "a silence survives a crash, and a crashed device refuses one" with scenari
     history phone
     show
     """
-  with_tool(() => expect_quiet("", input, """
+  expect_output(input, prints: """
     phone at 09:00: nothing was done, since it has crashed
 
     phone at 10:00: 1 action
@@ -822,10 +818,10 @@ test "a silence survives a crash, and a crashed device refuses one" with scenari
 
     phone at 10:00: 1 conversation, 1 unread
       1. * m2 Dana: Budget
-    """))
+    """)
 }
 
-test "undoing a silence brings back what it hid, with its read marks" with scenarios {
+test "undoing a silence brings back what it hid, with its read marks" {
   input = """
     devices phone laptop
     mail m1 News "Issue 1"
@@ -841,7 +837,7 @@ test "undoing a silence brings back what it hid, with its read marks" with scena
     show laptop
     history laptop
     """
-  with_tool(() => expect_quiet("", input, """
+  expect_output(input, prints: """
     phone at 12:00: undid laptop 1: silence News
 
     laptop at 14:00: 3 conversations, 2 unread
@@ -854,10 +850,10 @@ test "undoing a silence brings back what it hid, with its read marks" with scena
     laptop at 14:00: 2 actions
       laptop 1 at 10:00: silence News, undone by phone at 12:00
       laptop 2 at 10:00: read m1 (Issue 1)
-    """))
+    """)
 }
 
-test "a silenced conversation says why it's back, after a join or an unmute" with scenarios {
+test "a silenced conversation says why it's back, after a join or an unmute" {
   input = """
     devices phone laptop
     mail m1 News "Issue 1"
@@ -873,7 +869,7 @@ test "a silenced conversation says why it's back, after a join or an unmute" wit
     undo laptop
     why laptop m1
     """
-  with_tool(() => expect_quiet("", input, """
+  expect_output(input, prints: """
     laptop at 12:00: 2 conversations, 4 unread
       1. * m1 News: Issue 1
          * m3 Dana: Budget
@@ -887,10 +883,10 @@ test "a silenced conversation says why it's back, after a join or an unmute" wit
 
     laptop at 12:00: m1 came back to the inbox
       laptop silenced News at 10:00, but laptop undid that at 12:00
-    """))
+    """)
 }
 
-test "a silenced sender's answer to a message that never comes is shown" with scenarios {
+test "a silenced sender's answer to a message that never comes is shown" {
   input = """
     devices phone
     silence phone Shop
@@ -901,16 +897,16 @@ test "a silenced sender's answer to a message that never comes is shown" with sc
     show
     why phone m3
     """
-  with_tool(() => expect_quiet("", input, """
+  expect_output(input, prints: """
     phone at 10:00: 1 conversation, 2 unread
       1. * m2 Shop: Re: My refund
          * m3 Dana: I am handling your refund
 
     phone at 10:00: m3 is in the inbox, and was never put away
-    """))
+    """)
 }
 
-test "a silenced sender's reply is shown while its parent is held" with scenarios {
+test "a silenced sender's reply is shown while its parent is held" {
   input = """
     devices phone laptop
     silence phone Robot
@@ -924,7 +920,7 @@ test "a silenced sender's reply is shown while its parent is held" with scenario
     wait 1h
     why laptop m2
     """
-  with_tool(() => expect_quiet("", input, """
+  expect_output(input, prints: """
     phone at 11:00: 1 conversation, 2 unread
       1. * m1 Dana: Budget
          * m2 Robot: Build failed
@@ -932,11 +928,10 @@ test "a silenced sender's reply is shown while its parent is held" with scenario
       1. * m2 Robot: Build failed
 
     laptop at 12:00: m2 is in the inbox, and was never put away
-    """))
+    """)
 }
 
-test "an archive's missed reply is the first reason, even if an older action covered it"
-    with scenarios {
+test "an archive's missed reply is the first reason, even if an older action covered it" {
   input = """
     devices phone laptop
     mail m1 Dana Plan
@@ -958,7 +953,7 @@ test "an archive's missed reply is the first reason, even if an older action cov
     why laptop m1
     why phone m3
     """
-  with_tool(() => expect_quiet("", input, """
+  expect_output(input, prints: """
     laptop at 13:00: 0 conversations, 0 unread
 
     laptop at 14:00: m1 came back to the inbox
@@ -968,19 +963,19 @@ test "an archive's missed reply is the first reason, even if an older action cov
     phone at 14:00: m3 came back to the inbox
       laptop archived it at 13:00, without having seen m4 in it
       phone moved it to the inbox at 10:00
-    """))
+    """)
 }
 
-test "a lone carriage return ends a line" with scenarios {
+test "a lone carriage return ends a line" {
   input =
     "devices phone\r# These lines end in a lone carriage return.\rmail m1 Dana Budget\rwait 1h\r"
-  with_tool(() => expect_quiet("", input, """
+  expect_output(input, prints: """
     phone at 10:00: 1 conversation, 1 unread
       1. * m1 Dana: Budget
-    """))
+    """)
 }
 
-test "a silenced sender's reply to their own held newsletter is shown, and stays" with scenarios {
+test "a silenced sender's reply to their own held newsletter is shown, and stays" {
   input = """
     devices phone
     silence phone News
@@ -996,7 +991,7 @@ test "a silenced sender's reply to their own held newsletter is shown, and stays
     why phone m2
     show
     """
-  with_tool(() => expect_quiet("", input, """
+  expect_output(input, prints: """
     phone at 10:00: 1 conversation, 1 unread
       1. * m4 News: A correction to issue 2
 
@@ -1005,10 +1000,10 @@ test "a silenced sender's reply to their own held newsletter is shown, and stays
     phone at 11:00: 1 conversation, 2 unread
       1. * m3 News: Issue 2
          * m4 News: A correction to issue 2
-    """))
+    """)
 }
 
-test "a silence that hid nothing is no reason, whatever is silenced or muted later" with scenarios {
+test "a silence that hid nothing is no reason, whatever is silenced or muted later" {
   input = """
     devices phone
     mail m1 News "Issue 1"
@@ -1025,7 +1020,7 @@ test "a silence that hid nothing is no reason, whatever is silenced or muted lat
     undo phone
     why phone m1
     """
-  with_tool(() => expect_quiet("", input, """
+  expect_output(input, prints: """
     phone at 10:00: undid phone 1: silence Robot
 
     phone at 11:00: m1 is in the inbox, and was never put away
@@ -1036,10 +1031,10 @@ test "a silence that hid nothing is no reason, whatever is silenced or muted lat
 
     phone at 11:00: m1 came back to the inbox
       phone muted it at 11:00, but phone undid that at 11:00
-    """))
+    """)
 }
 
-test "a silence is no reason for a conversation that a join had made exempt" with scenarios {
+test "a silence is no reason for a conversation that a join had made exempt" {
   input = """
     devices phone
     mail m1 News "Issue 1"
@@ -1055,7 +1050,7 @@ test "a silence is no reason for a conversation that a join had made exempt" wit
     why phone m2
     why phone m3
     """
-  with_tool(() => expect_quiet("", input, """
+  expect_output(input, prints: """
     phone at 11:00: undid phone 3: silence News
 
     phone at 11:00: m2 came back to the inbox
@@ -1064,10 +1059,10 @@ test "a silence is no reason for a conversation that a join had made exempt" wit
 
     phone at 11:00: m3 came back to the inbox
       phone silenced News at 11:00, but phone undid that at 11:00
-    """))
+    """)
 }
 
-test "an undo that knew a conversation to be exempt through a join is no reason" with scenarios {
+test "an undo that knew a conversation to be exempt through a join is no reason" {
   input = """
     devices phone
     mail m1 News "Issue 1"
@@ -1081,7 +1076,7 @@ test "an undo that knew a conversation to be exempt through a join is no reason"
     undo phone phone 1
     why phone m1
     """
-  with_tool(() => expect_quiet("", input, """
+  expect_output(input, prints: """
     phone at 11:00: m1 came back to the inbox
       m3 joined separate conversations
       phone moved it to the inbox at 10:00
@@ -1091,10 +1086,10 @@ test "an undo that knew a conversation to be exempt through a join is no reason"
     phone at 11:00: m1 came back to the inbox
       m3 joined separate conversations
       phone moved it to the inbox at 10:00
-    """))
+    """)
 }
 
-test "--quiet leaves out the report on the network, and nothing else" with scenarios {
+test "--quiet leaves out the report on the network, and nothing else" {
   with_tool(() => {
     full = run_command("run --seed 7", input: join).stdout
     (inboxes, report) = full.cut_text("network: ")
@@ -1104,8 +1099,7 @@ test "--quiet leaves out the report on the network, and nothing else" with scena
   })
 }
 
-test "after an invented day, each device prints the same mail, and counts its stars" (seed: u32)
-    with scenarios {
+test "after an invented day, each device prints the same mail, and counts its stars" (seed: u32) {
   with_tool(() => {
     day = run_command("invent --seed {seed} --steps 100").stdout
     input = each(day, with_stragglers(day))
@@ -1123,8 +1117,7 @@ test "after an invented day, each device prints the same mail, and counts its st
   })
 }
 
-test "an invented day has silences and both forms of undo, and ends with one history" (seed: u32)
-    with scenarios {
+test "an invented day has silences and both forms of undo, and ends with one history" (seed: u32) {
   with_tool(() => {
     day = run_command("invent --seed {seed} --steps 500").stdout
     undos = day.lines().filter(line => line.starts_with("undo "))
@@ -1168,14 +1161,14 @@ fn mail_lines(inbox: Str) -> List<Text> {
     .map(line => "{line}")
 }
 
-test "a subject can't send commands to the terminal" with scenarios {
+test "a subject can't send commands to the terminal" {
   with_tool(() => {
     result = run_command("run", input: "devices a\nmail m1 Eve '\u{1b}[2J'\nsync")
     expect result.stdout.contains("m1 Eve: \u{fffd}[2J")
   })
 }
 
-test "each kind of failure has its message and exit code" with scenarios {
+test "each kind of failure has its message and exit code" {
   with_tool(() => {
     expect run_command("run", input: "devices a\nshow\ncrash b")
       == CommandResult { exit_code: 1, stderr: "triage: line 3: there's no device b\n" }
@@ -1195,7 +1188,7 @@ test "each kind of failure has its message and exit code" with scenarios {
   })
 }
 
-test "a reader that goes away ends the tool with 141" with scenarios {
+test "a reader that goes away ends the tool with 141" {
   with_tool(() => {
     process = start_command("run script")
     process.close_output()
