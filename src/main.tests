@@ -1,6 +1,6 @@
 // These tests run the real main on a simulated machine. Those here are about the examples and the
 // command itself, and stories/ has the rest, by subject.
-import server/scenarios { CommandResult, run_command, start_command }
+import server/scenarios { CommandResult, run_command, start_command, write_file }
 
 const plane: [u8] = embed "../examples/plane.txt"
 const join: [u8] = embed "../examples/join.txt"
@@ -82,6 +82,36 @@ test "a snooze that survives a crash and a concurrent archive" {
     """)
 }
 
+test "unread beats a concurrent read, and moves no conversation" {
+  input = """
+    devices laptop phone
+    mail m1 Dana Budget
+    mail m2 Kim Contract
+    wait 1h
+    offline phone
+    unread phone m1
+    read laptop m1
+    read laptop m2
+    archive laptop m2
+    unread laptop m2
+    show
+    online phone
+    wait 1h
+    crash phone
+    """
+  expect_output(input, prints: """
+    laptop at 10:00: 1 conversation, 0 unread
+      1.   m1 Dana: Budget
+    phone at 10:00 (offline): 2 conversations, 2 unread
+      1. * m2 Kim: Contract
+      2. * m1 Dana: Budget
+
+    laptop at 11:00: 1 conversation, 1 unread
+      1. * m1 Dana: Budget
+    phone at 11:00: crashed
+    """)
+}
+
 test "steps that a device can't take are reported, and the script goes on" {
   input = """
     devices laptop phone
@@ -124,6 +154,37 @@ test "--quiet leaves out the report on the network, and nothing else" {
     expect report?.lines().size == 1
     expect run_command("run --seed 7 --quiet", input: join)
       == CommandResult { exit_code: 0, stdout: inboxes }
+  })
+}
+
+test "a seed gives the same luck as it always has" {
+  input = """
+    devices laptop phone
+    mail m1 Dana Budget
+    sync
+    offline laptop
+    mail m2 Lee Stop re m1
+    read laptop m1
+    archive laptop m1
+    online laptop
+    sync
+    """
+  printed = """
+    laptop at 11:10: 1 conversation, 1 unread
+      1.   m1 Dana: Budget
+         * m2 Lee: Stop
+         came back: laptop archived it at 10:30, without having seen m2 in it
+    phone at 11:10: 1 conversation, 1 unread
+      1.   m1 Dana: Budget
+         * m2 Lee: Stop
+         came back: laptop archived it at 10:30, without having seen m2 in it
+
+    network: 34 packets sent, 16 lost, 3 repeated, 1 crash
+    """
+  with_tool(() => {
+    write_file("day.txt", "{input}\n".replace("\n", "\r\n"))
+    expect run_command("run day.txt --seed 7 --delay 10 --lose 40 --repeat 40 --crash 40")
+      == CommandResult { exit_code: 0, stdout: "{printed}\n" }
   })
 }
 

@@ -1,8 +1,45 @@
 // Plays the scripts that `invent` makes up.
-import server/scenarios { run_command }
+import server/scenarios { CommandResult, run_command }
 import ../main { with_tool }
 
 with scenarios
+
+test "a seed invents the same day as it always has" {
+  day = """
+    devices device1 device2
+    mail m1 Kim "Lunch"
+    read device1 m1
+    wait 6m
+    undo device2
+    mail m2 Kim "Re: Lunch" re m1
+    mail m3 Kim "Outage"
+    snooze device2 m3 2m
+    unread device2 m1
+    sync
+    read device1 m2
+    sync
+    read device1 m2
+    undo device2
+    wait 19m
+    sync
+    silence device2 Robot
+    mail m4 Sam "Hiring"
+    wait 10m
+    mute device2 m1
+    read device1 m2
+    sync
+    snooze device1 m2 90m
+    mute device2 m2
+    wait 26m
+    mail m5 Lee "Re: Lunch" re m2
+    sync
+    show
+    """
+  with_tool(() => {
+    expect run_command("invent --seed 3 --devices 2 --steps 25")
+      == CommandResult { exit_code: 0, stdout: "{day}\n" }
+  })
+}
 
 test "after an invented day, each device prints the same mail, and counts its stars" (seed: u32) {
   with_tool(() => {

@@ -146,3 +146,34 @@ test "a reply that joins a muted conversation to a new one ends the mute" {
       the mute doesn't spread to m2, which began a conversation of its own
     """)
 }
+
+test "a mute hides other replies to a missing first message, until that arrives" {
+  input = """
+    devices phone
+    mail m2 Kim Pizza re m1
+    mail p1 Sam Party
+    wait 1h
+    mute phone m2
+    mute phone p1
+    unmute phone p1
+    mail m3 Ana Sushi re m1
+    wait 1h
+    why phone m3
+    why phone p1
+    mail m1 Sam Lunch
+    wait 1h
+    show
+    """
+  expect_output(input, prints: """
+    phone at 11:00: m3 isn't in the inbox, since phone muted it at 10:00
+
+    phone at 11:00: p1 isn't in the inbox, since phone muted it at 10:00, which archived it, though it isn't muted now
+
+    phone at 12:00: 1 conversation, 3 unread
+      1. * m2 Kim: Pizza
+         * m3 Ana: Sushi
+         * m1 Sam: Lunch
+         came back: phone muted it at 10:00, without having seen m3, m1 in it
+                    the mute doesn't spread to m1, which began a conversation of its own
+    """)
+}

@@ -55,6 +55,66 @@ test "an archive's missed reply is the first reason, even if an older action cov
     """)
 }
 
+test "of two archives that missed a reply, the later is named" {
+  input = """
+    devices phone laptop
+    mail m1 Dana Budget
+    wait 1h
+    offline phone
+    offline laptop
+    archive phone m1
+    wait 1h
+    archive laptop m1
+    mail m2 Lee Stop re m1
+    why phone m2
+    online phone
+    online laptop
+    wait 1h
+    why phone m2
+    crash laptop
+    why laptop m1
+    read laptop m1
+    history phone
+    """
+  expect_output(input, prints: """
+    phone at 11:00: it hasn't received m2
+
+    phone at 12:00: m2 came back to the inbox
+      laptop archived it at 11:00, without having seen m2 in it
+
+    laptop at 12:00: it has crashed
+
+    laptop at 12:00: nothing was done, since it has crashed
+
+    phone at 12:00: 2 actions
+      phone 1 at 10:00: archive m1 (Budget)
+      laptop 1 at 11:00: archive m1 (Budget)
+    """)
+}
+
+test "the shortest of concurrent snoozes is named, and then each action that lost to it" {
+  input = """
+    devices laptop phone tablet
+    mail m1 Travel Flight
+    wait 1h
+    snooze laptop m1 5h
+    snooze phone m1 2h
+    archive tablet m1
+    wait 119m
+    why tablet m1
+    wait 1m
+    why tablet m1
+    """
+  expect_output(input, prints: """
+    tablet at 11:59: m1 isn't in the inbox, since phone snoozed it at 10:00 until 12:00
+
+    tablet at 12:00: m1 came back to the inbox
+      phone snoozed it at 10:00 until 12:00, and that time has come
+      laptop snoozed it at 10:00 until 15:00, but a concurrent action that hides less wins
+      tablet archived it at 10:00, but a concurrent action that hides less wins
+    """)
+}
+
 test "why names the last silence that isn't undone" {
   input = """
     devices phone laptop
@@ -214,5 +274,29 @@ test "an undo that knew a conversation to be exempt through a join is no reason"
     phone at 11:00: m1 came back to the inbox
       m3 joined separate conversations
       phone moved it to the inbox at 10:00
+    """)
+}
+
+test "an undo of a silence that came before the join stays a reason" {
+  input = """
+    devices phone
+    mail m1 News "Issue 1"
+    mail m2 News "Issue 2"
+    wait 1h
+    silence phone News
+    unarchive phone m1
+    wait 1h
+    undo phone phone 1
+    mail m3 Lee Both re m1 m2
+    wait 1h
+    why phone m1
+    """
+  expect_output(input, prints: """
+    phone at 11:00: undid phone 1: silence News
+
+    phone at 12:00: m1 came back to the inbox
+      m3 joined separate conversations
+      phone moved it to the inbox at 10:00
+      phone silenced News at 10:00, but phone undid that at 11:00
     """)
 }

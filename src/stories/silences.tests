@@ -175,6 +175,39 @@ test "a snooze before a silence, or an unarchive after it, exempts a conversatio
     """)
 }
 
+test "a silence ends at an unmute or a join, unless the other side is muted" {
+  input = """
+    devices phone laptop
+    mail m1 News "Issue 1"
+    mail m2 Dana Budget
+    mail m3 News "Issue 2"
+    mail m4 Sam Lunch
+    mail m5 News "Issue 3"
+    wait 1h
+    silence laptop News
+    mute laptop m4
+    wait 1h
+    unmute phone m5
+    mail m6 Lee "This affects the budget" re m1 m2
+    mail m7 Kim "Read it over lunch" re m3 m4
+    wait 1h
+    show laptop
+    why phone m7
+    """
+  expect_output(input, prints: """
+    laptop at 12:00: 2 conversations, 4 unread
+      1. * m1 News: Issue 1
+         * m2 Dana: Budget
+         * m6 Lee: This affects the budget
+         came back: m6 joined separate conversations
+                    the mute doesn't spread to m2, which began a conversation of its own
+      2. * m5 News: Issue 3
+         came back: phone unmuted it at 11:00
+
+    phone at 12:00: m7 isn't in the inbox, since laptop silenced News at 10:00
+    """)
+}
+
 test "a silenced sender's answer to a message that never comes is shown" {
   input = """
     devices phone
