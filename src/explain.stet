@@ -138,7 +138,9 @@ spec fn had_hiding_undone(mailbox: Mailbox, id: Id) -> Bool {
 }
 
 spec fn is_beyond_silence(mailbox: Mailbox, members: [Id]) -> Bool {
-  any id in members { mailbox.is_open_start(id) or mailbox.brings_exemption(id) }
+  any id in members {
+    mailbox.is_open_beginning(id) or mailbox.brings_exemption(id)
+  }
 }
 
 // The reasons why a conversation that's in the inbox came back. There are none if nobody moved it
@@ -160,7 +162,7 @@ pub fn why_back(mailbox: Mailbox, members: [Id], now: Minute) -> List<Text> {
   silences = silences_that_hid(mailbox, members)
   undone = why_undone(mailbox, members, ids, placings, silences)
 
-  // An exemption, or a start that it doesn't reach, has got the better of a silence.
+  // An exemption, or a beginning that it doesn't reach, has got the better of a silence.
   is_silence_overruled = silences.any(silence => not silence.was_lifted)
   if placings.is_empty() and not is_silence_overruled { return undone }
 
@@ -332,9 +334,9 @@ fn why_not_muted(
     invariant not reasons.is_empty()
       or (not has_unmute
         and not (is_partly_silenced
-          and any earlier in members[..done] { mailbox.is_open_start(earlier) }))
+          and any earlier in members[..done] { mailbox.is_open_beginning(earlier) }))
 
-    if not mailbox.is_unmuted_start(id) { continue }
+    if not mailbox.is_unmuted_beginning(id) { continue }
 
     // If every mute covered it, then none had to spread: it has been unmuted since.
     message = mailbox.threads.mail[id]
@@ -368,7 +370,7 @@ pub fn why_away(mailbox: Mailbox, members: [Id], now: Minute) -> Text {
   proved require is_away(mailbox, members, now)
 
   proof away_has_cause(mailbox, members, now)
-  if not members.any(id => mailbox.is_unmuted_start(id)) {
+  if not members.any(id => mailbox.is_unmuted_beginning(id)) {
     mutes = mutes_of(mailbox, with_parents(mailbox, members))
     return describe((mutes.last() else impossible("only a mute can mute a conversation")).value)
   }

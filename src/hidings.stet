@@ -17,11 +17,11 @@ pub spec fn Mailbox.is_silence_on(self, at: Size, id: Id) -> Bool {
     and @history.log[at].is_silence_of(message.sender)
 }
 
-// Silences mute its conversation, and no mute does their work for this start.
+// Silences mute its conversation, and no mute does their work for this beginning.
 pub spec fn Mailbox.is_under_silence(self, id: Id) -> Bool {
   opaque
 
-  @is_unmuted_start(id) and @is_silenced(id)
+  @is_unmuted_beginning(id) and @is_silenced(id)
 }
 
 pub spec fn Mailbox.is_hiding(self, at: Size, id: Id) -> Bool {
@@ -62,7 +62,7 @@ fn Mailbox.note_mail(edit self, id: Id) {
     @has_noted_all()
   }
 
-  if not @is_silenced_start(id) { return }
+  if not @silence_reaches(id) { return }
   @pending[id] = copy @history.silences_of(@threads.mail[id].sender)
   proof same_under_silence(old self, self)
   @note_hidden([id])
@@ -91,7 +91,7 @@ spec fn Mailbox.awaits_note(self, verb: Verb) -> Bool {
   }
 }
 
-// A mute may reach the last start that a silence didn't, and an undo may end a mute or an
+// A mute may reach the last beginning that a silence didn't, and an undo may end a mute or an
 // exemption.
 fn may_start_hiding(verb: Verb) -> Bool { verb is :silence(_) | :mute | :undo(_, _) }
 
@@ -127,25 +127,25 @@ fn Mailbox.note_hidden(edit self, ids: [Id]) {
 fn Mailbox.under_silence(self, ids: [Id]) -> List<Id> {
   claim every id: Id { result.has(id) == (ids.has(id) and @is_under_silence(id)) }
 
-  starts = ids.filter(id => @is_unmuted_start(id))
-  labels = Set.of(starts.map(id => @threads.labels[id]))
+  beginnings = ids.filter(id => @is_unmuted_beginning(id))
+  labels = Set.of(beginnings.map(id => @threads.labels[id]))
   silenced = labels.filter(label => not @is_beyond_silence(label))
-  prove every id in starts {
+  prove every id in beginnings {
     labels.has(@threads.labels[id]) and silenced.has(@threads.labels[id]) == @is_silenced(id)
   } by {
     prove not @is_muted(id)
-    prove @is_beyond_silence(@threads.labels[id]) == (@has_open_start(id) or @is_exempt(id))
+    prove @is_beyond_silence(@threads.labels[id]) == (@has_open_beginning(id) or @is_exempt(id))
   }
 
-  starts.filter(id => silenced.has(@threads.labels[id]))
+  beginnings.filter(id => silenced.has(@threads.labels[id]))
 }
 
 fn Mailbox.is_beyond_silence(self, label: Id) -> Bool {
   claim result == any id, _ in @threads.mail {
-    @threads.labels.get(id) == label and (@brings_exemption(id) or @is_open_start(id))
+    @threads.labels.get(id) == label and (@brings_exemption(id) or @is_open_beginning(id))
   }
 
-  @threads.members_of(label).any(id => @brings_exemption(id) or @is_open_start(id))
+  @threads.members_of(label).any(id => @brings_exemption(id) or @is_open_beginning(id))
 }
 
 // A pending silence that has been undone is dropped, since it can never hide anything.

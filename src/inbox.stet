@@ -190,19 +190,23 @@ fn unmuted_labels(mailbox: Mailbox) -> Set<Id> {
   }
 
   threads = mailbox.threads
-  open = threads.labels_where(id => mailbox.is_open_start(id))
+  open = threads.labels_where(id => mailbox.is_open_beginning(id))
 
   // Exemptions are looked up only where a silence would otherwise apply.
   silenced =
-    threads.labels_where(id => mailbox.is_silenced_start(id) and mailbox.is_unmuted_start(id))
+    threads.labels_where(id => mailbox.silence_reaches(id) and mailbox.is_unmuted_beginning(id))
   exempt = threads.labels_where(
     id => threads.labels.get(id) is some(label)
       and silenced.has(label)
       and mailbox.brings_exemption(id)
   )
-  prove every id, _ in threads.mail { open.has(threads.labels[id]) == mailbox.has_open_start(id) }
   prove every id, _ in threads.mail {
-    (not mailbox.is_muted(id)) == (mailbox.has_open_start(id) or silenced.has(threads.labels[id]))
+    open.has(threads.labels[id]) == mailbox.has_open_beginning(id)
+  }
+
+  prove every id, _ in threads.mail {
+    (not mailbox.is_muted(id))
+      == (mailbox.has_open_beginning(id) or silenced.has(threads.labels[id]))
   }
 
   prove every id, _ in threads.mail {

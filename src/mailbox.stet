@@ -1,11 +1,11 @@
 // One device's copy of the account: the mail and the actions that have reached it.
 //
-// Every conversation has at least one start: a message that answers nothing, or that reached some
-// device before everything that it answers. A conversation is muted only if a mute reaches all of
-// its starts. A start stays one for good, so an unmuted conversation keeps its unmuted start
-// through any join. Devices tell each other of their starts, so they agree in the end.
-// A silence does the work of a mute for each of its sender's messages that answers nothing, unless
-// the user has exempted the conversation.
+// Every conversation has at least one beginning: a message that answers nothing, or that reached
+// some device before everything that it answers. A conversation is muted only if a mute reaches all
+// of its beginnings. A beginning stays one for good, so an unmuted conversation keeps its unmuted
+// beginning through any join. Devices tell each other of their beginnings, so they agree in the
+// end. A silence does the work of a mute for each of its sender's messages that answers nothing,
+// unless the user has exempted the conversation.
 part hidings, proofs/hidings
 
 import ./actions { Action, Aspect, Device, Listing, Minute, Verb }
@@ -23,7 +23,7 @@ pub type Mailbox {
   pub readonly hidden_by: SilenceLists = Map(),  // These silences have hidden each message here.
   pending: SilenceLists = Map(),                 // These haven't yet.
 }
-  claim every id, label in @threads.labels { id != label or @is_start(id) }
+  claim every id, label in @threads.labels { id != label or @is_beginning(id) }
   claim every id: Id, at: Size {
     if lists(@hidden_by, id, at) or lists(@pending, id, at) { @is_silence_on(at, id) }
   }
@@ -32,7 +32,7 @@ pub fn Mailbox.new(take device: Device) -> Mailbox { Mailbox { device } }
 
 pub fn Mailbox.has(self, id: Id) -> Bool { @threads.mail.has(id) }
 
-pub fn Mailbox.is_start(self, id: Id) -> Bool {
+pub fn Mailbox.is_beginning(self, id: Id) -> Bool {
   message = @threads.mail.get(id) else return false
   message.references.is_empty() or @history.stood_apart.has(id)
 }
@@ -78,21 +78,23 @@ fn Mailbox.mute_reaches(self, id: Id) -> Bool {
   }
 }
 
-pub fn Mailbox.is_unmuted_start(self, id: Id) -> Bool { @is_start(id) and not @mute_reaches(id) }
+pub fn Mailbox.is_unmuted_beginning(self, id: Id) -> Bool {
+  @is_beginning(id) and not @mute_reaches(id)
+}
 
 pub spec fn Mailbox.is_muted(self, id: Id) -> Bool {
   every other, _ in @threads.mail {
-    not (@threads.are_together(id, other) and @is_unmuted_start(other))
+    not (@threads.are_together(id, other) and @is_unmuted_beginning(other))
   }
 }
 
-// A start that neither a mute nor a silence reaches.
-pub fn Mailbox.is_open_start(self, id: Id) -> Bool {
-  @is_unmuted_start(id) and not @is_silenced_start(id)
+// A beginning that neither a mute nor a silence reaches.
+pub fn Mailbox.is_open_beginning(self, id: Id) -> Bool {
+  @is_unmuted_beginning(id) and not @silence_reaches(id)
 }
 
 // A silenced sender's reply isn't one, since nobody can tell who wrote a missing message.
-pub fn Mailbox.is_silenced_start(self, id: Id) -> Bool {
+pub fn Mailbox.silence_reaches(self, id: Id) -> Bool {
   @threads.mail.get(id) is some(message)
     and message.references.is_empty()
     and @history.has_silenced(message.sender)
@@ -110,13 +112,15 @@ pub spec fn Mailbox.is_exempt(self, id: Id) -> Bool {
   }
 }
 
-pub spec fn Mailbox.has_open_start(self, id: Id) -> Bool {
-  any other, _ in @threads.mail { @threads.are_together(id, other) and @is_open_start(other) }
+pub spec fn Mailbox.has_open_beginning(self, id: Id) -> Bool {
+  any other, _ in @threads.mail {
+    @threads.are_together(id, other) and @is_open_beginning(other)
+  }
 }
 
 // Silences mute it, where mutes alone wouldn't.
 pub spec fn Mailbox.is_silenced(self, id: Id) -> Bool {
-  not @is_muted(id) and not @has_open_start(id) and not @is_exempt(id)
+  not @is_muted(id) and not @has_open_beginning(id) and not @is_exempt(id)
 }
 
 // Whether these are the received messages of the conversation that has this one.
@@ -171,19 +175,21 @@ pub proof fn muted_only_by_user(mailbox: Mailbox, id: Id) {
 }
 
 // In whatever order mail and actions arrived, a mute of one side of a join doesn't mute the other.
-// Each start of a muted conversation was muted itself, or directly answers a message that was in a
-// conversation when the user muted it.
-pub proof fn every_side_was_muted(mailbox: Mailbox, id: Id, start: Id) {
-  require mailbox.is_muted(id), mailbox.threads.are_together(id, start), mailbox.is_start(start)
+// Each beginning of a muted conversation was muted itself, or directly answers a message that was
+// in a conversation when the user muted it.
+pub proof fn every_side_was_muted(mailbox: Mailbox, id: Id, beginning: Id) {
+  require mailbox.is_muted(id),
+    mailbox.threads.are_together(id, beginning),
+    mailbox.is_beginning(beginning)
 
   claim any action in mailbox.history.log {
-    (action.verb is :mute and action.covers.has(start))
-      or any parent in mailbox.threads.mail[start].references {
+    (action.verb is :mute and action.covers.has(beginning))
+      or any parent in mailbox.threads.mail[beginning].references {
         was_muted_with(action.value, parent)
       }
   }
 
-  prove mailbox.mute_reaches(start)
+  prove mailbox.mute_reaches(beginning)
   prove every missing: Id {
     if mailbox.history.has_muted_stand_in(missing) {
       any action in mailbox.history.log { was_muted_with(action.value, missing) }
@@ -195,8 +201,8 @@ pub proof fn every_side_was_muted(mailbox: Mailbox, id: Id, start: Id) {
 // unless the user undid it or exempted the conversation.
 pub proof fn silence_holds(mailbox: Mailbox, silence: Frozen<Action>, id: Id, now: Minute) {
   require mailbox.history.knows(silence), counts(silence.value, mailbox.history.log)
-  require every start, message in mailbox.threads.mail {
-    if mailbox.threads.are_together(id, start) and mailbox.is_start(start) {
+  require every beginning, message in mailbox.threads.mail {
+    if mailbox.threads.are_together(id, beginning) and mailbox.is_beginning(beginning) {
       message.references.is_empty() and silence.is_silence_of(message.sender)
     }
   }
@@ -210,22 +216,24 @@ pub proof fn silence_holds(mailbox: Mailbox, silence: Frozen<Action>, id: Id, no
 
   claim not mailbox.belongs_in_inbox(id, now)
 
-  prove not mailbox.has_open_start(id)
+  prove not mailbox.has_open_beginning(id)
   prove not mailbox.is_exempt(id)
 }
 
 // A silence hides no conversation that anyone else began, whatever it has been joined to: each
-// start answers nothing and is from a sender whom the user silenced, or the user muted it.
-pub proof fn every_side_was_silenced(mailbox: Mailbox, id: Id, start: Id) {
-  require mailbox.is_silenced(id), mailbox.threads.are_together(id, start), mailbox.is_start(start)
+// beginning answers nothing and is from a sender whom the user silenced, or the user muted it.
+pub proof fn every_side_was_silenced(mailbox: Mailbox, id: Id, beginning: Id) {
+  require mailbox.is_silenced(id),
+    mailbox.threads.are_together(id, beginning),
+    mailbox.is_beginning(beginning)
 
-  claim mailbox.was_ever_muted(start) or any action in mailbox.history.log {
-    mailbox.threads.mail[start].references.is_empty()
-      and action.is_silence_of(mailbox.threads.mail[start].sender)
+  claim mailbox.was_ever_muted(beginning) or any action in mailbox.history.log {
+    mailbox.threads.mail[beginning].references.is_empty()
+      and action.is_silence_of(mailbox.threads.mail[beginning].sender)
       and counts(action.value, mailbox.history.log)
   }
 
-  reached_only_if_muted(mailbox, start)
+  reached_only_if_muted(mailbox, beginning)
 }
 
 // A silence hides no conversation that its sender only replied to, in whatever order the mail came.
@@ -239,10 +247,10 @@ pub proof fn replies_silence_nothing(mailbox: Mailbox, id: Id) {
   }
 }
 
-proof fn reached_only_if_muted(mailbox: Mailbox, start: Id) {
-  require mailbox.is_start(start)
+proof fn reached_only_if_muted(mailbox: Mailbox, beginning: Id) {
+  require mailbox.is_beginning(beginning)
 
-  claim mailbox.is_unmuted_start(start) or mailbox.was_ever_muted(start)
+  claim mailbox.is_unmuted_beginning(beginning) or mailbox.was_ever_muted(beginning)
 }
 
 // An unmute, an unarchive or a snooze that isn't undone keeps every silence off its conversation.
@@ -295,7 +303,7 @@ pub spec fn Mailbox.is_level_with(self, other: Mailbox) -> Bool {
     and other.history.knows_all_of(@history)
 }
 
-// They have the same mail and starts, and the same actions once the undone ones are left out.
+// They have the same mail and beginnings, and the same actions once the undone ones are left out.
 pub spec fn Mailbox.is_like(self, other: Mailbox) -> Bool {
   @threads.mail == other.threads.mail and @history.is_like(other.history)
 }
@@ -309,17 +317,17 @@ pub proof fn same_places(a: Mailbox, b: Mailbox, now: Minute) {
 
   same_conversations(a.threads, b.threads)
   same_decisions(a.history, b.history, now)
-  same_unmuted_starts(a, b)
+  same_unmuted_beginnings(a, b)
   prove every id, _ in a.threads.mail { a.is_waiting(id, now) == b.is_waiting(id, now) }
   same_muting(a, b)
 }
 
-proof fn same_unmuted_starts(a: Mailbox, b: Mailbox) {
+proof fn same_unmuted_beginnings(a: Mailbox, b: Mailbox) {
   require a.threads.mail == b.threads.mail, a.history.has_stand_ins_of(b.history)
   require every id: Id { a.history.muting(id) == b.history.muting(id) }
-  require every id: Id { a.is_start(id) == b.is_start(id) }
+  require every id: Id { a.is_beginning(id) == b.is_beginning(id) }
 
-  claim every id: Id { a.is_unmuted_start(id) == b.is_unmuted_start(id) }
+  claim every id: Id { a.is_unmuted_beginning(id) == b.is_unmuted_beginning(id) }
 
   same_muted_stand_ins(a.history, b.history)
   prove every id: Id { a.mute_reaches(id) == b.mute_reaches(id) }
@@ -328,14 +336,14 @@ proof fn same_unmuted_starts(a: Mailbox, b: Mailbox) {
 proof fn same_muting(a: Mailbox, b: Mailbox) {
   require a.threads.mail == b.threads.mail
   require a.history.has_silences_of(b.history), a.history.has_exemptions_of(b.history)
-  require every id: Id { a.is_unmuted_start(id) == b.is_unmuted_start(id) }
+  require every id: Id { a.is_unmuted_beginning(id) == b.is_unmuted_beginning(id) }
 
   claim every id, _ in a.threads.mail {
     a.is_muted(id) == b.is_muted(id) and a.is_silenced(id) == b.is_silenced(id)
   }
 
   same_conversations(a.threads, b.threads)
-  prove every id: Id { a.is_open_start(id) == b.is_open_start(id) }
+  prove every id: Id { a.is_open_beginning(id) == b.is_open_beginning(id) }
   prove every id: Id { a.brings_exemption(id) == b.brings_exemption(id) }
   prove every id, _ in a.threads.mail {
     a.is_muted(id) == b.is_muted(id) and a.is_silenced(id) == b.is_silenced(id)
@@ -351,8 +359,11 @@ proof fn also_muted(a: Mailbox, b: Mailbox, id: Id) {
       == (b.has(other) and b.threads.are_together(id, other))
   }
 
-  require every other: Id { a.is_unmuted_start(other) == b.is_unmuted_start(other) }
-  require every other: Id { a.is_open_start(other) == b.is_open_start(other) }
+  require every other: Id {
+    a.is_unmuted_beginning(other) == b.is_unmuted_beginning(other)
+  }
+
+  require every other: Id { a.is_open_beginning(other) == b.is_open_beginning(other) }
   require every other: Id { a.brings_exemption(other) == b.brings_exemption(other) }
 
   claim if a.is_muted(id) { b.is_muted(id) }
@@ -388,8 +399,8 @@ pub fn Mailbox.receive(edit self, message: Message, now: Minute) {
   claim @grew_from(old self) and @noted_only_hidings(old self)
 
   if @has(message.id) { return }
-  is_known_start = message.references.is_empty() or @history.stood_apart.has(message.id)
-  if not is_known_start and not @threads.has_parent_of(message) {
+  is_known_beginning = message.references.is_empty() or @history.stood_apart.has(message.id)
+  if not is_known_beginning and not @threads.has_parent_of(message) {
     @history.add(@next_action(:stand_apart, Set.of([message.id]), now))
     proof silences_after(old @history, @history.log[@history.log.size - 1], @history)
   }
@@ -417,7 +428,7 @@ proof fn stays_unmuted(before: Mailbox, after: Mailbox) {
   }
 
   claim every id: Id {
-    if before.has_open_start(id) { after.has_open_start(id) }
+    if before.has_open_beginning(id) { after.has_open_beginning(id) }
   }
 
   claim every id: Id {
@@ -426,11 +437,13 @@ proof fn stays_unmuted(before: Mailbox, after: Mailbox) {
 
   same_muted_stand_ins(before.history, after.history)
   prove every id, _ in before.threads.mail {
-    if before.is_unmuted_start(id) { after.threads.mail.has(id) and after.is_unmuted_start(id) }
+    if before.is_unmuted_beginning(id) {
+      after.threads.mail.has(id) and after.is_unmuted_beginning(id)
+    }
   }
 
   prove every id, _ in before.threads.mail {
-    before.is_silenced_start(id) == after.is_silenced_start(id)
+    before.silence_reaches(id) == after.silence_reaches(id)
       and before.brings_exemption(id) == after.brings_exemption(id)
   }
 }
@@ -542,19 +555,19 @@ pub fn Mailbox.act(edit self, verb: Verb, id: Id, now: Minute) -> ignorable Froz
     }
   }
 
-  spec start = @threads.labels[id]
-  prove @is_start(start) and action.covers.has(start)
-  prove every other: Id { @is_start(other) == (old self).is_start(other) }
+  spec beginning = @threads.labels[id]
+  prove @is_beginning(beginning) and action.covers.has(beginning)
+  prove every other: Id { @is_beginning(other) == (old self).is_beginning(other) }
   prove if verb is :unmute | :unarchive | :snooze(_) {
-    @history.muting(start) is :unmuted and @is_unmuted_start(start)
+    @history.muting(beginning) is :unmuted and @is_unmuted_beginning(beginning)
   }
 
   prove if verb is :archive | :read | :unread {
     every other: Id {
-      @is_unmuted_start(other) == (old self).is_unmuted_start(other)
+      @is_unmuted_beginning(other) == (old self).is_unmuted_beginning(other)
     }
   } by {
-    same_unmuted_starts(old self, self)
+    same_unmuted_beginnings(old self, self)
   }
 
   proof silences_after(old @history, action, @history)

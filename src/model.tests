@@ -24,17 +24,17 @@ data Deed {
 // `exempt` has the messages whose conversations were exempt on its device, even missing ones.
 data Undo { device: Text, at: Int, deed: Int, knew: Set<Int>, exempt: List<Int> }
 
-// A start came to that device before all that it answers.
-type News = deed(Int) | undo(Int) | start(device: Text, Int)
+// A beginning came to that device before all that it answers.
+type News = deed(Int) | undo(Int) | beginning(device: Text, Int)
 
 data Knowledge {
   mail: Set<Int> = Set(),
   heard: List<News> = [],  // This is in the order that it came.
   deeds: Set<Int> = Set(),
   undos: Set<Int> = Set(),
-  starts: Set<(Text, Int)> = Set(),
+  beginnings: Set<(Text, Int)> = Set(),
   joiners: Set<Int> = Set(),
-  silenced: Set<(Int, Int)> = Set(),  // That start has been seen to be hidden by that deed.
+  silenced: Set<(Int, Int)> = Set(),  // That beginning has been seen to be hidden by that deed.
 }
 
 data Model {
@@ -55,7 +55,7 @@ fn Model.hear(self, edit known: Knowledge, news: News) {
   match news {
     :deed(at) => known.deeds.add(at)
     :undo(at) => known.undos.add(at)
-    :start(device, n) => known.starts.add((device, n))
+    :beginning(device, n) => known.beginnings.add((device, n))
   }
 
   @watch_silences(edit known)
@@ -142,13 +142,15 @@ fn Model.is_under_mute(self, known: Knowledge, n: Int) -> Bool {
 }
 
 fn Model.is_muted(self, known: Knowledge, members: [Int]) -> Bool {
-  known.starts.all(((_, n)) => not members.has(n) or @is_under_mute(known, n))
+  known.beginnings.all(((_, n)) => not members.has(n) or @is_under_mute(known, n))
 }
 
-fn Knowledge.is_start(self, n: Int) -> Bool { @starts.any(((_, start)) => start == n) }
+fn Knowledge.is_beginning(self, n: Int) -> Bool {
+  @beginnings.any(((_, beginning)) => beginning == n)
+}
 
-// The silences that count, of those who began the conversation, each with the start that it's on.
-// One that's muted anyway has none.
+// The silences that count, of those who began the conversation, each with the beginning that it's
+// on. One that's muted anyway has none.
 fn Model.silences(self, known: Knowledge, members: [Int]) -> List<(Int, Int)> {
   members
     .filter(n => @references[n].is_empty() and not @is_under_mute(known, n))
@@ -169,8 +171,8 @@ fn Model.exemptions(self, known: Knowledge, members: [Int]) -> List<Int> {
   )
 }
 
-fn Model.is_open_start(self, known: Knowledge, n: Int) -> Bool {
-  known.is_start(n) and not @is_under_mute(known, n) and @silences(known, [n]).is_empty()
+fn Model.is_open_beginning(self, known: Knowledge, n: Int) -> Bool {
+  known.is_beginning(n) and not @is_under_mute(known, n) and @silences(known, [n]).is_empty()
 }
 
 fn Model.is_away_anyway(self, known: Knowledge, members: [Int], now: Int) -> Bool {
@@ -179,7 +181,7 @@ fn Model.is_away_anyway(self, known: Knowledge, members: [Int], now: Int) -> Boo
 
 fn Model.is_silenced(self, known: Knowledge, members: [Int]) -> Bool {
   not @is_muted(known, members)
-    and not members.any(n => @is_open_start(known, n))
+    and not members.any(n => @is_open_beginning(known, n))
     and @exemptions(known, members).is_empty()
 }
 
@@ -259,7 +261,7 @@ fn Model.truths(self, known: Knowledge, members: [Int], now: Int) -> Set<Text> {
 
   // It's no reason that a mute didn't spread to a message that it covered.
   mutes = @with_parents(known, members).flat_map(n => @mutes(known, n))
-  for (device, n) in known.starts {
+  for (device, n) in known.beginnings {
     if not members.has(n) or @is_under_mute(known, n) { continue }
     if @outlasts_silence(known, members) and @exemptions(known, members).is_empty() {
       if @silences(known, [n]).any(((_, at)) => not known.silenced_by(at, members).is_empty()) {
@@ -298,7 +300,7 @@ fn Model.undos_of(self, known: Knowledge, at: Int) -> List<Int> {
   known.undos.keys().filter(undo => @undos[undo].deed == at)
 }
 
-// The starts that this deed has hidden on the device.
+// The beginnings that this deed has hidden on the device.
 fn Knowledge.silenced_by(self, at: Int, members: [Int]) -> List<Int> {
   members.filter(n => @silenced.has((n, at)))
 }
@@ -309,7 +311,8 @@ fn Model.exempt(self, known: Knowledge) -> List<Int> {
     .filter(n => not @exemptions(known, @conversation(known, n)).is_empty())
 }
 
-// Some undo of the deed didn't know this start's conversation to be exempt, by a deed that counts.
+// Some undo of the deed didn't know this beginning's conversation to be exempt, by a deed that
+// counts.
 fn Model.was_lifted(self, known: Knowledge, at: Int, n: Int) -> Bool {
   @undos_of(known, at).map(undo => @undos[undo]).any(undo => {
     members: List<Int> = if undo.exempt.has(n) { @conversation(known, n) } else { [n] }
@@ -438,7 +441,7 @@ fn compare(seed: Int, verbs: [Verb]) {
         mailbox.receive(Message { ..mail, sender: model.senders[n] }, now)
         edit known = knowledge[at]
         if not known.mail.has(n) and not references[n].any(other => known.mail.has(other)) {
-          model.hear(edit known, :start(devices[at], n))
+          model.hear(edit known, :beginning(devices[at], n))
         }
 
         sides = (references[n] + [n]).filter_map(other => model.conversation(known, other).first())

@@ -6,7 +6,7 @@ import ./threads { Id }
 // The position of the last silence in the history that's hiding a silenced conversation.
 pub fn last_silence(mailbox: Mailbox, members: [Id]) -> Size? {
   claim if any id in members {
-    mailbox.is_silenced_start(id) and mailbox.is_unmuted_start(id)
+    mailbox.silence_reaches(id) and mailbox.is_unmuted_beginning(id)
   } {
     result is not none
   }
@@ -15,12 +15,12 @@ pub fn last_silence(mailbox: Mailbox, members: [Id]) -> Size? {
   var holding = List<Size>()
   for done, id in members {
     invariant every earlier in members[..done] {
-      if mailbox.is_silenced_start(earlier) and mailbox.is_unmuted_start(earlier) {
+      if mailbox.silence_reaches(earlier) and mailbox.is_unmuted_beginning(earlier) {
         not holding.is_empty()
       }
     }
 
-    if not mailbox.is_silenced_start(id) or not mailbox.is_unmuted_start(id) { continue }
+    if not mailbox.silence_reaches(id) or not mailbox.is_unmuted_beginning(id) { continue }
     silences = history.silences_of(mailbox.threads.mail[id].sender)
     holding.append(silences.filter(at => not history.is_undone(at)))
   }

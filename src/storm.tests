@@ -173,7 +173,7 @@ fn Diary.expect_no_overtaking(self, world: World, device: Device) {
 }
 
 // The journal has the order of arrival, even within a minute.
-fn Diary.note_starts(edit self, world: World, device: Device) {
+fn Diary.note_beginnings(edit self, world: World, device: Device) {
   var arrived = Set<Id>()
   for entry in world.hosts[device].node.journal {
     :mail(mail, _) = entry else continue
@@ -184,7 +184,7 @@ fn Diary.note_starts(edit self, world: World, device: Device) {
 
 fn Diary.watch(edit self, world: World) {
   for hold in @held { @last_held[hold] = world.now }
-  for device in devices { @note_starts(world, device) }
+  for device in devices { @note_beginnings(world, device) }
   for device in devices {
     mailbox = world.hosts[device].node.mailbox
     @expect_nothing_hidden(mailbox, world.now)

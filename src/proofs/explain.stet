@@ -20,15 +20,15 @@ pub proof fn every_return_is_explained(
 
   claim if why_back(after, members, now) returns reasons { not reasons.is_empty() }
 
-  spec start = before.threads.labels[id]
+  spec beginning = before.threads.labels[id]
   more_mail_splits_nothing(before.threads, after.threads)
-  prove before.has(start) and before.threads.are_together(id, start)
-  prove after.has(start) and after.threads.are_together(id, start)
-  prove members.has(id) and members.has(start) and before.has(start)
+  prove before.has(beginning) and before.threads.are_together(id, beginning)
+  prove after.has(beginning) and after.threads.are_together(id, beginning)
+  prove members.has(id) and members.has(beginning) and before.has(beginning)
   if before.is_muted(id) {
-    prove before.is_start(start) and not before.is_unmuted_start(start)
-    reached_start_is_near_mute(before, start)
-    mute_is_remembered(before, after, start)
+    prove before.is_beginning(beginning) and not before.is_unmuted_beginning(beginning)
+    reached_beginning_is_near_mute(before, beginning)
+    mute_is_remembered(before, after, beginning)
   } else if before.is_silenced(id) {
     silence_is_remembered(before, after, members, id)
     prove is_beyond_silence(after, members)
@@ -48,14 +48,14 @@ proof fn silence_is_remembered(before: Mailbox, after: Mailbox, members: [Id], i
 
   claim was_silenced(after, members)
 
-  prove every start, _ in before.threads.mail {
-    if before.threads.are_together(id, start) and before.is_unmuted_start(start) {
-      members.has(start) and any at: Size { after.has_hidden(at, start) }
+  prove every beginning, _ in before.threads.mail {
+    if before.threads.are_together(id, beginning) and before.is_unmuted_beginning(beginning) {
+      members.has(beginning) and any at: Size { after.has_hidden(at, beginning) }
     }
   } by {
-    prove before.is_silenced_start(start) and before.is_under_silence(start)
-    prove any at in 0..before.history.log.size { before.is_hiding(at, start) }
-    prove any at in 0..before.history.log.size { before.has_hidden(at, start) }
+    prove before.silence_reaches(beginning) and before.is_under_silence(beginning)
+    prove any at in 0..before.history.log.size { before.is_hiding(at, beginning) }
+    prove any at in 0..before.history.log.size { before.has_hidden(at, beginning) }
   }
 }
 
@@ -140,9 +140,9 @@ proof fn away_has_cause(mailbox: Mailbox, members: [Id], now: Minute) {
       has_cause(mailbox, members, now)
     }
   } by {
-    spec start = mailbox.threads.labels[id]
-    prove members.has(start) and members.has(id)
-    prove mailbox.is_muted(id) == not members.any(member => mailbox.is_unmuted_start(member))
+    spec beginning = mailbox.threads.labels[id]
+    prove members.has(beginning) and members.has(id)
+    prove mailbox.is_muted(id) == not members.any(member => mailbox.is_unmuted_beginning(member))
 
     prove mailbox.is_muted(id) or mailbox.is_silenced(id) or mailbox.history.is_put_away(id, now)
   }
@@ -154,18 +154,18 @@ spec fn is_near_mute(mailbox: Mailbox, id: Id) -> Bool {
   }
 }
 
-proof fn reached_start_is_near_mute(mailbox: Mailbox, id: Id) {
-  require mailbox.is_start(id), not mailbox.is_unmuted_start(id)
+proof fn reached_beginning_is_near_mute(mailbox: Mailbox, id: Id) {
+  require mailbox.is_beginning(id), not mailbox.is_unmuted_beginning(id)
 
   claim is_near_mute(mailbox, id)
 }
 
 spec fn has_cause(mailbox: Mailbox, members: [Id], now: Minute) -> Bool {
-  if not members.any(id => mailbox.is_unmuted_start(id)) {
+  if not members.any(id => mailbox.is_unmuted_beginning(id)) {
     any id in members { is_near_mute(mailbox, id) }
   } else if any id in members { not mailbox.history.is_put_away(id, now) } {
     any id in members {
-      mailbox.is_silenced_start(id) and mailbox.is_unmuted_start(id)
+      mailbox.silence_reaches(id) and mailbox.is_unmuted_beginning(id)
     }
   } else {
     any id in members { mailbox.history.is_set(id, :place) }

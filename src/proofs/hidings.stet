@@ -6,12 +6,13 @@ proof fn same_under_silence(a: Mailbox, b: Mailbox) {
 
   claim every id: Id { a.is_under_silence(id) == b.is_under_silence(id) }
 
-  prove every id: Id { a.is_unmuted_start(id) == b.is_unmuted_start(id) }
+  prove every id: Id { a.is_unmuted_beginning(id) == b.is_unmuted_beginning(id) }
 
   same_muting(a, b)
 }
 
-// Its mail, starts and exemptions have only grown, and no mute or silence has come or been undone.
+// Its mail, beginnings and exemptions have only grown, and no mute or silence has come or been
+// undone.
 spec fn Mailbox.has_only_opened(self, before: Mailbox) -> Bool {
   (every id, message in before.threads.mail { @threads.mail.get(id) == message })
     and (every first: Id, second: Id {
@@ -35,10 +36,10 @@ proof fn nothing_more_is_under_silence(before: Mailbox, after: Mailbox) {
   claim every id, message in before.threads.mail {
     if message.references.is_empty() and after.is_under_silence(id) { before.is_under_silence(id) }
   } by {
-    prove before.has_open_start(id)
+    prove before.has_open_beginning(id)
       or before.is_exempt(id)
       or before.is_under_silence(id)
-      or not before.is_unmuted_start(id)
+      or not before.is_unmuted_beginning(id)
     if message.references.is_empty() and after.is_under_silence(id) {
       prove not after.history.is_exempt(id)
       stays_open(before, after)
@@ -50,7 +51,7 @@ proof fn stays_open(before: Mailbox, after: Mailbox) {
   require after.has_only_opened(before)
 
   claim every id: Id {
-    if before.has_open_start(id) { after.has_open_start(id) }
+    if before.has_open_beginning(id) { after.has_open_beginning(id) }
   }
 
   claim every id: Id {
@@ -66,7 +67,7 @@ proof fn stays_open(before: Mailbox, after: Mailbox) {
   }
 
   prove every id, _ in before.threads.mail {
-    if before.is_open_start(id) { after.has(id) and after.is_open_start(id) }
+    if before.is_open_beginning(id) { after.has(id) and after.is_open_beginning(id) }
   }
 
   prove every id, _ in before.threads.mail {
