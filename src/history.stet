@@ -7,17 +7,16 @@ part lookups, proofs/history
 
 import ./actions { Action, Aspect, Device, Minute, Progress, sets }
 import ./impossible { impossible }
+import ./stand_ins { StandIns, add_stand_ins, has_mute }
 import ./threads { Id }
-import ./trails { Trail, Trails, add_latest, are_trails_of, never_falls, positions_in, touches }
+import ./trails { Trails, add_latest, are_trails_of, never_falls, positions_in, touches }
 
 pub type History {
   pub readonly log: List<Frozen<Action>> = [],  // Each action comes after those that it knew of.
   pub readonly undos: List<List<Size>> = [],    // The undos at these positions undid each action.
   pub readonly progress: Progress = Progress.new(),
   pub readonly stood_apart: Map<Id, Device> = Map(),  // This names a device on which each one did.
-  // A mute can't cover a missing message, so a reply that it did cover stands in for that one.
-  // For each missing message, this has those replies, and the positions of the mutes that say so.
-  stand_ins: Map<Id, Trail> = Map(),
+  stand_ins: StandIns = Map(),
   trails: Trails = Map(),
   silences: Map<Text, List<Size>> = Map(),  // This has the positions of each sender's silences.
 }
@@ -167,28 +166,6 @@ fn put_apart(edit stood_apart: Map<Id, Device>, action: Action) {
   }
 
   for id in action.covers { stood_apart[id] = action.device }
-}
-
-fn add_stand_ins(edit stand_ins: Map<Id, Trail>, gaps: Map<Id, Id>, mute: Size) {
-  claim every missing: Id, reply: Id, at: Size {
-    has_mute(stand_ins, missing, reply, at)
-      == (has_mute(old stand_ins, missing, reply, at)
-        or (at == mute and gaps.get(missing) == reply))
-  }
-
-  for missing, reply in gaps {
-    invariant every key: Id, value: Id, at: Size {
-      has_mute(stand_ins, key, value, at)
-        == (has_mute(old stand_ins, key, value, at)
-          or (at == mute and gaps.get(key) == value and not _rest.has(key)))
-    }
-
-    stand_ins.get_or_insert(missing, Map()).get_or_insert(reply, []).push(mute)
-  }
-}
-
-spec fn has_mute(stand_ins: Map<Id, Trail>, missing: Id, reply: Id, at: Size) -> Bool {
-  stand_ins.get(missing) is some(replies) and replies.get(reply) is some(mutes) and mutes.has(at)
 }
 
 fn add_silence(edit silences: Map<Text, List<Size>>, sender: Text, position: Size) {

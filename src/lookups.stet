@@ -196,15 +196,16 @@ pub fn History.undone_mutes_lacking(self, ids: [Id]) -> Set<Size> {
   found
 }
 
-fn History.undone_in(self, trail: Trail, ids: [Id]) -> Set<Size> {
+// Of the positions that the index has for these messages, those of undone actions.
+fn History.undone_in(self, index: Map<Id, List<Size>>, ids: [Id]) -> Set<Size> {
   claim every at in result { at < @log.size and @is_undone(at) }
   claim every id in ids, at in 0..@log.size {
-    if trail.get(id) is some(positions) and positions.has(at) and @is_undone(at) { result.has(at) }
+    if index.get(id) is some(positions) and positions.has(at) and @is_undone(at) { result.has(at) }
   }
 
   var found = Set<Size>()
   for id in ids {
-    if trail.get(id) is some(positions) { found.extend(positions.filter(at => @is_undone(at))) }
+    if index.get(id) is some(positions) { found.extend(positions.filter(at => @is_undone(at))) }
   }
 
   found

@@ -3,7 +3,7 @@ import ./actions { Action, Aspect, Device, sets }
 import ./threads { Id }
 
 // For each message, the positions in the log at which one device set one aspect, oldest first.
-pub type Trail = Map<Id, List<Size>>
+type Trail = Map<Id, List<Size>>
 pub type Trails = Map<(Device, Aspect), Trail>
 
 // Whether the action sets this aspect of this message.
