@@ -6,7 +6,7 @@
 // beginning through any join. Devices tell each other of their beginnings, so they agree in the
 // end. A silence does the work of a mute for each of its sender's messages that answers nothing,
 // unless the user has exempted the conversation.
-part hidings, proofs/hidings
+part hidings, proofs/hidings, proofs/mailbox, proofs/mutes
 
 import ./actions { Action, Aspect, Device, Listing, Minute, Verb }
 import ./history {
@@ -142,131 +142,6 @@ pub spec fn Mailbox.is_waiting(self, id: Id, now: Minute) -> Bool {
   }
 }
 
-// Whether the message was in the conversation that this action muted, even if it was missing there.
-spec fn was_muted_with(action: Action, id: Id) -> Bool {
-  action.verb is :mute and (action.covers.has(id) or action.gaps.has(id))
-}
-
-// Some mute, which may be over or undone, was of this message or of one that it answers.
-spec fn Mailbox.was_ever_muted(self, id: Id) -> Bool {
-  message = @threads.mail.get(id) else return false
-  @history.log.any(
-    action => action.verb is :mute
-      and (action.covers.has(id)
-        or message.references.any(parent => was_muted_with(action.value, parent)))
-  )
-}
-
-// Nothing is muted unless the user muted that very conversation.
-pub proof fn muted_only_by_user(mailbox: Mailbox, id: Id) {
-  require mailbox.has(id), mailbox.is_muted(id)
-
-  claim any action in mailbox.history.log {
-    any other: Id {
-      was_muted_with(action.value, other) and mailbox.threads.are_together(id, other)
-    }
-  }
-
-  spec label = mailbox.threads.labels[id]
-  every_side_was_muted(mailbox, id, label)
-  prove every parent in mailbox.threads.mail[label].references {
-    mailbox.threads.are_together(id, parent)
-  }
-}
-
-// In whatever order mail and actions arrived, a mute of one side of a join doesn't mute the other.
-// Each beginning of a muted conversation was muted itself, or directly answers a message that was
-// in a conversation when the user muted it.
-pub proof fn every_side_was_muted(mailbox: Mailbox, id: Id, beginning: Id) {
-  require mailbox.is_muted(id),
-    mailbox.threads.are_together(id, beginning),
-    mailbox.is_beginning(beginning)
-
-  claim any action in mailbox.history.log {
-    (action.verb is :mute and action.covers.has(beginning))
-      or any parent in mailbox.threads.mail[beginning].references {
-        was_muted_with(action.value, parent)
-      }
-  }
-
-  prove mailbox.mute_reaches(beginning)
-  prove every missing: Id {
-    if mailbox.history.has_muted_stand_in(missing) {
-      any action in mailbox.history.log { was_muted_with(action.value, missing) }
-    }
-  }
-}
-
-// A silence that the device has heard of hides each conversation that just this sender began,
-// unless the user undid it or exempted the conversation.
-pub proof fn silence_holds(mailbox: Mailbox, silence: Frozen<Action>, id: Id, now: Minute) {
-  require mailbox.history.knows(silence), counts(silence.value, mailbox.history.log)
-  require every beginning, message in mailbox.threads.mail {
-    if mailbox.threads.are_together(id, beginning) and mailbox.is_beginning(beginning) {
-      message.references.is_empty() and silence.is_silence_of(message.sender)
-    }
-  }
-
-  require every action in mailbox.history.log, other in action.covers {
-    if action.verb is :unmute | :unarchive | :snooze(_)
-        and counts(action.value, mailbox.history.log) {
-      not mailbox.threads.are_together(id, other)
-    }
-  }
-
-  claim not mailbox.belongs_in_inbox(id, now)
-
-  prove not mailbox.has_open_beginning(id)
-  prove not mailbox.is_exempt(id)
-}
-
-// A silence hides no conversation that anyone else began, whatever it has been joined to: each
-// beginning answers nothing and is from a sender whom the user silenced, or the user muted it.
-pub proof fn every_side_was_silenced(mailbox: Mailbox, id: Id, beginning: Id) {
-  require mailbox.is_silenced(id),
-    mailbox.threads.are_together(id, beginning),
-    mailbox.is_beginning(beginning)
-
-  claim mailbox.was_ever_muted(beginning) or any action in mailbox.history.log {
-    mailbox.threads.mail[beginning].references.is_empty()
-      and action.is_silence_of(mailbox.threads.mail[beginning].sender)
-      and counts(action.value, mailbox.history.log)
-  }
-
-  reached_only_if_muted(mailbox, beginning)
-}
-
-// A silence hides no conversation that its sender only replied to, in whatever order the mail came.
-pub proof fn replies_silence_nothing(mailbox: Mailbox, id: Id) {
-  require mailbox.is_silenced(id)
-
-  claim any first, message in mailbox.threads.mail {
-    mailbox.threads.are_together(id, first)
-      and message.references.is_empty()
-      and mailbox.history.has_silenced(message.sender)
-  }
-}
-
-proof fn reached_only_if_muted(mailbox: Mailbox, beginning: Id) {
-  require mailbox.is_beginning(beginning)
-
-  claim mailbox.is_unmuted_beginning(beginning) or mailbox.was_ever_muted(beginning)
-}
-
-// An unmute, an unarchive or a snooze that isn't undone keeps every silence off its conversation.
-pub proof fn exempt_is_never_silenced(
-  mailbox: Mailbox,
-  action: Frozen<Action>,
-  covered: Id,
-  id: Id,
-) {
-  require mailbox.history.knows(action), counts(action.value, mailbox.history.log)
-  require action.verb is :unmute | :unarchive | :snooze(_), action.covers.has(covered)
-  require mailbox.has(covered), mailbox.threads.are_together(id, covered)
-
-  claim not mailbox.is_silenced(id)
-}
-
 // It's what the other became, as mail and actions reached it one by one.
 pub spec fn Mailbox.grew_from(self, before: Mailbox) -> Bool {
   opaque
@@ -279,14 +154,6 @@ pub spec fn Mailbox.grew_from(self, before: Mailbox) -> Bool {
         if before.has_hidden(at, id) { @has_hidden(at, id) }
       }
     }
-}
-
-pub proof fn grows_on(first: Mailbox, second: Mailbox, third: Mailbox) {
-  require second.grew_from(first), third.grew_from(second)
-
-  claim third.grew_from(first)
-
-  joins_add_up(first.threads, second.threads, third.threads)
 }
 
 // It has all the mail and actions that the other has.
@@ -306,68 +173,6 @@ pub spec fn Mailbox.is_level_with(self, other: Mailbox) -> Bool {
 // They have the same mail and beginnings, and the same actions once the undone ones are left out.
 pub spec fn Mailbox.is_like(self, other: Mailbox) -> Bool {
   @threads.mail == other.threads.mail and @history.is_like(other.history)
-}
-
-pub proof fn same_places(a: Mailbox, b: Mailbox, now: Minute) {
-  require a.is_like(b)
-
-  claim every id, _ in a.threads.mail { a.belongs_in_inbox(id, now) == b.belongs_in_inbox(id, now) }
-  claim every id, _ in a.threads.mail { a.is_muted(id) == b.is_muted(id) }
-  claim every id, _ in a.threads.mail { a.is_silenced(id) == b.is_silenced(id) }
-
-  same_conversations(a.threads, b.threads)
-  same_decisions(a.history, b.history, now)
-  same_unmuted_beginnings(a, b)
-  prove every id, _ in a.threads.mail { a.is_waiting(id, now) == b.is_waiting(id, now) }
-  same_muting(a, b)
-}
-
-proof fn same_unmuted_beginnings(a: Mailbox, b: Mailbox) {
-  require a.threads.mail == b.threads.mail, a.history.has_stand_ins_of(b.history)
-  require every id: Id { a.history.muting(id) == b.history.muting(id) }
-  require every id: Id { a.is_beginning(id) == b.is_beginning(id) }
-
-  claim every id: Id { a.is_unmuted_beginning(id) == b.is_unmuted_beginning(id) }
-
-  same_muted_stand_ins(a.history, b.history)
-  prove every id: Id { a.mute_reaches(id) == b.mute_reaches(id) }
-}
-
-proof fn same_muting(a: Mailbox, b: Mailbox) {
-  require a.threads.mail == b.threads.mail
-  require a.history.has_silences_of(b.history), a.history.has_exemptions_of(b.history)
-  require every id: Id { a.is_unmuted_beginning(id) == b.is_unmuted_beginning(id) }
-
-  claim every id, _ in a.threads.mail {
-    a.is_muted(id) == b.is_muted(id) and a.is_silenced(id) == b.is_silenced(id)
-  }
-
-  same_conversations(a.threads, b.threads)
-  prove every id: Id { a.is_open_beginning(id) == b.is_open_beginning(id) }
-  prove every id: Id { a.brings_exemption(id) == b.brings_exemption(id) }
-  prove every id, _ in a.threads.mail {
-    a.is_muted(id) == b.is_muted(id) and a.is_silenced(id) == b.is_silenced(id)
-  } by {
-    also_muted(a, b, id)
-    also_muted(b, a, id)
-  }
-}
-
-proof fn also_muted(a: Mailbox, b: Mailbox, id: Id) {
-  require every other: Id {
-    (a.has(other) and a.threads.are_together(id, other))
-      == (b.has(other) and b.threads.are_together(id, other))
-  }
-
-  require every other: Id {
-    a.is_unmuted_beginning(other) == b.is_unmuted_beginning(other)
-  }
-
-  require every other: Id { a.is_open_beginning(other) == b.is_open_beginning(other) }
-  require every other: Id { a.brings_exemption(other) == b.brings_exemption(other) }
-
-  claim if a.is_muted(id) { b.is_muted(id) }
-  claim if a.is_silenced(id) { b.is_silenced(id) }
 }
 
 // A repeat changes nothing.
@@ -409,43 +214,6 @@ pub fn Mailbox.receive(edit self, message: Message, now: Minute) {
   proof mail_awaits_note(old self, message.id, self)
   @note_mail(message.id)
   proof stays_unmuted(old self, self)
-}
-
-proof fn stays_unmuted(before: Mailbox, after: Mailbox) {
-  require every id, message in before.threads.mail { after.threads.mail.get(id) == message }
-  require every id: Id { after.history.muting(id) == before.history.muting(id) }
-  require after.history.has_stand_ins_of(before.history)
-  require after.history.has_silences_of(before.history)
-  require after.history.has_exemptions_of(before.history)
-
-  require every id, _ in before.history.stood_apart { after.history.stood_apart.has(id) }
-  require every first: Id, second: Id {
-    if before.threads.are_together(first, second) { after.threads.are_together(first, second) }
-  }
-
-  claim every id: Id {
-    if not before.is_muted(id) { not after.is_muted(id) }
-  }
-
-  claim every id: Id {
-    if before.has_open_beginning(id) { after.has_open_beginning(id) }
-  }
-
-  claim every id: Id {
-    if before.is_exempt(id) { after.is_exempt(id) }
-  }
-
-  same_muted_stand_ins(before.history, after.history)
-  prove every id, _ in before.threads.mail {
-    if before.is_unmuted_beginning(id) {
-      after.threads.mail.has(id) and after.is_unmuted_beginning(id)
-    }
-  }
-
-  prove every id, _ in before.threads.mail {
-    before.silence_reaches(id) == after.silence_reaches(id)
-      and before.brings_exemption(id) == after.brings_exemption(id)
-  }
 }
 
 // The user acts on the conversation that has this message.

@@ -2,6 +2,8 @@
 //
 // A node writes to its journal before it answers, and offers each action to a peer until that peer
 // says that it has it. So any packet may be lost, late or repeated.
+part proofs/node
+
 import ./actions { Action, Device, Minute, Progress, Verb }
 import ./batches { is_oldest_first }
 import ./impossible { impossible }
@@ -42,79 +44,12 @@ pub spec fn replays_as(device: Device, journal: [Entry], mailbox: Mailbox) -> Bo
   mailbox.device == device and replay(device, journal) is some(again) and identical(again, mailbox)
 }
 
-proof fn replays_one_more(
-  journal: [Entry],
-  before: Mailbox,
-  action: Frozen<Action>,
-  after: Mailbox,
-) {
-  require replays_as(after.device, journal, before)
-  require before.after_action(action) is some(again) and identical(again, after)
-
-  claim replays_as(after.device, journal + [:action(action)], after)
-}
-
-// A journal that a crash cut short replays too, and what it has is part of what the whole one had.
-pub proof fn cut_journal_replays(device: Device, journal: [Entry], saved: Int) {
-  require 0 <= saved <= journal.size, replay(device, journal) is not none
-  decreases journal.size
-
-  claim replay(device, journal[..saved]) is some(cut)
-    and replay(device, journal) is some(whole)
-    and whole.has_all_of(cut)
-
-  if saved < journal.size {
-    cut_journal_replays(device, journal[..journal.size - 1], saved)
-  }
-}
-
 // It's the same device, and its journal has only grown since then.
 pub spec fn Node.follows(self, before: Node) -> Bool {
   @mailbox.device == before.mailbox.device
     and before.journal.size <= @journal.size
     and identical(@journal[..before.journal.size], before.journal)
     and @mailbox.has_all_of(before.mailbox)
-}
-
-// A device's mailbox always grew from its earlier ones, even across a crash.
-pub proof fn later_mailbox_grew(before: Node, after: Node) {
-  require after.follows(before)
-
-  claim after.mailbox.grew_from(before.mailbox) and before.mailbox.has_noted_all()
-
-  replay_grows(before.mailbox.device, before.journal, 0)
-  replay_grows(after.mailbox.device, after.journal, before.journal.size)
-}
-
-proof fn replay_grows(device: Device, journal: [Entry], saved: Int) {
-  require 0 <= saved <= journal.size, replay(device, journal) is not none
-  decreases journal.size
-
-  claim replay(device, journal[..saved]) is some(cut)
-    and replay(device, journal) is some(whole)
-    and whole.grew_from(cut)
-
-  if saved < journal.size {
-    spec shorter = journal[..journal.size - 1]
-    replay_grows(device, shorter, saved)
-    if replay(device, shorter[..saved]) is some(cut)
-        and replay(device, shorter) is some(before)
-        and replay(device, journal) is some(whole) {
-      grows_on(cut, before, whole)
-    }
-  }
-}
-
-// A crash that keeps at least an earlier journal leaves a node between that one and the latest.
-pub proof fn cut_lies_between(before: Node, cut: Node, whole: Node) {
-  require whole.follows(before), cut.mailbox.device == whole.mailbox.device
-  require before.journal.size <= cut.journal.size <= whole.journal.size
-  require identical(cut.journal, whole.journal[..cut.journal.size])
-
-  claim cut.follows(before) and whole.follows(cut)
-
-  cut_journal_replays(whole.mailbox.device, whole.journal, cut.journal.size)
-  cut_journal_replays(whole.mailbox.device, cut.journal, before.journal.size)
 }
 
 // Starts a device from its journal, which is empty the first time.

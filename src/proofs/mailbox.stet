@@ -1,0 +1,109 @@
+// How a mailbox compares with its earlier self, and with another that has heard the same.
+part of mailbox
+
+pub proof fn grows_on(first: Mailbox, second: Mailbox, third: Mailbox) {
+  require second.grew_from(first), third.grew_from(second)
+
+  claim third.grew_from(first)
+
+  joins_add_up(first.threads, second.threads, third.threads)
+}
+
+proof fn stays_unmuted(before: Mailbox, after: Mailbox) {
+  require every id, message in before.threads.mail { after.threads.mail.get(id) == message }
+  require every id: Id { after.history.muting(id) == before.history.muting(id) }
+  require after.history.has_stand_ins_of(before.history)
+  require after.history.has_silences_of(before.history)
+  require after.history.has_exemptions_of(before.history)
+
+  require every id, _ in before.history.stood_apart { after.history.stood_apart.has(id) }
+  require every first: Id, second: Id {
+    if before.threads.are_together(first, second) { after.threads.are_together(first, second) }
+  }
+
+  claim every id: Id {
+    if not before.is_muted(id) { not after.is_muted(id) }
+  }
+
+  claim every id: Id {
+    if before.has_open_beginning(id) { after.has_open_beginning(id) }
+  }
+
+  claim every id: Id {
+    if before.is_exempt(id) { after.is_exempt(id) }
+  }
+
+  same_muted_stand_ins(before.history, after.history)
+  prove every id, _ in before.threads.mail {
+    if before.is_unmuted_beginning(id) {
+      after.threads.mail.has(id) and after.is_unmuted_beginning(id)
+    }
+  }
+
+  prove every id, _ in before.threads.mail {
+    before.silence_reaches(id) == after.silence_reaches(id)
+      and before.brings_exemption(id) == after.brings_exemption(id)
+  }
+}
+
+pub proof fn same_places(a: Mailbox, b: Mailbox, now: Minute) {
+  require a.is_like(b)
+
+  claim every id, _ in a.threads.mail { a.belongs_in_inbox(id, now) == b.belongs_in_inbox(id, now) }
+  claim every id, _ in a.threads.mail { a.is_muted(id) == b.is_muted(id) }
+  claim every id, _ in a.threads.mail { a.is_silenced(id) == b.is_silenced(id) }
+
+  same_conversations(a.threads, b.threads)
+  same_decisions(a.history, b.history, now)
+  same_unmuted_beginnings(a, b)
+  prove every id, _ in a.threads.mail { a.is_waiting(id, now) == b.is_waiting(id, now) }
+  same_muting(a, b)
+}
+
+proof fn same_unmuted_beginnings(a: Mailbox, b: Mailbox) {
+  require a.threads.mail == b.threads.mail, a.history.has_stand_ins_of(b.history)
+  require every id: Id { a.history.muting(id) == b.history.muting(id) }
+  require every id: Id { a.is_beginning(id) == b.is_beginning(id) }
+
+  claim every id: Id { a.is_unmuted_beginning(id) == b.is_unmuted_beginning(id) }
+
+  same_muted_stand_ins(a.history, b.history)
+  prove every id: Id { a.mute_reaches(id) == b.mute_reaches(id) }
+}
+
+proof fn same_muting(a: Mailbox, b: Mailbox) {
+  require a.threads.mail == b.threads.mail
+  require a.history.has_silences_of(b.history), a.history.has_exemptions_of(b.history)
+  require every id: Id { a.is_unmuted_beginning(id) == b.is_unmuted_beginning(id) }
+
+  claim every id, _ in a.threads.mail {
+    a.is_muted(id) == b.is_muted(id) and a.is_silenced(id) == b.is_silenced(id)
+  }
+
+  same_conversations(a.threads, b.threads)
+  prove every id: Id { a.is_open_beginning(id) == b.is_open_beginning(id) }
+  prove every id: Id { a.brings_exemption(id) == b.brings_exemption(id) }
+  prove every id, _ in a.threads.mail {
+    a.is_muted(id) == b.is_muted(id) and a.is_silenced(id) == b.is_silenced(id)
+  } by {
+    also_muted(a, b, id)
+    also_muted(b, a, id)
+  }
+}
+
+proof fn also_muted(a: Mailbox, b: Mailbox, id: Id) {
+  require every other: Id {
+    (a.has(other) and a.threads.are_together(id, other))
+      == (b.has(other) and b.threads.are_together(id, other))
+  }
+
+  require every other: Id {
+    a.is_unmuted_beginning(other) == b.is_unmuted_beginning(other)
+  }
+
+  require every other: Id { a.is_open_beginning(other) == b.is_open_beginning(other) }
+  require every other: Id { a.brings_exemption(other) == b.brings_exemption(other) }
+
+  claim if a.is_muted(id) { b.is_muted(id) }
+  claim if a.is_silenced(id) { b.is_silenced(id) }
+}
