@@ -213,7 +213,7 @@ pub fn Mailbox.receive(edit self, message: Message, now: Minute) {
   @threads.add(message)
   proof mail_awaits_note(old self, message.id, self)
   @note_mail(message.id)
-  proof stays_unmuted(old self, self)
+  proof stays_open(old self, self)
 }
 
 // The user acts on the conversation that has this message.

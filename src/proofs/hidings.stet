@@ -11,25 +11,6 @@ proof fn same_under_silence(a: Mailbox, b: Mailbox) {
   same_muting(a, b)
 }
 
-// Its mail, beginnings and exemptions have only grown, and no mute or silence has come or been
-// undone.
-spec fn Mailbox.has_only_opened(self, before: Mailbox) -> Bool {
-  (every id, message in before.threads.mail { @threads.mail.get(id) == message })
-    and (every first: Id, second: Id {
-      if before.threads.are_together(first, second) { @threads.are_together(first, second) }
-    })
-    and (every id, _ in before.history.stood_apart { @history.stood_apart.has(id) })
-    and @history.has_stand_ins_of(before.history)
-    and @history.has_silences_of(before.history)
-    and (every id: Id {
-      if before.history.is_exempt(id) { @history.is_exempt(id) }
-    })
-    and every id: Id {
-      @history.muting(id) == before.history.muting(id)
-        or (@history.muting(id) is :unmuted and @history.is_exempt(id))
-    }
-}
-
 proof fn nothing_more_is_under_silence(before: Mailbox, after: Mailbox) {
   require after.has_only_opened(before)
 
@@ -44,34 +25,6 @@ proof fn nothing_more_is_under_silence(before: Mailbox, after: Mailbox) {
       prove not after.history.is_exempt(id)
       stays_open(before, after)
     }
-  }
-}
-
-proof fn stays_open(before: Mailbox, after: Mailbox) {
-  require after.has_only_opened(before)
-
-  claim every id: Id {
-    if before.has_open_beginning(id) { after.has_open_beginning(id) }
-  }
-
-  claim every id: Id {
-    if before.is_exempt(id) { after.is_exempt(id) }
-  }
-
-  prove every id: Id {
-    if after.history.has_muted_stand_in(id) { before.history.has_muted_stand_in(id) }
-  }
-
-  prove every id, _ in before.threads.mail {
-    if after.mute_reaches(id) { before.mute_reaches(id) }
-  }
-
-  prove every id, _ in before.threads.mail {
-    if before.is_open_beginning(id) { after.has(id) and after.is_open_beginning(id) }
-  }
-
-  prove every id, _ in before.threads.mail {
-    if before.brings_exemption(id) { after.has(id) and after.brings_exemption(id) }
   }
 }
 

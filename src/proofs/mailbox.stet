@@ -9,17 +9,27 @@ pub proof fn grows_on(first: Mailbox, second: Mailbox, third: Mailbox) {
   joins_add_up(first.threads, second.threads, third.threads)
 }
 
-proof fn stays_unmuted(before: Mailbox, after: Mailbox) {
-  require every id, message in before.threads.mail { after.threads.mail.get(id) == message }
-  require every id: Id { after.history.muting(id) == before.history.muting(id) }
-  require after.history.has_stand_ins_of(before.history)
-  require after.history.has_silences_of(before.history)
-  require after.history.has_exemptions_of(before.history)
+// Its mail, beginnings and exemptions have only grown, and no mute or silence has come or been
+// undone.
+spec fn Mailbox.has_only_opened(self, before: Mailbox) -> Bool {
+  (every id, message in before.threads.mail { @threads.mail.get(id) == message })
+    and (every first: Id, second: Id {
+      if before.threads.are_together(first, second) { @threads.are_together(first, second) }
+    })
+    and (every id, _ in before.history.stood_apart { @history.stood_apart.has(id) })
+    and @history.has_stand_ins_of(before.history)
+    and @history.has_silences_of(before.history)
+    and (every id: Id {
+      if before.history.is_exempt(id) { @history.is_exempt(id) }
+    })
+    and every id: Id {
+      @history.muting(id) == before.history.muting(id)
+        or (@history.muting(id) is :unmuted and @history.is_exempt(id))
+    }
+}
 
-  require every id, _ in before.history.stood_apart { after.history.stood_apart.has(id) }
-  require every first: Id, second: Id {
-    if before.threads.are_together(first, second) { after.threads.are_together(first, second) }
-  }
+proof fn stays_open(before: Mailbox, after: Mailbox) {
+  require after.has_only_opened(before)
 
   claim every id: Id {
     if not before.is_muted(id) { not after.is_muted(id) }
@@ -33,16 +43,24 @@ proof fn stays_unmuted(before: Mailbox, after: Mailbox) {
     if before.is_exempt(id) { after.is_exempt(id) }
   }
 
-  same_muted_stand_ins(before.history, after.history)
-  prove every id, _ in before.threads.mail {
-    if before.is_unmuted_beginning(id) {
-      after.threads.mail.has(id) and after.is_unmuted_beginning(id)
-    }
+  prove every id: Id {
+    if after.history.has_muted_stand_in(id) { before.history.has_muted_stand_in(id) }
   }
 
   prove every id, _ in before.threads.mail {
-    before.silence_reaches(id) == after.silence_reaches(id)
-      and before.brings_exemption(id) == after.brings_exemption(id)
+    if after.mute_reaches(id) { before.mute_reaches(id) }
+  }
+
+  prove every id, _ in before.threads.mail {
+    if before.is_unmuted_beginning(id) { after.has(id) and after.is_unmuted_beginning(id) }
+  }
+
+  prove every id, _ in before.threads.mail {
+    if before.is_open_beginning(id) { after.has(id) and after.is_open_beginning(id) }
+  }
+
+  prove every id, _ in before.threads.mail {
+    if before.brings_exemption(id) { after.has(id) and after.brings_exemption(id) }
   }
 }
 

@@ -16,23 +16,6 @@ spec fn Mailbox.was_ever_muted(self, id: Id) -> Bool {
   )
 }
 
-// Nothing is muted unless the user muted that very conversation.
-pub proof fn muted_only_by_user(mailbox: Mailbox, id: Id) {
-  require mailbox.has(id), mailbox.is_muted(id)
-
-  claim any action in mailbox.history.log {
-    any other: Id {
-      was_muted_with(action.value, other) and mailbox.threads.are_together(id, other)
-    }
-  }
-
-  spec label = mailbox.threads.labels[id]
-  every_side_was_muted(mailbox, id, label)
-  prove every parent in mailbox.threads.mail[label].references {
-    mailbox.threads.are_together(id, parent)
-  }
-}
-
 // In whatever order mail and actions arrived, a mute of one side of a join doesn't mute the other.
 // Each beginning of a muted conversation was muted itself, or directly answers a message that was
 // in a conversation when the user muted it.

@@ -13,7 +13,8 @@ proof fn replays_one_more(
   claim replays_as(after.device, journal + [:action(action)], after)
 }
 
-// A journal that a crash cut short replays too, and what it has is part of what the whole one had.
+// A journal that a crash cut short replays too, and the whole one's mailbox grew from what it
+// gives.
 pub proof fn cut_journal_replays(device: Device, journal: [Entry], saved: Int) {
   require 0 <= saved <= journal.size, replay(device, journal) is not none
   decreases journal.size
@@ -21,23 +22,11 @@ pub proof fn cut_journal_replays(device: Device, journal: [Entry], saved: Int) {
   claim replay(device, journal[..saved]) is some(cut)
     and replay(device, journal) is some(whole)
     and whole.has_all_of(cut)
-
-  if saved < journal.size {
-    cut_journal_replays(device, journal[..journal.size - 1], saved)
-  }
-}
-
-proof fn replay_grows(device: Device, journal: [Entry], saved: Int) {
-  require 0 <= saved <= journal.size, replay(device, journal) is not none
-  decreases journal.size
-
-  claim replay(device, journal[..saved]) is some(cut)
-    and replay(device, journal) is some(whole)
     and whole.grew_from(cut)
 
   if saved < journal.size {
     spec shorter = journal[..journal.size - 1]
-    replay_grows(device, shorter, saved)
+    cut_journal_replays(device, shorter, saved)
     if replay(device, shorter[..saved]) is some(cut)
         and replay(device, shorter) is some(before)
         and replay(device, journal) is some(whole) {
@@ -52,8 +41,8 @@ pub proof fn later_mailbox_grew(before: Node, after: Node) {
 
   claim after.mailbox.grew_from(before.mailbox) and before.mailbox.has_noted_all()
 
-  replay_grows(before.mailbox.device, before.journal, 0)
-  replay_grows(after.mailbox.device, after.journal, before.journal.size)
+  cut_journal_replays(before.mailbox.device, before.journal, 0)
+  cut_journal_replays(after.mailbox.device, after.journal, before.journal.size)
 }
 
 // A crash that keeps at least an earlier journal leaves a node between that one and the latest.
