@@ -5,8 +5,8 @@ import ./actions { Action, Aspect, Minute }
 import ./history { names_gap, stands }
 import ./impossible { impossible }
 import ./mailbox { Mailbox }
-import ./silences {
-  Hiding, are_silences, last_silence, lifted, silences_that_hid, still_silenced, was_silenced,
+import ./silence_reasons {
+  PastSilence, are_silences, last_silence, lifted, silences_that_hid, still_silenced, was_silenced,
 }
 import ./threads { Id, more_mail_splits_nothing }
 
@@ -120,7 +120,7 @@ spec fn was_moved(mailbox: Mailbox, id: Id) -> Bool {
   }
 }
 
-// The action hid this message or one of its parents, or muted another reply to a missing one.
+// The action put away this message or one of its parents, or muted another reply to a missing one.
 spec fn bears_on(action: Action, mailbox: Mailbox, id: Id) -> Bool {
   action.verb is :archive | :snooze(_) | :mute
     and (action.covers.has(id)
@@ -131,7 +131,7 @@ spec fn bears_on(action: Action, mailbox: Mailbox, id: Id) -> Bool {
         }))
 }
 
-spec fn had_hiding_undone(mailbox: Mailbox, id: Id) -> Bool {
+spec fn had_put_away_undone(mailbox: Mailbox, id: Id) -> Bool {
   any at in 0..mailbox.history.log.size {
     mailbox.history.is_undone(at) and bears_on(mailbox.history.log[at].value, mailbox, id)
   }
@@ -146,7 +146,7 @@ spec fn is_beyond_silence(mailbox: Mailbox, members: [Id]) -> Bool {
 // The reasons why a conversation that's in the inbox came back. There are none if nobody moved it
 // and no silence hid it.
 pub fn why_back(mailbox: Mailbox, members: [Id], now: Minute) -> List<Text> {
-  claim if (any id in members { was_moved(mailbox, id) or had_hiding_undone(mailbox, id) })
+  claim if (any id in members { was_moved(mailbox, id) or had_put_away_undone(mailbox, id) })
       and any id in members { not mailbox.history.is_put_away(id, now) } {
     not result.is_empty()
   }
@@ -230,7 +230,7 @@ fn why_missed(waiting: [Id], placings: [Frozen<Action>], now: Minute) -> List<Te
 
 // The positions of a conversation's undone archives, snoozes and mutes. A mute of another reply to
 // a missing message is among them, since it hid this one too.
-fn undone_hidings(mailbox: Mailbox, members: [Id], ids: [Id]) -> List<Size> {
+fn undone_put_aways(mailbox: Mailbox, members: [Id], ids: [Id]) -> List<Size> {
   proved require are_with_parents(ids, mailbox, members)
 
   spec log = mailbox.history.log
@@ -277,7 +277,7 @@ fn why_undone(
   members: [Id],
   ids: [Id],
   placings: [Frozen<Action>],
-  silences: [Hiding],
+  silences: [PastSilence],
 ) -> List<Text> {
   proved require are_with_parents(ids, mailbox, members), are_silences(silences, mailbox.history)
 
@@ -285,12 +285,12 @@ fn why_undone(
     not result.is_empty()
   }
 
-  claim if placings.is_empty() and any id in members { had_hiding_undone(mailbox, id) } {
+  claim if placings.is_empty() and any id in members { had_put_away_undone(mailbox, id) } {
     not result.is_empty()
   }
 
   history = mailbox.history
-  undone = undone_hidings(mailbox, members, ids) + lifted(silences)
+  undone = undone_put_aways(mailbox, members, ids) + lifted(silences)
   prove every at in undone { at < history.log.size and history.is_undone(at) }
   undone
     .sorted_by(at => history.log[at].order())

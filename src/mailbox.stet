@@ -6,7 +6,7 @@
 // beginning through any join. Devices tell each other of their beginnings, so they agree in the
 // end. A silence does the work of a mute for each of its sender's messages that answers nothing,
 // unless the user has exempted the conversation.
-part hidings, proofs/hidings, proofs/mailbox, proofs/mutes
+part silence_record, proofs/mailbox, proofs/mutes, proofs/silence_record
 
 import ./actions { Action, Aspect, Device, Listing, Minute, Verb }
 import ./history {
@@ -201,7 +201,7 @@ pub fn Mailbox.receive(edit self, message: Message, now: Minute) {
     if not (old self).is_muted(id) and not (old self).is_silenced(id) { not @is_silenced(id) }
   }
 
-  claim @grew_from(old self) and @noted_only_hidings(old self)
+  claim @grew_from(old self) and @noted_truly(old self)
 
   if @has(message.id) { return }
   is_known_beginning = message.references.is_empty() or @history.stood_apart.has(message.id)
@@ -343,7 +343,7 @@ pub fn Mailbox.act(edit self, verb: Verb, id: Id, now: Minute) -> ignorable Froz
   prove if verb is :archive | :read | :unread {
     @is_silenced(id) == (old self).is_silenced(id)
   } by {
-    same_muting(old self, self)
+    same_muted_and_silenced(old self, self)
   }
 
   action
@@ -446,7 +446,7 @@ pub fn Mailbox.learn(edit self, action: Frozen<Action>) -> ignorable Bool {
   claim identical(@history.log, if result { old @history.log + [action] } else { old @history.log })
   claim identical(@threads, old @threads)
   claim @device == old @device and @has_all_of(old self) and @grew_from(old self)
-  claim @noted_only_hidings(old self)
+  claim @noted_truly(old self)
 
   if not @history.is_next(action.value) { return false }
   @history.add(action)

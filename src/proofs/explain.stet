@@ -34,11 +34,13 @@ pub proof fn every_return_is_explained(
     prove is_beyond_silence(after, members)
   } else {
     prove before.history.is_put_away(id, then)
-    hiding_is_remembered(before, after, id, then)
+    put_away_is_remembered(before, after, id, then)
   }
 
-  prove before.is_silenced(id)
-    or any member in members { was_moved(after, member) or had_hiding_undone(after, member) }
+  prove before.is_silenced(id) or any member in members {
+    was_moved(after, member) or had_put_away_undone(after, member)
+  }
+
   prove any member in members { not after.history.is_put_away(member, now) }
 }
 
@@ -60,40 +62,40 @@ proof fn silence_is_remembered(before: Mailbox, after: Mailbox, members: [Id], i
 }
 
 // Some archive, snooze or mute covered it, which may have been undone since.
-spec fn was_ever_hidden(mailbox: Mailbox, id: Id) -> Bool {
+spec fn was_ever_put_away(mailbox: Mailbox, id: Id) -> Bool {
   any action in mailbox.history.log {
     action.verb is :archive | :snooze(_) | :mute and action.covers.has(id)
   }
 }
 
-// What hid a message either still counts, or has been undone.
-proof fn hiding_is_remembered(before: Mailbox, after: Mailbox, id: Id, then: Minute) {
+// What put a message away either still counts, or has been undone.
+proof fn put_away_is_remembered(before: Mailbox, after: Mailbox, id: Id, then: Minute) {
   require after.has_all_of(before), before.history.is_put_away(id, then)
 
-  claim was_moved(after, id) or had_hiding_undone(after, id)
+  claim was_moved(after, id) or had_put_away_undone(after, id)
 
-  prove was_ever_hidden(after, id)
+  prove was_ever_put_away(after, id)
 }
 
 proof fn mute_is_remembered(before: Mailbox, after: Mailbox, id: Id) {
   require after.has_all_of(before), before.has(id), is_near_mute(before, id)
 
-  claim was_moved(after, id) or had_hiding_undone(after, id)
+  claim was_moved(after, id) or had_put_away_undone(after, id)
 
   prove every other: Id {
-    if before.history.muting(other) is :muted { was_ever_hidden(after, other) }
+    if before.history.muting(other) is :muted { was_ever_put_away(after, other) }
   }
 
   // A parent is lost only if the mute for which it stood in has been undone.
   prove every parent: Id {
     if before.has_parent(id, parent) {
-      after.has_parent(id, parent) or had_hiding_undone(after, id)
+      after.has_parent(id, parent) or had_put_away_undone(after, id)
     }
   }
 
   prove every other: Id {
-    if was_ever_hidden(after, other) and (other == id or after.has_parent(id, other)) {
-      after.history.is_set(other, :place) or had_hiding_undone(after, id)
+    if was_ever_put_away(after, other) and (other == id or after.has_parent(id, other)) {
+      after.history.is_set(other, :place) or had_put_away_undone(after, id)
     }
   }
 }

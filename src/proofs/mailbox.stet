@@ -75,7 +75,7 @@ pub proof fn same_places(a: Mailbox, b: Mailbox, now: Minute) {
   same_decisions(a.history, b.history, now)
   same_unmuted_beginnings(a, b)
   prove every id, _ in a.threads.mail { a.is_waiting(id, now) == b.is_waiting(id, now) }
-  same_muting(a, b)
+  same_muted_and_silenced(a, b)
 }
 
 proof fn same_unmuted_beginnings(a: Mailbox, b: Mailbox) {
@@ -89,7 +89,7 @@ proof fn same_unmuted_beginnings(a: Mailbox, b: Mailbox) {
   prove every id: Id { a.mute_reaches(id) == b.mute_reaches(id) }
 }
 
-proof fn same_muting(a: Mailbox, b: Mailbox) {
+proof fn same_muted_and_silenced(a: Mailbox, b: Mailbox) {
   require a.threads.mail == b.threads.mail
   require a.history.has_silences_of(b.history), a.history.has_exemptions_of(b.history)
   require every id: Id { a.is_unmuted_beginning(id) == b.is_unmuted_beginning(id) }
@@ -104,12 +104,12 @@ proof fn same_muting(a: Mailbox, b: Mailbox) {
   prove every id, _ in a.threads.mail {
     a.is_muted(id) == b.is_muted(id) and a.is_silenced(id) == b.is_silenced(id)
   } by {
-    also_muted(a, b, id)
-    also_muted(b, a, id)
+    also_muted_or_silenced(a, b, id)
+    also_muted_or_silenced(b, a, id)
   }
 }
 
-proof fn also_muted(a: Mailbox, b: Mailbox, id: Id) {
+proof fn also_muted_or_silenced(a: Mailbox, b: Mailbox, id: Id) {
   require every other: Id {
     (a.has(other) and a.threads.are_together(id, other))
       == (b.has(other) and b.threads.are_together(id, other))

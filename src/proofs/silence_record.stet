@@ -1,4 +1,4 @@
-// The record of hidings misses no silence, though most arrivals don't look for any.
+// The record misses no silence that hides something, though most arrivals don't look for any.
 part of mailbox
 
 proof fn same_under_silence(a: Mailbox, b: Mailbox) {
@@ -8,7 +8,7 @@ proof fn same_under_silence(a: Mailbox, b: Mailbox) {
 
   prove every id: Id { a.is_unmuted_beginning(id) == b.is_unmuted_beginning(id) }
 
-  same_muting(a, b)
+  same_muted_and_silenced(a, b)
 }
 
 proof fn nothing_more_is_under_silence(before: Mailbox, after: Mailbox) {

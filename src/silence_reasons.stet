@@ -29,16 +29,16 @@ pub fn last_silence(mailbox: Mailbox, members: [Id]) -> Size? {
 }
 
 // A silence that has hidden part of a conversation on this device.
-pub data Hiding {
+pub data PastSilence {
   at: Size,          // This is its position in the log.
   was_lifted: Bool,  // Some undo of it didn't know the conversation to be exempt.
 }
 
-pub spec fn are_silences(hidings: [Hiding], history: History) -> Bool {
-  every hiding in hidings {
-    hiding.at < history.log.size
-      and history.log[hiding.at].verb is :silence(_)
-      and (not hiding.was_lifted or history.is_undone(hiding.at))
+pub spec fn are_silences(silences: [PastSilence], history: History) -> Bool {
+  every silence in silences {
+    silence.at < history.log.size
+      and history.log[silence.at].verb is :silence(_)
+      and (not silence.was_lifted or history.is_undone(silence.at))
   }
 }
 
@@ -46,10 +46,10 @@ pub spec fn was_silenced(mailbox: Mailbox, members: [Id]) -> Bool {
   any id in members, at: Size { mailbox.has_hidden(at, id) }
 }
 
-pub fn silences_that_hid(mailbox: Mailbox, members: [Id]) -> List<Hiding> {
+pub fn silences_that_hid(mailbox: Mailbox, members: [Id]) -> List<PastSilence> {
   claim are_silences(result, mailbox.history)
-  claim every hiding in result {
-    any id in members { mailbox.has_hidden(hiding.at, id) }
+  claim every silence in result {
+    any id in members { mailbox.has_hidden(silence.at, id) }
   }
 
   claim result.is_empty() == not was_silenced(mailbox, members)
@@ -57,16 +57,16 @@ pub fn silences_that_hid(mailbox: Mailbox, members: [Id]) -> List<Hiding> {
   hidden = members.filter(id => mailbox.hidden_by.has(id))
   if hidden.is_empty() { return [] }
   exemptions = Set.of(members.flat_map(id => exemptions_of(mailbox, id))).into_list()
-  hidden.flat_map(id => hidings_of(mailbox, id, exemptions))
+  hidden.flat_map(id => silences_that_hid_one(mailbox, id, exemptions))
 }
 
 // The senders whom these silences still silence.
-pub fn still_silenced(history: History, hidings: [Hiding]) -> Set<Text> {
+pub fn still_silenced(history: History, silences: [PastSilence]) -> Set<Text> {
   claim every sender in result { history.has_silenced(sender) }
 
   var senders = Set<Text>()
-  for hiding in hidings {
-    if history.log[hiding.at].verb is :silence(sender) and not history.is_undone(hiding.at) {
+  for silence in silences {
+    if history.log[silence.at].verb is :silence(sender) and not history.is_undone(silence.at) {
       senders.add(sender)
     }
   }
@@ -75,22 +75,25 @@ pub fn still_silenced(history: History, hidings: [Hiding]) -> Set<Text> {
 }
 
 // The position of each of those that were lifted, once.
-pub fn lifted(hidings: [Hiding]) -> List<Size> {
+pub fn lifted(silences: [PastSilence]) -> List<Size> {
   claim every at in result {
-    any hiding in hidings { hiding.at == at and hiding.was_lifted }
+    any silence in silences { silence.at == at and silence.was_lifted }
   }
 
-  claim every hiding in hidings {
-    if hiding.was_lifted { result.has(hiding.at) }
+  claim every silence in silences {
+    if silence.was_lifted { result.has(silence.at) }
   }
 
-  Set.of(hidings.filter(hiding => hiding.was_lifted).map(hiding => hiding.at)).into_list()
+  Set.of(silences.filter(silence => silence.was_lifted).map(silence => silence.at)).into_list()
 }
 
-// An undo knew of another message's exemption as this one's only if its device had them together.
-fn hidings_of(mailbox: Mailbox, id: Id, conversation_exemptions: [Size]) -> List<Hiding> {
+fn silences_that_hid_one(
+  mailbox: Mailbox,
+  id: Id,
+  conversation_exemptions: [Size],
+) -> List<PastSilence> {
   claim are_silences(result, mailbox.history)
-  claim every hiding in result { mailbox.has_hidden(hiding.at, id) }
+  claim every silence in result { mailbox.has_hidden(silence.at, id) }
   claim every at: Size {
     if mailbox.has_hidden(at, id) { not result.is_empty() }
   }
@@ -98,18 +101,20 @@ fn hidings_of(mailbox: Mailbox, id: Id, conversation_exemptions: [Size]) -> List
   history = mailbox.history
   silences = mailbox.hidden_by.get(id) else return []
   own_exemptions = exemptions_of(mailbox, id)
-  silences.map(at => Hiding {
+  silences.map(at => PastSilence {
     at,
-    was_lifted: history.undos[at].any(undo => {
-      exemptions: [Size] = if history.log[undo].exempt.has(id) {
-        conversation_exemptions
-      } else {
-        own_exemptions
-      }
-
-      not knew_any(history, undo, exemptions)
-    }),
+    was_lifted: history.undos[at].any(
+      undo => not knew_exempt(history, undo, id, own_exemptions, conversation_exemptions)
+    ),
   })
+}
+
+// Whether the undo at this position knew the message to be exempt. Knowing of the message's own
+// exemption is enough. Another message's counts only if a join had reached the undo's device, which
+// may have had the two apart though this one has them together. The undo's `exempt` settles that.
+fn knew_exempt(history: History, undo: Size, id: Id, own: [Size], conversation: [Size]) -> Bool {
+  knew_any(history, undo, own)
+    or (history.log[undo].exempt.has(id) and knew_any(history, undo, conversation))
 }
 
 // These exempted the message, or one that it answers.

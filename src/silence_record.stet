@@ -45,7 +45,7 @@ pub spec fn Mailbox.has_noted_all(self) -> Bool {
 }
 
 // The record has lost nothing, and has gained only silences that are hiding something now.
-spec fn Mailbox.noted_only_hidings(self, before: Mailbox) -> Bool {
+spec fn Mailbox.noted_truly(self, before: Mailbox) -> Bool {
   every id: Id, at: Size {
     if before.has_hidden(at, id) {
       @has_hidden(at, id)
@@ -57,7 +57,7 @@ spec fn Mailbox.noted_only_hidings(self, before: Mailbox) -> Bool {
 
 // A new reply brings nothing under a silence, so only a message that answers nothing needs a look.
 fn Mailbox.note_mail(edit self, id: Id) {
-  claim @noted_only_hidings(old self)
+  claim @noted_truly(old self)
   claim if every other: Id, at: Size { other == id or (old self).has_noted(at, other) } {
     @has_noted_all()
   }
@@ -72,7 +72,7 @@ fn Mailbox.note_mail(edit self, id: Id) {
 fn Mailbox.note_action(edit self, verb: Verb) {
   proved require @history.log.last() is some(action) and action.verb == verb
 
-  claim @noted_only_hidings(old self)
+  claim @noted_truly(old self)
   claim if (old self).awaits_note(verb) { @has_noted_all() }
 
   if verb is :silence(sender) {
@@ -111,7 +111,7 @@ fn add_pending(edit pending: SilenceLists, ids: [Id], position: Size) {
 }
 
 fn Mailbox.note_hidden(edit self, ids: [Id]) {
-  claim @noted_only_hidings(old self)
+  claim @noted_truly(old self)
   claim if every id: Id, at: Size {
     (old self).has_noted(at, id) or (ids.has(id) and lists(old @pending, id, at))
   } {
