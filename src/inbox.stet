@@ -174,46 +174,16 @@ fn labels_in_inbox(mailbox: Mailbox, now: Minute) -> Set<Id> {
     result.has(mailbox.threads.labels[id]) == mailbox.belongs_in_inbox(id, now)
   }
 
-  unmuted = unmuted_labels(mailbox)
-  waiting = mailbox.threads.labels_where(id => not mailbox.history.is_put_away(id, now))
-  prove every id, _ in mailbox.threads.mail {
-    waiting.has(mailbox.threads.labels[id]) == mailbox.is_waiting(id, now)
-  }
-
-  unmuted.intersection(waiting)
-}
-
-// The labels of the conversations that are neither muted nor silenced.
-fn unmuted_labels(mailbox: Mailbox) -> Set<Id> {
-  claim every id, _ in mailbox.threads.mail {
-    result.has(mailbox.threads.labels[id]) == not (mailbox.is_muted(id) or mailbox.is_silenced(id))
-  }
-
   threads = mailbox.threads
-  open = threads.labels_where(id => mailbox.is_open_beginning(id))
-
-  // Exemptions are looked up only where a silence would otherwise apply.
-  silenced =
-    threads.labels_where(id => mailbox.silence_reaches(id) and mailbox.is_unmuted_beginning(id))
-  exempt = threads.labels_where(
-    id => threads.labels.get(id) is some(label)
-      and silenced.has(label)
-      and mailbox.brings_exemption(id)
-  )
+  unmuted = threads.labels_where(id => mailbox.is_unmuted_beginning(id))
+  silenced = mailbox.silenced_labels()
+  waiting = threads.labels_where(id => not mailbox.history.is_put_away(id, now))
+  prove every id, _ in threads.mail { unmuted.has(threads.labels[id]) == not mailbox.is_muted(id) }
   prove every id, _ in threads.mail {
-    open.has(threads.labels[id]) == mailbox.has_open_beginning(id)
+    waiting.has(threads.labels[id]) == mailbox.is_waiting(id, now)
   }
 
-  prove every id, _ in threads.mail {
-    (not mailbox.is_muted(id))
-      == (mailbox.has_open_beginning(id) or silenced.has(threads.labels[id]))
-  }
-
-  prove every id, _ in threads.mail {
-    exempt.has(threads.labels[id]) == (silenced.has(threads.labels[id]) and mailbox.is_exempt(id))
-  }
-
-  open.union(exempt)
+  unmuted.intersection(waiting).difference(silenced)
 }
 
 fn grouped(rows: [Row], labels: Map<Id, Id>) -> List<List<Row>> {

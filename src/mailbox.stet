@@ -1,12 +1,5 @@
 // One device's copy of the account: the mail and the actions that have reached it.
-//
-// Every conversation has at least one beginning: a message that answers nothing, or that reached
-// some device before everything that it answers. A conversation is muted only if a mute reaches all
-// of its beginnings. A beginning stays one for good, so an unmuted conversation keeps its unmuted
-// beginning through any join. Devices tell each other of their beginnings, so they agree in the
-// end. A silence does the work of a mute for each of its sender's messages that answers nothing,
-// unless the user has exempted the conversation.
-part silence_record, proofs/mailbox, proofs/mutes, proofs/silence_record
+part mutes, silences, silence_record, proofs/mailbox, proofs/mutes, proofs/silence_record
 
 import ./actions { Action, Aspect, Device, Listing, Minute, Verb }
 import ./history {
@@ -31,97 +24,6 @@ pub type Mailbox {
 pub fn Mailbox.new(take device: Device) -> Mailbox { Mailbox { device } }
 
 pub fn Mailbox.has(self, id: Id) -> Bool { @threads.mail.has(id) }
-
-pub fn Mailbox.is_beginning(self, id: Id) -> Bool {
-  message = @threads.mail.get(id) else return false
-  message.references.is_empty() or @history.stood_apart.has(id)
-}
-
-// Whether the message answers this parent, or a missing message that the parent stands in for. A
-// message that names itself isn't a reply to itself.
-pub spec fn Mailbox.has_parent(self, id: Id, parent: Id) -> Bool {
-  @threads.mail.get(id) is some(message) and any reference in message.references {
-    reference == parent or (reference != id and @history.stands_in(parent, reference))
-  }
-}
-
-pub fn Mailbox.parents(self, id: Id) -> Set<Id> {
-  claim every parent: Id {
-    if @has_parent(id, parent) { result.has(parent) }
-  }
-
-  references = @threads.mail[id].references
-  var parents = Set.of(references)
-  for done, reference in references {
-    invariant every other in references { parents.has(other) }
-    invariant every earlier in references[..done], reply: Id {
-      if earlier != id and @history.stands_in(reply, earlier) { parents.has(reply) }
-    }
-
-    if reference != id { parents.extend(@history.stand_ins_for(reference)) }
-  }
-
-  parents
-}
-
-// A mute reaches the messages that it covered, and direct replies that nobody has unmuted, whether
-// they answer one of those or a message that was missing from the conversation.
-fn Mailbox.mute_reaches(self, id: Id) -> Bool {
-  match @history.muting(id) {
-    :muted => true
-    :unmuted => false
-    :unset => @threads.mail.get(id) is some(message)
-      and message.references.any(
-        reference => @history.muting(reference) is :muted
-          or (reference != id and @history.has_muted_stand_in(reference))
-      )
-  }
-}
-
-pub fn Mailbox.is_unmuted_beginning(self, id: Id) -> Bool {
-  @is_beginning(id) and not @mute_reaches(id)
-}
-
-pub spec fn Mailbox.is_muted(self, id: Id) -> Bool {
-  every other, _ in @threads.mail {
-    not (@threads.are_together(id, other) and @is_unmuted_beginning(other))
-  }
-}
-
-// A beginning that neither a mute nor a silence reaches.
-pub fn Mailbox.is_open_beginning(self, id: Id) -> Bool {
-  @is_unmuted_beginning(id) and not @silence_reaches(id)
-}
-
-// A silenced sender's reply isn't one, since nobody can tell who wrote a missing message.
-pub fn Mailbox.silence_reaches(self, id: Id) -> Bool {
-  @threads.mail.get(id) is some(message)
-    and message.references.is_empty()
-    and @history.has_silenced(message.sender)
-}
-
-// The user unmuted, unarchived or snoozed this message, or one that it answers and may be missing.
-pub fn Mailbox.brings_exemption(self, id: Id) -> Bool {
-  @threads.mail.get(id) is some(message)
-    and (@history.is_exempt(id) or message.references.any(other => @history.is_exempt(other)))
-}
-
-pub spec fn Mailbox.is_exempt(self, id: Id) -> Bool {
-  any other, _ in @threads.mail {
-    @threads.are_together(id, other) and @brings_exemption(other)
-  }
-}
-
-pub spec fn Mailbox.has_open_beginning(self, id: Id) -> Bool {
-  any other, _ in @threads.mail {
-    @threads.are_together(id, other) and @is_open_beginning(other)
-  }
-}
-
-// Silences mute it, where mutes alone wouldn't.
-pub spec fn Mailbox.is_silenced(self, id: Id) -> Bool {
-  not @is_muted(id) and not @has_open_beginning(id) and not @is_exempt(id)
-}
 
 // Whether these are the received messages of the conversation that has this one.
 pub spec fn Mailbox.is_conversation(self, members: [Id], id: Id) -> Bool {
@@ -400,14 +302,6 @@ pub fn Mailbox.undo(edit self, at: Size, now: Minute) -> ignorable Frozen<Action
   @history.add(undo)
   @note_action(undo.verb)
   undo
-}
-
-// The messages of exempt conversations that are missing, or are this sender's and answer nothing.
-fn Mailbox.exempt_from(self, sender: Str) -> Set<Id> {
-  ids = @threads.first_messages_from(sender) + @threads.missing()
-  exempt = Set.of(ids.map(id => @threads.labels[id]))
-    .filter(label => @threads.members_of(label).any(id => @brings_exemption(id)))
-  Set.of(ids.filter(id => exempt.has(@threads.labels[id])))
 }
 
 fn Mailbox.next_action(

@@ -5,22 +5,16 @@ import ./threads { Id }
 
 // The position of the last silence in the history that's hiding a silenced conversation.
 pub fn last_silence(mailbox: Mailbox, members: [Id]) -> Size? {
-  claim if any id in members {
-    mailbox.silence_reaches(id) and mailbox.is_unmuted_beginning(id)
-  } {
-    result is not none
-  }
+  claim if any id in members { mailbox.is_silenced_beginning(id) } { result is not none }
 
   history = mailbox.history
   var holding = List<Size>()
   for done, id in members {
     invariant every earlier in members[..done] {
-      if mailbox.silence_reaches(earlier) and mailbox.is_unmuted_beginning(earlier) {
-        not holding.is_empty()
-      }
+      if mailbox.is_silenced_beginning(earlier) { not holding.is_empty() }
     }
 
-    if not mailbox.silence_reaches(id) or not mailbox.is_unmuted_beginning(id) { continue }
+    if not mailbox.is_silenced_beginning(id) { continue }
     silences = history.silences_of(mailbox.threads.mail[id].sender)
     holding.append(silences.filter(at => not history.is_undone(at)))
   }

@@ -129,23 +129,14 @@ fn Mailbox.under_silence(self, ids: [Id]) -> List<Id> {
 
   beginnings = ids.filter(id => @is_unmuted_beginning(id))
   labels = Set.of(beginnings.map(id => @threads.labels[id]))
-  silenced = labels.filter(label => not @is_beyond_silence(label))
+  silenced = @silenced_among(labels)
   prove every id in beginnings {
     labels.has(@threads.labels[id]) and silenced.has(@threads.labels[id]) == @is_silenced(id)
   } by {
     prove not @is_muted(id)
-    prove @is_beyond_silence(@threads.labels[id]) == (@has_open_beginning(id) or @is_exempt(id))
   }
 
   beginnings.filter(id => silenced.has(@threads.labels[id]))
-}
-
-fn Mailbox.is_beyond_silence(self, label: Id) -> Bool {
-  claim result == any id, _ in @threads.mail {
-    @threads.labels.get(id) == label and (@brings_exemption(id) or @is_open_beginning(id))
-  }
-
-  @threads.members_of(label).any(id => @brings_exemption(id) or @is_open_beginning(id))
 }
 
 // A pending silence that has been undone is dropped, since it can never hide anything.

@@ -166,9 +166,7 @@ spec fn has_cause(mailbox: Mailbox, members: [Id], now: Minute) -> Bool {
   if not members.any(id => mailbox.is_unmuted_beginning(id)) {
     any id in members { is_near_mute(mailbox, id) }
   } else if any id in members { not mailbox.history.is_put_away(id, now) } {
-    any id in members {
-      mailbox.silence_reaches(id) and mailbox.is_unmuted_beginning(id)
-    }
+    any id in members { mailbox.is_silenced_beginning(id) }
   } else {
     any id in members { mailbox.history.is_set(id, :place) }
   }

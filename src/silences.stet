@@ -1,0 +1,92 @@
+// The rule for silences.
+//
+// A silence does the work of a mute for each of its sender's messages that answers nothing, unless
+// the user has exempted the conversation. So a beginning that isn't muted is either silenced or
+// open.
+part of mailbox
+
+// Silences mute it, where mutes alone wouldn't.
+pub spec fn Mailbox.is_silenced(self, id: Id) -> Bool {
+  not @is_muted(id) and not @has_open_beginning(id) and not @is_exempt(id)
+}
+
+pub spec fn Mailbox.has_open_beginning(self, id: Id) -> Bool {
+  any other, _ in @threads.mail {
+    @threads.are_together(id, other) and @is_open_beginning(other)
+  }
+}
+
+// A beginning that neither a mute nor a silence reaches.
+pub fn Mailbox.is_open_beginning(self, id: Id) -> Bool {
+  @is_unmuted_beginning(id) and not @silence_reaches(id)
+}
+
+// A beginning that a silence reaches, and no mute does.
+pub fn Mailbox.is_silenced_beginning(self, id: Id) -> Bool {
+  @silence_reaches(id) and @is_unmuted_beginning(id)
+}
+
+// A silenced sender's reply isn't one, since nobody can tell who wrote a missing message.
+pub fn Mailbox.silence_reaches(self, id: Id) -> Bool {
+  @threads.mail.get(id) is some(message)
+    and message.references.is_empty()
+    and @history.has_silenced(message.sender)
+}
+
+pub spec fn Mailbox.is_exempt(self, id: Id) -> Bool {
+  any other, _ in @threads.mail {
+    @threads.are_together(id, other) and @brings_exemption(other)
+  }
+}
+
+// The user unmuted, unarchived or snoozed this message, or one that it answers and may be missing.
+pub fn Mailbox.brings_exemption(self, id: Id) -> Bool {
+  @threads.mail.get(id) is some(message)
+    and (@history.is_exempt(id) or message.references.any(other => @history.is_exempt(other)))
+}
+
+// The labels of all the silenced conversations.
+pub fn Mailbox.silenced_labels(self) -> Set<Id> {
+  claim every id, _ in @threads.mail { result.has(@threads.labels[id]) == @is_silenced(id) }
+
+  // Exemptions are looked up only where a silence would otherwise apply.
+  reached = @threads.labels_where(id => @is_silenced_beginning(id))
+  prove every id, _ in @threads.mail {
+    if reached.has(@threads.labels[id]) { not @is_muted(id) } else { not @is_silenced(id) }
+  }
+
+  @silenced_among(reached)
+}
+
+// Of these labels of conversations that aren't muted, the ones that are silenced. The inbox and the
+// record of silences both go by this.
+fn Mailbox.silenced_among(self, labels: Set<Id>) -> Set<Id> {
+  claim every label in result { labels.has(label) }
+  claim every id, _ in @threads.mail {
+    if labels.has(@threads.labels[id]) and not @is_muted(id) {
+      result.has(@threads.labels[id]) == @is_silenced(id)
+    }
+  }
+
+  prove every id, _ in @threads.mail {
+    @is_beyond_silence(@threads.labels[id]) == (@has_open_beginning(id) or @is_exempt(id))
+  }
+
+  labels.filter(label => not @is_beyond_silence(label))
+}
+
+fn Mailbox.is_beyond_silence(self, label: Id) -> Bool {
+  claim result == any id, _ in @threads.mail {
+    @threads.labels.get(id) == label and (@brings_exemption(id) or @is_open_beginning(id))
+  }
+
+  @threads.members_of(label).any(id => @brings_exemption(id) or @is_open_beginning(id))
+}
+
+// The messages of exempt conversations that are missing, or are this sender's and answer nothing.
+fn Mailbox.exempt_from(self, sender: Str) -> Set<Id> {
+  ids = @threads.first_messages_from(sender) + @threads.missing()
+  exempt = Set.of(ids.map(id => @threads.labels[id]))
+    .filter(label => @threads.members_of(label).any(id => @brings_exemption(id)))
+  Set.of(ids.filter(id => exempt.has(@threads.labels[id])))
+}
