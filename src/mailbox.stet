@@ -1,5 +1,11 @@
 // One device's copy of the account: the mail and the actions that have reached it.
-part mutes, silences, silence_record, proofs/mailbox, proofs/mutes, proofs/silence_record
+part mutes
+part silences
+part silence_record
+part proofs/act
+part proofs/mailbox
+part proofs/mutes
+part proofs/silence_record
 
 import ./actions { Action, Aspect, Device, Listing, Minute, Verb }
 import ./history {
@@ -122,140 +128,68 @@ pub fn Mailbox.receive(edit self, message: Message, now: Minute) {
 pub fn Mailbox.act(edit self, verb: Verb, id: Id, now: Minute) -> ignorable Frozen<Action> {
   require @has(id), verb.is_listed(), verb is not :silence(_)
 
-  // The action covers just the messages of that conversation that have arrived here.
-  claim every other: Id {
-    result.covers.has(other) == (@has(other) and @threads.are_together(id, other))
-  }
+  claim @has_recorded(result, old self) and result.verb == verb
+  claim @is_covered_by(result.value, id)
+  claim @shows_effect(verb, id, old self)
+  claim @marks_and_moves_just(result.value, old self)
 
-  claim every missing, reply in result.gaps {
-    not @has(missing) and result.covers.has(reply) and @threads.mail[reply].references.has(missing)
-  }
+  action = @next_action(verb, @threads.conversation(id), now)
+  @record(action)
+  proof action_takes_effect(old self, action, id, self)
+  action
+}
 
-  claim result.verb == verb
-  claim identical(@history.log, old @history.log + [result])
-  claim identical(@threads, old @threads)
-  claim @device == old @device and @has_all_of(old self)
+// The action covers just the messages of this conversation that have arrived here.
+pub spec fn Mailbox.is_covered_by(self, action: Action, id: Id) -> Bool {
+  (every other: Id {
+    action.covers.has(other) == (@has(other) and @threads.are_together(id, other))
+  })
+    and every missing, reply in action.gaps {
+      not @has(missing)
+        and action.covers.has(reply)
+        and @threads.mail.get(reply) is some(message)
+        and message.references.has(missing)
+    }
+}
 
-  // It knew of just what its device had, and its number is new.
-  claim identical(result.knew, old @history.progress)
-  claim result.device == @device and every earlier in old @history.log {
-    earlier.device != @device or earlier.number < result.number
-  }
-
-  // Learning the action from a journal would do just the same.
-  claim (old self).after_action(result) returns _
-  claim (old self).after_action(result) is some(again) and identical(again, self)
-
-  // It takes effect, whatever was done before on any device.
-  claim every time: Minute {
+// The conversation is as the verb leaves it, whatever was done before on any device.
+pub spec fn Mailbox.shows_effect(self, verb: Verb, id: Id, before: Mailbox) -> Bool {
+  (every time: Minute {
     match verb {
       :archive | :mute => not @belongs_in_inbox(id, time)
       :unarchive => @belongs_in_inbox(id, time)
       :snooze(until) => @belongs_in_inbox(id, time) == (time >= until)
       else => true
     }
-  }
+  })
+    and match verb {
+      :mute => @is_muted(id)
+      :unmute | :unarchive | :snooze(_) => not @is_muted(id) and not @is_silenced(id)
+      else => @is_muted(id) == before.is_muted(id) and @is_silenced(id) == before.is_silenced(id)
+    }
+}
 
-  claim match verb {
-    :mute => @is_muted(id)
-    :unmute | :unarchive | :snooze(_) => not @is_muted(id)
-    else => @is_muted(id) == (old self).is_muted(id)
-  }
-
-  claim if verb is :unmute | :unarchive | :snooze(_) { not @is_silenced(id) }
-  claim if verb is :archive | :read | :unread { @is_silenced(id) == (old self).is_silenced(id) }
-
-  claim every other: Id {
-    @history.is_read(other)
-      == if verb is :read | :unread and result.covers.has(other) {
-        verb is :read
+// Only a read mark changes what's read, read marks and unmuting move no message, and nothing
+// changes one that it didn't cover.
+pub spec fn Mailbox.marks_and_moves_just(self, action: Action, before: Mailbox) -> Bool {
+  (every id: Id {
+    @history.is_read(id)
+      == if action.verb is :read | :unread and action.covers.has(id) {
+        action.verb is :read
       } else {
-        (old @history).is_read(other)
+        before.history.is_read(id)
       }
-  }
-
-  // Read marks and unmuting move no message, and nothing moves one that it didn't cover.
-  claim every other: Id, time: Minute {
-    if verb is :read | :unread | :unmute or not result.covers.has(other) {
-      @history.is_put_away(other, time) == (old @history).is_put_away(other, time)
-    }
-  }
-
-  action = @next_action(verb, @threads.conversation(id), now)
-  @history.add(action)
-  @note_action(action.verb)
-
-  proof others_are_untouched(old @history, action, @history)
-  prove every other: Id {
-    if not touches(action.value, other, :read_mark) {
-      @history.is_read(other) == (old @history).is_read(other)
-    }
-  }
-
-  prove every other: Id, time: Minute {
-    if not touches(action.value, other, :place) {
-      @history.is_put_away(other, time) == (old @history).is_put_away(other, time)
-    }
-  }
-
-  // It knew of all the others, so wherever it sets something, it alone stands.
-  prove every other: Id, aspect: Aspect {
-    if touches(action.value, other, aspect) {
-      stands(action.value, @history.log, other, aspect) and every earlier in old @history.log {
-        not stands(earlier.value, @history.log, other, aspect)
+  })
+    and every id: Id, time: Minute {
+      if action.verb is :read | :unread | :unmute or not action.covers.has(id) {
+        @history.is_put_away(id, time) == before.history.is_put_away(id, time)
       }
     }
-  }
-
-  prove every other in action.covers {
-    every time: Minute {
-      if verb is :archive | :unarchive | :snooze(_) | :mute {
-        @history.is_put_away(other, time) == verb.hides(time)
-      }
-    }
-  }
-
-  prove every other in action.covers {
-    if verb is :read | :unread { @history.is_read(other) == (verb is :read) }
-  }
-
-  prove every time: Minute {
-    if verb is :archive | :unarchive | :snooze(_) | :mute {
-      @is_waiting(id, time) == not verb.hides(time)
-    }
-  }
-
-  spec beginning = @threads.labels[id]
-  prove @is_beginning(beginning) and action.covers.has(beginning)
-  prove every other: Id { @is_beginning(other) == (old self).is_beginning(other) }
-  prove if verb is :unmute | :unarchive | :snooze(_) {
-    @history.muting(beginning) is :unmuted and @is_unmuted_beginning(beginning)
-  }
-
-  prove if verb is :archive | :read | :unread {
-    every other: Id {
-      @is_unmuted_beginning(other) == (old self).is_unmuted_beginning(other)
-    }
-  } by {
-    same_unmuted_beginnings(old self, self)
-  }
-
-  proof silences_after(old @history, action, @history)
-  prove if verb.exempts() { @brings_exemption(id) and @is_exempt(id) }
-  prove if verb is :archive | :read | :unread {
-    @is_silenced(id) == (old self).is_silenced(id)
-  } by {
-    same_muted_and_silenced(old self, self)
-  }
-
-  action
 }
 
 // The user silences a sender, who needn't have written yet.
 pub fn Mailbox.silence(edit self, sender: Str, now: Minute) -> ignorable Frozen<Action> {
-  claim identical(@history.log, old @history.log + [result])
-  claim identical(@threads, old @threads)
-  claim @device == old @device and @has_all_of(old self) and result.device == @device
+  claim @has_recorded(result, old self)
 
   // It silences just that sender, and archives, mutes and marks nothing.
   claim every other: Text {
@@ -269,13 +203,8 @@ pub fn Mailbox.silence(edit self, sender: Str, now: Minute) -> ignorable Frozen<
   claim every id: Id { @history.is_read(id) == (old @history).is_read(id) }
   claim every id: Id { @history.muting(id) == (old @history).muting(id) }
 
-  // Learning the silence from a journal would do just the same.
-  claim (old self).after_action(result) returns _
-  claim (old self).after_action(result) is some(again) and identical(again, self)
-
   action = @next_action(:silence(sender), Set(), now)
-  @history.add(action)
-  @note_action(action.verb)
+  @record(action)
   proof others_are_untouched(old @history, action, @history)
   action
 }
@@ -284,24 +213,35 @@ pub fn Mailbox.silence(edit self, sender: Str, now: Minute) -> ignorable Frozen<
 pub fn Mailbox.undo(edit self, at: Size, now: Minute) -> ignorable Frozen<Action> {
   require at < @history.log.size
 
-  claim identical(@history.log, old @history.log + [result])
-  claim identical(@threads, old @threads)
-  claim @device == old @device and @has_all_of(old self) and result.device == @device
+  claim @has_recorded(result, old self)
 
   // It takes back just that action, and does nothing else.
   claim @history.has_undone_just(at, old @history)
   claim result.verb is :undo(_, _) and result.covers.is_empty()
 
-  // Learning the undo from a journal would do just the same.
-  claim (old self).after_action(result) returns _
-  claim (old self).after_action(result) is some(again) and identical(again, self)
-
   target = @history.log[at]
   exempt = if target.verb is :silence(sender) { @exempt_from(sender) } else { Set<Id>() }
   undo = @next_action(:undo(target.device, target.number), Set(), now, exempt)
-  @history.add(undo)
-  @note_action(undo.verb)
+  @record(undo)
   undo
+}
+
+// It has gained just this action, which is its own.
+pub spec fn Mailbox.has_recorded(self, action: Frozen<Action>, before: Mailbox) -> Bool {
+  identical(@history.log, before.history.log + [action])
+    and identical(@threads, before.threads)
+    and @device == before.device
+    and @has_all_of(before)
+    // It knew of just what its device had, and its number is new.
+    and identical(action.knew, before.history.progress)
+    and action.device == @device
+    and (every earlier in before.history.log {
+      earlier.device != @device or earlier.number < action.number
+    })
+    // Learning it from a journal would do just the same.
+    and (before.after_action(action) returns _)
+    and before.after_action(action) is some(again)
+    and identical(again, self)
 }
 
 fn Mailbox.next_action(
@@ -343,10 +283,17 @@ pub fn Mailbox.learn(edit self, action: Frozen<Action>) -> ignorable Bool {
   claim @noted_truly(old self)
 
   if not @history.is_next(action.value) { return false }
+  @record(action)
+  true
+}
+
+// Each action of the user's takes effect here, whichever device they took it on.
+fn Mailbox.record(edit self, action: Frozen<Action>) {
+  proved require @history.is_next(action.value)
+
   @history.add(action)
   proof action_awaits_note(old self, action, self)
   @note_action(action.verb)
-  true
 }
 
 // These two are for claims, which can't call a method that edits.
