@@ -6,9 +6,13 @@ part proofs/node
 
 import ./actions { Action, Device, Minute, Progress, Verb }
 import ./batches { is_oldest_first }
+import ./history { History }
 import ./impossible { impossible }
 import ./mailbox { Mailbox, grows_on }
 import ./threads { Id, Message }
+
+// What the user asks of a device. An undo has the position in its log of the action to take back.
+pub type Intent = act(Verb, Id) | silence(sender: Text) | undo(at: Size)
 
 // A `stand_apart` of the device's own has no entry. Replaying the mail that caused it makes it
 // again, so a crash can't keep one without the other.
@@ -104,43 +108,36 @@ fn replay_from(edit mailbox: Mailbox, journal: [Entry], first: Size) {
   }
 }
 
-pub fn Node.act(edit self, verb: Verb, id: Id, now: Minute) {
+// Does what the user asked, and saves it at once.
+pub fn Node.perform(edit self, intent: Intent, now: Minute) {
   claim @follows(old self) and identical(@peers, old @peers)
   claim identical(@mailbox.threads, old @mailbox.threads)
   claim @mailbox.history.log.size == (old @mailbox.history.log).size + 1
-  claim @mailbox.history.log.last() is some(action)
-    and action.verb == verb
-    and action.covers.has(id)
   claim every action in @mailbox.history.log {
     action.device == @mailbox.device or (old @mailbox.history).knows(action)
   }
 
-  action = @mailbox.act(verb, id, now)
+  claim is_carried_out(intent, old @mailbox.history, @mailbox.history)
+
+  action = match intent {
+    :act(verb, id) => @mailbox.act(verb, id, now)
+    :silence(sender) => @mailbox.silence(sender, now)
+    :undo(at) => @mailbox.undo(at, now)
+  }
+
   proof replays_one_more(@journal, old @mailbox, action, @mailbox)
   @journal.push(:action(action))
 }
 
-pub fn Node.silence(edit self, sender: Str, now: Minute) {
-  claim @mailbox.history.has_silenced(sender)
-  claim @follows(old self) and identical(@peers, old @peers)
-  claim identical(@mailbox.threads, old @mailbox.threads)
-  claim every action in @mailbox.history.log {
-    action.device == @mailbox.device or (old @mailbox.history).knows(action)
+pub spec fn is_carried_out(intent: Intent, before: History, after: History) -> Bool {
+  match intent {
+    :act(verb, id) => after.log.size > before.log.size
+      and after.log.last() is some(action)
+      and action.verb == verb
+      and action.covers.has(id)
+    :silence(sender) => after.has_silenced(sender)
+    :undo(at) => after.has_undone_just(at, before)
   }
-
-  @journal.push(:action(@mailbox.silence(sender, now)))
-}
-
-// Takes back the action at this position in the log.
-pub fn Node.undo(edit self, at: Size, now: Minute) {
-  claim @mailbox.history.has_undone_just(at, old @mailbox.history)
-  claim @follows(old self) and identical(@peers, old @peers)
-  claim identical(@mailbox.threads, old @mailbox.threads)
-  claim every action in @mailbox.history.log {
-    action.device == @mailbox.device or (old @mailbox.history).knows(action)
-  }
-
-  @journal.push(:action(@mailbox.undo(at, now)))
 }
 
 // Once this returns, the mail server may be told that the message has arrived.

@@ -8,7 +8,7 @@ fn node_with_mail(device: Device) -> Node {
 
 test "an action is offered until its receipt arrives, and isn't offered back" {
   var laptop = node_with_mail("laptop"), phone = node_with_mail("phone")
-  laptop.act(:archive, "m1", 1)
+  laptop.perform(:act(:archive, "m1"), 1)
   _ = phone.accept("laptop", laptop.offer_for("phone"))
   expect laptop.has_news_for("phone") and not phone.has_news_for("laptop")
 
@@ -20,10 +20,10 @@ test "an action is offered until its receipt arrives, and isn't offered back" {
 
 test "a late offer or receipt undoes nothing" {
   var laptop = node_with_mail("laptop"), phone = node_with_mail("phone")
-  laptop.act(:archive, "m1", 1)
+  laptop.perform(:act(:archive, "m1"), 1)
   late_offer = laptop.offer_for("phone")
   late_receipt = phone.accept("laptop", late_offer)
-  laptop.act(:unarchive, "m1", 2)
+  laptop.perform(:act(:unarchive, "m1"), 2)
   laptop.note_progress("phone", phone.accept("laptop", laptop.offer_for("phone")))
 
   _ = phone.accept("laptop", late_offer)
@@ -34,7 +34,7 @@ test "a late offer or receipt undoes nothing" {
 test "a device passes on the actions of others" {
   var laptop = node_with_mail("laptop"), phone = node_with_mail("phone")
   var tablet = node_with_mail("tablet")
-  laptop.act(:read, "m1", 1)
+  laptop.perform(:act(:read, "m1"), 1)
   _ = phone.accept("laptop", laptop.offer_for("phone"))
   _ = tablet.accept("phone", phone.offer_for("tablet"))
   expect summary(tablet.mailbox) == "m1"
@@ -42,10 +42,10 @@ test "a device passes on the actions of others" {
 
 test "a restart rebuilds the mailbox, and offers everything again" {
   var laptop = node_with_mail("laptop"), phone = node_with_mail("phone")
-  phone.act(:read, "m1", 1)
+  phone.perform(:act(:read, "m1"), 1)
   _ = laptop.accept("phone", phone.offer_for("laptop"))
   laptop.receive(message("m3", ["m2"]), 2)
-  laptop.act(:mute, "m1", 3)
+  laptop.perform(:act(:mute, "m1"), 3)
   laptop.receive(message("m2", ["m1"]), 4)
 
   restarted = Node.start("laptop", laptop.journal)
@@ -59,9 +59,9 @@ test "a journal that's cut at any entry gives the mailbox that the device had th
   var mailboxes: List<Mailbox> = [laptop.mailbox]
   laptop.receive(message("m3", ["m2"]), 1)
   mailboxes.push(laptop.mailbox)
-  laptop.act(:mute, "m3", 2)
+  laptop.perform(:act(:mute, "m3"), 2)
   mailboxes.push(laptop.mailbox)
-  phone.act(:read, "m1", 3)
+  phone.perform(:act(:read, "m1"), 3)
   _ = laptop.accept("phone", phone.offer_for("laptop"))
   mailboxes.push(laptop.mailbox)
 
@@ -77,7 +77,7 @@ test "a journal that's cut at any entry gives the mailbox that the device had th
 test "each restart gives what a replay of the whole journal would, whatever the crashes cut" {
   var laptop = node_with_mail("laptop")
   for id in ["m2", "m3", "m4"] {
-    laptop.act(:archive, "m1", 1)
+    laptop.perform(:act(:archive, "m1"), 1)
     laptop.receive(message(id, ["m0"]), 2)
     laptop.note_progress("phone", laptop.mailbox.history.progress)
 

@@ -12,7 +12,7 @@ import ./history { numbers_are_unique }
 import ./inbox { inbox_of, same_inbox }
 import ./mailbox { Mailbox }
 import ./network { Faults, Network, Percent }
-import ./node { Node, Offer, cut_lies_between, took_in_order }
+import ./node { Intent, Node, Offer, cut_lies_between, is_carried_out, took_in_order }
 import ./threads { Id, Message }
 import ./undo { Choice, UndoRefusal, find_choice, is_chosen }
 
@@ -241,8 +241,7 @@ pub fn World.act(edit self, device: Device, verb: Verb, id: Id) {
   }
 
   if @refusal(device, id) is some(refusal) { fail refusal }
-  @hosts[device].node.act(verb, id, @now)
-  proof one_host_changed(old @hosts, @hosts, device, @posted)
+  @perform(device, :act(verb, id))
 }
 
 // Returns false if the device has crashed.
@@ -255,8 +254,7 @@ pub fn World.silence(edit self, device: Device, sender: Str) -> Bool {
   }
 
   if not @hosts[device].is_running { return false }
-  @hosts[device].node.silence(sender, @now)
-  proof one_host_changed(old @hosts, @hosts, device, @posted)
+  @perform(device, :silence(sender))
   true
 }
 
@@ -274,9 +272,19 @@ pub fn World.undo(edit self, device: Device, choice: Choice) -> ignorable Frozen
 
   if not @hosts[device].is_running { fail UndoRefusal.crashed }
   at = find_choice(@hosts[device].node.mailbox, choice)
-  @hosts[device].node.undo(at, @now)
-  proof one_host_changed(old @hosts, @hosts, device, @posted)
+  @perform(device, :undo(at))
   @hosts[device].node.mailbox.history.log[at]
+}
+
+fn World.perform(edit self, device: Device, intent: Intent) {
+  claim is_carried_out(
+    intent,
+    (old @hosts)[device].node.mailbox.history,
+    @hosts[device].node.mailbox.history,
+  )
+
+  @hosts[device].node.perform(intent, @now)
+  proof one_host_changed(old @hosts, @hosts, device, @posted)
 }
 
 pub fn World.set_online(edit self, device: Device, is_online: Bool) {
