@@ -1,12 +1,11 @@
 // Carries out a script's steps on a world, and reports what the devices show.
-import ./actions { Device, Verb }
+import ./actions { Device }
 import ./explain { clock, why_away, why_back }
 import ./inbox { Row, inbox_of }
 import ./listing { history_lines, name_of, summary_of }
-import ./script { Step }
+import ./script { Step, UserStep }
 import ./threads { Id }
-import ./undo { Choice, UndoRefusal }
-import ./world { Refusal, World }
+import ./world { World }
 
 // Passes `report` the lines of each step that has any. It ends with every inbox, unless the script
 // already ends by showing something.
@@ -24,10 +23,7 @@ pub fn play<E>(edit world: World, steps: [Step], report: fn([Text]) fails E) {
 fn take_step(edit world: World, step: Step) -> List<Text> {
   match step {
     :post(message) => world.post(message)
-    :act(device, verb, id) => return act(edit world, device, verb, id)
-    :snooze(device, id, minutes) => return act(edit world, device, :snooze(world.now + minutes), id)
-    :silence(device, sender) => return silence(edit world, device, sender)
-    :undo(device, choice) => return undo(edit world, device, choice)
+    :user(device, user_step) => return try_user_step(edit world, device, user_step)
     :set_online(device, is_online) => world.set_online(device, is_online)
     :set_held(device, id, is_held) => world.set_held(device, id, is_held)
     :crash(device) => world.crash(device)
@@ -44,47 +40,25 @@ fn take_step(edit world: World, step: Step) -> List<Text> {
 
 fn heading(world: World, device: Device) -> Text { "{device} at {clock(world.now)}" }
 
-const has_crashed = "it has crashed"
-
-fn describe(refusal: Refusal, id: Id) -> Text {
-  match refusal {
-    :crashed => has_crashed
-    :not_received => "it hasn't received {id}"
+// Whether a message has arrived depends on the network's luck, so the script goes on.
+fn try_user_step(edit world: World, device: Device, step: UserStep) -> List<Text> {
+  take_user_step(edit world, device, step) catch refusal {
+    ["{heading(world, device)}: nothing was done, since {refusal.reason()}"]
   }
 }
 
-// Whether a message has arrived depends on the network's luck, so the script goes on.
-fn act(edit world: World, device: Device, verb: Verb, id: Id) -> List<Text> {
-  world.act(device, verb, id) catch refusal {
-    return [refused(world, device, describe(refusal, id))]
+fn take_user_step(edit world: World, device: Device, step: UserStep) -> List<Text> {
+  match step {
+    :act(verb, id) => world.act(device, verb, id)
+    :snooze(id, minutes) => world.act(device, :snooze(world.now + minutes), id)
+    :silence(sender) => world.silence(device, sender)
+    :undo(choice) => {
+      action = world.undo(device, choice)
+      return ["{heading(world, device)}: undid {name_of(action.value)}: {summary_of(action.value)}"]
+    }
   }
 
   []
-}
-
-fn silence(edit world: World, device: Device, sender: Str) -> List<Text> {
-  if world.silence(device, sender) { [] } else { [refused(world, device, has_crashed)] }
-}
-
-fn refused(world: World, device: Device, reason: Str) -> Text {
-  "{heading(world, device)}: nothing was done, since {reason}"
-}
-
-fn why_not_undone(refusal: UndoRefusal) -> Text {
-  match refusal {
-    :crashed => has_crashed
-    :nothing_to_undo => "it has nothing to undo"
-    :not_heard_of(author, number) => "it hasn't heard of {author} {number}"
-    :already_undone(author, number) => "{author} {number} is already undone"
-  }
-}
-
-fn undo(edit world: World, device: Device, choice: Choice) -> List<Text> {
-  action = world.undo(device, choice) catch refusal {
-    return [refused(world, device, why_not_undone(refusal))]
-  }
-
-  ["{heading(world, device)}: undid {name_of(action.value)}: {summary_of(action.value)}"]
 }
 
 fn show(world: World, devices: [Device]) -> List<Text> {
@@ -126,7 +100,7 @@ fn row_text(row: Row) -> Text {
 
 fn why(world: World, device: Device, id: Id) -> List<Text> {
   start = heading(world, device)
-  if world.refusal(device, id) is some(refusal) { return ["{start}: {describe(refusal, id)}"] }
+  if world.refusal_about(device, id) is some(refusal) { return ["{start}: {refusal.reason()}"] }
 
   mailbox = world.hosts[device].node.mailbox
   inbox = inbox_of(mailbox, world.now)
@@ -150,10 +124,9 @@ fn why(world: World, device: Device, id: Id) -> List<Text> {
 
 fn history(world: World, device: Device) -> List<Text> {
   start = heading(world, device)
-  host = world.hosts[device]
-  if not host.is_running { return ["{start}: {has_crashed}"] }
+  if world.refusal(device) is some(refusal) { return ["{start}: {refusal.reason()}"] }
 
-  lines = history_lines(host.node.mailbox.history)
+  lines = history_lines(world.hosts[device].node.mailbox.history)
   ["{start}: {lines.size.with_noun("action", "actions")}"] + lines.map(line => "  {line}")
 }
 

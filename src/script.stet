@@ -6,10 +6,7 @@ import ./undo { Choice, Digits }
 
 pub type Step =
   | post(Message)
-  | act(Device, Verb, Id)
-  | snooze(Device, Id, minutes: u32)
-  | silence(Device, sender: Text)
-  | undo(Device, Choice)
+  | user(Device, UserStep)
   | set_online(Device, Bool)
   | set_held(Device, Id, Bool)
   | crash(Device)
@@ -19,6 +16,9 @@ pub type Step =
   | show(List<Device>)
   | why(Device, Id)
   | history(Device)
+
+// What the user does on a device, which may refuse it.
+pub type UserStep = act(Verb, Id) | snooze(Id, minutes: u32) | silence(sender: Text) | undo(Choice)
 
 // Its steps name only these devices, and only messages that an earlier step posted.
 pub type Script { pub readonly devices: List<Device> = [], pub readonly steps: List<Step> = [] }
@@ -76,11 +76,11 @@ fn Reader.step(self, words: [Text]) -> Step {
     ["unmute", device, id] => @act(device, :unmute, id)
     ["read", device, id] => @act(device, :read, id)
     ["unread", device, id] => @act(device, :unread, id)
-    ["snooze", device, id, time] => :snooze(@device(device), @id(id), @minutes(time))
-    ["silence", device, sender] => :silence(@device(device), sender)
-    ["undo", device] => :undo(@device(device), :latest)
+    ["snooze", device, id, time] => :user(@device(device), :snooze(@id(id), @minutes(time)))
+    ["silence", device, sender] => :user(@device(device), :silence(sender))
+    ["undo", device] => :user(@device(device), :undo(:latest))
     ["undo", device, author, number] =>
-      :undo(@device(device), :named(@device(author), @number(number)))
+      :user(@device(device), :undo(:named(@device(author), @number(number))))
     ["offline", device] => :set_online(@device(device), false)
     ["online", device] => :set_online(@device(device), true)
     ["hold", device, id] => :set_held(@device(device), @id(id), true)
@@ -120,7 +120,7 @@ fn Reader.post(self, id: Id, sender: Str, subject: Str, references: [Id]) -> Ste
 }
 
 fn Reader.act(self, device: Str, verb: Verb, id: Str) -> Step {
-  :act(@device(device), verb, @id(id))
+  :user(@device(device), :act(verb, @id(id)))
 }
 
 fn Reader.device(self, name: Str) -> Device {

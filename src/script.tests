@@ -39,16 +39,16 @@ test "reads every kind of step" {
       subject: "Don't send it",
       references: ["m0", "m1"],
     }),
-    :act("laptop", :archive, "m1"),
-    :act("laptop", :unarchive, "m1"),
-    :act("phone", :mute, "m2"),
-    :act("phone", :unmute, "m2"),
-    :act("phone", :read, "m1"),
-    :act("phone", :unread, "m1"),
-    :snooze("phone", "m1", 120),
-    :silence("phone", "Build Robot"),
-    :undo("phone", :latest),
-    :undo("phone", :named("laptop", "20")),
+    :user("laptop", :act(:archive, "m1")),
+    :user("laptop", :act(:unarchive, "m1")),
+    :user("phone", :act(:mute, "m2")),
+    :user("phone", :act(:unmute, "m2")),
+    :user("phone", :act(:read, "m1")),
+    :user("phone", :act(:unread, "m1")),
+    :user("phone", :snooze("m1", 120)),
+    :user("phone", :silence("Build Robot")),
+    :user("phone", :undo(:latest)),
+    :user("phone", :undo(:named("laptop", "20"))),
     :set_online("laptop", false),
     :set_online("laptop", true),
     :set_held("phone", "m2", true),

@@ -206,7 +206,7 @@ fn Diary.post(edit self, edit world: World, edit rng: random.Rng) {
 }
 
 fn Diary.act(edit self, edit world: World, device: Device, verb: Verb, id: Id) {
-  if world.refusal(device, id) is not none { return }
+  if world.refusal_about(device, id) is not none { return }
   number = @deeds.count(deed => deed.device == device) + 1
   @deeds.push(Deed {
     device,
@@ -219,7 +219,7 @@ fn Diary.act(edit self, edit world: World, device: Device, verb: Verb, id: Id) {
 }
 
 fn Diary.silence(edit self, edit world: World, device: Device, sender: Str) {
-  if not world.silence(device, sender) { return }
+  world.silence(device, sender) catch _ { return }
   number = @deeds.count(deed => deed.device == device) + 1
   @deeds.push(Deed {
     device,

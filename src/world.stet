@@ -13,8 +13,9 @@ import ./inbox { inbox_of, same_inbox }
 import ./mailbox { Mailbox }
 import ./network { Faults, Network, Percent }
 import ./node { Intent, Node, Offer, cut_lies_between, is_carried_out, took_in_order }
+import ./refusals { Refusal }
 import ./threads { Id, Message }
-import ./undo { Choice, UndoRefusal, find_choice, is_chosen }
+import ./undo { Choice, find_choice, is_chosen }
 
 pub type Host {
   pub readonly node: Node,
@@ -220,13 +221,15 @@ fn queue_for_all(edit hosts: Map<Device, Host>, message: Message) {
   for _, edit host in hosts { host.undelivered[message.id] = message }
 }
 
-// Why a user can't see a conversation on a device, or act on it.
-pub type Refusal = crashed | not_received
+// Why the user can't use this device.
+pub fn World.refusal(self, device: Device) -> Refusal? {
+  if @hosts[device].is_running { none } else { :crashed }
+}
 
-pub fn World.refusal(self, device: Device, id: Id) -> Refusal? {
-  host = @hosts[device]
-  if not host.is_running { return :crashed }
-  if host.node.mailbox.has(id) { none } else { :not_received }
+// Why the user can't see this message's conversation on the device, or act on it.
+pub fn World.refusal_about(self, device: Device, id: Id) -> Refusal? {
+  if @refusal(device) is some(refusal) { return refusal }
+  if @hosts[device].node.mailbox.has(id) { none } else { :not_received(id) }
 }
 
 pub fn World.act(edit self, device: Device, verb: Verb, id: Id) {
@@ -240,22 +243,20 @@ pub fn World.act(edit self, device: Device, verb: Verb, id: Id) {
       and action.covers.has(id)
   }
 
-  if @refusal(device, id) is some(refusal) { fail refusal }
+  if @refusal_about(device, id) is some(refusal) { fail refusal }
   @perform(device, :act(verb, id))
 }
 
-// Returns false if the device has crashed.
-pub fn World.silence(edit self, device: Device, sender: Str) -> Bool {
-  claim result == (old @hosts)[device].is_running
-  claim if result {
+pub fn World.silence(edit self, device: Device, sender: Str) {
+  claim fails == not (old @hosts)[device].is_running
+  claim if succeeds {
     @hosts[device].node.mailbox.history.has_silenced(sender)
   } else {
     identical(self, old self)
   }
 
-  if not @hosts[device].is_running { return false }
+  if @refusal(device) is some(refusal) { fail refusal }
   @perform(device, :silence(sender))
-  true
 }
 
 // Returns the action that was taken back.
@@ -270,7 +271,7 @@ pub fn World.undo(edit self, device: Device, choice: Choice) -> ignorable Frozen
     }
   }
 
-  if not @hosts[device].is_running { fail UndoRefusal.crashed }
+  if @refusal(device) is some(refusal) { fail refusal }
   at = find_choice(@hosts[device].node.mailbox, choice)
   @perform(device, :undo(at))
   @hosts[device].node.mailbox.history.log[at]

@@ -19,7 +19,7 @@ test "a reply that arrives during a flight brings the conversation back" (seed: 
   world.set_online("laptop", false)
   world.post(message("m2", ["m1"]))
   world.sync()
-  expect world.act("laptop", :archive, "m2") fails :not_received
+  expect world.act("laptop", :archive, "m2") fails :not_received("m2")
 
   world.act("laptop", :read, "m1")
   world.act("laptop", :archive, "m1")
@@ -192,7 +192,7 @@ test "devices that act at the same time end up alike, with nothing lost" (seed: 
         ]
         verb = verbs[rng.below(verbs.size)]
         id = "m{rng.below(posted + 1)}"
-        if world.refusal(device, id) is not none { continue }
+        if world.refusal_about(device, id) is not none { continue }
         done.push((device, world.now, verb, world.mailbox(device).threads.conversation(id)))
         world.act(device, verb, id)
       }
