@@ -16,10 +16,11 @@ pub type Verb =
   | silence(sender: Text)
   // The device records this itself, for a reply that came before all that it answers.
   | stand_apart
-  // This takes back the action with that device and number. It covers no messages itself.
-  | undo(Device, number: Int)
+  // This takes back the action with that device and `Action.number`. That isn't the number that the
+  // user sees and types, which is `Listing.number`. It covers no messages itself.
+  | undo(Device, action_number: Int)
 
-// Whether it's something that the user does to a conversation or a sender.
+// Whether it's something that the user does to a conversation or a sender, and so can undo.
 pub fn Verb.is_listed(self) -> Bool { self is not (:stand_apart | :undo(_, _)) }
 
 // Whether it puts the conversation beyond any silence, earlier or later.
@@ -52,7 +53,7 @@ pub fn Verb.hides(self, now: Minute) -> Bool {
 
 // How the history lists an action of the user's, even on a device that lacks its messages.
 pub data Listing {
-  number: Int,     // This counts only the actions that its device has listed, from 1.
+  number: Int,     // The user sees and types this. It counts only its device's listed actions.
   subject: Text?,  // This is the oldest message's. A silence has none.
 }
 
@@ -69,7 +70,7 @@ pub data Action {
   exempt: Set<Id>,
   knew: Progress,  // These are the actions that the device had heard of.
   listing: Listing?,
-}
+} where (listing is not none) == verb.is_listed()
 
 // Whether it knew of the earlier action, and of all that that knew of.
 pub fn Action.remembers(self, earlier: Action) -> Bool {

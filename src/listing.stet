@@ -7,7 +7,7 @@ import ./history { History }
 pub fn history_lines(history: History) -> List<Text> {
   var listed = List<Size>()
   for at, action in history.log {
-    if action.listing is not none { listed.push(at) }
+    if action.verb.is_listed() { listed.push(at) }
   }
 
   listed.sorted_by(at => history.log[at].order()).map(at => line_for(history, at))

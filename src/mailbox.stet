@@ -268,8 +268,7 @@ fn Mailbox.next_action(
 }
 
 fn Mailbox.next_listing(self, covers: Set<Id>) -> Listing {
-  latest =
-    @history.log.last_where(action => action.device == @device and action.listing is not none)
+  latest = @history.log.last_where(action => action.device == @device and action.verb.is_listed())
   subject = if covers.is_empty() { none } else { some(@threads.mail[covers.key_at(0)].subject) }
   Listing { number: (latest?.listing?.number else 0) + 1, subject }
 }

@@ -9,13 +9,13 @@ pub type Digits = Text
 pub type Choice = latest | named(author: Device, number: Digits)
 
 fn is_listed_by(action: Action, device: Device) -> Bool {
-  action.device == device and action.listing is not none
+  action.device == device and action.verb.is_listed()
 }
 
 spec fn is_own_to_undo(mailbox: Mailbox, at: Int) -> Bool {
   0 <= at < mailbox.history.log.size
     and mailbox.history.log[at].device == mailbox.device
-    and mailbox.history.log[at].listing is not none
+    and mailbox.history.log[at].verb.is_listed()
     and not mailbox.history.is_undone(at)
 }
 
