@@ -2,6 +2,7 @@
 part proofs/explain
 
 import ./actions { Action, Aspect, Minute }
+import ./clock { clock }
 import ./history { names_gap, stands }
 import ./impossible { impossible }
 import ./mailbox { Mailbox }
@@ -9,16 +10,6 @@ import ./silence_reasons {
   PastSilence, are_silences, last_silence, lifted, silences_that_hid, still_silenced, was_silenced,
 }
 import ./threads { Id, more_mail_splits_nothing }
-
-const minutes_per_day = 24 * 60
-const start_of_clock = 9 * 60
-
-// Such as "09:30", or "09:30 on day 2".
-pub fn clock(at: Minute) -> Text {
-  minutes = start_of_clock + at
-  time = "{(minutes / 60 % 24).zero_pad(2)}:{(minutes % 60).zero_pad(2)}"
-  if minutes < minutes_per_day { time } else { "{time} on day {minutes / minutes_per_day + 1}" }
-}
 
 fn describe(action: Action) -> Text {
   deed: Text = match action.verb {

@@ -1,12 +1,6 @@
 import ./actions { Verb }
 import ./samples { exchange, mailbox_with, message, news, robot, undo }
 
-test clock {
-  0   => "09:00"
-  899 => "23:59"
-  900 => "00:00 on day 2"
-}
-
 fn reasons(mailbox: Mailbox, now: Minute) -> List<Text> {
   why_back(mailbox, mailbox.threads.conversation("m1").keys().sorted(), now)
 }

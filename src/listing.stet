@@ -1,6 +1,6 @@
 // Puts the user's actions into words, for a device's history and its undos.
 import ./actions { Action, Listing, Verb }
-import ./explain { clock }
+import ./clock { clock }
 import ./history { History }
 
 // A line for each of the user's actions that the device has heard of.

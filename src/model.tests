@@ -2,7 +2,8 @@
 // device has been told. It uses no labels, version vectors or marks. Message n has the id "mn".
 import random
 import ./actions { Verb }
-import ./explain { clock, why_away, why_back }
+import ./clock { clock }
+import ./explain { why_away, why_back }
 import ./inbox { inbox_of }
 import ./mailbox { Mailbox }
 import ./samples { message, summary, undo }

@@ -1,6 +1,7 @@
 // Carries out a script's steps on a world, and reports what the devices show.
 import ./actions { Device }
-import ./explain { clock, why_away, why_back }
+import ./clock { clock }
+import ./explain { why_away, why_back }
 import ./inbox { Row, inbox_of }
 import ./listing { history_lines, name_of, summary_of }
 import ./script { Step, UserStep }

@@ -2,7 +2,7 @@
 // It judges their inboxes by its own diary of what the user did, and not by their records of it.
 import random
 import ./actions { Action, Device, Minute, Verb }
-import ./explain { clock }
+import ./clock { clock }
 import ./inbox { inbox_of }
 import ./listing { history_lines }
 import ./mailbox { Mailbox }
