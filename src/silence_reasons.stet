@@ -1,7 +1,7 @@
 // Finds the silences that a conversation's explanation has to mention.
 import ./history { History }
 import ./mailbox { Mailbox }
-import ./threads { Id }
+import ./threads { Id, Message }
 
 // The position of the last silence in the history that's hiding a silenced conversation.
 pub fn last_silence(mailbox: Mailbox, members: [Id]) -> Size? {
@@ -54,8 +54,37 @@ pub fn silences_that_hid(mailbox: Mailbox, members: [Id]) -> List<PastSilence> {
   hidden.flat_map(id => silences_that_hid_one(mailbox, id, exemptions))
 }
 
+// An exemption, or a beginning that it doesn't reach, has got the better of one of these silences.
+pub fn is_any_overruled(silences: [PastSilence]) -> Bool {
+  silences.any(silence => not silence.was_lifted)
+}
+
+// Only its other beginnings keep these silences from hiding the conversation.
+pub fn is_partly_silenced(mailbox: Mailbox, members: [Id], silences: [PastSilence]) -> Bool {
+  is_any_overruled(silences) and not members.any(id => mailbox.brings_exemption(id))
+}
+
+// The unmuted beginnings that these silences don't reach. One that some other silence reaches is
+// among them, since a silence that hid nothing changes no reason.
+pub fn beginnings_beyond_silences(
+  mailbox: Mailbox,
+  members: [Id],
+  silences: [PastSilence],
+) -> List<Id> {
+  claim if any id in members { mailbox.is_open_beginning(id) } { not result.is_empty() }
+
+  senders = still_silenced(mailbox.history, silences)
+  members.filter(
+    id => mailbox.is_unmuted_beginning(id) and not is_first_from(mailbox.threads.mail[id], senders)
+  )
+}
+
+fn is_first_from(message: Message, senders: Set<Text>) -> Bool {
+  message.references.is_empty() and senders.has(message.sender)
+}
+
 // The senders whom these silences still silence.
-pub fn still_silenced(history: History, silences: [PastSilence]) -> Set<Text> {
+fn still_silenced(history: History, silences: [PastSilence]) -> Set<Text> {
   claim every sender in result { history.has_silenced(sender) }
 
   var senders = Set<Text>()

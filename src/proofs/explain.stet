@@ -100,6 +100,39 @@ proof fn mute_is_remembered(before: Mailbox, after: Mailbox, id: Id) {
   }
 }
 
+// If a message is waiting, then some placing either missed it or doesn't keep it away.
+proof fn placing_missed_or_returned(
+  mailbox: Mailbox,
+  members: [Id],
+  ids: [Id],
+  placings: [Frozen<Action>],
+  now: Minute,
+) {
+  require are_with_parents(ids, mailbox, members)
+  require every action in placings, id in action.covers { mailbox.history.is_set(id, :place) }
+  require every id in ids, action in mailbox.history.log {
+    if stands(action.value, mailbox.history.log, id, :place) {
+      any kept in placings { identical(kept, action) }
+    }
+  }
+
+  claim every id in members {
+    mailbox.history.is_put_away(id, now)
+      or placings.is_empty()
+      or any_missed(mailbox, members, placings, now)
+      or any action in placings { not action.verb.hides(now) }
+  } by {
+    prove ids.has(id)
+    prove if not mailbox.history.is_put_away(id, now) and mailbox.history.is_set(id, :place) {
+      any action in placings { not action.verb.hides(now) }
+    }
+
+    prove if not placings.is_empty() and not mailbox.history.is_set(id, :place) {
+      not placings[0].covers.has(id)
+    }
+  }
+}
+
 // An exempt conversation that nothing has moved has an unmute in force.
 proof fn exemption_is_an_unmute(mailbox: Mailbox, members: [Id], ids: [Id]) {
   require are_with_parents(ids, mailbox, members)
