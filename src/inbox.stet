@@ -176,14 +176,34 @@ fn labels_in_inbox(mailbox: Mailbox, now: Minute) -> Set<Id> {
 
   threads = mailbox.threads
   unmuted = threads.labels_where(id => mailbox.is_unmuted_beginning(id))
-  silenced = mailbox.silenced_labels()
-  waiting = threads.labels_where(id => not mailbox.history.is_put_away(id, now))
   prove every id, _ in threads.mail { unmuted.has(threads.labels[id]) == not mailbox.is_muted(id) }
-  prove every id, _ in threads.mail {
-    waiting.has(threads.labels[id]) == mailbox.is_waiting(id, now)
+
+  var shown = Set<Id>()
+  for label in unmuted {
+    invariant every id, _ in threads.mail {
+      shown.has(threads.labels[id])
+        == (mailbox.belongs_in_inbox(id, now) and not _rest.has(threads.labels[id]))
+    }
+
+    prove every id, _ in threads.mail {
+      if threads.labels[id] == label {
+        has_waiting(mailbox, label, now) == mailbox.is_waiting(id, now)
+          and mailbox.is_beyond_silence(label) == not mailbox.is_silenced(id)
+      }
+    }
+
+    if has_waiting(mailbox, label, now) and mailbox.is_beyond_silence(label) { shown.add(label) }
   }
 
-  unmuted.intersection(waiting).difference(silenced)
+  shown
+}
+
+fn has_waiting(mailbox: Mailbox, label: Id, now: Minute) -> Bool {
+  claim result == any id, _ in mailbox.threads.mail {
+    mailbox.threads.labels.get(id) == label and not mailbox.history.is_put_away(id, now)
+  }
+
+  mailbox.threads.members_of(label).any(id => not mailbox.history.is_put_away(id, now))
 }
 
 fn grouped(rows: [Row], labels: Map<Id, Id>) -> List<List<Row>> {

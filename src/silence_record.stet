@@ -129,11 +129,12 @@ fn Mailbox.under_silence(self, ids: [Id]) -> List<Id> {
 
   beginnings = ids.filter(id => @is_unmuted_beginning(id))
   labels = Set.of(beginnings.map(id => @threads.labels[id]))
-  silenced = @silenced_among(labels)
+  silenced = labels.filter(label => not @is_beyond_silence(label))
   prove every id in beginnings {
     labels.has(@threads.labels[id]) and silenced.has(@threads.labels[id]) == @is_silenced(id)
   } by {
     prove not @is_muted(id)
+    prove @is_beyond_silence(@threads.labels[id]) == (@has_open_beginning(id) or @is_exempt(id))
   }
 
   beginnings.filter(id => silenced.has(@threads.labels[id]))

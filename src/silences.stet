@@ -45,41 +45,14 @@ pub fn Mailbox.brings_exemption(self, id: Id) -> Bool {
     and (@history.is_exempt(id) or message.references.any(other => @history.is_exempt(other)))
 }
 
-// The labels of all the silenced conversations.
-pub fn Mailbox.silenced_labels(self) -> Set<Id> {
-  claim every id, _ in @threads.mail { result.has(@threads.labels[id]) == @is_silenced(id) }
-
-  // Exemptions are looked up only where a silence would otherwise apply.
-  reached = @threads.labels_where(id => @is_silenced_beginning(id))
-  prove every id, _ in @threads.mail {
-    if reached.has(@threads.labels[id]) { not @is_muted(id) } else { not @is_silenced(id) }
-  }
-
-  @silenced_among(reached)
-}
-
-// Of these labels of conversations that aren't muted, the ones that are silenced. The inbox and the
-// record of silences both go by this.
-fn Mailbox.silenced_among(self, labels: Set<Id>) -> Set<Id> {
-  claim every label in result { labels.has(label) }
-  claim every id, _ in @threads.mail {
-    if labels.has(@threads.labels[id]) and not @is_muted(id) {
-      result.has(@threads.labels[id]) == @is_silenced(id)
-    }
-  }
-
-  prove every id, _ in @threads.mail {
-    @is_beyond_silence(@threads.labels[id]) == (@has_open_beginning(id) or @is_exempt(id))
-  }
-
-  labels.filter(label => not @is_beyond_silence(label))
-}
-
-fn Mailbox.is_beyond_silence(self, label: Id) -> Bool {
+// A conversation that isn't muted is silenced unless this holds of its label. The inbox and the
+// record of silences both go by it.
+pub fn Mailbox.is_beyond_silence(self, label: Id) -> Bool {
   claim result == any id, _ in @threads.mail {
     @threads.labels.get(id) == label and (@brings_exemption(id) or @is_open_beginning(id))
   }
 
+  // Exemptions come first, since finding a silence may mean passing over many undone ones.
   @threads.members_of(label).any(id => @brings_exemption(id) or @is_open_beginning(id))
 }
 
