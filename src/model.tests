@@ -50,6 +50,22 @@ fn Model.note(edit self, edit known: Knowledge, device: Text, at: Int, verb: Ver
   @hear(edit known, :deed(@deeds.size - 1))
 }
 
+fn Model.note_undo(edit self, edit known: Knowledge, device: Text, at: Int, deed: Int) {
+  @undos.push(Undo { device, at, deed, knew: known.deeds, exempt: @exempt(known) })
+  @hear(edit known, :undo(@undos.size - 1))
+}
+
+fn Model.receive(self, edit known: Knowledge, device: Text, n: Int) {
+  if not known.mail.has(n) and not @references[n].any(other => known.mail.has(other)) {
+    @hear(edit known, :beginning(device, n))
+  }
+
+  sides = (@references[n] + [n]).filter_map(other => @conversation(known, other).first())
+  if Set.of(sides).size > 1 { known.joiners.add(n) }
+  known.mail.add(n)
+  @watch_silences(edit known)
+}
+
 fn Model.hear(self, edit known: Knowledge, news: News) {
   if known.heard.has(news) { return }
   known.heard.push(news)
@@ -420,88 +436,114 @@ test "they agree when senders are silenced too" (seed: u32) {
   compare(seed, others.filter(_ => rng.chance(0.5)) + [:silence("News"), :silence("Robot")])
 }
 
-// A snooze is given a random length.
-fn compare(seed: Int, verbs: [Verb]) {
-  var rng = random.new(seed)
+// The real mailboxes, and beside each one what the model says that it knows.
+data Trial {
+  rng: random.Rng,
+  model: Model,
+  mailboxes: List<Mailbox>,
+  knowledge: List<Knowledge>,
+  was_away: Set<(Int, Text)> = Set(),  // That message has been out of that device's inbox.
+}
 
-  // Any message may answer any other, even itself or a later one.
+fn compare(seed: Int, verbs: [Verb]) {
+  var trial = Trial.new(seed)
+  for now in 0..100 {
+    at = trial.rng.below(devices.size)
+    trial.take_step(at, verbs, now)
+    trial.expect_same_inbox(at, now)
+    trial.expect_true_reasons(at, now)
+    trial.expect_some_reason(at, now)
+  }
+}
+
+// Any message may answer any other, even itself or a later one.
+fn Trial.new(seed: Int) -> Trial {
+  var rng = random.new(seed)
   references =
     List.filled_by(message_count, _ => List.filled_by(rng.below(3), _ => rng.below(message_count)))
-  var model = Model { references, senders: references.map(_ => senders[rng.below(senders.size)]) }
-  var mailboxes = devices.map(name => Mailbox.new(name))
-  var knowledge = List.filled(3, Knowledge {})
-  var was_away = Set<(Int, Text)>()
+  model = Model { references, senders: references.map(_ => senders[rng.below(senders.size)]) }
+  Trial {
+    rng,
+    model,
+    mailboxes: devices.map(name => Mailbox.new(name)),
+    knowledge: List.filled(devices.size, Knowledge {}),
+  }
+}
 
-  for now in 0..100 {
-    at = rng.below(3)
-    n = rng.below(message_count)
-    edit mailbox = mailboxes[at]
-    match rng.below(7) {
-      0 | 1 => {
-        mail = message("m{n}", references[n].map(other => "m{other}"))
-        mailbox.receive(Message { ..mail, sender: model.senders[n] }, now)
-        edit known = knowledge[at]
-        if not known.mail.has(n) and not references[n].any(other => known.mail.has(other)) {
-          model.hear(edit known, :beginning(devices[at], n))
-        }
-
-        sides = (references[n] + [n]).filter_map(other => model.conversation(known, other).first())
-        if Set.of(sides).size > 1 { known.joiners.add(n) }
-        known.mail.add(n)
-        model.watch_silences(edit known)
-      }
-      2 | 3 => {
-        var verb = verbs[rng.below(verbs.size)]
-        if verb is :snooze(_) { verb = :snooze(now + rng.below(20)) }
-        edit known = knowledge[at]
-        if verb is :silence(sender) {
-          mailbox.silence(sender, now)
-          model.note(edit known, devices[at], now, verb, [])
-        } else if mailbox.has("m{n}") {
-          mailbox.act(verb, "m{n}", now)
-          model.note(edit known, devices[at], now, verb, model.conversation(known, n))
-        }
-      }
-      4 => if rng.choice(model.counting(knowledge[at])) is some(deed) {
-        author = model.deeds[deed].device
-        undo(edit mailbox, author, model.deeds[..=deed].count(other => other.device == author), now)
-        model.undos.push(Undo {
-          device: devices[at],
-          at: now,
-          deed,
-          knew: knowledge[at].deeds,
-          exempt: model.exempt(knowledge[at]),
-        })
-
-        model.hear(edit knowledge[at], :undo(model.undos.size - 1))
-      }
-      else => {
-        peer = rng.below(3)
-        log = copy mailboxes[peer].history.log
-        for action in log { mailboxes[at].learn(action) }
-        for news in copy knowledge[peer].heard { model.hear(edit knowledge[at], news) }
-      }
+// Draws a step, which happens both to the device at this position and to the model of it. A snooze
+// is given a random length.
+fn Trial.take_step(edit self, at: Int, verbs: [Verb], now: Int) {
+  n = @rng.below(message_count)
+  match @rng.below(7) {
+    0 | 1 => @receive(at, n, now)
+    2 | 3 => {
+      var verb = verbs[@rng.below(verbs.size)]
+      if verb is :snooze(_) { verb = :snooze(now + @rng.below(20)) }
+      @act(at, verb, n, now)
     }
-
-    expected = model.summary(knowledge[at], now)
-    expect summary(mailboxes[at], now) == expected
-    expect inbox_of(mailboxes[at], now).unread_count == expected.count("*")
-
-    for received in knowledge[at].mail.keys() {
-      members = model.conversation(knowledge[at], received)
-      if members[0] != received { continue }
-      model.expect_true_reasons(knowledge[at], mailboxes[at], received, now)
+    4 => if @rng.choice(@model.counting(@knowledge[at])) is some(deed) { @undo(at, deed, now) }
+    else => {
+      peer = @rng.below(devices.size)
+      @learn_from(at, peer)
     }
+  }
+}
 
-    // Whatever has been out of this device's inbox has a reason to be back.
-    for id, _ in mailboxes[at].threads.mail {
-      members = mailboxes[at].threads.conversation(id).keys()
-      if not expected.contains(id) {
-        expect not why_away(mailboxes[at], members, now).is_empty()
-        was_away.add((at, id))
-      } else if was_away.has((at, id)) {
-        expect not why_back(mailboxes[at], members, now).is_empty()
-      }
+fn Trial.receive(edit self, at: Int, n: Int, now: Int) {
+  mail = message("m{n}", @model.references[n].map(other => "m{other}"))
+  @mailboxes[at].receive(Message { ..mail, sender: @model.senders[n] }, now)
+  @model.receive(edit @knowledge[at], devices[at], n)
+}
+
+fn Trial.act(edit self, at: Int, verb: Verb, n: Int, now: Int) {
+  edit known = @knowledge[at]
+  if verb is :silence(sender) {
+    @mailboxes[at].silence(sender, now)
+    @model.note(edit known, devices[at], now, verb, [])
+  } else if @mailboxes[at].has("m{n}") {
+    @mailboxes[at].act(verb, "m{n}", now)
+    @model.note(edit known, devices[at], now, verb, @model.conversation(known, n))
+  }
+}
+
+fn Trial.undo(edit self, at: Int, deed: Int, now: Int) {
+  author = @model.deeds[deed].device
+  number = @model.deeds[..=deed].count(other => other.device == author)
+  undo(edit @mailboxes[at], author, number, now)
+  @model.note_undo(edit @knowledge[at], devices[at], now, deed)
+}
+
+fn Trial.learn_from(edit self, at: Int, peer: Int) {
+  for action in copy @mailboxes[peer].history.log { @mailboxes[at].learn(action) }
+  for news in copy @knowledge[peer].heard { @model.hear(edit @knowledge[at], news) }
+}
+
+fn Trial.expect_same_inbox(self, at: Int, now: Int) {
+  expected = @model.summary(@knowledge[at], now)
+  expect summary(@mailboxes[at], now) == expected
+  expect inbox_of(@mailboxes[at], now).unread_count == expected.count("*")
+}
+
+// This asks about each conversation once, by its newest message.
+fn Trial.expect_true_reasons(self, at: Int, now: Int) {
+  known = @knowledge[at]
+  for n in known.mail {
+    if @model.conversation(known, n)[0] != n { continue }
+    @model.expect_true_reasons(known, @mailboxes[at], n, now)
+  }
+}
+
+// Whatever is out of this device's inbox has a reason to be, and once it's back, a reason for that.
+fn Trial.expect_some_reason(edit self, at: Int, now: Int) {
+  mailbox = @mailboxes[at]
+  shown = @model.summary(@knowledge[at], now)
+  for id, _ in mailbox.threads.mail {
+    members = mailbox.threads.conversation(id).keys()
+    if not shown.contains(id) {
+      expect not why_away(mailbox, members, now).is_empty()
+      @was_away.add((at, id))
+    } else if @was_away.has((at, id)) {
+      expect not why_back(mailbox, members, now).is_empty()
     }
   }
 }
