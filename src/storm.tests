@@ -10,7 +10,7 @@ import ./network { Faults }
 import ./samples { message, news }
 import ./threads { Id, Message }
 import ./undo { Choice }
-import ./world { World }
+import ./world { World, bring_all_back }
 
 const devices: List<Device> = ["laptop", "phone", "tablet"]
 
@@ -261,90 +261,123 @@ fn Diary.set_held(edit self, edit world: World, device: Device, id: Id, is_held:
   world.set_held(device, id, is_held)
 }
 
-fn watch_bad_day(seed: Int, has_silences: Bool = false) -> Diary {
+type Event = post | connect | crash | hold | silence | mute | act | undo_own | undo_named | wait
+
+// A day draws its events from a deck, which has more of the common ones.
+fn deck_with(extra: Event) -> List<Event> {
+  troubles: List<Event> = [:connect, :crash, :hold]
+  undos: List<Event> = [:undo_own, :undo_named]
+  List.filled(3, Event.post)
+    + troubles
+    + [extra]
+    + List.filled(2, Event.mute)
+    + List.filled(5, Event.act)
+    + undos
+    + List.filled(6, Event.wait)
+}
+
+const plain_deck = deck_with(:mute)
+const silencing_deck = deck_with(:silence)
+
+// This is an average. A larger deck makes a longer day, so a new kind of event crowds out no other.
+const draws_per_card = 6
+
+fn watch_bad_day(seed: Int, deck: [Event]) -> Diary {
   var rng = random.new(seed), diary = Diary {}
   faults = Faults { delay: 1 + rng.below(8), lose: rng.below(50), repeat: rng.below(50) }
   var world = World.new(devices, faults, rng.below(50), seed)
-  for _ in 0..132 {
-    device = devices[rng.below(3)]
-    id = "m{max(diary.posted.size - 1 - rng.below(6), 0)}"
-    match rng.below(22) {
-      0..=2 => diary.post(edit world, edit rng)
-      3 => world.set_online(device, rng.below(3) > 0)
-      4 => if rng.below(3) == 0 { world.crash(device) } else { world.restart(device) }
-      5 => diary.set_held(edit world, device, id, rng.below(2) == 0)
-      6 if has_silences =>
-        diary.silence(edit world, device, if rng.chance(0.8) { "News" } else { "Dana" })
-      6..=8 => diary.act(edit world, device, :mute, id)
-      9..=13 => {
-        snooze = Verb.snooze(world.now + rng.below(30))
-        verbs: List<Verb> = [:archive, :archive, :unarchive, snooze, :unmute, :read, :unread]
-        diary.act(edit world, device, verbs[rng.below(verbs.size)], id)
-      }
-      14 => diary.undo(edit world, device, :latest)
-      15 => if rng.choice(diary.deeds.last_items(4)) is some(deed) {
-        // Often several devices undo it in the same minute.
-        choice = Choice.named(deed.device, "{deed.number}")
-        for undoer in devices {
-          if rng.chance(0.5) { diary.undo(edit world, undoer, choice) }
-        }
-      }
-      else => for _ in 0..rng.below(5) {
-        world.wait(1)
-        diary.watch(world)
-      }
-    }
-
+  for _ in 0..draws_per_card * deck.size {
+    diary.draw_event(edit world, edit rng, deck)
     diary.watch(world)
   }
 
-  for device in devices {
-    world.restart(device)
-    world.set_online(device, true)
-  }
-
-  // Only what's held is left waiting, and not the replies to it.
-  world.sync()
-  for edit deed in diary.deeds {
-    if not deed.undos.is_empty() { deed.void_on.extend(devices) }
-  }
-
-  diary.watch(world)
-  for device in devices {
-    for mail in copy diary.posted {
-      expect world.hosts[device].node.mailbox.has(mail.id) or diary.held.has((device, mail.id))
-      diary.set_held(edit world, device, mail.id, false)
-    }
-  }
-
-  world.sync()
-  diary.watch(world)
-  for device in devices {
-    mailbox = world.hosts[device].node.mailbox
-    expect mailbox.threads.mail.size == diary.posted.size
-    expect mailbox.history.log.size == diary.numbered.size
-    expect inbox_of(mailbox, world.now) == inbox_of(world.hosts["laptop"].node.mailbox, world.now)
-    expect history_lines(mailbox.history)
-      == history_lines(world.hosts["laptop"].node.mailbox.history)
-    diary.expect_whole_history(mailbox)
-  }
-
+  diary.reconnect(edit world)
+  diary.release_all(edit world)
+  diary.expect_agreement(world)
   diary
 }
 
+fn Diary.draw_event(edit self, edit world: World, edit rng: random.Rng, deck: [Event]) {
+  device = devices[rng.below(3)]
+  id = "m{max(@posted.size - 1 - rng.below(6), 0)}"
+  match deck[rng.below(deck.size)] {
+    :post => @post(edit world, edit rng)
+    :connect => world.set_online(device, rng.below(3) > 0)
+    :crash => if rng.below(3) == 0 { world.crash(device) } else { world.restart(device) }
+    :hold => @set_held(edit world, device, id, rng.below(2) == 0)
+    :silence => @silence(edit world, device, if rng.chance(0.8) { "News" } else { "Dana" })
+    :mute => @act(edit world, device, :mute, id)
+    :act => {
+      snooze = Verb.snooze(world.now + rng.below(30))
+      verbs: List<Verb> = [:archive, :archive, :unarchive, snooze, :unmute, :read, :unread]
+      @act(edit world, device, verbs[rng.below(verbs.size)], id)
+    }
+    :undo_own => @undo(edit world, device, :latest)
+    :undo_named => @undo_recent_deed(edit world, edit rng)
+    :wait => for _ in 0..rng.below(5) {
+      world.wait(1)
+      @watch(world)
+    }
+  }
+}
+
+// Often several devices undo it in the same minute.
+fn Diary.undo_recent_deed(edit self, edit world: World, edit rng: random.Rng) {
+  deed = rng.choice(@deeds.last_items(4)) else return
+  choice = Choice.named(deed.device, "{deed.number}")
+  for undoer in devices {
+    if rng.chance(0.5) { @undo(edit world, undoer, choice) }
+  }
+}
+
+// Afterwards every device has heard of every undo. Only what's held is left waiting, and not the
+// replies to it.
+fn Diary.reconnect(edit self, edit world: World) {
+  bring_all_back(edit world)
+  world.sync()
+  for edit deed in @deeds {
+    if not deed.undos.is_empty() { deed.void_on.extend(devices) }
+  }
+
+  @watch(world)
+  for device in devices {
+    for mail in @posted {
+      expect world.hosts[device].node.mailbox.has(mail.id) or @held.has((device, mail.id))
+    }
+  }
+}
+
+fn Diary.release_all(edit self, edit world: World) {
+  for (device, id) in @held.keys() { @set_held(edit world, device, id, false) }
+  world.sync()
+  @watch(world)
+}
+
+fn Diary.expect_agreement(self, world: World) {
+  laptop = world.hosts["laptop"].node.mailbox
+  for device in devices {
+    mailbox = world.hosts[device].node.mailbox
+    expect mailbox.threads.mail.size == @posted.size
+    expect mailbox.history.log.size == @numbered.size
+    expect inbox_of(mailbox, world.now) == inbox_of(laptop, world.now)
+    expect history_lines(mailbox.history) == history_lines(laptop.history)
+    @expect_whole_history(mailbox)
+  }
+}
+
 test "no unseen reply is hidden, no mute spreads and nothing is lost, at any minute" (seed: u32) {
-  _ = watch_bad_day(seed)
+  _ = watch_bad_day(seed, plain_deck)
 }
 
 test "a silence holds wherever it's heard of, and hides nothing else, at any minute" (seed: u32) {
-  _ = watch_bad_day(seed, has_silences: true)
+  _ = watch_bad_day(seed, silencing_deck)
 }
 
-// The network alone never puts a reply first, and the test above has to meet such replies.
+// The network alone never puts a reply first, and the tests above have to meet such replies.
 test "bad days have replies that come before their parents, through holds and late mail" {
   var days_with_held = 0, days_with_late = 0
   for seed in 0..20 {
-    diary = watch_bad_day(seed)
+    diary = watch_bad_day(seed, plain_deck)
     apart = diary.posted.filter(mail => diary.began(mail))
     if apart.any(mail => not diary.earlier_parents(mail).is_empty()) { days_with_held += 1 }
     if apart.any(
@@ -358,6 +391,6 @@ test "bad days have replies that come before their parents, through holds and la
 }
 
 test "bad days have actions that two devices undo without hearing of each other" {
-  days = List.filled_by(20, seed => watch_bad_day(seed))
+  days = List.filled_by(20, seed => watch_bad_day(seed, plain_deck))
   expect days.count(diary => diary.deeds.any(deed => deed.undos.size > 1)) >= 5
 }

@@ -8,6 +8,14 @@ fn stormy_world(seed: Int) -> World {
   World.new(devices, Faults { delay: 10, lose: 30, repeat: 30 }, 20, seed)
 }
 
+// Restarts and reconnects every device.
+pub fn bring_all_back(edit world: World) {
+  for device in world.hosts.keys() {
+    world.restart(device)
+    world.set_online(device, true)
+  }
+}
+
 fn World.mailbox(self, device: Str) -> read Mailbox { @hosts[device].node.mailbox }
 
 fn World.summaries(self) -> List<Text> { devices.map(device => summary(@mailbox(device), @now)) }
@@ -134,11 +142,7 @@ test "a mute holds at every minute, however the replies are delayed" (seed: u32)
     expect world.summaries() == ["", "", ""]
   }
 
-  for device in devices {
-    world.restart(device)
-    world.set_online(device, true)
-  }
-
+  bring_all_back(edit world)
   world.sync()
   expect world.summaries() == ["", "", ""]
   for device in devices { expect world.arrivals(device).size == posted }
@@ -199,9 +203,8 @@ test "devices that act at the same time end up alike, with nothing lost" (seed: 
     }
   }
 
+  bring_all_back(edit world)
   for device in devices {
-    world.restart(device)
-    world.set_online(device, true)
     for number in 0..posted { world.set_held(device, "m{number}", false) }
   }
 
