@@ -216,7 +216,7 @@ test "a silence is no reason for a conversation that Dana's side had always kept
   expect reasons(laptop, 4) == []
 }
 
-test "an unmute is a reason only if a silence may have hidden the conversation" {
+test "an unmute is a reason only on a device where a silence hid the conversation" {
   var laptop = mailbox_with("laptop", [news("m1")]), phone = mailbox_with("phone", [news("m1")])
   laptop.act(:unmute, "m1", 0)
   laptop.silence("News", 1)
@@ -224,7 +224,7 @@ test "an unmute is a reason only if a silence may have hidden the conversation" 
 
   phone.silence("News", 1)
   exchange(edit laptop, edit phone)
-  expect reasons(phone, 2) == ["laptop unmuted it at 09:00"]
+  expect reasons(phone, 2) == ["laptop unmuted it at 09:00"] and reasons(laptop, 2) == []
 
   undo(edit phone, "phone", 1, 3)
   expect reasons(phone, 3) == ["laptop unmuted it at 09:00"]

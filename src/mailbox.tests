@@ -283,13 +283,28 @@ test "an exemption holds on a device that has only a reply, until it's undone" {
   expect summary(phone, 2) == ""
 }
 
-test "an exempt conversation comes back for a reply, however it was put away" {
+test "an archived conversation of a silenced sender comes back for a reply only if it's exempt" {
+  var laptop = mailbox_with("laptop", [news("m1")])
+  laptop.silence("News", 0)
+  is_exempt = each(false, true)
+  if is_exempt { laptop.act(:unmute, "m1", 1) }
+  laptop.act(:archive, "m1", 2)
+  expect summary(laptop) == ""
+
+  laptop.receive(news("m2", ["m1"]), 3)
+  expect summary(laptop) == if is_exempt { "m2* m1*" } else { "" }
+}
+
+// An archived reply that came apart is an open beginning, so it needs no exemption.
+test "a silenced sender's late first message brings back a muted reply only if that's exempt" {
   var laptop = mailbox_with("laptop", [news("m2", ["m1"])])
   laptop.silence("News", 0)
-  laptop.act(:unmute, "m2", 1)
-  laptop.act(each(:archive, :mute), "m2", 2)
+  is_exempt = each(false, true)
+  if is_exempt { laptop.act(:unmute, "m2", 1) }
+  verb: Verb = each(:archive, :mute)
+  laptop.act(verb, "m2", 2)
   expect summary(laptop) == ""
 
   laptop.receive(news("m1"), 3)
-  expect summary(laptop) == "m2* m1*"
+  expect summary(laptop) == if is_exempt or verb is :archive { "m2* m1*" } else { "" }
 }
