@@ -31,13 +31,6 @@ pub fn Mailbox.new(take device: Device) -> Mailbox { Mailbox { device } }
 
 pub fn Mailbox.has(self, id: Id) -> Bool { @threads.mail.has(id) }
 
-// Whether these are the received messages of the conversation that has this one.
-pub spec fn Mailbox.is_conversation(self, members: [Id], id: Id) -> Bool {
-  @has(id) and every other: Id {
-    members.has(other) == (@has(other) and @threads.are_together(id, other))
-  }
-}
-
 // A conversation is in the inbox, whole, if it isn't muted or silenced and some message in it isn't
 // put away.
 pub spec fn Mailbox.belongs_in_inbox(self, id: Id, now: Minute) -> Bool {
@@ -48,39 +41,6 @@ pub spec fn Mailbox.is_waiting(self, id: Id, now: Minute) -> Bool {
   any other, _ in @threads.mail {
     @threads.are_together(id, other) and not @history.is_put_away(other, now)
   }
-}
-
-// It's what the other became, as mail and actions reached it one by one.
-pub spec fn Mailbox.grew_from(self, before: Mailbox) -> Bool {
-  opaque
-
-  @history.extends(before.history)
-    and @threads.grew_from(before.threads)
-    and (every id, message in before.threads.mail { @threads.mail.get(id) == message })
-    and if before.has_noted_all() {
-      @has_noted_all() and every id: Id, at: Size {
-        if before.has_hidden(at, id) { @has_hidden(at, id) }
-      }
-    }
-}
-
-// It has all the mail and actions that the other has.
-pub spec fn Mailbox.has_all_of(self, other: Mailbox) -> Bool {
-  @history.knows_all_of(other.history)
-    and @history.progress.covers(other.history.progress)
-    and every id, message in other.threads.mail { @threads.mail.get(id) == message }
-}
-
-// They have the same mail and the same actions, which may have come in any order.
-pub spec fn Mailbox.is_level_with(self, other: Mailbox) -> Bool {
-  @threads.mail == other.threads.mail
-    and @history.knows_all_of(other.history)
-    and other.history.knows_all_of(@history)
-}
-
-// They have the same mail and beginnings, and the same actions once the undone ones are left out.
-pub spec fn Mailbox.is_like(self, other: Mailbox) -> Bool {
-  @threads.mail == other.threads.mail and @history.is_like(other.history)
 }
 
 // A repeat changes nothing.
@@ -139,54 +99,6 @@ pub fn Mailbox.act(edit self, verb: Verb, id: Id, now: Minute) -> ignorable Froz
   action
 }
 
-// The action covers just the messages of this conversation that have arrived here.
-pub spec fn Mailbox.is_covered_by(self, action: Action, id: Id) -> Bool {
-  (every other: Id {
-    action.covers.has(other) == (@has(other) and @threads.are_together(id, other))
-  })
-    and every missing, reply in action.gaps {
-      not @has(missing)
-        and action.covers.has(reply)
-        and @threads.mail.get(reply) is some(message)
-        and message.references.has(missing)
-    }
-}
-
-// The conversation is as the verb leaves it, whatever was done before on any device.
-pub spec fn Mailbox.shows_effect(self, verb: Verb, id: Id, before: Mailbox) -> Bool {
-  (every time: Minute {
-    match verb {
-      :archive | :mute => not @belongs_in_inbox(id, time)
-      :unarchive => @belongs_in_inbox(id, time)
-      :snooze(until) => @belongs_in_inbox(id, time) == (time >= until)
-      else => true
-    }
-  })
-    and match verb {
-      :mute => @is_muted(id)
-      :unmute | :unarchive | :snooze(_) => not @is_muted(id) and not @is_silenced(id)
-      else => @is_muted(id) == before.is_muted(id) and @is_silenced(id) == before.is_silenced(id)
-    }
-}
-
-// Only a read mark changes what's read, read marks and unmuting move no message, and nothing
-// changes one that it didn't cover.
-pub spec fn Mailbox.marks_and_moves_just(self, action: Action, before: Mailbox) -> Bool {
-  (every id: Id {
-    @history.is_read(id)
-      == if action.verb is :read | :unread and action.covers.has(id) {
-        action.verb is :read
-      } else {
-        before.history.is_read(id)
-      }
-  })
-    and every id: Id, time: Minute {
-      if action.verb is :read | :unread | :unmute or not action.covers.has(id) {
-        @history.is_put_away(id, time) == before.history.is_put_away(id, time)
-      }
-    }
-}
-
 // The user silences a sender, who needn't have written yet.
 pub fn Mailbox.silence(edit self, sender: Str, now: Minute) -> ignorable Frozen<Action> {
   claim @has_recorded(result, old self)
@@ -226,22 +138,26 @@ pub fn Mailbox.undo(edit self, at: Size, now: Minute) -> ignorable Frozen<Action
   undo
 }
 
-// It has gained just this action, which is its own.
-pub spec fn Mailbox.has_recorded(self, action: Frozen<Action>, before: Mailbox) -> Bool {
-  identical(@history.log, before.history.log + [action])
-    and identical(@threads, before.threads)
-    and @device == before.device
-    and @has_all_of(before)
-    // It knew of just what its device had, and its number is new.
-    and identical(action.knew, before.history.progress)
-    and action.device == @device
-    and (every earlier in before.history.log {
-      earlier.device != @device or earlier.number < action.number
-    })
-    // Learning it from a journal would do just the same.
-    and (before.after_action(action) returns _)
-    and before.after_action(action) is some(again)
-    and identical(again, self)
+// Merges another device's action, whether or not the messages that it covers have arrived. Returns
+// false, and changes nothing, if it's a repeat or has come too early.
+pub fn Mailbox.learn(edit self, action: Frozen<Action>) -> ignorable Bool {
+  claim identical(@history.log, if result { old @history.log + [action] } else { old @history.log })
+  claim identical(@threads, old @threads)
+  claim @device == old @device and @has_all_of(old self) and @grew_from(old self)
+  claim @noted_truly(old self)
+
+  if not @history.is_next(action.value) { return false }
+  @record(action)
+  true
+}
+
+// The user's actions and undos all take effect here, and so does all that other devices send.
+fn Mailbox.record(edit self, action: Frozen<Action>) {
+  proved require @history.is_next(action.value)
+
+  @history.add(action)
+  proof action_awaits_note(old self, action, self)
+  @note_action(action.verb)
 }
 
 fn Mailbox.next_action(
@@ -273,26 +189,110 @@ fn Mailbox.next_listing(self, covers: Set<Id>) -> Listing {
   Listing { number: (latest?.listing?.number else 0) + 1, subject }
 }
 
-// Merges another device's action, whether or not the messages that it covers have arrived. Returns
-// false, and changes nothing, if it's a repeat or has come too early.
-pub fn Mailbox.learn(edit self, action: Frozen<Action>) -> ignorable Bool {
-  claim identical(@history.log, if result { old @history.log + [action] } else { old @history.log })
-  claim identical(@threads, old @threads)
-  claim @device == old @device and @has_all_of(old self) and @grew_from(old self)
-  claim @noted_truly(old self)
-
-  if not @history.is_next(action.value) { return false }
-  @record(action)
-  true
+// It has gained just this action, which is its own.
+pub spec fn Mailbox.has_recorded(self, action: Frozen<Action>, before: Mailbox) -> Bool {
+  identical(@history.log, before.history.log + [action])
+    and identical(@threads, before.threads)
+    and @device == before.device
+    and @has_all_of(before)
+    // It knew of just what its device had, and its number is new.
+    and identical(action.knew, before.history.progress)
+    and action.device == @device
+    and (every earlier in before.history.log {
+      earlier.device != @device or earlier.number < action.number
+    })
+    // Learning it from a journal would do just the same.
+    and (before.after_action(action) returns _)
+    and before.after_action(action) is some(again)
+    and identical(again, self)
 }
 
-// Each action of the user's takes effect here, whichever device they took it on.
-fn Mailbox.record(edit self, action: Frozen<Action>) {
-  proved require @history.is_next(action.value)
+// The action covers just the messages of this conversation that have arrived here.
+pub spec fn Mailbox.is_covered_by(self, action: Action, id: Id) -> Bool {
+  (every other: Id {
+    action.covers.has(other) == (@has(other) and @threads.are_together(id, other))
+  })
+    and every missing, reply in action.gaps {
+      not @has(missing)
+        and action.covers.has(reply)
+        and @threads.mail.get(reply) is some(message)
+        and message.references.has(missing)
+    }
+}
 
-  @history.add(action)
-  proof action_awaits_note(old self, action, self)
-  @note_action(action.verb)
+// The conversation is as the verb leaves it, whatever was done before on any device.
+pub spec fn Mailbox.shows_effect(self, verb: Verb, id: Id, before: Mailbox) -> Bool {
+  (every time: Minute {
+    match verb {
+      :archive | :mute => not @belongs_in_inbox(id, time)
+      :unarchive => @belongs_in_inbox(id, time)
+      :snooze(until) => @belongs_in_inbox(id, time) == (time >= until)
+      else => true
+    }
+  })
+    and match verb {
+      :mute => @is_muted(id)
+      :unmute | :unarchive | :snooze(_) => not @is_muted(id) and not @is_silenced(id)
+      else => @is_muted(id) == before.is_muted(id) and @is_silenced(id) == before.is_silenced(id)
+    }
+}
+
+// Only a read mark changes what's read. Read marks and unmuting move no message, and no action
+// marks or moves one that it didn't cover.
+pub spec fn Mailbox.marks_and_moves_just(self, action: Action, before: Mailbox) -> Bool {
+  (every id: Id {
+    @history.is_read(id)
+      == if action.verb is :read | :unread and action.covers.has(id) {
+        action.verb is :read
+      } else {
+        before.history.is_read(id)
+      }
+  })
+    and every id: Id, time: Minute {
+      if action.verb is :read | :unread | :unmute or not action.covers.has(id) {
+        @history.is_put_away(id, time) == before.history.is_put_away(id, time)
+      }
+    }
+}
+
+// Whether these are the received messages of the conversation that has this one.
+pub spec fn Mailbox.is_conversation(self, members: [Id], id: Id) -> Bool {
+  @has(id) and every other: Id {
+    members.has(other) == (@has(other) and @threads.are_together(id, other))
+  }
+}
+
+// It's what the other became, as mail and actions reached it one by one.
+pub spec fn Mailbox.grew_from(self, before: Mailbox) -> Bool {
+  opaque
+
+  @history.extends(before.history)
+    and @threads.grew_from(before.threads)
+    and (every id, message in before.threads.mail { @threads.mail.get(id) == message })
+    and if before.has_noted_all() {
+      @has_noted_all() and every id: Id, at: Size {
+        if before.has_hidden(at, id) { @has_hidden(at, id) }
+      }
+    }
+}
+
+// It has all the mail and actions that the other has.
+pub spec fn Mailbox.has_all_of(self, other: Mailbox) -> Bool {
+  @history.knows_all_of(other.history)
+    and @history.progress.covers(other.history.progress)
+    and every id, message in other.threads.mail { @threads.mail.get(id) == message }
+}
+
+// They have the same mail and the same actions, which may have come in any order.
+pub spec fn Mailbox.is_level_with(self, other: Mailbox) -> Bool {
+  @threads.mail == other.threads.mail
+    and @history.knows_all_of(other.history)
+    and other.history.knows_all_of(@history)
+}
+
+// They have the same mail and beginnings, and the same actions once the undone ones are left out.
+pub spec fn Mailbox.is_like(self, other: Mailbox) -> Bool {
+  @threads.mail == other.threads.mail and @history.is_like(other.history)
 }
 
 // These two are for claims, which can't call a method that edits.

@@ -3,8 +3,7 @@
 // Every conversation has at least one beginning: a message that answers nothing, or that reached
 // some device before everything that it answers. A conversation is muted only if a mute reaches all
 // of its beginnings. A beginning stays one for good, so an unmuted conversation keeps its unmuted
-// beginning through any join. Devices tell each other of their beginnings, so they agree in the
-// end.
+// beginning through any join. Devices tell each other of theirs, so they agree in the end.
 part of mailbox
 
 pub spec fn Mailbox.is_muted(self, id: Id) -> Bool {

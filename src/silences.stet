@@ -1,8 +1,7 @@
 // The rule for silences.
 //
 // A silence does the work of a mute for each of its sender's messages that answers nothing, unless
-// the user has exempted the conversation. So a beginning that isn't muted is either silenced or
-// open.
+// the user has exempted the conversation. So each beginning is muted, silenced or open.
 part of mailbox
 
 // Silences mute it, where mutes alone wouldn't.
@@ -26,7 +25,7 @@ pub fn Mailbox.is_silenced_beginning(self, id: Id) -> Bool {
   @silence_reaches(id) and @is_unmuted_beginning(id)
 }
 
-// A silenced sender's reply isn't one, since nobody can tell who wrote a missing message.
+// It reaches none of its sender's replies, since nobody can tell who wrote a missing message.
 pub fn Mailbox.silence_reaches(self, id: Id) -> Bool {
   @threads.mail.get(id) is some(message)
     and message.references.is_empty()

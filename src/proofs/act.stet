@@ -31,6 +31,7 @@ proof fn action_takes_effect(before: Mailbox, action: Frozen<Action>, id: Id, af
   }
 }
 
+// An action that knew of the whole log decides just what it sets.
 proof fn latest_action_decides(before: History, action: Frozen<Action>, after: History) {
   require identical(after.log, before.log + [action]), identical(action.knew, before.progress)
   require action.verb.is_listed()
