@@ -188,11 +188,13 @@ fn labels_in_inbox(mailbox: Mailbox, now: Minute) -> Set<Id> {
     prove every id, _ in threads.mail {
       if threads.labels[id] == label {
         has_waiting(mailbox, label, now) == mailbox.is_waiting(id, now)
-          and mailbox.is_beyond_silence(label) == not mailbox.is_silenced(id)
+          and mailbox.is_label_silenced(label) == mailbox.is_silenced(id)
       }
     }
 
-    if has_waiting(mailbox, label, now) and mailbox.is_beyond_silence(label) { shown.add(label) }
+    if has_waiting(mailbox, label, now) and not mailbox.is_label_silenced(label) {
+      shown.add(label)
+    }
   }
 
   shown

@@ -44,9 +44,19 @@ pub fn Mailbox.brings_exemption(self, id: Id) -> Bool {
     and (@history.is_exempt(id) or message.references.any(other => @history.is_exempt(other)))
 }
 
+// Whether the conversation with this label is silenced, given that it isn't muted.
+pub fn Mailbox.is_label_silenced(self, label: Id) -> Bool {
+  claim every id, _ in @threads.mail {
+    if @threads.labels[id] == label and not @is_muted(id) { result == @is_silenced(id) }
+  }
+
+  // Most conversations have no silence on them, and their exemptions needn't be looked up.
+  @threads.members_of(label).any(id => @silence_reaches(id)) and not @is_beyond_silence(label)
+}
+
 // A conversation that isn't muted is silenced unless this holds of its label. The inbox and the
 // record of silences both go by it.
-pub fn Mailbox.is_beyond_silence(self, label: Id) -> Bool {
+fn Mailbox.is_beyond_silence(self, label: Id) -> Bool {
   claim result == any id, _ in @threads.mail {
     @threads.labels.get(id) == label and (@brings_exemption(id) or @is_open_beginning(id))
   }
