@@ -1,19 +1,50 @@
 # Inbox triage on several devices
 
-`triage` simulates one person's mail on several devices. Each device records archiving, snoozing, muting and read marks along with the messages that they covered, and merges the others' actions message by message. Mail and actions cross a network that delays, loses and repeats them, while devices go offline and crash. A reply travels in one packet with the earlier messages that it answers, if the device may still lack them, so it can't overtake them. The command prints each device's inbox and unread count, and explains why a conversation came back. It lists what the user did, and any device can undo any of that. Silencing a sender mutes the conversations that they begin.
+People read and tidy their mail on several devices, which aren't always in touch. If you archive a conversation on a plane, a reply that you haven't received yet shouldn't vanish with it. This program, `triage`, simulates one person's devices and the rules that keep such mail in sight.
+
+You give it a script of a day, in which mail arrives, the user archives, snoozes, mutes, silences and undoes things, and devices go offline or crash. It plays that on a network that delays, loses and repeats packets. Then it prints each device's inbox and unread count, and says why a conversation came back.
 
 ## Running it
+In this script, examples/plane.txt, the laptop archives a conversation before Lee's reply has reached it:
+
+    # The user archives a conversation on a plane, unaware that an important reply has arrived.
+    devices laptop phone
+    mail m1 Dana "Is the budget final?"
+    sync
+    offline laptop
+    mail m2 Lee "Don't send it, the totals are wrong" re m1
+    wait 1h
+    read laptop m1
+    archive laptop m1
+    show
+    online laptop
+    sync
+    show
+
+Build the program, and play the script:
+
     stet build
     tmp/main run examples/plane.txt
 
-There the laptop archives a conversation on a plane, unaware of Lee's reply. After it lands, with a star on each unread message:
+It prints the inboxes at each `show`, with a star on each unread message. Once the laptop is online again, the conversation is back there too:
+
+    laptop at 10:16 (offline): 0 conversations, 0 unread
+    phone at 10:16: 1 conversation, 2 unread
+      1. * m1 Dana: Is the budget final?
+         * m2 Lee: Don't send it, the totals are wrong
 
     laptop at 10:32: 1 conversation, 1 unread
       1.   m1 Dana: Is the budget final?
          * m2 Lee: Don't send it, the totals are wrong
          came back: laptop archived it at 10:16, without having seen m2 in it
+    phone at 10:32: 1 conversation, 1 unread
+      1.   m1 Dana: Is the budget final?
+         * m2 Lee: Don't send it, the totals are wrong
+         came back: laptop archived it at 10:16, without having seen m2 in it
 
-Try a join of a muted conversation, a snooze on a bad network, or a random day:
+    network: 25 packets sent, 5 lost, 1 repeated, 0 crashes
+
+You can also try a join of a muted conversation, a snooze on a bad network, or a random day:
 
     tmp/main run examples/join.txt
     tmp/main run examples/snooze.txt --seed 7 --delay 10 --lose 40 --repeat 40 --crash 20
@@ -51,67 +82,106 @@ A line of the history gives the action's name, the messages that it covered, old
 
 For a silence, a sender begins a conversation only by a message with no `re`, since a device can't tell who wrote a missing message. Their reply counts just as anyone else's does. So if it reaches a device ahead of their own held newsletter, it's shown, and it stays, with the newsletter, once that arrives.
 
-NOTES.md has the rules for conflicts, undos, mutes, silences and the order of mail. The simulation is meant for thousands of messages: an invented script with 2,000 takes about a second, and one with 10,000 about half a minute. 2,000 messages, 3,000 actions and 1,000 undos take a second or two. If the messages are all one conversation and devices often crash, as with `--crash 20`, that grows to under 10 seconds, since a crash that cuts a journal short rebuilds the mailbox from a checkpoint. Each silence, mute and undo also looks again at the conversations that a silence has yet to hide, so 1,000 undone silences of a sender with 2,000 exempt conversations take about 5 seconds.
+NOTES.md has the other rules for conflicts, undos, mutes, silences and reasons.
+
+## Speed
+The simulation is meant for thousands of messages.
+
+| Script | Rough time |
+|-|-|
+| An invented day with 2,000 messages | under a second |
+| An invented day with 10,000 messages | 20 to 40 seconds |
+| 2,000 messages, 3,000 actions and 1,000 undos | a second or two |
+| The same in one conversation, with `--crash 20` | 5 to 7 seconds |
+| 1,000 undone silences of a sender who has 2,000 exempt conversations | 3 seconds |
 
 ## What's proved
-The proofs start from the simulation's steps, and end at an inbox as data. They cover calls that return.
+The proofs run from the simulation's steps to an inbox as data, and not to the printed text. They cover the calls that return. Indexes, overflow and lookups are checked at run time.
 
-The rules for mutes and silences depend on who *began* a conversation. A message begins one if it answers nothing, or if it reached any device before everything that it answers. So a reply can begin one too, and a conversation can have several beginnings. The proofs go by the beginnings that a device has on record. That the right replies are recorded is only tested.
+Some of them depend on which messages *began* a conversation. A message is a *beginning* if it answers nothing, or if it reached any device before everything that it answers, so a conversation can have several. The proofs go by the beginnings that a device has on record.
 
-**On one device,** whatever has reached it and in whatever order:
-- An action covers exactly the messages of that conversation that the device had received, and takes effect at once, whatever was done before. Read marks move nothing and mute nothing.
-- A received message is in the inbox unless an archive, a mute or a snooze that's still running covered that very message, or its conversation is muted or silenced. It shows as unread unless a read mark covered it.
-- An action that isn't undone stands on a message until another such action that knew of it sets the same thing: its place, its mute or its read mark. The message is put away, muted or read exactly when some action stands and all that stand say so. So of two concurrent actions, the one that hides less wins.
-- An undo takes back, at once, just the action that was asked for: the device's own latest that isn't undone, or the one with that name. A refused undo changes nothing.
-- An undone action counts for nothing. Two mailboxes list the same messages, read marks and unread count, and mute and silence the same conversations, if they differ only in undos and undone actions. So undoing a silence brings back what it alone hid, with its read marks.
-- No arriving mail mutes or silences a conversation that was neither muted nor silenced, whatever it joins it to. Nor does it mute a silenced one. This protects only mail that the device already has: a reply to both a muted or silenced message and a missing one can be hidden.
-- A conversation is muted only if a mute has at some time reached each of its beginnings. That means that the user muted the message itself, or a conversation with a message that it answers, even a missing one. It's silenced only if each beginning was reached like that, or is a message with no `re` from a silenced sender. At least one is such a message, so a silence never hides a conversation that its sender only replied to.
-- A silence takes effect at once, for just that name, and changes no message's own place, mute or read mark. While a device has it and no undo of it, a conversation whose beginnings are all that sender's, with no `re`, is out of the inbox, unless the user has unmuted, unarchived or snoozed it.
+**The inbox**
+- A received message is in the inbox unless its conversation is muted or silenced, or an archive, a mute or a running snooze covered that very message.
+- A message shows as unread unless a read mark covered it.
+- The unread count is exactly the number of unread messages in the inbox.
+- Only references link messages. A reply is in the conversation of each message that it answers, conversations never split, and each is listed as one group.
+
+**Actions and undos**
+- An action on a conversation covers exactly the messages that its device had received, and takes effect there at once. A read mark moves nothing and mutes nothing.
+- An action that isn't undone stands on a message until another such action that knew of it sets the same thing: the place, the mute or the read mark. Of those that stand, the one that hides least wins.
+- An undo at once takes back just the action that was asked for. A refused undo changes nothing.
+- An undone action counts for nothing: the device lists the same messages, read marks and count as without it. So undoing a silence brings back what it alone hid.
+
+**Mutes and silences**
+- Arriving mail never mutes a conversation that the device has, or silences one that was neither muted nor silenced, whatever it joins. The new message isn't protected: a reply to both a muted or silenced message and a missing one can be hidden.
+- A conversation is muted only if, for each of its beginnings, the user has at some time muted that message or a conversation with a message that it answers, even a missing one.
+- It's silenced only if each beginning was muted like that, or is a silenced sender's message with no `re`. At least one is such a message, so a silence never hides a conversation that its sender only replied to.
+- A silence takes effect at once, for just that name, and changes no message's own place, mute or read mark.
+- While a device has a silence and no undo of it, it hides each conversation whose beginnings are all that sender's, with no `re`, unless the user has unmuted, unarchived or snoozed it.
 - A conversation is never silenced while an unmute, an unarchive or a snooze that isn't undone covers one of its received messages.
-- The unread count equals the number of unread messages that the inbox lists, and the number of received, unread messages whose conversations belong in the inbox.
-- A reply is in the same conversation as each message that it answers, nothing but references links messages, and conversations never split. The inbox lists each conversation as one group.
-- Replaying the journal gives exactly the same mailbox. A journal that's cut at any entry replays too, and a restart gives just what that replay would.
-- A silence is on record as having hidden a message exactly if it did so there, after some one arrival of mail or of an action. That's whether or not the message was archived too. The silences that are looked up to explain a return are all from that record.
-- A conversation that was out of the inbox and is back has at least one reason to give, even if a silence hid it or an undo brought it back. For one that's away, `why` always finds an action to name.
 
-**Across devices,** whatever the network delays, loses or repeats, and wherever a device crashes:
-- No step takes a message or an action from a device. Here and below, an undo or a silence is an action too. A crash may drop only what the packet in hand brought, and the server keeps each message until the device has saved it.
-- A device never has a reply without a message that it answers, if that reached the server first and was never held for the device. That's given that messages have different ids, and are numbered in the order that they came.
+**Reasons**
+- A conversation that was out of a device's inbox and is back has at least one reason to give. For one that's away, `why` always finds an action to name.
+- A device records exactly which silences have hidden each message there, one arrival at a time, and looks in that record for the silences that explain a return.
+
+**Crashes and the network,** where an undo or a silence counts as an action
+- Replaying a device's journal gives exactly its mailbox. A journal that's cut at any entry replays too, and a restart gives just what that replay would.
+- No step takes a message or an action from a device. A crash may drop only what the packet in hand brought, and the server keeps each message until the device has saved it.
 - Every action that any device has is saved on the device that took it, and a device's number never names two actions.
-- Two devices with the same mail and the same actions list the same messages, read marks and unread count, in whatever order those came. The actions include a device's own records of replies that began a conversation there.
-- When `sync` ends, the connected devices have the same actions, and all mail that isn't held for them. So those with nothing held agree in that way, given that no two messages have the same id.
+- A device never has a reply without a message that it answers, if that reached the server first and was never held for the device. This assumes that messages have different ids, and are numbered in order.
+- Two devices with the same mail and actions, and the same beginnings on record, list the same messages, read marks and unread count, in whatever order those came.
+- When `sync` ends, the connected devices have the same actions, and all mail that isn't held for them. So those with nothing held agree, assuming that messages have different ids.
 
 ## What's only tested
-- That `sync` ends, which depends on the network's luck, that a script with a repeated id is refused, and that a script's messages are numbered in order.
-- That `hold`, `release`, `offline`, `online`, `crash` and `restart` change which mail is held and which devices are connected, and that `wait` moves the clock by the right amount.
-- That delays alone never end a mute, that a reply comes after a parent that was released before it set out, and that other conversations and actions can still overtake.
-- That a phone gets 200 missed replies, each answering the one before, within two hours of reconnecting on the default network, which depends on luck too.
-- That a mute or a silence goes on hiding later replies, and that a mute hides those to a missing message. Three mailboxes are compared with a slow model after each of many random steps.
-- That what an explanation says is true, and that each kind of reason that applies is given. The same model checks every sentence.
-- That the first reason names the archive, mute or snooze that missed a reply, and lists just the right messages. The model checks that too.
-- That the reasons name just the undos that they should, in order and with the earliest of several, and none that knew of an exemption from its silence. The model checks that too.
-- Which silence `why` names, and that it names one only if nothing else hides the conversation. The model checks those too.
-- That a silence that hid none of a conversation changes none of its reasons. The model checks that, and so does a test that plays random days with and without one sender's silences.
-- The history's numbers, subjects and order, that it reads the same on all devices, and when an undo is refused.
-- The order of the conversations and of their messages, and that it's the same on all devices.
-- Reading scripts, turning their lines into the simulation's steps, and printing the inboxes, counts and reasons.
+**The rules**
+- The right replies are recorded as beginnings.
+- A mute or a silence goes on hiding later replies, and a mute hides those to a missing message.
+- Conversations and their messages are in the right order, which is the same on all devices.
+- The history has the right numbers, subjects and order, and reads the same on all devices. An undo is refused when it should be.
 
-Another test watches three devices at every minute of a bad day, and judges their inboxes, and at the end their histories, by its own diary of what the user did, with and without silences. It and the other random tests of the network meet replies that come before their parents, through holds and late mail.
+**The reasons**
+- What an explanation says is true, and each kind of reason that applies is given.
+- The first reason names the archive, mute or snooze that missed a reply, and lists just the right messages.
+- The reasons name just the undos that they should, in order, and none that knew of an exemption from its silence.
+- `why` names the right silence, and only if nothing else hides the conversation.
+- A silence that hid none of a conversation changes none of its reasons.
 
-Index, overflow and lookup errors are checked at run time.
+**The simulation**
+- `sync` ends, which depends on the network's luck.
+- `hold`, `release`, `offline`, `online`, `crash`, `restart` and `wait` do what the table says.
+- Delays alone never end a mute, and a reply comes after a parent that was released before it set out. Other conversations and actions can still overtake mail.
+- A phone that missed 200 replies, each answering the one before, has them within two hours of reconnecting on the default network. That depends on luck too.
+
+**The command**
+- Scripts are read and played correctly. Their messages are numbered in order, and a repeated id is refused.
+- The inboxes, counts and reasons are printed correctly.
 
 ## The code
-| In src/ | |
+| In src/ | What it holds |
 |-|-|
-| threads, actions, history | Conversations, the records of actions, and how those merge |
-| trails | An index of each device's actions on each message |
-| mailbox, inbox, explain | One device's rules, what it shows, and why |
-| hidings | Its record of which silences have hidden each message |
-| silences | Which silences an explanation has to mention |
-| listing, undo | The lines of its history, and which action an undo takes back |
-| node | Its journal, and what it sends to other devices |
-| batches | How the server packs replies with their parents |
+| threads | Messages, grouped into conversations |
+| actions, history | The record of an action, and how a device's actions merge |
+| trails, stand_ins, lookups | The history's indexes, and the searches that use them |
+| mailbox | One device's mail and actions, and how each arrives or is taken |
+| mutes, silences | The rules for when a conversation is muted or silenced |
+| silence_record | A device's record of which silences have hidden each message |
+| inbox | What a device shows |
+| explain | The kinds of reason, their order and their words |
+| evidence, silence_reasons | The actions and silences that a conversation's reasons rest on |
+| listing, undo | The lines of the history, and which action an undo takes back |
+| node | A device's journal, and what it sends to other devices |
+| batches | How the server packs replies with their parents, so that they can't overtake them |
 | network, world | The simulated network, mail server and crashes |
+| refusals | Why a device can't do what the user asks |
 | script, play, invent, main | The command |
-| impossible | A panic that's proved never to happen |
-| proofs/ | The longer proofs about hidings, explanations and the whole simulation |
+| clock, impossible | Times in words, and a panic that's proved never to happen |
+| proofs/ | Lemmas and longer proofs. Shorter claims are on the functions that they describe |
+
+`stet prove` checks the proofs, and `stet test --scripts` runs the tests. A module's own tests are beside it, and these span several:
+
+| Tests | What they do |
+|-|-|
+| src/main.tests, src/stories/ | Run the command on whole scripts, sorted by subject |
+| src/model.tests | Compare three mailboxes and their reasons with a slow model, after each of many random steps |
+| src/storm.tests | Watch three devices at every minute of a bad day, and judge them by a diary of what the user did |
+| test/ | Run the built program on large scripts, and check its exit codes |

@@ -24,6 +24,30 @@ pub fn expect_output(input: [u8], options: Str = "", prints: Str) {
   })
 }
 
+test "the example in README.md prints what it shows" {
+  shown = """
+    laptop at 10:16 (offline): 0 conversations, 0 unread
+    phone at 10:16: 1 conversation, 2 unread
+      1. * m1 Dana: Is the budget final?
+         * m2 Lee: Don't send it, the totals are wrong
+
+    laptop at 10:32: 1 conversation, 1 unread
+      1.   m1 Dana: Is the budget final?
+         * m2 Lee: Don't send it, the totals are wrong
+         came back: laptop archived it at 10:16, without having seen m2 in it
+    phone at 10:32: 1 conversation, 1 unread
+      1.   m1 Dana: Is the budget final?
+         * m2 Lee: Don't send it, the totals are wrong
+         came back: laptop archived it at 10:16, without having seen m2 in it
+
+    network: 25 packets sent, 5 lost, 1 repeated, 0 crashes
+    """
+  with_tool(() => {
+    write_file("plane.txt", plane)
+    expect run_command("run plane.txt") == CommandResult { exit_code: 0, stdout: "{shown}\n" }
+  })
+}
+
 test "archiving on a plane" {
   expect_output(plane, calm_network, prints: """
     laptop at 10:03 (offline): 0 conversations, 0 unread
