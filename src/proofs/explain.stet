@@ -123,10 +123,13 @@ proof fn placing_missed_or_returned(
       or any action in placings { not action.verb.hides(now) }
   } by {
     prove ids.has(id)
+
+    // If something moved it and it's still waiting, then one of those actions doesn't hide it.
     prove if not mailbox.history.is_put_away(id, now) and mailbox.history.is_set(id, :place) {
       any action in placings { not action.verb.hides(now) }
     }
 
+    // If nothing moved it, then every placing missed it.
     prove if not placings.is_empty() and not mailbox.history.is_set(id, :place) {
       not placings[0].covers.has(id)
     }

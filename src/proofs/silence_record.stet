@@ -6,8 +6,6 @@ proof fn same_under_silence(a: Mailbox, b: Mailbox) {
 
   claim every id: Id { a.is_under_silence(id) == b.is_under_silence(id) }
 
-  prove every id: Id { a.is_unmuted_beginning(id) == b.is_unmuted_beginning(id) }
-
   same_muted_and_silenced(a, b)
 }
 

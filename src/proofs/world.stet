@@ -206,6 +206,7 @@ pub proof fn numbers_are_never_reused(
 
   prove is_saved_by_author(a, world.hosts) and is_saved_by_author(b, world.hosts)
 
+  // Both are in their author's log, where a number names just one action.
   numbers_are_unique(world.mailbox_of(a.device).history, a, b)
 }
 
